@@ -1,0 +1,26 @@
+# Notes
+
+## Open questions
+- **What is an "unneeded tool"?** Here it's every tool that the two have listed, beyond one of each that the plot requires. So a second trailer counts, even on a plot that needs one. Training isn't a tool, and never counts.
+- **Must whoever has the training also own the tool?** No. The brief says "between them", so one may bring the saw and the other the chainsaw training.
+- **Does training expire?** Not by itself. The forester can take a verification back.
+- **Who counts as a resident?** Anyone who confirms an email address. The forester can disable an account.
+
+## Rules that always hold
+1. Nobody is approved to work alone. An outing is always two different residents.
+2. Nobody is signed up without agreeing. One proposes a plot and a day, and only the other can accept.
+3. Only a forester approves an outing, only as the two agreed it, and never their own.
+4. Only a forester marks training as verified or takes that back, and never their own. Training counts for nothing until it's verified.
+5. A suggested pair covers every requirement of the plot between them.
+6. Pairs that tie up the fewest unneeded tools are listed first.
+7. No outing is proposed, agreed or approved unless the pair covers the plot, the plot is open on that day, and the day hasn't passed.
+8. An outing that's still to come is cancelled as soon as the pair stops covering the plot, the plot closes, or either account is disabled or made a forester.
+9. Nobody is booked twice on one day, and a plot has one pair a day. An outing is booked once both have agreed.
+10. Only a forester lists or changes a plot. Only a resident changes their own tools and details.
+
+## Who may see and do what
+- **A visitor** can join, sign in and reset a password, and sees nothing else.
+- **A resident** sees the plots, and the name, tools, verified training, usual days and introduction of each partner who is suggested. They see only their own outings.
+- **A forester** sees everyone and every outing, with its messages. They invite people, disable them and make other foresters. They don't go on outings.
+- A phone number is seen by its owner, the foresters, and the partner on an outing that both have agreed to.
+- What a resident writes about a certificate is seen only by them and the foresters. Email addresses are seen only by foresters.
