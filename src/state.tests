@@ -27,14 +27,14 @@ fn is_allowed(user_id: Str, role: Role, make_edit: fn(edit State)) -> Bool {
 }
 
 test "only a forester can set someone else's name" {
-  expect is_allowed("anna", :member, db => db.names.put("anna", "Anna"))
-  expect not is_allowed("beni", :member, db => db.names.put("anna", "Anna"))
-  expect is_allowed("franz", :staff, db => db.names.put("anna", "Anna"))
+  expect is_allowed("anna", :resident, db => db.names.put("anna", "Anna"))
+  expect not is_allowed("beni", :resident, db => db.names.put("anna", "Anna"))
+  expect is_allowed("franz", :forester, db => db.names.put("anna", "Anna"))
 }
 
 test "only a forester lists or changes a plot, and none is removed" {
   (id, closed) = (each("beeches", "new"), Plot { ..beeches(), is_closed: true })
-  expect is_allowed("franz", :staff, db => db.plots.put(id, closed))
-  expect not is_allowed("anna", :member, db => db.plots.put(id, closed))
-  expect not is_allowed("franz", :staff, db => db.plots.remove("beeches"))
+  expect is_allowed("franz", :forester, db => db.plots.put(id, closed))
+  expect not is_allowed("anna", :resident, db => db.plots.put(id, closed))
+  expect not is_allowed("franz", :forester, db => db.plots.remove("beeches"))
 }
