@@ -90,3 +90,15 @@ test "the first forester gives their own name" with scenarios, test_tabs {
     expect forester.send(Server.account.me()) == Me { name: "Franz Huber", is_forester: true }
   })
 }
+
+test "only a forester is offered the list of people, and a sign-out clears every tab"
+    with scenarios, test_tabs {
+  play(() => {
+    expect signed_in("forester").open_tab("/").is_visible("People")
+    tab = open_tab("/")
+    join_by_form(tab, "anna")
+    expect tab.is_visible("Your account") and not tab.is_visible("People")
+    open_tab("/").click("Sign out")
+    expect tab.is_visible("Sign in") and not tab.is_visible("Your account")
+  })
+}

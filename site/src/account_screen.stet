@@ -2,17 +2,13 @@
 import editing { Draft }
 import widgets/toasts
 import ../../src/account
-import ./layout { Field, Layout }
+import ./layout { Field, Shell }
 
-view AccountScreen() at "/account" in Layout {
+view AccountScreen() at "/account" in Shell {
   live me = await Server.account.me()
   var is_changed = false
 
   <title>"Your account"</title>
-  <nav class="row">
-    <a href="/">"Back"</a>
-    if @me.is_forester { <a href="/people">"People"</a> }
-  </nav>
   <h1>"Your account"</h1>
   <NameForm name={@me.name}/>
   <form
