@@ -27,3 +27,11 @@ h2 { font-size: 1.2rem }
 .sign-in-again > .row { order: -1 }
 .sign-in-again::backdrop { background: var(--background) }
 fieldset[name=code] { display: contents }
+
+.prose { max-width: 65ch; white-space: pre-line; overflow-wrap: anywhere }
+.field-row { display: grid; grid-template-columns: repeat(auto-fit, minmax(9rem, 1fr)); gap: 1rem }
+dialog.roomy { width: 40rem }
+
+/* A main column, and a narrower one beside it. */
+.sided { display: grid; grid-template-columns: minmax(0, 1fr) 21rem; gap: 2rem; align-items: start }
+@media (max-width: 56rem) { .sided { grid-template-columns: minmax(0, 1fr) } }

@@ -1,6 +1,8 @@
-import test_tabs
+import test_tabs { css }
 import server/scenarios { anonymous }
-import ./account { joined }
+import /share/kit { Kit }
+import ./account { joined, signed_in }
+import ./fixtures { beeches, march }
 import ./main { play }
 
 with scenarios
@@ -9,5 +11,72 @@ test "a new forest has no plots, and a visitor can't ask for them" with test_tab
   play(() => {
     expect joined("anna").open_tab("/").is_visible("No plots are open at the moment.")
     expect anonymous().send(Server.plots.list()) fails e and e.kind is :signed_out
+  })
+}
+
+test "the forester lists a plot, edits it and closes it" with test_tabs {
+  play(() => {
+    tab = signed_in("forester").open_tab("/")
+    tab.click("List a plot")
+    tab.type("Name", "Eichenschlag")
+    tab.type("Wood", "Oak")
+    tab.type("Amount in Ster", "12")
+    tab.type("Last day to work", "2027-02-28")
+    for need in ["Winch", "Trailer", "Chainsaw training"] { tab.click(need) }
+    tab.click("List it")
+    expect tab.has_text(css("dialog"), "That day has already passed.")
+    tab.type("Last day to work", "2027-03-31")
+    tab.click("List it")
+    expect tab.is_visible("Oak · 12 Ster left · until Mar 31, 2027")
+    expect tab.texts(css(".needs strong")) == ["Trailer", "Winch", "Chainsaw training"]
+
+    tab.click("Edit plot")
+    tab.click(css("dialog label", text: "Trailer"))
+    tab.click("Save")
+    expect tab.texts(css(".needs strong")) == ["Winch", "Chainsaw training"]
+    tab.click("Close plot")
+    tab.click("Close it")
+    expect tab.is_visible("Closed") and tab.is_visible("Reopen plot")
+  })
+}
+
+test "open plots are listed by their last day, apart from those that are closed or over"
+    with test_tabs {
+  play(() => {
+    forester = signed_in("forester")
+    for (name, last) in [("Late", 30), ("Over", 1), ("Soon", 2), ("Shut", 20)] {
+      id = forester.send(Server.plots.add(PlotDetails { ..beeches(), name, last_day: march(last) }))
+      forester.send(Server.plots.set_closed(id, name == "Shut"))
+    }
+
+    scenarios.wait(24h)
+    tab = joined("anna").open_tab("/")
+    expect tab.texts(css(".open h3")) == ["Soon", "Late"]
+    expect tab.texts(css(".past h3")) == ["Shut", "Over"]
+  })
+}
+
+test "a resident isn't offered the forester's buttons, and the server refuses them too"
+    with test_tabs {
+  play(() => {
+    (anna, id) = (joined("anna"), signed_in("forester").send(Server.plots.add(beeches())))
+    tab = anna.open_tab("/")
+    expect not tab.is_visible("List a plot")
+    tab.click("Buchenhang")
+    expect not tab.is_visible("Edit plot") and not tab.is_visible("Close plot")
+
+    easier = Edit.of(beeches(), PlotDetails { ..beeches(), needs: Kit {} })
+    expect anna.send(Server.plots.add(beeches())) fails e and e.kind is :forbidden
+    expect anna.send(Server.plots.update(id, easier)) fails e and e.kind is :forbidden
+    expect anna.send(Server.plots.set_closed(id, true)) fails e and e.kind is :forbidden
+  })
+}
+
+test "a woodpile has a log for each Ster, until it's full" with test_tabs {
+  (steres, logs) = each((0, 0), (11, 11), (999, 34))
+  play(() => {
+    forester = signed_in("forester")
+    _ = forester.send(Server.plots.add(PlotDetails { ..beeches(), steres }))
+    expect forester.open_tab("/").count(css(".log")) == logs
   })
 }

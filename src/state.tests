@@ -1,19 +1,10 @@
 // These tests break each rule in `State.rules` on purpose. The mutations never do, so nothing else
 // would notice if a rule were weakened or removed.
-import time { Date }
-import /share/kit { Kit }
-import ./rows/plot { PlotDetails }
-
-fn march(day: Int) -> Date { Date.of(2027, 3, day) else never }
-
-fn beeches() -> Plot {
-  needs = Kit { tools: [:trailer], courses: [:chainsaw] }
-  Plot { details: PlotDetails { name: "Beeches", steres: 8, last_day: march(20), needs } }
-}
+import ./fixtures { beeches, march }
 
 fn sample_state() -> State {
   var sample = State {}
-  sample.plots.put("beeches", beeches())
+  sample.plots.put("beeches", Plot { details: beeches() })
   sample
 }
 
@@ -33,7 +24,7 @@ test "only a forester can set someone else's name" {
 }
 
 test "only a forester lists or changes a plot, and none is removed" {
-  (id, closed) = (each("beeches", "new"), Plot { ..beeches(), is_closed: true })
+  (id, closed) = (each("beeches", "new"), Plot { details: beeches(), is_closed: true })
   expect is_allowed("franz", :forester, db => db.plots.put(id, closed))
   expect not is_allowed("anna", :resident, db => db.plots.put(id, closed))
   expect not is_allowed("franz", :forester, db => db.plots.remove("beeches"))

@@ -6,6 +6,7 @@ import ./account_screen
 import ./doorway { Doorway }
 import ./layout { Layout }
 import ./people_screen
+import ./plot_screen
 import ./plots_screen
 import ./reset_screens
 import ./sign_in { SignInForm }

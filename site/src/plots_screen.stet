@@ -1,13 +1,55 @@
 // Every plot in the forest.
-import ../../src/plots
+import locale
+import ../../src/account
+import ../../src/plots { ListedPlot }
+import ./kit_parts { Chips }
 import ./layout { Shell }
+import ./plot_forms { NewPlotDialog }
+import ./woodpile { Woodpile }
 
 view PlotsScreen() at "/" in Shell {
+  live me = await Server.account.me()
   live listed = await Server.plots.list()
+  live open = @listed.filter(plot => plot.is_open)
+  live past = @listed.filter(plot => not plot.is_open).reversed()
+  var is_adding = false
 
-  <h1>"Plots"</h1>
-  if @listed.is_empty() { <p class="empty">"No plots are open at the moment."</p> }
-  <ul class="list">
-    for plot in @listed { <li>{plot.details.name}</li> }
-  </ul>
+  <title>"Plots"</title>
+  <header>
+    <hgroup>
+      <h1>"Plots"</h1><p>"The trees are already felled. Each plot is worked in pairs."</p>
+    </hgroup>
+    if @me.is_forester {
+      <button class="primary" on.click={@is_adding = true}>"List a plot"</button>
+    }
+  </header>
+  if @open.is_empty() { <p class="empty">"No plots are open at the moment."</p> }
+  <div class="plots open">
+    for plot in @open { <PlotCard plot={plot}/> }
+  </div>
+  if not @past.is_empty() {
+    <h2>"No longer open"</h2>
+    <div class="plots past">
+      for plot in @past { <PlotCard plot={plot}/> }
+    </div>
+  }
+  if @is_adding { <NewPlotDialog on.close={@is_adding = false}/> }
+}
+
+view PlotCard(plot: ListedPlot) {
+  <article class="card plot">
+    <Woodpile species={plot.details.species} steres={plot.details.steres}/>
+    <div class="words">
+      <hgroup>
+        <h3><a href="/plots/{plot.id}">{plot.details.name}</a></h3>
+        <p>{summary(plot)}</p>
+      </hgroup>
+      <Chips items={plot.details.needs.items()}/>
+    </div>
+  </article>
+}
+
+pub fn summary(plot: ListedPlot) -> Text {
+  details = plot.details
+  "{details.species.label} · {details.steres} Ster left · until {locale.date(details.last_day)}"
 }

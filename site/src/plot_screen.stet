@@ -1,0 +1,73 @@
+// One plot, and what it requires.
+import widgets/dialog
+import ../../src/account
+import ../../src/plots { ListedPlot }
+import ./kit_parts { ItemIcon }
+import ./layout { Shell }
+import ./plot_forms { EditPlotDialog }
+import ./plots_screen { summary }
+import ./woodpile { Woodpile }
+
+view PlotScreen(id: Text) at "/plots/{id}" in Shell {
+  live me = await Server.account.me()
+  live plot = await Server.plots.one(id)
+
+  <title>{@plot.details.name}</title>
+  <header>
+    <hgroup><h1>{@plot.details.name}</h1><p>{summary(@plot)}</p></hgroup>
+    if not @plot.is_open {
+      <span class="badge warning">
+        if @plot.is_closed { "Closed" } else { "Past its last day" }
+      </span>
+    }
+    if @me.is_forester { <ForesterButtons plot={@plot}/> }
+  </header>
+  <About plot={@plot}/>
+}
+
+view About(plot: ListedPlot) {
+  live needs = plot.details.needs.items()
+
+  <aside class="card about">
+    <Woodpile species={plot.details.species} steres={plot.details.steres}/>
+    <div class="stack">
+      <h2>"What it takes"</h2>
+      if @needs.is_empty() { <p class="muted">"Just two pairs of hands."</p> }
+      <ul class="list needs">
+        for need in @needs key need.label() {
+          <li><ItemIcon item={need}/><div><strong>{need.label()}</strong></div></li>
+        }
+      </ul>
+      if not plot.details.directions.is_blank() {
+        <h2>"Directions and hazards"</h2>
+        <p class="prose">{plot.details.directions}</p>
+      }
+    </div>
+  </aside>
+}
+
+view ForesterButtons(plot: ListedPlot) {
+  var is_editing = false
+
+  fn close() {
+    detail = "Its coming outings will be cancelled, and reopening it won't bring them back."
+    if await dialog.confirm(
+      "Close {plot.details.name}?",
+      detail: detail,
+      accept: "Close it",
+      is_destructive: true,
+    ) {
+      await Server.plots.set_closed(plot.id, true)
+    }
+  }
+
+  <button on.click={@is_editing = true}>"Edit plot"</button>
+  if plot.is_closed {
+    <button on.click={await Server.plots.set_closed(plot.id, false)}>"Reopen plot"</button>
+  } else {
+    <button on.click={await close()}>"Close plot"</button>
+  }
+  if @is_editing {
+    <EditPlotDialog listed={plot} on.close={@is_editing = false}/>
+  }
+}
