@@ -5,6 +5,7 @@ import server/saved_state
 import server/store
 import ./roles { Role }
 import ./rows/plot { Plot }
+import ./rows/resident { Resident }
 
 // A form shows the message that follows each `where`.
 pub type UserName = Text
@@ -13,10 +14,14 @@ pub type UserName = Text
 pub type State {
   // By user id. Show these to others, and not email addresses.
   pub names: store.Table<Text, UserName> = store.Table(),
-  pub plots: store.Table<Text, Plot> = store.Table(),  // by id
+  pub plots: store.Table<Text, Plot> = store.Table(),          // by id
+  pub residents: store.Table<Text, Resident> = store.Table(),  // by user id
 }
 
 pub State is store.Tables
+
+// A resident has no row until something is saved about them.
+pub fn State.resident(self, id: Str) -> Resident { @residents.get(id) else Resident {} }
 
 pub const database = saved_state.Database<State>.new()
 
@@ -39,7 +44,7 @@ pub State is saved_state.Stored {
   // nothing is saved. Each `proved require` has `stet prove` show that no change can break it.
   fn rules(before: State, after: State, edit tx: saved_state.Tx) {
     // A new table won't compile until it's listed here.
-    State { names, plots } = after
+    State { names, plots, residents } = after
     is_forester = tx.role >= Role.forester.rank()
 
     only_own_name = names.all_changes(before.names, (id, _, _) => id == tx.user_id)
@@ -50,5 +55,13 @@ pub State is saved_state.Stored {
       plots.all_changes(before.plots, (_, _, new_plot) => is_forester and new_plot is not none),
     )
     proved require kept_plots
+
+    kept_profiles = tx.keeps_rule(
+      "only a resident changes their own tools and details",
+      residents.all_changes(before.residents, (id, _, _) => {
+        id == tx.user_id or after.resident(id).profile == before.resident(id).profile
+      }),
+    )
+    proved require kept_profiles
   }
 }

@@ -1,6 +1,7 @@
 // These tests break each rule in `State.rules` on purpose. The mutations never do, so nothing else
 // would notice if a rule were weakened or removed.
 import ./fixtures { beeches, march }
+import ./rows/resident { Profile }
 
 fn sample_state() -> State {
   var sample = State {}
@@ -28,4 +29,10 @@ test "only a forester lists or changes a plot, and none is removed" {
   expect is_allowed("franz", :forester, db => db.plots.put(id, closed))
   expect not is_allowed("anna", :resident, db => db.plots.put(id, closed))
   expect not is_allowed("franz", :forester, db => db.plots.remove("beeches"))
+}
+
+test "only a resident changes their own tools and details" {
+  changed = Resident { profile: Profile { tools: [:trailer, :winch] } }
+  expect is_allowed("anna", :resident, db => db.residents.put("anna", changed))
+  expect not is_allowed("beni", each(:resident, :forester), db => db.residents.put("anna", changed))
 }

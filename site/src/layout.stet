@@ -36,6 +36,8 @@ pub view Shell(children: view()) in Layout {
         <NavLink section="" icon={icons.tree_pine} label="Plots"/>
         if @me.is_forester {
           <NavLink section="people" icon={icons.users} label="People"/>
+        } else {
+          <NavLink section="kit" icon={icons.axe} label="My kit"/>
         }
       </nav>
       <div class="row">

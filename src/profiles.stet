@@ -1,0 +1,22 @@
+// A resident's own tools and usual days.
+import calls { Edit }
+import server/backend { Tx, User }
+import /share/kit { Tool }
+import /share/week { Weekday }
+import ./access
+import ./rows/resident { Profile, Resident }
+import ./state { State }
+
+export query mine(user: User, db: State) -> Profile { access.own_profile(db, user) }
+
+export mutation save(user: User, edit db: State, edit tx: Tx, change: Edit<Profile>) -> Profile {
+  entered = change.over(access.own_profile(db, user))
+  tidied = Profile {
+    ..entered,
+    tools: Tool.all.filter(tool => entered.tools.has(tool)),
+    free_days: Weekday.all.filter(day => entered.free_days.has(day)),
+  }
+
+  db.residents.put(tx.user_id, Resident { ..db.resident(tx.user_id), profile: tidied })
+  tidied
+}

@@ -1,0 +1,40 @@
+import test_tabs { css }
+import server/scenarios
+import ./account { joined, signed_in }
+import ./main { play }
+
+with scenarios
+
+test "a resident lists their tools and days" with test_tabs {
+  play(() => {
+    anna = joined("anna")
+    tab = anna.open_tab("/")
+    tab.click("My kit")
+    for box in ["Winch", "Trailer", "Sat"] { tab.click(box) }
+    tab.click("Save")
+    expect anna.send(Server.profiles.mine())
+      == Profile { tools: [:trailer, :winch], free_days: [:saturday] }
+    tab.reload()
+    expect tab.is_checked("Winch") and not tab.is_checked("Chainsaw")
+  })
+}
+
+test "a tool that's sent twice is saved once, and a save from an old screen is refused" {
+  play(() => {
+    anna = joined("anna")
+    saved =
+      anna.send(Server.profiles.save(Edit.of(Profile {}, Profile { tools: [:winch, :winch] })))
+    expect saved.tools == [:winch]
+    late = Edit.of(Profile {}, Profile { tools: [:trailer] })
+    expect anna.send(Server.profiles.save(late)) fails e and e.code == "changed_elsewhere"
+  })
+}
+
+test "a forester has no kit" with test_tabs {
+  play(() => {
+    forester = signed_in("forester")
+    expect not forester.open_tab("/").has_text(css("nav"), "My kit")
+    expect forester.send(Server.profiles.save(Edit.of(Profile {}, Profile {}))) fails e
+      and e.kind is :forbidden
+  })
+}
