@@ -1,10 +1,12 @@
 // Who may see and do what. Queries and mutations get their rows from these functions, and don't
 // test the user themselves.
 import calls
-import server/backend { User }
-import ./roles
+import server/backend { Tx, User }
+import server/private_rows { Private }
+import /share/kit { Course }
+import ./roles { Role }
 import ./rows/plot { Plot }
-import ./rows/resident { Profile }
+import ./rows/resident { Certificate, Profile }
 import ./state { State }
 
 pub fn is_forester(user: User) -> Bool { roles.with_rank(user.role) is :forester }
@@ -29,4 +31,44 @@ pub fn plot(db: State, id: Str) -> Plot {
 pub fn own_profile(db: State, user: User) -> Profile {
   check_resident(user)
   db.resident(user.id).profile
+}
+
+// A personal row can be read by its owner and by the foresters.
+pub fn read_personal<T>(user: User, stored: Private<T>) -> read T? {
+  from stored
+  claim (result is not none) == (stored.owner == user.id or user.role >= Role.forester.rank())
+
+  stored.read(private_rows.read_as(if is_forester(user) { stored.owner } else { user.id }))
+}
+
+// ## Training
+
+// The certificates that the user may see, each with its owner's id.
+pub fn certificates(db: State, user: User) -> List<(Text, Certificate)> {
+  rows = if is_forester(user) {
+    db.certificates.all().values()
+  } else {
+    db.certificates.all().under(user.id).values()
+  }
+
+  rows.filter_map(stored => some((copy stored.owner, copy try read_personal(user, stored))))
+}
+
+pub fn certificate(db: State, user: User, resident_id: Str, course: Course) -> Certificate {
+  if db.certificates.get((resident_id, course.name)) is some(stored)
+      and read_personal(user, stored) is some(found) {
+    return found
+  }
+
+  fail calls.not_found("That certificate has been withdrawn.")
+}
+
+pub fn check_may_verify(tx: Tx, resident_id: Str) {
+  if roles.with_rank(tx.role) is not :forester {
+    fail calls.forbidden("Only the forester can check training.")
+  }
+
+  if resident_id == tx.user_id {
+    fail calls.forbidden("Another forester has to check your own training.")
+  }
 }

@@ -1,9 +1,11 @@
+import calls { Seen }
 import server/access_test { Customer }
-import server/scenarios { anonymous }
+import server/scenarios { TestClient, anonymous }
 import server/two_worlds
 import ./account { joined, signed_in }
 import ./main { play }
 import ./people { invited }
+import ./training
 
 // This fails if a resident can see or change what's another's, or use what's only for foresters. It
 // finds each export by itself, and those that are meant to share something are listed.
@@ -31,17 +33,43 @@ test "only a forester can tell what a resident's email address is" with scenario
   })
 }
 
+test "only a forester can tell that a resident has sent in a certificate" with scenarios {
+  set_time_limit(5m)
+  two_worlds.run(play, worlds => {
+    (anna, beni) = (joined("anna"), joined("beni"))
+    _ = worlds.secretly(
+      owner: anna,
+      outsiders: [beni, anonymous()],
+      () => anna.post_call(Server.training.submit(:chainsaw, "Number 4711")),
+    )
+  })
+}
+
+const only_for_foresters: List<Text> = [
+  "/_calls/people/*",
+  "/_calls/plots/* except /_calls/plots/list /_calls/plots/one",
+  "/_calls/training/verify /_calls/training/refuse",
+]
+
 // This is called for each of two users, on one server. If the test can't make an export work, it
 // prints a line to add here, and a release waits for that.
 fn set_up_users(name: Str) -> Customer {
   (user, signed_out, forester) = (joined(name), joined("old-{name}"), signed_in("forester"))
   expect signed_out.post("/_calls/sign_out", "").status() == 204
   (leaver, leaver_id) = invited("left-{name}", :forester)
+  use_training(user, forester, name)
   Customer {
     people: [user],
     staff: [copy forester],  // They may see every user's data.
-    staff_only: ["/_calls/people/*", "/_calls/plots/* except /_calls/plots/list /_calls/plots/one"],
+    staff_only: only_for_foresters,
     refused: [(signed_out, "/_calls/account/me")],
     leavers: [(leaver, forester.new_call(Server.people.set_disabled(leaver_id, true)))],
   }
+}
+
+// The test can't guess what a decision has to have seen, so the set-up makes each one.
+fn use_training(user: TestClient, forester: TestClient, name: Str) {
+  user.send(Server.training.submit(:chainsaw, "Certificate of {name}"))
+  forester.send(Server.training.refuse(Seen.of(user.send(Server.training.list())[0]), "Illegible"))
+  forester.send(Server.training.verify(Seen.of(user.send(Server.training.list())[0])))
 }

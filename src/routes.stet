@@ -8,6 +8,7 @@ import ./plots
 import ./profiles
 import ./reset
 import ./state { database }
+import ./training
 
 // To keep one user from filling the server, add `calls_per_tenant` (`stet doc OVERLOAD`).
 pub fn config() -> http.Config {
@@ -23,6 +24,7 @@ pub fn add(edit router: backend.Router) {
   plots.add_routes(edit router)
   profiles.add_routes(edit router)
   reset.add_routes(edit router)
+  training.add_routes(edit router)
   backend.add_sign_out(edit router, database)
   router.background(() => account_mail.send_codes(database))
   router.background(() => account_mail.send_links(database))

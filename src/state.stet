@@ -1,11 +1,12 @@
 // What the server saves, and the rules that it follows. Rows are held in memory, and each change is
 // synced to a log on disk before the reply is sent.
 import server/members
+import server/private_rows { Private }
 import server/saved_state
 import server/store
 import ./roles { Role }
 import ./rows/plot { Plot }
-import ./rows/resident { Resident }
+import ./rows/resident { Certificate, Resident }
 
 // A form shows the message that follows each `where`.
 pub type UserName = Text
@@ -16,6 +17,9 @@ pub type State {
   pub names: store.Table<Text, UserName> = store.Table(),
   pub plots: store.Table<Text, Plot> = store.Table(),          // by id
   pub residents: store.Table<Text, Resident> = store.Table(),  // by user id
+
+  // By the resident's id and the course's name.
+  pub certificates: store.Table<(Text, Text), Private<Certificate>> = store.Table(),
 }
 
 pub State is store.Tables
@@ -44,7 +48,7 @@ pub State is saved_state.Stored {
   // nothing is saved. Each `proved require` has `stet prove` show that no change can break it.
   fn rules(before: State, after: State, edit tx: saved_state.Tx) {
     // A new table won't compile until it's listed here.
-    State { names, plots, residents } = after
+    State { names, plots, residents, certificates } = after
     is_forester = tx.role >= Role.forester.rank()
 
     only_own_name = names.all_changes(before.names, (id, _, _) => id == tx.user_id)
@@ -63,5 +67,20 @@ pub State is saved_state.Stored {
       }),
     )
     proved require kept_profiles
+
+    kept_training = tx.keeps_rule(
+      "only a forester verifies training or takes that back, and never their own",
+      residents.all_changes(before.residents, (id, _, _) => {
+        (is_forester and id != tx.user_id)
+          or after.resident(id).verified == before.resident(id).verified
+      }),
+    )
+    proved require kept_training
+
+    tx.guard_rule(
+      "only its owner or a forester changes a certificate",
+      is_forester
+        or certificates.all_changes(before.certificates, (key, _, _) => key.0 == tx.user_id),
+    )
   }
 }

@@ -1,5 +1,5 @@
 // What's saved about a resident.
-import /share/kit { Tool }
+import /share/kit { Course, Kit, Tool }
 import /share/week { Weekday }
 
 pub type Introduction = Text where it.char_count() <= 200, "Keep this to 200 characters."
@@ -12,4 +12,21 @@ pub data Profile {
   is_looking: Bool = true,
 }
 
-pub data Resident { profile: Profile = Profile {} }
+pub data Resident { profile: Profile = Profile {}, verified: List<Course> = [] }
+
+// Training that hasn't been verified is no part of what someone brings.
+pub fn Resident.kit(self) -> Kit {
+  claim result.tools == @profile.tools and result.courses == @verified
+
+  Kit { tools: @profile.tools, courses: @verified }
+}
+
+pub type Evidence = Text
+  where not it.is_blank() and it.char_count() <= 200,
+    "Describe the certificate in up to 200 characters."
+
+pub type Reason = Text
+  where not it.is_blank() and it.char_count() <= 300, "Give a reason of up to 300 characters."
+
+// What a resident has told the forester about a course. `Resident.verified` says whether it counts.
+pub data Certificate { course: Course, evidence: Evidence, sent: Moment, refusal: Text? = none }

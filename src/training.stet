@@ -1,0 +1,110 @@
+// A resident says what training they have, and a forester verifies it.
+import calls { Seen }
+import fields
+import server/backend { Staff, Tx, User }
+import server/private_rows { Private }
+import /share/kit { Course }
+import ./access
+import ./account
+import ./rows/resident { Certificate, Evidence, Reason }
+import ./state { State }
+
+pub table Standing | label: Str {
+  waiting          | "To be checked"
+  verified         | "Verified"
+  refused          | "Not accepted"
+}
+
+// A decision passes this back, so that nobody verifies a certificate that they haven't read.
+pub data Training {
+  resident_id: Text,
+  name: Text,
+  course: Course,
+  evidence: Evidence,
+  sent: Moment,
+  standing: Standing,
+  refusal: Text?,
+}
+
+pub Training is fields.Fields
+
+fn shown(db: State, resident_id: Str, saved: Certificate) -> Training {
+  Training {
+    resident_id,
+    name: account.name_of(db, resident_id),
+    course: saved.course,
+    evidence: saved.evidence,
+    sent: saved.sent,
+    standing: standing_of(
+      db.resident(resident_id).verified.has(saved.course),
+      saved.refusal is not none,
+    ),
+    refusal: saved.refusal,
+  }
+}
+
+table standing_of(is_verified: Bool, is_refused: Bool) -> Standing {
+  true  | _     => :verified
+  false | true  => :refused
+  false | false => :waiting
+}
+
+// A resident gets their own, and a forester gets everyone's.
+export query list(user: User, db: State) -> List<Training> {
+  access.certificates(db, user).map(((resident_id, saved)) => shown(db, resident_id, saved))
+}
+
+export mutation submit(
+  user: User,
+  edit db: State,
+  edit tx: Tx,
+  course: Course,
+  evidence: Evidence,
+) {
+  check_unverified(db, user, course)
+  certificate = Certificate { course, evidence, sent: tx.now }
+  db.certificates.put((user.id, course.name), Private(user.id, certificate))
+}
+
+export mutation withdraw(user: User, edit db: State, course: Course) {
+  check_unverified(db, user, course)
+  db.certificates.remove((user.id, course.name))
+}
+
+fn check_unverified(db: State, user: User, course: Course) {
+  access.check_resident(user)
+  if db.resident(user.id).verified.has(course) {
+    fail calls.invalid("That training has been verified, so only the forester can change it.")
+  }
+}
+
+export mutation verify(user: User, edit db: State, edit tx: Tx, seen: Seen<Training>) {
+  review(user, edit db, tx, seen, none)
+}
+
+// This also takes back a verification.
+export mutation refuse(
+  user: User,
+  edit db: State,
+  edit tx: Tx,
+  seen: Seen<Training>,
+  reason: Reason,
+) {
+  review(user, edit db, tx, seen, reason)
+}
+
+fn review(user: User, edit db: State, tx: Tx, seen: Seen<Training>, refusal: Text?) {
+  (resident_id, course) = (seen.value.resident_id, seen.value.course)
+  access.check_may_verify(tx, resident_id)
+  saved = access.certificate(db, user, resident_id, course)
+  seen.check_unchanged(shown(db, resident_id, saved))
+  db.certificates.put((resident_id, course.name), Private(resident_id, Certificate {
+    ..saved,
+    refusal,
+  }))
+
+  var reviewed = db.resident(resident_id)
+  reviewed.verified.retain(other => other != course)
+  if refusal is none { reviewed.verified.push(course) }
+  db.residents.put(resident_id, reviewed)
+}
