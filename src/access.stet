@@ -11,6 +11,10 @@ import ./state { State }
 
 pub fn is_forester(user: User) -> Bool { roles.with_rank(user.role) is :forester }
 
+pub fn check_forester(user: User) {
+  if not is_forester(user) { fail calls.forbidden("That's only for the forester.") }
+}
+
 pub fn check_resident(user: User) {
   if is_forester(user) {
     fail calls.forbidden("That's for residents. A forester doesn't go on outings.")
@@ -42,17 +46,6 @@ pub fn read_personal<T>(user: User, stored: Private<T>) -> read T? {
 }
 
 // ## Training
-
-// The certificates that the user may see, each with its owner's id.
-pub fn certificates(db: State, user: User) -> List<(Text, Certificate)> {
-  rows = if is_forester(user) {
-    db.certificates.all().values()
-  } else {
-    db.certificates.all().under(user.id).values()
-  }
-
-  rows.filter_map(stored => some((copy stored.owner, copy try read_personal(user, stored))))
-}
 
 pub fn certificate(db: State, user: User, resident_id: Str, course: Course) -> Certificate {
   if db.certificates.get((resident_id, course.name)) is some(stored)

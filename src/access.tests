@@ -48,7 +48,7 @@ test "only a forester can tell that a resident has sent in a certificate" with s
 const only_for_foresters: List<Text> = [
   "/_calls/people/*",
   "/_calls/plots/* except /_calls/plots/list /_calls/plots/one",
-  "/_calls/training/verify /_calls/training/refuse",
+  "/_calls/training/to_review /_calls/training/verify /_calls/training/refuse",
 ]
 
 // This is called for each of two users, on one server. If the test can't make an export work, it
@@ -70,6 +70,6 @@ fn set_up_users(name: Str) -> Customer {
 // The test can't guess what a decision has to have seen, so the set-up makes each one.
 fn use_training(user: TestClient, forester: TestClient, name: Str) {
   user.send(Server.training.submit(:chainsaw, "Certificate of {name}"))
-  forester.send(Server.training.refuse(Seen.of(user.send(Server.training.list())[0]), "Illegible"))
-  forester.send(Server.training.verify(Seen.of(user.send(Server.training.list())[0])))
+  forester.send(Server.training.refuse(Seen.of(user.send(Server.training.mine())[0]), "Illegible"))
+  forester.send(Server.training.verify(Seen.of(user.send(Server.training.mine())[0])))
 }

@@ -3,9 +3,16 @@
 import ./fixtures { beeches, march }
 import ./rows/resident { Profile }
 
+// Anna and Beni cover the plot between them.
 fn sample_state() -> State {
   var sample = State {}
   sample.plots.put("beeches", Plot { details: beeches() })
+  sample.residents.put("anna", Resident { profile: Profile { tools: [:trailer] } })
+  sample.residents.put("beni", Resident {
+    profile: Profile { tools: [:chainsaw] },
+    verified: [:chainsaw],
+  })
+
   sample
 }
 
@@ -35,4 +42,22 @@ test "only a resident changes their own tools and details" {
   changed = Resident { profile: Profile { tools: [:trailer, :winch] } }
   expect is_allowed("anna", :resident, db => db.residents.put("anna", changed))
   expect not is_allowed("beni", each(:resident, :forester), db => db.residents.put("anna", changed))
+}
+
+test "only a forester verifies training or takes that back, and never their own" {
+  id = each("anna", "beni")
+  changed = Resident {
+    ..sample_state().resident(id),
+    verified: if id == "anna" { [:winch] } else { [] },
+  }
+
+  expect is_allowed("franz", :forester, db => db.residents.put(id, changed))
+  expect not is_allowed(each("anna", "beni", ""), :resident, db => db.residents.put(id, changed))
+  expect not is_allowed(id, :forester, db => db.residents.put(id, changed))
+}
+
+test "only its owner or a forester changes a certificate" {
+  row = Private("anna", Certificate { course: :winch, evidence: "Kelheim", sent: Moment.epoch() })
+  expect is_allowed("anna", :resident, db => db.certificates.put(("anna", "winch"), row))
+  expect not is_allowed("beni", :resident, db => db.certificates.put(("anna", "winch"), row))
 }

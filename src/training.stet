@@ -49,9 +49,17 @@ table standing_of(is_verified: Bool, is_refused: Bool) -> Standing {
   false | false => :waiting
 }
 
-// A resident gets their own, and a forester gets everyone's.
-export query list(user: User, db: State) -> List<Training> {
-  access.certificates(db, user).map(((resident_id, saved)) => shown(db, resident_id, saved))
+export query mine(user: User, db: State) -> List<Training> {
+  readable(db, user, db.certificates.all().under(user.id).values())
+}
+
+export query to_review(user: User, db: State) -> List<Training> {
+  access.check_forester(user)
+  readable(db, user, db.certificates.all().values())
+}
+
+fn readable(db: State, user: User, rows: [Private<Certificate>]) -> List<Training> {
+  rows.filter_map(stored => shown(db, stored.owner, try access.read_personal(user, stored)))
 }
 
 export mutation submit(

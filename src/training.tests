@@ -1,4 +1,5 @@
-import server/scenarios { wait }
+import test_tabs { css }
+import server/scenarios
 import ./account { joined, signed_in }
 import ./main { play }
 import ./people { invited }
@@ -9,15 +10,15 @@ test "a resident can't verify training, whether it's theirs or a neighbor's" {
   play(() => {
     (anna, beni) = (joined("anna"), joined("beni"))
     anna.send(Server.training.submit(:chainsaw, "Module A, 2024"))
-    seen = Seen.of(anna.send(Server.training.list())[0])
+    seen = Seen.of(anna.send(Server.training.mine())[0])
     for caller in [copy anna, copy beni] {
       expect caller.send(Server.training.verify(seen)) fails e
         and e.message == "Only the forester can check training."
       expect caller.send(Server.training.refuse(seen, "No")) fails e and e.kind is :forbidden
     }
 
-    expect anna.send(Server.training.list())[0].standing is :waiting
-    expect beni.send(Server.training.list()).is_empty()
+    expect anna.send(Server.training.mine())[0].standing is :waiting
+    expect beni.send(Server.training.mine()).is_empty()
   })
 }
 
@@ -27,7 +28,7 @@ test "a resident who is made a forester can't verify their own training" {
     anna.send(Server.training.submit(:chainsaw, "Module A, 2024"))
     signed_in("forester").send(Server.people.set_role(anna_id, :forester))
     promoted = signed_in("anna")
-    seen = Seen.of(promoted.send(Server.training.list())[0])
+    seen = Seen.of(promoted.send(Server.training.to_review())[0])
     expect promoted.send(Server.training.verify(seen)) fails e
       and e.message == "Another forester has to check your own training."
   })
@@ -37,14 +38,50 @@ test "a certificate can't be swapped before it's verified, or changed afterward"
   play(() => {
     (anna, forester) = (joined("anna"), signed_in("forester"))
     anna.send(Server.training.submit(:chainsaw, "Module A, 2024"))
-    earlier = Seen.of(forester.send(Server.training.list())[0])
+    earlier = Seen.of(forester.send(Server.training.to_review())[0])
     anna.send(Server.training.submit(:chainsaw, "A video"))
     expect forester.send(Server.training.verify(earlier)) fails e and e.code == "changed_elsewhere"
 
-    forester.send(Server.training.verify(Seen.of(forester.send(Server.training.list())[0])))
+    forester.send(Server.training.verify(Seen.of(forester.send(Server.training.to_review())[0])))
     expect anna.send(Server.training.submit(:chainsaw, "Other")) fails e
       and e.message.contains("has been verified")
     expect anna.send(Server.training.withdraw(:chainsaw)) fails e
       and e.message.contains("has been verified")
+  })
+}
+
+test "a certificate is refused, corrected, verified and revoked, and its owner sees each step"
+    with test_tabs {
+  play(() => {
+    (anna, office) = (joined("anna").open_tab("/kit"), signed_in("forester").open_tab("/training"))
+    anna.click("Add Winch training")
+    anna.type("Who issued it, and when?", "My uncle")
+    anna.click("Send to the forester")
+    expect anna.texts(css(".courses .badge")) == ["To be checked"]
+
+    office.reload()
+    office.click("Refuse anna's winch training")
+    office.type("Reason", "That isn't a school.")
+    office.click("Refuse it")
+    expect scenarios.becomes_true(
+      15s,
+      () => anna.is_visible("The forester says: That isn't a school."),
+    )
+    anna.click("Correct Winch training")
+    anna.type("Who issued it, and when?", "Kelheim, 2025")
+    anna.click("Send to the forester")
+
+    office.reload()
+    expect office.is_visible("Kelheim, 2025")
+    office.click("Verify anna's winch training")
+    expect scenarios.becomes_true(15s, () => anna.texts(css(".courses .badge")) == ["Verified"])
+    expect not anna.is_visible("Withdraw Winch training")
+
+    office.click("Revoke anna's winch training")
+    office.type("Reason", "A mix-up.")
+    office.click("Revoke it")
+    expect scenarios.becomes_true(15s, () => anna.texts(css(".courses .badge")) == ["Not accepted"])
+    anna.click("Withdraw Winch training")
+    expect anna.is_visible("Add Winch training")
   })
 }

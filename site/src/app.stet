@@ -11,6 +11,7 @@ import ./plot_screen
 import ./plots_screen
 import ./reset_screens
 import ./sign_in { SignInForm }
+import ./training_screen
 
 // The page's settings, which an ordinary app leaves as they are.
 const config = site.Config {}

@@ -4,17 +4,20 @@ import widgets/toasts
 import ../../share/week { Weekday }
 import ../../src/profiles
 import ../../src/rows/resident { Profile }
+import ../../src/training
 import ./kit_parts { ToolBoxes }
 import ./layout { Shell }
+import ./own_training { OwnTraining }
 
 view KitScreen() at "/kit" in Shell {
   live saved = await Server.profiles.mine()
+  live courses = await Server.training.mine()
 
   <title>"My kit"</title>
   <header>
     <hgroup><h1>"What you bring"</h1><p>"We look for partners who have the rest."</p></hgroup>
   </header>
-  <ProfileForm saved={@saved}/>
+  <div class="sided"><ProfileForm saved={@saved}/><OwnTraining all={@courses}/></div>
 }
 
 view ProfileForm(saved: Profile) {

@@ -35,6 +35,7 @@ pub view Shell(children: view()) in Layout {
       <nav>
         <NavLink section="" icon={icons.tree_pine} label="Plots"/>
         if @me.is_forester {
+          <NavLink section="training" icon={icons.graduation_cap} label="Training"/>
           <NavLink section="people" icon={icons.users} label="People"/>
         } else {
           <NavLink section="kit" icon={icons.axe} label="My kit"/>
