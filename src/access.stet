@@ -4,6 +4,7 @@ import calls
 import server/backend { Tx, User }
 import server/private_rows { Private }
 import /share/kit { Course }
+import ./matching { Worker }
 import ./roles { Role }
 import ./rows/plot { Plot }
 import ./rows/resident { Certificate, Profile }
@@ -35,6 +36,17 @@ pub fn plot(db: State, id: Str) -> Plot {
 pub fn own_profile(db: State, user: User) -> Profile {
   check_resident(user)
   db.resident(user.id).profile
+}
+
+// This is none for a forester.
+pub fn as_worker(db: State, user: User) -> Worker? {
+  if is_forester(user) { none } else { Worker { id: user.id, kit: db.resident(user.id).kit() } }
+}
+
+// The residents whose kit and profile others may see in a search.
+pub fn open_to_requests(db: State) -> List<Worker> {
+  willing = db.residents.all().to_list().filter(((_, saved)) => saved.takes_requests())
+  willing.map(((id, saved)) => Worker { id, kit: saved.kit() })
 }
 
 // A personal row can be read by its owner and by the foresters.

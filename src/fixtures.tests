@@ -1,12 +1,75 @@
 // The plots, people and outings that the scenes start from. A scene begins on Monday, March 1,
 // 2027.
+import calls { Edit, Seen }
 import time { Date }
-import /share/kit { Kit }
+import server/scenarios { TestClient }
+import /share/kit { Course, Kit, Tool }
+import ./account { joined, signed_in }
+import ./partners
+import ./people { id_of }
+import ./plots
+import ./profiles
 import ./rows/plot { PlotDetails }
+import ./rows/resident { Profile }
+import ./training { Training }
 
 pub fn march(day: Int) -> Date { Date.of(2027, 3, day) else panic("March has no such day") }
 
 pub fn beeches() -> PlotDetails {
   needs = Kit { tools: [:chainsaw, :trailer], courses: [:chainsaw] }
   PlotDetails { name: "Buchenhang", steres: 10, last_day: march(31), needs }
+}
+
+pub data Neighbor { id: Text, client: TestClient }
+
+pub fn Neighbor.set_profile(self, profile: Profile) {
+  _ = @client.send(Server.profiles.save(Edit.of(@client.send(Server.profiles.mine()), profile)))
+}
+
+pub fn Neighbor.set_tools(self, tools: List<Tool>) {
+  @set_profile(Profile { tools, free_days: [:saturday] })
+}
+
+pub fn Neighbor.certificate(self, course: Course) -> Seen<Training> {
+  Seen.of(@client.send(Server.training.mine()).first_where(it => it.course == course) else never)
+}
+
+fn Neighbor.new(
+  forester: TestClient,
+  name: Str,
+  tools: List<Tool>,
+  courses: List<Course>,
+) -> Neighbor {
+  client = joined(name)
+  neighbor = Neighbor { id: id_of(forester, name), client }
+  neighbor.set_tools(tools)
+  for course in courses {
+    neighbor.client.send(Server.training.submit(course, "Kelheim, 2025"))
+    forester.send(Server.training.verify(neighbor.certificate(course)))
+  }
+
+  neighbor
+}
+
+// Anna has a trailer, and Beni has a saw and the training, which is just what the beeches take.
+pub data Cast { forester: TestClient, plot_id: Text, anna: Neighbor, beni: Neighbor }
+
+pub fn Cast.new() -> Cast {
+  forester = signed_in("forester")
+  Cast {
+    forester,
+    plot_id: forester.send(Server.plots.add(beeches())),
+    anna: Neighbor(forester, "anna", [:trailer], []),
+    beni: Neighbor(forester, "beni", [:chainsaw], [:chainsaw]),
+  }
+}
+
+// Adds a resident, whose training is verified.
+pub fn Cast.add(self, name: Str, tools: List<Tool>, courses: List<Course>) -> Neighbor {
+  Neighbor(@forester, name, tools, courses)
+}
+
+pub fn Cast.suggested_to(self, asker: Neighbor) -> List<Text> {
+  search = asker.client.send(Server.partners.search(@plot_id)) else never
+  search.partners.map(partner => copy partner.name)
 }

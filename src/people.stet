@@ -7,9 +7,11 @@ import fields
 import server/backend { After, Staff, Tx }
 import server/members
 import server/password_reset
+import /share/kit { Kit }
 import ./account { UserName }
 import ./account_mail
 import ./roles { Role }
+import ./rows/resident { Resident }
 import ./state { State, database }
 
 // If the role went to whoever joined first, a stranger could take over a new server. If no forester
@@ -29,6 +31,7 @@ pub data Person {
   name: Text,
   email: Text,
   role: Role,
+  kit: Kit,
   is_invited: Bool,
   is_disabled: Bool,
   may_change: Bool,
@@ -42,6 +45,7 @@ export query list(staff: Staff) -> List<Person> {
     name: account.name_of(database.state(), member.id),
     email: member.name,
     role: roles.with_rank(member.role),
+    kit: database.state().resident(member.id).kit().tidied(),
     is_invited: member.invited,
     is_disabled: member.disabled,
     may_change: member.id != staff.id,
@@ -70,16 +74,18 @@ Invitation is backend.Change {
 export mutation withdraw(staff: Staff, edit db: State, edit tx: Tx, id: Text) {
   members.withdraw_invitation(edit tx, id, members.as_staff(staff), database)
   db.names.remove(id)
+  update_exclusion(edit db, edit tx, id)
 }
 
-export mutation set_role(staff: Staff, edit _db: State, edit tx: Tx, id: Text, role: Role) {
+export mutation set_role(staff: Staff, edit db: State, edit tx: Tx, id: Text, role: Role) {
   members.set_role(edit tx, id, role.rank(), members.as_staff(staff), database)
+  update_exclusion(edit db, edit tx, id)
 }
 
 // For someone who has left. They're signed out and can't sign in, and their rows stay.
 export mutation set_disabled(
   staff: Staff,
-  edit _db: State,
+  edit db: State,
   edit tx: Tx,
   id: Text,
   is_disabled: Bool,
@@ -89,4 +95,14 @@ export mutation set_disabled(
   } else {
     members.enable(edit tx, id, members.as_staff(staff), database)
   }
+
+  update_exclusion(edit db, edit tx, id)
+}
+
+// The searches and the rules can't see accounts, so a resident's row says if they may take part.
+fn update_exclusion(edit db: State, edit tx: Tx, id: Str) {
+  may_take_part = tx.members.get(id) is some(member)
+    and not member.disabled
+    and roles.with_rank(member.role) is :resident
+  db.residents.put(id, Resident { ..db.resident(id), is_excluded: not may_take_part })
 }

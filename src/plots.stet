@@ -2,8 +2,11 @@
 import calls { Edit }
 import time { Date }
 import server/backend { Now, Staff, Tx, User }
+import /share/kit { Item }
 import ./access
 import ./forest_time { day_of }
+import ./matching
+import ./partners
 import ./rows/plot { Plot, PlotDetails }
 import ./state { State }
 
@@ -18,9 +21,20 @@ fn listed(id: Str, saved: Plot, now: Moment) -> ListedPlot {
   }
 }
 
+// How a plot suits the resident who is asking. A forester gets none.
+pub data Fit { brought: List<Item>, partner_count: Int }
+
 // The plots that have to be cleared soonest come first.
-export query list(_: User, now: Now, db: State) -> List<ListedPlot> {
-  access.plots(db).map(((id, saved)) => listed(id, saved, now)).sorted_by(it => it.details.last_day)
+export query list(user: User, now: Now, db: State) -> List<(ListedPlot, Fit?)> {
+  (asker, pool) = (access.as_worker(db, user), partners.neighbors(db, user))
+  access.plots(db).sorted_by(it => it.1.details.last_day).map(((id, saved)) => {
+    fit = asker.map(worker => Fit {
+      brought: worker.kit.items(),
+      partner_count: matching.suggest(saved.details.needs, worker, pool).size,
+    })
+
+    (listed(id, saved, now), fit)
+  })
 }
 
 export query one(_: User, now: Now, db: State, id: Text) -> ListedPlot {

@@ -77,6 +77,14 @@ pub State is saved_state.Stored {
     )
     proved require kept_training
 
+    kept_exclusions = tx.keeps_rule(
+      "only a forester shuts someone out or lets them back in",
+      residents.all_changes(before.residents, (id, _, _) => {
+        is_forester or after.resident(id).is_excluded == before.resident(id).is_excluded
+      }),
+    )
+    proved require kept_exclusions
+
     tx.guard_rule(
       "only its owner or a forester changes a certificate",
       is_forester

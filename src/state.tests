@@ -61,3 +61,9 @@ test "only its owner or a forester changes a certificate" {
   expect is_allowed("anna", :resident, db => db.certificates.put(("anna", "winch"), row))
   expect not is_allowed("beni", :resident, db => db.certificates.put(("anna", "winch"), row))
 }
+
+test "only a forester shuts someone out or lets them back in" {
+  excluded = Resident { ..sample_state().resident("anna"), is_excluded: true }
+  expect is_allowed("franz", :forester, db => db.residents.put("anna", excluded))
+  expect not is_allowed("anna", :resident, db => db.residents.put("anna", excluded))
+}

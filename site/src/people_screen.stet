@@ -7,6 +7,7 @@ import widgets/menus
 import widgets/toasts
 import ../../src/people { Person }
 import ../../src/roles { Role }
+import ./kit_parts { Chips }
 import ./layout { Field, Shell }
 
 view PeopleScreen() at "/people" in Shell {
@@ -14,6 +15,7 @@ view PeopleScreen() at "/people" in Shell {
   live columns = [
     column("name", "Name", also_shows: ["email"]),
     column("role", "Role", filter: true),
+    column("brings", "Tools and verified training", cell_class: "wrap", has_data: false),
     data_table.actions_column("Actions"),
   ]
   live table = data_table.table(@everyone, person => person.id, @columns, default_sort: "name")
@@ -31,6 +33,7 @@ view PeopleScreen() at "/people" in Shell {
       match field {
         "name" => <NameCell person={person}/>
         "role" => <RoleCell person={person}/>
+        "brings" => <Chips items={person.kit.items()}/>
         else => if person.may_change { <PersonMenu person={person}/> }
       }
     }

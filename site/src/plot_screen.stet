@@ -1,9 +1,11 @@
-// One plot, and what it requires.
+// One plot, what it requires, and who could work it.
 import widgets/dialog
 import ../../src/account
+import ../../src/partners
 import ../../src/plots { ListedPlot }
 import ./kit_parts { ItemIcon }
 import ./layout { Shell }
+import ./partner_list { PartnerList }
 import ./plot_forms { EditPlotDialog }
 import ./plots_screen { summary }
 import ./woodpile { Woodpile }
@@ -11,6 +13,7 @@ import ./woodpile { Woodpile }
 view PlotScreen(id: Text) at "/plots/{id}" in Shell {
   live me = await Server.account.me()
   live plot = await Server.plots.one(id)
+  live search = await Server.partners.search(id)
 
   <title>{@plot.details.name}</title>
   <header>
@@ -22,7 +25,12 @@ view PlotScreen(id: Text) at "/plots/{id}" in Shell {
     }
     if @me.is_forester { <ForesterButtons plot={@plot}/> }
   </header>
-  <About plot={@plot}/>
+  <div class="sided">
+    <div class="stack" style.--gap="2rem">
+      if @search is some(search) { <PartnerList search={search}/> }
+    </div>
+    <About plot={@plot}/>
+  </div>
 }
 
 view About(plot: ListedPlot) {

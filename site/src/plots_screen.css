@@ -9,3 +9,4 @@ h3 a { color: inherit; text-decoration: none }
 
 /* The link covers its whole card. */
 h3 a::after { content: ""; position: absolute; inset: 0; z-index: 1 }
+.status { margin-top: auto }

@@ -1,7 +1,7 @@
 // Every plot in the forest.
 import locale
 import ../../src/account
-import ../../src/plots { ListedPlot }
+import ../../src/plots { Fit, ListedPlot }
 import ./kit_parts { Chips }
 import ./layout { Shell }
 import ./plot_forms { NewPlotDialog }
@@ -10,8 +10,8 @@ import ./woodpile { Woodpile }
 view PlotsScreen() at "/" in Shell {
   live me = await Server.account.me()
   live listed = await Server.plots.list()
-  live open = @listed.filter(plot => plot.is_open)
-  live past = @listed.filter(plot => not plot.is_open).reversed()
+  live open = @listed.filter(((plot, _)) => plot.is_open)
+  live past = @listed.filter(((plot, _)) => not plot.is_open).reversed()
   var is_adding = false
 
   <title>"Plots"</title>
@@ -25,18 +25,18 @@ view PlotsScreen() at "/" in Shell {
   </header>
   if @open.is_empty() { <p class="empty">"No plots are open at the moment."</p> }
   <div class="plots open">
-    for plot in @open { <PlotCard plot={plot}/> }
+    for (plot, fit) in @open key plot.id { <PlotCard plot={plot} fit={fit}/> }
   </div>
   if not @past.is_empty() {
     <h2>"No longer open"</h2>
     <div class="plots past">
-      for plot in @past { <PlotCard plot={plot}/> }
+      for (plot, _) in @past key plot.id { <PlotCard plot={plot}/> }
     </div>
   }
   if @is_adding { <NewPlotDialog on.close={@is_adding = false}/> }
 }
 
-view PlotCard(plot: ListedPlot) {
+view PlotCard(plot: ListedPlot, fit: Fit? = none) {
   <article class="card plot">
     <Woodpile species={plot.details.species} steres={plot.details.steres}/>
     <div class="words">
@@ -44,7 +44,16 @@ view PlotCard(plot: ListedPlot) {
         <h3><a href="/plots/{plot.id}">{plot.details.name}</a></h3>
         <p>{summary(plot)}</p>
       </hgroup>
-      <Chips items={plot.details.needs.items()}/>
+      <Chips items={plot.details.needs.items()} marked={fit?.brought else []} mark="you have this"/>
+      if fit?.partner_count is some(count) {
+        <p class="status" class.success={count > 0}>
+          if count == 0 {
+            "No partner yet"
+          } else {
+            "{count.with_noun("possible partner", "possible partners")}"
+          }
+        </p>
+      }
     </div>
   </article>
 }

@@ -12,7 +12,13 @@ pub data Profile {
   is_looking: Bool = true,
 }
 
-pub data Resident { profile: Profile = Profile {}, verified: List<Course> = [] }
+pub data Resident {
+  profile: Profile = Profile {},
+  verified: List<Course> = [],
+  is_excluded: Bool = false,  // Their account is disabled, or has become a forester's.
+}
+
+pub fn Resident.takes_requests(self) -> Bool { @profile.is_looking and not @is_excluded }
 
 // Training that hasn't been verified is no part of what someone brings.
 pub fn Resident.kit(self) -> Kit {

@@ -1,0 +1,76 @@
+import test_tabs { css }
+import server/scenarios
+import ./fixtures { Cast }
+import ./main { play }
+import ./rows/resident { Profile }
+import ./training
+import ./people
+
+with scenarios
+
+test "partners are listed with the fewest unneeded tools first, and then by days in common"
+    with test_tabs {
+  play(() => {
+    cast = Cast()
+    _ = cast.add("alois", [:chainsaw, :trailer, :tractor], [:chainsaw])
+    _ = cast.add("bare", [], [:chainsaw])
+    cast.add("agnes", [], [:chainsaw])
+      .set_profile(Profile { tools: [:chainsaw], free_days: [:monday] })
+    _ = cast.add("zenzi", [:chainsaw, :winch], [:chainsaw])
+    cast.anna.set_tools([:trailer, :winch])
+
+    tab = cast.anna.client.open_tab("/")
+    expect tab.texts(css(".plot .marked span")) == ["Trailer"]
+    expect tab.is_visible("4 possible partners")
+    tab.click("Buchenhang")
+    expect tab.is_visible("You still need: chainsaw and chainsaw training.")
+    expect tab.texts(css(".partners h3")) == ["beni", "agnes", "zenzi", "alois"]
+    expect tab.texts(css(".days"))[..2] == ["Both usually free: Sat", "No usual days in common"]
+    expect tab.texts(css(".spare")) == [
+      "1 unneeded tool between you: winch",
+      "1 unneeded tool between you: winch",
+      "2 unneeded tools between you: winch × 2",
+      "3 unneeded tools between you: trailer, winch, tractor",
+    ]
+  })
+}
+
+test "training counts for nothing until it's verified, even one's own" with test_tabs {
+  play(() => {
+    cast = Cast()
+    cilli = cast.add("cilli", [:chainsaw], [])
+    cilli.client.send(Server.training.submit(:chainsaw, "Module A"))
+    expect cast.suggested_to(cast.anna) == ["beni"]
+    expect cilli.client.open_tab("/plots/{cast.plot_id}")
+      .is_visible("No single neighbor has all that you lack.")
+    cast.forester.send(Server.training.verify(cilli.certificate(:chainsaw)))
+    expect cast.suggested_to(cast.anna) == ["beni", "cilli"]
+      and cast.suggested_to(cilli) == ["anna"]
+  })
+}
+
+test "nobody is suggested who has opted out, been disabled or become a forester" with test_tabs {
+  play(() => {
+    cast = Cast()
+    match each("opted out", "disabled", "promoted") {
+      "opted out" => cast.beni.set_profile(Profile { tools: [:chainsaw], is_looking: false })
+      "disabled" => cast.forester.send(Server.people.set_disabled(cast.beni.id, true))
+      else => cast.forester.send(Server.people.set_role(cast.beni.id, :forester))
+    }
+
+    tab = cast.anna.client.open_tab("/plots/{cast.plot_id}")
+    expect tab.is_visible("Nobody offers this yet: chainsaw and chainsaw training.")
+  })
+}
+
+test "a disabled forester is only suggested again once they're an enabled resident" {
+  play(() => {
+    cast = Cast()
+    cast.forester.send(Server.people.set_role(cast.beni.id, :forester))
+    cast.forester.send(Server.people.set_disabled(cast.beni.id, true))
+    cast.forester.send(Server.people.set_role(cast.beni.id, :resident))
+    expect cast.suggested_to(cast.anna).is_empty()
+    cast.forester.send(Server.people.set_disabled(cast.beni.id, false))
+    expect cast.suggested_to(cast.anna) == ["beni"]
+  })
+}
