@@ -4,7 +4,10 @@ import server/members
 import server/private_rows { Private }
 import server/saved_state
 import server/store
+import ./forest_rules
+import ./matching
 import ./roles { Role }
+import ./rows/outing { Outing, OutingIndexes }
 import ./rows/plot { Plot }
 import ./rows/resident { Certificate, Resident }
 
@@ -20,12 +23,23 @@ pub type State {
 
   // By the resident's id and the course's name.
   pub certificates: store.Table<(Text, Text), Private<Certificate>> = store.Table(),
+  pub outings: store.Table<Text, Outing, store.InMemory, OutingIndexes> = store.Table(),  // by id
 }
 
 pub State is store.Tables
 
 // A resident has no row until something is saved about them.
 pub fn State.resident(self, id: Str) -> Resident { @residents.get(id) else Resident {} }
+
+// Whether the plot is open on the outing's day, the pair covers it, and both may take part.
+pub fn State.is_workable(self, outing: Outing) -> Bool {
+  plot = @plots.get(outing.plot_id) else return false
+  (proposer, partner) = (@resident(outing.proposer_id), @resident(outing.partner_id))
+  plot.is_open_on(outing.day)
+    and matching.covers(plot.details.needs, proposer.kit(), partner.kit())
+    and not proposer.is_excluded
+    and not partner.is_excluded
+}
 
 pub const database = saved_state.Database<State>.new()
 
@@ -48,47 +62,65 @@ pub State is saved_state.Stored {
   // nothing is saved. Each `proved require` has `stet prove` show that no change can break it.
   fn rules(before: State, after: State, edit tx: saved_state.Tx) {
     // A new table won't compile until it's listed here.
-    State { names, plots, residents, certificates } = after
-    is_forester = tx.role >= Role.forester.rank()
+    State { names: _, plots: _, residents: _, certificates: _, outings: _ } = after
+    kept_pairs = tx.keeps_rule("nobody works alone", forest_rules.nobody_is_alone(before, after))
+    proved require kept_pairs
 
-    only_own_name = names.all_changes(before.names, (id, _, _) => id == tx.user_id)
-    tx.guard_rule("only a forester can set someone else's name", only_own_name or is_forester)
+    kept_consent = tx.keeps_rule(
+      "one resident proposes, and only the other can agree",
+      forest_rules.both_consent(before, after, tx),
+    )
+    proved require kept_consent
+
+    kept_approvals = tx.keeps_rule(
+      "only a forester approves an outing, only as it was agreed, and never their own",
+      forest_rules.forester_approves(before, after, tx),
+    )
+    proved require kept_approvals
+
+    kept_training = tx.keeps_rule(
+      "only a forester verifies training or takes that back, and never their own",
+      forest_rules.forester_verifies(before, after, tx),
+    )
+    proved require kept_training
+
+    kept_cover = tx.keeps_rule(
+      "an outing only goes ahead if the pair covers an open plot, on a day that hasn't passed",
+      forest_rules.only_workable_go_ahead(before, after, tx),
+    )
+    proved require kept_cover
+
+    kept_outings = tx.keeps_rule(
+      "an outing keeps its pair and plot, and only they or a forester change it, until it ends",
+      forest_rules.outings_are_own(before, after, tx),
+    )
+    proved require kept_outings
 
     kept_plots = tx.keeps_rule(
       "only a forester lists or changes a plot, and none is removed",
-      plots.all_changes(before.plots, (_, _, new_plot) => is_forester and new_plot is not none),
+      forest_rules.forester_lists_plots(before, after, tx),
     )
     proved require kept_plots
 
     kept_profiles = tx.keeps_rule(
       "only a resident changes their own tools and details",
-      residents.all_changes(before.residents, (id, _, _) => {
-        id == tx.user_id or after.resident(id).profile == before.resident(id).profile
-      }),
+      forest_rules.profiles_are_own(before, after, tx),
     )
     proved require kept_profiles
 
-    kept_training = tx.keeps_rule(
-      "only a forester verifies training or takes that back, and never their own",
-      residents.all_changes(before.residents, (id, _, _) => {
-        (is_forester and id != tx.user_id)
-          or after.resident(id).verified == before.resident(id).verified
-      }),
-    )
-    proved require kept_training
-
     kept_exclusions = tx.keeps_rule(
       "only a forester shuts someone out or lets them back in",
-      residents.all_changes(before.residents, (id, _, _) => {
-        is_forester or after.resident(id).is_excluded == before.resident(id).is_excluded
-      }),
+      forest_rules.forester_excludes(before, after, tx),
     )
     proved require kept_exclusions
 
     tx.guard_rule(
+      "only a forester can set someone else's name",
+      forest_rules.names_are_own(before, after, tx),
+    )
+    tx.guard_rule(
       "only its owner or a forester changes a certificate",
-      is_forester
-        or certificates.all_changes(before.certificates, (key, _, _) => key.0 == tx.user_id),
+      forest_rules.certificates_are_own(before, after, tx),
     )
   }
 }

@@ -1,6 +1,7 @@
 // These tests break each rule in `State.rules` on purpose. The mutations never do, so nothing else
 // would notice if a rule were weakened or removed.
 import ./fixtures { beeches, march }
+import ./rows/outing { Status }
 import ./rows/resident { Profile }
 
 // Anna and Beni cover the plot between them.
@@ -13,7 +14,20 @@ fn sample_state() -> State {
     verified: [:chainsaw],
   })
 
+  for status in Status.all { sample.outings.put(status.name, outing_that_is(status)) }
+  sample.outings.put("yesterday", Outing { ..outing_that_is(:agreed), day: march(1) })
   sample
+}
+
+// Each has a day of its own.
+fn outing_that_is(status: Status) -> Outing {
+  Outing {
+    plot_id: "beeches",
+    day: march(10 + Int(status)),
+    proposer_id: "anna",
+    partner_id: "beni",
+    status,
+  }
 }
 
 // Returns whether the rules let someone make this edit on March 2.
@@ -66,4 +80,75 @@ test "only a forester shuts someone out or lets them back in" {
   excluded = Resident { ..sample_state().resident("anna"), is_excluded: true }
   expect is_allowed("franz", :forester, db => db.residents.put("anna", excluded))
   expect not is_allowed("anna", :resident, db => db.residents.put("anna", excluded))
+}
+
+// ## Outings
+
+fn may_save(user_id: Str, role: Role, id: Str, outing: Outing) -> Bool {
+  is_allowed(user_id, role, db => db.outings.put(id, outing))
+}
+
+fn may_move(user_id: Str, role: Role, from: Status, to: Status) -> Bool {
+  may_save(user_id, role, from.name, Outing { ..outing_that_is(from), status: to })
+}
+
+test "nobody works alone, even with all that the plot takes" {
+  partner_id = each("anna", "beni")
+  is_saved = is_allowed("beni", :resident, db => {
+    _ = db.residents.update("beni", beni => beni.profile.tools.push(:trailer))
+    db.outings.put("new", Outing { ..outing_that_is(:proposed), proposer_id: "beni", partner_id })
+  })
+
+  expect is_saved == (partner_id == "anna")
+}
+
+test "one resident proposes, and only the other can agree, to the day that was proposed" {
+  caller = each("anna", "beni", "cilli")
+  expect may_save(caller, :resident, "new", outing_that_is(:proposed)) == (caller == "anna")
+  expect may_move(caller, :resident, :proposed, :agreed) == (caller == "beni")
+  expect not may_move("franz", :forester, :proposed, :agreed)
+  another_day = Outing { ..outing_that_is(:agreed), day: march(25) }
+  expect not may_save(caller, :resident, each("new", "proposed", "agreed"), another_day)
+}
+
+test "only a forester approves an outing, only as it was agreed, and never their own" {
+  expect may_move("franz", :forester, :agreed, :approved)
+  expect not may_move("anna", each(:resident, :forester), :agreed, :approved)
+  expect not may_move("franz", :forester, :proposed, :approved)
+  expect not may_move("anna", :resident, :agreed, :done)
+  another_day = Outing { ..outing_that_is(:approved), day: march(25) }
+  expect not may_save("franz", :forester, each("new", "agreed", "approved"), another_day)
+}
+
+test "an outing doesn't go ahead once its day has passed, or on a plot that it doesn't cover" {
+  expect not may_save("franz", :forester, "yesterday", Outing {
+    ..outing_that_is(:approved),
+    day: march(1),
+  })
+
+  expect not may_save("anna", :resident, "new", Outing {
+    ..outing_that_is(:proposed),
+    partner_id: "cilli",
+  })
+}
+
+test "an outing keeps its pair and plot, and only they or a forester change it, until it has ended" {
+  expect may_move("beni", :resident, :approved, :cancelled)
+  expect not may_move("cilli", :resident, :approved, :cancelled)
+  expect not may_move("anna", :resident, :cancelled, :proposed)
+  expect not may_save("anna", :resident, "agreed", Outing {
+    ..outing_that_is(:cancelled),
+    partner_id: "cilli",
+  })
+
+  expect not is_allowed("franz", :forester, db => db.outings.remove("agreed"))
+}
+
+test "the store won't book a person or a plot twice on one day" {
+  (outings, agreed) = (sample_state().outings, outing_that_is(:agreed))
+  others = Outing { ..agreed, plot_id: "oaks", proposer_id: "cilli", partner_id: "dora" }
+  expect not outings.has_conflict("new", others)
+  expect outings.has_conflict("new", Outing { ..others, plot_id: "beeches" })
+  expect outings.has_conflict("new", Outing { ..others, partner_id: "anna" })
+  expect outings.has_conflict("new", Outing { ..others, proposer_id: "beni" })
 }

@@ -68,6 +68,7 @@ view CourseRow(course: Course, sent: Training?) {
 
 view CertificateDialog(course: Course, evidence: Str, on.close) {
   <dialog.Dialog aria-label="Your certificate" on.close={on.close()}>
+    // allow(unchecked-edit): only its owner sends this, and a verified one is never replaced.
     <form
       on.submit={
         await Server.training.submit(course, form)

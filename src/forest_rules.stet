@@ -1,0 +1,89 @@
+// What each of the rules in `State.rules` means. Each looks only at the rows that a change touched.
+// The mutations make their own checks and don't call these, so that one slip can't change both.
+import server/saved_state { Tx }
+import ./forest_time { day_of }
+import ./roles { Role }
+import ./rows/outing { Outing }
+import ./state { State }
+
+fn is_by_forester(tx: Tx) -> Bool { tx.role >= Role.forester.rank() }
+
+// ## People and plots
+
+pub fn names_are_own(before: State, after: State, tx: Tx) -> Bool {
+  is_by_forester(tx) or after.names.all_changes(before.names, (id, _, _) => id == tx.user_id)
+}
+
+pub fn certificates_are_own(before: State, after: State, tx: Tx) -> Bool {
+  is_by_forester(tx) or after.certificates.all_changes(before.certificates, (key, _, _) => key.0 == tx.user_id)
+}
+
+pub fn profiles_are_own(before: State, after: State, tx: Tx) -> Bool {
+  after.residents.all_changes(before.residents, (id, _, _) => {
+    id == tx.user_id or after.resident(id).profile == before.resident(id).profile
+  })
+}
+
+pub fn forester_verifies(before: State, after: State, tx: Tx) -> Bool {
+  after.residents.all_changes(before.residents, (id, _, _) => {
+    (is_by_forester(tx) and id != tx.user_id) or after.resident(id).verified == before.resident(id).verified
+  })
+}
+
+pub fn forester_excludes(before: State, after: State, tx: Tx) -> Bool {
+  after.residents.all_changes(before.residents, (id, _, _) => {
+    is_by_forester(tx) or after.resident(id).is_excluded == before.resident(id).is_excluded
+  })
+}
+
+pub fn forester_lists_plots(before: State, after: State, tx: Tx) -> Bool {
+  after.plots.all_changes(before.plots, (_, _, row) => is_by_forester(tx) and row is not none)
+}
+
+// ## Outings
+
+pub fn nobody_is_alone(before: State, after: State) -> Bool {
+  after.outings.all_new_values(before.outings, it => (it.proposer_id, it.partner_id), ids => ids.0 != ids.1)
+}
+
+pub fn both_consent(before: State, after: State, tx: Tx) -> Bool {
+  after.outings.all_changes(before.outings, (_, was, row) => {
+    outing = row else return true
+    match outing.status {
+      :proposed => tx.user_id == outing.proposer_id
+      :agreed => tx.user_id == outing.partner_id and was == Outing { ..outing, status: :proposed }
+      else => true
+    }
+  })
+}
+
+pub fn forester_approves(before: State, after: State, tx: Tx) -> Bool {
+  after.outings.all_changes(before.outings, (_, was, row) => {
+    outing = row else return true
+    may_approve = is_by_forester(tx) and not outing.includes(tx.user_id)
+    match outing.status {
+      :approved => may_approve and was == Outing { ..outing, status: :agreed }
+      :done => was is some(earlier) and earlier.status is :approved and earlier.day == outing.day
+      else => true
+    }
+  })
+}
+
+pub fn only_workable_go_ahead(before: State, after: State, tx: Tx) -> Bool {
+  after.outings.all_changes(before.outings, (_, _, row) => {
+    outing = row else return true
+    not outing.status.is_open or (after.is_workable(outing) and day_of(tx.now) <= outing.day)
+  })
+}
+
+pub fn outings_are_own(before: State, after: State, tx: Tx) -> Bool {
+  after.outings.all_changes(before.outings, (_, was, row) => {
+    earlier = was else return true
+    later = row else return false
+    earlier.status.is_open
+      and (is_by_forester(tx) or earlier.includes(tx.user_id))
+      and later.plot_id == earlier.plot_id
+      and later.includes(earlier.proposer_id)
+      and later.includes(earlier.partner_id)
+  })
+}

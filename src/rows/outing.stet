@@ -1,0 +1,60 @@
+// Two residents' day on a plot, as it's saved.
+import time { Date }
+import server/store
+import /share/wood { Steres }
+
+// An outing goes from proposed to agreed, approved and done, unless it's called off on the way.
+// - `is_open`: something more can happen to it.
+// - `is_booked`: it holds its day, for the two people and for the plot.
+pub table Status | is_open: Bool | is_booked: Bool {
+  proposed | true | false
+  agreed | true | true
+  approved | true | true
+  done | false | true
+  declined | false | false
+  rejected | false | false
+  cancelled | false | false
+}
+
+// The proposer is whichever of the two named the day, and the partner is the one who has to agree.
+pub data Outing {
+  plot_id: Text,
+  day: Date,
+  proposer_id: Text,
+  partner_id: Text,
+  status: Status = :proposed,
+  hauled: Steres = 0,
+}
+
+pub fn Outing.includes(self, id: Str) -> Bool {
+  claim result == (@proposer_id == id or @partner_id == id)
+
+  @proposer_id == id or @partner_id == id
+}
+
+pub fn Outing.other_than(self, id: Str) -> Text {
+  if @proposer_id == id { @partner_id } else { @proposer_id }
+}
+
+pub fn Outing.is_coming(self, today: Date) -> Bool { @status.is_open and today <= @day }
+
+pub data OutingIndexes {
+  person: store.Index<Text>,
+  plot: store.Index<Text>,
+  booked_person: store.Index<(Text, Date)>,
+  booked_plot: store.Index<(Text, Date)>,
+}
+
+pub OutingIndexes is store.Indexes<Text, Outing> {
+  fn add_keys(edit self, _id: Text, outing: Outing) {
+    @person.add(outing.proposer_id)
+    @person.add(outing.partner_id)
+    @plot.add(outing.plot_id)
+    if not outing.status.is_booked { return }
+
+    // The store refuses any change that would book a person or a plot twice on one day.
+    @booked_person.add_unique((outing.proposer_id, outing.day))
+    @booked_person.add_unique((outing.partner_id, outing.day))
+    @booked_plot.add_unique((outing.plot_id, outing.day))
+  }
+}
