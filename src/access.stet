@@ -4,8 +4,10 @@ import calls
 import server/backend { Tx, User }
 import server/private_rows { Private }
 import /share/kit { Course }
+import /share/stage { Stage, Step }
 import ./matching { Worker }
 import ./roles { Role }
+import ./rows/outing { Outing }
 import ./rows/plot { Plot }
 import ./rows/resident { Certificate, Profile }
 import ./state { State }
@@ -76,4 +78,53 @@ pub fn check_may_verify(tx: Tx, resident_id: Str) {
   if resident_id == tx.user_id {
     fail calls.forbidden("Another forester has to check your own training.")
   }
+}
+
+// ## Outings
+
+pub fn check_may_ask(db: State, user: User, plot_id: Str, partner_id: Str) {
+  check_resident(user)
+  _ = plot(db, plot_id)
+  if db.residents.get(partner_id)?.takes_requests() != true {
+    fail calls.invalid("They aren't looking for a partner at the moment.")
+  }
+}
+
+pub type Part = proposer | partner | forester
+
+// Someone in the pair is never its forester, even if they've been made one since.
+pub fn part_in(saved: Outing, user_id: Str, rank: Int) -> Part? {
+  if user_id == saved.proposer_id { return :proposer }
+  if user_id == saved.partner_id { return :partner }
+  if roles.with_rank(rank) is :forester { :forester } else { none }
+}
+
+pub fn outing(db: State, id: Str, user_id: Str, rank: Int) -> (Outing, Part) {
+  if db.outings.get(id) is some(saved) and part_in(saved, user_id, rank) is some(part) {
+    return (saved, part)
+  }
+
+  fail calls.not_found("There's no such outing.")
+}
+
+pub fn outing_ids(db: State, user: User) -> List<Text> {
+  if is_forester(user) { db.outings.all().keys() } else { db.outings_of(user.id).keys() }
+}
+
+// Why someone may not take a step, or none if they may. The first row that matches wins. The page's
+// buttons come from this too.
+pub table step_refusal(step: Step, part: Part, stage: Stage) -> Str? {
+  _                        | _         | :done or :declined or :rejected or :cancelled => "That outing is over."
+  :accept or :approve      | _         | :expired               => "That day has already passed."
+  :accept                  | :partner  | :proposed              => none
+  :accept                  | _         | :proposed              => "Only the person who was asked can accept."
+  :accept                  | _         | _                      => "That's already agreed."
+  :approve                 | :forester | :agreed                => none
+  :approve                 | :forester | :proposed              => "The two haven't agreed yet."
+  :approve                 | :forester | _                      => "That's already approved."
+  :approve                 | _         | _                      => "Only the forester can approve an outing."
+  :change_day              | :forester | _                      => "The pair chooses the day."
+  :change_day or :call_off | _         | _                      => none
+  :report_back             | _         | :under_way or :overdue => none
+  :report_back             | _         | _                      => "That outing hasn't begun."
 }

@@ -4,9 +4,12 @@ import calls { Edit, Seen }
 import time { Date }
 import server/scenarios { TestClient }
 import /share/kit { Course, Kit, Tool }
+import /share/stage { Stage }
 import ./account { joined, signed_in }
+import ./outings { ListedOuting, Terms }
 import ./partners
 import ./people { id_of }
+import ./planning
 import ./plots
 import ./profiles
 import ./rows/plot { PlotDetails }
@@ -73,3 +76,31 @@ pub fn Cast.suggested_to(self, asker: Neighbor) -> List<Text> {
   search = asker.client.send(Server.partners.search(@plot_id)) else never
   search.partners.map(partner => copy partner.name)
 }
+
+// ## Outings
+// Each of these is on the beeches, on a day in March, and returns the outing's id.
+
+pub fn Cast.propose(self, proposer: Neighbor, partner: Neighbor, day: Int) -> Text {
+  proposer.client.send(Server.planning.propose(@plot_id, partner.id, march(day)))
+}
+
+pub fn Cast.proposed(self, day: Int) -> Text { @propose(@anna, @beni, day) }
+
+pub fn Cast.agreed(self, day: Int) -> Text {
+  id = @proposed(day)
+  @beni.client.send(Server.planning.accept(@seen(id)))
+  id
+}
+
+pub fn Cast.approved(self, day: Int) -> Text {
+  id = @agreed(day)
+  @forester.send(Server.planning.approve(@seen(id)))
+  id
+}
+
+fn Cast.outing(self, id: Str) -> ListedOuting {
+  @forester.send(Server.outings.list()).first_where(it => it.terms.id == id) else never
+}
+
+pub fn Cast.seen(self, id: Str) -> Seen<Terms> { Seen.of(@outing(id).terms) }
+pub fn Cast.stage(self, id: Str) -> Stage { @outing(id).stage }

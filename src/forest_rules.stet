@@ -15,7 +15,8 @@ pub fn names_are_own(before: State, after: State, tx: Tx) -> Bool {
 }
 
 pub fn certificates_are_own(before: State, after: State, tx: Tx) -> Bool {
-  is_by_forester(tx) or after.certificates.all_changes(before.certificates, (key, _, _) => key.0 == tx.user_id)
+  is_by_forester(tx)
+    or after.certificates.all_changes(before.certificates, (key, _, _) => key.0 == tx.user_id)
 }
 
 pub fn profiles_are_own(before: State, after: State, tx: Tx) -> Bool {
@@ -26,7 +27,8 @@ pub fn profiles_are_own(before: State, after: State, tx: Tx) -> Bool {
 
 pub fn forester_verifies(before: State, after: State, tx: Tx) -> Bool {
   after.residents.all_changes(before.residents, (id, _, _) => {
-    (is_by_forester(tx) and id != tx.user_id) or after.resident(id).verified == before.resident(id).verified
+    (is_by_forester(tx) and id != tx.user_id)
+      or after.resident(id).verified == before.resident(id).verified
   })
 }
 
@@ -43,7 +45,11 @@ pub fn forester_lists_plots(before: State, after: State, tx: Tx) -> Bool {
 // ## Outings
 
 pub fn nobody_is_alone(before: State, after: State) -> Bool {
-  after.outings.all_new_values(before.outings, it => (it.proposer_id, it.partner_id), ids => ids.0 != ids.1)
+  after.outings.all_new_values(
+    before.outings,
+    it => (it.proposer_id, it.partner_id),
+    ids => ids.0 != ids.1,
+  )
 }
 
 pub fn both_consent(before: State, after: State, tx: Tx) -> Bool {
@@ -85,5 +91,12 @@ pub fn outings_are_own(before: State, after: State, tx: Tx) -> Bool {
       and later.plot_id == earlier.plot_id
       and later.includes(earlier.proposer_id)
       and later.includes(earlier.partner_id)
+  })
+}
+
+pub fn history_only_grows(before: State, after: State, tx: Tx) -> Bool {
+  after.entries.all_changes(before.entries, (key, was, _) => {
+    outing = after.outings.get(key.0) else return false
+    was is none and (is_by_forester(tx) or outing.includes(tx.user_id))
   })
 }

@@ -3,8 +3,10 @@ import server/backend
 import server/http
 import ./account
 import ./account_mail
+import ./outings
 import ./partners
 import ./people
+import ./planning
 import ./plots
 import ./profiles
 import ./reset
@@ -21,8 +23,10 @@ pub fn config() -> http.Config {
 // A file's add_routes serves its queries and mutations.
 pub fn add(edit router: backend.Router) {
   account.add_routes(edit router)
+  outings.add_routes(edit router)
   partners.add_routes(edit router)
   people.add_routes(edit router)
+  planning.add_routes(edit router)
   plots.add_routes(edit router)
   profiles.add_routes(edit router)
   reset.add_routes(edit router)

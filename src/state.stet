@@ -7,7 +7,7 @@ import server/store
 import ./forest_rules
 import ./matching
 import ./roles { Role }
-import ./rows/outing { Outing, OutingIndexes }
+import ./rows/outing { Entry, Outing, OutingIndexes }
 import ./rows/plot { Plot }
 import ./rows/resident { Certificate, Resident }
 
@@ -24,12 +24,19 @@ pub type State {
   // By the resident's id and the course's name.
   pub certificates: store.Table<(Text, Text), Private<Certificate>> = store.Table(),
   pub outings: store.Table<Text, Outing, store.InMemory, OutingIndexes> = store.Table(),  // by id
+
+  // By the outing's id and the entry's own. The outing is the owner.
+  pub entries: store.Table<(Text, Text), Private<Entry>> = store.Table(),
 }
 
 pub State is store.Tables
 
 // A resident has no row until something is saved about them.
 pub fn State.resident(self, id: Str) -> Resident { @residents.get(id) else Resident {} }
+
+pub fn State.outings_of(self, resident_id: Str) -> Map<Text, Outing> {
+  @outings.all_with_key(it => it.person, resident_id).to_map()
+}
 
 // Whether the plot is open on the outing's day, the pair covers it, and both may take part.
 pub fn State.is_workable(self, outing: Outing) -> Bool {
@@ -62,7 +69,7 @@ pub State is saved_state.Stored {
   // nothing is saved. Each `proved require` has `stet prove` show that no change can break it.
   fn rules(before: State, after: State, edit tx: saved_state.Tx) {
     // A new table won't compile until it's listed here.
-    State { names: _, plots: _, residents: _, certificates: _, outings: _ } = after
+    State { names: _, plots: _, residents: _, certificates: _, outings: _, entries: _ } = after
     kept_pairs = tx.keeps_rule("nobody works alone", forest_rules.nobody_is_alone(before, after))
     proved require kept_pairs
 
@@ -114,6 +121,10 @@ pub State is saved_state.Stored {
     )
     proved require kept_exclusions
 
+    tx.guard_rule(
+      "an outing's history is only added to, in one's own outings",
+      forest_rules.history_only_grows(before, after, tx),
+    )
     tx.guard_rule(
       "only a forester can set someone else's name",
       forest_rules.names_are_own(before, after, tx),

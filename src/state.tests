@@ -16,7 +16,12 @@ fn sample_state() -> State {
 
   for status in Status.all { sample.outings.put(status.name, outing_that_is(status)) }
   sample.outings.put("yesterday", Outing { ..outing_that_is(:agreed), day: march(1) })
+  sample.entries.put(("agreed", "1"), entry_by("beni"))
   sample
+}
+
+fn entry_by(author_id: Str) -> Private<Entry> {
+  Private("agreed", Entry { at: Moment.epoch(), author_id, event: :agreed })
 }
 
 // Each has a day of its own.
@@ -151,4 +156,14 @@ test "the store won't book a person or a plot twice on one day" {
   expect outings.has_conflict("new", Outing { ..others, plot_id: "beeches" })
   expect outings.has_conflict("new", Outing { ..others, partner_id: "anna" })
   expect outings.has_conflict("new", Outing { ..others, proposer_id: "beni" })
+}
+
+test "an outing's history is only added to, in one's own outings" {
+  expect is_allowed("anna", :resident, db => db.entries.put(("agreed", "2"), entry_by("anna")))
+  expect not is_allowed(
+    "cilli",
+    :resident,
+    db => db.entries.put(("agreed", "2"), entry_by("cilli")),
+  )
+  expect not is_allowed("franz", :forester, db => db.entries.remove(("agreed", "1")))
 }

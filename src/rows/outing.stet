@@ -1,19 +1,20 @@
 // Two residents' day on a plot, as it's saved.
 import time { Date }
 import server/store
+import /share/stage { Stage }
 import /share/wood { Steres }
 
 // An outing goes from proposed to agreed, approved and done, unless it's called off on the way.
 // - `is_open`: something more can happen to it.
 // - `is_booked`: it holds its day, for the two people and for the plot.
 pub table Status | is_open: Bool | is_booked: Bool {
-  proposed | true | false
-  agreed | true | true
-  approved | true | true
-  done | false | true
-  declined | false | false
-  rejected | false | false
-  cancelled | false | false
+  proposed       | true          | false
+  agreed         | true          | true
+  approved       | true          | true
+  done           | false         | true
+  declined       | false         | false
+  rejected       | false         | false
+  cancelled      | false         | false
 }
 
 // The proposer is whichever of the two named the day, and the partner is the one who has to agree.
@@ -26,17 +27,28 @@ pub data Outing {
   hauled: Steres = 0,
 }
 
-pub fn Outing.includes(self, id: Str) -> Bool {
-  claim result == (@proposer_id == id or @partner_id == id)
-
-  @proposer_id == id or @partner_id == id
-}
+pub fn Outing.includes(self, id: Str) -> Bool { @proposer_id == id or @partner_id == id }
 
 pub fn Outing.other_than(self, id: Str) -> Text {
   if @proposer_id == id { @partner_id } else { @proposer_id }
 }
 
 pub fn Outing.is_coming(self, today: Date) -> Bool { @status.is_open and today <= @day }
+
+pub fn Outing.stage(self, today: Date) -> Stage {
+  match @status {
+    :proposed | :agreed if @day < today => :expired
+    :approved if @day < today => :overdue
+    :approved if @day == today => :under_way
+    :proposed => :proposed
+    :agreed => :agreed
+    :approved => :approved
+    :done => :done
+    :declined => :declined
+    :rejected => :rejected
+    :cancelled => :cancelled
+  }
+}
 
 pub data OutingIndexes {
   person: store.Index<Text>,
@@ -58,3 +70,13 @@ pub OutingIndexes is store.Indexes<Text, Outing> {
     @booked_plot.add_unique((outing.plot_id, outing.day))
   }
 }
+
+pub type Event =
+  | proposed(day: Date)
+  | agreed
+  | approved
+  | called_off(reason: Text)
+  | returned(hauled: Int)
+
+// One line of an outing's history.
+pub data Entry { at: Moment, author_id: Text, event: Event }

@@ -1,0 +1,46 @@
+// Why an outing can't go ahead, in words for the people who are planning it.
+import time { Date }
+import ./account { name_of }
+import ./matching
+import ./rows/outing { Outing }
+import ./state { State }
+
+// `id` is the outing's own, so that it isn't taken to clash with itself.
+pub fn find(db: State, id: Str, outing: Outing, today: Date) -> Text? {
+  claim if result is none { db.is_workable(outing) and today <= outing.day }
+
+  if outing.day < today { return "That day has already passed." }
+  if not db.is_workable(outing) { return why_unworkable(db, outing) }
+  clash(db, id, outing)
+}
+
+pub fn why_unworkable(db: State, outing: Outing) -> Text {
+  plot = db.plots.get(outing.plot_id) else panic("a plot is never removed")
+  if plot.is_closed { return "The plot has been closed." }
+  if not plot.is_open_on(outing.day) { return "That's after the plot's last day." }
+
+  (proposer, partner) = (db.resident(outing.proposer_id), db.resident(outing.partner_id))
+  if proposer.is_excluded or partner.is_excluded {
+    absent_id = if proposer.is_excluded { outing.proposer_id } else { outing.partner_id }
+    return "{name_of(db, absent_id)} no longer takes part."
+  }
+
+  missing = matching.missing(plot.details.needs, proposer.kit(), partner.kit())
+  "The pair lacks: {missing.map(item => item.label().lower_ascii()).join(", ")}."
+}
+
+fn clash(db: State, id: Str, outing: Outing) -> Text? {
+  for person_id in [outing.proposer_id, outing.partner_id] {
+    if db.outings.find(it => it.booked_person, (person_id, outing.day)) is some((other, _))
+        and other != id {
+      return "{name_of(db, person_id)} already has an outing that day."
+    }
+  }
+
+  if db.outings.find(it => it.booked_plot, (outing.plot_id, outing.day)) is some((other, _))
+      and other != id {
+    return "Another pair has the plot that day."
+  }
+
+  none
+}

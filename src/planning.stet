@@ -1,0 +1,116 @@
+// The steps of an outing, from the first proposal to the report that both are back.
+import calls { Seen }
+import time { Date }
+import server/backend { Tx, User }
+import /share/stage { Step }
+import /share/wood { Steres }
+import ./access
+import ./forest_time { day_of }
+import ./history
+import ./obstacles
+import ./outings { Terms }
+import ./rows/outing { Outing, Status }
+import ./rows/resident { Reason }
+import ./state { State }
+
+// This keeps one resident from flooding the others with requests.
+const max_unanswered = 10
+
+export mutation propose(
+  user: User,
+  edit db: State,
+  edit tx: Tx,
+  plot_id: Text,
+  partner_id: Text,
+  day: Date,
+) -> Text {
+  if partner_id == tx.user_id { fail calls.invalid("Nobody works alone. Choose a partner.") }
+  access.check_may_ask(db, user, plot_id, partner_id)
+
+  (id, outing) = (tx.new_id(), Outing { plot_id, day, proposer_id: tx.user_id, partner_id })
+  check_clear(db, tx, id, outing)
+  check_not_pestering(db, tx, outing)
+  db.outings.insert(id, outing)
+  history.record(edit db, edit tx, id, :proposed(day))
+  id
+}
+
+export mutation accept(edit db: State, edit tx: Tx, seen: Seen<Terms>) {
+  (id, outing) = (seen.value.id, outing_for(db, tx, seen, :accept))
+  check_clear(db, tx, id, outing)
+  db.outings.put(id, Outing { ..outing, status: :agreed })
+  history.record(edit db, edit tx, id, :agreed)
+}
+
+export mutation approve(edit db: State, edit tx: Tx, seen: Seen<Terms>) {
+  (id, outing) = (seen.value.id, outing_for(db, tx, seen, :approve))
+  check_clear(db, tx, id, outing)
+  db.outings.put(id, Outing { ..outing, status: :approved })
+  history.record(edit db, edit tx, id, :approved)
+}
+
+// A new day is a new proposal, so the other has to agree again, and the forester to approve again.
+export mutation change_day(edit db: State, edit tx: Tx, seen: Seen<Terms>, day: Date) {
+  (id, outing) = (seen.value.id, outing_for(db, tx, seen, :change_day))
+  if day == outing.day { fail calls.invalid("That's already the day.") }
+
+  moved = Outing {
+    plot_id: outing.plot_id,
+    day,
+    proposer_id: tx.user_id,
+    partner_id: outing.other_than(tx.user_id),
+  }
+
+  check_clear(db, tx, id, moved)
+  db.outings.put(id, moved)
+  history.record(edit db, edit tx, id, :proposed(day))
+}
+
+export mutation call_off(edit db: State, edit tx: Tx, seen: Seen<Terms>, reason: Reason) {
+  (id, outing) = (seen.value.id, outing_for(db, tx, seen, :call_off))
+  status: Status = match (access.part_in(outing, tx.user_id, tx.role), outing.status) {
+    (some(:partner), :proposed) => :declined
+    (some(:forester), :agreed) => :rejected
+    else => :cancelled
+  }
+
+  db.outings.put(id, Outing { ..outing, status })
+  history.record(edit db, edit tx, id, :called_off(reason))
+}
+
+export mutation report_back(edit db: State, edit tx: Tx, seen: Seen<Terms>, hauled: Steres) {
+  (id, outing) = (seen.value.id, outing_for(db, tx, seen, :report_back))
+  db.outings.put(id, Outing { ..outing, status: :done, hauled })
+  history.record(edit db, edit tx, id, :returned(hauled))
+}
+
+// Returns the outing, if it's still as the caller saw it and they may take this step.
+fn outing_for(db: State, tx: Tx, seen: Seen<Terms>, step: Step) -> Outing {
+  (outing, part) = access.outing(db, seen.value.id, tx.user_id, tx.role)
+  seen.check_unchanged(Terms(seen.value.id, outing))
+  if access.step_refusal(step, part, outing.stage(day_of(tx.now))) is some(reason) {
+    fail calls.forbidden(reason)
+  }
+
+  outing
+}
+
+fn check_clear(db: State, tx: Tx, id: Str, outing: Outing) {
+  if obstacles.find(db, id, outing, day_of(tx.now)) is some(obstacle) {
+    fail calls.invalid(obstacle)
+  }
+}
+
+fn check_not_pestering(db: State, tx: Tx, outing: Outing) {
+  coming = db.outings_of(outing.proposer_id).values().filter(it => it.is_coming(day_of(tx.now)))
+  if coming.any(it => it.includes(outing.partner_id) and it.day == outing.day) {
+    fail calls.invalid("The two of you already have a proposal for that day.")
+  }
+
+  if coming.count(it => it.status is :proposed and it.proposer_id == outing.proposer_id)
+      >= max_unanswered {
+    fail calls.invalid(
+      "You have {max_unanswered} proposals waiting for an answer. Call one off first."
+    )
+  }
+}

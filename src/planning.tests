@@ -1,0 +1,176 @@
+// These scenes call the server directly, as anyone could.
+import tasks
+import server/scenarios { kill, start, wait }
+import ./fixtures { Cast, beeches, march }
+import ./main { play }
+import ./people
+import ./plots
+
+with scenarios
+
+test "nobody can propose to go alone, or with someone who doesn't complete the pair" {
+  play(() => {
+    cast = Cast()
+    cilli = cast.add("cilli", [:chainsaw, :trailer], [:chainsaw])
+    expect cast.propose(cilli, cilli, 6) fails e
+      and e.message == "Nobody works alone. Choose a partner."
+    for id in [Text(""), "nobody", people.id_of(cast.forester, "forester")] {
+      expect cilli.client.send(Server.planning.propose(cast.plot_id, id, march(6))) fails e
+        and e.message == "They aren't looking for a partner at the moment."
+    }
+
+    expect cast.propose(cast.anna, cast.add("dora", [:chainsaw], []), 6) fails e
+      and e.message == "The pair lacks: chainsaw training."
+  })
+}
+
+test "a day has to be between today and the plot's last day" {
+  play(() => {
+    cast = Cast()
+    wait(24h)
+    expect cast.proposed(1) fails e and e.message == "That day has already passed."
+    _ = (cast.proposed(2), cast.proposed(31))
+    april = march(31).plus_days(1) else never
+    expect cast.anna.client.send(Server.planning.propose(cast.plot_id, cast.beni.id, april)) fails e
+      and e.message == "That's after the plot's last day."
+  })
+}
+
+test "a resident can't repeat a proposal, or have more than ten unanswered" {
+  play(() => {
+    cast = Cast()
+    for day in 1..=10 { _ = cast.proposed(day) }
+    expect cast.proposed(11) fails e and e.message.starts_with("You have 10 proposals waiting")
+    expect cast.propose(cast.beni, cast.anna, 3) fails e
+      and e.message.contains("already have a proposal")
+    _ = cast.propose(cast.beni, cast.anna, 11)
+  })
+}
+
+// Anna has proposed today to Beni, and Cilli has nothing to do with it.
+table expected_steps(status: Status, caller: Str) -> List<Step> {
+  :proposed | "anna"           => [:change_day, :call_off]
+  :proposed | "beni"           => [:accept, :change_day, :call_off]
+  :proposed | "forester"       => [:call_off]
+  :agreed   | "anna" or "beni" => [:change_day, :call_off]
+  :agreed   | "forester"       => [:approve, :call_off]
+  :approved | "anna" or "beni" => [:change_day, :call_off, :report_back]
+  :approved | "forester"       => [:call_off, :report_back]
+  _         | _                => []
+}
+
+test "each person is offered just the steps that are theirs, and the server refuses the rest" {
+  set_time_limit(2m)
+  status: Status = each(:proposed, :agreed, :approved, :cancelled)
+  caller = each("anna", "beni", "cilli", "forester")
+  step = each(Step.all)
+  play(() => {
+    cast = Cast()
+    id = match status {
+      :proposed => cast.proposed(1)
+      :agreed => cast.agreed(1)
+      else => cast.approved(1)
+    }
+
+    if status is :cancelled {
+      cast.forester.send(Server.planning.call_off(cast.seen(id), "Storm"))
+    }
+
+    client = match caller {
+      "anna" => cast.anna.client
+      "beni" => cast.beni.client
+      "cilli" => cast.add("cilli", [], []).client
+      else => cast.forester
+    }
+
+    expected = expected_steps(status, caller)
+    expect client.send(Server.outings.list()).flat_map(it => copy it.steps) == expected
+    reply = client.post_call(match step {
+      :accept => Server.planning.accept(cast.seen(id))
+      :approve => Server.planning.approve(cast.seen(id))
+      :change_day => Server.planning.change_day(cast.seen(id), march(9))
+      :call_off => Server.planning.call_off(cast.seen(id), "Rain")
+      :report_back => Server.planning.report_back(cast.seen(id), 2)
+    })
+
+    expect reply.status()
+      == if expected.has(step) { 200 } else if caller == "cilli" { 404 } else { 403 }
+  })
+}
+
+test "a new day needs a new agreement and a new approval, and old screens can't give them" {
+  play(() => {
+    cast = Cast()
+    id = cast.proposed(6)
+    as_proposed = cast.seen(id)
+    cast.beni.client.send(Server.planning.accept(as_proposed))
+    as_agreed = cast.seen(id)
+    cast.forester.send(Server.planning.approve(as_agreed))
+
+    cast.anna.client.send(Server.planning.change_day(cast.seen(id), march(13)))
+    expect cast.stage(id) is :proposed
+    expect cast.beni.client.send(Server.planning.accept(as_proposed)) fails e
+      and e.code == "changed_elsewhere"
+    cast.beni.client.send(Server.planning.accept(cast.seen(id)))
+    expect cast.forester.send(Server.planning.approve(as_agreed)) fails e
+      and e.code == "changed_elsewhere"
+  })
+}
+
+test "nothing is accepted or approved after midnight in Bavaria, or reported before its day" {
+  play(() => {
+    cast = Cast()
+    (proposed, agreed, approved) = (cast.proposed(1), cast.agreed(2), cast.approved(4))
+    wait(38h + 30m)  // It's March 3 in Bavaria, but still March 2 in UTC.
+    expect cast.beni.client.send(Server.planning.accept(cast.seen(proposed))) fails e
+      and e.message == "That day has already passed."
+    expect cast.forester.send(Server.planning.approve(cast.seen(agreed))) fails e
+      and e.message == "That day has already passed."
+    expect cast.anna.client.send(Server.planning.report_back(cast.seen(approved), 1)) fails e
+      and e.kind is :forbidden
+  })
+}
+
+test "a person isn't booked on two plots on one day, until the first is called off" {
+  play(() => {
+    cast = Cast()
+    cilli = cast.add("cilli", [:trailer], [])
+    second_plot = cast.forester.send(Server.plots.add(beeches()))
+    second = cilli.client.send(Server.planning.propose(second_plot, cast.beni.id, march(6)))
+    first = cast.agreed(6)
+    accepting = Server.planning.accept(cast.seen(second))
+    expect cast.beni.client.send(accepting) fails e
+      and e.message == "beni already has an outing that day."
+    cast.forester.send(Server.planning.call_off(cast.seen(first), "Hunting"))
+    cast.beni.client.send(accepting)
+    expect cast.stage(first) is :rejected and cast.stage(second) is :agreed
+  })
+}
+
+test "of two pairs who agree on the same plot and day at once, one gets it" {
+  play(() => {
+    simulate(only: [], () => {
+      cast = Cast()
+      (cilli, dora) =
+        (cast.add("cilli", [:trailer], []), cast.add("dora", [:chainsaw], [:chainsaw]))
+      accepting = [
+        cast.beni.client.new_call(Server.planning.accept(cast.seen(cast.proposed(6)))),
+        dora.client.new_call(Server.planning.accept(cast.seen(cast.propose(cilli, dora, 6)))),
+      ]
+      replies = tasks.map_index(2, i => accepting[i].send())
+      expect replies.count(reply => reply.status() == 200) == 1
+      expect replies.count(reply => reply.contains("Another pair has the plot that day.")) == 1
+    })
+  })
+}
+
+test "an approval and its booking outlast a crash" {
+  play(() => {
+    cast = Cast()
+    id = cast.approved(6)
+    kill()
+    start([])
+    expect cast.stage(id) is :approved
+    expect cast.proposed(6) fails e and e.message == "anna already has an outing that day."
+  })
+}
