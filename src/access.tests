@@ -3,8 +3,12 @@ import server/access_test { Customer }
 import server/scenarios { TestClient, anonymous }
 import server/two_worlds
 import ./account { joined, signed_in }
+import ./fixtures { Cast, Neighbor, beeches, march }
 import ./main { play }
-import ./people { invited }
+import ./people { id_of, invited }
+import ./planning
+import ./plots
+import ./rows/plot { PlotDetails }
 import ./training
 
 // This fails if a resident can see or change what's another's, or use what's only for foresters. It
@@ -14,6 +18,7 @@ test "each route keeps users apart" with scenarios {
   access_test.run(play, set_up_users, [
     :shared("/_calls/account/join"),
     :shared("/_calls/reset/*"),
+    :shared("/_calls/planning/propose"),
     :shared("/_calls/plots/list /_calls/plots/one /_calls/partners/search"),
   ])
 }
@@ -47,6 +52,7 @@ test "only a forester can tell that a resident has sent in a certificate" with s
 
 const only_for_foresters: List<Text> = [
   "/_calls/people/*",
+  "/_calls/planning/approve",
   "/_calls/plots/* except /_calls/plots/list /_calls/plots/one",
   "/_calls/training/to_review /_calls/training/verify /_calls/training/refuse",
 ]
@@ -58,8 +64,9 @@ fn set_up_users(name: Str) -> Customer {
   expect signed_out.post("/_calls/sign_out", "").status() == 204
   (leaver, leaver_id) = invited("left-{name}", :forester)
   use_training(user, forester, name)
+  partner = use_outings(user, forester, name)
   Customer {
-    people: [user],
+    people: [user, partner],
     staff: [copy forester],  // They may see every user's data.
     staff_only: only_for_foresters,
     refused: [(signed_out, "/_calls/account/me")],
@@ -72,4 +79,19 @@ fn use_training(user: TestClient, forester: TestClient, name: Str) {
   user.send(Server.training.submit(:chainsaw, "Certificate of {name}"))
   forester.send(Server.training.refuse(Seen.of(user.send(Server.training.mine())[0]), "Illegible"))
   forester.send(Server.training.verify(Seen.of(user.send(Server.training.mine())[0])))
+}
+
+// Takes every step of an outing, on a plot of the user's own, and returns their partner.
+fn use_outings(user: TestClient, forester: TestClient, name: Str) -> TestClient {
+  cast = Cast {
+    forester,
+    plot_id: forester.send(Server.plots.add(PlotDetails { ..beeches(), name: "Plot of {name}" })),
+    anna: Neighbor { id: id_of(forester, name), client: user },
+    beni: Neighbor(forester, "partner-{name}", [:chainsaw, :trailer], []),
+  }
+
+  user.send(Server.planning.report_back(cast.seen(cast.approved(1)), 2))
+  user.send(Server.planning.change_day(cast.seen(cast.proposed(6)), march(7)))
+  user.send(Server.planning.call_off(cast.seen(cast.proposed(8)), "{name} is ill"))
+  cast.beni.client
 }

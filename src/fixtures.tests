@@ -37,7 +37,7 @@ pub fn Neighbor.certificate(self, course: Course) -> Seen<Training> {
   Seen.of(@client.send(Server.training.mine()).first_where(it => it.course == course) else never)
 }
 
-fn Neighbor.new(
+pub fn Neighbor.new(
   forester: TestClient,
   name: Str,
   tools: List<Tool>,

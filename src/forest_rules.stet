@@ -82,6 +82,21 @@ pub fn only_workable_go_ahead(before: State, after: State, tx: Tx) -> Bool {
   })
 }
 
+pub fn only_workable_stand(before: State, after: State, tx: Tx) -> Bool {
+  after.residents.all_changes(
+    before.residents,
+    (id, _, _) => all_can_stand(after, tx, after.outings_of(id)),
+  )
+    and after.plots.all_changes(
+      before.plots,
+      (id, _, _) => all_can_stand(after, tx, after.outings_on(id)),
+    )
+}
+
+fn all_can_stand(db: State, tx: Tx, outings: Map<Text, Outing>) -> Bool {
+  outings.all((_, outing) => not outing.is_coming(day_of(tx.now)) or db.is_workable(outing))
+}
+
 pub fn outings_are_own(before: State, after: State, tx: Tx) -> Bool {
   after.outings.all_changes(before.outings, (_, was, row) => {
     earlier = was else return true

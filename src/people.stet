@@ -10,6 +10,7 @@ import server/password_reset
 import /share/kit { Kit }
 import ./account { UserName }
 import ./account_mail
+import ./lapses
 import ./roles { Role }
 import ./rows/resident { Resident }
 import ./state { State, database }
@@ -105,4 +106,5 @@ fn update_exclusion(edit db: State, edit tx: Tx, id: Str) {
     and not member.disabled
     and roles.with_rank(member.role) is :resident
   db.residents.put(id, Resident { ..db.resident(id), is_excluded: not may_take_part })
+  lapses.cancel_for_resident(edit db, edit tx, id)
 }

@@ -5,6 +5,7 @@ import server/backend { Now, Staff, Tx, User }
 import /share/kit { Item }
 import ./access
 import ./forest_time { day_of }
+import ./lapses
 import ./matching
 import ./partners
 import ./rows/plot { Plot, PlotDetails }
@@ -59,11 +60,13 @@ export mutation update(
   details = tidied(change.over(saved.details))
   if details.last_day != saved.details.last_day { check_not_past(details.last_day, tx.now) }
   db.plots.put(id, Plot { ..saved, details })
+  lapses.cancel_for_plot(edit db, edit tx, id)
   details
 }
 
-export mutation set_closed(_: Staff, edit db: State, id: Text, is_closed: Bool) {
+export mutation set_closed(_: Staff, edit db: State, edit tx: Tx, id: Text, is_closed: Bool) {
   db.plots.put(id, Plot { ..access.plot(db, id), is_closed })
+  lapses.cancel_for_plot(edit db, edit tx, id)
 }
 
 fn tidied(details: PlotDetails) -> PlotDetails {

@@ -4,6 +4,7 @@ import server/backend { Tx, User }
 import /share/kit { Tool }
 import /share/week { Weekday }
 import ./access
+import ./lapses
 import ./rows/resident { Profile, Resident }
 import ./state { State }
 
@@ -18,5 +19,6 @@ export mutation save(user: User, edit db: State, edit tx: Tx, change: Edit<Profi
   }
 
   db.residents.put(tx.user_id, Resident { ..db.resident(tx.user_id), profile: tidied })
+  lapses.cancel_for_resident(edit db, edit tx, copy tx.user_id)
   tidied
 }

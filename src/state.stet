@@ -38,6 +38,10 @@ pub fn State.outings_of(self, resident_id: Str) -> Map<Text, Outing> {
   @outings.all_with_key(it => it.person, resident_id).to_map()
 }
 
+pub fn State.outings_on(self, plot_id: Str) -> Map<Text, Outing> {
+  @outings.all_with_key(it => it.plot, plot_id).to_map()
+}
+
 // Whether the plot is open on the outing's day, the pair covers it, and both may take part.
 pub fn State.is_workable(self, outing: Outing) -> Bool {
   plot = @plots.get(outing.plot_id) else return false
@@ -96,6 +100,11 @@ pub State is saved_state.Stored {
       forest_rules.only_workable_go_ahead(before, after, tx),
     )
     proved require kept_cover
+
+    tx.guard_rule(
+      "a coming outing doesn't stand once it's unworkable",
+      forest_rules.only_workable_stand(before, after, tx),
+    )
 
     kept_outings = tx.keeps_rule(
       "an outing keeps its pair and plot, and only they or a forester change it, until it ends",

@@ -2,6 +2,7 @@
 // would notice if a rule were weakened or removed.
 import ./fixtures { beeches, march }
 import ./rows/outing { Status }
+import ./rows/plot { PlotDetails }
 import ./rows/resident { Profile }
 
 // Anna and Beni cover the plot between them.
@@ -14,6 +15,7 @@ fn sample_state() -> State {
     verified: [:chainsaw],
   })
 
+  sample.residents.put("medic", Resident { verified: [:first_aid] })
   for status in Status.all { sample.outings.put(status.name, outing_that_is(status)) }
   sample.outings.put("yesterday", Outing { ..outing_that_is(:agreed), day: march(1) })
   sample.entries.put(("agreed", "1"), entry_by("beni"))
@@ -51,9 +53,10 @@ test "only a forester can set someone else's name" {
 }
 
 test "only a forester lists or changes a plot, and none is removed" {
-  (id, closed) = (each("beeches", "new"), Plot { details: beeches(), is_closed: true })
-  expect is_allowed("franz", :forester, db => db.plots.put(id, closed))
-  expect not is_allowed("anna", :resident, db => db.plots.put(id, closed))
+  (id, renamed) =
+    (each("beeches", "new"), Plot { details: PlotDetails { ..beeches(), name: "Oaks" } })
+  expect is_allowed("franz", :forester, db => db.plots.put(id, renamed))
+  expect not is_allowed("anna", :resident, db => db.plots.put(id, renamed))
   expect not is_allowed("franz", :forester, db => db.plots.remove("beeches"))
 }
 
@@ -64,14 +67,14 @@ test "only a resident changes their own tools and details" {
 }
 
 test "only a forester verifies training or takes that back, and never their own" {
-  id = each("anna", "beni")
+  id = each("anna", "medic")
   changed = Resident {
     ..sample_state().resident(id),
     verified: if id == "anna" { [:winch] } else { [] },
   }
 
   expect is_allowed("franz", :forester, db => db.residents.put(id, changed))
-  expect not is_allowed(each("anna", "beni", ""), :resident, db => db.residents.put(id, changed))
+  expect not is_allowed(each("anna", "medic", ""), :resident, db => db.residents.put(id, changed))
   expect not is_allowed(id, :forester, db => db.residents.put(id, changed))
 }
 
@@ -82,9 +85,9 @@ test "only its owner or a forester changes a certificate" {
 }
 
 test "only a forester shuts someone out or lets them back in" {
-  excluded = Resident { ..sample_state().resident("anna"), is_excluded: true }
-  expect is_allowed("franz", :forester, db => db.residents.put("anna", excluded))
-  expect not is_allowed("anna", :resident, db => db.residents.put("anna", excluded))
+  excluded = Resident { ..sample_state().resident("medic"), is_excluded: true }
+  expect is_allowed("franz", :forester, db => db.residents.put("medic", excluded))
+  expect not is_allowed("medic", :resident, db => db.residents.put("medic", excluded))
 }
 
 // ## Outings
@@ -166,4 +169,10 @@ test "an outing's history is only added to, in one's own outings" {
     db => db.entries.put(("agreed", "2"), entry_by("cilli")),
   )
   expect not is_allowed("franz", :forester, db => db.entries.remove(("agreed", "1")))
+}
+
+test "a coming outing doesn't stand once it's unworkable" {
+  expect not is_allowed("anna", :resident, db => db.residents.put("anna", Resident {}))
+  closed = Plot { details: beeches(), is_closed: true }
+  expect not is_allowed("franz", :forester, db => db.plots.put("beeches", closed))
 }

@@ -6,6 +6,7 @@ import server/private_rows { Private }
 import /share/kit { Course }
 import ./access
 import ./account
+import ./lapses
 import ./rows/resident { Certificate, Evidence, Reason }
 import ./state { State }
 
@@ -87,7 +88,7 @@ fn check_unverified(db: State, user: User, course: Course) {
 }
 
 export mutation verify(user: User, edit db: State, edit tx: Tx, seen: Seen<Training>) {
-  review(user, edit db, tx, seen, none)
+  review(user, edit db, edit tx, seen, none)
 }
 
 // This also takes back a verification.
@@ -98,10 +99,10 @@ export mutation refuse(
   seen: Seen<Training>,
   reason: Reason,
 ) {
-  review(user, edit db, tx, seen, reason)
+  review(user, edit db, edit tx, seen, reason)
 }
 
-fn review(user: User, edit db: State, tx: Tx, seen: Seen<Training>, refusal: Text?) {
+fn review(user: User, edit db: State, edit tx: Tx, seen: Seen<Training>, refusal: Text?) {
   (resident_id, course) = (seen.value.resident_id, seen.value.course)
   access.check_may_verify(tx, resident_id)
   saved = access.certificate(db, user, resident_id, course)
@@ -115,4 +116,5 @@ fn review(user: User, edit db: State, tx: Tx, seen: Seen<Training>, refusal: Tex
   reviewed.verified.retain(other => other != course)
   if refusal is none { reviewed.verified.push(course) }
   db.residents.put(resident_id, reviewed)
+  lapses.cancel_for_resident(edit db, edit tx, resident_id)
 }

@@ -76,6 +76,7 @@ pub type Event =
   | agreed
   | approved
   | called_off(reason: Text)
+  | lapsed(reason: Text)
   | returned(hauled: Int)
 
 // One line of an outing's history.

@@ -1,0 +1,68 @@
+import calls { Edit }
+import server/scenarios { wait }
+import /share/kit { Kit }
+import ./fixtures { Cast, beeches, march }
+import ./main { play }
+import ./people
+import ./plots
+import ./rows/plot { PlotDetails }
+import ./rows/resident { Profile }
+import ./training
+
+with scenarios
+
+fn edit_plot(cast: Cast, details: PlotDetails) {
+  _ = cast.forester.send(Server.plots.update(cast.plot_id, Edit.of(beeches(), details)))
+}
+
+type Mishap =
+  | tool_sold
+  | training_revoked
+  | needs_raised
+  | ends_sooner
+  | closed
+  | disabled
+  | promoted
+
+fn cause(cast: Cast, mishap: Mishap) {
+  match mishap {
+    :tool_sold => cast.anna.set_tools([])
+    :training_revoked =>
+      cast.forester.send(Server.training.refuse(cast.beni.certificate(:chainsaw), "Forged"))
+    :needs_raised => edit_plot(cast, PlotDetails { ..beeches(), needs: Kit { tools: [:winch] } })
+    :ends_sooner => edit_plot(cast, PlotDetails { ..beeches(), last_day: march(2) })
+    :closed => cast.forester.send(Server.plots.set_closed(cast.plot_id, true))
+    :disabled => cast.forester.send(Server.people.set_disabled(cast.beni.id, true))
+    :promoted => cast.forester.send(Server.people.set_role(cast.anna.id, :forester))
+  }
+}
+
+test "coming outings are cancelled when they stop being workable, and past ones are left" {
+  play(() => {
+    cast = Cast()
+    ids = [cast.approved(1), cast.approved(3), cast.agreed(4), cast.proposed(5)]
+    wait(24h)
+    cause(cast, each(Mishap.all))
+    expect ids.map(id => cast.stage(id)) == [:overdue, :cancelled, :cancelled, :cancelled]
+  })
+}
+
+test "an approval is withdrawn on its very day too" {
+  play(() => {
+    cast = Cast()
+    id = cast.approved(1)
+    cause(cast, :training_revoked)
+    expect cast.stage(id) is :cancelled
+  })
+}
+
+test "an outing stands while the pair still covers the plot, whoever brings what" {
+  play(() => {
+    cast = Cast()
+    id = cast.approved(6)
+    cast.beni.set_tools([:chainsaw, :trailer])
+    cast.anna.set_profile(Profile { tools: [], is_looking: false })
+    edit_plot(cast, PlotDetails { ..beeches(), last_day: march(6) })
+    expect cast.stage(id) is :approved
+  })
+}
