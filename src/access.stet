@@ -7,7 +7,7 @@ import /share/kit { Course }
 import /share/stage { Stage, Step }
 import ./matching { Worker }
 import ./roles { Role }
-import ./rows/outing { Outing }
+import ./rows/outing { Entry, Outing }
 import ./rows/plot { Plot }
 import ./rows/resident { Certificate, Profile }
 import ./state { State }
@@ -109,6 +109,19 @@ pub fn outing(db: State, id: Str, user_id: Str, rank: Int) -> (Outing, Part) {
 
 pub fn outing_ids(db: State, user: User) -> List<Text> {
   if is_forester(user) { db.outings.all().keys() } else { db.outings_of(user.id).keys() }
+}
+
+// An outing's history can be read by its pair and by the foresters.
+pub fn read_entry(db: State, user: User, stored: Private<Entry>) -> read Entry? {
+  from stored
+  claim if result is not none {
+    user.role >= Role.forester.rank()
+      or (db.outings.row(stored.owner) is some(own)
+        and (own.proposer_id == user.id or own.partner_id == user.id))
+  }
+
+  _ = try part_in(try db.outings.get(stored.owner), user.id, user.role)
+  stored.read(private_rows.read_as(stored.owner))
 }
 
 // Why someone may not take a step, or none if they may. The first row that matches wins. The page's

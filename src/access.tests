@@ -42,10 +42,13 @@ test "only a forester can tell that a resident has sent in a certificate" with s
   set_time_limit(5m)
   two_worlds.run(play, worlds => {
     (anna, beni) = (joined("anna"), joined("beni"))
-    _ = worlds.secretly(
+
+    // Withdrawing nothing keeps the two worlds' random numbers, and so their sessions, in step.
+    _ = worlds.secretly_either(
       owner: anna,
       outsiders: [beni, anonymous()],
       () => anna.post_call(Server.training.submit(:chainsaw, "Number 4711")),
+      () => anna.post_call(Server.training.withdraw(:chainsaw)),
     )
   })
 }

@@ -2,11 +2,13 @@
 import fields
 import time { Date }
 import server/backend { Now, User }
+import /share/kit { Item }
 import /share/stage { Stage, Step }
 import ./access
 import ./account { name_of }
 import ./forest_time { day_of }
-import ./rows/outing { Outing, Status }
+import ./obstacles
+import ./rows/outing { Event, Outing, Status }
 import ./state { State }
 
 // What a decision depends on. The page passes this back, and is refused if it has changed since.
@@ -47,4 +49,38 @@ fn listed(db: State, user: User, today: Date, id: Str) -> ListedOuting {
 export query list(user: User, now: Now, db: State) -> List<ListedOuting> {
   today = day_of(now)
   access.outing_ids(db, user).map(id => listed(db, user, today, id)).sorted_by(it => it.terms.day)
+}
+
+// Something that the plot requires, and which of the two have it.
+pub data Cover { need: Item, names: List<Text> }
+
+pub data Line { at: Moment, author: Text, event: Event }
+
+pub data OutingDetails {
+  outing: ListedOuting,
+  directions: Text,
+  covers: List<Cover>,
+  obstacle: Text?,
+  history: List<Line>,
+}
+
+export query one(user: User, now: Now, db: State, id: Text) -> OutingDetails {
+  (saved, _) = access.outing(db, id, user.id, user.role)
+  (plot, today) = (access.plot(db, saved.plot_id), day_of(now))
+  OutingDetails {
+    outing: listed(db, user, today, id),
+    directions: plot.details.directions,
+    covers: plot.details.needs.items().map(need => cover(db, saved, need)),
+    obstacle: if saved.is_coming(today) { obstacles.find(db, id, saved, today) } else { none },
+    history: db.entries.all().under(id).values().filter_map(stored => {
+      entry = try access.read_entry(db, user, stored)
+      Line { at: entry.at, author: name_of(db, entry.author_id), event: entry.event }
+    }),
+  }
+}
+
+fn cover(db: State, outing: Outing, need: Item) -> Cover {
+  owners =
+    [outing.proposer_id, outing.partner_id].filter(id => db.resident(id).kit().items().has(need))
+  Cover { need, names: owners.map(id => name_of(db, id)) }
 }

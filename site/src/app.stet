@@ -6,6 +6,8 @@ import ./account_screen
 import ./doorway { Doorway }
 import ./kit_screen
 import ./layout { Layout }
+import ./outing_screen
+import ./outings_screen
 import ./people_screen
 import ./plot_screen
 import ./plots_screen

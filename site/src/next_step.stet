@@ -1,0 +1,102 @@
+// Where an outing stands, and the buttons for whatever the user may do about it.
+import calls
+import icons { Icon }
+import ../../share/stage { Stage }
+import ../../src/outings { ListedOuting, OutingDetails }
+import ../../src/planning
+import ./layout { Field }
+import ./reason_dialog { ReasonDialog }
+
+pub view NextStep(details: OutingDetails) {
+  live outing = details.outing
+  live steps = @outing.steps
+  live decision = calls.deciding_on(@outing.terms)
+  live way_out = if @steps.has(:accept) {
+    "Decline"
+  } else if @steps.has(:approve) {
+    "Refuse"
+  } else {
+    "Call off"
+  }
+
+  var is_calling_off = false
+
+  <div class="card stack">
+    if milestones_passed(@outing.stage) is some(passed) { <Progress passed={passed}/> }
+    <p class="situation" role="status">{situation(@outing)}</p>
+    if details.obstacle is some(obstacle) { <p class="alert warning">{obstacle}</p> }
+    if @steps.has(:report_back) {
+      <form class="report" on.submit={await Server.planning.report_back(@decision.seen, form)}>
+        <Field label="Ster taken home" name="hauled" inputmode="numeric" required/>
+        <button class="primary">"Both are back"</button>
+      </form>
+    }
+    if not @steps.is_empty() {
+      <div class="row">
+        if @steps.has(:accept) and details.obstacle is none {
+          <button class="primary" on.click={await Server.planning.accept(@decision.seen)}>
+            "Accept"
+          </button>
+        }
+        if @steps.has(:approve) {
+          <button class="primary" on.click={await Server.planning.approve(@decision.seen)}>
+            "Approve"
+          </button>
+        }
+        if @steps.has(:call_off) {
+          <button on.click={@is_calling_off = true}>{@way_out}</button>
+        }
+      </div>
+    }
+  </div>
+  if @is_calling_off {
+    <ReasonDialog
+      title="{@way_out} this outing?"
+      detail="The others will see your reason."
+      accept="{@way_out} the outing"
+      on.confirm={await Server.planning.call_off(@decision.seen, value)}
+      on.close={@is_calling_off = false}
+    />
+  }
+}
+
+fn situation(outing: ListedOuting) -> Text {
+  match outing.stage {
+    :proposed if outing.steps.has(:accept) =>
+      "{outing.proposer} would like to work this plot with you."
+    :proposed => "Waiting for {outing.partner} to answer."
+    :agreed if outing.steps.has(:approve) =>
+      "Both have agreed, and between them they have all that the plot takes."
+    :agreed => "You've both agreed. Don't set out until the forester has approved."
+    :approved => "Approved for these two together, on this day only."
+    :under_way =>
+      "Today's the day. Nobody works alone, so stay together, and report here afterward."
+    :overdue => "The day has passed, and nobody has reported that both are back."
+    :done => "Both are back."
+    :expired => "The day passed without an approval."
+    :declined | :rejected | :cancelled => "This outing is off. The reason is below."
+  }
+}
+
+const milestones: List<Text> = ["Proposed", "Agreed", "Approved", "Back home"]
+
+table milestones_passed(stage: Stage) -> Int? {
+  :proposed                           => 1
+  :agreed                             => 2
+  :approved or :under_way or :overdue => 3
+  :done                               => 4
+  else                                => none
+}
+
+view Progress(passed: Int) {
+  <ol class="milestones" aria-label="Progress">
+    for i, milestone in milestones key i {
+      <li class.passed={i < passed} aria-current={if i + 1 == passed { "step" }}>
+        <span class="dot" aria-hidden="true">
+          if i < passed { <Icon name={icons.check}/> } else { "{i + 1}" }
+        </span>
+        <span class="word">{milestone}</span>
+      </li>
+    }
+  </ol>
+}

@@ -1,0 +1,29 @@
+// What has happened to an outing, oldest first.
+import widgets/relative_time { RelativeTime }
+import ../../src/outings { Line }
+import ./outing_parts { day_text }
+
+pub view History(lines: [Line]) {
+  <div class="stack">
+    <h2>"So far"</h2>
+    <ol class="history">
+      for i, line in lines key i {
+        <li>
+          <p>{describe(line)}</p>
+          <small><RelativeTime at={line.at} is_past={true}/></small>
+        </li>
+      }
+    </ol>
+  </div>
+}
+
+fn describe(line: Line) -> Text {
+  match line.event {
+    :proposed(day) => "{line.author} proposed {day_text(day)}."
+    :agreed => "{line.author} agreed."
+    :approved => "{line.author} approved the outing."
+    :called_off(reason) => "{line.author} called it off: {reason}"
+    :lapsed(reason) => "Cancelled automatically. {reason}"
+    :returned(hauled) => "{line.author} reported both back, with {hauled} Ster."
+  }
+}

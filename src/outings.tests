@@ -1,0 +1,95 @@
+// These scenes follow an outing through the page, in a tab for each person.
+import test_tabs { BrowserTab, css }
+import server/scenarios { becomes_true, wait }
+import ./fixtures { Cast }
+import ./main { play }
+
+with scenarios
+
+fn badge(tab: BrowserTab) -> Text { tab.texts(css("header .badge")).join("") }
+
+test "an outing is accepted, approved and reported, and everyone sees each step" with test_tabs {
+  play(() => {
+    cast = Cast()
+    cast.anna.set_tools([:chainsaw, :trailer])
+    address = "/outings/{cast.proposed(1)}"
+    (anna, beni) = (cast.anna.client.open_tab(address), cast.beni.client.open_tab(address))
+    expect anna.is_visible("Waiting for beni to answer.") and not anna.is_visible("Accept")
+    expect beni.texts(css(".covers strong")) == ["Chainsaw", "Trailer", "Chainsaw training"]
+    expect beni.texts(css(".covers small")) == ["anna or beni", "anna", "beni"]
+    beni.click("Accept")
+    expect beni.texts(css(".passed .word")) == ["Proposed", "Agreed"]
+      and not beni.is_visible("Approve")
+
+    cast.forester.open_tab(address).click("Approve")
+    expect becomes_true(15s, () => badge(anna) == "Out today")
+    anna.reload()
+    anna.type("Ster taken home", "3")
+    anna.click("Both are back")
+    expect badge(anna) == "Done"
+    expect anna.texts(css(".history p")) == [
+      "anna proposed Mon, Mar 1.",
+      "beni agreed.",
+      "The forester approved the outing.",
+      "anna reported both back, with 3 Ster.",
+    ]
+  })
+}
+
+test "a proposal is declined with a reason, once, even if the reply is lost" with test_tabs {
+  play(() => {
+    cast = Cast()
+    tab = cast.beni.client.open_tab("/outings/{cast.proposed(6)}")
+    tab.click("Decline")
+    tab.type("Reason", "My back hurts.")
+    tab.set_network(each(:ok, :lost_reply(1), :lost_request(1)))
+    tab.click("Decline the outing")
+    wait(45s)
+    expect badge(tab) == "Declined"
+    expect tab.texts(css(".history p"))[1..] == ["beni called it off: My back hurts."]
+  })
+}
+
+test "an approval that's overtaken by the sale of a tool is refused, and the forester sees why"
+    with test_tabs {
+  play(() => {
+    cast = Cast()
+    office = cast.forester.open_tab("/outings/{cast.agreed(6)}")
+    office.set_network(:late_request(2s))
+    office.click("Approve")
+    cast.anna.set_tools([])
+    expect becomes_true(15s, () => badge(office) == "Cancelled")
+    expect becomes_true(5s, () => office.has_text(css("body"), "changed since you saw it"))
+    expect office.is_visible("Cancelled automatically. The pair lacks: trailer.")
+  })
+}
+
+test "a proposal whose day has been taken says so, in place of offering Accept" with test_tabs {
+  play(() => {
+    cast = Cast()
+    id = cast.propose(cast.add("cilli", [:trailer], []), cast.beni, 6)
+    _ = cast.agreed(6)
+    tab = cast.beni.client.open_tab("/outings/{id}")
+    expect tab.is_visible("beni already has an outing that day.") and not tab.is_visible("Accept")
+  })
+}
+
+test "a resident's table has only their outings, and the forester's has all, latest first"
+    with test_tabs {
+  play(() => {
+    cast = Cast()
+    cilli = cast.add("cilli", [:trailer], [])
+    annas = cast.approved(1)
+    _ = (cast.propose(cilli, cast.beni, 9), cast.agreed(2))
+    wait(48h)
+    office = cast.forester.open_tab("/outings")
+    expect office.texts(css("td .badge")) == ["Proposed", "Expired", "Not reported back"]
+
+    tab = cilli.client.open_tab("/outings")
+    expect tab.count(css(".row-link")) == 1
+      and tab.is_visible("cilli and beni")
+      and tab.is_visible("Tue, Mar 9, 2027")
+    tab.visit("/outings/{annas}")
+    expect tab.is_visible("There's no such outing.")
+  })
+}
