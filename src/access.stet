@@ -82,12 +82,17 @@ pub fn check_may_verify(tx: Tx, resident_id: Str) {
 
 // ## Outings
 
-pub fn check_may_ask(db: State, user: User, plot_id: Str, partner_id: Str) {
+pub fn check_may_ask(db: State, user: User, partner_id: Str) {
   check_resident(user)
-  _ = plot(db, plot_id)
   if db.residents.get(partner_id)?.takes_requests() != true {
     fail calls.invalid("They aren't looking for a partner at the moment.")
   }
+}
+
+pub fn check_may_see_days(db: State, user: User, partner_id: Str) {
+  is_planning =
+    db.outings_of(user.id).any((_, own) => own.status.is_open and own.includes(partner_id))
+  if not is_planning { check_may_ask(db, user, partner_id) }
 }
 
 pub type Part = proposer | partner | forester

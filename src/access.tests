@@ -18,7 +18,7 @@ test "each route keeps users apart" with scenarios {
   access_test.run(play, set_up_users, [
     :shared("/_calls/account/join"),
     :shared("/_calls/reset/*"),
-    :shared("/_calls/planning/propose"),
+    :shared("/_calls/planning/propose /_calls/calendar/choices"),
     :shared("/_calls/plots/list /_calls/plots/one /_calls/partners/search"),
   ])
 }

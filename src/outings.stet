@@ -58,6 +58,7 @@ pub data Line { at: Moment, author: Text, event: Event }
 
 pub data OutingDetails {
   outing: ListedOuting,
+  other_id: Text,  // the user's partner, if the user is one of the pair
   directions: Text,
   covers: List<Cover>,
   obstacle: Text?,
@@ -69,6 +70,7 @@ export query one(user: User, now: Now, db: State, id: Text) -> OutingDetails {
   (plot, today) = (access.plot(db, saved.plot_id), day_of(now))
   OutingDetails {
     outing: listed(db, user, today, id),
+    other_id: saved.other_than(user.id),
     directions: plot.details.directions,
     covers: plot.details.needs.items().map(need => cover(db, saved, need)),
     obstacle: if saved.is_coming(today) { obstacles.find(db, id, saved, today) } else { none },

@@ -25,7 +25,8 @@ export mutation propose(
   day: Date,
 ) -> Text {
   if partner_id == tx.user_id { fail calls.invalid("Nobody works alone. Choose a partner.") }
-  access.check_may_ask(db, user, plot_id, partner_id)
+  access.check_may_ask(db, user, partner_id)
+  _ = access.plot(db, plot_id)
 
   (id, outing) = (tx.new_id(), Outing { plot_id, day, proposer_id: tx.user_id, partner_id })
   check_clear(db, tx, id, outing)

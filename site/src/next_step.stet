@@ -4,6 +4,7 @@ import icons { Icon }
 import ../../share/stage { Stage }
 import ../../src/outings { ListedOuting, OutingDetails }
 import ../../src/planning
+import ./day_dialog { DayDialog }
 import ./layout { Field }
 import ./reason_dialog { ReasonDialog }
 
@@ -20,6 +21,7 @@ pub view NextStep(details: OutingDetails) {
   }
 
   var is_calling_off = false
+  var is_changing_day = false
 
   <div class="card stack">
     if milestones_passed(@outing.stage) is some(passed) { <Progress passed={passed}/> }
@@ -43,12 +45,28 @@ pub view NextStep(details: OutingDetails) {
             "Approve"
           </button>
         }
+        if @steps.has(:change_day) {
+          <button on.click={@is_changing_day = true}>"Suggest another day"</button>
+        }
         if @steps.has(:call_off) {
           <button on.click={@is_calling_off = true}>{@way_out}</button>
         }
       </div>
     }
   </div>
+  if @is_changing_day {
+    <DayDialog
+      title="Another day"
+      detail="A new day has to be agreed and approved afresh."
+      plot_id={@outing.plot_id}
+      partner_id={details.other_id}
+      on.propose={
+        await Server.planning.change_day(@decision.seen, value)
+        @is_changing_day = false
+      }
+      on.close={@is_changing_day = false}
+    />
+  }
   if @is_calling_off {
     <ReasonDialog
       title="{@way_out} this outing?"

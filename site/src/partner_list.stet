@@ -1,13 +1,17 @@
 // The partners who would make a plot possible, best fit first.
 import avatar { Avatar }
 import locale
+import router
 import ../../share/kit { Item }
 import ../../src/partners { Partner, Search }
+import ../../src/planning
+import ./day_dialog { DayDialog }
 import ./kit_parts { Chips }
 
 const partners_at_once = 8
 
-pub view PartnerList(search: Search) {
+pub view PartnerList(plot_id: Text, search: Search) {
+  var asked: Partner? = none
   var limit = partners_at_once
 
   <div class="stack">
@@ -26,7 +30,12 @@ pub view PartnerList(search: Search) {
     } else {
       <ol class="partners">
         for place, partner in search.partners if place < @limit {
-          <PartnerCard partner={partner} lacking={search.lacking}/>
+          <PartnerCard
+            partner={partner}
+            lacking={search.lacking}
+            is_best={place == 0}
+            on.ask={@asked = partner}
+          />
         }
       </ol>
       if search.partners.size > @limit {
@@ -37,9 +46,22 @@ pub view PartnerList(search: Search) {
       </small>
     }
   </div>
+  if @asked is some(partner) {
+    <DayDialog
+      title="A day with {partner.name}"
+      detail="Once they accept, it goes to the forester."
+      plot_id={plot_id}
+      partner_id={partner.id}
+      on.propose={
+        id = await Server.planning.propose(plot_id, partner.id, value)
+        router.push("/outings/{id}")
+      }
+      on.close={@asked = none}
+    />
+  }
 }
 
-view PartnerCard(partner: Partner, lacking: [Item]) {
+view PartnerCard(partner: Partner, lacking: [Item], is_best: Bool, on.ask) {
   live spare = partner.unneeded.sum(it => it.1)
 
   <li class="card stack">
@@ -57,6 +79,13 @@ view PartnerCard(partner: Partner, lacking: [Item]) {
           </small>
         </div>
       </div>
+      <button
+        class.primary={is_best}
+        aria-label="Propose a day to {partner.name}"
+        on.click={on.ask()}
+      >
+        "Propose a day"
+      </button>
     </div>
     if not partner.introduction.is_blank() { <p class="prose">{partner.introduction}</p> }
     <Chips items={partner.kit.items()} marked={lacking} mark="you lack this"/>

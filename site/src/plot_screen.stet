@@ -27,7 +27,7 @@ view PlotScreen(id: Text) at "/plots/{id}" in Shell {
   </header>
   <div class="sided">
     <div class="stack" style.--gap="2rem">
-      if @search is some(search) { <PartnerList search={search}/> }
+      if @search is some(search) { <PartnerList plot_id={id} search={search}/> }
     </div>
     <About plot={@plot}/>
   </div>

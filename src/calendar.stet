@@ -1,0 +1,32 @@
+// The days that a pair can choose from.
+import time { Date }
+import server/backend { Now, User }
+import /share/week { Weekday }
+import ./access
+import ./forest_time { day_of }
+import ./partners
+import ./state { State }
+
+// A day is `taken` if either of the two is booked, or the plot is. That doesn't say which.
+pub data Choices { today: Date, last_day: Date, taken: List<Date>, shared_days: List<Weekday> }
+
+export query choices(user: User, now: Now, db: State, plot_id: Text, partner_id: Text) -> Choices {
+  access.check_may_see_days(db, user, partner_id)
+  today = day_of(now)
+  related = db.outings_of(user.id).values()
+    + db.outings_of(partner_id).values()
+    + db.outings_on(plot_id).values()
+  var taken = List<Date>()
+  for outing in related {
+    if outing.status.is_booked and outing.day >= today and not taken.has(outing.day) {
+      taken.push(outing.day)
+    }
+  }
+
+  Choices {
+    today,
+    last_day: access.plot(db, plot_id).details.last_day,
+    taken: taken.sorted(),
+    shared_days: partners.shared_days(db, user.id, partner_id),
+  }
+}
