@@ -9,7 +9,7 @@ import ./matching { Worker }
 import ./roles { Role }
 import ./rows/outing { Entry, Outing }
 import ./rows/plot { Plot }
-import ./rows/resident { Certificate, Profile }
+import ./rows/resident { Certificate, Phone, Profile }
 import ./state { State }
 
 pub fn is_forester(user: User) -> Bool { roles.with_rank(user.role) is :forester }
@@ -57,6 +57,24 @@ pub fn read_personal<T>(user: User, stored: Private<T>) -> read T? {
   claim (result is not none) == (stored.owner == user.id or user.role >= Role.forester.rank())
 
   stored.read(private_rows.read_as(if is_forester(user) { stored.owner } else { user.id }))
+}
+
+// A proposal isn't enough to see someone's number, or anyone could get it by asking for a day.
+pub fn phone(db: State, user: User, owner_id: Str) -> Phone? {
+  claim if result is not none {
+    owner_id == user.id or user.role >= Role.forester.rank() or have_agreed(db, user.id, owner_id)
+  }
+
+  if not (owner_id == user.id or is_forester(user) or have_agreed(db, user.id, owner_id)) {
+    return none
+  }
+
+  stored = try db.phones.get(owner_id)
+  copy try stored.read(private_rows.read_as(owner_id))
+}
+
+fn have_agreed(db: State, one_id: Str, other_id: Str) -> Bool {
+  db.outings_of(one_id).any((_, own) => own.status.is_booked and own.includes(other_id))
 }
 
 // ## Training

@@ -1,8 +1,9 @@
-import calls { Seen }
+import calls { Edit, Seen }
 import server/access_test { Customer }
 import server/scenarios { TestClient, anonymous }
 import server/two_worlds
 import ./account { joined, signed_in }
+import ./contact
 import ./fixtures { Cast, Neighbor, beeches, march }
 import ./main { play }
 import ./people { id_of, invited }
@@ -53,6 +54,34 @@ test "only a forester can tell that a resident has sent in a certificate" with s
   })
 }
 
+test "proposing a day to someone doesn't reveal their phone number" with scenarios {
+  set_time_limit(5m)
+  two_worlds.run(play, worlds => {
+    cast = Cast()
+    _ = cast.proposed(6)
+    _ = worlds.secretly_either(
+      owner: cast.beni.client,
+      outsiders: [cast.anna.client, anonymous()],
+      () => cast.beni.client.post_call(Server.contact.set_phone(Edit.of("", "0171 111"))),
+      () => cast.beni.client.post_call(Server.contact.set_phone(Edit.of("", "0171 222"))),
+    )
+  })
+}
+
+test "a neighbor can't tell what a pair writes to each other" with scenarios {
+  set_time_limit(5m)
+  two_worlds.run(play, worlds => {
+    cast = Cast()
+    (id, cilli) = (cast.proposed(6), cast.add("cilli", [:trailer], []))
+    _ = worlds.secretly_either(
+      owner: cast.anna.client,
+      outsiders: [cilli.client, anonymous()],
+      () => cast.anna.client.post_call(Server.contact.write(id, "At eight")),
+      () => cast.anna.client.post_call(Server.contact.write(id, "At seven")),
+    )
+  })
+}
+
 const only_for_foresters: List<Text> = [
   "/_calls/people/*",
   "/_calls/planning/approve",
@@ -93,6 +122,7 @@ fn use_outings(user: TestClient, forester: TestClient, name: Str) -> TestClient 
     beni: Neighbor(forester, "partner-{name}", [:chainsaw, :trailer], []),
   }
 
+  user.send(Server.contact.write(cast.proposed(9), "Greetings from {name}"))
   user.send(Server.planning.report_back(cast.seen(cast.approved(1)), 2))
   user.send(Server.planning.change_day(cast.seen(cast.proposed(6)), march(7)))
   user.send(Server.planning.call_off(cast.seen(cast.proposed(8)), "{name} is ill"))

@@ -14,6 +14,10 @@ pub fn names_are_own(before: State, after: State, tx: Tx) -> Bool {
   is_by_forester(tx) or after.names.all_changes(before.names, (id, _, _) => id == tx.user_id)
 }
 
+pub fn phones_are_own(before: State, after: State, tx: Tx) -> Bool {
+  after.phones.all_changes(before.phones, (id, _, _) => id == tx.user_id)
+}
+
 pub fn certificates_are_own(before: State, after: State, tx: Tx) -> Bool {
   is_by_forester(tx)
     or after.certificates.all_changes(before.certificates, (key, _, _) => key.0 == tx.user_id)

@@ -18,7 +18,7 @@ import ./routes
 import ./state { database }
 
 // Only these functions can look inside a private row, and each has a claim about whom it lets in.
-claim never uses private_rows.read_as except [access.read_personal, access.read_entry]
+claim never uses private_rows.read_as except [access.read_personal, access.read_entry, access.phone]
 
 fn main() {
   system.private_file_modes()  // so that this machine's other users can't read what it saves

@@ -54,11 +54,13 @@ export query list(user: User, now: Now, db: State) -> List<ListedOuting> {
 // Something that the plot requires, and which of the two have it.
 pub data Cover { need: Item, names: List<Text> }
 
+pub data Contact { name: Text, phone: Text }
 pub data Line { at: Moment, author: Text, event: Event }
 
 pub data OutingDetails {
   outing: ListedOuting,
   other_id: Text,  // the user's partner, if the user is one of the pair
+  pair: List<Contact>,
   directions: Text,
   covers: List<Cover>,
   obstacle: Text?,
@@ -71,6 +73,10 @@ export query one(user: User, now: Now, db: State, id: Text) -> OutingDetails {
   OutingDetails {
     outing: listed(db, user, today, id),
     other_id: saved.other_than(user.id),
+    pair: [saved.proposer_id, saved.partner_id].map(it => Contact {
+      name: name_of(db, it),
+      phone: access.phone(db, user, it) else "",
+    }),
     directions: plot.details.directions,
     covers: plot.details.needs.items().map(need => cover(db, saved, need)),
     obstacle: if saved.is_coming(today) { obstacles.find(db, id, saved, today) } else { none },

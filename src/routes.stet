@@ -4,6 +4,7 @@ import server/http
 import ./account
 import ./account_mail
 import ./calendar
+import ./contact
 import ./outings
 import ./partners
 import ./people
@@ -25,6 +26,7 @@ pub fn config() -> http.Config {
 pub fn add(edit router: backend.Router) {
   account.add_routes(edit router)
   calendar.add_routes(edit router)
+  contact.add_routes(edit router)
   outings.add_routes(edit router)
   partners.add_routes(edit router)
   people.add_routes(edit router)

@@ -9,7 +9,7 @@ import ./matching
 import ./roles { Role }
 import ./rows/outing { Entry, Outing, OutingIndexes }
 import ./rows/plot { Plot }
-import ./rows/resident { Certificate, Resident }
+import ./rows/resident { Certificate, Phone, Resident }
 
 // A form shows the message that follows each `where`.
 pub type UserName = Text
@@ -18,8 +18,9 @@ pub type UserName = Text
 pub type State {
   // By user id. Show these to others, and not email addresses.
   pub names: store.Table<Text, UserName> = store.Table(),
-  pub plots: store.Table<Text, Plot> = store.Table(),          // by id
-  pub residents: store.Table<Text, Resident> = store.Table(),  // by user id
+  pub plots: store.Table<Text, Plot> = store.Table(),             // by id
+  pub residents: store.Table<Text, Resident> = store.Table(),     // by user id
+  pub phones: store.Table<Text, Private<Phone>> = store.Table(),  // by user id
 
   // By the resident's id and the course's name.
   pub certificates: store.Table<(Text, Text), Private<Certificate>> = store.Table(),
@@ -73,7 +74,8 @@ pub State is saved_state.Stored {
   // nothing is saved. Each `proved require` has `stet prove` show that no change can break it.
   fn rules(before: State, after: State, edit tx: saved_state.Tx) {
     // A new table won't compile until it's listed here.
-    State { names: _, plots: _, residents: _, certificates: _, outings: _, entries: _ } = after
+    State { names: _, plots: _, residents: _, phones: _, certificates: _, outings: _, entries: _ } =
+      after
     kept_pairs = tx.keeps_rule("nobody works alone", forest_rules.nobody_is_alone(before, after))
     proved require kept_pairs
 
@@ -129,6 +131,11 @@ pub State is saved_state.Stored {
       forest_rules.forester_excludes(before, after, tx),
     )
     proved require kept_exclusions
+
+    tx.guard_rule(
+      "only its owner changes a phone number",
+      forest_rules.phones_are_own(before, after, tx),
+    )
 
     tx.guard_rule(
       "an outing's history is only added to, in one's own outings",

@@ -90,6 +90,12 @@ test "only a forester shuts someone out or lets them back in" {
   expect not is_allowed("medic", :resident, db => db.residents.put("medic", excluded))
 }
 
+test "only its owner changes a phone number" {
+  (caller, number) = (each("anna", "franz"), Phone("112"))
+  expect is_allowed(caller, :forester, db => db.phones.put("anna", Private("anna", number)))
+    == (caller == "anna")
+}
+
 // ## Outings
 
 fn may_save(user_id: Str, role: Role, id: Str, outing: Outing) -> Bool {

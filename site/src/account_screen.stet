@@ -2,15 +2,25 @@
 import editing { Draft }
 import widgets/toasts
 import ../../src/account
+import ../../src/contact
+import ../../src/rows/resident { Phone }
 import ./layout { Field, Shell }
 
 view AccountScreen() at "/account" in Shell {
   live me = await Server.account.me()
-  var is_changed = false
+  live phone = await Server.contact.my_phone()
 
   <title>"Your account"</title>
   <h1>"Your account"</h1>
-  <NameForm name={@me.name}/>
+  <div class="columns">
+    <div class="stack"><NameForm name={@me.name}/><PhoneForm phone={@phone}/></div>
+    <div><PasswordForm/></div>
+  </div>
+}
+
+view PasswordForm() {
+  var is_changed = false
+
   <form
     class="card"
     on.submit={
@@ -34,7 +44,7 @@ view AccountScreen() at "/account" in Shell {
       required
       autocomplete="new-password"
     />
-    <button class="primary">"Change password"</button>
+    <footer><button>"Change password"</button></footer>
     <p role="status">
       if @is_changed { "Your password has been changed." }
     </p>
@@ -55,5 +65,25 @@ view NameForm(name: account.UserName) {
   >
     <Field label="Your name" value={edit @draft} required autocomplete="name"/>
     <footer><button>"Save name"</button></footer>
+  </form>
+}
+
+view PhoneForm(phone: Phone) {
+  var draft = Draft.of(phone)
+
+  <form
+    class="card"
+    edits={edit @draft}
+    key={1}
+    on.submit={
+      await Server.contact.set_phone(form)
+      toasts.show("Your number has been saved.", kind: :success)
+    }
+  >
+    <Field label="Mobile number" type="tel" value={edit @draft} autocomplete="tel"/>
+    <small class="muted">
+      "Only the forester sees this, and partners with whom you've agreed on an outing."
+    </small>
+    <footer><button>"Save number"</button></footer>
   </form>
 }

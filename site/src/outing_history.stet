@@ -1,5 +1,6 @@
 // What has happened to an outing, oldest first.
 import widgets/relative_time { RelativeTime }
+import ../../src/contact
 import ../../src/outings { Line }
 import ./outing_parts { day_text }
 
@@ -10,6 +11,7 @@ pub view History(lines: [Line]) {
       for i, line in lines key i {
         <li>
           <p>{describe(line)}</p>
+          if line.event is :wrote(text) { <p class="message prose">{text}</p> }
           <small><RelativeTime at={line.at} is_past={true}/></small>
         </li>
       }
@@ -25,5 +27,28 @@ fn describe(line: Line) -> Text {
     :called_off(reason) => "{line.author} called it off: {reason}"
     :lapsed(reason) => "Cancelled automatically. {reason}"
     :returned(hauled) => "{line.author} reported both back, with {hauled} Ster."
+    :wrote(_) => "{line.author} wrote:"
   }
+}
+
+pub view MessageForm(outing_id: Text) {
+  <form
+    on.submit={
+      await Server.contact.write(outing_id, form)
+      form.reset()
+    }
+  >
+    <div>
+      <textarea
+        name="text"
+        aria-label="Message"
+        placeholder="Where and when shall we meet?"
+        required
+      ></textarea>
+    </div>
+    <div class="row">
+      <button>"Send"</button>
+      <small class="muted">"The pair and the forester can read this."</small>
+    </div>
+  </form>
 }

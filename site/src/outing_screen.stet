@@ -1,11 +1,12 @@
 // One outing: where it stands, who brings what, and what has happened so far.
+import avatar { Avatar }
 import icons { Icon }
 import locale
-import ../../src/outings { Cover, OutingDetails }
+import ../../src/outings { Contact, Cover, OutingDetails }
 import ./kit_parts { ItemIcon }
 import ./layout { Shell }
 import ./next_step { NextStep }
-import ./outing_history { History }
+import ./outing_history { History, MessageForm }
 import ./outing_parts { StageBadge, pair_text }
 
 view OutingScreen(id: Text) at "/outings/{id}" in Shell {
@@ -24,14 +25,36 @@ view OutingScreen(id: Text) at "/outings/{id}" in Shell {
     <div class="stack" style.--gap="2rem">
       <NextStep details={@details}/>
       <History lines={@details.history}/>
+      if not @outing.steps.is_empty() { <MessageForm outing_id={id}/> }
     </div>
     <aside class="stack">
+      <Pair pair={@details.pair}/>
       if @outing.stage.is_ahead and not @details.covers.is_empty() {
         <Packing covers={@details.covers}/>
       }
       <Directions details={@details}/>
     </aside>
   </div>
+}
+
+view Pair(pair: [Contact]) {
+  <div class="card stack pair" style.--gap="0.75rem">
+    <h2>"The pair"</h2>
+    for i, person in pair key i {
+      <div class="person">
+        <Avatar name={person.name}/>
+        <div>
+          <strong>{person.name}</strong>
+          if not person.phone.is_blank() { <a href="tel:{dialed(person.phone)}">{person.phone}</a> }
+        </div>
+      </div>
+    }
+    <small class="muted">"In an emergency, call 112 first."</small>
+  </div>
+}
+
+fn dialed(phone: Str) -> Text {
+  phone.replace("(0)", "").bytes.filter(c => c is '0'..='9' | '+').utf8_lossy()
 }
 
 view Packing(covers: [Cover]) {

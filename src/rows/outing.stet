@@ -71,6 +71,9 @@ pub OutingIndexes is store.Indexes<Text, Outing> {
   }
 }
 
+pub type Message = Text
+  where not it.is_blank() and it.char_count() <= 1_000, "Write up to 1,000 characters."
+
 pub type Event =
   | proposed(day: Date)
   | agreed
@@ -78,6 +81,7 @@ pub type Event =
   | called_off(reason: Text)
   | lapsed(reason: Text)
   | returned(hauled: Int)
+  | wrote(text: Text)
 
 // One line of an outing's history.
 pub data Entry { at: Moment, author_id: Text, event: Event }

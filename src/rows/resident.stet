@@ -27,6 +27,11 @@ pub fn Resident.kit(self) -> Kit {
   Kit { tools: @profile.tools, courses: @verified }
 }
 
+// It's empty if they haven't given one.
+pub type Phone = Text
+  where it.size <= 30 and it.bytes.all(c => c is '0'..='9' | '+' | ' ' | '/' | '-' | '(' | ')'),
+    "Enter a number such as 0171 2345678."
+
 pub type Evidence = Text
   where not it.is_blank() and it.char_count() <= 200,
     "Describe the certificate in up to 200 characters."
