@@ -11,12 +11,20 @@ import ./partners
 import ./rows/plot { Plot, PlotDetails }
 import ./state { State }
 
-pub data ListedPlot { key id: Text, details: PlotDetails, is_closed: Bool, is_open: Bool }
+pub data ListedPlot {
+  key id: Text,
+  details: PlotDetails,
+  steres_left: Int,
+  is_closed: Bool,
+  is_open: Bool,
+}
 
-fn listed(id: Str, saved: Plot, now: Moment) -> ListedPlot {
+fn listed(db: State, id: Str, saved: Plot, now: Moment) -> ListedPlot {
+  hauled = db.outings_on(id).values().sum(outing => outing.hauled)
   ListedPlot {
     id,
     details: saved.details,
+    steres_left: max(0, saved.details.steres - hauled),  // The listed amount is an estimate.
     is_closed: saved.is_closed,
     is_open: saved.is_open_on(day_of(now)),
   }
@@ -34,12 +42,12 @@ export query list(user: User, now: Now, db: State) -> List<(ListedPlot, Fit?)> {
       partner_count: matching.suggest(saved.details.needs, worker, pool).size,
     })
 
-    (listed(id, saved, now), fit)
+    (listed(db, id, saved, now), fit)
   })
 }
 
 export query one(_: User, now: Now, db: State, id: Text) -> ListedPlot {
-  listed(id, access.plot(db, id), now)
+  listed(db, id, access.plot(db, id), now)
 }
 
 export mutation add(_: Staff, edit db: State, edit tx: Tx, details: PlotDetails) -> Text {

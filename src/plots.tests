@@ -2,8 +2,9 @@ import test_tabs { css }
 import server/scenarios { anonymous }
 import /share/kit { Kit }
 import ./account { joined, signed_in }
-import ./fixtures { beeches, march }
+import ./fixtures { Cast, beeches, march }
 import ./main { play }
+import ./planning
 
 with scenarios
 
@@ -20,7 +21,7 @@ test "the forester lists a plot, edits it and closes it" with test_tabs {
     tab.click("List a plot")
     tab.type("Name", "Eichenschlag")
     tab.type("Wood", "Oak")
-    tab.type("Amount in Ster", "12")
+    tab.type("Total amount in Ster", "12")
     tab.type("Last day to work", "2027-02-28")
     for need in ["Winch", "Trailer", "Chainsaw training"] { tab.click(need) }
     tab.click("List it")
@@ -78,5 +79,22 @@ test "a woodpile has a log for each Ster, until it's full" with test_tabs {
     forester = signed_in("forester")
     _ = forester.send(Server.plots.add(PlotDetails { ..beeches(), steres }))
     expect forester.open_tab("/").count(css(".log")) == logs
+  })
+}
+
+test "a plot shows what's left after each haul, and its own outings that are still to come"
+    with test_tabs {
+  (second_haul, left) = each((4, 3), (9, 0))
+  play(() => {
+    cast = Cast()
+    (first, second, _) = (cast.approved(1), cast.approved(2), cast.agreed(9))
+    _ = Cast { ..cast, plot_id: cast.forester.send(Server.plots.add(beeches())) }.agreed(8)
+    scenarios.wait(24h)
+    cast.anna.client.send(Server.planning.report_back(cast.seen(first), 3))
+    cast.beni.client.send(Server.planning.report_back(cast.seen(second), second_haul))
+
+    tab = cast.forester.open_tab("/plots/{cast.plot_id}")
+    expect tab.is_visible("Beech · {left} Ster left · until Mar 31, 2027")
+    expect tab.count(css(".log")) == left and tab.texts(css(".outing b")) == ["9"]
   })
 }

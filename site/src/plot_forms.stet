@@ -64,7 +64,7 @@ view PlotFields(edit details: Draft<PlotDetails>) {
         </select>
       </label>
     </div>
-    <Field label="Amount in Ster" inputmode="numeric" value={edit @details.steres} required/>
+    <Field label="Total amount in Ster" inputmode="numeric" value={edit @details.steres} required/>
     <Field label="Last day to work" type="date" value={edit @details.last_day} required/>
   </div>
   <label>"Directions and hazards" <textarea value={edit @details.directions}></textarea></label>

@@ -1,10 +1,12 @@
 // One plot, what it requires, and who could work it.
 import widgets/dialog
 import ../../src/account
+import ../../src/outings
 import ../../src/partners
 import ../../src/plots { ListedPlot }
 import ./kit_parts { ItemIcon }
 import ./layout { Shell }
+import ./outing_parts { OutingGroup }
 import ./partner_list { PartnerList }
 import ./plot_forms { EditPlotDialog }
 import ./plots_screen { summary }
@@ -14,6 +16,8 @@ view PlotScreen(id: Text) at "/plots/{id}" in Shell {
   live me = await Server.account.me()
   live plot = await Server.plots.one(id)
   live search = await Server.partners.search(id)
+  live all_outings = await Server.outings.list()
+  live planned = @all_outings.filter(it => it.plot_id == id and it.stage.is_ahead)
 
   <title>{@plot.details.name}</title>
   <header>
@@ -27,6 +31,11 @@ view PlotScreen(id: Text) at "/plots/{id}" in Shell {
   </header>
   <div class="sided">
     <div class="stack" style.--gap="2rem">
+      <OutingGroup
+        title={if @me.is_forester { "Coming outings" } else { "Your outings here" }}
+        outings={@planned}
+        empty={if @search is none { "Nothing is planned on this plot." } else { "" }}
+      />
       if @search is some(search) { <PartnerList plot_id={id} search={search}/> }
     </div>
     <About plot={@plot}/>
@@ -37,7 +46,7 @@ view About(plot: ListedPlot) {
   live needs = plot.details.needs.items()
 
   <aside class="card about">
-    <Woodpile species={plot.details.species} steres={plot.details.steres}/>
+    <Woodpile species={plot.details.species} steres={plot.steres_left}/>
     <div class="stack">
       <h2>"What it takes"</h2>
       if @needs.is_empty() { <p class="muted">"Just two pairs of hands."</p> }

@@ -38,7 +38,7 @@ view PlotsScreen() at "/" in Shell {
 
 view PlotCard(plot: ListedPlot, fit: Fit? = none) {
   <article class="card plot">
-    <Woodpile species={plot.details.species} steres={plot.details.steres}/>
+    <Woodpile species={plot.details.species} steres={plot.steres_left}/>
     <div class="words">
       <hgroup>
         <h3><a href="/plots/{plot.id}">{plot.details.name}</a></h3>
@@ -60,5 +60,5 @@ view PlotCard(plot: ListedPlot, fit: Fit? = none) {
 
 pub fn summary(plot: ListedPlot) -> Text {
   details = plot.details
-  "{details.species.label} · {details.steres} Ster left · until {locale.date(details.last_day)}"
+  "{details.species.label} · {plot.steres_left} Ster left · until {locale.date(details.last_day)}"
 }
