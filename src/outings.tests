@@ -3,6 +3,7 @@ import test_tabs { BrowserTab, css }
 import server/scenarios { becomes_true, wait }
 import ./fixtures { Cast }
 import ./main { play }
+import ./training
 
 with scenarios
 
@@ -91,5 +92,47 @@ test "a resident's table has only their outings, and the forester's has all, lat
       and tab.is_visible("Tue, Mar 9, 2027")
     tab.visit("/outings/{annas}")
     expect tab.is_visible("There's no such outing.")
+  })
+}
+
+// ## The first screen
+
+fn days_under(tab: BrowserTab, title: Str) -> List<Text> {
+  tab.texts(css("[aria-label=\"{title}\"] b"))
+}
+
+test "each person's first screen sorts the outings by what they have to do" with test_tabs {
+  play(() => {
+    cast = Cast()
+    for day in [1, 2, 4, 20] { _ = cast.approved(day) }
+    for day in [3, 12, 10, 11] { _ = cast.agreed(day) }
+    _ = (cast.proposed(15), cast.propose(cast.beni, cast.anna, 16))
+    wait(72h)
+
+    office = cast.forester.open_tab("/")
+    expect office.texts(css(".stats dd")) == ["1", "2", "3", "0"]
+    expect days_under(office, "Not reported back") == ["1", "2"]
+    expect days_under(office, "To approve") == ["10", "11", "12"]
+    expect days_under(office, "In the forest today") == ["4"]
+    expect days_under(office, "Approved for later") == ["20"]
+
+    anna = cast.anna.client.open_tab("/")
+    expect days_under(anna, "Tell the forester when you're back") == ["1", "2", "4"]
+    expect days_under(anna, "Waiting for your answer") == ["16"]
+    expect days_under(anna, "Coming up") == ["10", "11", "12", "15", "20"]
+  })
+}
+
+test "a plot appears on a resident's first screen once their training is verified" with test_tabs {
+  play(() => {
+    cast = Cast()
+    cilli = cast.add("cilli", [:chainsaw], []).client
+    cilli.send(Server.training.submit(:chainsaw, "Module A"))
+    (tab, office) = (cilli.open_tab("/"), cast.forester.open_tab("/"))
+    expect tab.texts(css(".checklist small"))
+      == ["Chainsaw", "Chainsaw training: to be checked", "Nothing listed yet"]
+    expect not tab.is_visible("Buchenhang") and office.texts(css(".stats dd"))[3] == "1"
+    office.click("Verify cilli's chainsaw training")
+    expect becomes_true(15s, () => tab.is_visible("Buchenhang"))
   })
 }

@@ -19,7 +19,7 @@ test "partners are listed with the fewest unneeded tools first, and then by days
     _ = cast.add("zenzi", [:chainsaw, :winch], [:chainsaw])
     cast.anna.set_tools([:trailer, :winch])
 
-    tab = cast.anna.client.open_tab("/")
+    tab = cast.anna.client.open_tab("/plots")
     expect tab.texts(css(".plot .marked span")) == ["Trailer"]
     expect tab.is_visible("4 possible partners")
     tab.click("Buchenhang")

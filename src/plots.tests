@@ -10,14 +10,14 @@ with scenarios
 
 test "a new forest has no plots, and a visitor can't ask for them" with test_tabs {
   play(() => {
-    expect joined("anna").open_tab("/").is_visible("No plots are open at the moment.")
+    expect joined("anna").open_tab("/plots").is_visible("No plots are open at the moment.")
     expect anonymous().send(Server.plots.list()) fails e and e.kind is :signed_out
   })
 }
 
 test "the forester lists a plot, edits it and closes it" with test_tabs {
   play(() => {
-    tab = signed_in("forester").open_tab("/")
+    tab = signed_in("forester").open_tab("/plots")
     tab.click("List a plot")
     tab.type("Name", "Eichenschlag")
     tab.type("Wood", "Oak")
@@ -51,7 +51,7 @@ test "open plots are listed by their last day, apart from those that are closed 
     }
 
     scenarios.wait(24h)
-    tab = joined("anna").open_tab("/")
+    tab = joined("anna").open_tab("/plots")
     expect tab.texts(css(".open h3")) == ["Soon", "Late"]
     expect tab.texts(css(".past h3")) == ["Shut", "Over"]
   })
@@ -61,7 +61,7 @@ test "a resident isn't offered the forester's buttons, and the server refuses th
     with test_tabs {
   play(() => {
     (anna, id) = (joined("anna"), signed_in("forester").send(Server.plots.add(beeches())))
-    tab = anna.open_tab("/")
+    tab = anna.open_tab("/plots")
     expect not tab.is_visible("List a plot")
     tab.click("Buchenhang")
     expect not tab.is_visible("Edit plot") and not tab.is_visible("Close plot")
@@ -78,7 +78,7 @@ test "a woodpile has a log for each Ster, until it's full" with test_tabs {
   play(() => {
     forester = signed_in("forester")
     _ = forester.send(Server.plots.add(PlotDetails { ..beeches(), steres }))
-    expect forester.open_tab("/").count(css(".log")) == logs
+    expect forester.open_tab("/plots").count(css(".log")) == logs
   })
 }
 

@@ -4,6 +4,7 @@ import calls { CallError }
 import site
 import ./account_screen
 import ./doorway { Doorway }
+import ./home_screen
 import ./kit_screen
 import ./layout { Layout }
 import ./outing_screen

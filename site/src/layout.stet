@@ -33,7 +33,8 @@ pub view Shell(children: view()) in Layout {
     <header>
       <a class="brand" href="/"><Icon name={icons.trees}/>"Firewood Partners"</a>
       <nav>
-        <NavLink section="" icon={icons.tree_pine} label="Plots"/>
+        <NavLink section="" icon={icons.house} label="Home"/>
+        <NavLink section="plots" icon={icons.tree_pine} label="Plots"/>
         <NavLink section="outings" icon={icons.calendar_days} label="Outings"/>
         if @me.is_forester {
           <NavLink section="training" icon={icons.graduation_cap} label="Training"/>

@@ -7,7 +7,7 @@ import ./layout { Shell }
 import ./plot_forms { NewPlotDialog }
 import ./woodpile { Woodpile }
 
-view PlotsScreen() at "/" in Shell {
+view PlotsScreen() at "/plots" in Shell {
   live me = await Server.account.me()
   live listed = await Server.plots.list()
   live open = @listed.filter(((plot, _)) => plot.is_open)
@@ -24,9 +24,7 @@ view PlotsScreen() at "/" in Shell {
     }
   </header>
   if @open.is_empty() { <p class="empty">"No plots are open at the moment."</p> }
-  <div class="plots open">
-    for (plot, fit) in @open key plot.id { <PlotCard plot={plot} fit={fit}/> }
-  </div>
+  <PlotCards plots={@open}/>
   if not @past.is_empty() {
     <h2>"No longer open"</h2>
     <div class="plots past">
@@ -34,6 +32,12 @@ view PlotsScreen() at "/" in Shell {
     </div>
   }
   if @is_adding { <NewPlotDialog on.close={@is_adding = false}/> }
+}
+
+pub view PlotCards(plots: [(ListedPlot, Fit?)]) {
+  <div class="plots open">
+    for (plot, fit) in plots key plot.id { <PlotCard plot={plot} fit={fit}/> }
+  </div>
 }
 
 view PlotCard(plot: ListedPlot, fit: Fit? = none) {

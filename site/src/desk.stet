@@ -1,0 +1,56 @@
+// The forester's first screen: who is out, and what there is to decide.
+import ../../src/outings { ListedOuting }
+import ../../src/training { Training }
+import ./outing_parts { OutingGroup }
+import ./training_screen { ReviewButtons }
+
+pub view Desk(all: [ListedOuting]) {
+  live certificates = Server.training.to_review()
+  live unchecked = @certificates?.filter(it => it.standing is :waiting)
+  live overdue = all.filter(it => it.stage is :overdue)
+  live out_today = all.filter(it => it.stage is :under_way)
+  live to_approve = all.filter(it => it.steps.has(:approve))
+
+  <h1>"Forester's desk"</h1>
+  <dl class="stats">
+    <div><dt>"Pairs out today"</dt><dd>"{@out_today.size}"</dd></div>
+    <div>
+      <dt>"Not reported back"</dt><dd class.danger={not @overdue.is_empty()}>"{@overdue.size}"</dd>
+    </div>
+    <div><dt>"Outings to approve"</dt><dd>"{@to_approve.size}"</dd></div>
+    <div>
+      <dt>"Certificates to check"</dt>
+      <dd>
+        if @unchecked is some(unchecked) { "{unchecked.size}" } else { "…" }
+      </dd>
+    </div>
+  </dl>
+  <div class="sided">
+    <div class="stack" style.--gap="2rem">
+      <OutingGroup title="Not reported back" outings={@overdue}/>
+      <OutingGroup title="To approve" outings={@to_approve} empty="No pair is waiting for you."/>
+      <OutingGroup title="In the forest today" outings={@out_today}/>
+      <OutingGroup title="Approved for later" outings={all.filter(it => it.stage is :approved)}/>
+    </div>
+    if @unchecked is some(unchecked) { <Unchecked certificates={unchecked}/> }
+  </div>
+}
+
+view Unchecked(certificates: [Training]) {
+  <aside class="card stack" style.--gap="0.5rem">
+    <h2>"Certificates to check"</h2>
+    if certificates.is_empty() { <p class="muted">"You've checked them all."</p> }
+    <ul class="list">
+      for sent in certificates.sorted_by(it => it.sent)
+          key "{sent.resident_id} {sent.course.name}" {
+        <li>
+          <div class="stack" style.--gap="0.4rem">
+            <strong>{sent.name}</strong>
+            <p class="prose">"{sent.course.label}: " <span class="muted">{sent.evidence}</span></p>
+            <ReviewButtons sent={sent}/>
+          </div>
+        </li>
+      }
+    </ul>
+  </aside>
+}

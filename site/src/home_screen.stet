@@ -1,0 +1,107 @@
+// The first screen, which has whatever is waiting for this person.
+import icons { Icon }
+import ../../src/account
+import ../../src/contact
+import ../../src/outings { ListedOuting }
+import ../../src/plots
+import ../../src/profiles
+import ../../src/training
+import ./desk { Desk }
+import ./layout { Shell }
+import ./outing_parts { OutingGroup }
+import ./plots_screen { PlotCards }
+
+view HomeScreen() at "/" in Shell {
+  live me = await Server.account.me()
+  live all = await Server.outings.list()
+
+  if @me.is_forester { <Desk all={@all}/> } else { <ResidentHome name={@me.name} all={@all}/> }
+}
+
+view ResidentHome(name: Str, all: [ListedOuting]) {
+  live listed = Server.plots.list()
+  live workable =
+    (@listed else []).filter(((plot, fit)) => plot.is_open and (fit?.partner_count else 0) > 0)
+
+  <header>
+    <h1>"Grüß Gott, {name}"</h1>
+    <a class="button primary" href="/plots">"Find a partner"</a>
+  </header>
+  <div class="sided">
+    <div class="stack" style.--gap="2rem">
+      <OutingGroup
+        title="Tell the forester when you're back"
+        outings={all.filter(it => it.steps.has(:report_back))}
+      />
+      <OutingGroup
+        title="Waiting for your answer"
+        outings={all.filter(it => it.steps.has(:accept))}
+      />
+      <OutingGroup
+        title="Coming up"
+        outings={all.filter(needs_nothing)}
+        empty="Nothing is planned. Pick a plot to see who could go with you."
+      />
+    </div>
+    <Checklist/>
+  </div>
+  if not @workable.is_empty() {
+    <section>
+      <h2>"Plots that you have a partner for"</h2>
+      <PlotCards plots={@workable}/>
+    </section>
+  }
+}
+
+fn needs_nothing(outing: ListedOuting) -> Bool {
+  outing.stage.is_ahead and not outing.steps.has(:accept) and not outing.steps.has(:report_back)
+}
+
+view Checklist() {
+  live profile = Server.profiles.mine()
+  live courses = Server.training.mine()
+  live phone = Server.contact.my_phone()
+
+  <aside class="card">
+    <h2>"Ready for the forest?"</h2>
+    if @profile is some(profile) and @courses is some(courses) and @phone is some(phone) {
+      tools = profile.tools.map(tool => tool.label).join(", ")
+      standings =
+        courses.map(it => "{it.course.label}: {it.standing.label.lower_ascii()}").join("\n")
+      <ul class="list checklist">
+        <Point href="/kit" label="Your tools" detail={tools} is_done={not tools.is_empty()}/>
+        <Point
+          href="/kit"
+          label="Your training"
+          detail={standings}
+          is_done={courses.any(it => it.standing is :verified)}
+        />
+        <Point
+          href="/account"
+          label="Your mobile number"
+          detail={phone}
+          is_done={not phone.is_blank()}
+        />
+      </ul>
+      if not profile.is_looking {
+        <p class="alert">"You aren't being suggested as a partner."</p>
+      }
+    }
+  </aside>
+}
+
+view Point(href: Href, label: Str, detail: Str, is_done: Bool) {
+  <li>
+    if is_done {
+      <Icon name={icons.circle_check} class="success"/>
+    } else {
+      <Icon name={icons.circle_dashed} class="muted"/>
+    }
+    <div>
+      <a href={href}>{label}</a>
+      <small class="prose">
+        if detail.is_blank() { "Nothing listed yet" } else { "{detail}" }
+      </small>
+    </div>
+  </li>
+}
