@@ -21,6 +21,7 @@ h2 { font-size: 1.2rem }
 .person small { color: var(--muted-foreground) }
 
 .sign-in { width: 100%; max-width: 24rem; margin-inline: auto }
+.sign-in button { width: 100% }
 .signed-out { visibility: hidden }
 .sign-in-again { width: 26rem; border: 0; background: none; box-shadow: none }
 .sign-in-again[open] { display: grid; gap: 1rem }
@@ -30,7 +31,8 @@ fieldset[name=code] { display: contents }
 
 .prose { max-width: 65ch; white-space: pre-line; overflow-wrap: anywhere }
 .field-row { display: grid; grid-template-columns: repeat(auto-fit, minmax(9rem, 1fr)); gap: 1rem }
-dialog.roomy { width: 40rem }
+dialog.roomy { width: 43rem }
+.stats, .sided { padding-bottom: 1rem }
 
 /* A main column, and a narrower one beside it. */
 .sided { display: grid; grid-template-columns: minmax(0, 1fr) 21rem; gap: 2rem; align-items: start }

@@ -67,7 +67,7 @@ test "a certificate is refused, corrected, verified and revoked, and its owner s
       15s,
       () => anna.is_visible("The forester says: That isn't a school."),
     )
-    anna.click("Correct Winch training")
+    anna.click("Change Winch training")
     anna.type("Who issued it, and when?", "Kelheim, 2025")
     anna.click("Send to the forester")
 

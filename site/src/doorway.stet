@@ -5,10 +5,10 @@ pub view Doorway(children: view()) {
   <main class="doorway">
     <section class="welcome">
       <p class="name"><Icon name={icons.trees}/>"Firewood Work Partners"</p>
-      <p class="motto">"One has the trailer. One knows the saw."</p>
+      <p class="motto">"One has the trailer."<br/>"One knows the saw."</p>
       <ol>
         <li>"List your tools and training."</li>
-        <li>"Pick a plot, and see which neighbors have everything you lack."</li>
+        <li>"Pick a plot, and see who has everything you lack."</li>
         <li>"Agree on a day, and the forester approves your outing."</li>
       </ol>
       <Treeline/>

@@ -46,10 +46,10 @@ view ResidentHome(name: Str, all: [ListedOuting]) {
     <Checklist/>
   </div>
   if not @workable.is_empty() {
-    <section>
+    <div class="stack">
       <h2>"Plots that you have a partner for"</h2>
       <PlotCards plots={@workable}/>
-    </section>
+    </div>
   }
 }
 

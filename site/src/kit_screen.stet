@@ -39,7 +39,7 @@ view ProfileForm(saved: Profile) {
     </small>
     <fieldset>
       <legend>"Days when you're usually free"</legend>
-      <div class="row">
+      <div class="row weekdays">
         for day in Weekday.all {
           <label>
             <input type="checkbox" value={day} checked={edit @draft.free_days}/>{day.label}

@@ -3,3 +3,4 @@
 .history li::before { content: ""; position: absolute; inset-inline-start: -6px; top: 0.4rem; width: 10px; height: 10px; border-radius: 50%; background: var(--primary) }
 .history small { color: var(--muted-foreground) }
 .message { width: fit-content; margin-block: 0.25rem; padding: 0.5rem 0.85rem; border-radius: 2px var(--radius) var(--radius); background: var(--tint) }
+.history p:first-child { margin: 0 }

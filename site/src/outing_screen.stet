@@ -1,6 +1,5 @@
 // One outing: where it stands, who brings what, and what has happened so far.
 import avatar { Avatar }
-import icons { Icon }
 import locale
 import ../../src/outings { Contact, Cover, OutingDetails }
 import ./kit_parts { ItemIcon }
@@ -78,6 +77,6 @@ view Directions(details: OutingDetails) {
   <div class="card stack" style.--gap="0.6rem">
     <h2>"Getting there"</h2>
     if not details.directions.is_blank() { <p class="prose">{details.directions}</p> }
-    <a href="/plots/{details.outing.plot_id}"><Icon name={icons.tree_pine}/>" See the plot"</a>
+    <a href="/plots/{details.outing.plot_id}">"See the plot"</a>
   </div>
 }

@@ -42,8 +42,8 @@ view CourseRow(course: Course, sent: Training?) {
         }
         if certificate.standing is not :verified {
           <div class="row">
-            <button class="small" aria-label="Correct {course.label}" on.click={@is_sending = true}>
-              "Correct"
+            <button class="small" aria-label="Change {course.label}" on.click={@is_sending = true}>
+              "Change"
             </button>
             <button
               class="small ghost"

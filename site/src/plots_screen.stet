@@ -17,7 +17,11 @@ view PlotsScreen() at "/plots" in Shell {
   <title>"Plots"</title>
   <header>
     <hgroup>
-      <h1>"Plots"</h1><p>"The trees are already felled. Each plot is worked in pairs."</p>
+      <h1>"Plots"</h1>
+      <p>
+        "The trees are already felled. Each plot is worked in pairs."
+        if not @me.is_forester { " What you have is marked in green." }
+      </p>
     </hgroup>
     if @me.is_forester {
       <button class="primary" on.click={@is_adding = true}>"List a plot"</button>
