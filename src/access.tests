@@ -94,7 +94,9 @@ const only_for_foresters: List<Text> = [
 fn set_up_users(name: Str) -> Customer {
   (user, signed_out, forester) = (joined(name), joined("old-{name}"), signed_in("forester"))
   expect signed_out.post("/_calls/sign_out", "").status() == 204
-  (leaver, leaver_id) = invited("left-{name}", :forester)
+
+  // A forester is mailed about everyone's outings, so their address mustn't have one user's name.
+  (leaver, leaver_id) = invited("deputy-{name.first_bytes(1)}", :forester)
   use_training(user, forester, name)
   partner = use_outings(user, forester, name)
   Customer {

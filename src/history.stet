@@ -1,10 +1,13 @@
 // What has happened to each outing.
 import server/backend { Tx }
 import server/private_rows { Private }
+import ./notices
 import ./rows/outing { Entry, Event }
 import ./state { State }
 
+// Adds an entry, and tells those whom it concerns.
 pub fn record(edit db: State, edit tx: Tx, outing_id: Str, event: Event) {
   entry = Entry { at: tx.now, author_id: tx.user_id, event }
   db.entries.insert((outing_id, tx.new_id()), Private(outing_id, entry))
+  notices.queue(db, edit tx, outing_id, event)
 }

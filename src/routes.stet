@@ -5,6 +5,7 @@ import ./account
 import ./account_mail
 import ./calendar
 import ./contact
+import ./notices
 import ./outings
 import ./partners
 import ./people
@@ -38,6 +39,7 @@ pub fn add(edit router: backend.Router) {
   backend.add_sign_out(edit router, database)
   router.background(() => account_mail.send_codes(database))
   router.background(() => account_mail.send_links(database))
+  router.background(() => notices.send_all())
 }
 
 // Says who sent each request.

@@ -1,0 +1,91 @@
+// The mail that tells people that an outing has moved on.
+import error
+import json { Json }
+import smtp
+import zone
+import server/backend { Tx }
+import server/jobs
+import server/mail
+import /share/stage { Stage }
+import ./account { name_of }
+import ./forest_time { day_of }
+import ./mail_settings
+import ./roles
+import ./rows/outing { Event, Outing }
+import ./state { State, database }
+
+// A mail describes the outing as it is when the mail is sent. So one that was held up can't
+// announce an approval that has since been withdrawn.
+data Notice { outing_id: Text, recipient_id: Text }
+Notice is Json { is_saved = true }
+
+data Notices {}
+
+Notices is jobs.Queue {
+  name = "notices"
+  Value = Notice
+}
+
+pub fn queue(db: State, edit tx: Tx, outing_id: Str, event: Event) {
+  outing = db.outings.get(outing_id) else panic("an outing is saved before its history")
+  for recipient_id in recipients(tx, outing, event) {
+    Notices {}.add(edit tx, recipient_id, Notice { outing_id, recipient_id })
+  }
+}
+
+fn recipients(tx: Tx, outing: Outing, event: Event) -> List<Text> {
+  pair: List<Text> = [outing.proposer_id, outing.partner_id]
+  others = pair.filter(id => id != tx.user_id)
+  match event {
+    :proposed(_) | :approved | :called_off(_) => others
+    :agreed => others + forester_ids(tx)
+    :lapsed(_) => pair  // Whoever caused it may not have noticed.
+    :returned(_) | :wrote(_) => []
+  }
+}
+
+fn forester_ids(tx: Tx) -> List<Text> {
+  foresters =
+    tx.members.list().items.filter(it => roles.with_rank(it.role) is :forester and not it.disabled)
+  foresters.map(it => copy it.id)
+}
+
+// Sends the notices until the server stops.
+pub fn send_all() {
+  Notices {}.run_calls(database, :one_peer, job => send(job.value))
+}
+
+fn send(notice: Notice) {
+  // A server that has no mail settings logs that as it starts, and drops its notices.
+  (mailer, site_url) = (mail_settings.mailer(), mail_settings.site_url()) catch _ { return }
+  recipient = database.members().get(notice.recipient_id) else return
+  address = smtp.Address.parse_international(recipient.name)
+    else fail jobs.give_up(error.other("bad address"))
+  link: Href = "{site_url}/outings/{notice.outing_id}"
+  (subject, text) = wording(database.state(), notice.outing_id, Clock.now())
+  message = smtp.Mail {
+    sender: smtp.Mailbox { name: "Firewood Work Partners", address: mailer.sender },
+    to: [smtp.Mailbox { name: "", address }],
+    subject,
+    text: "{text}\n\n{link}\n",
+  }
+
+  with mail.Transport = mailer.relay { jobs.require_sent(mail.try_send("", message)) }
+}
+
+// Returns a subject and a text. The subject has nothing in it that anyone typed.
+fn wording(db: State, outing_id: Str, now: Moment) -> (Text, Text) {
+  outing = db.outings.get(outing_id) else panic("an outing is never removed")
+  plot = db.plots.get(outing.plot_id) else panic("a plot is never removed")
+  (stage, day) = (outing.stage(day_of(now)), zone.format("%a, %b %-d", outing.day.start_of_day()))
+  pair = "{name_of(db, outing.proposer_id)} and {name_of(db, outing.partner_id)}"
+  ("Outing on {day}: {stage.label}", "{news(stage)}\n\n{plot.details.name}, {day}\n{pair}")
+}
+
+table news(stage: Stage) -> Str {
+  :proposed                            => "This outing has been proposed, and is waiting for an answer."
+  :agreed                              => "Both have agreed. It's now up to the forester."
+  :approved or :under_way              => "The forester has approved this outing."
+  :declined or :rejected or :cancelled => "This outing is off. Please don't set out."
+  :overdue or :done or :expired        => "This outing is in the past."
+}
