@@ -31,6 +31,9 @@ fieldset[name=code] { display: contents }
 
 .prose { max-width: 65ch; white-space: pre-line; overflow-wrap: anywhere }
 .field-row { display: grid; grid-template-columns: repeat(auto-fit, minmax(9rem, 1fr)); gap: 1rem }
+
+/* A dialog that's opened from a table's cell would otherwise take on that cell's layout. */
+dialog { text-align: start; white-space: normal }
 dialog.roomy { width: 43rem }
 .stats, .sided { padding-bottom: 1rem }
 

@@ -1,5 +1,6 @@
 .situation { font-size: 1.1rem }
 .report { display: flex; flex-flow: row wrap; gap: 0.5rem; align-items: end; max-width: none; padding: 1rem; border-radius: var(--radius); background: var(--tint) }
+.report button { align-self: end }
 
 .milestones { display: grid; grid-template-columns: repeat(4, 1fr); padding: 0 0 1rem; border-bottom: 1px solid var(--border); list-style: none }
 .milestones li { position: relative; display: grid; gap: 0.3rem; place-items: start center; margin: 0; color: var(--muted-foreground); font-size: 0.85rem }

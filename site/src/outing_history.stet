@@ -42,13 +42,13 @@ pub view MessageForm(outing_id: Text) {
       <textarea
         name="text"
         aria-label="Message"
-        placeholder="Where and when shall we meet?"
+        placeholder="Write a message"
         required
       ></textarea>
     </div>
     <div class="row">
       <button>"Send"</button>
-      <small class="muted">"The pair and the forester can read this."</small>
+      <small class="muted">"The pair and the forester see this here. It isn't mailed."</small>
     </div>
   </form>
 }

@@ -4,6 +4,7 @@
 .past .plot { filter: grayscale(1) }
 .words { display: flex; flex: 1; flex-direction: column; gap: 0.75rem; margin: 0; padding: 1rem }
 .words p { font-size: 0.875rem }
+hgroup, h3 { margin-top: 0 }
 h3 { font-size: 1.2rem; overflow-wrap: anywhere }
 h3 a { color: inherit; text-decoration: none }
 
