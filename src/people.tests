@@ -1,10 +1,12 @@
-import test_tabs { open_tab }
+import test_tabs { css, open_tab }
 import server/scenarios { TestClient, anonymous, checkpoint }
 import ./account { mailed_code, signed_in }
+import ./fixtures { Cast }
 import ./main { play }
 import ./people
 import ./reset
 import ./roles { Role }
+import ./training
 
 // Returns someone whom the forester has invited, and their account's id.
 pub fn invited(name: Str, role: Role = :resident) -> (TestClient, Text) {
@@ -57,5 +59,19 @@ test "a forester can disable another, even the first, but not themselves" with s
     anna.send(Server.people.set_disabled(id_of(anna, "forester"), true))
     expect first.send(Server.people.list()) fails e and e.kind is :signed_out
     expect anna.send(Server.people.set_disabled(anna_id, true)) fails e and e.kind is :forbidden
+  })
+}
+
+test "the forester's list shows tools and verified training, and a resident can't open it"
+    with scenarios, test_tabs {
+  play(() => {
+    cast = Cast()
+    cast.anna.client.send(Server.training.submit(:winch, "Not yet checked"))
+    expect cast.forester.open_tab("/people").texts(css(".chips span"))
+      == ["Trailer", "Chainsaw", "Chainsaw training"]
+    expect cast.anna.client.open_tab("/training").texts(css("h1"))
+      == ["That's only for the forester."]
+    expect cast.anna.client.open_tab("/people").texts(css("h1"))
+      == ["You don't have permission to do that."]
   })
 }

@@ -45,6 +45,22 @@ pub fn State.outings_on(self, plot_id: Str) -> Map<Text, Outing> {
 
 // Whether the plot is open on the outing's day, the pair covers it, and both may take part.
 pub fn State.is_workable(self, outing: Outing) -> Bool {
+  // The rules and the mutations both call this, so only this claim would notice if it let a pair go
+  // without a tool, or on training that nobody has verified.
+  claim if result {
+    @plots.row(outing.plot_id) is some(listed)
+      and not listed.is_closed
+      and outing.day <= listed.details.last_day
+      and (every course in listed.details.needs.courses {
+        @resident(outing.proposer_id).verified.has(course)
+          or @resident(outing.partner_id).verified.has(course)
+      })
+      and (every tool in listed.details.needs.tools {
+        @resident(outing.proposer_id).profile.tools.has(tool)
+          or @resident(outing.partner_id).profile.tools.has(tool)
+      })
+  }
+
   plot = @plots.get(outing.plot_id) else return false
   (proposer, partner) = (@resident(outing.proposer_id), @resident(outing.partner_id))
   plot.is_open_on(outing.day)

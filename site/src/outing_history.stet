@@ -39,12 +39,7 @@ pub view MessageForm(outing_id: Text) {
     }
   >
     <div>
-      <textarea
-        name="text"
-        aria-label="Message"
-        placeholder="Write a message"
-        required
-      ></textarea>
+      <textarea name="text" aria-label="Message" placeholder="Write a message" required></textarea>
     </div>
     <div class="row">
       <button>"Send"</button>
