@@ -25,6 +25,7 @@ test "an outing is accepted, approved and reported, and everyone sees each step"
     cast.forester.open_tab(address).click("Approve")
     expect becomes_true(15s, () => badge(anna) == "Out today")
     anna.reload()
+    expect anna.texts(css(".passed .word")) == ["Proposed", "Agreed", "Approved"]
     anna.type("Ster taken home", "3")
     anna.click("Both are back")
     expect badge(anna) == "Done"

@@ -2,9 +2,10 @@ import test_tabs { css }
 import server/scenarios
 import ./fixtures { Cast }
 import ./main { play }
+import ./people
+import ./plots
 import ./rows/resident { Profile }
 import ./training
-import ./people
 
 with scenarios
 
@@ -72,5 +73,34 @@ test "a disabled forester is only suggested again once they're an enabled reside
     expect cast.suggested_to(cast.anna).is_empty()
     cast.forester.send(Server.people.set_disabled(cast.beni.id, false))
     expect cast.suggested_to(cast.anna) == ["beni"]
+  })
+}
+
+test "a partner's card marks just what the resident lacks" with test_tabs {
+  play(() => {
+    cast = Cast()
+    cast.beni.set_tools([:chainsaw, :trailer, :winch])
+    tab = cast.anna.client.open_tab("/plots/{cast.plot_id}")
+    expect tab.texts(css(".partners .marked span")) == ["Chainsaw", "Chainsaw training"]
+  })
+}
+
+test "a long list of partners comes eight at a time" with test_tabs {
+  play(() => {
+    cast = Cast()
+    for number in 1..=9 { _ = cast.add("hauler{number}", [:trailer], []) }
+    tab = cast.beni.client.open_tab("/plots/{cast.plot_id}")
+    expect tab.count(css(".partners h3")) == 8
+    tab.click("Show more partners")
+    expect tab.count(css(".partners h3")) == 10 and not tab.is_visible("Show more partners")
+  })
+}
+
+test "a closed plot suggests nobody, and takes no proposals" with test_tabs {
+  play(() => {
+    cast = Cast()
+    cast.forester.send(Server.plots.set_closed(cast.plot_id, true))
+    expect not cast.anna.client.open_tab("/plots/{cast.plot_id}").is_visible("beni")
+    expect cast.proposed(6) fails e and e.message == "The plot has been closed."
   })
 }
