@@ -5,6 +5,8 @@
 - **Must whoever has the training also own the tool?** No. The brief says "between them", so one may bring the saw and the other the chainsaw training.
 - **Does training expire?** Not by itself. The forester can take a verification back.
 - **Who counts as a resident?** Anyone who confirms an email address. The forester can disable an account.
+- **Which language?** The app is in English, as the brief is.
+- **Is work allowed on Sundays and holidays?** The app leaves that to the forester's approval.
 
 ## Rules that always hold
 1. Nobody is approved to work alone. An outing is always two different residents.
@@ -20,7 +22,23 @@
 
 ## Who may see and do what
 - **A visitor** can join, sign in and reset a password, and sees nothing else.
-- **A resident** sees the plots, and the name, tools, verified training, usual days and introduction of each partner who is suggested. They see only their own outings.
+- **A resident** sees the plots, and the name, tools, verified training, usual days and introduction of neighbors who are looking for a partner. They see only their own outings, though the calendar shows on which days a plot or a possible partner is booked.
 - **A forester** sees everyone and every outing, with its messages. They invite people, disable them and make other foresters. They don't go on outings.
-- A phone number is seen by its owner, the foresters, and the partner on an outing that both have agreed to.
+- A phone number is seen by its owner, the foresters, and the partner on an outing that's agreed, approved or done.
 - What a resident writes about a certificate is seen only by them and the foresters. Email addresses are seen only by foresters.
+
+## Other rules that a user would notice
+- Days change at midnight in Bavaria. An outing can be planned for today.
+- The tools and courses are a fixed list, in share/kit.stet.
+- A new resident isn't suggested until they've saved their kit or had training verified. They can switch that off, which keeps their outings.
+- Pairs that tie are ordered by how many usual days they share, and then by name. Usual days never stop a proposal.
+- A resident can have ten proposals unanswered, and can't propose the same day to the same person twice.
+- Suggesting another day starts over: the other has to agree again, and the forester to approve again.
+- Either of the pair, or a forester, can call an outing off, and has to give a reason.
+- An outing that isn't approved by the end of its day expires, and can be given another day.
+- An approved outing is "not reported back" from the next day, until one of the pair or a forester reports, moves it or calls it off.
+- A report gives the wood taken in whole Ster, and can't be corrected. That comes off the plot's total. Only the forester closes a plot, even an empty one.
+- A cancelled outing doesn't come back when a tool is listed again or a plot reopens.
+- Proposals, agreements, approvals and cancellations are mailed to the pair, apart from whoever made them, and agreements to the foresters too. An automatic cancellation goes to both. Messages and decisions on training aren't mailed.
+- An outing takes messages until it's over, or its history has 300 entries.
+- Verified training can't be changed or withdrawn by its owner.
