@@ -32,7 +32,7 @@
 - The tools and courses are a fixed list, in share/kit.stet.
 - A new resident isn't suggested until they've saved their kit or had training verified. They can switch that off, which keeps their outings.
 - Pairs that tie are ordered by how many usual days they share, and then by name. Usual days never stop a proposal.
-- A resident can have ten proposals unanswered, and can't propose the same day to the same person twice.
+- A resident can have ten proposals unanswered, and can't propose the same day to the same person twice. Suggesting another day counts as a proposal.
 - Suggesting another day starts over: the other has to agree again, and the forester to approve again.
 - Either of the pair, or a forester, can call an outing off, and has to give a reason.
 - An outing that isn't approved by the end of its day expires, and can be given another day.

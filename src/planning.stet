@@ -30,7 +30,7 @@ export mutation propose(
 
   (id, outing) = (tx.new_id(), Outing { plot_id, day, proposer_id: tx.user_id, partner_id })
   check_clear(db, tx, id, outing)
-  check_not_pestering(db, tx, outing)
+  check_not_pestering(db, tx, id, outing)
   db.outings.insert(id, outing)
   history.record(edit db, edit tx, id, :proposed(day))
   id
@@ -63,6 +63,7 @@ export mutation change_day(edit db: State, edit tx: Tx, seen: Seen<Terms>, day: 
   }
 
   check_clear(db, tx, id, moved)
+  check_not_pestering(db, tx, id, moved)
   db.outings.put(id, moved)
   history.record(edit db, edit tx, id, :proposed(day))
 }
@@ -102,14 +103,28 @@ fn check_clear(db: State, tx: Tx, id: Str, outing: Outing) {
   }
 }
 
-fn check_not_pestering(db: State, tx: Tx, outing: Outing) {
-  coming = db.outings_of(outing.proposer_id).values().filter(it => it.is_coming(day_of(tx.now)))
-  if coming.any(it => it.includes(outing.partner_id) and it.day == outing.day) {
+// The outing that's saved under `id` doesn't count, since this proposal takes its place.
+fn check_not_pestering(db: State, tx: Tx, id: Str, proposal: Outing) {
+  (own, today) = (db.outings_of(proposal.proposer_id), day_of(tx.now))
+  is_repeat = own.any((other_id, it) => {
+    other_id != id
+      and it.status.is_open
+      and it.includes(proposal.partner_id)
+      and it.day == proposal.day
+  })
+
+  if is_repeat {
     fail calls.invalid("The two of you already have a proposal for that day.")
   }
 
-  if coming.count(it => it.status is :proposed and it.proposer_id == outing.proposer_id)
-      >= max_unanswered {
+  unanswered = own.count((other_id, it) => {
+    other_id != id
+      and it.status is :proposed
+      and it.proposer_id == proposal.proposer_id
+      and today <= it.day
+  })
+
+  if unanswered >= max_unanswered {
     fail calls.invalid(
       "You have {max_unanswered} proposals waiting for an answer. Call one off first."
     )

@@ -47,6 +47,42 @@ test "a resident can't repeat a proposal, or have more than ten unanswered" {
   })
 }
 
+test "suggesting another day can't make an eleventh unanswered proposal" {
+  play(() => {
+    cast = Cast()
+    (asked, agreed) = (cast.propose(cast.beni, cast.anna, 20), cast.agreed(21))
+    own = List.filled_by(10, i => cast.proposed(i + 1))
+    for id in [copy asked, copy agreed] {
+      expect cast.anna.client.send(Server.planning.change_day(cast.seen(id), march(25))) fails e
+        and e.message.starts_with("You have 10 proposals waiting")
+    }
+
+    // Moving one of the ten leaves ten.
+    cast.anna.client.send(Server.planning.change_day(cast.seen(own[9]), march(25)))
+
+    // One that has expired makes room for another, and counts again if it's given a new day.
+    wait(24h)
+    cast.anna.client.send(Server.planning.change_day(cast.seen(asked), march(26)))
+    expect cast.anna.client.send(Server.planning.change_day(cast.seen(own[0]), march(27))) fails e
+      and e.message.starts_with("You have 10 proposals waiting")
+  })
+}
+
+test "suggesting another day can't repeat a proposal to the same person" {
+  play(() => {
+    cast = Cast()
+    (first, second) = (cast.proposed(6), cast.proposed(7))
+    mover = each(copy cast.anna, copy cast.beni).client
+    expect mover.send(Server.planning.change_day(cast.seen(second), march(6))) fails e
+      and e.message == "The two of you already have a proposal for that day."
+
+    // A proposal to someone else isn't a repeat, and nor is one that has been called off.
+    _ = cast.propose(cast.add("cilli", [:trailer], []), cast.beni, 6)
+    cast.beni.client.send(Server.planning.call_off(cast.seen(first), "No"))
+    mover.send(Server.planning.change_day(cast.seen(second), march(6)))
+  })
+}
+
 // Anna has proposed today to Beni, and Cilli has nothing to do with it.
 table expected_steps(status: Status, caller: Str) -> List<Step> {
   :proposed | "anna"           => [:change_day, :call_off]
