@@ -36,6 +36,13 @@ pub fn forester_verifies(before: State, after: State, tx: Tx) -> Bool {
   })
 }
 
+pub fn newcomers_stay_unlisted(before: State, after: State, tx: Tx) -> Bool {
+  after.residents.all_changes(before.residents, (id, _, _) => {
+    (was, now) = (before.resident(id), after.resident(id))
+    now.is_new or not was.is_new or id == tx.user_id or not now.verified.is_empty()
+  })
+}
+
 pub fn forester_excludes(before: State, after: State, tx: Tx) -> Bool {
   after.residents.all_changes(before.residents, (id, _, _) => {
     is_by_forester(tx) or after.resident(id).is_excluded == before.resident(id).is_excluded

@@ -1,9 +1,11 @@
 import test_tabs { css }
 import server/scenarios
-import ./fixtures { Cast }
+import ./account { joined, signed_in }
+import ./fixtures { Cast, Neighbor }
 import ./main { play }
 import ./people
 import ./plots
+import ./roles { Role }
 import ./rows/resident { Profile }
 import ./training
 
@@ -73,6 +75,52 @@ test "a disabled forester is only suggested again once they're an enabled reside
     expect cast.suggested_to(cast.anna).is_empty()
     cast.forester.send(Server.people.set_disabled(cast.beni.id, false))
     expect cast.suggested_to(cast.anna) == ["beni"]
+  })
+}
+
+// Dora has all that the beeches take, so anyone who may be suggested to her is.
+fn self_sufficient(cast: Cast) -> Neighbor { cast.add("dora", [:chainsaw, :trailer], [:chainsaw]) }
+
+test "nothing but their own kit or verified training gets a new resident suggested" {
+  play(() => {
+    cast = Cast()
+    (dora, client) = (self_sufficient(cast), joined("cilli"))
+    cilli = Neighbor { id: people.id_of(cast.forester, "cilli"), client }
+    cilli.client.send(Server.training.submit(:winch, "My uncle"))
+    match each("waiting", "refused", "disabled", "promoted") {
+      "refused" => cast.forester.send(Server.training.refuse(cilli.certificate(:winch), "No"))
+      "disabled" => for is_disabled in [true, false] {
+        cast.forester.send(Server.people.set_disabled(cilli.id, is_disabled))
+      }
+      "promoted" => for role in [Role.forester, :resident] {
+        cast.forester.send(Server.people.set_role(cilli.id, role))
+      }
+      else => {}
+    }
+
+    expect cast.suggested_to(dora) == ["anna", "beni"]
+    expect cast.propose(dora, cilli, 6) fails e and e.message.contains("aren't looking")
+
+    returned = Neighbor { id: cilli.id, client: signed_in("cilli") }
+    if each(true, false) {
+      returned.set_profile(Profile {})
+    } else {
+      cast.forester.send(Server.training.verify(returned.certificate(:winch)))
+    }
+
+    expect cast.suggested_to(dora) == ["cilli", "anna", "beni"]
+  })
+}
+
+test "someone who has only been invited isn't suggested, even after a change of role" {
+  play(() => {
+    cast = Cast()
+    cast.forester.send(Server.people.invite("cilli", "cilli@example.com", :resident))
+    for role in [Role.forester, :resident] {
+      cast.forester.send(Server.people.set_role(people.id_of(cast.forester, "cilli"), role))
+    }
+
+    expect cast.suggested_to(self_sufficient(cast)) == ["anna", "beni"]
   })
 }
 

@@ -142,6 +142,12 @@ pub State is saved_state.Stored {
     )
     proved require kept_profiles
 
+    kept_newcomers = tx.keeps_rule(
+      "only their own change or verified training has a new resident suggested",
+      forest_rules.newcomers_stay_unlisted(before, after, tx),
+    )
+    proved require kept_newcomers
+
     kept_exclusions = tx.keeps_rule(
       "only a forester shuts someone out or lets them back in",
       forest_rules.forester_excludes(before, after, tx),

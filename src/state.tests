@@ -90,6 +90,14 @@ test "only a forester shuts someone out or lets them back in" {
   expect not is_allowed("medic", :resident, db => db.residents.put("medic", excluded))
 }
 
+test "only their own change or verified training has a new resident suggested" {
+  listed = Resident { is_new: false }
+  expect is_allowed("cilli", :resident, db => db.residents.put("cilli", listed))
+  expect not is_allowed("franz", :forester, db => db.residents.put("cilli", listed))
+  trained = Resident { ..listed, verified: [:winch] }
+  expect is_allowed("franz", :forester, db => db.residents.put("cilli", trained))
+}
+
 test "only its owner changes a phone number" {
   (caller, number) = (each("anna", "franz"), Phone("112"))
   expect is_allowed(caller, :forester, db => db.phones.put("anna", Private("anna", number)))

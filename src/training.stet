@@ -114,7 +114,11 @@ fn review(user: User, edit db: State, edit tx: Tx, seen: Seen<Training>, refusal
 
   var reviewed = db.resident(resident_id)
   reviewed.verified.retain(other => other != course)
-  if refusal is none { reviewed.verified.push(course) }
+  if refusal is none {
+    reviewed.verified.push(course)
+    reviewed.is_new = false
+  }
+
   db.residents.put(resident_id, reviewed)
   lapses.cancel_for_resident(edit db, edit tx, resident_id)
 }

@@ -1,4 +1,5 @@
 // What's saved about a resident.
+import server/store
 import /share/kit { Course, Kit, Tool }
 import /share/week { Weekday }
 
@@ -16,9 +17,31 @@ pub data Resident {
   profile: Profile = Profile {},
   verified: List<Course> = [],
   is_excluded: Bool = false,  // Their account is disabled, or has become a forester's.
+  is_new: Bool = true,        // They've neither saved their kit nor had any training verified.
 }
 
-pub fn Resident.takes_requests(self) -> Bool { @profile.is_looking and not @is_excluded }
+// Version 1 took every row for someone who had done one of those. It can't tell an empty kit that
+// was saved from one that never was, so such a resident has to save theirs to be suggested.
+pub Resident is store.Row {
+  version = 2
+
+  fn upgrade(take old: ResidentV1) -> Resident {
+    is_new = old.profile == Profile {} and old.verified.is_empty()
+    Resident { profile: old.profile, verified: old.verified, is_excluded: old.is_excluded, is_new }
+  }
+}
+
+data ResidentV1 {
+  profile: Profile = Profile {},
+  verified: List<Course> = [],
+  is_excluded: Bool = false,
+}
+
+pub ResidentV1 is store.Row
+
+pub fn Resident.takes_requests(self) -> Bool {
+  @profile.is_looking and not @is_new and not @is_excluded
+}
 
 // Training that hasn't been verified is no part of what someone brings.
 pub fn Resident.kit(self) -> Kit {
