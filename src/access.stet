@@ -40,6 +40,12 @@ pub fn own_profile(db: State, user: User) -> Profile {
   db.resident(user.id).profile
 }
 
+pub fn may_take_part(tx: Tx, id: Str) -> Bool {
+  tx.members.get(id) is some(member)
+    and not member.disabled
+    and roles.with_rank(member.role) is :resident
+}
+
 // This is none for a forester.
 pub fn as_worker(db: State, user: User) -> Worker? {
   if is_forester(user) { none } else { Worker { id: user.id, kit: db.resident(user.id).kit() } }

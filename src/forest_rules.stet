@@ -8,6 +8,13 @@ import ./state { State }
 
 fn is_by_forester(tx: Tx) -> Bool { tx.role >= Role.forester.rank() }
 
+// They have an account that's neither disabled nor a forester's.
+fn is_resident(tx: Tx, id: Str) -> Bool {
+  tx.members.get(id) is some(account)
+    and not account.disabled
+    and account.role < Role.forester.rank()
+}
+
 // ## People and plots
 
 pub fn names_are_own(before: State, after: State, tx: Tx) -> Bool {
@@ -49,6 +56,17 @@ pub fn forester_excludes(before: State, after: State, tx: Tx) -> Bool {
   })
 }
 
+pub fn matches_account(db: State, tx: Tx, id: Str) -> Bool {
+  db.resident(id).is_excluded == not is_resident(tx, id)
+}
+
+pub fn exclusions_follow_accounts(before: State, after: State, tx: Tx) -> Bool {
+  after.residents.all_changes(before.residents, (id, _, _) => {
+    after.resident(id).is_excluded == before.resident(id).is_excluded
+      or matches_account(after, tx, id)
+  })
+}
+
 pub fn forester_lists_plots(before: State, after: State, tx: Tx) -> Bool {
   after.plots.all_changes(before.plots, (_, _, row) => is_by_forester(tx) and row is not none)
 }
@@ -61,6 +79,14 @@ pub fn nobody_is_alone(before: State, after: State) -> Bool {
     it => (it.proposer_id, it.partner_id),
     ids => ids.0 != ids.1,
   )
+}
+
+pub fn only_residents_go_ahead(before: State, after: State, tx: Tx) -> Bool {
+  after.outings.all_changes(before.outings, (_, _, row) => {
+    outing = row else return true
+    not outing.status.is_open
+      or (is_resident(tx, outing.proposer_id) and is_resident(tx, outing.partner_id))
+  })
 }
 
 pub fn both_consent(before: State, after: State, tx: Tx) -> Bool {

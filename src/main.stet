@@ -10,6 +10,7 @@ import server/compression
 import server/config
 import server/earlier_pages
 import server/http
+import server/members
 import server/private_rows
 import server/saved_state
 import ./access
@@ -19,6 +20,14 @@ import ./state { database }
 
 // Only these functions can look inside a private row, and each has a claim about whom it lets in.
 claim never uses private_rows.read_as except [access.read_personal, access.read_entry, access.phone]
+
+// `State.rules` can't tell which accounts a change has touched. So only these functions touch one,
+// and each claims that the resident's row then agrees with it.
+claim never uses members.set_role except [people.set_role]
+claim never uses members.disable except [people.set_disabled]
+claim never uses members.enable except [people.set_disabled]
+claim never uses members.withdraw_invitation except [people.withdraw]
+claim never uses members.remove_account
 
 fn main() {
   system.private_file_modes()  // so that this machine's other users can't read what it saves

@@ -8,8 +8,10 @@ import server/backend { After, Staff, Tx }
 import server/members
 import server/password_reset
 import /share/kit { Kit }
+import ./access
 import ./account { UserName }
 import ./account_mail
+import ./forest_rules
 import ./lapses
 import ./roles { Role }
 import ./rows/resident { Resident }
@@ -66,19 +68,23 @@ data Invitation { name: UserName, email: Text, role: Role }
 Invitation is backend.Change {
   fn save(self, staff: Staff, edit db: State, edit tx: Tx) {
     member = password_reset.invite(edit tx, @email, members.as_staff(staff), database)
-    members.set_role(edit tx, member.id, @role.rank(), members.as_staff(staff), database)
+    set_role(staff, edit db, edit tx, member.id, @role)
     db.names.put(member.id, @name)
   }
 }
 
 // Removes someone who hasn't accepted, which ends their link and frees their address.
 export mutation withdraw(staff: Staff, edit db: State, edit tx: Tx, id: Text) {
+  claim if succeeds { forest_rules.matches_account(db, tx, id) }
+
   members.withdraw_invitation(edit tx, id, members.as_staff(staff), database)
   db.names.remove(id)
   update_exclusion(edit db, edit tx, id)
 }
 
 export mutation set_role(staff: Staff, edit db: State, edit tx: Tx, id: Text, role: Role) {
+  claim if succeeds { forest_rules.matches_account(db, tx, id) }
+
   members.set_role(edit tx, id, role.rank(), members.as_staff(staff), database)
   update_exclusion(edit db, edit tx, id)
 }
@@ -91,6 +97,8 @@ export mutation set_disabled(
   id: Text,
   is_disabled: Bool,
 ) {
+  claim if succeeds { forest_rules.matches_account(db, tx, id) }
+
   if is_disabled {
     members.disable(edit tx, id, members.as_staff(staff), database)
   } else {
@@ -100,11 +108,9 @@ export mutation set_disabled(
   update_exclusion(edit db, edit tx, id)
 }
 
-// The searches and the rules can't see accounts, so a resident's row says if they may take part.
+// A search can't see accounts, so a resident's row says if they may take part.
 fn update_exclusion(edit db: State, edit tx: Tx, id: Str) {
-  may_take_part = tx.members.get(id) is some(member)
-    and not member.disabled
-    and roles.with_rank(member.role) is :resident
-  db.residents.put(id, Resident { ..db.resident(id), is_excluded: not may_take_part })
+  is_excluded = not access.may_take_part(tx, id)
+  db.residents.put(id, Resident { ..db.resident(id), is_excluded })
   lapses.cancel_for_resident(edit db, edit tx, id)
 }

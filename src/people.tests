@@ -1,7 +1,7 @@
 import test_tabs { css, open_tab }
 import server/scenarios { TestClient, anonymous, checkpoint }
 import ./account { mailed_code, signed_in }
-import ./fixtures { Cast }
+import ./fixtures { Cast, Neighbor }
 import ./main { play }
 import ./people
 import ./reset
@@ -41,6 +41,21 @@ test "a forester invites another, demotes them, and disables them" with scenario
     office.click("Disable account")
     office.click("Yes")
     expect anna.send(Server.people.list()) fails e and e.kind is :signed_out
+  })
+}
+
+test "someone who is invited again as a resident can take part, whatever they were before"
+    with scenarios {
+  play(() => {
+    cast = Cast()
+    cast.forester.send(Server.people.invite("cilli", "cilli@example.com", :resident))
+    cast.forester.send(Server.people.set_role(id_of(cast.forester, "cilli"), :forester))
+    scenarios.wait(1m)
+    (client, id) = invited("cilli")
+    cilli = Neighbor { id, client }
+    cilli.set_tools([:trailer])
+    expect cast.suggested_to(cast.beni) == ["anna", "cilli"]
+    expect cast.stage(cast.propose(cilli, cast.beni, 6)) is :proposed
   })
 }
 

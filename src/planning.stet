@@ -101,6 +101,12 @@ fn check_clear(db: State, tx: Tx, id: Str, outing: Outing) {
   if obstacles.find(db, id, outing, day_of(tx.now)) is some(obstacle) {
     fail calls.invalid(obstacle)
   }
+
+  // `obstacles` goes by the residents' rows, which only copy what their accounts say.
+  if not (access.may_take_part(tx, outing.proposer_id)
+      and access.may_take_part(tx, outing.partner_id)) {
+    fail calls.invalid("One of the two no longer takes part.")
+  }
 }
 
 // The outing that's saved under `id` doesn't count, since this proposal takes its place.

@@ -46,9 +46,11 @@ pub fn State.outings_on(self, plot_id: Str) -> Map<Text, Outing> {
 // Whether the plot is open on the outing's day, the pair covers it, and both may take part.
 pub fn State.is_workable(self, outing: Outing) -> Bool {
   // The rules and the mutations both call this, so only this claim would notice if it let a pair go
-  // without a tool, or on training that nobody has verified.
-  claim if result {
-    @plots.row(outing.plot_id) is some(listed)
+  // without a tool, on training that nobody has verified, or with someone who is shut out.
+  claim result
+    == (@plots.row(outing.plot_id) is some(listed)
+      and not @resident(outing.proposer_id).is_excluded
+      and not @resident(outing.partner_id).is_excluded
       and not listed.is_closed
       and outing.day <= listed.details.last_day
       and (every course in listed.details.needs.courses {
@@ -58,8 +60,7 @@ pub fn State.is_workable(self, outing: Outing) -> Bool {
       and (every tool in listed.details.needs.tools {
         @resident(outing.proposer_id).profile.tools.has(tool)
           or @resident(outing.partner_id).profile.tools.has(tool)
-      })
-  }
+      }))
 
   plot = @plots.get(outing.plot_id) else return false
   (proposer, partner) = (@resident(outing.proposer_id), @resident(outing.partner_id))
@@ -94,6 +95,12 @@ pub State is saved_state.Stored {
       after
     kept_pairs = tx.keeps_rule("nobody works alone", forest_rules.nobody_is_alone(before, after))
     proved require kept_pairs
+
+    kept_residents = tx.keeps_rule(
+      "an outing only goes ahead if both have a resident's account that isn't disabled",
+      forest_rules.only_residents_go_ahead(before, after, tx),
+    )
+    proved require kept_residents
 
     kept_consent = tx.keeps_rule(
       "one resident proposes, and only the other can agree",
@@ -153,6 +160,12 @@ pub State is saved_state.Stored {
       forest_rules.forester_excludes(before, after, tx),
     )
     proved require kept_exclusions
+
+    kept_accounts = tx.keeps_rule(
+      "someone is only shut out or let back in as their account says",
+      forest_rules.exclusions_follow_accounts(before, after, tx),
+    )
+    proved require kept_accounts
 
     tx.guard_rule(
       "only its owner changes a phone number",

@@ -1,16 +1,40 @@
 // These tests break each rule in `State.rules` on purpose. The mutations never do, so nothing else
 // would notice if a rule were weakened or removed.
+import clock { FakeRandom }
 import ./fixtures { beeches, march }
 import ./rows/outing { Status }
 import ./rows/plot { PlotDetails }
 import ./rows/resident { Profile }
 
+// Anna, Beni and Cilli have accounts, whose ids are the same each time.
+fn sample_accounts() -> members.Members {
+  var tx = saved_state.fake_tx("", Moment.epoch())
+  with Random = FakeRandom() {
+    for name in ["anna", "beni", "cilli"] {
+      _ = members.add_account(
+        edit tx,
+        "{name}@example.com",
+        members.no_password(),
+        database,
+      ) catch _ {
+        never
+      }
+    }
+  }
+
+  tx.members
+}
+
+fn anna() -> Text { copy sample_accounts().list().items[0].id }
+fn beni() -> Text { copy sample_accounts().list().items[1].id }
+fn cilli() -> Text { copy sample_accounts().list().items[2].id }
+
 // Anna and Beni cover the plot between them.
 fn sample_state() -> State {
   var sample = State {}
   sample.plots.put("beeches", Plot { details: beeches() })
-  sample.residents.put("anna", Resident { profile: Profile { tools: [:trailer] } })
-  sample.residents.put("beni", Resident {
+  sample.residents.put(anna(), Resident { profile: Profile { tools: [:trailer] } })
+  sample.residents.put(beni(), Resident {
     profile: Profile { tools: [:chainsaw] },
     verified: [:chainsaw],
   })
@@ -18,7 +42,7 @@ fn sample_state() -> State {
   sample.residents.put("medic", Resident { verified: [:first_aid] })
   for status in Status.all { sample.outings.put(status.name, outing_that_is(status)) }
   sample.outings.put("yesterday", Outing { ..outing_that_is(:agreed), day: march(1) })
-  sample.entries.put(("agreed", "1"), entry_by("beni"))
+  sample.entries.put(("agreed", "1"), entry_by(beni()))
   sample
 }
 
@@ -31,57 +55,67 @@ fn outing_that_is(status: Status) -> Outing {
   Outing {
     plot_id: "beeches",
     day: march(10 + Int(status)),
-    proposer_id: "anna",
-    partner_id: "beni",
+    proposer_id: anna(),
+    partner_id: beni(),
     status,
   }
 }
 
 // Returns whether the rules let someone make this edit on March 2.
 fn is_allowed(user_id: Str, role: Role, make_edit: fn(edit State)) -> Bool {
+  is_allowed_in(sample_tx(user_id, role), make_edit)
+}
+
+fn sample_tx(user_id: Str, role: Role) -> saved_state.Tx {
+  var tx = saved_state.fake_tx(user_id, march(2).start_of_day(), role.rank())
+  tx.members = sample_accounts()
+  tx
+}
+
+fn is_allowed_in(take tx: saved_state.Tx, make_edit: fn(edit State)) -> Bool {
   before = sample_state()
-  var after = copy before, tx = saved_state.fake_tx(user_id, march(2).start_of_day(), role.rank())
+  var after = copy before
   make_edit(edit after)
   saved_state.run_rules(before, after, edit tx)
   tx.broken_rule is none
 }
 
 test "only a forester can set someone else's name" {
-  expect is_allowed("anna", :resident, db => db.names.put("anna", "Anna"))
-  expect not is_allowed("beni", :resident, db => db.names.put("anna", "Anna"))
-  expect is_allowed("franz", :forester, db => db.names.put("anna", "Anna"))
+  expect is_allowed(anna(), :resident, db => db.names.put(anna(), "Anna"))
+  expect not is_allowed(beni(), :resident, db => db.names.put(anna(), "Anna"))
+  expect is_allowed("franz", :forester, db => db.names.put(anna(), "Anna"))
 }
 
 test "only a forester lists or changes a plot, and none is removed" {
   (id, renamed) =
     (each("beeches", "new"), Plot { details: PlotDetails { ..beeches(), name: "Oaks" } })
   expect is_allowed("franz", :forester, db => db.plots.put(id, renamed))
-  expect not is_allowed("anna", :resident, db => db.plots.put(id, renamed))
+  expect not is_allowed(anna(), :resident, db => db.plots.put(id, renamed))
   expect not is_allowed("franz", :forester, db => db.plots.remove("beeches"))
 }
 
 test "only a resident changes their own tools and details" {
   changed = Resident { profile: Profile { tools: [:trailer, :winch] } }
-  expect is_allowed("anna", :resident, db => db.residents.put("anna", changed))
-  expect not is_allowed("beni", each(:resident, :forester), db => db.residents.put("anna", changed))
+  expect is_allowed(anna(), :resident, db => db.residents.put(anna(), changed))
+  expect not is_allowed(beni(), each(:resident, :forester), db => db.residents.put(anna(), changed))
 }
 
 test "only a forester verifies training or takes that back, and never their own" {
-  id = each("anna", "medic")
+  id = each(anna(), "medic")
   changed = Resident {
     ..sample_state().resident(id),
-    verified: if id == "anna" { [:winch] } else { [] },
+    verified: if id == anna() { [:winch] } else { [] },
   }
 
   expect is_allowed("franz", :forester, db => db.residents.put(id, changed))
-  expect not is_allowed(each("anna", "medic", ""), :resident, db => db.residents.put(id, changed))
+  expect not is_allowed(each(anna(), "medic", ""), :resident, db => db.residents.put(id, changed))
   expect not is_allowed(id, :forester, db => db.residents.put(id, changed))
 }
 
 test "only its owner or a forester changes a certificate" {
-  row = Private("anna", Certificate { course: :winch, evidence: "Kelheim", sent: Moment.epoch() })
-  expect is_allowed("anna", :resident, db => db.certificates.put(("anna", "winch"), row))
-  expect not is_allowed("beni", :resident, db => db.certificates.put(("anna", "winch"), row))
+  row = Private(anna(), Certificate { course: :winch, evidence: "Kelheim", sent: Moment.epoch() })
+  expect is_allowed(anna(), :resident, db => db.certificates.put((anna(), "winch"), row))
+  expect not is_allowed(beni(), :resident, db => db.certificates.put((anna(), "winch"), row))
 }
 
 test "only a forester shuts someone out or lets them back in" {
@@ -90,18 +124,43 @@ test "only a forester shuts someone out or lets them back in" {
   expect not is_allowed("medic", :resident, db => db.residents.put("medic", excluded))
 }
 
+// A forester's change, which has just put an end to Beni's part.
+fn without_beni(how: Str) -> saved_state.Tx {
+  var tx = sample_tx("franz", :forester)
+  match how {
+    "disabled" => members.disable(edit tx, beni(), members.allowed_by_app(), database)
+    "promoted" =>
+      members.set_role(edit tx, beni(), Role.forester.rank(), members.allowed_by_app(), database)
+    else => members.remove_account(edit tx, beni(), members.allowed_by_app(), database)
+  }
+
+  tx
+}
+
+test "someone is only shut out or let back in as their account says" {
+  (tx, id) = (without_beni(each("disabled", "promoted", "removed")), each(anna(), beni()))
+  is_saved = is_allowed_in(tx, db => {
+    _ = db.residents.update(id, saved => { saved.is_excluded = true })
+    for status in [Status.proposed, :agreed, :approved] {
+      db.outings.put(status.name, Outing { ..outing_that_is(status), status: :cancelled })
+    }
+  })
+
+  expect is_saved == (id == beni())
+}
+
 test "only their own change or verified training has a new resident suggested" {
   listed = Resident { is_new: false }
-  expect is_allowed("cilli", :resident, db => db.residents.put("cilli", listed))
-  expect not is_allowed("franz", :forester, db => db.residents.put("cilli", listed))
+  expect is_allowed(cilli(), :resident, db => db.residents.put(cilli(), listed))
+  expect not is_allowed("franz", :forester, db => db.residents.put(cilli(), listed))
   trained = Resident { ..listed, verified: [:winch] }
-  expect is_allowed("franz", :forester, db => db.residents.put("cilli", trained))
+  expect is_allowed("franz", :forester, db => db.residents.put(cilli(), trained))
 }
 
 test "only its owner changes a phone number" {
-  (caller, number) = (each("anna", "franz"), Phone("112"))
-  expect is_allowed(caller, :forester, db => db.phones.put("anna", Private("anna", number)))
-    == (caller == "anna")
+  (caller, number) = (each(anna(), "franz"), Phone("112"))
+  expect is_allowed(caller, :forester, db => db.phones.put(anna(), Private(anna(), number)))
+    == (caller == anna())
 }
 
 // ## Outings
@@ -115,19 +174,26 @@ fn may_move(user_id: Str, role: Role, from: Status, to: Status) -> Bool {
 }
 
 test "nobody works alone, even with all that the plot takes" {
-  partner_id = each("anna", "beni")
-  is_saved = is_allowed("beni", :resident, db => {
-    _ = db.residents.update("beni", beni => beni.profile.tools.push(:trailer))
-    db.outings.put("new", Outing { ..outing_that_is(:proposed), proposer_id: "beni", partner_id })
+  partner_id = each(anna(), beni())
+  is_saved = is_allowed(beni(), :resident, db => {
+    _ = db.residents.update(beni(), beni => beni.profile.tools.push(:trailer))
+    db.outings.put("new", Outing { ..outing_that_is(:proposed), proposer_id: beni(), partner_id })
   })
 
-  expect is_saved == (partner_id == "anna")
+  expect is_saved == (partner_id == anna())
+}
+
+test "an outing only goes ahead if both have a resident's account that isn't disabled" {
+  tx = without_beni(each("disabled", "promoted", "removed"))
+  changed = Outing { ..outing_that_is(:agreed), status: each(:approved, :cancelled) }
+  expect is_allowed_in(tx, db => db.outings.put("agreed", changed))
+    == (changed.status is :cancelled)
 }
 
 test "one resident proposes, and only the other can agree, to the day that was proposed" {
-  caller = each("anna", "beni", "cilli")
-  expect may_save(caller, :resident, "new", outing_that_is(:proposed)) == (caller == "anna")
-  expect may_move(caller, :resident, :proposed, :agreed) == (caller == "beni")
+  caller = each(anna(), beni(), cilli())
+  expect may_save(caller, :resident, "new", outing_that_is(:proposed)) == (caller == anna())
+  expect may_move(caller, :resident, :proposed, :agreed) == (caller == beni())
   expect not may_move("franz", :forester, :proposed, :agreed)
   another_day = Outing { ..outing_that_is(:agreed), day: march(25) }
   expect not may_save(caller, :resident, each("new", "proposed", "agreed"), another_day)
@@ -135,9 +201,9 @@ test "one resident proposes, and only the other can agree, to the day that was p
 
 test "only a forester approves an outing, only as it was agreed, and never their own" {
   expect may_move("franz", :forester, :agreed, :approved)
-  expect not may_move("anna", each(:resident, :forester), :agreed, :approved)
+  expect not may_move(anna(), each(:resident, :forester), :agreed, :approved)
   expect not may_move("franz", :forester, :proposed, :approved)
-  expect not may_move("anna", :resident, :agreed, :done)
+  expect not may_move(anna(), :resident, :agreed, :done)
   another_day = Outing { ..outing_that_is(:approved), day: march(25) }
   expect not may_save("franz", :forester, each("new", "agreed", "approved"), another_day)
 }
@@ -148,19 +214,19 @@ test "an outing doesn't go ahead once its day has passed, or on a plot that it d
     day: march(1),
   })
 
-  expect not may_save("anna", :resident, "new", Outing {
+  expect not may_save(anna(), :resident, "new", Outing {
     ..outing_that_is(:proposed),
-    partner_id: "cilli",
+    partner_id: cilli(),
   })
 }
 
 test "an outing keeps its pair and plot, and only they or a forester change it, until it has ended" {
-  expect may_move("beni", :resident, :approved, :cancelled)
-  expect not may_move("cilli", :resident, :approved, :cancelled)
-  expect not may_move("anna", :resident, :cancelled, :proposed)
-  expect not may_save("anna", :resident, "agreed", Outing {
+  expect may_move(beni(), :resident, :approved, :cancelled)
+  expect not may_move(cilli(), :resident, :approved, :cancelled)
+  expect not may_move(anna(), :resident, :cancelled, :proposed)
+  expect not may_save(anna(), :resident, "agreed", Outing {
     ..outing_that_is(:cancelled),
-    partner_id: "cilli",
+    partner_id: cilli(),
   })
 
   expect not is_allowed("franz", :forester, db => db.outings.remove("agreed"))
@@ -168,25 +234,25 @@ test "an outing keeps its pair and plot, and only they or a forester change it, 
 
 test "the store won't book a person or a plot twice on one day" {
   (outings, agreed) = (sample_state().outings, outing_that_is(:agreed))
-  others = Outing { ..agreed, plot_id: "oaks", proposer_id: "cilli", partner_id: "dora" }
+  others = Outing { ..agreed, plot_id: "oaks", proposer_id: cilli(), partner_id: "dora" }
   expect not outings.has_conflict("new", others)
   expect outings.has_conflict("new", Outing { ..others, plot_id: "beeches" })
-  expect outings.has_conflict("new", Outing { ..others, partner_id: "anna" })
-  expect outings.has_conflict("new", Outing { ..others, proposer_id: "beni" })
+  expect outings.has_conflict("new", Outing { ..others, partner_id: anna() })
+  expect outings.has_conflict("new", Outing { ..others, proposer_id: beni() })
 }
 
 test "an outing's history is only added to, in one's own outings" {
-  expect is_allowed("anna", :resident, db => db.entries.put(("agreed", "2"), entry_by("anna")))
+  expect is_allowed(anna(), :resident, db => db.entries.put(("agreed", "2"), entry_by(anna())))
   expect not is_allowed(
-    "cilli",
+    cilli(),
     :resident,
-    db => db.entries.put(("agreed", "2"), entry_by("cilli")),
+    db => db.entries.put(("agreed", "2"), entry_by(cilli())),
   )
   expect not is_allowed("franz", :forester, db => db.entries.remove(("agreed", "1")))
 }
 
 test "a coming outing doesn't stand once it's unworkable" {
-  expect not is_allowed("anna", :resident, db => db.residents.put("anna", Resident {}))
+  expect not is_allowed(anna(), :resident, db => db.residents.put(anna(), Resident {}))
   closed = Plot { details: beeches(), is_closed: true }
   expect not is_allowed("franz", :forester, db => db.plots.put("beeches", closed))
 }
