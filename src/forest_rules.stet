@@ -1,5 +1,6 @@
 // What each of the rules in `State.rules` means. Each looks only at the rows that a change touched.
 // The mutations make their own checks and don't call these, so that one slip can't change both.
+import time { Date }
 import server/saved_state { Tx }
 import ./forest_time { day_of }
 import ./roles { Role }
@@ -126,12 +127,24 @@ pub fn only_workable_stand(before: State, after: State, tx: Tx) -> Bool {
   )
     and after.plots.all_changes(
       before.plots,
-      (id, _, _) => all_can_stand(after, tx, after.outings_on(id)),
+      (id, was, _) => was is none or all_can_stand(after, tx, after.outings_on(id)),
     )
 }
 
-fn all_can_stand(db: State, tx: Tx, outings: Map<Text, Outing>) -> Bool {
+pub fn all_can_stand(db: State, tx: Tx, outings: Map<Text, Outing>) -> Bool {
   outings.all((_, outing) => not outing.is_coming(day_of(tx.now)) or db.is_workable(outing))
+}
+
+// What those two rules are for, said of all the outings and with no index. A later day leaves fewer
+// of them to come, so this stays true between changes.
+pub spec fn all_coming_are_workable(db: State, today: Date) -> Bool {
+  every id: Text {
+    if db.outings.row(id) is some(outing)
+        and outing.status is :proposed | :agreed | :approved
+        and today <= outing.day {
+      db.is_workable(outing)
+    }
+  }
 }
 
 pub fn outings_are_own(before: State, after: State, tx: Tx) -> Bool {

@@ -1,18 +1,34 @@
-// Cancels the coming outings that a change to a resident or a plot has made unworkable. It's part
-// of that same change, so there's no moment at which an uncovered pair holds an approval.
+// Saves a resident or a plot, and cancels the coming outings that this makes unworkable. Both are
+// one change, so there's no moment at which an uncovered pair holds an approval.
+import time { Date }
 import server/backend { Tx }
+import ./forest_rules { all_can_stand, all_coming_are_workable }
 import ./forest_time { day_of }
 import ./history
 import ./obstacles
 import ./rows/outing { Outing }
+import ./rows/plot { Plot }
+import ./rows/resident { Resident }
 import ./state { State }
 
-pub fn cancel_for_resident(edit db: State, edit tx: Tx, resident_id: Str) {
-  cancel_unworkable(edit db, edit tx, db.outings.all_with_key(it => it.person, resident_id).keys())
+pub fn save_resident(edit db: State, edit tx: Tx, id: Str, resident: Resident) {
+  claim all_can_stand(db, tx, db.outings_of(id))
+  claim if all_coming_are_workable(old db, day_of(tx.now)) {
+    all_coming_are_workable(db, day_of(tx.now))
+  }
+
+  db.residents.put(id, resident)
+  cancel_unworkable(edit db, edit tx, db.outings.all_with_key(it => it.person, id).keys())
 }
 
-pub fn cancel_for_plot(edit db: State, edit tx: Tx, plot_id: Str) {
-  cancel_unworkable(edit db, edit tx, db.outings.all_with_key(it => it.plot, plot_id).keys())
+pub fn save_plot(edit db: State, edit tx: Tx, id: Str, plot: Plot) {
+  claim all_can_stand(db, tx, db.outings_on(id))
+  claim if all_coming_are_workable(old db, day_of(tx.now)) {
+    all_coming_are_workable(db, day_of(tx.now))
+  }
+
+  db.plots.put(id, plot)
+  cancel_unworkable(edit db, edit tx, db.outings.all_with_key(it => it.plot, id).keys())
 }
 
 // The outings are as they were, except that some open ones among `ids` have been cancelled.
@@ -26,13 +42,30 @@ spec fn only_cancelled(before: State, after: State, ids: [Text]) -> Bool {
   }
 }
 
+// Nobody loses an outing that could have gone ahead, and the past is left alone.
+spec fn only_unworkable_changed(before: State, after: State, today: Date) -> Bool {
+  every id: Text {
+    if before.outings.row(id) is some(was) and (was.day < today or after.is_workable(was)) {
+      after.outings.row(id) == some(was)
+    }
+  }
+}
+
+spec fn may_stand(db: State, id: Str, today: Date) -> Bool {
+  if db.outings.row(id) is some(outing) and outing.is_coming(today) { db.is_workable(outing) }
+}
+
 fn cancel_unworkable(edit db: State, edit tx: Tx, ids: [Text]) {
   claim only_cancelled(old db, db, ids)
+  claim only_unworkable_changed(old db, db, day_of(tx.now))
+  claim every id in ids { may_stand(db, id, day_of(tx.now)) }
 
   today = day_of(tx.now)
   var reasons = List<(Text, Text)>()
-  for id in ids {
+  for done, id in ids {
     invariant only_cancelled(old db, db, ids)
+    invariant only_unworkable_changed(old db, db, today)
+    invariant every i in 0..done { may_stand(db, ids[i], today) }
 
     outing = db.outings.get(id) else panic("an outing is never removed")
     if not outing.is_coming(today) or db.is_workable(outing) { continue }

@@ -67,14 +67,12 @@ export mutation update(
   saved = access.plot(db, id)
   details = tidied(change.over(saved.details))
   if details.last_day != saved.details.last_day { check_not_past(details.last_day, tx.now) }
-  db.plots.put(id, Plot { ..saved, details })
-  lapses.cancel_for_plot(edit db, edit tx, id)
+  lapses.save_plot(edit db, edit tx, id, Plot { ..saved, details })
   details
 }
 
 export mutation set_closed(_: Staff, edit db: State, edit tx: Tx, id: Text, is_closed: Bool) {
-  db.plots.put(id, Plot { ..access.plot(db, id), is_closed })
-  lapses.cancel_for_plot(edit db, edit tx, id)
+  lapses.save_plot(edit db, edit tx, id, Plot { ..access.plot(db, id), is_closed })
 }
 
 fn tidied(details: PlotDetails) -> PlotDetails {

@@ -18,12 +18,7 @@ export mutation save(user: User, edit db: State, edit tx: Tx, change: Edit<Profi
     free_days: Weekday.all.filter(day => entered.free_days.has(day)),
   }
 
-  db.residents.put(tx.user_id, Resident {
-    ..db.resident(tx.user_id),
-    profile: tidied,
-    is_new: false,
-  })
-
-  lapses.cancel_for_resident(edit db, edit tx, copy tx.user_id)
+  saved = Resident { ..db.resident(tx.user_id), profile: tidied, is_new: false }
+  lapses.save_resident(edit db, edit tx, copy tx.user_id, saved)
   tidied
 }

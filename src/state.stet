@@ -5,6 +5,7 @@ import server/private_rows { Private }
 import server/saved_state
 import server/store
 import ./forest_rules
+import ./forest_time { day_of }
 import ./matching
 import ./roles { Role }
 import ./rows/outing { Entry, Outing, OutingIndexes }
@@ -126,10 +127,18 @@ pub State is saved_state.Stored {
     )
     proved require kept_cover
 
-    tx.guard_rule(
+    kept_standing = tx.keeps_rule(
       "a coming outing doesn't stand once it's unworkable",
       forest_rules.only_workable_stand(before, after, tx),
     )
+    proved require kept_standing
+
+    today = day_of(tx.now)
+    if not tx.skips_proof {
+      proved require if forest_rules.all_coming_are_workable(before, today) {
+        forest_rules.all_coming_are_workable(after, today)
+      }
+    }
 
     kept_outings = tx.keeps_rule(
       "an outing keeps its pair and plot, and only they or a forester change it, until it ends",

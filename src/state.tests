@@ -255,4 +255,16 @@ test "a coming outing doesn't stand once it's unworkable" {
   expect not is_allowed(anna(), :resident, db => db.residents.put(anna(), Resident {}))
   closed = Plot { details: beeches(), is_closed: true }
   expect not is_allowed("franz", :forester, db => db.plots.put("beeches", closed))
+
+  // Training can only be taken back together with every outing that depends on it.
+  left = each("none", "proposed", "agreed", "approved")
+  is_saved = is_allowed("franz", :forester, db => {
+    _ = db.residents.update(beni(), saved => saved.verified.clear())
+    for status in [Status.proposed, :agreed, :approved] {
+      if status.name == left { continue }
+      db.outings.put(status.name, Outing { ..outing_that_is(status), status: :cancelled })
+    }
+  })
+
+  expect is_saved == (left == "none")
 }

@@ -119,6 +119,5 @@ fn review(user: User, edit db: State, edit tx: Tx, seen: Seen<Training>, refusal
     reviewed.is_new = false
   }
 
-  db.residents.put(resident_id, reviewed)
-  lapses.cancel_for_resident(edit db, edit tx, resident_id)
+  lapses.save_resident(edit db, edit tx, resident_id, reviewed)
 }

@@ -17,6 +17,13 @@ pub table Status | is_open: Bool | is_booked: Bool {
   cancelled      | false         | false
 }
 
+// The rules and the mutations both go by those columns, so these say what the rules need of them.
+claim every status: Status {
+  status.is_open == (status is :proposed | :agreed | :approved)
+}
+
+claim every status: Status { status.is_booked == (status is :agreed | :approved | :done) }
+
 // The proposer is whichever of the two named the day, and the partner is the one who has to agree.
 pub data Outing {
   plot_id: Text,
@@ -27,7 +34,11 @@ pub data Outing {
   hauled: Steres = 0,
 }
 
-pub fn Outing.includes(self, id: Str) -> Bool { @proposer_id == id or @partner_id == id }
+pub fn Outing.includes(self, id: Str) -> Bool {
+  claim result == (id == @proposer_id or id == @partner_id)
+
+  @proposer_id == id or @partner_id == id
+}
 
 pub fn Outing.other_than(self, id: Str) -> Text {
   if @proposer_id == id { @partner_id } else { @proposer_id }
