@@ -147,6 +147,55 @@ pub spec fn all_coming_are_workable(db: State, today: Date) -> Bool {
   }
 }
 
+// An outing that already held its day isn't looked at again.
+pub fn bookings_are_apart(before: State, after: State) -> Bool {
+  after.outings.all_changes(before.outings, (id, was, row) => {
+    outing = row else return true
+    not outing.status.is_booked
+      or (was is some(earlier)
+        and earlier.status.is_booked
+        and Outing { ..earlier, status: outing.status, hauled: outing.hauled } == outing)
+      or has_day_to_itself(after, id, outing)
+  })
+}
+
+fn has_day_to_itself(db: State, id: Str, outing: Outing) -> Bool {
+  claim result == is_free(db, id, outing)
+
+  has_no_rival(db.outings_of(outing.proposer_id), id, outing.day)
+    and has_no_rival(db.outings_of(outing.partner_id), id, outing.day)
+    and has_no_rival(db.outings_on(outing.plot_id), id, outing.day)
+}
+
+fn has_no_rival(others: Map<Text, Outing>, id: Str, day: Date) -> Bool {
+  others.all((other_id, other) => other_id == id or not other.status.is_booked or other.day != day)
+}
+
+// No other outing holds that day for either of the two, or for the plot.
+pub spec fn is_free(db: State, id: Str, outing: Outing) -> Bool {
+  every other_id: Text {
+    if other_id != id
+        and db.outings.row(other_id) is some(other)
+        and other.status.is_booked
+        and other.day == outing.day {
+      other.plot_id != outing.plot_id
+        and not other.includes(outing.proposer_id)
+        and not other.includes(outing.partner_id)
+    }
+  }
+}
+
+pub spec fn nothing_is_booked_twice(db: State) -> Bool {
+  every id: Text {
+    if db.outings.row(id) is some(outing) and outing.status.is_booked { is_free(db, id, outing) }
+  }
+}
+
+// `State.rules` proves that no change makes either of those false, and this is where they begin.
+pub proof fn new_state_is_sound(today: Date) {
+  claim all_coming_are_workable(State {}, today) and nothing_is_booked_twice(State {})
+}
+
 pub fn outings_are_own(before: State, after: State, tx: Tx) -> Bool {
   after.outings.all_changes(before.outings, (_, was, row) => {
     earlier = was else return true

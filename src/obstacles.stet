@@ -1,6 +1,7 @@
 // Why an outing can't go ahead, in words for the people who are planning it.
 import time { Date }
 import ./account { name_of }
+import ./forest_rules { is_free }
 import ./matching
 import ./rows/outing { Outing }
 import ./state { State }
@@ -8,6 +9,7 @@ import ./state { State }
 // `id` is the outing's own, so that it isn't taken to clash with itself.
 pub fn find(db: State, id: Str, outing: Outing, today: Date) -> Text? {
   claim if result is none { db.is_workable(outing) and today <= outing.day }
+  claim if result is none { is_free(db, id, outing) }
 
   if outing.day < today { return "That day has already passed." }
   if not db.is_workable(outing) { return why_unworkable(db, outing) }
@@ -30,6 +32,8 @@ pub fn why_unworkable(db: State, outing: Outing) -> Text {
 }
 
 fn clash(db: State, id: Str, outing: Outing) -> Text? {
+  claim (result is none) == is_free(db, id, outing)
+
   for person_id in [outing.proposer_id, outing.partner_id] {
     if db.outings.find(it => it.booked_person, (person_id, outing.day)) is some((other, _))
         and other != id {

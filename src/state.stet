@@ -140,6 +140,18 @@ pub State is saved_state.Stored {
       }
     }
 
+    kept_bookings = tx.keeps_rule(
+      "nobody is booked twice on one day, and a plot has one pair a day",
+      forest_rules.bookings_are_apart(before, after),
+    )
+    proved require kept_bookings
+
+    if not tx.skips_proof {
+      proved require if forest_rules.nothing_is_booked_twice(before) {
+        forest_rules.nothing_is_booked_twice(after)
+      }
+    }
+
     kept_outings = tx.keeps_rule(
       "an outing keeps its pair and plot, and only they or a forester change it, until it ends",
       forest_rules.outings_are_own(before, after, tx),

@@ -72,8 +72,13 @@ fn sample_tx(user_id: Str, role: Role) -> saved_state.Tx {
   tx
 }
 
-fn is_allowed_in(take tx: saved_state.Tx, make_edit: fn(edit State)) -> Bool {
-  before = sample_state()
+fn is_allowed_in(
+  take tx: saved_state.Tx,
+  also_saved: [Outing] = [],
+  make_edit: fn(edit State),
+) -> Bool {
+  var before = sample_state()
+  for number, outing in also_saved { before.outings.put("earlier {number}", outing) }
   var after = copy before
   make_edit(edit after)
   saved_state.run_rules(before, after, edit tx)
@@ -230,6 +235,31 @@ test "an outing keeps its pair and plot, and only they or a forester change it, 
   })
 
   expect not is_allowed("franz", :forester, db => db.outings.remove("agreed"))
+}
+
+test "nobody is booked twice on one day, and a plot has one pair a day" {
+  proposal = outing_that_is(:proposed)
+  others = Outing {
+    ..proposal,
+    plot_id: "oaks",
+    proposer_id: "dora",
+    partner_id: "emil",
+    status: :done,
+  }
+
+  (rival, is_apart) = each(
+    (copy others, true),
+    (Outing { ..others, plot_id: "beeches" }, false),
+    (Outing { ..others, partner_id: anna() }, false),
+    (Outing { ..others, proposer_id: beni() }, false),
+    (Outing { ..others, plot_id: "beeches", day: march(9) }, true),
+    (Outing { ..others, plot_id: "beeches", status: :cancelled }, true),
+  )
+  is_saved = is_allowed_in(sample_tx(beni(), :resident), also_saved: [rival], db => {
+    db.outings.put("proposed", Outing { ..proposal, status: :agreed })
+  })
+
+  expect is_saved == is_apart
 }
 
 test "the store won't book a person or a plot twice on one day" {
