@@ -196,6 +196,71 @@ pub proof fn new_state_is_sound(today: Date) {
   claim all_coming_are_workable(State {}, today) and nothing_is_booked_twice(State {})
 }
 
+pub fn proposals_are_not_repeated(before: State, after: State) -> Bool {
+  after.outings.all_changes(before.outings, (id, _, row) => {
+    proposal = row else return true
+    proposal.status is not :proposed or is_not_repeated(after, id, proposal)
+  })
+}
+
+pub fn is_not_repeated(db: State, id: Str, proposal: Outing) -> Bool {
+  claim result == every other_id: Text {
+    if other_id != id
+        and db.outings.row(other_id) is some(other)
+        and other.status.is_open
+        and other.day == proposal.day {
+      not (other.includes(proposal.proposer_id) and other.includes(proposal.partner_id))
+    }
+  }
+
+  db.outings_of(proposal.proposer_id).all((other_id, other) => {
+    other_id == id
+      or not other.status.is_open
+      or other.day != proposal.day
+      or not other.includes(proposal.partner_id)
+  })
+}
+
+pub fn proposals_are_few(before: State, after: State, tx: Tx) -> Bool {
+  after.outings.all_changes(before.outings, (_, _, row) => {
+    proposal = row else return true
+    proposal.status is not :proposed
+      or unanswered(after, proposal.proposer_id, day_of(tx.now)).size <= 10
+  })
+}
+
+// The ids of someone's proposals that can still be answered.
+pub fn unanswered(db: State, sender_id: Str, today: Date) -> List<Text> {
+  claim result.all_distinct(id => id)
+  claim every id: Text { result.has(id) == is_unanswered(db, id, sender_id, today) }
+
+  db.outings
+    .all_with_key(it => it.person, sender_id)
+    .keys()
+    .filter(id => is_unanswered(db, id, sender_id, today))
+}
+
+pub proof fn unanswered_are_among(db: State, sender_id: Str, today: Date, ids: [Text]) {
+  require every id: Text {
+    if is_unanswered(db, id, sender_id, today) { ids.has(id) }
+  }
+
+  claim if unanswered(db, sender_id, today) returns found { found.size <= ids.size }
+
+  if unanswered(db, sender_id, today) returns found {
+    prove found.all_distinct(id => id)
+    prove every id in found { ids.has(id) }
+    pigeonhole(found, id => id, ids)
+  }
+}
+
+fn is_unanswered(db: State, id: Str, sender_id: Str, today: Date) -> Bool {
+  db.outings.get(id) is some(it)
+    and it.status is :proposed
+    and it.proposer_id == sender_id
+    and today <= it.day
+}
+
 pub fn outings_are_own(before: State, after: State, tx: Tx) -> Bool {
   after.outings.all_changes(before.outings, (_, was, row) => {
     earlier = was else return true

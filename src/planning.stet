@@ -5,6 +5,7 @@ import server/backend { Tx, User }
 import /share/stage { Step }
 import /share/wood { Steres }
 import ./access
+import ./forest_rules { is_not_repeated, unanswered }
 import ./forest_time { day_of }
 import ./history
 import ./obstacles
@@ -29,9 +30,9 @@ export mutation propose(
   _ = access.plot(db, plot_id)
 
   (id, outing) = (tx.new_id(), Outing { plot_id, day, proposer_id: tx.user_id, partner_id })
+  if db.outings.has(id) { panic("an id is never used twice") }
   check_clear(db, tx, id, outing)
-  check_not_pestering(db, tx, id, outing)
-  db.outings.insert(id, outing)
+  save_proposal(edit db, tx, id, outing)
   history.record(edit db, edit tx, id, :proposed(day))
   id
 }
@@ -63,8 +64,7 @@ export mutation change_day(edit db: State, edit tx: Tx, seen: Seen<Terms>, day: 
   }
 
   check_clear(db, tx, id, moved)
-  check_not_pestering(db, tx, id, moved)
-  db.outings.put(id, moved)
+  save_proposal(edit db, tx, id, moved)
   history.record(edit db, edit tx, id, :proposed(day))
 }
 
@@ -109,8 +109,13 @@ fn check_clear(db: State, tx: Tx, id: Str, outing: Outing) {
   }
 }
 
-// The outing that's saved under `id` doesn't count, since this proposal takes its place.
-fn check_not_pestering(db: State, tx: Tx, id: Str, proposal: Outing) {
+// Any outing that's saved under `id` doesn't count toward the limits, since this takes its place.
+fn save_proposal(edit db: State, tx: Tx, id: Str, proposal: Outing) {
+  claim if succeeds { is_not_repeated(db, id, proposal) }
+  claim if succeeds and unanswered(db, proposal.proposer_id, day_of(tx.now)) returns ids {
+    ids.size <= 10
+  }
+
   (own, today) = (db.outings_of(proposal.proposer_id), day_of(tx.now))
   is_repeat = own.any((other_id, it) => {
     other_id != id
@@ -123,16 +128,20 @@ fn check_not_pestering(db: State, tx: Tx, id: Str, proposal: Outing) {
     fail calls.invalid("The two of you already have a proposal for that day.")
   }
 
-  unanswered = own.count((other_id, it) => {
+  waiting = own.keys().filter(other_id => {
     other_id != id
+      and own.get(other_id) is some(it)
       and it.status is :proposed
       and it.proposer_id == proposal.proposer_id
       and today <= it.day
   })
 
-  if unanswered >= max_unanswered {
+  if waiting.size >= max_unanswered {
     fail calls.invalid(
       "You have {max_unanswered} proposals waiting for an answer. Call one off first."
     )
   }
+
+  db.outings.put(id, copy proposal)
+  proof forest_rules.unanswered_are_among(db, proposal.proposer_id, today, waiting + [id])
 }

@@ -152,6 +152,18 @@ pub State is saved_state.Stored {
       }
     }
 
+    kept_repeats = tx.keeps_rule(
+      "a day isn't proposed to someone who already has an outing with the proposer on it",
+      forest_rules.proposals_are_not_repeated(before, after),
+    )
+    proved require kept_repeats
+
+    kept_unanswered = tx.keeps_rule(
+      "nobody makes an eleventh unanswered proposal",
+      forest_rules.proposals_are_few(before, after, tx),
+    )
+    proved require kept_unanswered
+
     kept_outings = tx.keeps_rule(
       "an outing keeps its pair and plot, and only they or a forester change it, until it ends",
       forest_rules.outings_are_own(before, after, tx),

@@ -178,11 +178,14 @@ fn may_move(user_id: Str, role: Role, from: Status, to: Status) -> Bool {
   may_save(user_id, role, from.name, Outing { ..outing_that_is(from), status: to })
 }
 
+// Anna's to Beni, on a day that has no other outing.
+fn new_proposal() -> Outing { Outing { ..outing_that_is(:proposed), day: march(31) } }
+
 test "nobody works alone, even with all that the plot takes" {
   partner_id = each(anna(), beni())
   is_saved = is_allowed(beni(), :resident, db => {
     _ = db.residents.update(beni(), beni => beni.profile.tools.push(:trailer))
-    db.outings.put("new", Outing { ..outing_that_is(:proposed), proposer_id: beni(), partner_id })
+    db.outings.put("new", Outing { ..new_proposal(), proposer_id: beni(), partner_id })
   })
 
   expect is_saved == (partner_id == anna())
@@ -197,7 +200,7 @@ test "an outing only goes ahead if both have a resident's account that isn't dis
 
 test "one resident proposes, and only the other can agree, to the day that was proposed" {
   caller = each(anna(), beni(), cilli())
-  expect may_save(caller, :resident, "new", outing_that_is(:proposed)) == (caller == anna())
+  expect may_save(caller, :resident, "new", new_proposal()) == (caller == anna())
   expect may_move(caller, :resident, :proposed, :agreed) == (caller == beni())
   expect not may_move("franz", :forester, :proposed, :agreed)
   another_day = Outing { ..outing_that_is(:agreed), day: march(25) }
@@ -219,10 +222,7 @@ test "an outing doesn't go ahead once its day has passed, or on a plot that it d
     day: march(1),
   })
 
-  expect not may_save(anna(), :resident, "new", Outing {
-    ..outing_that_is(:proposed),
-    partner_id: cilli(),
-  })
+  expect not may_save(anna(), :resident, "new", Outing { ..new_proposal(), partner_id: cilli() })
 }
 
 test "an outing keeps its pair and plot, and only they or a forester change it, until it has ended" {
@@ -260,6 +260,28 @@ test "nobody is booked twice on one day, and a plot has one pair a day" {
   })
 
   expect is_saved == is_apart
+}
+
+test "a day isn't proposed to someone who already has an outing with the proposer on it" {
+  status = each(Status.all)
+  reversed = Outing { ..new_proposal(), proposer_id: beni(), partner_id: anna() }
+  earlier = Outing { ..each(new_proposal(), reversed), status }
+  is_saved = is_allowed_in(sample_tx(anna(), :resident), also_saved: [earlier], db => {
+    db.outings.put("new", new_proposal())
+  })
+
+  expect is_saved == (status is :done | :declined | :rejected | :cancelled)
+}
+
+test "nobody makes an eleventh unanswered proposal" {
+  // The sample has one already, and one for March 1 has expired.
+  (more, day, is_room) = each((8, 2, true), (9, 2, false), (9, 1, true))
+  earlier = List.filled(more, Outing { ..new_proposal(), day: march(day) })
+  is_saved = is_allowed_in(sample_tx(anna(), :resident), also_saved: earlier, db => {
+    db.outings.put("new", new_proposal())
+  })
+
+  expect is_saved == is_room
 }
 
 test "the store won't book a person or a plot twice on one day" {
