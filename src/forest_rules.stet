@@ -31,6 +31,19 @@ pub fn certificates_are_own(before: State, after: State, tx: Tx) -> Bool {
     or after.certificates.all_changes(before.certificates, (key, _, _) => key.0 == tx.user_id)
 }
 
+// Its owner decides who may read such a row, and its key where it's shown.
+pub fn owners_match_keys(before: State, after: State) -> Bool {
+  after.phones.all_changes(before.phones, (id, _, row) => row is none or row?.owner == id)
+    and after.certificates.all_changes(
+      before.certificates,
+      (key, _, row) => row is none or row?.owner == key.0,
+    )
+    and after.entries.all_changes(
+      before.entries,
+      (key, _, row) => row is none or row?.owner == key.0,
+    )
+}
+
 pub fn profiles_are_own(before: State, after: State, tx: Tx) -> Bool {
   after.residents.all_changes(before.residents, (id, _, _) => {
     id == tx.user_id or after.resident(id).profile == before.resident(id).profile

@@ -13,6 +13,10 @@ import ./state { State }
 
 pub fn save_resident(edit db: State, edit tx: Tx, id: Str, resident: Resident) {
   claim all_can_stand(db, tx, db.outings_of(id))
+  claim every key: (Text, Text) {
+    db.entries.row(key) == (old db).entries.row(key) or db.outings.row(key.0)?.includes(id) == true
+  }
+
   claim if all_coming_are_workable(old db, day_of(tx.now)) {
     all_coming_are_workable(db, day_of(tx.now))
   }
@@ -51,12 +55,23 @@ spec fn only_unworkable_changed(before: State, after: State, today: Date) -> Boo
   }
 }
 
+// The histories are as they were, except that some of those of `ids` have grown.
+spec fn only_recorded(before: State, after: State, ids: [Text]) -> Bool {
+  every key: (Text, Text) {
+    after.entries.row(key) == before.entries.row(key)
+      or (before.entries.row(key) is none
+        and ids.has(key.0)
+        and after.outings.row(key.0) is not none
+        and after.entries.row(key)?.owner == key.0)
+  }
+}
+
 spec fn may_stand(db: State, id: Str, today: Date) -> Bool {
   if db.outings.row(id) is some(outing) and outing.is_coming(today) { db.is_workable(outing) }
 }
 
 fn cancel_unworkable(edit db: State, edit tx: Tx, ids: [Text]) {
-  claim only_cancelled(old db, db, ids)
+  claim only_cancelled(old db, db, ids) and only_recorded(old db, db, ids)
   claim only_unworkable_changed(old db, db, day_of(tx.now))
   claim every id in ids { may_stand(db, id, day_of(tx.now)) }
 
@@ -64,6 +79,7 @@ fn cancel_unworkable(edit db: State, edit tx: Tx, ids: [Text]) {
   var reasons = List<(Text, Text)>()
   for done, id in ids {
     invariant only_cancelled(old db, db, ids)
+    invariant every noted in reasons { ids.has(noted.0) and db.outings.row(noted.0) is not none }
     invariant only_unworkable_changed(old db, db, today)
     invariant every i in 0..done { may_stand(db, ids[i], today) }
 
@@ -74,5 +90,9 @@ fn cancel_unworkable(edit db: State, edit tx: Tx, ids: [Text]) {
     db.outings.put(id, Outing { ..outing, status: :cancelled })
   }
 
-  for (id, reason) in reasons { history.record(edit db, edit tx, id, :lapsed(reason)) }
+  for (id, reason) in reasons {
+    invariant only_recorded(old db, db, ids)
+
+    history.record(edit db, edit tx, id, :lapsed(reason))
+  }
 }

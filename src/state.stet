@@ -200,22 +200,34 @@ pub State is saved_state.Stored {
     )
     proved require kept_accounts
 
-    tx.guard_rule(
+    kept_phones = tx.keeps_rule(
       "only its owner changes a phone number",
       forest_rules.phones_are_own(before, after, tx),
     )
+    proved require kept_phones
 
-    tx.guard_rule(
+    kept_history = tx.keeps_rule(
       "an outing's history is only added to, in one's own outings",
       forest_rules.history_only_grows(before, after, tx),
     )
-    tx.guard_rule(
+    proved require kept_history
+
+    kept_names = tx.keeps_rule(
       "only a forester can set someone else's name",
       forest_rules.names_are_own(before, after, tx),
     )
-    tx.guard_rule(
+    proved require kept_names
+
+    kept_certificates = tx.keeps_rule(
       "only its owner or a forester changes a certificate",
       forest_rules.certificates_are_own(before, after, tx),
     )
+    proved require kept_certificates
+
+    kept_owners = tx.keeps_rule(
+      "a private row belongs to the person or the outing that it's filed under",
+      forest_rules.owners_match_keys(before, after),
+    )
+    proved require kept_owners
   }
 }

@@ -168,6 +168,15 @@ test "only its owner changes a phone number" {
     == (caller == anna())
 }
 
+test "a private row belongs to the person or the outing that it's filed under" {
+  certificate = Certificate { course: :winch, evidence: "Kelheim", sent: Moment.epoch() }
+  expect not is_allowed(anna(), :resident, db => match each("phone", "certificate", "entry") {
+    "phone" => db.phones.put(anna(), Private(beni(), Phone("112")))
+    "certificate" => db.certificates.put((anna(), "winch"), Private(beni(), certificate))
+    else => db.entries.put(("proposed", "1"), entry_by(anna()))
+  })
+}
+
 // ## Outings
 
 fn may_save(user_id: Str, role: Role, id: Str, outing: Outing) -> Bool {
