@@ -53,8 +53,31 @@ pub fn as_worker(db: State, user: User) -> Worker? {
 
 // The residents whose kit and profile others may see in a search.
 pub fn open_to_requests(db: State) -> List<Worker> {
+  claim are_the_willing(db, result)
+
   willing = db.residents.all().to_list().filter(((_, saved)) => saved.takes_requests())
   willing.map(((id, saved)) => Worker { id, kit: saved.kit() })
+}
+
+pub spec fn are_the_willing(db: State, workers: [Worker]) -> Bool {
+  (every worker in workers { is_willing(db, worker.id) and is_as_saved(db, worker) })
+    and (every id: Text {
+      if is_willing(db, id) {
+        any worker in workers { worker.id == id }
+      }
+    })
+}
+
+pub spec fn is_willing(db: State, id: Str) -> Bool {
+  db.residents.row(id) is some(saved)
+    and saved.profile.is_looking
+    and not saved.is_new
+    and not saved.is_excluded
+}
+
+pub spec fn is_as_saved(db: State, worker: Worker) -> Bool {
+  worker.kit.tools == db.resident(worker.id).profile.tools
+    and worker.kit.courses == db.resident(worker.id).verified
 }
 
 // A personal row can be read by its owner and by the foresters.

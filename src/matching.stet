@@ -33,7 +33,16 @@ table surplus(is_needed: Bool, one_has_it: Bool, other_has_it: Bool) -> Int {
   false | _     | _     => 1
 }
 
+// All the tools that the two have listed, less one of each that goes to the plot.
+pub spec fn left_over(needed: [Tool], one: [Tool], other: [Tool]) -> Int {
+  Tool.all.count(tool => one.has(tool))
+    + Tool.all.count(tool => other.has(tool))
+    - Tool.all.count(tool => needed.has(tool) and (one.has(tool) or other.has(tool)))
+}
+
 pub fn unneeded_total(needs: Kit, one: Kit, other: Kit) -> Int {
+  claim result == left_over(needs.tools, one.tools, other.tools)
+
   Tool.all.sum(tool => unneeded(tool, needs, one, other))
 }
 

@@ -34,7 +34,15 @@ pub type State {
 pub State is store.Tables
 
 // A resident has no row until something is saved about them.
-pub fn State.resident(self, id: Str) -> Resident { @residents.get(id) else Resident {} }
+pub fn State.resident(self, id: Str) -> Resident {
+  claim if @residents.row(id) is some(saved) {
+    identical(result, saved)
+  } else {
+    result.is_new and result.profile.tools.is_empty() and result.verified.is_empty()
+  }
+
+  @residents.get(id) else Resident {}
+}
 
 pub fn State.outings_of(self, resident_id: Str) -> Map<Text, Outing> {
   @outings.all_with_key(it => it.person, resident_id).to_map()
