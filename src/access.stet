@@ -90,9 +90,8 @@ pub fn read_personal<T>(user: User, stored: Private<T>) -> read T? {
 
 // A proposal isn't enough to see someone's number, or anyone could get it by asking for a day.
 pub fn phone(db: State, user: User, owner_id: Str) -> Phone? {
-  claim if result is not none {
-    owner_id == user.id or user.role >= Role.forester.rank() or have_agreed(db, user.id, owner_id)
-  }
+  claim (result is not none)
+    == (may_see_phone(db, user, owner_id) and db.phones.row(owner_id)?.owner == owner_id)
 
   if not (owner_id == user.id or is_forester(user) or have_agreed(db, user.id, owner_id)) {
     return none
@@ -102,7 +101,24 @@ pub fn phone(db: State, user: User, owner_id: Str) -> Phone? {
   copy try stored.read(private_rows.read_as(owner_id))
 }
 
+pub spec fn may_see_phone(db: State, user: User, owner_id: Str) -> Bool {
+  owner_id == user.id
+    or user.role >= Role.forester.rank()
+    or are_booked_together(db, user.id, owner_id)
+}
+
+spec fn are_booked_together(db: State, one_id: Str, other_id: Str) -> Bool {
+  any id: Text {
+    db.outings.row(id) is some(saved)
+      and saved.status is :agreed | :approved | :done
+      and saved.includes(one_id)
+      and saved.includes(other_id)
+  }
+}
+
 fn have_agreed(db: State, one_id: Str, other_id: Str) -> Bool {
+  claim result == are_booked_together(db, one_id, other_id)
+
   db.outings_of(one_id).any((_, own) => own.status.is_booked and own.includes(other_id))
 }
 

@@ -8,6 +8,7 @@ import ./access
 import ./account { name_of }
 import ./forest_time { day_of }
 import ./obstacles
+import ./roles { Role }
 import ./rows/outing { Event, Outing, Status }
 import ./state { State }
 
@@ -31,6 +32,11 @@ pub data ListedOuting {
 pub Terms is fields.Fields
 pub ListedOuting is fields.Fields
 
+spec fn may_see(db: State, user: User, id: Str) -> Bool {
+  db.outings.row(id) is some(saved)
+    and (saved.includes(user.id) or user.role >= Role.forester.rank())
+}
+
 fn listed(db: State, user: User, today: Date, id: Str) -> ListedOuting {
   (outing, part) = access.outing(db, id, user.id, user.role)
   stage = outing.stage(today)
@@ -47,6 +53,10 @@ fn listed(db: State, user: User, today: Date, id: Str) -> ListedOuting {
 
 // A resident gets their own, and a forester gets everyone's. The earliest day comes first.
 export query list(user: User, now: Now, db: State) -> List<ListedOuting> {
+  claim if succeeds {
+    every it in result { may_see(db, user, it.terms.id) }
+  }
+
   today = day_of(now)
   access.outing_ids(db, user).map(id => listed(db, user, today, id)).sorted_by(it => it.terms.day)
 }
@@ -68,23 +78,30 @@ pub data OutingDetails {
 }
 
 export query one(user: User, now: Now, db: State, id: Text) -> OutingDetails {
+  claim if succeeds { may_see(db, user, id) }
+
   (saved, _) = access.outing(db, id, user.id, user.role)
   (plot, today) = (access.plot(db, saved.plot_id), day_of(now))
   OutingDetails {
     outing: listed(db, user, today, id),
     other_id: saved.other_than(user.id),
-    pair: [saved.proposer_id, saved.partner_id].map(it => Contact {
-      name: name_of(db, it),
-      phone: access.phone(db, user, it) else "",
-    }),
+    pair: [contact(db, user, saved.proposer_id), contact(db, user, saved.partner_id)],
     directions: plot.details.directions,
     covers: plot.details.needs.items().map(need => cover(db, saved, need)),
     obstacle: if saved.is_coming(today) { obstacles.find(db, id, saved, today) } else { none },
-    history: db.entries.all().under(id).values().filter_map(stored => {
-      entry = try access.read_entry(db, user, stored)
-      Line { at: entry.at, author: name_of(db, entry.author_id), event: entry.event }
-    }),
+    history: history(db, user, id),
   }
+}
+
+fn contact(db: State, user: User, id: Str) -> Contact {
+  Contact { name: name_of(db, id), phone: access.phone(db, user, id) else "" }
+}
+
+fn history(db: State, user: User, id: Str) -> List<Line> {
+  db.entries.all().under(id).values().filter_map(stored => {
+    entry = try access.read_entry(db, user, stored)
+    Line { at: entry.at, author: name_of(db, entry.author_id), event: entry.event }
+  })
 }
 
 fn cover(db: State, outing: Outing, need: Item) -> Cover {

@@ -7,6 +7,7 @@ import /share/kit { Course }
 import ./access
 import ./account
 import ./lapses
+import ./roles { Role }
 import ./rows/resident { Certificate, Evidence, Reason }
 import ./state { State }
 
@@ -51,6 +52,10 @@ table standing_of(is_verified: Bool, is_refused: Bool) -> Standing {
 }
 
 export query mine(user: User, db: State) -> List<Training> {
+  claim if succeeds and user.role < Role.forester.rank() {
+    every it in result { it.resident_id == user.id }
+  }
+
   readable(db, user, db.certificates.all().under(user.id).values())
 }
 
