@@ -2,7 +2,9 @@ import calls { Edit, Seen }
 import server/access_test { Customer }
 import server/scenarios { TestClient, anonymous }
 import server/two_worlds
+import /share/kit { Course, Kit }
 import ./account { joined, signed_in }
+import ./calendar
 import ./contact
 import ./fixtures { Cast, Neighbor, beeches, march }
 import ./main { play }
@@ -29,20 +31,23 @@ test "each route keeps users apart" with scenarios {
 test "only a forester can tell what a resident's email address is" with scenarios {
   set_time_limit(5m)
   two_worlds.run(play, worlds => {
-    (forester, (bo, _)) = (signed_in("forester"), invited("bo"))
+    cast = Cast()
+    forester = cast.forester
     _ = worlds.secretly_either(
       owner: forester,
-      outsiders: [bo, anonymous()],
+      outsiders: [cast.anna.client, anonymous()],
       () => forester.post_call(Server.people.invite("Ann", "ann@example.com", :resident)),
       () => forester.post_call(Server.people.invite("Ann", "amy@example.com", :resident)),
     )
+    pry(cast, cast.anna, cast.beni)
   })
 }
 
 test "only a forester can tell that a resident has sent in a certificate" with scenarios {
   set_time_limit(5m)
   two_worlds.run(play, worlds => {
-    (anna, beni) = (joined("anna"), joined("beni"))
+    cast = Cast()
+    (anna, beni) = (cast.anna.client, cast.beni.client)
 
     // Withdrawing nothing keeps the two worlds' random numbers, and so their sessions, in step.
     _ = worlds.secretly_either(
@@ -51,6 +56,7 @@ test "only a forester can tell that a resident has sent in a certificate" with s
       () => anna.post_call(Server.training.submit(:chainsaw, "Number 4711")),
       () => anna.post_call(Server.training.withdraw(:chainsaw)),
     )
+    pry(cast, cast.beni, cast.anna)
   })
 }
 
@@ -65,6 +71,7 @@ test "proposing a day to someone doesn't reveal their phone number" with scenari
       () => cast.beni.client.post_call(Server.contact.set_phone(Edit.of("", "0171 111"))),
       () => cast.beni.client.post_call(Server.contact.set_phone(Edit.of("", "0171 222"))),
     )
+    pry(cast, cast.anna, cast.beni)
   })
 }
 
@@ -79,7 +86,16 @@ test "a neighbor can't tell what a pair writes to each other" with scenarios {
       () => cast.anna.client.post_call(Server.contact.write(id, "At eight")),
       () => cast.anna.client.post_call(Server.contact.write(id, "At seven")),
     )
+    pry(cast, cilli, cast.beni)
   })
+}
+
+// Makes the calls whose arguments two_worlds can't guess.
+fn pry(cast: Cast, outsider: Neighbor, target: Neighbor) {
+  _ = outsider.client.send(Server.calendar.choices(cast.plot_id, target.id))
+  _ = outsider.client.send(Server.contact.set_phone(Edit.of("", "0171 111")))
+  _ = cast.propose(outsider, target, 7)
+  _ = invited("guest")  // A visitor chooses a password.
 }
 
 const only_for_foresters: List<Text> = [
@@ -97,8 +113,8 @@ fn set_up_users(name: Str) -> Customer {
 
   // A forester is mailed about everyone's outings, so their address mustn't have one user's name.
   (leaver, leaver_id) = invited("deputy-{name.first_bytes(1)}", :forester)
-  use_training(user, forester, name)
   partner = use_outings(user, forester, name)
+  use_training(user, forester, name)
   Customer {
     people: [user, partner],
     staff: [copy forester],  // They may see every user's data.
@@ -110,16 +126,21 @@ fn set_up_users(name: Str) -> Customer {
 
 // The test can't guess what a decision has to have seen, so the set-up makes each one.
 fn use_training(user: TestClient, forester: TestClient, name: Str) {
-  user.send(Server.training.submit(:chainsaw, "Certificate of {name}"))
-  forester.send(Server.training.refuse(Seen.of(user.send(Server.training.mine())[0]), "Illegible"))
-  forester.send(Server.training.verify(Seen.of(user.send(Server.training.mine())[0])))
+  for course in [Course.chainsaw, :winch] {
+    user.send(Server.training.submit(course, "Certificate of {name}"))
+  }
+
+  own = user.send(Server.training.mine())
+  forester.send(Server.training.verify(Seen.of(own[0])))
+  forester.send(Server.training.refuse(Seen.of(own[1]), "Illegible"))
 }
 
 // Takes every step of an outing, on a plot of the user's own, and returns their partner.
 fn use_outings(user: TestClient, forester: TestClient, name: Str) -> TestClient {
+  details = PlotDetails { ..beeches(), name: "Plot of {name}", needs: Kit { tools: [:trailer] } }
   cast = Cast {
     forester,
-    plot_id: forester.send(Server.plots.add(PlotDetails { ..beeches(), name: "Plot of {name}" })),
+    plot_id: forester.send(Server.plots.add(details)),
     anna: Neighbor { id: id_of(forester, name), client: user },
     beni: Neighbor(forester, "partner-{name}", [:chainsaw, :trailer], []),
   }
