@@ -1,0 +1,273 @@
+// Runs generated actions on the server and on a plain model of NOTES.md. The proofs say what can't
+// happen, so this is mainly to see that the rest does: the server accepts just what the model does.
+import calls { Seen }
+import server/scenarios { TestClient, move_clock }
+import /share/kit { Kit, Tool }
+import /share/stage { Stage }
+import ./account { signed_in }
+import ./fixtures { Cast, Neighbor, beeches, march }
+import ./main { play }
+import ./outings
+import ./partners
+import ./people
+import ./planning
+import ./plots
+import ./rows/outing { Status }
+import ./rows/plot { PlotDetails }
+import ./training
+
+type Who = anna | beni | cilli | dora
+
+// The beeches take a saw, a trailer and training, and the birches only a trailer.
+type Wood = beeches | birches
+
+// These are days in March, and places in the list of outings.
+type Day = Int where 1 <= it <= 3
+type Place = Int where 0 <= it <= 5
+
+type Action =
+  | propose(Who, Who, Wood, Day)
+  | accept(Place)
+  | approve(Place)
+  | change_day(Place, is_by_proposer: Bool, Day)
+  | call_off(Place)
+  | report_back(Place)
+  | set_tools(Who, has_saw: Bool, has_trailer: Bool)
+  | toggle_training(Who)
+  | toggle_disabled(Who)
+  | toggle_closed(Wood)
+  | next_day
+
+type Actions = List<Action> where it.size <= 24
+
+// ## The model
+
+data Person { tools: List<Tool>, is_trained: Bool, is_disabled: Bool = false }
+data Trip { proposer: Who, partner: Who, wood: Wood, day: Int, status: Status = :proposed }
+
+data Forest {
+  today: Int = 1,
+  persons: List<Person> = [
+    Person { tools: [:trailer], is_trained: false },
+    Person { tools: [:chainsaw], is_trained: true },
+    Person { tools: [:chainsaw, :trailer], is_trained: true },
+    Person { tools: [], is_trained: false },
+  ],
+  is_closed: List<Bool> = [false, false],
+  trips: List<Trip> = [],
+}
+
+fn Trip.has(self, who: Who) -> Bool { @proposer == who or @partner == who }
+fn Trip.is_live(self) -> Bool { @status is :proposed | :agreed | :approved }
+
+fn Forest.can_work(self, one: Who, other: Who, wood: Wood) -> Bool {
+  pair = [copy @persons[Int(one)], copy @persons[Int(other)]]
+  tools = pair[0].tools + pair[1].tools
+  one != other
+    and not @is_closed[Int(wood)]
+    and not pair.any(it => it.is_disabled)
+    and tools.has(:trailer)
+    and (wood is :birches or (tools.has(:chainsaw) and pair.any(it => it.is_trained)))
+}
+
+// Whether the trip may take this place in the list.
+fn Forest.may_go_ahead(self, place: Int, trip: Trip) -> Bool {
+  for at, other in @trips {
+    if at == place or other.day != trip.day { continue }
+    (has_one, has_other) = (other.has(trip.proposer), other.has(trip.partner))
+    is_held = other.status is :agreed | :approved | :done
+    if is_held and (has_one or has_other or other.wood == trip.wood) { return false }
+    if trip.status is :proposed and other.is_live() and has_one and has_other { return false }
+  }
+
+  trip.day >= @today and @can_work(trip.proposer, trip.partner, trip.wood)
+}
+
+// Returns the trip after this action, or none if the action is refused.
+fn Forest.stepped(self, place: Int, action: Action) -> Trip? {
+  trip = @trips[place]
+  moved = match (action, trip.status) {
+    (:accept(_), :proposed) => Trip { ..trip, status: :agreed }
+    (:approve(_), :agreed) => Trip { ..trip, status: :approved }
+    (:change_day(_, is_by_proposer, day), _) if trip.is_live() and day != trip.day => {
+      (proposer, partner) = trip.pair_starting(is_by_proposer)
+      Trip { proposer, partner, wood: trip.wood, day }
+    }
+    (:call_off(_), :agreed) => return Trip { ..trip, status: :rejected }
+    (:call_off(_), _) if trip.is_live() => return Trip { ..trip, status: :cancelled }
+    (:report_back(_), :approved) if trip.day <= @today => return Trip { ..trip, status: :done }
+    else => return none
+  }
+
+  if @may_go_ahead(place, moved) { moved } else { none }
+}
+
+fn Trip.pair_starting(self, with_proposer: Bool) -> (Who, Who) {
+  if with_proposer { (@proposer, @partner) } else { (@partner, @proposer) }
+}
+
+fn Forest.cancel_unworkable(edit self) {
+  for place, trip in copy @trips {
+    if trip.is_live()
+        and trip.day >= @today
+        and not @can_work(trip.proposer, trip.partner, trip.wood) {
+      @trips[place].status = :cancelled
+    }
+  }
+}
+
+// Everyone is free on the same days, so names settle a tie. The asker's own tools and the plot's
+// are the same for each pair, so a partner with fewer tools ties up fewer.
+fn Forest.suggested_to(self, asker: Who, wood: Wood) -> List<Text> {
+  fitting = Who.all.filter(other => @can_work(asker, other, wood))
+  fitting.sorted_by(other => @persons[Int(other)].tools.size).map(other => Text(other.name))
+}
+
+// ## The server
+
+data Town { cast: Cast, neighbors: List<Neighbor>, plot_ids: List<Text>, ids: List<Text> = [] }
+
+fn Town.new() -> Town {
+  cast = Cast()
+  birches = PlotDetails { ..beeches(), name: "Birkenmoos", needs: Kit { tools: [:trailer] } }
+  (cilli, dora) = (cast.add("cilli", [:chainsaw, :trailer], [:chainsaw]), cast.add("dora", [], []))
+  for untrained in [copy cast.anna, copy dora] {
+    untrained.client.send(Server.training.submit(:chainsaw, "Module A"))
+  }
+
+  Town {
+    neighbors: [cast.anna, cast.beni, cilli, dora],
+    plot_ids: [cast.plot_id, cast.forester.send(Server.plots.add(birches))],
+    cast,
+  }
+}
+
+fn Town.client(self, who: Who) -> TestClient { @neighbors[Int(who)].client }
+
+fn propose(edit town: Town, edit forest: Forest, trip: Trip) {
+  (plot_id, partner_id) = (town.plot_ids[Int(trip.wood)], town.neighbors[Int(trip.partner)].id)
+  call = Server.planning.propose(plot_id, partner_id, march(trip.day))
+  if forest.may_go_ahead(forest.trips.size, trip) {
+    town.ids.push(town.client(trip.proposer).send(call))
+    forest.trips.push(trip)
+  } else {
+    expect town.client(trip.proposer).send(call) fails e and e.kind is :invalid | :signed_out
+  }
+}
+
+fn step(town: Town, edit forest: Forest, drawn: Place, action: Action) {
+  place = drawn % forest.trips.size
+  (trip, seen, forester) =
+    (forest.trips[place], town.cast.seen(town.ids[place]), town.cast.forester)
+  reply = match action {
+    :accept(_) => town.client(trip.partner).post_call(Server.planning.accept(seen))
+    :approve(_) => forester.post_call(Server.planning.approve(seen))
+    :change_day(_, is_by_proposer, day) => town.client(trip.pair_starting(is_by_proposer).0)
+      .post_call(Server.planning.change_day(seen, march(day)))
+    :call_off(_) => forester.post_call(Server.planning.call_off(seen, "Storm"))
+    else => forester.post_call(Server.planning.report_back(seen, 1))
+  }
+
+  if forest.stepped(place, action) is some(changed) {
+    expect reply.status() == 200
+    forest.trips[place] = changed
+  } else {
+    expect reply.status() is 400 | 401 | 403
+  }
+}
+
+fn act(edit town: Town, edit forest: Forest, action: Action) {
+  forester = copy town.cast.forester
+  match action {
+    :propose(proposer, partner, wood, day) =>
+      propose(edit town, edit forest, Trip { proposer, partner, wood, day })
+    :accept(place)
+      | :approve(place)
+      | :change_day(place, _, _)
+      | :call_off(place)
+      | :report_back(place) => step(town, edit forest, place, action)
+    :set_tools(who, has_saw, has_trailer) => if not forest.persons[Int(who)].is_disabled {
+      tools = [Tool.chainsaw, :trailer].filter(tool => if tool is :chainsaw {
+        has_saw
+      } else {
+        has_trailer
+      })
+
+      town.neighbors[Int(who)].set_tools(tools)
+      forest.persons[Int(who)].tools = tools
+    }
+    :toggle_training(who) => {
+      edit person = forest.persons[Int(who)]
+      seen = Seen.of(
+        forester.send(Server.training.to_review()).first_where(it => it.name == who.name) else never
+      )
+      forester.send(
+        if person.is_trained {
+          Server.training.refuse(seen, "Forged")
+        } else {
+          Server.training.verify(seen)
+        }
+      )
+      person.is_trained = not person.is_trained
+    }
+    :toggle_disabled(who) => {
+      edit person = forest.persons[Int(who)]
+      person.is_disabled = not person.is_disabled
+      forester.send(Server.people.set_disabled(town.neighbors[Int(who)].id, person.is_disabled))
+      if not person.is_disabled { town.neighbors[Int(who)].client = signed_in(who.name) }
+    }
+    :toggle_closed(wood) => {
+      forest.is_closed[Int(wood)] = not forest.is_closed[Int(wood)]
+      forester.send(Server.plots.set_closed(town.plot_ids[Int(wood)], forest.is_closed[Int(wood)]))
+    }
+    :next_day => if forest.today < 4 {
+      move_clock(24h)
+      forest.today += 1
+    }
+  }
+
+  forest.cancel_unworkable()
+}
+
+fn expect_agreement(town: Town, forest: Forest) {
+  listed = town.cast.forester.send(Server.outings.list())
+  expect listed.size == forest.trips.size
+  for place, trip in forest.trips {
+    shown = listed.first_where(it => it.terms.id == town.ids[place]) else never
+    expect (shown.terms.status, shown.terms.day) == (trip.status, march(trip.day))
+    expect shown.proposer == trip.proposer.name and shown.partner == trip.partner.name
+  }
+}
+
+fn expect_suggestions(town: Town, forest: Forest, asker: Who, wood: Wood) {
+  if forest.persons[Int(asker)].is_disabled { return }
+  search = town.client(asker).send(Server.partners.search(town.plot_ids[Int(wood)]))
+  expect (search is none) == forest.is_closed[Int(wood)]
+  expect (search?.partners else []).map(it => copy it.name) == forest.suggested_to(asker, wood)
+}
+
+// Chance seldom gets an outing this far, so each run starts with one at each stage.
+const opening: List<Action> = [
+  :propose(:anna, :beni, :beeches, 1),
+  :accept(0),
+  :approve(0),
+  :propose(:cilli, :dora, :beeches, 2),
+  :accept(1),
+  :propose(:beni, :anna, :birches, 2),
+  :propose(:dora, :anna, :birches, 2),
+]
+
+test "the server agrees with a plain model of the rules" (actions: Actions) with scenarios {
+  set_time_limit(5m)
+  play(() => {
+    var town = Town(), forest = Forest {}
+    for action in opening + actions {
+      act(edit town, edit forest, action)
+      expect_agreement(town, forest)
+    }
+
+    for asker in Who.all {
+      for wood in Wood.all { expect_suggestions(town, forest, asker, wood) }
+    }
+  })
+}
