@@ -11,7 +11,9 @@ import ./main { play }
 import ./people { id_of, invited }
 import ./planning
 import ./plots
+import ./profiles
 import ./rows/plot { PlotDetails }
+import ./rows/resident { Profile }
 import ./training
 
 // This fails if a resident can see or change what's another's, or use what's only for foresters. It
@@ -87,6 +89,24 @@ test "a neighbor can't tell what a pair writes to each other" with scenarios {
       () => cast.anna.client.post_call(Server.contact.write(id, "At seven")),
     )
     pry(cast, cilli, cast.beni)
+  })
+}
+
+test "a neighbor can't tell what someone has who isn't looking for a partner" with scenarios {
+  set_time_limit(5m)
+  two_worlds.run(play, worlds => {
+    cast = Cast()
+    (cilli, hidden) = (cast.add("cilli", [], [:chainsaw]), Profile { is_looking: false })
+    cilli.set_profile(hidden)
+    equipped = Profile { ..hidden, tools: [:chainsaw], free_days: [:saturday], introduction: "Hi" }
+    _ = worlds.secretly_either(
+      owner: cilli.client,
+      outsiders: [cast.anna.client, anonymous()],
+      () => cilli.client.post_call(Server.profiles.save(Edit.of(hidden, equipped))),
+      () => cilli.client.post_call(Server.profiles.save(Edit.of(hidden, hidden))),
+    )
+    _ = cast.anna.client.post_call(Server.planning.propose(cast.plot_id, cilli.id, march(6)))
+    pry(cast, cast.anna, cast.beni)
   })
 }
 

@@ -1,9 +1,11 @@
 import calls { Edit }
+import tasks
 import server/scenarios { wait }
 import /share/kit { Kit }
 import ./fixtures { Cast, beeches, march }
 import ./main { play }
 import ./people
+import ./planning
 import ./plots
 import ./rows/plot { PlotDetails }
 import ./rows/resident { Profile }
@@ -64,5 +66,22 @@ test "an outing stands while the pair still covers the plot, whoever brings what
     cast.anna.set_profile(Profile { tools: [], is_looking: false })
     edit_plot(cast, PlotDetails { ..beeches(), last_day: march(6) })
     expect cast.stage(id) is :approved
+  })
+}
+
+test "training that's taken back as an outing is approved never leaves the approval standing" {
+  play(() => {
+    cast = Cast()
+    id = cast.agreed(6)
+    deputy = people.invited("deputy", :forester).0
+    racing = [
+      cast.forester.new_call(Server.planning.approve(cast.seen(id))),
+      deputy.new_call(Server.training.refuse(cast.beni.certificate(:chainsaw), "Forged")),
+    ]
+    simulate(only: [], () => {
+      replies = tasks.map_index(2, i => racing[i].send())
+      expect replies[0].status() == 200 or replies[0].contains("changed_elsewhere")
+      expect replies[1].status() == 200 and cast.stage(id) is :cancelled
+    })
   })
 }

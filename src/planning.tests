@@ -200,6 +200,23 @@ test "of two pairs who agree on the same plot and day at once, one gets it" {
   })
 }
 
+test "of a proposal and a new day that both want the tenth place at once, one gets it" {
+  play(() => {
+    cast = Cast()
+    asked = cast.propose(cast.beni, cast.anna, 20)
+    for day in 1..=9 { _ = cast.proposed(day) }
+    racing = [
+      cast.anna.client.new_call(Server.planning.propose(cast.plot_id, cast.beni.id, march(10))),
+      cast.anna.client.new_call(Server.planning.change_day(cast.seen(asked), march(11))),
+    ]
+    simulate(only: [], () => {
+      replies = tasks.map_index(2, i => racing[i].send())
+      expect replies.count(reply => reply.status() == 200) == 1
+      expect replies.count(reply => reply.contains("You have 10 proposals waiting")) == 1
+    })
+  })
+}
+
 test "an approval and its booking outlast a crash" {
   play(() => {
     cast = Cast()
