@@ -29,6 +29,7 @@ claim never uses members.disable except [people.set_disabled]
 claim never uses members.enable except [people.set_disabled]
 claim never uses members.withdraw_invitation except [people.withdraw]
 claim never uses members.remove_account
+claim never uses members.delete_account
 
 fn main() {
   system.private_file_modes()  // so that this machine's other users can't read what it saves

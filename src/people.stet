@@ -110,6 +110,8 @@ export mutation set_disabled(
 
 // A search can't see accounts, so a resident's row says if they may take part.
 fn update_exclusion(edit db: State, edit tx: Tx, id: Str) {
+  claim forest_rules.matches_account(db, tx, id)
+
   is_excluded = not access.may_take_part(tx, id)
   lapses.save_resident(edit db, edit tx, id, Resident { ..db.resident(id), is_excluded })
 }
