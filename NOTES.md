@@ -6,6 +6,7 @@
 - **Does training expire?** Not by itself. The forester can take a verification back.
 - **Who counts as a resident?** Anyone who confirms an email address. The forester can disable an account.
 - **Which language?** The app is in English, as the brief is.
+- **Does an agreement that expired still share phone numbers?** Here it does, until one of the two calls it off or gives it another day.
 - **Is work allowed on Sundays and holidays?** The app leaves that to the forester's approval.
 
 ## Rules that always hold
@@ -31,6 +32,7 @@
 - Days change at midnight in Bavaria. An outing can be planned for today.
 - The tools and courses are a fixed list, in share/kit.stet.
 - A new resident isn't suggested until they've saved their kit or had training verified. They can switch that off, which keeps their outings. A wholly empty kit that was saved before January 8, 2027 has to be saved again.
+- Inviting someone again gives them the role that the new invitation names.
 - Pairs that tie are ordered by how many usual days they share, and then by name. Usual days never stop a proposal.
 - A resident can have ten proposals unanswered, and can't propose the same day to the same person twice. Suggesting another day counts as a proposal.
 - Suggesting another day starts over: the other has to agree again, and the forester to approve again.

@@ -12,22 +12,37 @@ Open http://127.0.0.1:8081, sign in with those as the forester, and list a plot.
 Start reading at src/matching.stet, which suggests pairs. src/state.stet has the data and names its rules, src/forest_rules.stet defines them, and src/access.stet says who may see and do what. The page is in site/src/.
 
 ## What's proved and what's tested
-**Proved for every change that the server can make:**
-- An outing is two different people. One proposes, and only the other can agree, to that same plot and day.
+**Proved for every change that the server can make** (src/state.stet), and checked again as it runs:
+- An outing is two different people. Whenever it's proposed, agreed or approved, each has a resident's account that isn't disabled.
+- One proposes, and only the other can agree, to that same plot and day.
 - Only a forester approves an outing, only as it was agreed, and never their own.
-- An outing is only proposed, agreed or approved if the plot is open, the day hasn't passed, and the pair has every required tool and verified course. Working out today's date in Bavaria is only tested.
+- An outing is only proposed, agreed or approved if the plot is open, the day hasn't passed, and the pair has every required tool and verified course.
+- No change leaves a coming outing standing once the pair stops covering the plot, the plot closes or ends before its day, or one of the two is shut out.
+- Nobody is booked twice on one day, and a plot has one pair a day.
+- No proposal, and no suggestion of another day, gives someone an eleventh that's unanswered, or gives a pair a second open outing on one day.
 - Only a forester verifies training or takes that back, and never their own.
-- Only a forester changes a plot, and only a resident changes their own tools. Only its pair or a forester changes an outing, and nobody does once it has ended.
+- Someone only stops being a new resident by a change that they make themselves, or with verified training. That their own change has to be the saving of their kit is only tested.
+- Only a forester changes a plot, and nobody changes another's tools, details or phone number. Only its owner or a forester changes a name or a certificate.
+- Only its pair or a forester changes an outing or adds to its history. Nobody rewrites that history, or changes an outing that has ended.
 
-Those say what can't happen. That a proper request succeeds is only tested.
+**Proved about shutting people out:** changing a role, disabling or enabling an account and withdrawing an invitation each leave the person shut out just if they no longer have an enabled resident's account. The compiler checks that no other code does those things. The automatic cancelling never touches an outing that's workable or past.
 
-**Proved for the function that suggests partners:** each pair covers the plot, no neighbor who would do is left out, and the fewest unneeded tools come first. Gathering the neighbors, settling ties and showing the list are only tested.
+**Proved for the list that a search returns** (src/partners.stet): it has just the neighbors who are looking, aren't new or shut out, and cover the plot with the asker, by their saved tools and verified training. The pairs that tie up the fewest unneeded tools come first. A resident always gets a list for an open plot. Settling ties, listing nobody twice, the count on the list of plots and drawing the list are only tested.
 
-**Proved about private data:** a certificate's text opens only for its owner and the foresters, and an outing's messages only for its pair and the foresters. That each query asks on behalf of its real caller is only tested, and so is who sees a phone number.
+**Proved about private data** (src/privacy.stet and src/access.stet), for the queries that privacy.stet lists, which today are all that a resident can call:
+- No answer or refusal depends on a phone number, unless the caller is its owner, a forester, or their partner on an outing that's agreed, approved or done.
+- For a resident, none depends on a certificate, apart from the list of their own, and that has only theirs.
+- For a resident, none depends on a message, apart from the screen of an outing of theirs. A message opens only for its pair and the foresters. That this screen shows only that outing's messages is only tested.
+- A resident can list and open only their own outings.
 
-**Checked on every change, and tested:** a coming outing doesn't stand once it's unworkable, nobody and no plot is booked twice on a day, and an outing's history is never rewritten.
+What a mutation's reply gives away is only tested, as is hiding email addresses and the kit of someone who isn't looking. A new query has to be added to privacy.stet by hand, though src/access.tests finds it by itself.
 
-**Only tested:** the screens and the mail, including old screens, people acting at once, lost replies and restarts.
+**Where the proofs stop:**
+- They mostly say what can't happen. That a proper request succeeds is only tested, by examples and against a plain model in src/model.tests.
+- They're about this build's changes. They don't look at rows that an earlier build saved, so someone who already had eleven proposals keeps them until they're answered or expire.
+- They take Stet's store and accounts on trust, including who the caller is. Working out today's date in Bavaria is only tested.
+
+**Only tested:** the screens and the mail, including old screens, people acting at once, lost replies and restarts. So are the smaller rules in NOTES.md that aren't named above.
 
 ## Stet's parts
 The page uses the starter's look, data_table, dialog, toasts, menus, relative_time, avatar and icons. Tools and courses are checkboxes and not a MultiSelect, since there are few enough to show at once. Tabs and tooltips are left out, since each list has its own screen, and a phone can't hover. The calendar and four tools' icons are drawn by hand, since there's no part for them.

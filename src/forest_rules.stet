@@ -1,5 +1,6 @@
 // What each of the rules in `State.rules` means. Each looks only at the rows that a change touched.
-// The mutations make their own checks and don't call these, so that one slip can't change both.
+// The mutations make their own checks and name these only in claims, so that one slip can't change
+// both.
 import time { Date }
 import server/saved_state { Tx }
 import ./forest_time { day_of }

@@ -13,6 +13,8 @@ import ./state { State }
 
 pub fn save_resident(edit db: State, edit tx: Tx, id: Str, resident: Resident) {
   claim all_can_stand(db, tx, db.outings_of(id))
+
+  // It only adds to the histories of that resident's outings.
   claim every key: (Text, Text) {
     db.entries.row(key) == (old db).entries.row(key) or db.outings.row(key.0)?.includes(id) == true
   }

@@ -3,7 +3,6 @@
 import calls { Seen }
 import server/scenarios { TestClient, move_clock }
 import /share/kit { Kit, Tool }
-import /share/stage { Stage }
 import ./account { signed_in }
 import ./fixtures { Cast, Neighbor, beeches, march }
 import ./main { play }

@@ -141,6 +141,7 @@ pub State is saved_state.Stored {
     )
     proved require kept_standing
 
+    // This never runs. It says the same of all the outings, in case an index has missed one.
     today = day_of(tx.now)
     if not tx.skips_proof {
       proved require if forest_rules.all_coming_are_workable(before, today) {
@@ -161,7 +162,7 @@ pub State is saved_state.Stored {
     }
 
     kept_repeats = tx.keeps_rule(
-      "a day isn't proposed to someone who already has an outing with the proposer on it",
+      "a pair isn't proposed twice for one day",
       forest_rules.proposals_are_not_repeated(before, after),
     )
     proved require kept_repeats

@@ -271,7 +271,7 @@ test "nobody is booked twice on one day, and a plot has one pair a day" {
   expect is_saved == is_apart
 }
 
-test "a day isn't proposed to someone who already has an outing with the proposer on it" {
+test "a pair isn't proposed twice for one day" {
   status = each(Status.all)
   reversed = Outing { ..new_proposal(), proposer_id: beni(), partner_id: anna() }
   earlier = Outing { ..each(new_proposal(), reversed), status }
