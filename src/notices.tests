@@ -1,5 +1,5 @@
 import server/scenarios { Checkpoint, checkpoint, kill, set_peer, start, wait }
-import ./fixtures { Cast }
+import ./fixtures { Cast, march }
 import ./main { play }
 import ./planning
 
@@ -44,5 +44,17 @@ test "a mail that's held up by an outage and a restart doesn't announce a withdr
     wait(15m)
     received = mail_to("beni", since)
     expect received == [off, off, off]
+  })
+}
+
+test "when an approved outing is moved, the partner is told that its old day is off" {
+  play(() => {
+    cast = Cast()
+    id = cast.approved(6)
+    wait(30s)
+    since = checkpoint()
+    cast.anna.client.send(Server.planning.change_day(cast.seen(id), march(13)))
+    expect mail_to("beni", since) == ["The plan for Sat, Mar 6 is off. Please don't set out."]
+    expect since.outgoing_calls("MAIL beni@example.com")[0].body.contains("Buchenhang, Sat, Mar 13")
   })
 }
