@@ -2,6 +2,7 @@ import server/scenarios { Checkpoint, checkpoint, kill, set_peer, start, wait }
 import ./fixtures { Cast, march }
 import ./main { play }
 import ./planning
+import ./plots
 
 with scenarios
 
@@ -56,5 +57,69 @@ test "when an approved outing is moved, the partner is told that its old day is 
     cast.anna.client.send(Server.planning.change_day(cast.seen(id), march(13)))
     expect mail_to("beni", since) == ["The plan for Sat, Mar 6 is off. Please don't set out."]
     expect since.outgoing_calls("MAIL beni@example.com")[0].body.contains("Buchenhang, Sat, Mar 13")
+  })
+}
+
+// What can happen to an outing without Beni's giving up a day himself.
+type Turn = move(day: Int) | accept | approve | call_off(is_by_forester: Bool) | sell_tool | close
+
+// The turn may be refused, which changes nothing.
+fn try_turn(cast: Cast, id: Str, turn: Turn) {
+  (seen, anna) = (cast.seen(id), cast.anna.client)
+  match turn {
+    :move(day) => _ = anna.post_call(Server.planning.change_day(seen, march(day)))
+    :accept => _ = cast.beni.client.post_call(Server.planning.accept(seen))
+    :approve => _ = cast.forester.post_call(Server.planning.approve(seen))
+    :call_off(is_by_forester) => {
+      caller = if is_by_forester { cast.forester } else { anna }
+      _ = caller.post_call(Server.planning.call_off(seen, "Rain"))
+    }
+    :sell_tool => cast.anna.set_tools([])
+    :close => cast.forester.send(Server.plots.set_closed(cast.plot_id, true))
+  }
+}
+
+fn booked_day(cast: Cast, id: Str) -> Int? {
+  terms = cast.seen(id).value
+  if terms.status is :agreed | :approved { terms.day.day } else { none }
+}
+
+fn calls_off(mail: Str, day: Int) -> Bool {
+  mail.contains("The plan for Sat, Mar {day} is off. Please don't set out.")
+    or mail.contains("{off}\n\nBuchenhang, Sat, Mar {day}\n")
+}
+
+test "a partner is mailed that each agreed day they lose is off, and no other" {
+  set_time_limit(2m)
+  earlier: List<Turn> =
+    each([], [:move(13)], [:move(13), :accept], [:move(13), :move(6), :accept, :approve])
+  last: Turn = each(:move(20), :accept, :call_off(false), :call_off(true), :sell_tool, :close)
+  is_held_up = each(false, true)
+  play(() => {
+    cast = Cast()
+    id = cast.approved(6)
+    wait(30s)
+    if is_held_up { set_peer("smtp", :down, optional: true) }
+    var agreed_days = Set.of([6]), since = checkpoint()
+    for turn in earlier + [last] {
+      try_turn(cast, id, turn)
+      if booked_day(cast, id) is some(day) { agreed_days.add(day) }
+    }
+
+    if is_held_up {
+      since = checkpoint()
+      set_peer("smtp", :ok, optional: true)
+    }
+
+    wait(15m)
+    mails = since.outgoing_calls("MAIL beni@example.com")
+    for day in agreed_days {
+      is_called_off = mails.any(mail => calls_off(mail.body, day))
+      if booked_day(cast, id) != day {
+        expect is_called_off
+      } else if is_held_up {
+        expect not is_called_off
+      }
+    }
   })
 }
