@@ -1,13 +1,21 @@
 // What has happened to each outing.
+import time { Date }
 import server/backend { Tx }
 import server/private_rows { Private }
 import ./notices
 import ./rows/outing { Entry, Event }
 import ./state { State }
 
-// Adds an entry, and tells those whom it concerns.
-pub fn record(edit db: State, edit tx: Tx, outing_id: Str, event: Event) {
+// Adds an entry, and tells those whom it concerns. If the event ends the pair's plan for a day
+// that's still to come by naming another, pass the old one as `dropped_day`.
+pub fn record(
+  edit db: State,
+  edit tx: Tx,
+  outing_id: Str,
+  event: Event,
+  dropped_day: Date? = none,
+) {
   entry = Entry { at: tx.now, author_id: tx.user_id, event }
   db.entries.insert((outing_id, tx.new_id()), Private(outing_id, entry))
-  notices.queue(db, edit tx, outing_id, event)
+  notices.queue(db, edit tx, outing_id, event, dropped_day)
 }

@@ -2,6 +2,7 @@
 import error
 import json { Json }
 import smtp
+import time { Date }
 import zone
 import server/backend { Tx }
 import server/jobs
@@ -15,8 +16,9 @@ import ./rows/outing { Event, Outing }
 import ./state { State, database }
 
 // A mail describes the outing as it is when the mail is sent. So one that was held up can't
-// announce an approval that has since been withdrawn.
-data Notice { outing_id: Text, recipient_id: Text }
+// announce an approval that has since been withdrawn. `dropped_day` is an agreed day that the
+// outing was moved from, which its row no longer has.
+data Notice { outing_id: Text, recipient_id: Text, dropped_day: Date? = none }
 Notice is Json { is_saved = true }
 
 data Notices {}
@@ -26,10 +28,10 @@ Notices is jobs.Queue {
   Value = Notice
 }
 
-pub fn queue(db: State, edit tx: Tx, outing_id: Str, event: Event) {
+pub fn queue(db: State, edit tx: Tx, outing_id: Str, event: Event, dropped_day: Date?) {
   outing = db.outings.get(outing_id) else panic("an outing is saved before its history")
   for recipient_id in recipients(tx, outing, event) {
-    Notices {}.add(edit tx, recipient_id, Notice { outing_id, recipient_id })
+    Notices {}.add(edit tx, recipient_id, Notice { outing_id, recipient_id, dropped_day })
   }
 }
 
@@ -62,7 +64,7 @@ fn send(notice: Notice) {
   address = smtp.Address.parse_international(recipient.name)
     else fail jobs.give_up(error.other("bad address"))
   link: Href = "{site_url}/outings/{notice.outing_id}"
-  (subject, text) = wording(database.state(), notice.outing_id, Clock.now())
+  (subject, text) = wording(database.state(), notice, Clock.now())
   message = smtp.Mail {
     sender: smtp.Mailbox { name: "Firewood Work Partners", address: mailer.sender },
     to: [smtp.Mailbox { name: "", address }],
@@ -74,13 +76,22 @@ fn send(notice: Notice) {
 }
 
 // Returns a subject and a text. The subject has nothing in it that anyone typed.
-fn wording(db: State, outing_id: Str, now: Moment) -> (Text, Text) {
-  outing = db.outings.get(outing_id) else panic("an outing is never removed")
+fn wording(db: State, notice: Notice, now: Moment) -> (Text, Text) {
+  outing = db.outings.get(notice.outing_id) else panic("an outing is never removed")
   plot = db.plots.get(outing.plot_id) else panic("a plot is never removed")
-  (stage, day) = (outing.stage(day_of(now)), zone.format("%a, %b %-d", outing.day.start_of_day()))
+  (stage, day) = (outing.stage(day_of(now)), day_text(outing.day))
   pair = "{name_of(db, outing.proposer_id)} and {name_of(db, outing.partner_id)}"
-  ("Outing on {day}: {stage.label}", "{news(stage)}\n\n{plot.details.name}, {day}\n{pair}")
+  subject: Text = "Outing on {day}: {stage.label}"
+  text: Text = "{news(stage)}\n\n{plot.details.name}, {day}\n{pair}"
+  dropped = notice.dropped_day else return (subject, text)
+
+  // The two may have agreed on that day again while the mail was held up.
+  if outing.status.is_booked and outing.day == dropped { return (subject, text) }
+  warning: Text = "The plan for {day_text(dropped)} is off."
+  ("{warning} {subject}", "{warning} Please don't set out.\n\n{text}")
 }
+
+fn day_text(day: Date) -> Text { zone.format("%a, %b %-d", day.start_of_day()) }
 
 table news(stage: Stage) -> Str {
   :proposed                            => "This outing has been proposed, and is waiting for an answer."

@@ -65,7 +65,9 @@ export mutation change_day(edit db: State, edit tx: Tx, seen: Seen<Terms>, day: 
 
   check_clear(db, tx, id, moved)
   save_proposal(edit db, tx, id, moved)
-  history.record(edit db, edit tx, id, :proposed(day))
+  was_planned = outing.status.is_booked and outing.is_coming(day_of(tx.now))
+  dropped_day: Date? = if was_planned { outing.day } else { none }
+  history.record(edit db, edit tx, id, :proposed(day), dropped_day: dropped_day)
 }
 
 export mutation call_off(edit db: State, edit tx: Tx, seen: Seen<Terms>, reason: Reason) {
