@@ -1,6 +1,7 @@
 import server/scenarios { Checkpoint, checkpoint, kill, set_peer, start, wait }
 import ./fixtures { Cast, march }
 import ./main { play }
+import ./people
 import ./planning
 import ./plots
 
@@ -57,6 +58,31 @@ test "when an approved outing is moved, the partner is told that its old day is 
     cast.anna.client.send(Server.planning.change_day(cast.seen(id), march(13)))
     expect mail_to("beni", since) == ["The plan for Sat, Mar 6 is off. Please don't set out."]
     expect since.outgoing_calls("MAIL beni@example.com")[0].body.contains("Buchenhang, Sat, Mar 13")
+  })
+}
+
+test "an address that was invited as a forester, and never accepted, isn't mailed about outings" {
+  play(() => {
+    cast = Cast()
+    cast.forester.send(Server.people.invite("Franz", "mistyped@example.com", :forester))
+    wait(240h)
+    since = checkpoint()
+    _ = cast.agreed(20)
+    expect mail_to("forester", since).size == 1 and mail_to("mistyped", since).is_empty()
+  })
+}
+
+test "a mail that was held up doesn't tell a former forester of a pair's later plans" {
+  play(() => {
+    (cast, (_, deputy_id)) = (Cast(), people.invited("deputy", :forester))
+    set_peer("smtp", :down)
+    id = cast.agreed(6)
+    cast.forester.send(Server.people.set_role(deputy_id, :resident))
+    cast.anna.client.send(Server.planning.change_day(cast.seen(id), march(13)))
+    since = checkpoint()
+    set_peer("smtp", :ok)
+    wait(15m)
+    expect mail_to("deputy", since).is_empty()
   })
 }
 
