@@ -4,6 +4,7 @@ import ./main { play }
 import ./people
 import ./planning
 import ./plots
+import ./roles { Role }
 
 with scenarios
 
@@ -83,6 +84,38 @@ test "a mail that was held up doesn't tell a former forester of a pair's later p
     set_peer("smtp", :ok)
     wait(15m)
     expect mail_to("deputy", since).is_empty()
+  })
+}
+
+fn set_account(cast: Cast, id: Str, role: Role, is_disabled: Bool) {
+  cast.forester.send(Server.people.set_role(id, role))
+  cast.forester.send(Server.people.set_disabled(id, is_disabled))
+}
+
+test "an outsider is mailed just if they could open the outing, at the step and at the sending" {
+  set_time_limit(2m)
+  has_accepted = each(true, false)
+  at_step = (each(Role.all), each(false, true))
+  at_sending = (each(Role.all), each(false, true))
+  play(() => {
+    cast = Cast()
+    if has_accepted {
+      _ = people.invited("franz")
+    } else {
+      cast.forester.send(Server.people.invite("franz", "franz@example.com", :resident))
+      wait(30s)
+    }
+
+    franz_id = people.id_of(cast.forester, "franz")
+    set_account(cast, franz_id, at_step.0, at_step.1)
+    set_peer("smtp", :down)
+    _ = cast.agreed(6)
+    set_account(cast, franz_id, at_sending.0, at_sending.1)
+    since = checkpoint()
+    set_peer("smtp", :ok)
+    wait(15m)
+    could_open = has_accepted and at_step == (:forester, false) and at_sending == (:forester, false)
+    expect mail_to("franz", since).size == if could_open { 1 } else { 0 }
   })
 }
 
