@@ -2,6 +2,7 @@
 // test the user themselves.
 import calls
 import server/backend { Tx, User }
+import server/members { Member }
 import server/private_rows { Private }
 import /share/kit { Course }
 import /share/stage { Stage, Step }
@@ -177,6 +178,16 @@ pub fn outing(db: State, id: Str, user_id: Str, rank: Int) -> (Outing, Part) {
 
 pub fn outing_ids(db: State, user: User) -> List<Text> {
   if is_forester(user) { db.outings.all().keys() } else { db.outings_of(user.id).keys() }
+}
+
+// Until an invitation is accepted, nobody has shown that its address is theirs.
+pub fn is_acting_forester(member: Member) -> Bool {
+  roles.with_rank(member.role) is :forester and not member.disabled and not member.invited
+}
+
+// One of the pair is still told once they're disabled, since that's what calls their outing off.
+pub fn may_be_mailed(member: Member, saved: Outing) -> Bool {
+  saved.includes(member.id) or is_acting_forester(member)
 }
 
 // An outing's history can be read by its pair and by the foresters.

@@ -8,10 +8,10 @@ import server/backend { Tx }
 import server/jobs
 import server/mail
 import /share/stage { Stage }
+import ./access
 import ./account { name_of }
 import ./forest_time { day_of }
 import ./mail_settings
-import ./roles
 import ./rows/outing { Event, Outing }
 import ./state { State, database }
 
@@ -47,9 +47,7 @@ fn recipients(tx: Tx, outing: Outing, event: Event) -> List<Text> {
 }
 
 fn forester_ids(tx: Tx) -> List<Text> {
-  foresters =
-    tx.members.list().items.filter(it => roles.with_rank(it.role) is :forester and not it.disabled)
-  foresters.map(it => copy it.id)
+  tx.members.list().items.filter(it => access.is_acting_forester(it)).map(it => copy it.id)
 }
 
 // Sends the notices until the server stops.
@@ -61,10 +59,13 @@ fn send(notice: Notice) {
   // A server that has no mail settings logs that as it starts, and drops its notices.
   (mailer, site_url) = (mail_settings.mailer(), mail_settings.site_url()) catch _ { return }
   recipient = database.members().get(notice.recipient_id) else return
+  outing = database.state().outings.get(notice.outing_id) else panic("an outing is never removed")
+  if not access.may_be_mailed(recipient, outing) { return }
+
   address = smtp.Address.parse_international(recipient.name)
     else fail jobs.give_up(error.other("bad address"))
   link: Href = "{site_url}/outings/{notice.outing_id}"
-  (subject, text) = wording(database.state(), notice, Clock.now())
+  (subject, text) = wording(database.state(), outing, notice.dropped_day, Clock.now())
   message = smtp.Mail {
     sender: smtp.Mailbox { name: "Firewood Work Partners", address: mailer.sender },
     to: [smtp.Mailbox { name: "", address }],
@@ -76,14 +77,13 @@ fn send(notice: Notice) {
 }
 
 // Returns a subject and a text. The subject has nothing in it that anyone typed.
-fn wording(db: State, notice: Notice, now: Moment) -> (Text, Text) {
-  outing = db.outings.get(notice.outing_id) else panic("an outing is never removed")
+fn wording(db: State, outing: Outing, dropped_day: Date?, now: Moment) -> (Text, Text) {
   plot = db.plots.get(outing.plot_id) else panic("a plot is never removed")
   (stage, day) = (outing.stage(day_of(now)), day_text(outing.day))
   pair = "{name_of(db, outing.proposer_id)} and {name_of(db, outing.partner_id)}"
   subject: Text = "Outing on {day}: {stage.label}"
   text: Text = "{news(stage)}\n\n{plot.details.name}, {day}\n{pair}"
-  dropped = notice.dropped_day else return (subject, text)
+  dropped = dropped_day else return (subject, text)
 
   // The two may have agreed on that day again while the mail was held up.
   if outing.status.is_booked and outing.day == dropped { return (subject, text) }
