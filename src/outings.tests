@@ -3,6 +3,8 @@ import test_tabs { BrowserTab, css }
 import server/scenarios { becomes_true, wait }
 import ./fixtures { Cast }
 import ./main { play }
+import ./planning
+import ./rows/resident { Profile }
 import ./training
 
 with scenarios
@@ -93,6 +95,18 @@ test "a resident's table has only their outings, and the forester's has all, lat
       and tab.is_visible("Tue, Mar 9, 2027")
     tab.visit("/outings/{annas}")
     expect tab.is_visible("There's no such outing.")
+  })
+}
+
+test "a declined proposal doesn't show what a neighbor buys after they've stopped looking" {
+  play(() => {
+    cast = Cast()
+    id = cast.proposed(6)
+    cast.beni.client.send(Server.planning.call_off(cast.seen(id), "Leave me alone"))
+    cast.beni.set_profile(Profile { tools: [:chainsaw], is_looking: false })
+    earlier = cast.anna.client.send(Server.outings.one(id))
+    cast.beni.set_profile(Profile { tools: [:chainsaw, :trailer], is_looking: false })
+    expect cast.anna.client.send(Server.outings.one(id)).covers == earlier.covers
   })
 }
 
