@@ -11,6 +11,16 @@ import ./state { State }
 pub data Choices { today: Date, last_day: Date, taken: List<Date>, shared_days: List<Weekday> }
 
 export query choices(user: User, now: Now, db: State, plot_id: Text, partner_id: Text) -> Choices {
+  // Someone who isn't looking for a partner only shows their days to one that they still have.
+  claim if succeeds and not access.is_willing(db, partner_id) {
+    any id: Text {
+      db.outings.row(id) is some(saved)
+        and saved.status is :proposed | :agreed | :approved
+        and saved.includes(user.id)
+        and saved.includes(partner_id)
+    }
+  }
+
   access.check_may_see_days(db, user, partner_id)
   today = day_of(now)
   related = db.outings_of(user.id).values()

@@ -6,13 +6,14 @@ import ./access
 import ./account { Me }
 import ./calendar { Choices }
 import ./contact
+import ./forest_time { day_of }
 import ./outings { ListedOuting, OutingDetails }
 import ./partners { Search }
 import ./plots { Fit, ListedPlot }
 import ./profiles
 import ./roles { Role }
 import ./rows/outing { Entry }
-import ./rows/resident { Certificate, Phone, Profile }
+import ./rows/resident { Certificate, Phone, Profile, Resident }
 import ./state { State }
 import ./training { Training }
 
@@ -110,6 +111,56 @@ pub fn other_queries_hide_phones(
   if query is :outing(_) | :my_phone { return proof_only(true) }
   before = outcome(() => answer(db, user, now, query))
   db.phones.put(owner_id, number)
+  after = outcome(() => answer(db, user, now, query))
+  proof_only(identical(before, after))
+}
+
+// ## Kits
+// A resident's row has their tools, verified training, usual days and introduction.
+
+// The screen of a coming outing says who brings what.
+pub fn old_outing_hides_kits(
+  edit db: State,
+  user: User,
+  now: Now,
+  id: Text,
+  owner_id: Text,
+  row: Resident,
+) -> ProofOnly<Bool> fails nothing {
+  claim result
+
+  if db.outings.get(id) is some(saved)
+      and saved.status is :proposed | :agreed | :approved
+      and day_of(now) <= saved.day {
+    return proof_only(true)
+  }
+
+  before = outcome(() => outings.one(user, now, db, id))
+  db.residents.put(owner_id, row)
+  after = outcome(() => outings.one(user, now, db, id))
+  proof_only(identical(before, after))
+}
+
+// This leaves out the queries that are meant to show a kit, or a count of those that fit a plot.
+// `calendar.choices`, `partners.search` and `training.mine` claim whose they may show.
+pub fn other_queries_hide_kits(
+  edit db: State,
+  user: User,
+  now: Now,
+  query: Query,
+  owner_id: Text,
+  row: Resident,
+) -> ProofOnly<Bool> fails nothing {
+  claim result
+
+  if user.role >= Role.forester.rank()
+      or owner_id == user.id
+      or query is :outing(_) | :days(_, _) | :search(_) | :plots | :own_training {
+    return proof_only(true)
+  }
+
+  before = outcome(() => answer(db, user, now, query))
+  db.residents.put(owner_id, row)
   after = outcome(() => answer(db, user, now, query))
   proof_only(identical(before, after))
 }
