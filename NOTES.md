@@ -23,7 +23,7 @@
 
 ## Who may see and do what
 - **A visitor** can join, sign in and reset a password, and sees nothing else.
-- **A resident** sees the plots, and the name, tools, verified training, usual days and introduction of neighbors who are looking for a partner. They see only their own outings, though the calendar shows on which days a plot or a possible partner is booked.
+- **A resident** sees the plots, and the name, tools, verified training, usual days and introduction of neighbors who are looking for a partner. While an outing is still to come, its pair see which of them has each thing that the plot takes. They see only their own outings, though the calendar shows on which days a plot or a possible partner is booked.
 - **A forester** sees everyone and every outing, with its messages. They invite people, disable them and make other foresters. They don't go on outings.
 - A phone number is seen by its owner, the foresters, and the partner on an outing that's agreed, approved or done.
 - What a resident writes about a certificate is seen only by them and the foresters. Email addresses are seen only by foresters.

@@ -72,7 +72,7 @@ pub data OutingDetails {
   other_id: Text,  // the user's partner, if the user is one of the pair
   pair: List<Contact>,
   directions: Text,
-  covers: List<Cover>,
+  covers: List<Cover>,  // only while the outing is still to come
   obstacle: Text?,
   history: List<Line>,
 }
@@ -82,13 +82,18 @@ export query one(user: User, now: Now, db: State, id: Text) -> OutingDetails {
 
   (saved, _) = access.outing(db, id, user.id, user.role)
   (plot, today) = (access.plot(db, saved.plot_id), day_of(now))
+  is_coming = saved.is_coming(today)
   OutingDetails {
     outing: listed(db, user, today, id),
     other_id: saved.other_than(user.id),
     pair: [contact(db, user, saved.proposer_id), contact(db, user, saved.partner_id)],
     directions: plot.details.directions,
-    covers: plot.details.needs.items().map(need => cover(db, saved, need)),
-    obstacle: if saved.is_coming(today) { obstacles.find(db, id, saved, today) } else { none },
+    covers: if is_coming {
+      plot.details.needs.items().map(need => cover(db, saved, need))
+    } else {
+      []
+    },
+    obstacle: if is_coming { obstacles.find(db, id, saved, today) } else { none },
     history: history(db, user, id),
   }
 }

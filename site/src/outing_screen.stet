@@ -28,7 +28,7 @@ view OutingScreen(id: Text) at "/outings/{id}" in Shell {
     </div>
     <aside class="stack">
       <Pair pair={@details.pair}/>
-      if @outing.stage.is_ahead and not @details.covers.is_empty() {
+      if not @details.covers.is_empty() {
         <Packing covers={@details.covers}/>
       }
       <Directions details={@details}/>
