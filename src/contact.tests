@@ -1,7 +1,8 @@
 import test_tabs { css }
 import server/scenarios { TestClient, becomes_true }
-import ./fixtures { Cast }
+import ./fixtures { Cast, march }
 import ./main { play }
+import ./outings
 import ./planning
 
 with scenarios
@@ -58,5 +59,19 @@ test "a full history takes no more messages, but the outing can still be called 
     expect cast.anna.client.send(Server.contact.write(id, "Well?")) fails e
       and e.message.contains("no room")
     cast.beni.client.send(Server.planning.call_off(cast.seen(id), "No"))
+  })
+}
+
+test "a full history takes no new day either, but the outing can still go ahead" {
+  play(() => {
+    cast = Cast()
+    id = cast.proposed(1)
+    for _ in 1..300 { cast.anna.client.send(Server.contact.write(id, "Well?")) }
+    expect cast.beni.client.send(Server.planning.change_day(cast.seen(id), march(7))) fails e
+      and e.message.contains("no room")
+    cast.beni.client.send(Server.planning.accept(cast.seen(id)))
+    cast.forester.send(Server.planning.approve(cast.seen(id)))
+    cast.anna.client.send(Server.planning.report_back(cast.seen(id), 2))
+    expect cast.anna.client.send(Server.outings.one(id)).history.size == 303
   })
 }
