@@ -293,3 +293,17 @@ pub fn history_only_grows(before: State, after: State, tx: Tx) -> Bool {
     was is none and (is_by_forester(tx) or outing.includes(tx.user_id))
   })
 }
+
+pub fn histories_are_short(before: State, after: State) -> Bool {
+  after.entries.all_changes(before.entries, (key, _, _) => {
+    before.entries.count_under(key.0) < 300 or moves_on(before, after, key.0)
+  })
+}
+
+// It's agreed, approved or ended. That can only happen three times before it's proposed again.
+fn moves_on(before: State, after: State, id: Str) -> Bool {
+  before.outings.get(id) is some(earlier)
+    and after.outings.get(id) is some(later)
+    and later.status != earlier.status
+    and later.status is not :proposed
+}

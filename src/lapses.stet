@@ -57,13 +57,14 @@ spec fn only_unworkable_changed(before: State, after: State, today: Date) -> Boo
   }
 }
 
-// The histories are as they were, except that some of those of `ids` have grown.
+// The histories are as they were, except that those of the changed outings among `ids` have grown.
 spec fn only_recorded(before: State, after: State, ids: [Text]) -> Bool {
   every key: (Text, Text) {
     after.entries.row(key) == before.entries.row(key)
       or (before.entries.row(key) is none
         and ids.has(key.0)
         and after.outings.row(key.0) is not none
+        and after.outings.row(key.0) != before.outings.row(key.0)
         and after.entries.row(key)?.owner == key.0)
   }
 }
@@ -81,7 +82,12 @@ fn cancel_unworkable(edit db: State, edit tx: Tx, ids: [Text]) {
   var reasons = List<(Text, Text)>()
   for done, id in ids {
     invariant only_cancelled(old db, db, ids)
-    invariant every noted in reasons { ids.has(noted.0) and db.outings.row(noted.0) is not none }
+    invariant every noted in reasons {
+      ids.has(noted.0)
+        and db.outings.row(noted.0) is not none
+        and db.outings.row(noted.0) != (old db).outings.row(noted.0)
+    }
+
     invariant only_unworkable_changed(old db, db, today)
     invariant every i in 0..done { may_stand(db, ids[i], today) }
 

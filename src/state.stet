@@ -221,6 +221,12 @@ pub State is saved_state.Stored {
     )
     proved require kept_history
 
+    kept_lengths = tx.keeps_rule(
+      "a history of 300 entries only takes an agreement, an approval or an ending",
+      forest_rules.histories_are_short(before, after),
+    )
+    proved require kept_lengths
+
     kept_names = tx.keeps_rule(
       "only a forester can set someone else's name",
       forest_rules.names_are_own(before, after, tx),

@@ -75,10 +75,15 @@ fn sample_tx(user_id: Str, role: Role) -> saved_state.Tx {
 fn is_allowed_in(
   take tx: saved_state.Tx,
   also_saved: [Outing] = [],
+  more_entries: Int = 0,
   make_edit: fn(edit State),
 ) -> Bool {
   var before = sample_state()
   for number, outing in also_saved { before.outings.put("earlier {number}", outing) }
+  for number in 0..more_entries {
+    before.entries.put(("agreed", "0 {number}"), entry_by(beni()))
+  }
+
   var after = copy before
   make_edit(edit after)
   saved_state.run_rules(before, after, edit tx)
@@ -310,6 +315,19 @@ test "an outing's history is only added to, in one's own outings" {
     db => db.entries.put(("agreed", "2"), entry_by(cilli())),
   )
   expect not is_allowed("franz", :forester, db => db.entries.remove(("agreed", "1")))
+}
+
+test "a history of 300 entries only takes an agreement, an approval or an ending" {
+  // The sample has one entry already.
+  (more_entries, status) = (each(298, 299), each(Status.agreed, :proposed, :cancelled))
+  is_saved = is_allowed_in(sample_tx(anna(), :resident), more_entries: more_entries, db => {
+    db.entries.put(("agreed", "2"), entry_by(anna()))
+    if status is not :agreed {
+      db.outings.put("agreed", Outing { ..outing_that_is(:agreed), status })
+    }
+  })
+
+  expect is_saved == (more_entries == 298 or status is :cancelled)
 }
 
 test "a coming outing doesn't stand once it's unworkable" {
