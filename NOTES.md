@@ -42,5 +42,5 @@
 - A report gives the wood taken in whole Ster, and can't be corrected. That comes off the plot's total. Only the forester closes a plot, even an empty one.
 - A cancelled outing doesn't come back when a tool is listed again or a plot reopens.
 - Proposals, agreements, approvals and cancellations are mailed to the pair, apart from whoever made them, and agreements to the foresters too, once they've accepted their invitation and for as long as they're foresters. An automatic cancellation goes to both. If an agreed outing is moved, the mail says that its old day is off. Messages and decisions on training aren't mailed.
-- An outing takes messages until it's over, or its history has 300 entries.
+- An outing takes messages and new days until it's over, or its history has 300 entries. It can then still be agreed, approved, reported or called off.
 - Verified training can't be changed or withdrawn by its owner.

@@ -8,16 +8,9 @@ import ./rows/outing { Message }
 import ./rows/resident { Phone }
 import ./state { State }
 
-// An outing's screen shows its whole history, so that can't grow without end.
-const max_entries = 300
-
 export mutation write(user: User, edit db: State, edit tx: Tx, outing_id: Text, text: Message) {
   (outing, _) = access.outing(db, outing_id, user.id, user.role)
   if not outing.status.is_open { fail calls.forbidden("That outing is over.") }
-  if db.entries.count_under(outing_id) >= max_entries {
-    fail calls.invalid("This outing has no room for more messages.")
-  }
-
   history.record(edit db, edit tx, outing_id, :wrote(text))
 }
 

@@ -1,10 +1,14 @@
 // What has happened to each outing.
+import calls
 import time { Date }
 import server/backend { Tx }
 import server/private_rows { Private }
 import ./notices
 import ./rows/outing { Entry, Event }
 import ./state { State }
+
+// An outing's screen shows its whole history, so that can't grow without end.
+const max_entries = 300
 
 // Adds an entry, and tells those whom it concerns. If the event ends the pair's plan for a day
 // that's still to come by naming another, pass the old one as `dropped_day`.
@@ -15,6 +19,11 @@ pub fn record(
   event: Event,
   dropped_day: Date? = none,
 ) {
+  // Only these can be repeated, and nothing may keep an outing from being called off.
+  if event is :proposed(_) | :wrote(_) and db.entries.count_under(outing_id) >= max_entries {
+    fail calls.invalid("This outing has no room for more messages or new days.")
+  }
+
   entry = Entry { at: tx.now, author_id: tx.user_id, event }
   db.entries.insert((outing_id, tx.new_id()), Private(outing_id, entry))
   notices.queue(db, edit tx, outing_id, event, dropped_day)
