@@ -307,3 +307,23 @@ fn moves_on(before: State, after: State, id: Str) -> Bool {
     and later.status != earlier.status
     and later.status is not :proposed
 }
+
+// Every mail about an outing comes with an entry, so this limits the mail as well as the rows.
+pub fn sending_is_counted(before: State, after: State, tx: Tx) -> Bool {
+  today = day_of(tx.now)
+  (earlier, later) = (before.tally(tx.user_id, today), after.tally(tx.user_id, today))
+  counts_proposal = earlier.proposals < later.proposals <= 40
+  counts_message = earlier.messages < later.messages <= 300
+  (counts_proposal
+      or after.outings.all_changes(before.outings, (_, _, row) => row?.status != some(:proposed)))
+    and after.entries.all_changes(before.entries, (key, _, _) => {
+      counts_proposal or counts_message or moves_on(before, after, key.0)
+    })
+}
+
+pub fn tallies_only_rise(before: State, after: State, tx: Tx) -> Bool {
+  after.tallies.all_changes(before.tallies, (id, _, _) => {
+    (earlier, later) = (before.tally(id, day_of(tx.now)), after.tally(id, day_of(tx.now)))
+    id == tx.user_id and earlier.proposals <= later.proposals and earlier.messages <= later.messages
+  })
+}

@@ -1,5 +1,6 @@
 // What the server saves, and the rules that it follows. Rows are held in memory, and each change is
 // synced to a log on disk before the reply is sent.
+import time { Date }
 import server/members
 import server/private_rows { Private }
 import server/saved_state
@@ -11,6 +12,7 @@ import ./roles { Role }
 import ./rows/outing { Entry, Outing, OutingIndexes }
 import ./rows/plot { Plot }
 import ./rows/resident { Certificate, Phone, Resident }
+import ./rows/tally { Tally }
 
 // A form shows the message that follows each `where`.
 pub type UserName = Text
@@ -29,6 +31,7 @@ pub type State {
 
   // By the outing's id and the entry's own. The outing is the owner.
   pub entries: store.Table<(Text, Text), Private<Entry>> = store.Table(),
+  pub tallies: store.Table<Text, Tally> = store.Table(),  // by user id
 }
 
 pub State is store.Tables
@@ -42,6 +45,19 @@ pub fn State.resident(self, id: Str) -> Resident {
   }
 
   @residents.get(id) else Resident {}
+}
+
+// Each day starts from nothing.
+pub fn State.tally(self, user_id: Str, today: Date) -> Tally {
+  claim result
+    == if @tallies.row(user_id) is some(saved) and saved.day == today {
+      saved
+    } else {
+      Tally { day: today, proposals: 0, messages: 0 }
+    }
+
+  if @tallies.get(user_id) is some(saved) and saved.day == today { return saved }
+  Tally { day: today }
 }
 
 pub fn State.outings_of(self, resident_id: Str) -> Map<Text, Outing> {
@@ -100,8 +116,17 @@ pub State is saved_state.Stored {
   // nothing is saved. Each `proved require` has `stet prove` show that no change can break it.
   fn rules(before: State, after: State, edit tx: saved_state.Tx) {
     // A new table won't compile until it's listed here.
-    State { names: _, plots: _, residents: _, phones: _, certificates: _, outings: _, entries: _ } =
-      after
+    State {
+      names: _,
+      plots: _,
+      residents: _,
+      phones: _,
+      certificates: _,
+      outings: _,
+      entries: _,
+      tallies: _,
+    } = after
+
     kept_pairs = tx.keeps_rule("nobody works alone", forest_rules.nobody_is_alone(before, after))
     proved require kept_pairs
 
@@ -226,6 +251,18 @@ pub State is saved_state.Stored {
       forest_rules.histories_are_short(before, after),
     )
     proved require kept_lengths
+
+    kept_daily_limits = tx.keeps_rule(
+      "each proposal and message is counted, and nobody sends more than a day allows",
+      forest_rules.sending_is_counted(before, after, tx),
+    )
+    proved require kept_daily_limits
+
+    kept_tallies = tx.keeps_rule(
+      "nothing that someone has sent today is given back",
+      forest_rules.tallies_only_rise(before, after, tx),
+    )
+    proved require kept_tallies
 
     kept_names = tx.keeps_rule(
       "only a forester can set someone else's name",

@@ -85,6 +85,9 @@ fn is_allowed_in(
   }
 
   var after = copy before
+
+  // The edit is counted as it should be, unless it saves another tally.
+  after.tallies.put(tx.user_id, Tally { day: march(2), proposals: 1, messages: 1 })
   make_edit(edit after)
   saved_state.run_rules(before, after, edit tx)
   tx.broken_rule is none
@@ -328,6 +331,45 @@ test "a history of 300 entries only takes an agreement, an approval or an ending
   })
 
   expect is_saved == (more_entries == 298 or status is :cancelled)
+}
+
+test "each proposal and message is counted, and nobody sends more than a day allows" {
+  (tally, may_propose, may_write) = each(
+    (Tally { day: march(2) }, false, false),
+    (Tally { day: march(1), proposals: 1, messages: 1 }, false, false),
+    (Tally { day: march(2), proposals: 40 }, true, true),
+    (Tally { day: march(2), proposals: 41 }, false, false),
+    (Tally { day: march(2), messages: 300 }, false, true),
+    (Tally { day: march(2), messages: 301 }, false, false),
+  )
+  sent = each("proposal", "new day", "message")
+  is_saved = is_allowed(anna(), :resident, db => {
+    db.tallies.put(anna(), tally)
+    match sent {
+      "proposal" => db.outings.put("new", new_proposal())
+      "new day" => db.outings.put("proposed", new_proposal())
+      else => db.entries.put(("agreed", "2"), entry_by(anna()))
+    }
+  })
+
+  expect is_saved == if sent == "message" { may_write } else { may_propose }
+}
+
+test "nothing that someone has sent today is given back" {
+  sent = Tally { day: march(2), proposals: 5, messages: 5 }
+  (caller, changed, is_kept) = each(
+    (anna(), Tally { ..sent, proposals: 6 }, true),
+    (beni(), Tally { ..sent, proposals: 6 }, false),
+    (anna(), Tally { ..sent, proposals: 4 }, false),
+    (anna(), Tally { ..sent, messages: 4 }, false),
+    (anna(), Tally { ..sent, day: march(3) }, false),
+  )
+  var before = sample_state(), tx = sample_tx(caller, :resident)
+  before.tallies.put(anna(), sent)
+  var after = copy before
+  after.tallies.put(anna(), changed)
+  saved_state.run_rules(before, after, edit tx)
+  expect (tx.broken_rule is none) == is_kept
 }
 
 test "a coming outing doesn't stand once it's unworkable" {
