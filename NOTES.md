@@ -35,6 +35,7 @@
 - Inviting someone again gives them the role that the new invitation names.
 - Pairs that tie are ordered by how many usual days they share, and then by name. Usual days never stop a proposal.
 - A resident can have ten proposals unanswered, and can't propose the same day to the same person twice. Suggesting another day counts as a proposal.
+- Anyone can make 40 proposals and write 300 messages a day. Accepting, approving, reporting and calling off have no limit.
 - Suggesting another day starts over: the other has to agree again, and the forester to approve again.
 - Either of the pair, or a forester, can call an outing off, and has to give a reason.
 - An outing that isn't approved by the end of its day expires, and can be given another day.

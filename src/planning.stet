@@ -14,7 +14,7 @@ import ./rows/outing { Outing, Status }
 import ./rows/resident { Reason }
 import ./state { State }
 
-// This keeps one resident from flooding the others with requests.
+// history.stet also limits how many a resident makes in a day.
 const max_unanswered = 10
 
 export mutation propose(
