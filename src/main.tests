@@ -1,6 +1,7 @@
 // Scenes run the real main on a simulated network, disk and clock.
+import test_tabs
 import server/scenarios
-import ./account { joined }  // so that stet eval has it
+import ./account { joined }
 
 // Starts the server and runs a scene. Put any settings that the server needs here, as in "LIMIT=5".
 pub fn play(scene: fn()) {
@@ -13,4 +14,12 @@ pub fn play(scene: fn()) {
   ]
 
   scenarios.run(main, settings: settings, scene)
+}
+
+test "the Home link leads back to the first screen" with scenarios, test_tabs {
+  play(() => {
+    tab = joined("anna").open_tab("/plots")
+    tab.click("Home")
+    expect tab.is_visible("Grüß Gott, anna")
+  })
 }
