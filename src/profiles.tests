@@ -38,3 +38,15 @@ test "a forester has no kit" with test_tabs {
       and e.kind is :forbidden
   })
 }
+
+test "a new resident is told that they aren't suggested until they save their kit" with test_tabs {
+  play(() => {
+    tab = joined("anna").open_tab("/")
+    expect tab.texts(css(".alert"))
+      == ["You aren't being suggested as a partner. Save your kit, even if it's empty."]
+    tab.click("My kit")
+    tab.click("Save")
+    tab.click("Home")
+    expect tab.is_visible("Your tools") and tab.texts(css(".alert")).is_empty()
+  })
+}
