@@ -1,7 +1,10 @@
 import test_tabs { css }
 import server/scenarios
 import ./account { joined, signed_in }
+import ./fixtures { Cast, Neighbor }
 import ./main { play }
+import ./people { id_of }
+import ./training
 
 with scenarios
 
@@ -48,5 +51,26 @@ test "a new resident is told that they aren't suggested until they save their ki
     tab.click("Save")
     tab.click("Home")
     expect tab.is_visible("Your tools") and tab.texts(css(".alert")).is_empty()
+  })
+}
+
+test "the first screen warns a resident just when their neighbors can't find them" with test_tabs {
+  saved: Profile? = each(none, Profile {}, Profile { is_looking: false })
+  training = each("none", "sent", "verified", "refused")
+  play(() => {
+    cast = Cast()
+    cast.beni.set_tools([:chainsaw, :trailer])  // Anyone will now do for him.
+    client = joined("cilli")
+    cilli = Neighbor { id: id_of(cast.forester, "cilli"), client }
+    if saved is some(profile) { cilli.set_profile(profile) }
+    if training != "none" { client.send(Server.training.submit(:winch, "Kelheim")) }
+    if training == "verified" {
+      cast.forester.send(Server.training.verify(cilli.certificate(:winch)))
+    } else if training == "refused" {
+      cast.forester.send(Server.training.refuse(cilli.certificate(:winch), "Illegible"))
+    }
+
+    is_warned = client.open_tab("/").has_text(css("aside"), "You aren't being suggested")
+    expect is_warned == not cast.suggested_to(cast.beni).has("cilli")
   })
 }
