@@ -31,7 +31,7 @@
 ## Other rules that a user would notice
 - Days change at midnight in Bavaria. An outing can be planned for today.
 - The tools and courses are a fixed list, in share/kit.stet.
-- A new resident isn't suggested until they've saved their kit or had training verified. They can switch that off, which keeps their outings. A wholly empty kit that was saved before January 8, 2027 has to be saved again.
+- A new resident isn't suggested until they've saved their kit or had training verified. They can switch that off, which keeps their outings. Their first screen says when they aren't suggested. A wholly empty kit that was saved before January 8, 2027 has to be saved again.
 - Inviting someone again gives them the role that the new invitation names.
 - Pairs that tie are ordered by how many usual days they share, and then by name. Usual days never stop a proposal.
 - A resident can have ten proposals unanswered, and can't propose the same day to the same person twice. Suggesting another day counts as a proposal.

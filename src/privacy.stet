@@ -28,6 +28,7 @@ pub type Query =
   | plots
   | plot(id: Text)
   | profile
+  | is_suggested
   | own_training
   | training_to_review
 
@@ -41,6 +42,7 @@ type Answer =
   | plots(List<(ListedPlot, Fit?)>)
   | plot(ListedPlot)
   | profile(Profile)
+  | is_suggested(Bool)
   | training(List<Training>)
 
 type Outcome<T, E> = replied(T) | refused(E)
@@ -60,6 +62,7 @@ fn answer(db: State, user: User, now: Now, query: Query) -> Answer {
     :plots => :plots(plots.list(user, now, db))
     :plot(id) => :plot(plots.one(user, now, db, id))
     :profile => :profile(profiles.mine(user, db))
+    :is_suggested => :is_suggested(profiles.is_suggested(user, db))
     :own_training => :training(training.mine(user, db))
     :training_to_review => :training(training.to_review(user, db))
   }

@@ -10,6 +10,12 @@ import ./state { State }
 
 export query mine(user: User, db: State) -> Profile { access.own_profile(db, user) }
 
+export query is_suggested(user: User, db: State) -> Bool {
+  claim succeeds and result == access.is_willing(db, user.id)
+
+  db.resident(user.id).takes_requests()
+}
+
 export mutation save(user: User, edit db: State, edit tx: Tx, change: Edit<Profile>) -> Profile {
   entered = change.over(access.own_profile(db, user))
   tidied = Profile {

@@ -59,6 +59,7 @@ fn needs_nothing(outing: ListedOuting) -> Bool {
 
 view Checklist() {
   live profile = Server.profiles.mine()
+  live is_suggested = Server.profiles.is_suggested()
   live courses = Server.training.mine()
   live phone = Server.contact.my_phone()
 
@@ -83,8 +84,11 @@ view Checklist() {
           is_done={not phone.is_blank()}
         />
       </ul>
-      if not profile.is_looking {
-        <p class="alert">"You aren't being suggested as a partner."</p>
+      if @is_suggested == false {
+        <p class="alert">
+          "You aren't being suggested as a partner."
+          if profile.is_looking { " Save your kit, even if it's empty." }
+        </p>
       }
     }
   </aside>
