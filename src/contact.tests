@@ -1,3 +1,4 @@
+import calls { Edit }
 import test_tabs { css }
 import server/scenarios { TestClient, becomes_true }
 import ./fixtures { Cast, march }
@@ -28,6 +29,15 @@ test "a partner sees a phone number only while an outing is agreed" with test_ta
     expect phones_shown(cast.anna.client, id) == ["0171 3920042"]
     cast.beni.client.send(Server.planning.call_off(cast.seen(id), "No time"))
     expect phones_shown(cast.anna.client, id).is_empty()
+  })
+}
+
+test "tapping a number that begins with (0) dials that zero" with test_tabs {
+  play(() => {
+    cast = Cast()
+    _ = cast.beni.client.send(Server.contact.set_phone(Edit.of("", "(0)171 2345678")))
+    tab = cast.anna.client.open_tab("/outings/{cast.agreed(6)}")
+    expect tab.attribute(css(".pair a"), "href") == "tel:01712345678"
   })
 }
 
