@@ -52,9 +52,17 @@ view Pair(pair: [Contact]) {
   </div>
 }
 
+// A zero in parentheses is left out only after a country's code, as in +49 (0)171.
 fn dialed(phone: Str) -> Text {
-  phone.replace("(0)", "").bytes.filter(c => c is '0'..='9' | '+').utf8_lossy()
+  keys = keys_in(phone)
+  if keys.starts_with("+") or keys.starts_with("00") {
+    keys_in(phone.replace("(0)", ""))
+  } else {
+    keys
+  }
 }
+
+fn keys_in(phone: Str) -> Text { phone.bytes.filter(c => c is '0'..='9' | '+').utf8_lossy() }
 
 view Packing(covers: [Cover]) {
   <div class="card">
