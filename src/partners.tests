@@ -1,3 +1,4 @@
+import calls { Edit }
 import test_tabs { css }
 import server/scenarios
 import ./account { joined, signed_in }
@@ -35,6 +36,18 @@ test "partners are listed with the fewest unneeded tools first, and then by days
       "2 unneeded tools between you: winch × 2",
       "3 unneeded tools between you: trailer, winch, tractor",
     ]
+  })
+}
+
+test "names that settle a tie are in alphabetical order, with or without an umlaut" {
+  play(() => {
+    cast = Cast()
+    for (joined_as, name) in [("zeller", "Zeller"), ("oettl", "Öttl"), ("ostler", "Ostler")] {
+      client = cast.add(joined_as, [:trailer], []).client
+      _ = client.send(Server.account.rename(Edit.of(joined_as, name)))
+    }
+
+    expect cast.suggested_to(cast.beni) == ["anna", "Ostler", "Öttl", "Zeller"]
   })
 }
 
