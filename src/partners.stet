@@ -1,5 +1,5 @@
 // The partners who are suggested to a resident.
-import unicode
+import extra/text_order
 import server/backend { Now, User }
 import /share/kit { Course, Item, Kit, Tool }
 import /share/week { Weekday }
@@ -102,7 +102,7 @@ pub fn neighbors(db: State, user: User) -> List<Worker> {
   claim access.are_the_willing(db, result)
 
   access.open_to_requests(db).sorted_by(it => {
-    (-shared_days(db, user.id, it.id).size, unicode.lower(account.name_of(db, it.id)))
+    (-shared_days(db, user.id, it.id).size, text_order.sort_key(account.name_of(db, it.id)))
   })
 }
 
