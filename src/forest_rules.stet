@@ -277,8 +277,8 @@ fn is_unanswered(db: State, id: Str, sender_id: Str, today: Date) -> Bool {
 
 pub fn outings_are_own(before: State, after: State, tx: Tx) -> Bool {
   after.outings.all_changes(before.outings, (_, was, row) => {
-    earlier = was else return true
     later = row else return false
+    earlier = was else return later.status is :proposed
     earlier.status.is_open
       and (is_by_forester(tx) or earlier.includes(tx.user_id))
       and later.plot_id == earlier.plot_id

@@ -199,7 +199,7 @@ pub State is saved_state.Stored {
     proved require kept_unanswered
 
     kept_outings = tx.keeps_rule(
-      "an outing keeps its pair and plot, and only they or a forester change it, until it ends",
+      "an outing starts as a proposal, keeps its pair and plot, and only they or a forester change it, until it ends",
       forest_rules.outings_are_own(before, after, tx),
     )
     proved require kept_outings

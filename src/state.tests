@@ -254,6 +254,11 @@ test "an outing keeps its pair and plot, and only they or a forester change it, 
   expect not is_allowed("franz", :forester, db => db.outings.remove("agreed"))
 }
 
+test "nobody can make up an outing that has already ended" {
+  ended = Outing { ..new_proposal(), status: each(:declined, :rejected, :cancelled), hauled: 9 }
+  expect not may_save(each(anna(), cilli()), each(:resident, :forester), "new", ended)
+}
+
 test "nobody is booked twice on one day, and a plot has one pair a day" {
   proposal = outing_that_is(:proposed)
   others = Outing {
