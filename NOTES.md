@@ -1,12 +1,17 @@
 # Notes
 
 ## Open questions
+- **Should the forester confirm who a resident is?** Here anyone who confirms an email address is a resident, under any name, and can change that name later. So one person with two addresses can be approved as a pair and work alone, and someone can pass as a trained neighbor, or write as "The forester". Approvals and certificates show only names. The forester could instead admit each resident and fix their name. Today they can disable an account, and share/joining.stet can make the app invitation only.
+- **Should a pair that may be in the forest stay on the forester's desk?** Here an approved outing leaves "In the forest today" and "Not reported back" as soon as it's cancelled or moved, even automatically, as when the plot is closed at noon. Nobody is then asked whether both are back, and their wood can't be reported. It could instead stay until someone reports.
+- **What should an expired outing still allow?** Here it lasts until one of the two calls it off. Until then either can write, suggest another day, and see the other's booked and shared usual days, even if the other never answered and has stopped looking. If it was agreed, they still see each other's phone number, including a new one, as they do for good after an outing that's done. All of that could end some days after the outing's day.
+- **Should an agreement hold a plot before it's approved?** Here it does, so one pair can take every day until the forester refuses them. There could be a limit on a pair's coming outings.
+- **Are 40 proposals and 300 messages a day enough?** The brief has no limit. These keep one account from flooding the mail and the server, and are in src/history.stet and src/forest_rules.stet.
+- **Should training that was taken back leave a trace?** Here the resident can send the same certificate again, and it shows as new, without the forester's reason.
+- **Should a forester's invitations end with their account?** Here they stay good for their week, even those that make a forester. They're on the list of people, and can be withdrawn.
 - **What is an "unneeded tool"?** Here it's every tool that the two have listed, beyond one of each that the plot requires. So a second trailer counts, even on a plot that needs one. Training isn't a tool, and never counts.
 - **Must whoever has the training also own the tool?** No. The brief says "between them", so one may bring the saw and the other the chainsaw training.
 - **Does training expire?** Not by itself. The forester can take a verification back.
-- **Who counts as a resident?** Anyone who confirms an email address. The forester can disable an account.
 - **Which language?** The app is in English, as the brief is.
-- **Does an agreement that expired still share phone numbers?** Here it does, until one of the two calls it off or gives it another day.
 - **Is work allowed on Sundays and holidays?** The app leaves that to the forester's approval.
 
 ## Rules that always hold
@@ -32,8 +37,8 @@
 - Days change at midnight in Bavaria. An outing can be planned for today.
 - The tools and courses are a fixed list, in share/kit.stet.
 - A new resident isn't suggested until they've saved their kit or had training verified. They can switch that off, which keeps their outings. Their first screen says when they aren't suggested. A wholly empty kit that was saved before January 8, 2027 has to be saved again.
-- Inviting someone again gives them the role that the new invitation names.
-- Pairs that tie are ordered by how many usual days they share, and then by name. Usual days never stop a proposal.
+- Inviting someone again gives them the role that the new invitation names. If a forester was invited again as a resident before January 8, 2027, they're shut out until their account is disabled and enabled again.
+- Pairs that tie are ordered by how many usual days they share, and then by name, whatever its case or accents. Usual days never stop a proposal.
 - A resident can have ten proposals unanswered, and can't propose the same day to the same person twice. Suggesting another day counts as a proposal.
 - Anyone can make 40 proposals and write 300 messages a day. Accepting, approving, reporting and calling off have no limit.
 - Suggesting another day starts over: the other has to agree again, and the forester to approve again.

@@ -13,13 +13,14 @@ Start reading at src/matching.stet, which suggests pairs. src/state.stet has the
 
 ## What's proved and what's tested
 **Proved for every change that the server can make** (src/state.stet), and checked again as it runs:
-- An outing is two different people. Whenever it's proposed, agreed or approved, each has a resident's account that isn't disabled.
+- An outing is two different accounts, and starts as a proposal. Whenever it's proposed, agreed or approved, each has a resident's account that isn't disabled.
 - One proposes, and only the other can agree, to that same plot and day.
 - Only a forester approves an outing, only as it was agreed, and never their own.
 - An outing is only proposed, agreed or approved if the plot is open, the day hasn't passed, and the pair has every required tool and verified course.
 - No change leaves a coming outing standing once the pair stops covering the plot, the plot closes or ends before its day, or one of the two is shut out.
 - Nobody is booked twice on one day, and a plot has one pair a day.
 - No proposal, and no suggestion of another day, gives someone an eleventh that's unanswered, or gives a pair a second open outing on one day.
+- In one day, nobody makes more than 40 requests that propose a day, or more than 300 others that add to a history without agreeing, approving or ending its outing. Only those three steps add to a history that has 300 entries.
 - Only a forester verifies training or takes that back, and never their own.
 - Someone only stops being a new resident by a change that they make themselves, or with verified training. That their own change has to be the saving of their kit is only tested.
 - Only a forester changes a plot, and nobody changes another's tools, details or phone number. Only its owner or a forester changes a name or a certificate.
@@ -33,16 +34,17 @@ Start reading at src/matching.stet, which suggests pairs. src/state.stet has the
 - No answer or refusal depends on a phone number, unless the caller is its owner, a forester, or their partner on an outing that's agreed, approved or done.
 - For a resident, none depends on a certificate, apart from the list of their own, and that has only theirs.
 - For a resident, none depends on a message, apart from the screen of an outing of theirs. A message opens only for its pair and the foresters. That this screen shows only that outing's messages is only tested.
+- For a resident, none depends on a neighbor's tools, training, usual days or introduction, apart from a search, the list of plots, the calendar, the screen of a coming outing and the list of their own certificates. The calendar only answers about someone who can be suggested, or with whom the caller has an outing that hasn't ended, though it may have expired.
 - A resident can list and open only their own outings.
 
-What a mutation's reply gives away is only tested, as is hiding email addresses and the kit of someone who isn't looking. A new query has to be added to privacy.stet by hand, though src/access.tests finds it by itself.
+What a mutation's reply or a mail gives away is only tested, as is hiding email addresses, and that those five queries give away no more of a kit than NOTES.md says. A new query has to be added to privacy.stet by hand, though src/access.tests finds it by itself.
 
 **Where the proofs stop:**
 - They mostly say what can't happen. That a proper request succeeds is only tested, by examples and against a plain model in src/model.tests.
 - They're about this build's changes. They don't look at rows that an earlier build saved, so someone who already had eleven proposals keeps them until they're answered or expire.
-- They take Stet's store and accounts on trust, including who the caller is. Working out today's date in Bavaria is only tested.
+- They take Stet's store and accounts on trust, including who the caller is. They can't tell if two accounts are one person. Working out today's date in Bavaria is only tested.
 
-**Only tested:** the screens and the mail, including old screens, people acting at once, lost replies and restarts. So are the smaller rules in NOTES.md that aren't named above.
+**Only tested:** the screens, and who is mailed what, including old screens, people acting at once, lost replies and restarts. So are the smaller rules in NOTES.md that aren't named above.
 
 ## Stet's parts
 The page uses the starter's look, data_table, dialog, toasts, menus, relative_time, avatar and icons. Tools and courses are checkboxes and not a MultiSelect, since there are few enough to show at once. Tabs and tooltips are left out, since each list has its own screen, and a phone can't hover. The calendar and four tools' icons are drawn by hand, since there's no part for them.
@@ -53,6 +55,6 @@ Stet's pages are experimental, and `stet doc KNOWN.pages` lists their known bugs
 For a hosting service, run `stet release --verify --target x86_64-linux-gnu` and then `stet deploy docker`, which adds a Dockerfile and out/backup. Ship everything in out/, and give it these settings. `stet doc DEPLOY BACKUPS` has the rest.
 - HOST=0.0.0.0 serves other machines, and PORT is 8080 by default. HOSTS lists the names that people call it by, separated by commas, such as notes.example.com or a router's nas.lan or nas.fritz.box. The server refuses any other, apart from an address or a local name such as localhost.
 - STET_BEHIND_PROXY=https says that a proxy in front of it handles TLS. With no proxy, as on a local network, set it to `none`. Passwords and cookies then travel unencrypted.
-- DATA is the folder that it saves in, which has to be on a disk that lasts. After the first start, set DATA_THERE=1, so that it won't start empty if that disk is missing. Back it up with `out/backup --from FOLDER --to NEW_FOLDER`, and never with cp.
+- DATA is the folder that it saves in, which has to be on a disk that lasts. After the first start, set DATA_THERE=1, so that it won't start empty if that disk is missing. Back it up with `out/backup --from FOLDER --to NEW_FOLDER`, and never with cp. Do that before an update too, since an earlier build may refuse what a later one has saved.
 - ADMIN_EMAIL and ADMIN_PASSWORD add the first forester, who can make others. Any forester can demote or disable the rest. Use an address that's yours, since its mail can reset the password. If no forester can sign in, a new address adds another.
 - SMTP is the mail relay's HOST:PORT, and SMTP_LOGIN is user:password@HOST if it needs a login. MAIL_FROM is the sender's address, and SITE_URL is where a mail's links lead.

@@ -11,7 +11,7 @@ import ./state { State }
 pub data Choices { today: Date, last_day: Date, taken: List<Date>, shared_days: List<Weekday> }
 
 export query choices(user: User, now: Now, db: State, plot_id: Text, partner_id: Text) -> Choices {
-  // Someone who isn't looking for a partner only shows their days to one that they still have.
+  // Someone who isn't suggested only shows their days to the other half of an open outing.
   claim if succeeds and not access.is_willing(db, partner_id) {
     any id: Text {
       db.outings.row(id) is some(saved)

@@ -144,7 +144,7 @@ pub fn old_outing_hides_kits(
   proof_only(identical(before, after))
 }
 
-// This leaves out the queries that are meant to show a kit, or a count of those that fit a plot.
+// This leaves out the queries that show something of a kit, or count the kits that fit a plot.
 // `calendar.choices`, `partners.search` and `training.mine` claim whose they may show.
 pub fn other_queries_hide_kits(
   edit db: State,
