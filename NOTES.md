@@ -3,16 +3,7 @@
 ## Open questions
 - **Should the forester confirm who a resident is?** Here anyone who confirms an email address is a resident, under any name, and can change that name later. So one person with two addresses can be approved as a pair and work alone, and someone can pass as a trained neighbor, or write as "The forester". Approvals and certificates show only names. The forester could instead admit each resident and fix their name. Today they can disable an account, and share/joining.stet can make the app invitation only.
 - **Should a pair that may be in the forest stay on the forester's desk?** Here an approved outing leaves "In the forest today" and "Not reported back" as soon as it's cancelled or moved, even automatically, as when the plot is closed at noon. Nobody is then asked whether both are back, and their wood can't be reported. It could instead stay until someone reports.
-- **What should an expired outing still allow?** Here it lasts until one of the two calls it off. Until then either can write, suggest another day, and see the other's booked and shared usual days, even if the other never answered and has stopped looking. If it was agreed, they still see each other's phone number, including a new one, as they do for good after an outing that's done. All of that could end some days after the outing's day.
-- **Should an agreement hold a plot before it's approved?** Here it does, so one pair can take every day until the forester refuses them. There could be a limit on a pair's coming outings.
-- **Are 40 proposals and 300 messages a day enough?** The brief has no limit. These keep one account from flooding the mail and the server, and are in src/history.stet and src/forest_rules.stet.
 - **Should training that was taken back leave a trace?** Here the resident can send the same certificate again, and it shows as new, without the forester's reason.
-- **Should a forester's invitations end with their account?** Here they stay good for their week, even those that make a forester. They're on the list of people, and can be withdrawn.
-- **What is an "unneeded tool"?** Here it's every tool that the two have listed, beyond one of each that the plot requires. So a second trailer counts, even on a plot that needs one. Training isn't a tool, and never counts.
-- **Must whoever has the training also own the tool?** No. The brief says "between them", so one may bring the saw and the other the chainsaw training.
-- **Does training expire?** Not by itself. The forester can take a verification back.
-- **Which language?** The app is in English, as the brief is.
-- **Is work allowed on Sundays and holidays?** The app leaves that to the forester's approval.
 
 ## Rules that always hold
 1. Nobody is approved to work alone. An outing is always two different residents.
@@ -34,19 +25,24 @@
 - What a resident writes about a certificate is seen only by them and the foresters. Email addresses are seen only by foresters.
 
 ## Other rules that a user would notice
-- Days change at midnight in Bavaria. An outing can be planned for today.
+- The app is in English.
+- Days change at midnight in Bavaria. An outing can be planned for today. Work on Sundays and holidays is left to the forester's approval.
 - The tools and courses are a fixed list, in share/kit.stet.
 - A new resident isn't suggested until they've saved their kit or had training verified. They can switch that off, which keeps their outings. Their first screen says when they aren't suggested. A wholly empty kit that was saved before January 8, 2027 has to be saved again.
 - Inviting someone again gives them the role that the new invitation names. If a forester was invited again as a resident before January 8, 2027, they're shut out until their account is disabled and enabled again.
+- A forester's invitations stay good for their week after that forester is disabled, even those that make a forester. They're on the list of people, and can be withdrawn.
+- One of a pair may bring a tool, and the other the training for it.
+- An unneeded tool is any that the two have listed, beyond one of each that the plot requires. So a second trailer counts, even on a plot that needs one. Training never counts.
 - Pairs that tie are ordered by how many usual days they share, and then by name, whatever its case or accents. Usual days never stop a proposal.
 - A resident can have ten proposals unanswered, and can't propose the same day to the same person twice. Suggesting another day counts as a proposal.
 - Anyone can make 40 proposals and write 300 messages a day. Accepting, approving, reporting and calling off have no limit.
+- An agreement holds the plot for its day before it's approved, and a pair may hold any number of days.
 - Suggesting another day starts over: the other has to agree again, and the forester to approve again.
 - Either of the pair, or a forester, can call an outing off, and has to give a reason.
-- An outing that isn't approved by the end of its day expires, and can be given another day.
+- An outing that isn't approved by the end of its day expires, and lasts until it's called off, which either of the two can do. Until then either can write, suggest another day, and see the other's booked and shared usual days, even if the other never answered and has stopped looking. If it was agreed, they still see each other's phone number, including a new one, as they do for good after an outing that's done.
 - An approved outing is "not reported back" from the next day, until one of the pair or a forester reports, moves it or calls it off.
 - A report gives the wood taken in whole Ster, and can't be corrected. That comes off the plot's total. Only the forester closes a plot, even an empty one.
 - A cancelled outing doesn't come back when a tool is listed again or a plot reopens.
 - Proposals, agreements, approvals and cancellations are mailed to the pair, apart from whoever made them, and agreements to the foresters too, once they've accepted their invitation and for as long as they're foresters. An automatic cancellation goes to both. If an agreed outing is moved, the mail says that its old day is off. Messages and decisions on training aren't mailed.
 - An outing takes messages and new days until it's over, or its history has 300 entries. It can then still be agreed, approved, reported or called off.
-- Verified training can't be changed or withdrawn by its owner.
+- Verified training doesn't expire, and can't be changed or withdrawn by its owner.
