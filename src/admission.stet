@@ -1,0 +1,1 @@
+// A forester admits each resident who has joined by themselves.
