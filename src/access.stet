@@ -74,6 +74,7 @@ pub spec fn is_willing(db: State, id: Str) -> Bool {
     and saved.profile.is_looking
     and not saved.is_new
     and not saved.is_excluded
+    and db.waiting.row(id) is none
 }
 
 pub spec fn is_as_saved(db: State, worker: Worker) -> Bool {

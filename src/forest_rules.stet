@@ -17,6 +17,34 @@ fn is_resident(tx: Tx, id: Str) -> Bool {
     and account.role < Role.forester.rank()
 }
 
+// ## Admission
+// Every account is saved with a name, so a new name is a new account.
+
+pub fn joiners_wait(before: State, after: State, tx: Tx) -> Bool {
+  is_by_forester(tx)
+    or after.names.all_changes(before.names, (id, was, _) => {
+      was is not none or not after.is_admitted(id)
+    })
+}
+
+pub fn forester_admits(before: State, after: State, tx: Tx) -> Bool {
+  after.waiting.all_changes(before.waiting, (id, _, row) => {
+    if row is none { is_by_forester(tx) } else { id == tx.user_id and not before.names.has(id) }
+  })
+}
+
+pub fn only_admitted_take_part(before: State, after: State) -> Bool {
+  after.outings.all_changes(before.outings, (_, _, row) => {
+    outing = row else return true
+    not outing.status.is_open
+      or (after.is_admitted(outing.proposer_id) and after.is_admitted(outing.partner_id))
+  })
+    and after.residents.all_changes(before.residents, (id, _, _) => {
+      after.is_admitted(id)
+        or after.resident(id).verified.all(course => before.resident(id).verified.has(course))
+    })
+}
+
 // ## People and plots
 
 pub fn names_are_own(before: State, after: State, tx: Tx) -> Bool {

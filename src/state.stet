@@ -21,6 +21,9 @@ pub type UserName = Text
 pub type State {
   // By user id. Show these to others, and not email addresses.
   pub names: store.Table<Text, UserName> = store.Table(),
+
+  // When each of those joined who are still to be admitted, by user id. Everyone else is admitted.
+  pub waiting: store.Table<Text, Moment> = store.Table(),
   pub plots: store.Table<Text, Plot> = store.Table(),             // by id
   pub residents: store.Table<Text, Resident> = store.Table(),     // by user id
   pub phones: store.Table<Text, Private<Phone>> = store.Table(),  // by user id
@@ -45,6 +48,12 @@ pub fn State.resident(self, id: Str) -> Resident {
   }
 
   @residents.get(id) else Resident {}
+}
+
+pub fn State.is_admitted(self, id: Str) -> Bool {
+  claim result == (@waiting.row(id) is none)
+
+  not @waiting.has(id)
 }
 
 // Each day starts from nothing.
@@ -118,6 +127,7 @@ pub State is saved_state.Stored {
     // A new table won't compile until it's listed here.
     State {
       names: _,
+      waiting: _,
       plots: _,
       residents: _,
       phones: _,
@@ -135,6 +145,24 @@ pub State is saved_state.Stored {
       forest_rules.only_residents_go_ahead(before, after, tx),
     )
     proved require kept_residents
+
+    kept_waiting = tx.keeps_rule(
+      "whoever joins by themselves has to wait",
+      forest_rules.joiners_wait(before, after, tx),
+    )
+    proved require kept_waiting
+
+    kept_admissions = tx.keeps_rule(
+      "only a forester admits someone, and that isn't taken back",
+      forest_rules.forester_admits(before, after, tx),
+    )
+    proved require kept_admissions
+
+    kept_admitted = tx.keeps_rule(
+      "nobody is put on an outing or has training verified until they're admitted",
+      forest_rules.only_admitted_take_part(before, after),
+    )
+    proved require kept_admitted
 
     kept_consent = tx.keeps_rule(
       "one resident proposes, and only the other can agree",

@@ -6,11 +6,11 @@ import ./rows/outing { Status }
 import ./rows/plot { PlotDetails }
 import ./rows/resident { Profile }
 
-// Anna, Beni and Cilli have accounts, whose ids are the same each time.
+// Anna, Beni, Cilli and Dora have accounts, whose ids are the same each time.
 fn sample_accounts() -> members.Members {
   var tx = saved_state.fake_tx("", Moment.epoch())
   with Random = FakeRandom() {
-    for name in ["anna", "beni", "cilli"] {
+    for name in ["anna", "beni", "cilli", "dora"] {
       _ = members.add_account(
         edit tx,
         "{name}@example.com",
@@ -28,10 +28,13 @@ fn sample_accounts() -> members.Members {
 fn anna() -> Text { copy sample_accounts().list().items[0].id }
 fn beni() -> Text { copy sample_accounts().list().items[1].id }
 fn cilli() -> Text { copy sample_accounts().list().items[2].id }
+fn dora() -> Text { copy sample_accounts().list().items[3].id }
 
-// Anna and Beni cover the plot between them.
+// Anna and Beni cover the plot between them. Dora is waiting to be admitted.
 fn sample_state() -> State {
   var sample = State {}
+  for id in [anna(), beni(), cilli(), dora()] { sample.names.put(id, "Someone") }
+  sample.waiting.put(dora(), Moment.epoch())
   sample.plots.put("beeches", Plot { details: beeches() })
   sample.residents.put(anna(), Resident { profile: Profile { tools: [:trailer] } })
   sample.residents.put(beni(), Resident {
@@ -91,6 +94,47 @@ fn is_allowed_in(
   make_edit(edit after)
   saved_state.run_rules(before, after, edit tx)
   tx.broken_rule is none
+}
+
+test "whoever joins by themselves has to wait" {
+  waits = each(true, false)
+  is_saved = is_allowed("emil", :resident, db => {
+    db.names.put("emil", "Emil")
+    if waits { db.waiting.put("emil", Moment.epoch()) }
+  })
+
+  expect is_saved == waits
+  expect is_allowed("franz", :forester, db => db.names.put("emil", "Emil"))
+}
+
+test "only a forester admits someone, and that isn't taken back" {
+  expect is_allowed("franz", :forester, db => db.waiting.remove(dora()))
+  expect not is_allowed(each(anna(), dora()), :resident, db => db.waiting.remove(dora()))
+  (caller, role) = each((anna(), Role.resident), ("franz", :forester))
+  expect not is_allowed(caller, role, db => db.waiting.put(anna(), Moment.epoch()))
+}
+
+test "nobody is put on an outing until they're admitted" {
+  (is_admitted, is_asked) = (each(true, false), each(true, false))
+  (proposer_id, partner_id) = if is_asked { (beni(), dora()) } else { (dora(), beni()) }
+  var before = sample_state(), tx = sample_tx(proposer_id, :resident)
+  before.residents.put(dora(), before.resident(anna()))
+  if is_admitted { before.waiting.remove(dora()) }
+  var after = copy before
+  after.tallies.put(proposer_id, Tally { day: march(2), proposals: 1 })
+  after.outings.put("new", Outing { ..new_proposal(), proposer_id, partner_id })
+  saved_state.run_rules(before, after, edit tx)
+  expect (tx.broken_rule is none) == is_admitted
+}
+
+test "nobody has training verified until they're admitted" {
+  is_admitted = each(true, false)
+  is_saved = is_allowed("franz", :forester, db => {
+    if is_admitted { db.waiting.remove(dora()) }
+    db.residents.put(dora(), Resident { verified: [:winch] })
+  })
+
+  expect is_saved == is_admitted
 }
 
 test "only a forester can set someone else's name" {
