@@ -16,11 +16,13 @@
 8. An outing that's still to come is cancelled as soon as the pair stops covering the plot, the plot closes, or either account is disabled or made a forester.
 9. Nobody is booked twice on one day, and a plot has one pair a day. An outing is booked once both have agreed.
 10. Only a forester lists or changes a plot. Only a resident changes their own tools and details.
+11. Nobody is suggested, put on an outing or has training verified until a forester has admitted them. Admission isn't taken back.
 
 ## Who may see and do what
 - **A visitor** can join, sign in and reset a password, and sees nothing else.
-- **A resident** sees the plots, and the name, tools, verified training, usual days and introduction of neighbors who are looking for a partner. While an outing is still to come, its pair see which of them has each thing that the plot takes. They see only their own outings, though the calendar shows on which days a plot or a possible partner is booked.
-- **A forester** sees everyone and every outing, with its messages. They invite people, disable them and make other foresters. They don't go on outings.
+- **Someone who has joined by themselves** waits to be admitted. They can see the plots, give their details and tools, and send certificates. They see nothing of any neighbor, not even a count, aren't counted themselves, and can't propose or be asked.
+- **An admitted resident** sees the plots, and the name, tools, verified training, usual days and introduction of neighbors who are looking for a partner. While an outing is still to come, its pair see which of them has each thing that the plot takes. They see only their own outings, though the calendar shows on which days a plot or a possible partner is booked.
+- **A forester** sees everyone and every outing, with its messages. They admit people, invite them, disable them and make other foresters. They don't go on outings.
 - A phone number is seen by its owner, the foresters, and the partner on an outing that's agreed, approved or done.
 - What a resident writes about a certificate is seen only by them and the foresters. Email addresses are seen only by foresters.
 
@@ -28,6 +30,8 @@
 - The app is in English.
 - Days change at midnight in Bavaria. An outing can be planned for today. Work on Sundays and holidays is left to the forester's approval.
 - The tools and courses are a fixed list, in share/kit.stet.
+- Inviting someone, or making them a forester, admits them. An address that has already joined can't be invited. Accounts from before admission was introduced count as admitted.
+- Admitting is refused if the name has changed since it was shown, or the account is disabled. Someone who is disabled while they wait is waiting again once they're enabled.
 - A new resident isn't suggested until they've saved their kit or had training verified. They can switch that off, which keeps their outings. Their first screen says when they aren't suggested. A wholly empty kit that was saved before January 8, 2027 has to be saved again.
 - Inviting someone again gives them the role that the new invitation names. If a forester was invited again as a resident before January 8, 2027, they're shut out until their account is disabled and enabled again.
 - A forester's invitations stay good for their week after that forester is disabled, even those that make a forester. They're on the list of people, and can be withdrawn.

@@ -25,6 +25,9 @@ pub fn check_resident(user: User) {
   }
 }
 
+// Someone who is waiting to be admitted sees nothing of their neighbors.
+pub fn may_see_neighbors(db: State, user: User) -> Bool { db.is_admitted(user.id) }
+
 // ## Plots
 // Everyone who is signed in may see every plot.
 
@@ -56,8 +59,14 @@ pub fn as_worker(db: State, user: User) -> Worker? {
 pub fn open_to_requests(db: State) -> List<Worker> {
   claim are_the_willing(db, result)
 
-  willing = db.residents.all().to_list().filter(((_, saved)) => saved.takes_requests())
+  willing = db.residents.all()
+    .to_list()
+    .filter(((id, saved)) => saved.takes_requests() and db.is_admitted(id))
   willing.map(((id, saved)) => Worker { id, kit: saved.kit() })
+}
+
+pub fn is_open_to_requests(db: State, id: Str) -> Bool {
+  db.resident(id).takes_requests() and db.is_admitted(id)
 }
 
 pub spec fn are_the_willing(db: State, workers: [Worker]) -> Bool {
@@ -149,7 +158,11 @@ pub fn check_may_verify(tx: Tx, resident_id: Str) {
 
 pub fn check_may_ask(db: State, user: User, partner_id: Str) {
   check_resident(user)
-  if db.residents.get(partner_id)?.takes_requests() != true {
+  if not may_see_neighbors(db, user) {
+    fail calls.forbidden("The forester hasn't admitted you yet.")
+  }
+
+  if not is_open_to_requests(db, partner_id) {
     fail calls.invalid("They aren't looking for a partner at the moment.")
   }
 }

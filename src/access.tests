@@ -4,6 +4,7 @@ import server/scenarios { TestClient, anonymous }
 import server/two_worlds
 import /share/kit { Course, Kit }
 import ./account { joined, signed_in }
+import ./admission { admitted }
 import ./calendar
 import ./contact
 import ./fixtures { Cast, Neighbor, beeches, march }
@@ -119,7 +120,7 @@ fn pry(cast: Cast, outsider: Neighbor, target: Neighbor) {
 }
 
 const only_for_foresters: List<Text> = [
-  "/_calls/people/*",
+  "/_calls/admission/* /_calls/people/*",
   "/_calls/planning/approve",
   "/_calls/plots/* except /_calls/plots/list /_calls/plots/one",
   "/_calls/training/to_review /_calls/training/verify /_calls/training/refuse",
@@ -128,7 +129,8 @@ const only_for_foresters: List<Text> = [
 // This is called for each of two users, on one server. If the test can't make an export work, it
 // prints a line to add here, and a release waits for that.
 fn set_up_users(name: Str) -> Customer {
-  (user, signed_out, forester) = (joined(name), joined("old-{name}"), signed_in("forester"))
+  forester = signed_in("forester")
+  (user, signed_out) = (admitted(forester, name), joined("old-{name}"))
   expect signed_out.post("/_calls/sign_out", "").status() == 204
 
   // A forester is mailed about everyone's outings, so their address mustn't have one user's name.

@@ -5,7 +5,8 @@ import time { Date }
 import server/scenarios { TestClient }
 import /share/kit { Course, Kit, Tool }
 import /share/stage { Stage }
-import ./account { joined, signed_in }
+import ./account { signed_in }
+import ./admission { admitted }
 import ./outings { ListedOuting, Terms }
 import ./partners
 import ./people { id_of }
@@ -43,7 +44,7 @@ pub fn Neighbor.new(
   tools: List<Tool>,
   courses: List<Course>,
 ) -> Neighbor {
-  client = joined(name)
+  client = admitted(forester, name)
   neighbor = Neighbor { id: id_of(forester, name), client }
   neighbor.set_tools(tools)
   for course in courses {

@@ -21,10 +21,9 @@ fn is_resident(tx: Tx, id: Str) -> Bool {
 // Every account is saved with a name, so a new name is a new account.
 
 pub fn joiners_wait(before: State, after: State, tx: Tx) -> Bool {
-  is_by_forester(tx)
-    or after.names.all_changes(before.names, (id, was, _) => {
-      was is not none or not after.is_admitted(id)
-    })
+  is_by_forester(tx) or after.names.all_changes(before.names, (id, was, _) => {
+    was is not none or not after.is_admitted(id)
+  })
 }
 
 pub fn forester_admits(before: State, after: State, tx: Tx) -> Bool {

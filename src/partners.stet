@@ -22,12 +22,13 @@ pub data Partner {
 // `scarce` is the part of what's lacking that no neighbor offers.
 pub data Search { lacking: List<Item>, scarce: List<Item>, partners: List<Partner> }
 
-// This is none if there's nothing to look for, because the plot isn't open or a forester is asking.
+// This is none if the plot isn't open, or if the asker is a forester or hasn't been admitted.
 export query search(user: User, now: Now, db: State, plot_id: Text) -> Search? {
   claim succeeds == (db.plots.row(plot_id) is not none)
   claim if succeeds and db.plots.row(plot_id) is some(listed) {
     (result is none)
       == (user.role >= Role.forester.rank()
+        or db.waiting.row(user.id) is not none
         or listed.is_closed
         or listed.details.last_day < day_of(now))
   }
@@ -39,7 +40,7 @@ export query search(user: User, now: Now, db: State, plot_id: Text) -> Search? {
 
   plot = access.plot(db, plot_id)
   asker = try access.as_worker(db, user)
-  if not plot.is_open_on(day_of(now)) { return none }
+  if not plot.is_open_on(day_of(now)) or not access.may_see_neighbors(db, user) { return none }
 
   (needs, pool) = (plot.details.needs, neighbors(db, user))
   lacking = matching.missing(needs, asker.kit)

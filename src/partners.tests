@@ -1,7 +1,8 @@
 import calls { Edit }
 import test_tabs { css }
 import server/scenarios
-import ./account { joined, signed_in }
+import ./account { signed_in }
+import ./admission { admitted }
 import ./fixtures { Cast, Neighbor }
 import ./main { play }
 import ./people
@@ -97,7 +98,7 @@ fn self_sufficient(cast: Cast) -> Neighbor { cast.add("dora", [:chainsaw, :trail
 test "nothing but their own kit or verified training gets a new resident suggested" {
   play(() => {
     cast = Cast()
-    (dora, client) = (self_sufficient(cast), joined("cilli"))
+    (dora, client) = (self_sufficient(cast), admitted(cast.forester, "cilli"))
     cilli = Neighbor { id: people.id_of(cast.forester, "cilli"), client }
     cilli.client.send(Server.training.submit(:winch, "My uncle"))
     match each("waiting", "refused", "disabled", "promoted") {

@@ -11,6 +11,7 @@ import /share/kit { Kit }
 import ./access
 import ./account { UserName }
 import ./account_mail
+import ./admission
 import ./forest_rules
 import ./lapses
 import ./roles { Role }
@@ -84,8 +85,12 @@ export mutation withdraw(staff: Staff, edit db: State, edit tx: Tx, id: Text) {
 
 export mutation set_role(staff: Staff, edit db: State, edit tx: Tx, id: Text, role: Role) {
   claim if succeeds { forest_rules.matches_account(db, tx, id) }
+  claim if succeeds {
+    db.is_admitted(id) == (role is :forester or (old db).is_admitted(id))
+  }
 
   members.set_role(edit tx, id, role.rank(), members.as_staff(staff), database)
+  if role is :forester { admission.end_wait(edit db, id) }
   update_exclusion(edit db, edit tx, id)
 }
 

@@ -109,6 +109,10 @@ fn check_clear(db: State, tx: Tx, id: Str, outing: Outing) {
       and access.may_take_part(tx, outing.partner_id)) {
     fail calls.invalid("One of the two no longer takes part.")
   }
+
+  if not (db.is_admitted(outing.proposer_id) and db.is_admitted(outing.partner_id)) {
+    fail calls.invalid("One of the two hasn't been admitted yet.")
+  }
 }
 
 // Any outing that's saved under `id` doesn't count toward the limits, since this takes its place.

@@ -31,7 +31,10 @@ fn listed(db: State, id: Str, saved: Plot, now: Moment) -> ListedPlot {
 }
 
 // How a plot suits the resident who is asking. A forester gets none.
-pub data Fit { brought: List<Item>, partner_count: Int }
+pub data Fit {
+  brought: List<Item>,
+  partner_count: Int?,  // none until they're admitted
+}
 
 // The plots that have to be cleared soonest come first.
 export query list(user: User, now: Now, db: State) -> List<(ListedPlot, Fit?)> {
@@ -39,7 +42,11 @@ export query list(user: User, now: Now, db: State) -> List<(ListedPlot, Fit?)> {
   access.plots(db).sorted_by(it => it.1.details.last_day).map(((id, saved)) => {
     fit = asker.map(worker => Fit {
       brought: worker.kit.items(),
-      partner_count: matching.suggest(saved.details.needs, worker, pool).size,
+      partner_count: if access.may_see_neighbors(db, user) {
+        matching.suggest(saved.details.needs, worker, pool).size
+      } else {
+        none
+      },
     })
 
     (listed(db, id, saved, now), fit)

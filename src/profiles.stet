@@ -13,7 +13,7 @@ export query mine(user: User, db: State) -> Profile { access.own_profile(db, use
 export query is_suggested(user: User, db: State) -> Bool {
   claim succeeds and result == access.is_willing(db, user.id)
 
-  db.resident(user.id).takes_requests()
+  access.is_open_to_requests(db, user.id)
 }
 
 export mutation save(user: User, edit db: State, edit tx: Tx, change: Edit<Profile>) -> Profile {

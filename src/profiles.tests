@@ -1,6 +1,7 @@
 import test_tabs { css }
 import server/scenarios
 import ./account { joined, signed_in }
+import ./admission { admitted }
 import ./fixtures { Cast, Neighbor }
 import ./main { play }
 import ./people { id_of }
@@ -44,7 +45,7 @@ test "a forester has no kit" with test_tabs {
 
 test "a new resident is told that they aren't suggested until they save their kit" with test_tabs {
   play(() => {
-    tab = joined("anna").open_tab("/")
+    tab = admitted(signed_in("forester"), "anna").open_tab("/")
     expect tab.texts(css(".alert"))
       == ["You aren't being suggested as a partner. Save your kit, even if it's empty."]
     tab.click("My kit")
@@ -60,7 +61,7 @@ test "the first screen warns a resident just when their neighbors can't find the
   play(() => {
     cast = Cast()
     cast.beni.set_tools([:chainsaw, :trailer])  // Anyone will now do for him.
-    client = joined("cilli")
+    client = admitted(cast.forester, "cilli")
     cilli = Neighbor { id: id_of(cast.forester, "cilli"), client }
     if saved is some(profile) { cilli.set_profile(profile) }
     if training != "none" { client.send(Server.training.submit(:winch, "Kelheim")) }

@@ -3,6 +3,7 @@ import server/backend
 import server/http
 import ./account
 import ./account_mail
+import ./admission
 import ./calendar
 import ./contact
 import ./notices
@@ -26,6 +27,7 @@ pub fn config() -> http.Config {
 // A file's add_routes serves its queries and mutations.
 pub fn add(edit router: backend.Router) {
   account.add_routes(edit router)
+  admission.add_routes(edit router)
   calendar.add_routes(edit router)
   contact.add_routes(edit router)
   outings.add_routes(edit router)

@@ -120,6 +120,10 @@ fn review(user: User, edit db: State, edit tx: Tx, seen: Seen<Training>, refusal
   var reviewed = db.resident(resident_id)
   reviewed.verified.retain(other => other != course)
   if refusal is none {
+    if not db.is_admitted(resident_id) {
+      fail calls.invalid("Admit them before you verify their training.")
+    }
+
     reviewed.verified.push(course)
     reviewed.is_new = false
   }

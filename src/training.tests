@@ -1,6 +1,7 @@
 import test_tabs { css }
 import server/scenarios
 import ./account { joined, signed_in }
+import ./admission { admitted }
 import ./main { play }
 import ./people { invited }
 
@@ -36,7 +37,8 @@ test "a resident who is made a forester can't verify their own training" {
 
 test "a certificate can't be swapped before it's verified, or changed afterward" {
   play(() => {
-    (anna, forester) = (joined("anna"), signed_in("forester"))
+    forester = signed_in("forester")
+    anna = admitted(forester, "anna")
     anna.send(Server.training.submit(:chainsaw, "Module A, 2024"))
     earlier = Seen.of(forester.send(Server.training.to_review())[0])
     anna.send(Server.training.submit(:chainsaw, "A video"))
@@ -53,7 +55,8 @@ test "a certificate can't be swapped before it's verified, or changed afterward"
 test "a certificate is refused, corrected, verified and revoked, and its owner sees each step"
     with test_tabs {
   play(() => {
-    (anna, office) = (joined("anna").open_tab("/kit"), signed_in("forester").open_tab("/training"))
+    forester = signed_in("forester")
+    (anna, office) = (admitted(forester, "anna").open_tab("/kit"), forester.open_tab("/training"))
     anna.click("Add Winch training")
     anna.type("Who issued it, and when?", "My uncle")
     anna.click("Send to the forester")
