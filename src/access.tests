@@ -4,7 +4,6 @@ import server/scenarios { TestClient, anonymous }
 import server/two_worlds
 import /share/kit { Course, Kit }
 import ./account { joined, signed_in }
-import ./admission { admitted }
 import ./calendar
 import ./contact
 import ./fixtures { Cast, Neighbor, beeches, march }
@@ -129,8 +128,8 @@ const only_for_foresters: List<Text> = [
 // This is called for each of two users, on one server. If the test can't make an export work, it
 // prints a line to add here, and a release waits for that.
 fn set_up_users(name: Str) -> Customer {
-  forester = signed_in("forester")
-  (user, signed_out) = (admitted(forester, name), joined("old-{name}"))
+  // An admission only works once. So the user is invited, and the test admits the one who joins.
+  (user, signed_out, forester) = (invited(name).0, joined("old-{name}"), signed_in("forester"))
   expect signed_out.post("/_calls/sign_out", "").status() == 204
 
   // A forester is mailed about everyone's outings, so their address mustn't have one user's name.
@@ -160,13 +159,15 @@ fn use_training(user: TestClient, forester: TestClient, name: Str) {
 // Takes every step of an outing, on a plot of the user's own, and returns their partner.
 fn use_outings(user: TestClient, forester: TestClient, name: Str) -> TestClient {
   details = PlotDetails { ..beeches(), name: "Plot of {name}", needs: Kit { tools: [:trailer] } }
+  (partner, partner_id) = invited("partner-{name}")
   cast = Cast {
     forester,
     plot_id: forester.send(Server.plots.add(details)),
     anna: Neighbor { id: id_of(forester, name), client: user },
-    beni: Neighbor(forester, "partner-{name}", [:chainsaw, :trailer], []),
+    beni: Neighbor { id: partner_id, client: partner },
   }
 
+  cast.beni.set_tools([:chainsaw, :trailer])
   user.send(Server.contact.write(cast.proposed(9), "Greetings from {name}"))
   user.send(Server.planning.report_back(cast.seen(cast.approved(1)), 2))
   user.send(Server.planning.change_day(cast.seen(cast.proposed(6)), march(7)))

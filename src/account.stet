@@ -10,11 +10,11 @@ pub type UserName = state.UserName
 
 pub fn name_of(db: State, user_id: Str) -> Text { db.names.get(user_id) else "" }
 
-pub data Me { name: UserName, is_forester: Bool }
+pub data Me { name: UserName, is_forester: Bool, is_admitted: Bool }
 
 export query me(user: User, db: State) -> Me {
   name = db.names.get(user.id) else panic("every account is saved with a name")
-  Me { name, is_forester: access.is_forester(user) }
+  Me { name, is_forester: access.is_forester(user), is_admitted: db.is_admitted(user.id) }
 }
 
 export mutation rename(user: User, edit db: State, change: Edit<UserName>) -> UserName {

@@ -88,7 +88,8 @@ test "the first forester gives their own name" with scenarios, test_tabs {
     tab = forester.open_tab("/account")
     tab.type("Your name", "Franz Huber")
     tab.click("Save name")
-    expect forester.send(Server.account.me()) == Me { name: "Franz Huber", is_forester: true }
+    expect forester.send(Server.account.me())
+      == Me { name: "Franz Huber", is_forester: true, is_admitted: true }
   })
 }
 

@@ -1,5 +1,6 @@
 import calls { Edit }
-import server/scenarios { TestClient, kill, start }
+import test_tabs { BrowserTab, css }
+import server/scenarios { TestClient, becomes_true, kill, start }
 import ./account { joined }
 import ./calendar
 import ./fixtures { Cast, Neighbor }
@@ -112,5 +113,96 @@ test "making someone a forester admits them for good, and no other change to the
 
     forester.send(Server.people.set_role(id, :resident))
     expect cast.suggested_to(cast.beni).has("cilli") == (change == "promoted")
+  })
+}
+
+// ## The page
+
+fn on_waiting_list(office: BrowserTab, selector: Str) -> List<Text> {
+  office.texts(css("[aria-label=\"Waiting to be admitted\"] {selector}"))
+}
+
+test "the first screen says that someone is waiting, until they're admitted at the desk"
+    with test_tabs {
+  play(() => {
+    cast = Cast()
+    cilli = newcomer(cast, "cilli").client
+    cilli.send(Server.training.submit(:winch, "Kelheim"))
+    tab = cilli.open_tab("/plots")
+    expect tab.texts(css(".plot .marked span")) == ["Trailer"]
+      and tab.count(css(".plot .status")) == 0
+    tab.click("Buchenhang")
+    expect tab.is_visible("You can look for a partner once the forester has admitted you.")
+    expect not tab.screen().contains("beni")
+    tab.click("Home")
+    expect tab.is_visible("You're waiting for the forester to admit you")
+    expect tab.texts(css(".alert")).is_empty()
+
+    expect cast.forester.open_tab("/people").texts(css("td .badge")) == ["Not admitted"]
+    office = cast.forester.open_tab("/")
+    expect on_waiting_list(office, "small") == ["cilli@example.com"]
+    expect not office.is_visible("Verify cilli's winch training")
+    office.click("Admit cilli@example.com")
+    expect not office.is_visible("Waiting to be admitted")
+    expect office.is_visible("Verify cilli's winch training")
+    expect becomes_true(15s, () => tab.is_visible("Plots that you have a partner for"))
+    expect not tab.screen().contains("waiting")
+  })
+}
+
+test "the desk marks a name that any other account has, whatever its case and outer spaces" {
+  (name, is_shared) = each(
+    ("ANNA", true),
+    (" anna\u{a0}", true),
+    ("the Forester", true),
+    ("JÖRG", true),
+    ("Dora", true),
+    ("Cilli", false),
+    ("an na", false),
+  )
+  play(() => {
+    cast = Cast()
+    cast.forester.send(Server.people.invite("Jörg", "joerg@example.com", :resident))
+    cast.forester.send(Server.people.set_disabled(cast.anna.id, true))
+    (_, cilli) = (joined("dora"), joined("cilli"))
+    _ = cilli.send(Server.account.rename(Edit.of("cilli", name)))
+    expect cast.forester.send(Server.admission.waiting())
+        .map(it => (copy it.email, it.is_name_shared))
+      == [("dora@example.com", name == "Dora"), ("cilli@example.com", is_shared)]
+  })
+}
+
+test "nobody is admitted under a name that the forester hasn't seen" with test_tabs {
+  play(() => {
+    cast = Cast()
+    karl = newcomer(cast, "karl")
+    _ = karl.client.send(Server.account.rename(Edit.of("karl", "ANNA")))
+    office = cast.forester.open_tab("/")
+    expect on_waiting_list(office, "strong") == ["ANNA"]
+    expect on_waiting_list(office, "small") == ["karl@example.com"]
+    expect on_waiting_list(office, ".alert") == ["Another account has this name."]
+
+    office.set_network(:late_request(2s))
+    office.click("Admit karl@example.com")
+    _ = karl.client.send(Server.account.rename(Edit.of("ANNA", "Karl")))
+    expect becomes_true(15s, () => office.has_text(css("body"), "changed since you saw it"))
+    office.set_network(:ok)
+    expect becomes_true(15s, () => on_waiting_list(office, "strong") == ["Karl"])
+    expect on_waiting_list(office, ".alert").is_empty() and cast.suggested_to(cast.beni) == ["anna"]
+    office.click("Admit karl@example.com")
+    expect cast.suggested_to(cast.beni) == ["anna", "Karl"]
+  })
+}
+
+test "someone who is disabled at the desk leaves it, until they're enabled" with test_tabs {
+  play(() => {
+    cast = Cast()
+    (cilli, office) = (newcomer(cast, "cilli"), cast.forester.open_tab("/"))
+    office.click("Disable cilli@example.com")
+    office.click("Yes")
+    expect not office.is_visible("Waiting to be admitted")
+    expect cilli.client.send(Server.account.me()) fails e and e.kind is :signed_out
+    cast.forester.send(Server.people.set_disabled(cilli.id, false))
+    expect becomes_true(15s, () => on_waiting_list(office, "strong") == ["cilli"])
   })
 }

@@ -37,6 +37,7 @@ pub data Person {
   role: Role,
   kit: Kit,
   is_invited: Bool,
+  is_admitted: Bool,
   is_disabled: Bool,
   may_change: Bool,
 }
@@ -51,6 +52,7 @@ export query list(staff: Staff) -> List<Person> {
     role: roles.with_rank(member.role),
     kit: database.state().resident(member.id).kit().tidied(),
     is_invited: member.invited,
+    is_admitted: database.state().is_admitted(member.id),
     is_disabled: member.disabled,
     may_change: member.id != staff.id,
   })

@@ -21,6 +21,7 @@ pub table Standing | label: Str {
 pub data Training {
   resident_id: Text,
   name: Text,
+  is_admitted: Bool,
   course: Course,
   evidence: Evidence,
   sent: Moment,
@@ -34,6 +35,7 @@ fn shown(db: State, resident_id: Str, saved: Certificate) -> Training {
   Training {
     resident_id,
     name: account.name_of(db, resident_id),
+    is_admitted: db.is_admitted(resident_id),
     course: saved.course,
     evidence: saved.evidence,
     sent: saved.sent,

@@ -1,10 +1,13 @@
 // The forester's first screen: who is out, and what there is to decide.
+import ../../src/admission
 import ../../src/outings { ListedOuting }
 import ../../src/training { Training }
 import ./outing_parts { OutingGroup }
 import ./training_screen { ReviewButtons }
+import ./waiting_list { WaitingList }
 
 pub view Desk(all: [ListedOuting]) {
+  live waiting = Server.admission.waiting()
   live certificates = Server.training.to_review()
   live unchecked = @certificates?.filter(it => it.standing is :waiting)
   live overdue = all.filter(it => it.stage is :overdue)
@@ -32,7 +35,10 @@ pub view Desk(all: [ListedOuting]) {
       <OutingGroup title="In the forest today" outings={@out_today}/>
       <OutingGroup title="Approved for later" outings={all.filter(it => it.stage is :approved)}/>
     </div>
-    if @unchecked is some(unchecked) { <Unchecked certificates={unchecked}/> }
+    <div class="stack">
+      if @waiting is some(waiting) { <WaitingList all={waiting}/> }
+      if @unchecked is some(unchecked) { <Unchecked certificates={unchecked}/> }
+    </div>
   </div>
 }
 

@@ -1,6 +1,6 @@
 // The first screen, which has whatever is waiting for this person.
 import icons { Icon }
-import ../../src/account
+import ../../src/account { Me }
 import ../../src/contact
 import ../../src/outings { ListedOuting }
 import ../../src/plots
@@ -15,20 +15,23 @@ view HomeScreen() at "/" in Shell {
   live me = await Server.account.me()
   live all = await Server.outings.list()
 
-  if @me.is_forester { <Desk all={@all}/> } else { <ResidentHome name={@me.name} all={@all}/> }
+  if @me.is_forester { <Desk all={@all}/> } else { <ResidentHome me={@me} all={@all}/> }
 }
 
-view ResidentHome(name: Str, all: [ListedOuting]) {
+view ResidentHome(me: Me, all: [ListedOuting]) {
   live listed = Server.plots.list()
   live workable =
     (@listed else []).filter(((plot, fit)) => plot.is_open and (fit?.partner_count else 0) > 0)
 
   <header>
-    <h1>"Grüß Gott, {name}"</h1>
-    <a class="button primary" href="/plots">"Find a partner"</a>
+    <h1>"Grüß Gott, {me.name}"</h1>
+    <a class="button primary" href="/plots">
+      if me.is_admitted { "Find a partner" } else { "See the plots" }
+    </a>
   </header>
   <div class="sided">
     <div class="stack" style.--gap="2rem">
+      if not me.is_admitted { <WaitingNotice/> }
       <OutingGroup
         title="Tell the forester when you're back"
         outings={all.filter(it => it.steps.has(:report_back))}
@@ -40,10 +43,16 @@ view ResidentHome(name: Str, all: [ListedOuting]) {
       <OutingGroup
         title="Coming up"
         outings={all.filter(needs_nothing)}
-        empty="Nothing is planned. Pick a plot to see who could go with you."
+        empty={
+          if me.is_admitted {
+            "Nothing is planned. Pick a plot to see who could go with you."
+          } else {
+            ""
+          }
+        }
       />
     </div>
-    <Checklist/>
+    <Checklist is_admitted={me.is_admitted}/>
   </div>
   if not @workable.is_empty() {
     <div class="stack">
@@ -57,7 +66,16 @@ fn needs_nothing(outing: ListedOuting) -> Bool {
   outing.stage.is_ahead and not outing.steps.has(:accept) and not outing.steps.has(:report_back)
 }
 
-view Checklist() {
+view WaitingNotice() {
+  <div class="card stack" role="status">
+    <h2>"You're waiting for the forester to admit you"</h2>
+    <p>
+      "Until then you can't look for a partner, and aren't suggested as one. You can already save your kit and send your certificates."
+    </p>
+  </div>
+}
+
+view Checklist(is_admitted: Bool) {
   live profile = Server.profiles.mine()
   live is_suggested = Server.profiles.is_suggested()
   live courses = Server.training.mine()
@@ -84,7 +102,7 @@ view Checklist() {
           is_done={not phone.is_blank()}
         />
       </ul>
-      if @is_suggested == false {
+      if is_admitted and @is_suggested == false {
         <p class="alert">
           "You aren't being suggested as a partner."
           if profile.is_looking { " Save your kit, even if it's empty." }

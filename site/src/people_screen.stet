@@ -24,7 +24,8 @@ view PeopleScreen() at "/people" in Shell {
   <title>"People"</title>
   <header>
     <hgroup>
-      <h1>"People"</h1><p>"Residents can join by themselves, or you can invite them."</p>
+      <h1>"People"</h1>
+      <p>"Admit those who join by themselves at your desk, or invite people here."</p>
     </hgroup>
     <button class="primary" on.click={@is_inviting = true}>"Invite someone"</button>
   </header>
@@ -52,6 +53,7 @@ view RoleCell(person: Person) {
   <span class="row">
     {person.role.label}
     if person.is_invited { <span class="badge">"Invited"</span> }
+    if not person.is_admitted { <span class="badge warning">"Not admitted"</span> }
     if person.is_disabled { <span class="badge danger">"Disabled"</span> }
   </span>
 }
@@ -60,18 +62,6 @@ view PersonMenu(person: Person) {
   fn set_role(role: Role, detail: Str) {
     if await dialog.confirm("Make {person.name} a {role.name}?", detail: detail, accept: "Yes") {
       await Server.people.set_role(person.id, role)
-    }
-  }
-
-  fn disable() {
-    detail = "They won't be able to sign in, and their coming outings will be cancelled."
-    if await dialog.confirm(
-      "Disable {person.name}?",
-      detail: detail,
-      accept: "Yes",
-      is_destructive: true,
-    ) {
-      await Server.people.set_disabled(person.id, true)
     }
   }
 
@@ -89,7 +79,9 @@ view PersonMenu(person: Person) {
         "Enable account"
       </menus.MenuItem>
     } else {
-      <menus.MenuItem on.click={await disable()}>"Disable account"</menus.MenuItem>
+      <menus.MenuItem on.click={await disable(person.id, person.name)}>
+        "Disable account"
+      </menus.MenuItem>
     }
     if person.is_invited {
       <menus.MenuItem on.click={await Server.people.withdraw(person.id)}>
@@ -97,6 +89,13 @@ view PersonMenu(person: Person) {
       </menus.MenuItem>
     }
   </menus.Menu>
+}
+
+pub fn disable(id: Text, name: Text) {
+  detail = "They won't be able to sign in, and their coming outings will be cancelled."
+  if await dialog.confirm("Disable {name}?", detail: detail, accept: "Yes", is_destructive: true) {
+    await Server.people.set_disabled(id, true)
+  }
 }
 
 const about_promotion = "Their coming outings will be cancelled. A forester can demote or disable any other, including you."

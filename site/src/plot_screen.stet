@@ -31,10 +31,15 @@ view PlotScreen(id: Text) at "/plots/{id}" in Shell {
   </header>
   <div class="sided">
     <div class="stack" style.--gap="2rem">
+      if not @me.is_admitted {
+        <p class="alert">"You can look for a partner once the forester has admitted you."</p>
+      }
       <OutingGroup
         title={if @me.is_forester { "Coming outings" } else { "Your outings here" }}
         outings={@planned}
-        empty={if @search is none { "Nothing is planned on this plot." } else { "" }}
+        empty={
+          if @search is none and @me.is_admitted { "Nothing is planned on this plot." } else { "" }
+        }
       />
       if @search is some(search) { <PartnerList plot_id={id} search={search}/> }
     </div>

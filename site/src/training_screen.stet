@@ -65,7 +65,9 @@ pub view ReviewButtons(sent: Training) {
   }
 
   <div class="row">
-    if sent.standing is not :verified {
+    if not sent.is_admitted {
+      <span class="badge">"Not admitted"</span>
+    } else if sent.standing is not :verified {
       <button class="small" aria-label="Verify {@subject}" on.click={await verify()}>
         "Verify"
       </button>
