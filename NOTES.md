@@ -33,6 +33,7 @@
 - Inviting someone, or making them a forester, admits them. An address that has already joined can't be invited. Accounts from before admission was introduced count as admitted.
 - The desk lists who is waiting, longest first, with their email address. It marks a name that any other account has, even a disabled or invited one, ignoring case and outer spaces.
 - Admitting is refused if the name has changed since it was shown, or the account is disabled. Someone who is disabled while they wait is waiting again once they're enabled.
+- Someone whose wait ends is mailed once, even if it ends by their being made a forester. That mail isn't sent if they've been disabled meanwhile.
 - A new resident isn't suggested until they've saved their kit or had training verified. They can switch that off, which keeps their outings. Their first screen says when they aren't suggested. A wholly empty kit that was saved before January 8, 2027 has to be saved again.
 - Inviting someone again gives them the role that the new invitation names. If a forester was invited again as a resident before January 8, 2027, they're shut out until their account is disabled and enabled again.
 - A forester's invitations stay good for their week after that forester is disabled, even those that make a forester. They're on the list of people, and can be withdrawn.

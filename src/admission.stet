@@ -4,6 +4,7 @@ import fields
 import unicode
 import server/backend { Staff, Tx }
 import ./account { name_of }
+import ./notices
 import ./state { State, database }
 
 // Admitting passes this back, so that nobody gets in under a name that the forester hasn't read.
@@ -41,7 +42,13 @@ export mutation admit(_: Staff, edit db: State, edit tx: Tx, seen: Seen<Applican
   }
 
   seen.check_unchanged(Applicant { id, name: name_of(db, id) })
-  end_wait(edit db, id)
+  end_wait(edit db, edit tx, id)
 }
 
-pub fn end_wait(edit db: State, id: Str) { db.waiting.remove(id) }
+// This does nothing to someone who is already admitted.
+pub fn end_wait(edit db: State, edit tx: Tx, id: Str) {
+  if db.is_admitted(id) { return }
+
+  db.waiting.remove(id)
+  notices.queue_welcome(edit tx, id)
+}

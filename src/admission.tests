@@ -1,10 +1,12 @@
 import calls { Edit }
+import tasks
 import test_tabs { BrowserTab, css }
-import server/scenarios { TestClient, becomes_true, kill, start }
+import server/scenarios { TestClient, becomes_true, checkpoint, kill, set_peer, start, wait }
 import ./account { joined }
 import ./calendar
 import ./fixtures { Cast, Neighbor }
 import ./main { play }
+import ./notices { mail_to }
 import ./partners
 import ./people { id_of, invited }
 import ./plots
@@ -113,6 +115,57 @@ test "making someone a forester admits them for good, and no other change to the
 
     forester.send(Server.people.set_role(id, :resident))
     expect cast.suggested_to(cast.beni).has("cilli") == (change == "promoted")
+  })
+}
+
+// ## Mail
+
+const welcome = "The forester has admitted you to Firewood Work Partners."
+
+test "of two foresters who admit someone at once, one does, and one mail is sent" {
+  play(() => {
+    (cast, (deputy, _)) = (Cast(), invited("deputy", :forester))
+    admitting = Server.admission.admit(shown_as(newcomer(cast, "cilli").id, "cilli"))
+    (racing, since) =
+      ([cast.forester.new_call(admitting), deputy.new_call(admitting)], checkpoint())
+    simulate(only: [], () => {
+      replies = tasks.map_index(2, i => racing[i].send())
+      expect replies.count(reply => reply.status() == 200) == 1
+      expect replies.count(reply => reply.contains("no longer waiting")) == 1
+      expect mail_to("cilli", since) == [welcome]
+    })
+  })
+}
+
+test "being made a forester is only mailed as an admission if it ends a wait" {
+  play(() => {
+    cast = Cast()
+    cilli = newcomer(cast, "cilli")
+    wait(30s)
+    since = checkpoint()
+    for id in [copy cast.anna.id, copy cilli.id] {
+      cast.forester.send(Server.people.set_role(id, :forester))
+    }
+
+    expect mail_to("cilli", since) == [welcome] and mail_to("anna", since).is_empty()
+  })
+}
+
+test "a welcome outlasts an outage and a restart, unless the account is disabled meanwhile" {
+  is_disabled = each(false, true)
+  play(() => {
+    cast = Cast()
+    cilli = newcomer(cast, "cilli")
+    set_peer("smtp", :down)
+    cast.forester.send(Server.admission.admit(shown_as(cilli.id, "cilli")))
+    cast.forester.send(Server.people.set_disabled(cilli.id, is_disabled))
+    wait(30s)
+    kill()
+    since = checkpoint()
+    set_peer("smtp", :ok)
+    start([])
+    wait(15m)
+    expect mail_to("cilli", since).size == if is_disabled { 0 } else { 1 }
   })
 }
 

@@ -1,4 +1,4 @@
-// The mail that tells people that an outing has moved on.
+// The mail that tells people that an outing has moved on, or that they've been admitted.
 import error
 import json { Json }
 import smtp
@@ -11,7 +11,7 @@ import /share/stage { Stage }
 import ./access
 import ./account { name_of }
 import ./forest_time { day_of }
-import ./mail_settings
+import ./mail_settings { Mailer }
 import ./rows/outing { Event, Outing }
 import ./state { State, database }
 
@@ -62,10 +62,13 @@ fn send(notice: Notice) {
   outing = database.state().outings.get(notice.outing_id) else panic("an outing is never removed")
   if not access.may_be_mailed(recipient, outing) { return }
 
-  address = smtp.Address.parse_international(recipient.name)
-    else fail jobs.give_up(error.other("bad address"))
-  link: Href = "{site_url}/outings/{notice.outing_id}"
   (subject, text) = wording(database.state(), outing, notice.dropped_day, Clock.now())
+  deliver(mailer, recipient.name, subject, text, "{site_url}/outings/{notice.outing_id}")
+}
+
+fn deliver(mailer: Mailer, email: Str, subject: Str, text: Str, link: Href) {
+  address =
+    smtp.Address.parse_international(email) else fail jobs.give_up(error.other("bad address"))
   message = smtp.Mail {
     sender: smtp.Mailbox { name: "Firewood Work Partners", address: mailer.sender },
     to: [smtp.Mailbox { name: "", address }],
@@ -99,4 +102,26 @@ table news(stage: Stage) -> Str {
   :approved or :under_way              => "The forester has approved this outing."
   :declined or :rejected or :cancelled => "This outing is off. Please don't set out."
   :overdue or :done or :expired        => "This outing is in the past."
+}
+
+// ## Admissions
+
+// Each job is the id of someone who has been admitted.
+data Welcomes {}
+Welcomes is jobs.Queue { name = "welcomes" }
+
+pub fn queue_welcome(edit tx: Tx, id: Str) { Welcomes {}.add(edit tx, id, id) }
+
+// Sends those until the server stops.
+pub fn send_welcomes() {
+  Welcomes {}.run_calls(database, :one_peer, job => welcome(job.value))
+}
+
+fn welcome(id: Str) {
+  (mailer, site_url) = (mail_settings.mailer(), mail_settings.site_url()) catch _ { return }
+  recipient = database.members().get(id) else return
+  if recipient.disabled { return }
+
+  text = "The forester has admitted you to Firewood Work Partners."
+  deliver(mailer, recipient.name, "You've been admitted", text, "{site_url}/")
 }

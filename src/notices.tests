@@ -9,7 +9,7 @@ import ./roles { Role }
 with scenarios
 
 // The first line of each mail to them.
-fn mail_to(name: Str, since: Checkpoint) -> List<Text> {
+pub fn mail_to(name: Str, since: Checkpoint) -> List<Text> {
   wait(30s)
   since.outgoing_calls("MAIL {name}@example.com").map(call => Text(call.body.lines()[0]))
 }

@@ -92,7 +92,7 @@ export mutation set_role(staff: Staff, edit db: State, edit tx: Tx, id: Text, ro
   }
 
   members.set_role(edit tx, id, role.rank(), members.as_staff(staff), database)
-  if role is :forester { admission.end_wait(edit db, id) }
+  if role is :forester { admission.end_wait(edit db, edit tx, id) }
   update_exclusion(edit db, edit tx, id)
 }
 

@@ -70,7 +70,7 @@ view WaitingNotice() {
   <div class="card stack" role="status">
     <h2>"You're waiting for the forester to admit you"</h2>
     <p>
-      "Until then you can't look for a partner, and aren't suggested as one. You can already save your kit and send your certificates."
+      "Until then you can't look for a partner, and aren't suggested as one. You can already save your kit and send your certificates. You'll get an email once you're admitted."
     </p>
   </div>
 }
