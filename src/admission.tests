@@ -2,7 +2,7 @@ import calls { Edit }
 import tasks
 import test_tabs { BrowserTab, css }
 import server/scenarios { TestClient, becomes_true, checkpoint, kill, set_peer, start, wait }
-import ./account { joined }
+import ./account { joined, signed_in }
 import ./calendar
 import ./fixtures { Cast, Neighbor }
 import ./main { play }
@@ -115,6 +115,17 @@ test "making someone a forester admits them for good, and no other change to the
 
     forester.send(Server.people.set_role(id, :resident))
     expect cast.suggested_to(cast.beni).has("cilli") == (change == "promoted")
+  })
+}
+
+// ## Names
+
+test "a resident who has been admitted can't take the forester's name" {
+  play(() => {
+    karl = admitted(signed_in("forester"), "karl")
+    expect karl.send(Server.account.rename(Edit.of("karl", "The forester"))) fails e
+      and e.kind is :forbidden
+    expect karl.send(Server.account.me()).name == "karl"
   })
 }
 
