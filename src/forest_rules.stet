@@ -46,8 +46,9 @@ pub fn only_admitted_take_part(before: State, after: State) -> Bool {
 
 // ## People and plots
 
-pub fn names_are_own(before: State, after: State, tx: Tx) -> Bool {
-  is_by_forester(tx) or after.names.all_changes(before.names, (id, _, _) => id == tx.user_id)
+pub fn forester_sets_names(before: State, after: State, tx: Tx) -> Bool {
+  is_by_forester(tx)
+    or after.names.all_changes(before.names, (id, _, _) => id == tx.user_id and not after.is_admitted(id))
 }
 
 pub fn phones_are_own(before: State, after: State, tx: Tx) -> Bool {

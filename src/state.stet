@@ -293,8 +293,8 @@ pub State is saved_state.Stored {
     proved require kept_tallies
 
     kept_names = tx.keeps_rule(
-      "only a forester can set someone else's name",
-      forest_rules.names_are_own(before, after, tx),
+      "only a forester sets a name, apart from one's own before being admitted",
+      forest_rules.forester_sets_names(before, after, tx),
     )
     proved require kept_names
 

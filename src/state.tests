@@ -137,9 +137,11 @@ test "nobody has training verified until they're admitted" {
   expect is_saved == is_admitted
 }
 
-test "only a forester can set someone else's name" {
-  expect is_allowed(anna(), :resident, db => db.names.put(anna(), "Anna"))
-  expect not is_allowed(beni(), :resident, db => db.names.put(anna(), "Anna"))
+test "only a forester sets a name, apart from one's own before being admitted" {
+  (caller, owner) = (each(anna(), beni(), dora()), each(anna(), dora()))
+  expect is_allowed(caller, :resident, db => db.names.put(owner, "Karl"))
+    == (caller == dora() and owner == dora())
+  expect not is_allowed(anna(), :resident, db => db.names.remove(anna()))
   expect is_allowed("franz", :forester, db => db.names.put(anna(), "Anna"))
 }
 
