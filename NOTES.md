@@ -1,7 +1,6 @@
 # Notes
 
 ## Open questions
-- **Should the forester confirm who a resident is?** Here anyone who confirms an email address is a resident, under any name, and can change that name later. So one person with two addresses can be approved as a pair and work alone, and someone can pass as a trained neighbor, or write as "The forester". Approvals and certificates show only names. The forester could instead admit each resident and fix their name. Today they can disable an account, and share/joining.stet can make the app invitation only.
 - **Should a pair that may be in the forest stay on the forester's desk?** Here an approved outing leaves "In the forest today" and "Not reported back" as soon as it's cancelled or moved, even automatically, as when the plot is closed at noon. Nobody is then asked whether both are back, and their wood can't be reported. It could instead stay until someone reports.
 - **Should training that was taken back leave a trace?** Here the resident can send the same certificate again, and it shows as new, without the forester's reason.
 
@@ -17,12 +16,13 @@
 9. Nobody is booked twice on one day, and a plot has one pair a day. An outing is booked once both have agreed.
 10. Only a forester lists or changes a plot. Only a resident changes their own tools and details.
 11. Nobody is suggested, put on an outing or has training verified until a forester has admitted them. Admission isn't taken back.
+12. Once someone is admitted, only a forester changes their name. Foresters can change their own.
 
 ## Who may see and do what
 - **A visitor** can join, sign in and reset a password, and sees nothing else.
 - **Someone who has joined by themselves** waits to be admitted. They can see the plots, give their details and tools, and send certificates. They see nothing of any neighbor, not even a count, aren't counted themselves, and can't propose or be asked.
 - **An admitted resident** sees the plots, and the name, tools, verified training, usual days and introduction of neighbors who are looking for a partner. While an outing is still to come, its pair see which of them has each thing that the plot takes. They see only their own outings, though the calendar shows on which days a plot or a possible partner is booked.
-- **A forester** sees everyone and every outing, with its messages. They admit people, invite them, disable them and make other foresters. They don't go on outings.
+- **A forester** sees everyone and every outing, with its messages. They admit people, invite them, rename them, disable them and make other foresters. They don't go on outings.
 - A phone number is seen by its owner, the foresters, and the partner on an outing that's agreed, approved or done.
 - What a resident writes about a certificate is seen only by them and the foresters. Email addresses are seen only by foresters.
 

@@ -28,6 +28,10 @@ pub fn check_resident(user: User) {
 // Someone who is waiting to be admitted sees nothing of their neighbors.
 pub fn may_see_neighbors(db: State, user: User) -> Bool { db.is_admitted(user.id) }
 
+pub fn may_rename_self(db: State, user_id: Str, rank: Int) -> Bool {
+  roles.with_rank(rank) is :forester or not db.is_admitted(user_id)
+}
+
 // ## Plots
 // Everyone who is signed in may see every plot.
 

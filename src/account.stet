@@ -1,6 +1,6 @@
 // Joining, signing in, and a user's own account.
 import calls { Edit }
-import server/backend { Password, Session, User }
+import server/backend { Password, Session, Tx, User }
 import ../share/joining { anyone_may_join }
 import ./access
 import ./account_mail
@@ -10,14 +10,28 @@ pub type UserName = state.UserName
 
 pub fn name_of(db: State, user_id: Str) -> Text { db.names.get(user_id) else "" }
 
-pub data Me { name: UserName, is_forester: Bool, is_admitted: Bool }
+pub data Me { name: UserName, is_forester: Bool, is_admitted: Bool, may_rename: Bool }
 
 export query me(user: User, db: State) -> Me {
   name = db.names.get(user.id) else panic("every account is saved with a name")
-  Me { name, is_forester: access.is_forester(user), is_admitted: db.is_admitted(user.id) }
+  Me {
+    name,
+    is_forester: access.is_forester(user),
+    is_admitted: db.is_admitted(user.id),
+    may_rename: access.may_rename_self(db, user.id, user.role),
+  }
 }
 
-export mutation rename(user: User, edit db: State, change: Edit<UserName>) -> UserName {
+export mutation rename(
+  user: User,
+  edit db: State,
+  edit tx: Tx,
+  change: Edit<UserName>,
+) -> UserName {
+  if not access.may_rename_self(db, user.id, tx.role) {
+    fail calls.forbidden("Only the forester can change your name.")
+  }
+
   name = change.over(me(user, db).name)
   db.names.put(user.id, name)
   name

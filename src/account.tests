@@ -89,7 +89,7 @@ test "the first forester gives their own name" with scenarios, test_tabs {
     tab.type("Your name", "Franz Huber")
     tab.click("Save name")
     expect forester.send(Server.account.me())
-      == Me { name: "Franz Huber", is_forester: true, is_admitted: true }
+      == Me { name: "Franz Huber", is_forester: true, is_admitted: true, may_rename: true }
   })
 }
 

@@ -129,6 +129,52 @@ test "a resident who has been admitted can't take the forester's name" {
   })
 }
 
+test "a name is its owner's to change until they're admitted, and then the forester's"
+    with test_tabs {
+  play(() => {
+    cast = Cast()
+    karl = newcomer(cast, "karl")
+    tab = karl.client.open_tab("/account")
+    tab.type("Your name", "Karl")
+    tab.click("Save name")
+    cast.forester.send(Server.admission.admit(shown_as(karl.id, "Karl")))
+    expect becomes_true(15s, () => tab.is_visible("Only the forester can change your name."))
+    expect not tab.is_visible("Save name")
+    for caller in [copy karl, copy cast.anna] {
+      expect caller.client.send(Server.people.rename(karl.id, Edit.of("Karl", "Max"))) fails e
+        and e.kind is :forbidden
+    }
+
+    office = cast.forester.open_tab("/people")
+    office.click("Manage karl@example.com")
+    office.click("Change name")
+    office.type("Their name", "Karl Huber")
+    office.click("Save name")
+    expect cast.suggested_to(cast.beni) == ["anna", "Karl Huber"]
+    expect cast.forester.send(Server.people.rename(karl.id, Edit.of("Karl", "Max"))) fails e
+      and e.code == "changed_elsewhere"
+    expect cast.forester.send(Server.people.rename("nobody", Edit.of("Karl", "Max"))) fails e
+      and e.kind is :not_found
+  })
+}
+
+test "of an admission and a new name at once, just one goes through" {
+  play(() => {
+    cast = Cast()
+    karl = newcomer(cast, "karl")
+    racing = [
+      cast.forester.new_call(Server.admission.admit(shown_as(karl.id, "karl"))),
+      karl.client.new_call(Server.account.rename(Edit.of("karl", "anna"))),
+    ]
+    simulate(only: [], () => {
+      replies = tasks.map_index(2, i => racing[i].send())
+      expect replies.count(reply => reply.status() == 200) == 1
+      me = karl.client.send(Server.account.me())
+      expect me.name == if me.is_admitted { "karl" } else { "anna" }
+    })
+  })
+}
+
 // ## Mail
 
 const welcome = "The forester has admitted you to Firewood Work Partners."

@@ -44,8 +44,8 @@ test "names that settle a tie are in alphabetical order, with or without an umla
   play(() => {
     cast = Cast()
     for (joined_as, name) in [("zeller", "Zeller"), ("oettl", "Öttl"), ("ostler", "Ostler")] {
-      client = cast.add(joined_as, [:trailer], []).client
-      _ = client.send(Server.account.rename(Edit.of(joined_as, name)))
+      id = cast.add(joined_as, [:trailer], []).id
+      _ = cast.forester.send(Server.people.rename(id, Edit.of(joined_as, name)))
     }
 
     expect cast.suggested_to(cast.beni) == ["anna", "Ostler", "Öttl", "Zeller"]

@@ -3,6 +3,7 @@
 //
 // Nothing here sets a password or an address, since whoever can do that can sign in as anyone, and
 // read what's private to them. People choose their own passwords, by a link that's mailed to them.
+import calls { Edit }
 import fields
 import server/backend { After, Staff, Tx }
 import server/members
@@ -26,7 +27,10 @@ pub fn add_first_forester() {
     "ADMIN_PASSWORD",
     database,
     Role.forester.rank(),
-    (draft, forester) => { draft.state.names.insert(forester.id, "The forester") },
+    (draft, forester) => {
+      if draft.tx.role != Role.forester.rank() { panic("this is the new forester's own change") }
+      draft.state.names.insert(forester.id, "The forester")
+    },
   )
 }
 
@@ -83,6 +87,12 @@ export mutation withdraw(staff: Staff, edit db: State, edit tx: Tx, id: Text) {
   members.withdraw_invitation(edit tx, id, members.as_staff(staff), database)
   db.names.remove(id)
   update_exclusion(edit db, edit tx, id)
+}
+
+export mutation rename(_: Staff, edit db: State, id: Text, change: Edit<UserName>) -> UserName {
+  name = change.over(db.names.get(id) else fail calls.not_found("There's no such person."))
+  db.names.put(id, name)
+  name
 }
 
 export mutation set_role(staff: Staff, edit db: State, edit tx: Tx, id: Text, role: Role) {

@@ -13,7 +13,10 @@ view AccountScreen() at "/account" in Shell {
   <title>"Your account"</title>
   <h1>"Your account"</h1>
   <div class="columns">
-    <div class="stack"><NameForm name={@me.name}/><PhoneForm phone={@phone}/></div>
+    <div class="stack">
+      if @me.may_rename { <NameForm name={@me.name}/> } else { <FixedName name={@me.name}/> }
+      <PhoneForm phone={@phone}/>
+    </div>
     <div><PasswordForm/></div>
   </div>
 }
@@ -49,6 +52,12 @@ view PasswordForm() {
       if @is_changed { "Your password has been changed." }
     </p>
   </form>
+}
+
+view FixedName(name: Str) {
+  <div class="card person">
+    <div><strong>{name}</strong><small>"Only the forester can change your name."</small></div>
+  </div>
 }
 
 view NameForm(name: account.UserName) {

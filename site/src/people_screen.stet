@@ -1,10 +1,12 @@
 // The forester's list of accounts. Anyone else is refused, and gets the error page.
 import avatar { Avatar }
+import editing { Draft }
 import icons { Icon }
 import extra/data_table { DataTable, column }
 import widgets/dialog
 import widgets/menus
 import widgets/toasts
+import ../../src/account { UserName }
 import ../../src/people { Person }
 import ../../src/roles { Role }
 import ./kit_parts { Chips }
@@ -59,6 +61,8 @@ view RoleCell(person: Person) {
 }
 
 view PersonMenu(person: Person) {
+  var is_renaming = false
+
   fn set_role(role: Role, detail: Str) {
     if await dialog.confirm("Make {person.name} a {role.name}?", detail: detail, accept: "Yes") {
       await Server.people.set_role(person.id, role)
@@ -67,6 +71,7 @@ view PersonMenu(person: Person) {
 
   <menus.Menu class="ghost icon" aria-label="Manage {person.email}">
     view label() { <Icon name={icons.ellipsis}/> }
+    <menus.MenuItem on.click={@is_renaming = true}>"Change name"</menus.MenuItem>
     if person.role is :resident {
       <menus.MenuItem on.click={await set_role(:forester, about_promotion)}>
         "Make a forester"
@@ -89,6 +94,31 @@ view PersonMenu(person: Person) {
       </menus.MenuItem>
     }
   </menus.Menu>
+  if @is_renaming {
+    <RenameDialog id={person.id} name={person.name} email={person.email} on.close={@is_renaming = false}/>
+  }
+}
+
+view RenameDialog(id: Text, name: UserName, email: Str, on.close) {
+  var draft = Draft.of(name)
+
+  <dialog.Dialog aria-label="Change name" on.close={on.close()}>
+    <form
+      edits={edit @draft}
+      key={id}
+      on.submit={
+        await Server.people.rename(id, form)
+        on.close()
+      }
+    >
+      <hgroup><h2>"Change name"</h2><p>{email}</p></hgroup>
+      <Field label="Their name" value={edit @draft} required autocomplete="off"/>
+      <footer>
+        <button type="button" on.click={on.close()}>"Cancel"</button>
+        <button class="primary">"Save name"</button>
+      </footer>
+    </form>
+  </dialog.Dialog>
 }
 
 pub fn disable(id: Text, name: Text) {
