@@ -28,6 +28,12 @@ pub fn check_resident(user: User) {
 // Someone who is waiting to be admitted sees nothing of their neighbors.
 pub fn may_see_neighbors(db: State, user: User) -> Bool { db.is_admitted(user.id) }
 
+fn check_admitted(db: State, user: User) {
+  if not may_see_neighbors(db, user) {
+    fail calls.forbidden("The forester hasn't admitted you yet.")
+  }
+}
+
 pub fn may_rename_self(db: State, user_id: Str, rank: Int) -> Bool {
   roles.with_rank(rank) is :forester or not db.is_admitted(user_id)
 }
@@ -162,16 +168,14 @@ pub fn check_may_verify(tx: Tx, resident_id: Str) {
 
 pub fn check_may_ask(db: State, user: User, partner_id: Str) {
   check_resident(user)
-  if not may_see_neighbors(db, user) {
-    fail calls.forbidden("The forester hasn't admitted you yet.")
-  }
-
+  check_admitted(db, user)
   if not is_open_to_requests(db, partner_id) {
     fail calls.invalid("They aren't looking for a partner at the moment.")
   }
 }
 
 pub fn check_may_see_days(db: State, user: User, partner_id: Str) {
+  check_admitted(db, user)
   is_planning =
     db.outings_of(user.id).any((_, own) => own.status.is_open and own.includes(partner_id))
   if not is_planning { check_may_ask(db, user, partner_id) }

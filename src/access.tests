@@ -4,6 +4,7 @@ import server/scenarios { TestClient, anonymous }
 import server/two_worlds
 import /share/kit { Course, Kit }
 import ./account { joined, signed_in }
+import ./admission { newcomer }
 import ./calendar
 import ./contact
 import ./fixtures { Cast, Neighbor, beeches, march }
@@ -107,6 +108,25 @@ test "a neighbor can't tell what someone has who isn't looking for a partner" wi
     )
     _ = cast.anna.client.post_call(Server.planning.propose(cast.plot_id, cilli.id, march(6)))
     pry(cast, cast.anna, cast.beni)
+  })
+}
+
+test "someone who is waiting can't tell what a neighbor has" with scenarios {
+  set_time_limit(5m)
+  two_worlds.run(play, worlds => {
+    cast = Cast()
+    (cilli, beni) = (newcomer(cast, "cilli").client, cast.beni.client)
+    saved = beni.send(Server.profiles.mine())
+    _ = worlds.secretly_either(
+      owner: beni,
+      outsiders: [copy cilli, anonymous()],
+      () => beni.post_call(Server.profiles.save(Edit.of(saved, Profile { is_looking: false }))),
+      () => beni.post_call(Server.profiles.save(Edit.of(saved, saved))),
+    )
+    _ = cilli.post_call(Server.planning.propose(cast.plot_id, cast.beni.id, march(6)))
+    _ = cilli.post_call(Server.calendar.choices(cast.plot_id, cast.beni.id))
+    _ = cilli.send(Server.contact.set_phone(Edit.of("", "0171 111")))
+    _ = invited("guest")  // A visitor chooses a password.
   })
 }
 

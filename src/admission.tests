@@ -23,7 +23,7 @@ pub fn admitted(forester: TestClient, name: Str) -> TestClient {
 fn shown_as(id: Str, name: Str) -> Seen<Applicant> { Seen.of(Applicant { id, name }) }
 
 // Someone who has joined by themselves, and has saved a trailer.
-fn newcomer(cast: Cast, name: Str) -> Neighbor {
+pub fn newcomer(cast: Cast, name: Str) -> Neighbor {
   client = joined(name)
   joiner = Neighbor { id: id_of(cast.forester, name), client }
   joiner.set_tools([:trailer])

@@ -48,7 +48,10 @@ pub fn only_admitted_take_part(before: State, after: State) -> Bool {
 
 pub fn forester_sets_names(before: State, after: State, tx: Tx) -> Bool {
   is_by_forester(tx)
-    or after.names.all_changes(before.names, (id, _, _) => id == tx.user_id and not after.is_admitted(id))
+    or after.names.all_changes(
+      before.names,
+      (id, _, _) => id == tx.user_id and not after.is_admitted(id),
+    )
 }
 
 pub fn phones_are_own(before: State, after: State, tx: Tx) -> Bool {

@@ -6,7 +6,7 @@ import /share/kit { Item }
 import ./access
 import ./forest_time { day_of }
 import ./lapses
-import ./matching
+import ./matching { Worker }
 import ./partners
 import ./rows/plot { Plot, PlotDetails }
 import ./state { State }
@@ -38,15 +38,21 @@ pub data Fit {
 
 // The plots that have to be cleared soonest come first.
 export query list(user: User, now: Now, db: State) -> List<(ListedPlot, Fit?)> {
-  (asker, pool) = (access.as_worker(db, user), partners.neighbors(db, user))
+  claim if succeeds and not db.is_admitted(user.id) {
+    every it in result { it.1?.partner_count is none }
+  }
+
+  asker = access.as_worker(db, user)
+  pool: List<Worker>? = if access.may_see_neighbors(db, user) {
+    partners.neighbors(db, user)
+  } else {
+    none
+  }
+
   access.plots(db).sorted_by(it => it.1.details.last_day).map(((id, saved)) => {
     fit = asker.map(worker => Fit {
       brought: worker.kit.items(),
-      partner_count: if access.may_see_neighbors(db, user) {
-        matching.suggest(saved.details.needs, worker, pool).size
-      } else {
-        none
-      },
+      partner_count: pool.map(it => matching.suggest(saved.details.needs, worker, it).size),
     })
 
     (listed(db, id, saved, now), fit)

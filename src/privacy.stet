@@ -14,7 +14,7 @@ import ./profiles
 import ./roles { Role }
 import ./rows/outing { Entry }
 import ./rows/resident { Certificate, Phone, Profile, Resident }
-import ./state { State }
+import ./state { State, UserName }
 import ./training { Training }
 
 // Every query that a resident can call and that reads the store. Add a case for each new one.
@@ -164,6 +164,35 @@ pub fn other_queries_hide_kits(
 
   before = outcome(() => answer(db, user, now, query))
   db.residents.put(owner_id, row)
+  after = outcome(() => answer(db, user, now, query))
+  proof_only(identical(before, after))
+}
+
+// ## Waiting to be admitted
+
+// This leaves out outings, which nobody is put on until they're admitted, their own
+// certificates, and `plots.list`, which claims that it counts no partners for them.
+pub fn queries_hide_neighbors_until_admitted(
+  edit db: State,
+  user: User,
+  now: Now,
+  query: Query,
+  neighbor_id: Text,
+  name: UserName,
+  row: Resident,
+) -> ProofOnly<Bool> fails nothing {
+  claim result
+
+  if user.role >= Role.forester.rank()
+      or not db.waiting.has(user.id)
+      or neighbor_id == user.id
+      or query is :outings | :outing(_) | :own_training | :plots {
+    return proof_only(true)
+  }
+
+  before = outcome(() => answer(db, user, now, query))
+  db.names.put(neighbor_id, name)
+  db.residents.put(neighbor_id, row)
   after = outcome(() => answer(db, user, now, query))
   proof_only(identical(before, after))
 }

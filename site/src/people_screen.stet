@@ -95,7 +95,12 @@ view PersonMenu(person: Person) {
     }
   </menus.Menu>
   if @is_renaming {
-    <RenameDialog id={person.id} name={person.name} email={person.email} on.close={@is_renaming = false}/>
+    <RenameDialog
+      id={person.id}
+      name={person.name}
+      email={person.email}
+      on.close={@is_renaming = false}
+    />
   }
 }
 
