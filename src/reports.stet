@@ -1,0 +1,1 @@
+// The days that still need a report though their outing was cancelled or moved.
