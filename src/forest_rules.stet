@@ -6,6 +6,7 @@ import server/saved_state { Tx }
 import ./forest_time { day_of }
 import ./roles { Role }
 import ./rows/outing { Outing }
+import ./rows/voided_day { VoidedDay }
 import ./state { State }
 
 fn is_by_forester(tx: Tx) -> Bool { tx.role >= Role.forester.rank() }
@@ -356,5 +357,50 @@ pub fn tallies_only_rise(before: State, after: State, tx: Tx) -> Bool {
   after.tallies.all_changes(before.tallies, (id, _, _) => {
     (earlier, later) = (before.tally(id, day_of(tx.now)), after.tally(id, day_of(tx.now)))
     id == tx.user_id and earlier.proposals <= later.proposals and earlier.messages <= later.messages
+  })
+}
+
+// ## Reports
+
+pub fn due_days_are_kept(before: State, after: State, tx: Tx) -> Bool {
+  after.outings.all_changes(before.outings, (id, _, _) => {
+    voided = newly_voided(before, after, tx, id) else return true
+    after.voided_days_of(id) == before.voided_days_of(id) + [voided]
+  })
+}
+
+// The approved day that had come, if this change takes it from its outing without a report.
+fn newly_voided(before: State, after: State, tx: Tx, id: Str) -> VoidedDay? {
+  (earlier, later) = (try before.outings.get(id), try after.outings.get(id))
+  if earlier.status is not :approved or day_of(tx.now) < earlier.day { return none }
+  if later.status is :approved | :done and later.day == earlier.day { return none }
+  VoidedDay { day: earlier.day, was_moved: later.status.is_open }
+}
+
+pub fn voided_days_are_reported_once(before: State, after: State, tx: Tx) -> Bool {
+  after.voided_days.all_changes(before.voided_days, (id, _, _) => {
+    outing = after.outings.get(id) else return false
+    newly_voided(before, after, tx, id) is not none
+      or ((is_by_forester(tx) or outing.includes(tx.user_id)) and reports_voided_day(before, after, id))
+  })
+}
+
+// A day that had no report gets one, and the outing's other voided days stay as they were.
+fn reports_voided_day(before: State, after: State, id: Str) -> Bool {
+  (earlier, later) = (before.voided_days_of(id), after.voided_days_of(id))
+  if later.size != earlier.size { return false }
+
+  places = List.filled_by(earlier.size, i => i)
+  places.any(i => {
+    later[i].hauled is not none
+      and earlier[i] == VoidedDay { ..later[i], hauled: none }
+      and places.all(other => other == i or later[other] == earlier[other])
+  })
+}
+
+pub fn only_reports_take_wood(before: State, after: State, tx: Tx) -> Bool {
+  after.outings.all_changes(before.outings, (_, was, row) => {
+    outing = row else return true
+    if outing.status is :done { outing.day <= day_of(tx.now) } else { outing.hauled == (was?.hauled else 0) }
   })
 }

@@ -13,6 +13,7 @@ import ./rows/outing { Entry, Outing, OutingIndexes }
 import ./rows/plot { Plot }
 import ./rows/resident { Certificate, Phone, Resident }
 import ./rows/tally { Tally }
+import ./rows/voided_day { VoidedDay }
 
 // A form shows the message that follows each `where`.
 pub type UserName = Text
@@ -31,6 +32,9 @@ pub type State {
   // By the resident's id and the course's name.
   pub certificates: store.Table<(Text, Text), Private<Certificate>> = store.Table(),
   pub outings: store.Table<Text, Outing, store.InMemory, OutingIndexes> = store.Table(),  // by id
+
+  // By the outing's id, oldest first. One day may be there twice, if it was approved twice.
+  pub voided_days: store.Table<Text, List<VoidedDay>> = store.Table(),
 
   // By the outing's id and the entry's own. The outing is the owner.
   pub entries: store.Table<(Text, Text), Private<Entry>> = store.Table(),
@@ -75,6 +79,12 @@ pub fn State.outings_of(self, resident_id: Str) -> Map<Text, Outing> {
 
 pub fn State.outings_on(self, plot_id: Str) -> Map<Text, Outing> {
   @outings.all_with_key(it => it.plot, plot_id).to_map()
+}
+
+pub fn State.voided_days_of(self, outing_id: Str) -> List<VoidedDay> {
+  claim if @voided_days.row(outing_id) is some(saved) { result == saved } else { result.is_empty() }
+
+  @voided_days.get(outing_id) else []
 }
 
 // Whether the plot is open on the outing's day, the pair covers it, and both may take part.
@@ -133,6 +143,7 @@ pub State is saved_state.Stored {
       phones: _,
       certificates: _,
       outings: _,
+      voided_days: _,
       entries: _,
       tallies: _,
     } = after
@@ -231,6 +242,24 @@ pub State is saved_state.Stored {
       forest_rules.outings_are_own(before, after, tx),
     )
     proved require kept_outings
+
+    kept_due_days = tx.keeps_rule(
+      "once an approved day has come, it's either reported or kept for a report",
+      forest_rules.due_days_are_kept(before, after, tx),
+    )
+    proved require kept_due_days
+
+    kept_voided_days = tx.keeps_rule(
+      "only such a day is kept, and it only changes by one report from its pair or a forester",
+      forest_rules.voided_days_are_reported_once(before, after, tx),
+    )
+    proved require kept_voided_days
+
+    kept_hauls = tx.keeps_rule(
+      "an outing is only done once its day has come, and only then has wood",
+      forest_rules.only_reports_take_wood(before, after, tx),
+    )
+    proved require kept_hauls
 
     kept_plots = tx.keeps_rule(
       "only a forester lists or changes a plot, and none is removed",

@@ -1,6 +1,7 @@
 // These tests break each rule in `State.rules` on purpose. The mutations never do, so nothing else
 // would notice if a rule were weakened or removed.
 import clock { FakeRandom }
+import /share/wood { Steres }
 import ./fixtures { beeches, march }
 import ./rows/outing { Status }
 import ./rows/plot { PlotDetails }
@@ -439,4 +440,74 @@ test "a coming outing doesn't stand once it's unworkable" {
   })
 
   expect is_saved == (left == "none")
+}
+
+// ## Reports
+
+fn voided(day: Int, hauled: Steres? = none) -> VoidedDay {
+  VoidedDay { day: march(day), was_moved: false, hauled }
+}
+
+// It's March 2, and the outing "out" is approved for `day`. It has an unreported day and a reported
+// one from before.
+fn is_allowed_when_out(user_id: Str, role: Role, day: Int, make_edit: fn(edit State)) -> Bool {
+  var before = sample_state(), tx = sample_tx(user_id, role)
+  before.outings.remove("yesterday")
+  before.outings.put("out", Outing { ..outing_that_is(:approved), day: march(day) })
+  before.voided_days.put("out", [voided(1), voided(1, hauled: 3)])
+  var after = copy before
+  make_edit(edit after)
+  saved_state.run_rules(before, after, edit tx)
+  tx.broken_rule is none
+}
+
+test "once an approved day has come, it's either reported or kept for a report" {
+  (day, is_moved) = (each(1, 2, 3), each(false, true))
+  right = VoidedDay { day: march(day), was_moved: is_moved }
+  added: List<VoidedDay> = each(
+    [],
+    [copy right],
+    [copy right, copy right],
+    [VoidedDay { ..right, day: march(9) }],
+    [VoidedDay { ..right, was_moved: not is_moved }],
+    [VoidedDay { ..right, hauled: 0 }],
+  )
+  is_saved = is_allowed_when_out(anna(), :resident, day, db => {
+    db.tallies.put(anna(), Tally { day: march(2), proposals: 1 })
+    cancelled = Outing { ..outing_that_is(:cancelled), day: march(day) }
+    db.outings.put("out", if is_moved { new_proposal() } else { cancelled })
+    if not added.is_empty() { db.voided_days.put("out", db.voided_days_of("out") + added) }
+  })
+
+  expect is_saved == if day <= 2 { added == [right] } else { added.is_empty() }
+}
+
+test "a voided day only changes by one report from its pair or a forester" {
+  (caller, role) = each((beni(), Role.resident), (cilli(), Role.resident), ("franz", :forester))
+  (first, second) = (voided(1), voided(1, hauled: 3))
+  reported: List<VoidedDay> = [voided(1, hauled: 0), copy second]
+  changed: List<VoidedDay> = each(
+    copy reported,
+    [copy second],
+    [copy first, voided(1)],
+    [copy first, voided(1, hauled: 4)],
+    [voided(1, hauled: 0), voided(1, hauled: 4)],
+    [voided(2, hauled: 0), copy second],
+    [copy first, copy second, voided(2)],
+  )
+  expect is_allowed_when_out(caller, role, 2, db => db.voided_days.put("out", changed))
+    == (changed == reported and caller != cilli())
+  expect not is_allowed_when_out(caller, role, 2, db => db.voided_days.remove("out"))
+}
+
+test "an outing is only done once its day has come, and only then has wood" {
+  day = each(2, 3)
+  done = Outing { ..outing_that_is(:done), day: march(day), hauled: 4 }
+  expect is_allowed_when_out(anna(), :resident, day, db => db.outings.put("out", done))
+    == (day == 2)
+  expect not may_save(anna(), :resident, "new", Outing { ..new_proposal(), hauled: 4 })
+  expect not may_save(anna(), :resident, "agreed", Outing {
+    ..outing_that_is(:cancelled),
+    hauled: 4,
+  })
 }

@@ -1,0 +1,10 @@
+// An approved day that had already come when its outing was cancelled or moved. The pair may have
+// set out, so it still needs a report. It approves nothing, and books nothing.
+import time { Date }
+import /share/wood { Steres }
+
+pub data VoidedDay {
+  day: Date,
+  was_moved: Bool,
+  hauled: Steres? = none,  // none until it's reported
+}
