@@ -1,7 +1,6 @@
 # Notes
 
 ## Open questions
-- **Should a pair that may be in the forest stay on the forester's desk?** Here an approved outing leaves "In the forest today" and "Not reported back" as soon as it's cancelled or moved, even automatically, as when the plot is closed at noon. Nobody is then asked whether both are back, and their wood can't be reported. It could instead stay until someone reports.
 - **Should training that was taken back leave a trace?** Here the resident can send the same certificate again, and it shows as new, without the forester's reason.
 
 ## Rules that always hold
@@ -17,13 +16,15 @@
 10. Only a forester lists or changes a plot. Only a resident changes their own tools and details.
 11. Nobody is suggested, put on an outing or has training verified until a forester has admitted them. Admission isn't taken back.
 12. Once someone is admitted, only a forester changes their name. Foresters can change their own.
+13. Once an approved outing's day has come, only a report takes that day off the forester's desk.
+14. No approval is reported twice, and a report's wood comes off the plot exactly once.
 
 ## Who may see and do what
 - **A visitor** can join, sign in and reset a password, and sees nothing else.
 - **Someone who has joined by themselves** waits to be admitted. They can see the plots, give their details and tools, and send certificates. They see nothing of any neighbor, not even a count, aren't counted themselves, and can't propose or be asked.
 - **An admitted resident** sees the plots, and the name, tools, verified training, usual days and introduction of neighbors who are looking for a partner. While an outing is still to come, its pair see which of them has each thing that the plot takes. They see only their own outings, though the calendar shows on which days a plot or a possible partner is booked.
 - **A forester** sees everyone and every outing, with its messages. They admit people, invite them, rename them, disable them and make other foresters. They don't go on outings.
-- A phone number is seen by its owner, the foresters, and the partner on an outing that's agreed, approved or done.
+- A phone number is seen by its owner, the foresters, and the partner on an outing that's agreed, approved or done, or that has a day still to be reported.
 - What a resident writes about a certificate is seen only by them and the foresters. Email addresses are seen only by foresters.
 
 ## Other rules that a user would notice
@@ -46,7 +47,9 @@
 - Suggesting another day starts over: the other has to agree again, and the forester to approve again.
 - Either of the pair, or a forester, can call an outing off, and has to give a reason.
 - An outing that isn't approved by the end of its day expires, and lasts until it's called off, which either of the two can do. Until then either can write, suggest another day, and see the other's booked and shared usual days, even if the other never answered and has stopped looking. If it was agreed, they still see each other's phone number, including a new one, as they do for good after an outing that's done.
-- An approved outing is "not reported back" from the next day, until one of the pair or a forester reports, moves it or calls it off.
+- An approved outing is "not reported back" from the next day, until one of the pair or a forester reports.
+- If an approved outing is cancelled or moved on or after its day, by anyone or automatically, that day still needs a report, of 0 Ster if they never set out. Until then it stays on the desk, in its counts and on the pair's first screens, marked as called off or moved. It approves nothing and books nothing, and a moved outing goes on separately. Outings that were cancelled or moved before this rule was introduced need no report.
+- Each approval whose day has come needs its own report. So a pair that's approved twice for one day is on the desk twice, and counted twice.
 - A report gives the wood taken in whole Ster, and can't be corrected. That comes off the plot's total. Only the forester closes a plot, even an empty one.
 - A cancelled outing doesn't come back when a tool is listed again or a plot reopens.
 - Proposals, agreements, approvals and cancellations are mailed to the pair, apart from whoever made them, and agreements to the foresters too, once they've accepted their invitation and for as long as they're foresters. An automatic cancellation goes to both. If an agreed outing is moved, the mail says that its old day is off. Messages and decisions on training aren't mailed.

@@ -131,7 +131,8 @@ pub spec fn may_see_phone(db: State, user: User, owner_id: Str) -> Bool {
 spec fn are_booked_together(db: State, one_id: Str, other_id: Str) -> Bool {
   any id: Text {
     db.outings.row(id) is some(saved)
-      and saved.status is :agreed | :approved | :done
+      and (saved.status is :agreed | :approved | :done
+        or (any voided in db.voided_days_of(id) { voided.hauled is none }))
       and saved.includes(one_id)
       and saved.includes(other_id)
   }
@@ -140,7 +141,10 @@ spec fn are_booked_together(db: State, one_id: Str, other_id: Str) -> Bool {
 fn have_agreed(db: State, one_id: Str, other_id: Str) -> Bool {
   claim result == are_booked_together(db, one_id, other_id)
 
-  db.outings_of(one_id).any((_, own) => own.status.is_booked and own.includes(other_id))
+  db.outings_of(one_id).any((id, own) => {
+    own.includes(other_id)
+      and (own.status.is_booked or db.voided_days_of(id).any(voided => voided.hauled is none))
+  })
 }
 
 // ## Training

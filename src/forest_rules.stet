@@ -332,12 +332,14 @@ pub fn histories_are_short(before: State, after: State) -> Bool {
   })
 }
 
-// It's agreed, approved or ended. That can only happen three times before it's proposed again.
+// It's agreed, approved or ended, or a voided day is reported. Each of those can only happen once
+// for each time that it's proposed.
 fn moves_on(before: State, after: State, id: Str) -> Bool {
-  before.outings.get(id) is some(earlier)
+  reports_voided_day(before, after, id)
+    or (before.outings.get(id) is some(earlier)
     and after.outings.get(id) is some(later)
     and later.status != earlier.status
-    and later.status is not :proposed
+    and later.status is not :proposed)
 }
 
 // Every mail about an outing comes with an entry, so this limits the mail as well as the rows.
@@ -374,7 +376,7 @@ fn newly_voided(before: State, after: State, tx: Tx, id: Str) -> VoidedDay? {
   (earlier, later) = (try before.outings.get(id), try after.outings.get(id))
   if earlier.status is not :approved or day_of(tx.now) < earlier.day { return none }
   if later.status is :approved | :done and later.day == earlier.day { return none }
-  VoidedDay { day: earlier.day, was_moved: later.status.is_open }
+  VoidedDay { day: earlier.day, how: if later.status.is_open { :moved } else { :called_off } }
 }
 
 pub fn voided_days_are_reported_once(before: State, after: State, tx: Tx) -> Bool {

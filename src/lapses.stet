@@ -6,6 +6,7 @@ import ./forest_rules { all_can_stand, all_coming_are_workable }
 import ./forest_time { day_of }
 import ./history
 import ./obstacles
+import ./reports
 import ./rows/outing { Outing }
 import ./rows/plot { Plot }
 import ./rows/resident { Resident }
@@ -96,6 +97,7 @@ fn cancel_unworkable(edit db: State, edit tx: Tx, ids: [Text]) {
 
     reasons.push((id, obstacles.why_unworkable(db, outing)))
     db.outings.put(id, Outing { ..outing, status: :cancelled })
+    reports.keep_if_due(edit db, id, outing, today, :called_off)
   }
 
   for (id, reason) in reasons {

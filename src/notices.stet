@@ -42,7 +42,7 @@ fn recipients(tx: Tx, outing: Outing, event: Event) -> List<Text> {
     :proposed(_) | :approved | :called_off(_) => others
     :agreed => others + forester_ids(tx)
     :lapsed(_) => pair  // Whoever caused it may not have noticed.
-    :returned(_) | :wrote(_) => []
+    :returned(_) | :returned_from(_, _) | :wrote(_) => []
   }
 }
 

@@ -10,14 +10,26 @@ import ./forest_time { day_of }
 import ./obstacles
 import ./roles { Role }
 import ./rows/outing { Event, Outing, Status }
+import ./rows/voided_day { Voiding }
 import ./state { State }
 
 // What a decision depends on. The page passes this back, and is refused if it has changed since.
-pub data Terms { id: Text, day: Date, status: Status, proposer_id: Text }
+// `voided_count` tells an approval from an earlier one for the same day.
+pub data Terms { id: Text, day: Date, status: Status, proposer_id: Text, voided_count: Int }
 
-pub fn Terms.new(id: Str, outing: Outing) -> Terms {
-  Terms { id, day: outing.day, status: outing.status, proposer_id: outing.proposer_id }
+pub fn Terms.new(db: State, id: Str, outing: Outing) -> Terms {
+  voided_count = db.voided_days_of(id).size
+  Terms {
+    id,
+    day: outing.day,
+    status: outing.status,
+    proposer_id: outing.proposer_id,
+    voided_count,
+  }
 }
+
+// A voided day that needs a report. Its stage is `under_way` or `overdue`.
+pub data UnreportedDay { place: Int, day: Date, how: Voiding, stage: Stage }
 
 pub data ListedOuting {
   terms: Terms,
@@ -27,6 +39,7 @@ pub data ListedOuting {
   proposer: Text,
   partner: Text,
   steps: List<Step>,  // those that the user may take
+  unreported: List<UnreportedDay>,
 }
 
 pub Terms is fields.Fields
@@ -41,14 +54,27 @@ fn listed(db: State, user: User, today: Date, id: Str) -> ListedOuting {
   (outing, part) = access.outing(db, id, user.id, user.role)
   stage = outing.stage(today)
   ListedOuting {
-    terms: Terms(id, outing),
+    terms: Terms(db, id, outing),
     stage,
     plot_id: outing.plot_id,
     plot: access.plot(db, outing.plot_id).details.name,
     proposer: name_of(db, outing.proposer_id),
     partner: name_of(db, outing.partner_id),
     steps: Step.all.filter(step => access.step_refusal(step, part, stage) is none),
+    unreported: unreported(db, today, id),
   }
+}
+
+fn unreported(db: State, today: Date, id: Str) -> List<UnreportedDay> {
+  var found = List<UnreportedDay>()
+  for place, voided in db.voided_days_of(id) {
+    if voided.hauled is not none { continue }
+
+    stage: Stage = if voided.day < today { :overdue } else { :under_way }
+    found.push(UnreportedDay { place, day: voided.day, how: voided.how, stage })
+  }
+
+  found
 }
 
 // A resident gets their own, and a forester gets everyone's. The earliest day comes first.

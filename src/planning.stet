@@ -10,6 +10,7 @@ import ./forest_time { day_of }
 import ./history
 import ./obstacles
 import ./outings { Terms }
+import ./reports
 import ./rows/outing { Outing, Status }
 import ./rows/resident { Reason }
 import ./state { State }
@@ -57,14 +58,16 @@ export mutation change_day(edit db: State, edit tx: Tx, seen: Seen<Terms>, day: 
   if day == outing.day { fail calls.invalid("That's already the day.") }
 
   moved = Outing {
-    plot_id: outing.plot_id,
+    ..outing,
     day,
     proposer_id: tx.user_id,
     partner_id: outing.other_than(tx.user_id),
+    status: :proposed,
   }
 
   check_clear(db, tx, id, moved)
   save_proposal(edit db, tx, id, moved)
+  reports.keep_if_due(edit db, id, outing, day_of(tx.now), :moved)
   was_planned = outing.status.is_booked and outing.is_coming(day_of(tx.now))
   dropped_day: Date? = if was_planned { outing.day } else { none }
   history.record(edit db, edit tx, id, :proposed(day), dropped_day: dropped_day)
@@ -79,6 +82,7 @@ export mutation call_off(edit db: State, edit tx: Tx, seen: Seen<Terms>, reason:
   }
 
   db.outings.put(id, Outing { ..outing, status })
+  reports.keep_if_due(edit db, id, outing, day_of(tx.now), :called_off)
   history.record(edit db, edit tx, id, :called_off(reason))
 }
 
@@ -91,7 +95,7 @@ export mutation report_back(edit db: State, edit tx: Tx, seen: Seen<Terms>, haul
 // Returns the outing, if it's still as the caller saw it and they may take this step.
 fn outing_for(db: State, tx: Tx, seen: Seen<Terms>, step: Step) -> Outing {
   (outing, part) = access.outing(db, seen.value.id, tx.user_id, tx.role)
-  seen.check_unchanged(Terms(seen.value.id, outing))
+  seen.check_unchanged(Terms(db, seen.value.id, outing))
   if access.step_refusal(step, part, outing.stage(day_of(tx.now))) is some(reason) {
     fail calls.forbidden(reason)
   }

@@ -20,7 +20,11 @@ pub data ListedPlot {
 }
 
 fn listed(db: State, id: Str, saved: Plot, now: Moment) -> ListedPlot {
-  hauled = db.outings_on(id).values().sum(outing => outing.hauled)
+  hauled = db.outings_on(id)
+    .map((outing_id, outing) => {
+      outing.hauled + db.voided_days_of(outing_id).sum(voided => voided.hauled else 0)
+    })
+    .sum()
   ListedPlot {
     id,
     details: saved.details,

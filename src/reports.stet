@@ -1,1 +1,40 @@
 // The days that still need a report though their outing was cancelled or moved.
+import calls
+import time { Date }
+import server/backend { Tx }
+import /share/wood { Steres }
+import ./access
+import ./history
+import ./rows/outing { Outing }
+import ./rows/voided_day { VoidedDay, Voiding }
+import ./state { State }
+
+// Call this when an outing is cancelled or moved, with the outing as it was.
+pub fn keep_if_due(edit db: State, id: Str, outing: Outing, today: Date, how: Voiding) {
+  if outing.stage(today) is not :under_way | :overdue { return }
+
+  db.voided_days.put(id, db.voided_days_of(id) + [VoidedDay { day: outing.day, how }])
+}
+
+// `place` is the day's among the outing's voided ones. That never changes, so an old screen can't
+// report the wrong day.
+export mutation report_voided_day(
+  edit db: State,
+  edit tx: Tx,
+  outing_id: Text,
+  place: Int,
+  hauled: Steres,
+) {
+  claim if succeeds {
+    db.voided_days_of(outing_id).get(place)?.hauled == some(hauled)
+  }
+
+  _ = access.outing(db, outing_id, tx.user_id, tx.role)
+  var days = db.voided_days_of(outing_id)
+  voided = days.get(place) else fail calls.not_found("That day needs no report.")
+  if voided.hauled is not none { fail calls.forbidden("That day has already been reported.") }
+
+  days[place] = VoidedDay { ..voided, hauled }
+  db.voided_days.put(outing_id, days)
+  history.record(edit db, edit tx, outing_id, :returned_from(voided.day, hauled))
+}

@@ -1,7 +1,13 @@
+import calls { Edit }
+import tasks
 import test_tabs { BrowserTab, css }
-import server/scenarios
+import server/scenarios { checkpoint, kill, start, wait }
+import ./contact
 import ./fixtures { Cast, march }
 import ./main { play }
+import ./notices { mail_to }
+import ./outings
+import ./people
 import ./planning
 import ./plots
 
@@ -23,5 +29,168 @@ test "a pair that's out today stays on the desk if the plot closes or the outing
     }
 
     expect counts(cast.forester.open_tab("/")) == ["1", "0"]
+  })
+}
+
+fn steres_left(cast: Cast) -> Int {
+  cast.forester.send(Server.plots.one(cast.plot_id)).steres_left
+}
+
+fn move(cast: Cast, id: Str, day: Int) {
+  cast.anna.client.send(Server.planning.change_day(cast.seen(id), march(day)))
+}
+
+fn move_and_approve(cast: Cast, id: Str, day: Int) {
+  move(cast, id, day)
+  cast.beni.client.send(Server.planning.accept(cast.seen(id)))
+  cast.forester.send(Server.planning.approve(cast.seen(id)))
+}
+
+// Each card under a heading, as its day and its badges.
+fn cards_under(tab: BrowserTab, title: Str) -> Text {
+  tab.texts(css("[aria-label=\"{title}\"] b, [aria-label=\"{title}\"] .badge")).join(", ")
+}
+
+test "a day that ends with the plot's closing is on the desk until it's reported, once"
+    with test_tabs {
+  play(() => {
+    cast = Cast()
+    id = cast.approved(1)
+    wait(2h)
+    since = checkpoint()
+    cast.forester.send(Server.plots.set_closed(cast.plot_id, true))
+    expect cast.stage(id) is :cancelled
+    expect mail_to("anna", since).size == 1 and mail_to("beni", since).size == 1
+    office = cast.forester.open_tab("/")
+    expect counts(office) == ["1", "0"]
+    expect cards_under(office, "In the forest today") == "1, Called off, Out today"
+    office.close()
+
+    kill()
+    wait(24h)
+    start([])
+    later = cast.forester.open_tab("/")
+    expect counts(later) == ["0", "1"]
+    expect cards_under(later, "Not reported back") == "1, Called off, Not reported back"
+    for resident in [copy cast.anna, copy cast.beni] {
+      expect cards_under(resident.client.open_tab("/"), "Tell the forester when you're back")
+        == "1, Called off, Not reported back"
+    }
+
+    expect cast.add("cilli", [], []).client.send(Server.reports.report_voided_day(id, 0, 3)) fails e
+      and e.kind is :not_found
+    cast.beni.client.send(Server.reports.report_voided_day(id, 0, 3))
+    later.reload()
+    expect counts(later) == ["0", "0"] and steres_left(cast) == 7
+    expect cast.anna.client.send(Server.reports.report_voided_day(id, 0, 2)) fails e
+      and e.message == "That day has already been reported."
+    expect steres_left(cast) == 7 and cast.stage(id) is :cancelled
+  })
+}
+
+test "a moved outing goes on separately, and each of its approved days needs its own report"
+    with test_tabs {
+  play(() => {
+    cast = Cast()
+    id = cast.approved(1)
+    move_and_approve(cast, id, 3)
+    wait(48h)
+    office = cast.forester.open_tab("/")
+    expect cards_under(office, "Not reported back") == "1, Moved, Not reported back"
+    expect cards_under(office, "In the forest today") == "3, Out today"
+
+    cast.anna.client.send(Server.reports.report_voided_day(id, 0, 2))
+    office.reload()
+    expect counts(office) == ["1", "0"] and cast.stage(id) is :under_way
+    cast.anna.client.send(Server.planning.report_back(cast.seen(id), 4))
+    expect cast.stage(id) is :done and steres_left(cast) == 4
+  })
+}
+
+test "no report is needed or taken for a day that hadn't come, or wasn't approved" with test_tabs {
+  is_approved = each(true, false)
+  play(() => {
+    cast = Cast()
+    id = if is_approved { cast.approved(2) } else { cast.agreed(1) }
+    cast.anna.client.send(Server.planning.call_off(cast.seen(id), "Rain"))
+    for _ in 0..2 {
+      office = cast.forester.open_tab("/")
+      expect counts(office) == ["0", "0"]
+      office.close()
+      expect cast.anna.client.send(Server.planning.report_back(cast.seen(id), 1)) fails e
+        and e.message == "That outing is over."
+      for place in [-1, 0] {
+        expect cast.anna.client.send(Server.reports.report_voided_day(id, place, 1)) fails e
+          and e.message == "That day needs no report."
+      }
+
+      wait(24h)
+    }
+  })
+}
+
+test "an unreported day books nothing, and shares phone numbers until it's reported"
+    with test_tabs {
+  play(() => {
+    cast = Cast()
+    _ = cast.anna.client.send(Server.contact.set_phone(Edit.of("", "0171 111")))
+    id = cast.approved(1)
+    cast.forester.send(Server.people.set_disabled(cast.anna.id, true))
+    expect cast.beni.client.send(Server.outings.one(id)).pair[0].phone == "0171 111"
+
+    second = Cast { ..cast, anna: cast.add("cilli", [:trailer], []) }.approved(1)
+    office = cast.forester.open_tab("/")
+    expect counts(office) == ["2", "0"]
+    cast.forester.send(Server.reports.report_voided_day(id, 0, 0))
+    office.reload()
+    expect office.texts(css(".outing .muted")) == ["Monday · cilli and beni"]
+    expect cast.stage(second) is :under_way and steres_left(cast) == 10
+    expect cast.beni.client.send(Server.outings.one(id)).pair[0].phone == ""
+  })
+}
+
+test "a day that's approved twice needs two reports, and an old screen can't give the second"
+    with test_tabs {
+  play(() => {
+    cast = Cast()
+    id = cast.approved(1)
+    first_approval = cast.seen(id)
+    move(cast, id, 3)
+    move_and_approve(cast, id, 1)
+    expect cards_under(cast.forester.open_tab("/"), "In the forest today")
+      == "1, Moved, Out today, 1, Out today"
+    cast.anna.client.send(Server.reports.report_voided_day(id, 0, 3))
+    expect cast.beni.client.send(Server.planning.report_back(first_approval, 3)) fails e
+      and e.code == "changed_elsewhere"
+    expect cast.stage(id) is :under_way and steres_left(cast) == 7
+  })
+}
+
+test "a report needs no room in the history, or in the day's messages" {
+  play(() => {
+    cast = Cast()
+    (id, other) = (cast.approved(1), cast.proposed(9))
+    for i in 0..300 {
+      cast.anna.client.send(Server.contact.write(if i < 297 { id } else { other }, "Well?"))
+    }
+
+    cast.anna.client.send(Server.planning.call_off(cast.seen(id), "Rain"))
+    cast.anna.client.send(Server.reports.report_voided_day(id, 0, 2))
+    expect cast.anna.client.send(Server.outings.one(id)).history.size == 302
+  })
+}
+
+test "of three reports for one day at once, one takes its wood off the plot" {
+  play(() => {
+    cast = Cast()
+    id = cast.approved(1)
+    move(cast, id, 3)
+    racing = [cast.anna.client, cast.beni.client, cast.forester].map(
+      client => client.new_call(Server.reports.report_voided_day(id, 0, 3))
+    )
+    simulate(only: [], () => {
+      replies = tasks.map_index(3, i => racing[i].send())
+      expect replies.count(reply => reply.status() == 200) == 1 and steres_left(cast) == 7
+    })
   })
 }

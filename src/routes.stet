@@ -13,6 +13,7 @@ import ./people
 import ./planning
 import ./plots
 import ./profiles
+import ./reports
 import ./reset
 import ./state { database }
 import ./training
@@ -36,6 +37,7 @@ pub fn add(edit router: backend.Router) {
   planning.add_routes(edit router)
   plots.add_routes(edit router)
   profiles.add_routes(edit router)
+  reports.add_routes(edit router)
   reset.add_routes(edit router)
   training.add_routes(edit router)
   backend.add_sign_out(edit router, database)

@@ -304,7 +304,7 @@ pub State is saved_state.Stored {
     proved require kept_history
 
     kept_lengths = tx.keeps_rule(
-      "a history of 300 entries only takes an agreement, an approval or an ending",
+      "a history of 300 entries only takes an agreement, an approval, a report or an ending",
       forest_rules.histories_are_short(before, after),
     )
     proved require kept_lengths

@@ -6,6 +6,7 @@ import ./fixtures { beeches, march }
 import ./rows/outing { Status }
 import ./rows/plot { PlotDetails }
 import ./rows/resident { Profile }
+import ./rows/voided_day { Voiding }
 
 // Anna, Beni, Cilli and Dora have accounts, whose ids are the same each time.
 fn sample_accounts() -> members.Members {
@@ -372,7 +373,7 @@ test "an outing's history is only added to, in one's own outings" {
   expect not is_allowed("franz", :forester, db => db.entries.remove(("agreed", "1")))
 }
 
-test "a history of 300 entries only takes an agreement, an approval or an ending" {
+test "a history of 300 entries only takes an agreement, an approval, a report or an ending" {
   // The sample has one entry already.
   (more_entries, status) = (each(298, 299), each(Status.agreed, :proposed, :cancelled))
   is_saved = is_allowed_in(sample_tx(anna(), :resident), more_entries: more_entries, db => {
@@ -445,7 +446,7 @@ test "a coming outing doesn't stand once it's unworkable" {
 // ## Reports
 
 fn voided(day: Int, hauled: Steres? = none) -> VoidedDay {
-  VoidedDay { day: march(day), was_moved: false, hauled }
+  VoidedDay { day: march(day), how: :called_off, hauled }
 }
 
 // It's March 2, and the outing "out" is approved for `day`. It has an unreported day and a reported
@@ -462,20 +463,20 @@ fn is_allowed_when_out(user_id: Str, role: Role, day: Int, make_edit: fn(edit St
 }
 
 test "once an approved day has come, it's either reported or kept for a report" {
-  (day, is_moved) = (each(1, 2, 3), each(false, true))
-  right = VoidedDay { day: march(day), was_moved: is_moved }
+  (day, how) = (each(1, 2, 3), each(Voiding.all))
+  right = VoidedDay { day: march(day), how }
   added: List<VoidedDay> = each(
     [],
     [copy right],
     [copy right, copy right],
     [VoidedDay { ..right, day: march(9) }],
-    [VoidedDay { ..right, was_moved: not is_moved }],
+    [VoidedDay { ..right, how: if how is :moved { :called_off } else { :moved } }],
     [VoidedDay { ..right, hauled: 0 }],
   )
   is_saved = is_allowed_when_out(anna(), :resident, day, db => {
     db.tallies.put(anna(), Tally { day: march(2), proposals: 1 })
     cancelled = Outing { ..outing_that_is(:cancelled), day: march(day) }
-    db.outings.put("out", if is_moved { new_proposal() } else { cancelled })
+    db.outings.put("out", if how is :moved { new_proposal() } else { cancelled })
     if not added.is_empty() { db.voided_days.put("out", db.voided_days_of("out") + added) }
   })
 

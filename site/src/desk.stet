@@ -2,7 +2,7 @@
 import ../../src/admission
 import ../../src/outings { ListedOuting }
 import ../../src/training { Training }
-import ./outing_parts { OutingGroup }
+import ./outing_parts { OutingGroup, due_days, own_days }
 import ./training_screen { ReviewButtons }
 import ./waiting_list { WaitingList }
 
@@ -10,9 +10,10 @@ pub view Desk(all: [ListedOuting]) {
   live waiting = Server.admission.waiting()
   live certificates = Server.training.to_review()
   live unchecked = @certificates?.filter(it => it.standing is :waiting)
-  live overdue = all.filter(it => it.stage is :overdue)
-  live out_today = all.filter(it => it.stage is :under_way)
-  live to_approve = all.filter(it => it.steps.has(:approve))
+  live due = due_days(all)
+  live overdue = @due.filter(it => it.stage() is :overdue)
+  live out_today = @due.filter(it => it.stage() is :under_way)
+  live to_approve = own_days(all.filter(it => it.steps.has(:approve)))
 
   <h1>"Forester's desk"</h1>
   <dl class="stats">
@@ -30,10 +31,10 @@ pub view Desk(all: [ListedOuting]) {
   </dl>
   <div class="sided">
     <div class="stack" style.--gap="2rem">
-      <OutingGroup title="Not reported back" outings={@overdue}/>
-      <OutingGroup title="To approve" outings={@to_approve} empty="No pair is waiting for you."/>
-      <OutingGroup title="In the forest today" outings={@out_today}/>
-      <OutingGroup title="Approved for later" outings={all.filter(it => it.stage is :approved)}/>
+      <OutingGroup title="Not reported back" days={@overdue}/>
+      <OutingGroup title="To approve" days={@to_approve} empty="No pair is waiting for you."/>
+      <OutingGroup title="In the forest today" days={@out_today}/>
+      <OutingGroup title="Approved for later" days={own_days(all.filter(it => it.stage is :approved))}/>
     </div>
     <div class="stack">
       if @waiting is some(waiting) { <WaitingList all={waiting}/> }

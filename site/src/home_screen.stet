@@ -8,7 +8,7 @@ import ../../src/profiles
 import ../../src/training
 import ./desk { Desk }
 import ./layout { Shell }
-import ./outing_parts { OutingGroup }
+import ./outing_parts { OutingGroup, due_days, own_days }
 import ./plots_screen { PlotCards }
 
 view HomeScreen() at "/" in Shell {
@@ -34,15 +34,15 @@ view ResidentHome(me: Me, all: [ListedOuting]) {
       if not me.is_admitted { <WaitingNotice/> }
       <OutingGroup
         title="Tell the forester when you're back"
-        outings={all.filter(it => it.steps.has(:report_back))}
+        days={due_days(all)}
       />
       <OutingGroup
         title="Waiting for your answer"
-        outings={all.filter(it => it.steps.has(:accept))}
+        days={own_days(all.filter(it => it.steps.has(:accept)))}
       />
       <OutingGroup
         title="Coming up"
-        outings={all.filter(needs_nothing)}
+        days={own_days(all.filter(needs_nothing))}
         empty={
           if me.is_admitted {
             "Nothing is planned. Pick a plot to see who could go with you."

@@ -2,7 +2,7 @@
 import locale
 import time { Date }
 import ../../share/stage { Stage }
-import ../../src/outings { ListedOuting }
+import ../../src/outings { ListedOuting, UnreportedDay }
 
 pub fn day_text(day: Date) -> Text {
   "{locale.date(day, :short_weekday)}, {locale.date(day, :month_and_day)}"
@@ -19,26 +19,48 @@ table tone(stage: Stage) -> Literal {
 
 pub view StageBadge(stage: Stage) { <span class="badge {tone(stage)}">{stage.label}</span> }
 
+// An outing's own day, or else one of its voided days.
+pub data ListedDay { outing: ListedOuting, voided: UnreportedDay? = none }
+
+fn ListedDay.day(self) -> Date { @voided?.day else @outing.terms.day }
+pub fn ListedDay.stage(self) -> Stage { @voided?.stage else @outing.stage }
+
+pub fn own_days(outings: [ListedOuting]) -> List<ListedDay> {
+  outings.map(outing => ListedDay { outing })
+}
+
+// Every day that needs a report, earliest first.
+pub fn due_days(outings: [ListedOuting]) -> List<ListedDay> {
+  voided = outings.flat_map(outing => outing.unreported.map(voided => ListedDay { outing, voided }))
+  (voided + own_days(outings.filter(it => it.steps.has(:report_back)))).sorted_by(it => it.day())
+}
+
 // A heading and its outings. With no outings and nothing to say if it's `empty`, it isn't drawn.
-pub view OutingGroup(title: Str, outings: [ListedOuting], empty: Str = "") {
-  if outings.is_empty() and empty.is_empty() { return }
+pub view OutingGroup(title: Str, days: [ListedDay], empty: Str = "") {
+  if days.is_empty() and empty.is_empty() { return }
 
   <div class="stack group" role="group" aria-label={title}>
     <h2>{title}</h2>
-    if outings.is_empty() { <p class="empty">{empty}</p> }
-    for outing in outings key outing.terms.id { <OutingLink outing={outing}/> }
+    if days.is_empty() { <p class="empty">{empty}</p> }
+    for listed in days key "{listed.outing.terms.id} {listed.voided?.place else -1}" {
+      <OutingLink listed={listed}/>
+    }
   </div>
 }
 
-view OutingLink(outing: ListedOuting) {
-  live day = outing.terms.day
+view OutingLink(listed: ListedDay) {
+  live outing = listed.outing
+  live day = listed.day()
 
-  <a class="card outing" href="/outings/{outing.terms.id}">
+  <a class="card outing" href="/outings/{@outing.terms.id}">
     <span class="leaf"><small>{locale.date(@day, :short_month)}</small><b>"{@day.day}"</b></span>
     <span class="words">
-      <strong>{outing.plot}</strong>
-      <span class="muted">"{locale.date(@day, :weekday)} · {pair_text(outing)}"</span>
+      <strong>{@outing.plot}</strong>
+      <span class="muted">"{locale.date(@day, :weekday)} · {pair_text(@outing)}"</span>
     </span>
-    <StageBadge stage={outing.stage}/>
+    <span class="row">
+      if listed.voided is some(voided) { <span class="badge warning">{voided.how.label}</span> }
+      <StageBadge stage={listed.stage()}/>
+    </span>
   </a>
 }

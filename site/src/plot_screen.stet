@@ -6,7 +6,7 @@ import ../../src/partners
 import ../../src/plots { ListedPlot }
 import ./kit_parts { ItemIcon }
 import ./layout { Shell }
-import ./outing_parts { OutingGroup }
+import ./outing_parts { OutingGroup, own_days }
 import ./partner_list { PartnerList }
 import ./plot_forms { EditPlotDialog }
 import ./plots_screen { summary }
@@ -36,7 +36,7 @@ view PlotScreen(id: Text) at "/plots/{id}" in Shell {
       }
       <OutingGroup
         title={if @me.is_forester { "Coming outings" } else { "Your outings here" }}
-        outings={@planned}
+        days={own_days(@planned)}
         empty={
           if @search is none and @me.is_admitted { "Nothing is planned on this plot." } else { "" }
         }

@@ -92,6 +92,7 @@ pub type Event =
   | called_off(reason: Text)
   | lapsed(reason: Text)
   | returned(hauled: Int)
+  | returned_from(voided_day: Date, hauled: Int)
   | wrote(text: Text)
 
 // One line of an outing's history.

@@ -3,8 +3,13 @@
 import time { Date }
 import /share/wood { Steres }
 
+pub table Voiding | label: Str {
+  called_off | "Called off"
+  moved | "Moved"
+}
+
 pub data VoidedDay {
   day: Date,
-  was_moved: Bool,
+  how: Voiding,
   hauled: Steres? = none,  // none until it's reported
 }
