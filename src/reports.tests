@@ -194,3 +194,27 @@ test "of three reports for one day at once, one takes its wood off the plot" {
     })
   })
 }
+
+test "each day is reported by its own form, once, even if the reply is lost" with test_tabs {
+  play(() => {
+    cast = Cast()
+    id = cast.approved(1)
+    wait(24h)
+    move_and_approve(cast, id, 2)
+    move_and_approve(cast, id, 3)
+    wait(24h)
+    tab = cast.beni.client.open_tab("/outings/{id}")
+    expect tab.texts(css(".situation"))[..2] == [
+      "Mon, Mar 1 was moved, and nobody has reported that both are back.",
+      "Tue, Mar 2 was moved, and nobody has reported that both are back.",
+    ]
+    tab.type("Ster taken home on Tue, Mar 2", "3")
+    tab.set_network(each(:ok, :lost_reply(1)))
+    tab.click("Both are back from Tue, Mar 2")
+    wait(45s)
+    expect tab.texts(css(".report button")) == ["Both are back from Mon, Mar 1", "Both are back"]
+    expect tab.texts(css(".history p"))[9..]
+      == ["beni reported both back from Tue, Mar 2, with 3 Ster."]
+    expect steres_left(cast) == 7
+  })
+}

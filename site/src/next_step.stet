@@ -2,10 +2,12 @@
 import calls
 import icons { Icon }
 import ../../share/stage { Stage }
-import ../../src/outings { ListedOuting, OutingDetails }
+import ../../src/outings { ListedOuting, OutingDetails, UnreportedDay }
 import ../../src/planning
+import ../../src/reports
 import ./day_dialog { DayDialog }
 import ./layout { Field }
+import ./outing_parts { day_text }
 import ./reason_dialog { ReasonDialog }
 
 pub view NextStep(details: OutingDetails) {
@@ -76,6 +78,21 @@ pub view NextStep(details: OutingDetails) {
       on.close={@is_calling_off = false}
     />
   }
+}
+
+pub view VoidedDayReport(outing_id: Text, voided: UnreportedDay) {
+  live day = day_text(voided.day)
+
+  <div class="card stack">
+    <p class="situation">
+      "{@day} was {voided.how.label.lower_ascii()}, and nobody has reported that both are back."
+    </p>
+    <form class="report" on.submit={await Server.reports.report_voided_day(outing_id, voided.place, form)}>
+      <Field label="Ster taken home on {@day}" name="hauled" inputmode="numeric" required/>
+      <button class="primary">"Both are back from {@day}"</button>
+    </form>
+    <small class="muted">"Enter 0 if they never set out."</small>
+  </div>
 }
 
 fn situation(outing: ListedOuting) -> Text {

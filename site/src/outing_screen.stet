@@ -4,7 +4,7 @@ import locale
 import ../../src/outings { Contact, Cover, OutingDetails }
 import ./kit_parts { ItemIcon }
 import ./layout { Shell }
-import ./next_step { NextStep }
+import ./next_step { NextStep, VoidedDayReport }
 import ./outing_history { History, MessageForm }
 import ./outing_parts { StageBadge, pair_text }
 
@@ -22,6 +22,7 @@ view OutingScreen(id: Text) at "/outings/{id}" in Shell {
   </header>
   <div class="sided">
     <div class="stack" style.--gap="2rem">
+      for voided in @outing.unreported key voided.place { <VoidedDayReport outing_id={id} voided={voided}/> }
       <NextStep details={@details}/>
       <History lines={@details.history}/>
       if not @outing.steps.is_empty() { <MessageForm outing_id={id}/> }
