@@ -1,9 +1,11 @@
 // Joining, signing in, and a user's own account.
 import calls { Edit }
 import server/backend { Password, Session, Tx, User }
+import server/private_rows { Private }
 import ../share/joining { anyone_may_join }
 import ./access
 import ./account_mail
+import ./rows/joiner { Joiner }
 import ./state { State, database }
 
 pub type UserName = state.UserName
@@ -54,7 +56,8 @@ export mutation join(
   account_mail.check_can_send()
   backend.sign_up_with_code(edit session, email, password, code, database, (draft, user) => {
     draft.state.names.insert(user.id, name)
-    draft.state.waiting.insert(user.id, draft.tx.now)
+    joiner = Joiner { email: user.name, joined: draft.tx.now }
+    draft.state.waiting.insert(user.id, Private(user.id, joiner))
   })
 }
 

@@ -2,10 +2,11 @@
 import calls { Seen }
 import fields
 import unicode
-import server/backend { Staff, Tx }
+import server/backend { Staff, Tx, User }
+import ./access
 import ./account { name_of }
 import ./notices
-import ./state { State, database }
+import ./state { State }
 
 // Admitting passes this back, so that nobody gets in under a name that the forester hasn't read.
 pub data Applicant { id: Text, name: Text }
@@ -14,20 +15,22 @@ pub Applicant is fields.Fields
 
 pub data Waiting { applicant: Applicant, email: Text, is_name_shared: Bool }
 
-// Whoever has waited longest comes first.
-export query waiting(_: Staff) -> List<Waiting> {
+// Whoever has waited longest comes first. Those who have been disabled are left out.
+export query waiting(staff: Staff, db: State) -> List<Waiting> {
+  joiners = db.waiting.all().to_list().filter_map(((id, stored)) => {
+    if db.resident(id).is_excluded { return none }
+    (copy id, copy try access.read_personal(User.of_staff(staff), stored))
+  })
+
+  if joiners.is_empty() { return [] }
+
   var name_counts = Map<Text, Int>()
-  for name in database.state().names.all().values() {
-    name_counts.get_or_insert(unicode.name_key(name), 0) += 1
-  }
+  for name in db.names.all().values() { name_counts.get_or_insert(unicode.name_key(name), 0) += 1 }
 
-  database.state().waiting.all().to_list().sorted_by(it => it.1).filter_map(((id, _)) => {
-    member = try database.members().get(id)
-    if member.disabled { return none }
-
-    name = name_of(database.state(), id)
+  joiners.sorted_by(it => it.1.joined).map(((id, joiner)) => {
+    name = name_of(db, id)
     is_name_shared = name_counts.get(unicode.name_key(name)) != 1
-    Waiting { applicant: Applicant { id, name }, email: member.name, is_name_shared }
+    Waiting { applicant: Applicant { id, name }, email: joiner.email, is_name_shared }
   })
 }
 
@@ -37,7 +40,7 @@ export mutation admit(_: Staff, edit db: State, edit tx: Tx, seen: Seen<Applican
   }
 
   id = seen.value.id
-  if db.is_admitted(id) or tx.members.get(id)?.disabled != false {
+  if db.is_admitted(id) or db.resident(id).is_excluded {
     fail calls.invalid("They're no longer waiting.")
   }
 

@@ -67,6 +67,7 @@ pub fn certificates_are_own(before: State, after: State, tx: Tx) -> Bool {
 // Its owner decides who may read such a row, and its key where it's shown.
 pub fn owners_match_keys(before: State, after: State) -> Bool {
   after.phones.all_changes(before.phones, (id, _, row) => row is none or row?.owner == id)
+    and after.waiting.all_changes(before.waiting, (id, _, row) => row is none or row?.owner == id)
     and after.certificates.all_changes(
       before.certificates,
       (key, _, row) => row is none or row?.owner == key.0,

@@ -9,6 +9,7 @@ import ./forest_rules
 import ./forest_time { day_of }
 import ./matching
 import ./roles { Role }
+import ./rows/joiner { Joiner }
 import ./rows/outing { Entry, Outing, OutingIndexes }
 import ./rows/plot { Plot }
 import ./rows/resident { Certificate, Phone, Resident }
@@ -23,8 +24,8 @@ pub type State {
   // By user id. Show these to others, and not email addresses.
   pub names: store.Table<Text, UserName> = store.Table(),
 
-  // When each of those joined who are still to be admitted, by user id. Everyone else is admitted.
-  pub waiting: store.Table<Text, Moment> = store.Table(),
+  // By user id. Everyone who isn't here is admitted.
+  pub waiting: store.Table<Text, Private<Joiner>> = store.Table(),
   pub plots: store.Table<Text, Plot> = store.Table(),             // by id
   pub residents: store.Table<Text, Resident> = store.Table(),     // by user id
   pub phones: store.Table<Text, Private<Phone>> = store.Table(),  // by user id

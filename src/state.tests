@@ -36,7 +36,7 @@ fn dora() -> Text { copy sample_accounts().list().items[3].id }
 fn sample_state() -> State {
   var sample = State {}
   for id in [anna(), beni(), cilli(), dora()] { sample.names.put(id, "Someone") }
-  sample.waiting.put(dora(), Moment.epoch())
+  sample.waiting.put(dora(), joiner(dora()))
   sample.plots.put("beeches", Plot { details: beeches() })
   sample.residents.put(anna(), Resident { profile: Profile { tools: [:trailer] } })
   sample.residents.put(beni(), Resident {
@@ -49,6 +49,10 @@ fn sample_state() -> State {
   sample.outings.put("yesterday", Outing { ..outing_that_is(:agreed), day: march(1) })
   sample.entries.put(("agreed", "1"), entry_by(beni()))
   sample
+}
+
+fn joiner(id: Str) -> Private<Joiner> {
+  Private(id, Joiner { email: "someone@example.com", joined: Moment.epoch() })
 }
 
 fn entry_by(author_id: Str) -> Private<Entry> {
@@ -102,7 +106,7 @@ test "whoever joins by themselves has to wait" {
   waits = each(true, false)
   is_saved = is_allowed("emil", :resident, db => {
     db.names.put("emil", "Emil")
-    if waits { db.waiting.put("emil", Moment.epoch()) }
+    if waits { db.waiting.put("emil", joiner("emil")) }
   })
 
   expect is_saved == waits
@@ -113,7 +117,7 @@ test "only a forester admits someone, and that isn't taken back" {
   expect is_allowed("franz", :forester, db => db.waiting.remove(dora()))
   expect not is_allowed(each(anna(), dora()), :resident, db => db.waiting.remove(dora()))
   (caller, role) = each((anna(), Role.resident), ("franz", :forester))
-  expect not is_allowed(caller, role, db => db.waiting.put(anna(), Moment.epoch()))
+  expect not is_allowed(caller, role, db => db.waiting.put(anna(), joiner(anna())))
 }
 
 test "nobody is put on an outing until they're admitted" {
@@ -231,6 +235,8 @@ test "a private row belongs to the person or the outing that it's filed under" {
     "certificate" => db.certificates.put((anna(), "winch"), Private(beni(), certificate))
     else => db.entries.put(("proposed", "1"), entry_by(anna()))
   })
+
+  expect not is_allowed("emil", :resident, db => db.waiting.put("emil", joiner(beni())))
 }
 
 // ## Outings
