@@ -4,6 +4,7 @@ import calls { Seen }
 import server/scenarios { TestClient, move_clock }
 import /share/kit { Kit, Tool }
 import ./account { signed_in }
+import ./admission { Applicant, newcomer }
 import ./fixtures { Cast, Neighbor, beeches, march }
 import ./main { play }
 import ./outings
@@ -11,11 +12,12 @@ import ./partners
 import ./people
 import ./planning
 import ./plots
+import ./reports
 import ./rows/outing { Status }
 import ./rows/plot { PlotDetails }
 import ./training
 
-type Who = anna | beni | cilli | dora
+type Who = anna | beni | cilli | dora | emil
 
 // The beeches take a saw, a trailer and training, and the birches only a trailer.
 type Wood = beeches | birches
@@ -31,6 +33,8 @@ type Action =
   | change_day(Place, is_by_proposer: Bool, Day)
   | call_off(Place)
   | report_back(Place)
+  | report_voided_day(Place)
+  | admit_emil
   | set_tools(Who, has_saw: Bool, has_trailer: Bool)
   | toggle_training(Who)
   | toggle_disabled(Who)
@@ -41,8 +45,17 @@ type Actions = List<Action> where it.size <= 24
 
 // ## The model
 
-data Person { tools: List<Tool>, is_trained: Bool, is_disabled: Bool = false }
+data Person {
+  tools: List<Tool>,
+  is_trained: Bool,
+  is_disabled: Bool = false,
+  is_admitted: Bool = true,
+}
+
 data Trip { proposer: Who, partner: Who, wood: Wood, day: Int, status: Status = :proposed }
+
+// `is_voided` once its trip has been cancelled or moved. `hauled` is none until it's reported.
+data Approval { place: Int, day: Int, is_voided: Bool = false, hauled: Int? = none }
 
 data Forest {
   today: Int = 1,
@@ -51,9 +64,11 @@ data Forest {
     Person { tools: [:chainsaw], is_trained: true },
     Person { tools: [:chainsaw, :trailer], is_trained: true },
     Person { tools: [], is_trained: false },
+    Person { tools: [:trailer], is_trained: false, is_admitted: false },
   ],
   is_closed: List<Bool> = [false, false],
   trips: List<Trip> = [],
+  approvals: List<Approval> = [],
 }
 
 fn Trip.has(self, who: Who) -> Bool { @proposer == who or @partner == who }
@@ -64,7 +79,7 @@ fn Forest.can_work(self, one: Who, other: Who, wood: Wood) -> Bool {
   tools = pair[0].tools + pair[1].tools
   one != other
     and not @is_closed[Int(wood)]
-    and not pair.any(it => it.is_disabled)
+    and not pair.any(it => it.is_disabled or not it.is_admitted)
     and tools.has(:trailer)
     and (wood is :birches or (tools.has(:chainsaw) and pair.any(it => it.is_trained)))
 }
@@ -105,12 +120,26 @@ fn Trip.pair_starting(self, with_proposer: Bool) -> (Who, Who) {
   if with_proposer { (@proposer, @partner) } else { (@partner, @proposer) }
 }
 
+// An approval that's ended before its day is forgotten. Any other waits for its report.
+fn Forest.set_trip(edit self, place: Int, trip: Trip) {
+  standing = @approvals.find_where(it => it.place == place and not it.is_voided)
+  match (trip.status, standing) {
+    (:approved, _) => @approvals.push(Approval { place, day: trip.day })
+    (:done, some(at)) => @approvals[at].hauled = 1
+    (_, some(at)) if @approvals[at].day > @today => _ = @approvals.remove(at)
+    (_, some(at)) => @approvals[at].is_voided = true
+    else => {}
+  }
+
+  @trips[place] = trip
+}
+
 fn Forest.cancel_unworkable(edit self) {
   for place, trip in copy @trips {
     if trip.is_live()
         and trip.day >= @today
         and not @can_work(trip.proposer, trip.partner, trip.wood) {
-      @trips[place].status = :cancelled
+      @set_trip(place, Trip { ..trip, status: :cancelled })
     }
   }
 }
@@ -130,12 +159,13 @@ fn Town.new() -> Town {
   cast = Cast()
   birches = PlotDetails { ..beeches(), name: "Birkenmoos", needs: Kit { tools: [:trailer] } }
   (cilli, dora) = (cast.add("cilli", [:chainsaw, :trailer], [:chainsaw]), cast.add("dora", [], []))
-  for untrained in [copy cast.anna, copy dora] {
+  emil = newcomer(cast, "emil")
+  for untrained in [copy cast.anna, copy dora, copy emil] {
     untrained.client.send(Server.training.submit(:chainsaw, "Module A"))
   }
 
   Town {
-    neighbors: [cast.anna, cast.beni, cilli, dora],
+    neighbors: [cast.anna, cast.beni, cilli, dora, emil],
     plot_ids: [cast.plot_id, cast.forester.send(Server.plots.add(birches))],
     cast,
   }
@@ -150,7 +180,9 @@ fn propose(edit town: Town, edit forest: Forest, trip: Trip) {
     town.ids.push(town.client(trip.proposer).send(call))
     forest.trips.push(trip)
   } else {
-    expect town.client(trip.proposer).send(call) fails e and e.kind is :invalid | :signed_out
+    is_waiting = not forest.persons[Int(trip.proposer)].is_admitted
+    expect town.client(trip.proposer).send(call) fails e
+      and (e.kind is :invalid | :signed_out or (is_waiting and e.kind is :forbidden))
   }
 }
 
@@ -169,10 +201,25 @@ fn step(town: Town, edit forest: Forest, drawn: Place, action: Action) {
 
   if forest.stepped(place, action) is some(changed) {
     expect reply.status() == 200
-    forest.trips[place] = changed
+    forest.set_trip(place, changed)
   } else {
     expect reply.status() is 400 | 401 | 403
   }
+}
+
+// Reports one of the voided approvals, which may have been reported already.
+fn report_voided_day(town: Town, edit forest: Forest, drawn: Place) {
+  voided =
+    List.filled_by(forest.approvals.size, at => at).filter(at => forest.approvals[at].is_voided)
+  if voided.is_empty() { return }
+
+  at = voided[drawn % voided.size]
+  approval = copy forest.approvals[at]
+  earlier = forest.approvals[..at].count(it => it.place == approval.place)
+  call = Server.reports.report_voided_day(town.ids[approval.place], earlier, 2)
+  expect town.cast.forester.post_call(call).status()
+    == if approval.hauled is none { 200 } else { 403 }
+  forest.approvals[at].hauled = 2
 }
 
 fn act(edit town: Town, edit forest: Forest, action: Action) {
@@ -185,6 +232,15 @@ fn act(edit town: Town, edit forest: Forest, action: Action) {
       | :change_day(place, _, _)
       | :call_off(place)
       | :report_back(place) => step(town, edit forest, place, action)
+    :report_voided_day(drawn) => report_voided_day(town, edit forest, drawn)
+    :admit_emil => {
+      edit emil = forest.persons[Int(Who.emil)]
+      seen = Seen.of(Applicant { id: town.neighbors[Int(Who.emil)].id, name: "emil" })
+      is_waiting = not emil.is_admitted and not emil.is_disabled
+      expect forester.post_call(Server.admission.admit(seen)).status()
+        == if is_waiting { 200 } else { 400 }
+      if is_waiting { emil.is_admitted = true }
+    }
     :set_tools(who, has_saw, has_trailer) => if not forest.persons[Int(who)].is_disabled {
       tools = [Tool.chainsaw, :trailer].filter(tool => if tool is :chainsaw {
         has_saw
@@ -200,14 +256,15 @@ fn act(edit town: Town, edit forest: Forest, action: Action) {
       seen = Seen.of(
         forester.send(Server.training.to_review()).first_where(it => it.name == who.name) else never
       )
-      forester.send(
+      reply = forester.post_call(
         if person.is_trained {
           Server.training.refuse(seen, "Forged")
         } else {
           Server.training.verify(seen)
         }
       )
-      person.is_trained = not person.is_trained
+      expect reply.status() == if person.is_admitted { 200 } else { 400 }
+      if person.is_admitted { person.is_trained = not person.is_trained }
     }
     :toggle_disabled(who) => {
       edit person = forest.persons[Int(who)]
@@ -235,19 +292,39 @@ fn expect_agreement(town: Town, forest: Forest) {
     shown = listed.first_where(it => it.terms.id == town.ids[place]) else never
     expect (shown.terms.status, shown.terms.day) == (trip.status, march(trip.day))
     expect shown.proposer == trip.proposer.name and shown.partner == trip.partner.name
+
+    var on_desk = shown.unreported.map(it => (it.day, it.stage is :overdue))
+    if shown.steps.has(:report_back) { on_desk.push((shown.terms.day, shown.stage is :overdue)) }
+    due = forest.approvals.filter(
+      it => it.place == place and it.day <= forest.today and it.hauled is none
+    )
+    expect on_desk == due.map(it => (march(it.day), it.day < forest.today))
   }
+}
+
+fn expect_wood(town: Town, forest: Forest, wood: Wood) {
+  taken =
+    forest.approvals.filter(it => forest.trips[it.place].wood == wood).sum(it => it.hauled else 0)
+  plot = town.cast.forester.send(Server.plots.one(town.plot_ids[Int(wood)]))
+  expect plot.steres_left == max(0, 10 - taken)
 }
 
 fn expect_suggestions(town: Town, forest: Forest, asker: Who, wood: Wood) {
   if forest.persons[Int(asker)].is_disabled { return }
   search = town.client(asker).send(Server.partners.search(town.plot_ids[Int(wood)]))
-  expect (search is none) == forest.is_closed[Int(wood)]
+  expect (search is none)
+    == (forest.is_closed[Int(wood)] or not forest.persons[Int(asker)].is_admitted)
   expect (search?.partners else []).map(it => copy it.name) == forest.suggested_to(asker, wood)
 }
 
-// Chance seldom gets an outing this far, so each run starts with one at each stage.
+// Chance seldom gets an outing this far, so each run starts with one at each stage, and with a
+// voided day.
 const opening: List<Action> = [
   :propose(:anna, :beni, :beeches, 1),
+  :accept(0),
+  :approve(0),
+  :change_day(0, true, 3),
+  :change_day(0, true, 1),
   :accept(0),
   :approve(0),
   :propose(:cilli, :dora, :beeches, 2),
@@ -265,6 +342,7 @@ test "the server agrees with a plain model of the rules" (actions: Actions) with
       expect_agreement(town, forest)
     }
 
+    for wood in Wood.all { expect_wood(town, forest, wood) }
     for asker in Who.all {
       for wood in Wood.all { expect_suggestions(town, forest, asker, wood) }
     }
