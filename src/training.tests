@@ -2,6 +2,7 @@ import test_tabs { css }
 import server/scenarios
 import ./account { joined, signed_in }
 import ./admission { admitted }
+import ./fixtures { Cast }
 import ./main { play }
 import ./people { invited }
 
@@ -86,5 +87,21 @@ test "a certificate is refused, corrected, verified and revoked, and its owner s
     expect scenarios.becomes_true(15s, () => anna.texts(css(".courses .badge")) == ["Not accepted"])
     anna.click("Withdraw Winch training")
     expect anna.is_visible("Add Winch training")
+  })
+}
+
+test "training that was taken back doesn't come back as new" with test_tabs {
+  play(() => {
+    cast = Cast()
+    cast.forester.send(Server.training.refuse(cast.beni.certificate(:chainsaw), "Forged"))
+    cast.beni.client.send(Server.training.withdraw(:chainsaw))
+    cast.beni.client.send(Server.training.submit(:chainsaw, "Kelheim, 2025"))
+    expect cast.beni.certificate(:chainsaw).value.standing is :waiting
+
+    desk = invited("deputy", :forester).0.open_tab("/")
+    expect desk.texts(css(".stats dd"))[3] == "1" and desk.screen().contains("Forged")
+    desk.click("Verify beni's chainsaw training")
+    desk.click("Training")
+    expect desk.texts(css("td .badge")) == ["Verified"] and not desk.screen().contains("Forged")
   })
 }
