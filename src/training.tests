@@ -105,3 +105,48 @@ test "training that was taken back doesn't come back as new" with test_tabs {
     expect desk.texts(css("td .badge")) == ["Verified"] and not desk.screen().contains("Forged")
   })
 }
+
+type Deed = send | withdraw | refuse | verify
+
+test "a forester sees just the latest refusal of a certificate, until it's verified"
+    with test_tabs {
+  set_time_limit(2m)
+  deeds = [Deed.refuse, each(Deed.all), each(Deed.all), each(Deed.all)]
+  play(() => {
+    cast = Cast()
+    (forester, beni) = (cast.forester, cast.beni.client)
+    beni.send(Server.training.submit(:winch, "Never refused"))
+    var is_sent = true, is_verified = true
+    var latest: Int? = none
+    for number, deed in deeds {
+      match deed {
+        :send if not is_verified => {
+          beni.send(Server.training.submit(:chainsaw, "Kelheim"))
+          is_sent = true
+        }
+        :withdraw if not is_verified => {
+          beni.send(Server.training.withdraw(:chainsaw))
+          is_sent = false
+        }
+        :refuse if is_sent => {
+          forester.send(Server.training.refuse(cast.beni.certificate(:chainsaw), "Fault {number}"))
+          is_verified = false
+          latest = number
+        }
+        :verify if is_sent => {
+          forester.send(Server.training.verify(cast.beni.certificate(:chainsaw)))
+          is_verified = true
+          latest = none
+        }
+        else => {}
+      }
+    }
+
+    rows = forester.open_tab("/training").texts(css("tbody tr"))
+    expect rows.size == if is_sent { 2 } else { 1 }
+    for number in 0..deeds.size {
+      expect rows.count(row => row.contains("Fault {number}"))
+        == if is_sent and latest == number { 1 } else { 0 }
+    }
+  })
+}
