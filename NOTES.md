@@ -1,7 +1,7 @@
 # Notes
 
 ## Open questions
-- **Should training that was taken back leave a trace?** Here the resident can send the same certificate again, and it shows as new, without the forester's reason.
+There are none.
 
 ## Rules that always hold
 1. Nobody is approved to work alone. An outing is always two different residents.
@@ -54,4 +54,5 @@
 - A cancelled outing doesn't come back when a tool is listed again or a plot reopens.
 - Proposals, agreements, approvals and cancellations are mailed to the pair, apart from whoever made them, and agreements to the foresters too, once they've accepted their invitation and for as long as they're foresters. An automatic cancellation goes to both. If an agreed outing is moved, the mail says that its old day is off. Messages and decisions on training aren't mailed.
 - An outing takes messages and new days until it's over, or its history has 300 entries. It can then still be agreed, approved, reported or called off.
+- A forester who checks a certificate sees the reason for the latest refusal or taking back of that resident's course, even if it was withdrawn and sent again. Verifying clears that. No other resident sees it.
 - Verified training doesn't expire, and can't be changed or withdrawn by its owner.

@@ -149,13 +149,10 @@ fn have_agreed(db: State, one_id: Str, other_id: Str) -> Bool {
 
 // ## Training
 
-pub fn certificate(db: State, user: User, resident_id: Str, course: Course) -> Certificate {
-  if db.certificates.get((resident_id, course.name)) is some(stored)
-      and read_personal(user, stored) is some(found) {
-    return found
-  }
-
-  fail calls.not_found("That certificate has been withdrawn.")
+// This includes one that's withdrawn.
+pub fn certificate(db: State, user: User, resident_id: Str, course: Course) -> Certificate? {
+  stored = try db.certificates.get((resident_id, course.name))
+  copy try read_personal(user, stored)
 }
 
 pub fn check_may_verify(tx: Tx, resident_id: Str) {

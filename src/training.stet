@@ -26,7 +26,7 @@ pub data Training {
   evidence: Evidence,
   sent: Moment,
   standing: Standing,
-  refusal: Text?,
+  latest_refusal: Text?,  // A refusal or a taking back counts until the training is verified.
 }
 
 pub Training is fields.Fields
@@ -43,7 +43,7 @@ fn shown(db: State, resident_id: Str, saved: Certificate) -> Training {
       db.resident(resident_id).verified.has(saved.course),
       saved.refusal is not none,
     ),
-    refusal: saved.refusal,
+    latest_refusal: saved.latest_refusal(),
   }
 }
 
@@ -67,7 +67,10 @@ export query to_review(user: User, db: State) -> List<Training> {
 }
 
 fn readable(db: State, user: User, rows: [Private<Certificate>]) -> List<Training> {
-  rows.filter_map(stored => shown(db, stored.owner, try access.read_personal(user, stored)))
+  rows.filter_map(stored => {
+    saved = try access.read_personal(user, stored)
+    if saved.is_withdrawn { none } else { shown(db, stored.owner, saved) }
+  })
 }
 
 export mutation submit(
@@ -78,13 +81,20 @@ export mutation submit(
   evidence: Evidence,
 ) {
   check_unverified(db, user, course)
-  certificate = Certificate { course, evidence, sent: tx.now }
+  earlier_refusal = access.certificate(db, user, user.id, course)?.latest_refusal()
+  certificate = Certificate { course, evidence, sent: tx.now, earlier_refusal }
   db.certificates.put((user.id, course.name), Private(user.id, certificate))
 }
 
 export mutation withdraw(user: User, edit db: State, course: Course) {
   check_unverified(db, user, course)
-  db.certificates.remove((user.id, course.name))
+  saved = access.certificate(db, user, user.id, course) else return
+  if saved.latest_refusal() is none {
+    db.certificates.remove((user.id, course.name))
+  } else {
+    withdrawn = Certificate { ..saved, is_withdrawn: true }
+    db.certificates.put((user.id, course.name), Private(user.id, withdrawn))
+  }
 }
 
 fn check_unverified(db: State, user: User, course: Course) {
@@ -112,11 +122,15 @@ export mutation refuse(
 fn review(user: User, edit db: State, edit tx: Tx, seen: Seen<Training>, refusal: Text?) {
   (resident_id, course) = (seen.value.resident_id, seen.value.course)
   access.check_may_verify(tx, resident_id)
-  saved = access.certificate(db, user, resident_id, course)
+  withdrawn = calls.not_found("That certificate has been withdrawn.")
+  saved = access.certificate(db, user, resident_id, course) else fail withdrawn
+  if saved.is_withdrawn { fail withdrawn }
+
   seen.check_unchanged(shown(db, resident_id, saved))
   db.certificates.put((resident_id, course.name), Private(resident_id, Certificate {
     ..saved,
     refusal,
+    earlier_refusal: none,
   }))
 
   var reviewed = db.resident(resident_id)

@@ -150,3 +150,18 @@ test "a forester sees just the latest refusal of a certificate, until it's verif
     }
   })
 }
+
+test "a refused certificate that's withdrawn can't be verified, and no neighbor is shown why" {
+  play(() => {
+    cast = Cast()
+    cast.forester.send(Server.training.refuse(cast.beni.certificate(:chainsaw), "Forged"))
+    refused = cast.beni.certificate(:chainsaw)
+    expect cast.anna.client.send(Server.training.mine()).is_empty()
+    expect cast.anna.client.send(Server.training.to_review()) fails e and e.kind is :forbidden
+
+    cast.beni.client.send(Server.training.withdraw(:chainsaw))
+    expect cast.beni.client.send(Server.training.mine()).is_empty()
+    expect cast.forester.send(Server.training.verify(refused)) fails e
+      and e.message == "That certificate has been withdrawn."
+  })
+}

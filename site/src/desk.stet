@@ -3,7 +3,7 @@ import ../../src/admission
 import ../../src/outings { ListedOuting }
 import ../../src/training { Training }
 import ./outing_parts { OutingGroup, due_days, own_days }
-import ./training_screen { ReviewButtons }
+import ./training_screen { LatestRefusal, ReviewButtons }
 import ./waiting_list { WaitingList }
 
 pub view Desk(all: [ListedOuting]) {
@@ -54,6 +54,7 @@ view Unchecked(certificates: [Training]) {
           <div class="stack" style.--gap="0.4rem">
             <strong>{sent.name}</strong>
             <p class="prose">"{sent.course.label}: " <span class="muted">{sent.evidence}</span></p>
+            <LatestRefusal sent={sent}/>
             <ReviewButtons sent={sent}/>
           </div>
         </li>

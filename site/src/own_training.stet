@@ -37,7 +37,7 @@ view CourseRow(course: Course, sent: Training?) {
       </div>
       if sent is some(certificate) {
         <p class="muted prose">{certificate.evidence}</p>
-        if certificate.refusal is some(reason) {
+        if certificate.standing is :refused and certificate.latest_refusal is some(reason) {
           <p class="prose">"The forester says: {reason}"</p>
         }
         if certificate.standing is not :verified {

@@ -34,7 +34,7 @@ view TrainingScreen() at "/training" in Shell {
       match field {
         "name" => <strong>{row.name}</strong>
         "course" => "{row.course.label}"
-        "evidence" => "{row.evidence}"
+        "evidence" => <div>"{row.evidence}"<LatestRefusal sent={row}/></div>
         "standing" => <StandingBadge standing={row.standing}/>
         else => <ReviewButtons sent={row}/>
       }
@@ -51,6 +51,12 @@ pub view StandingBadge(standing: Standing) {
   >
     {standing.label}
   </span>
+}
+
+pub view LatestRefusal(sent: Training) {
+  reason = sent.latest_refusal else return
+
+  <p class="danger prose">"Last refused or taken back: {reason}"</p>
 }
 
 pub view ReviewButtons(sent: Training) {

@@ -63,4 +63,15 @@ pub type Reason = Text
   where not it.is_blank() and it.char_count() <= 300, "Give a reason of up to 300 characters."
 
 // What a resident has told the forester about a course. `Resident.verified` says whether it counts.
-pub data Certificate { course: Course, evidence: Evidence, sent: Moment, refusal: Text? = none }
+pub data Certificate {
+  course: Course,
+  evidence: Evidence,
+  sent: Moment,
+  refusal: Text? = none,
+  earlier_refusal: Text? = none,  // from before it was sent again
+  is_withdrawn: Bool = false,     // It's only kept for its latest refusal.
+}
+
+pub fn Certificate.latest_refusal(self) -> Text? {
+  if @refusal is none { @earlier_refusal } else { @refusal }
+}
