@@ -338,9 +338,9 @@ pub fn histories_are_short(before: State, after: State) -> Bool {
 fn moves_on(before: State, after: State, id: Str) -> Bool {
   reports_voided_day(before, after, id)
     or (before.outings.get(id) is some(earlier)
-    and after.outings.get(id) is some(later)
-    and later.status != earlier.status
-    and later.status is not :proposed)
+      and after.outings.get(id) is some(later)
+      and later.status != earlier.status
+      and later.status is not :proposed)
 }
 
 // Every mail about an outing comes with an entry, so this limits the mail as well as the rows.
@@ -384,12 +384,13 @@ pub fn voided_days_are_reported_once(before: State, after: State, tx: Tx) -> Boo
   after.voided_days.all_changes(before.voided_days, (id, _, _) => {
     outing = after.outings.get(id) else return false
     newly_voided(before, after, tx, id) is not none
-      or ((is_by_forester(tx) or outing.includes(tx.user_id)) and reports_voided_day(before, after, id))
+      or ((is_by_forester(tx) or outing.includes(tx.user_id))
+        and reports_voided_day(before, after, id))
   })
 }
 
 // A day that had no report gets one, and the outing's other voided days stay as they were.
-fn reports_voided_day(before: State, after: State, id: Str) -> Bool {
+pub fn reports_voided_day(before: State, after: State, id: Str) -> Bool {
   (earlier, later) = (before.voided_days_of(id), after.voided_days_of(id))
   if later.size != earlier.size { return false }
 
@@ -404,6 +405,10 @@ fn reports_voided_day(before: State, after: State, id: Str) -> Bool {
 pub fn only_reports_take_wood(before: State, after: State, tx: Tx) -> Bool {
   after.outings.all_changes(before.outings, (_, was, row) => {
     outing = row else return true
-    if outing.status is :done { outing.day <= day_of(tx.now) } else { outing.hauled == (was?.hauled else 0) }
+    if outing.status is :done {
+      outing.day <= day_of(tx.now)
+    } else {
+      outing.hauled == (was?.hauled else 0)
+    }
   })
 }

@@ -10,6 +10,7 @@ import ./reports
 import ./rows/outing { Outing }
 import ./rows/plot { Plot }
 import ./rows/resident { Resident }
+import ./rows/voided_day { VoidedDay }
 import ./state { State }
 
 pub fn save_resident(edit db: State, edit tx: Tx, id: Str, resident: Resident) {
@@ -70,6 +71,21 @@ spec fn only_recorded(before: State, after: State, ids: [Text]) -> Bool {
   }
 }
 
+// Each approved day that had come, and whose outing has changed, is now voided. No other is.
+spec fn only_due_days_voided(before: State, after: State, today: Date) -> Bool {
+  every id: Text {
+    if before.outings.row(id) is some(was)
+        and was.status is :approved
+        and was.day <= today
+        and after.outings.row(id) != some(was) {
+      after.voided_days_of(id)
+        == before.voided_days_of(id) + [VoidedDay { day: was.day, how: :called_off }]
+    } else {
+      after.voided_days.row(id) == before.voided_days.row(id)
+    }
+  }
+}
+
 spec fn may_stand(db: State, id: Str, today: Date) -> Bool {
   if db.outings.row(id) is some(outing) and outing.is_coming(today) { db.is_workable(outing) }
 }
@@ -77,6 +93,7 @@ spec fn may_stand(db: State, id: Str, today: Date) -> Bool {
 fn cancel_unworkable(edit db: State, edit tx: Tx, ids: [Text]) {
   claim only_cancelled(old db, db, ids) and only_recorded(old db, db, ids)
   claim only_unworkable_changed(old db, db, day_of(tx.now))
+  claim only_due_days_voided(old db, db, day_of(tx.now))
   claim every id in ids { may_stand(db, id, day_of(tx.now)) }
 
   today = day_of(tx.now)
@@ -90,6 +107,7 @@ fn cancel_unworkable(edit db: State, edit tx: Tx, ids: [Text]) {
     }
 
     invariant only_unworkable_changed(old db, db, today)
+    invariant only_due_days_voided(old db, db, today)
     invariant every i in 0..done { may_stand(db, ids[i], today) }
 
     outing = db.outings.get(id) else panic("an outing is never removed")

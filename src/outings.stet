@@ -10,7 +10,7 @@ import ./forest_time { day_of }
 import ./obstacles
 import ./roles { Role }
 import ./rows/outing { Event, Outing, Status }
-import ./rows/voided_day { Voiding }
+import ./rows/voided_day { VoidedDay, Voiding }
 import ./state { State }
 
 // What a decision depends on. The page passes this back, and is refused if it has changed since.
@@ -50,7 +50,26 @@ spec fn may_see(db: State, user: User, id: Str) -> Bool {
     and (saved.includes(user.id) or user.role >= Role.forester.rank())
 }
 
+// The desk draws the days that can be reported, and the unreported ones.
+spec fn shows_due_days(db: State, today: Date, id: Str, shown: ListedOuting) -> Bool {
+  db.outings.row(id) is some(saved)
+    and shown.terms.id == id
+    and shown.terms.day == saved.day
+    and shown.steps.has(:report_back) == (saved.status is :approved and saved.day <= today)
+    and are_unreported(db.voided_days_of(id), shown.unreported)
+}
+
+spec fn are_unreported(voided: [VoidedDay], shown: [UnreportedDay]) -> Bool {
+  (every place in 0..voided.size {
+    if voided[place].hauled is none {
+      any it in shown { it.place == place and it.day == voided[place].day }
+    }
+  }) and (every it in shown { voided.get(it.place) is some(saved) and saved.hauled is none })
+}
+
 fn listed(db: State, user: User, today: Date, id: Str) -> ListedOuting {
+  claim if succeeds { shows_due_days(db, today, id, result) }
+
   (outing, part) = access.outing(db, id, user.id, user.role)
   stage = outing.stage(today)
   ListedOuting {
@@ -61,13 +80,17 @@ fn listed(db: State, user: User, today: Date, id: Str) -> ListedOuting {
     proposer: name_of(db, outing.proposer_id),
     partner: name_of(db, outing.partner_id),
     steps: Step.all.filter(step => access.step_refusal(step, part, stage) is none),
-    unreported: unreported(db, today, id),
+    unreported: unreported(db.voided_days_of(id), today),
   }
 }
 
-fn unreported(db: State, today: Date, id: Str) -> List<UnreportedDay> {
+fn unreported(days: [VoidedDay], today: Date) -> List<UnreportedDay> {
+  claim are_unreported(days, result)
+
   var found = List<UnreportedDay>()
-  for place, voided in db.voided_days_of(id) {
+  for place, voided in days {
+    invariant are_unreported(days[..place], found)
+
     if voided.hauled is not none { continue }
 
     stage: Stage = if voided.day < today { :overdue } else { :under_way }
@@ -81,6 +104,15 @@ fn unreported(db: State, today: Date, id: Str) -> List<UnreportedDay> {
 export query list(user: User, now: Now, db: State) -> List<ListedOuting> {
   claim if succeeds {
     every it in result { may_see(db, user, it.terms.id) }
+  }
+
+  // No day that needs a report is missing from a forester's list, or from its pair's.
+  claim if succeeds {
+    every id: Text {
+      if may_see(db, user, id) {
+        any it in result { shows_due_days(db, day_of(now), id, it) }
+      }
+    }
   }
 
   today = day_of(now)

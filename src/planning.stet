@@ -87,6 +87,8 @@ export mutation call_off(edit db: State, edit tx: Tx, seen: Seen<Terms>, reason:
 }
 
 export mutation report_back(edit db: State, edit tx: Tx, seen: Seen<Terms>, hauled: Steres) {
+  claim if succeeds { db.outings.row(seen.value.id)?.hauled == hauled }
+
   (id, outing) = (seen.value.id, outing_for(db, tx, seen, :report_back))
   db.outings.put(id, Outing { ..outing, status: :done, hauled })
   history.record(edit db, edit tx, id, :returned(hauled))

@@ -4,6 +4,7 @@ import time { Date }
 import server/backend { Tx }
 import /share/wood { Steres }
 import ./access
+import ./forest_rules { reports_voided_day }
 import ./history
 import ./rows/outing { Outing }
 import ./rows/voided_day { VoidedDay, Voiding }
@@ -25,6 +26,7 @@ export mutation report_voided_day(
   place: Int,
   hauled: Steres,
 ) {
+  claim if succeeds { reports_voided_day(old db, db, outing_id) }
   claim if succeeds {
     db.voided_days_of(outing_id).get(place)?.hauled == some(hauled)
   }

@@ -34,7 +34,10 @@ pub view Desk(all: [ListedOuting]) {
       <OutingGroup title="Not reported back" days={@overdue}/>
       <OutingGroup title="To approve" days={@to_approve} empty="No pair is waiting for you."/>
       <OutingGroup title="In the forest today" days={@out_today}/>
-      <OutingGroup title="Approved for later" days={own_days(all.filter(it => it.stage is :approved))}/>
+      <OutingGroup
+        title="Approved for later"
+        days={own_days(all.filter(it => it.stage is :approved))}
+      />
     </div>
     <div class="stack">
       if @waiting is some(waiting) { <WaitingList all={waiting}/> }

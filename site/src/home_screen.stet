@@ -32,10 +32,7 @@ view ResidentHome(me: Me, all: [ListedOuting]) {
   <div class="sided">
     <div class="stack" style.--gap="2rem">
       if not me.is_admitted { <WaitingNotice/> }
-      <OutingGroup
-        title="Tell the forester when you're back"
-        days={due_days(all)}
-      />
+      <OutingGroup title="Tell the forester when you're back" days={due_days(all)}/>
       <OutingGroup
         title="Waiting for your answer"
         days={own_days(all.filter(it => it.steps.has(:accept)))}

@@ -87,7 +87,10 @@ pub view VoidedDayReport(outing_id: Text, voided: UnreportedDay) {
     <p class="situation">
       "{@day} was {voided.how.label.lower_ascii()}, and nobody has reported that both are back."
     </p>
-    <form class="report" on.submit={await Server.reports.report_voided_day(outing_id, voided.place, form)}>
+    <form
+      class="report"
+      on.submit={await Server.reports.report_voided_day(outing_id, voided.place, form)}
+    >
       <Field label="Ster taken home on {@day}" name="hauled" inputmode="numeric" required/>
       <button class="primary">"Both are back from {@day}"</button>
     </form>

@@ -27,7 +27,8 @@ fn describe(line: Line) -> Text {
     :called_off(reason) => "{line.author} called it off: {reason}"
     :lapsed(reason) => "Cancelled automatically. {reason}"
     :returned(hauled) => "{line.author} reported both back, with {hauled} Ster."
-    :returned_from(day, hauled) => "{line.author} reported both back from {day_text(day)}, with {hauled} Ster."
+    :returned_from(day, hauled) =>
+      "{line.author} reported both back from {day_text(day)}, with {hauled} Ster."
     :wrote(_) => "{line.author} wrote:"
   }
 }

@@ -22,7 +22,9 @@ view OutingScreen(id: Text) at "/outings/{id}" in Shell {
   </header>
   <div class="sided">
     <div class="stack" style.--gap="2rem">
-      for voided in @outing.unreported key voided.place { <VoidedDayReport outing_id={id} voided={voided}/> }
+      for voided in @outing.unreported key voided.place {
+        <VoidedDayReport outing_id={id} voided={voided}/>
+      }
       <NextStep details={@details}/>
       <History lines={@details.history}/>
       if not @outing.steps.is_empty() { <MessageForm outing_id={id}/> }

@@ -4,8 +4,8 @@ import time { Date }
 import /share/wood { Steres }
 
 pub table Voiding | label: Str {
-  called_off | "Called off"
-  moved | "Moved"
+  called_off      | "Called off"
+  moved           | "Moved"
 }
 
 pub data VoidedDay {
