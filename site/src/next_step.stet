@@ -94,7 +94,7 @@ pub view VoidedDayReport(outing_id: Text, voided: UnreportedDay) {
       <Field label="Ster taken home on {@day}" name="hauled" inputmode="numeric" required/>
       <button class="primary">"Both are back from {@day}"</button>
     </form>
-    <small class="muted">"Enter 0 if they never set out."</small>
+    <small class="muted">"Enter 0 if nobody set out."</small>
   </div>
 }
 

@@ -72,7 +72,7 @@ pub view ReviewButtons(sent: Training) {
 
   <div class="row">
     if not sent.is_admitted {
-      <span class="badge">"Not admitted"</span>
+      <small class="muted">"Not admitted"</small>
     } else if sent.standing is not :verified {
       <button class="small" aria-label="Verify {@subject}" on.click={await verify()}>
         "Verify"
