@@ -16,6 +16,7 @@ import ./profiles
 import ./rows/plot { PlotDetails }
 import ./rows/resident { Profile }
 import ./training
+import ./reports
 
 // This fails if a resident can see or change what's another's, or use what's only for foresters. It
 // finds each export by itself, and those that are meant to share something are listed.
@@ -189,6 +190,9 @@ fn use_outings(user: TestClient, forester: TestClient, name: Str) -> TestClient 
 
   cast.beni.set_tools([:chainsaw, :trailer])
   user.send(Server.contact.write(cast.proposed(9), "Greetings from {name}"))
+  called_off = cast.approved(1)
+  user.send(Server.planning.call_off(cast.seen(called_off), "{name} is tired"))
+  user.send(Server.reports.report_voided_day(called_off, 0, 1))
   user.send(Server.planning.report_back(cast.seen(cast.approved(1)), 2))
   user.send(Server.planning.change_day(cast.seen(cast.proposed(6)), march(7)))
   user.send(Server.planning.call_off(cast.seen(cast.proposed(8)), "{name} is ill"))
