@@ -1,10 +1,12 @@
 # Firewood Work Partners
 
-A town forest's partner finder. The forester lists plots of felled trees and what each takes, and verifies residents' training. Residents list their tools, see who would supply everything they lack, and agree on a day. The forester approves the outing, and sees who is out today and who hasn't reported back. NOTES.md has the rules and the open questions.
+A town forest's partner finder. The forester lists plots of felled trees and what each takes, admits residents, and verifies their training. Residents list their tools, see who would supply everything they lack, and agree on a day. The forester approves the outing, and sees who is out today and who hasn't reported back. NOTES.md has the rules.
+
+**Only the forester's check keeps one person from having two accounts,** and so from being approved to work alone. The desk shows each joiner's address and marks a name that another account has, but the app can't tell who is behind either. Accounts from before admission was introduced count as admitted, so look through the list of people once.
 
     ADMIN_EMAIL=you@example.com ADMIN_PASSWORD=… stet run --watch
 
-Open http://127.0.0.1:8081, sign in with those as the forester, and list a plot. Residents create their own accounts, and `stet run` prints the mail that they'd be sent. The server starts without those settings too, but then has no forester. It takes Node 22.15 or later to watch or test.
+Open http://127.0.0.1:8081, sign in with those as the forester, and list a plot. Residents create their own accounts, which you admit at the desk, and `stet run` prints the mail that they'd be sent. The server starts without those settings too, but then has no forester. It takes Node 22.15 or later to watch or test, and Python 3 for test/upgrade.py.
 
     stet prove --thorough
     stet test --thorough --scripts
@@ -13,29 +15,36 @@ Start reading at src/matching.stet, which suggests pairs. src/state.stet has the
 
 ## What's proved and what's tested
 **Proved for every change that the server can make** (src/state.stet), and checked again as it runs:
+- Someone who gives their own new account its name, as joining does, has to wait. Only a forester admits them, and that isn't taken back. Until then they aren't put on an outing, and have no training verified.
+- Only a forester changes a name, apart from one's own while waiting.
 - An outing is two different accounts, and starts as a proposal. Whenever it's proposed, agreed or approved, each has a resident's account that isn't disabled.
 - One proposes, and only the other can agree, to that same plot and day.
 - Only a forester approves an outing, only as it was agreed, and never their own.
 - An outing is only proposed, agreed or approved if the plot is open, the day hasn't passed, and the pair has every required tool and verified course.
 - No change leaves a coming outing standing once the pair stops covering the plot, the plot closes or ends before its day, or one of the two is shut out.
+- Once an approved outing's day has come, a change either reports it or keeps it as a voided day, which needs a report of its own. No other day is kept.
+- No approval is reported twice, or before its day. Only its pair or a forester reports it, and only a report records wood, which then never changes.
 - Nobody is booked twice on one day, and a plot has one pair a day.
 - No proposal, and no suggestion of another day, gives someone an eleventh that's unanswered, or gives a pair a second open outing on one day.
-- In one day, nobody makes more than 40 requests that propose a day, or more than 300 others that add to a history without agreeing, approving or ending its outing. Only those three steps add to a history that has 300 entries.
+- In one day, nobody makes more than 40 requests that propose a day, or more than 300 others that add to a history without agreeing, approving, reporting or ending its outing. Only those four steps add to a history that has 300 entries.
 - Only a forester verifies training or takes that back, and never their own.
 - Someone only stops being a new resident by a change that they make themselves, or with verified training. That their own change has to be the saving of their kit is only tested.
-- Only a forester changes a plot, and nobody changes another's tools, details or phone number. Only its owner or a forester changes a name or a certificate.
+- Only a forester changes a plot, and nobody changes another's tools, details or phone number. Only its owner or a forester changes a certificate.
 - Only its pair or a forester changes an outing or adds to its history. Nobody rewrites that history, or changes an outing that has ended.
 
 **Proved about shutting people out:** changing a role, disabling or enabling an account and withdrawing an invitation each leave the person shut out just if they no longer have an enabled resident's account. The compiler checks that no other code does those things. The automatic cancelling never touches an outing that's workable or past.
 
-**Proved for the list that a search returns** (src/partners.stet): it has just the neighbors who are looking, aren't new or shut out, and cover the plot with the asker, by their saved tools and verified training. The pairs that tie up the fewest unneeded tools come first. A resident always gets a list for an open plot. Settling ties, listing nobody twice, the count on the list of plots and drawing the list are only tested.
+**Proved about the desk** (src/outings.stet): the list of outings that's sent to a forester, or to one of a pair, has every day of theirs that needs a report, and offers no other for one. A report saves the Ster that it was given. Drawing and counting those days, and adding up a plot's wood, are only tested. An admission at the desk only succeeds under the name that was shown. Who is on its waiting list, and which names are marked, is only tested.
+
+**Proved for the list that a search returns** (src/partners.stet): it has just the neighbors who are admitted and looking, aren't new or shut out, and cover the plot with the asker, by their saved tools and verified training. The pairs that tie up the fewest unneeded tools come first. An admitted resident always gets a list for an open plot, and someone who is waiting never does. Settling ties, listing nobody twice, the count on the list of plots and drawing the list are only tested.
 
 **Proved about private data** (src/privacy.stet and src/access.stet), for the queries that privacy.stet lists, which today are all that a resident can call:
-- No answer or refusal depends on a phone number, unless the caller is its owner, a forester, or their partner on an outing that's agreed, approved or done.
-- For a resident, none depends on a certificate, apart from the list of their own, and that has only theirs.
+- No answer or refusal depends on a phone number, unless the caller is its owner, a forester, or their partner on an outing that's agreed, approved or done, or that has a day still to be reported.
+- For a resident, none depends on a certificate or its refusals, apart from the list of their own, and that has only theirs.
 - For a resident, none depends on a message, apart from the screen of an outing of theirs. A message opens only for its pair and the foresters. That this screen shows only that outing's messages is only tested.
 - For a resident, none depends on a neighbor's tools, training, usual days or introduction, apart from a search, the list of plots, the calendar, the screen of a coming outing and the list of their own certificates. The calendar only answers about someone who can be suggested, or with whom the caller has an outing that hasn't ended, though it may have expired.
 - A resident can list and open only their own outings.
+- For someone who is waiting, none depends on a neighbor's name or kit, leaving aside their own outings and certificates and the list of plots. That list counts no partners for them.
 
 What a mutation's reply or a mail gives away is only tested, as is hiding email addresses, and that those five queries give away no more of a kit than NOTES.md says. A new query has to be added to privacy.stet by hand, though src/access.tests finds it by itself.
 
@@ -44,7 +53,7 @@ What a mutation's reply or a mail gives away is only tested, as is hiding email 
 - They're about this build's changes. They don't look at rows that an earlier build saved, so someone who already had eleven proposals keeps them until they're answered or expire.
 - They take Stet's store and accounts on trust, including who the caller is. They can't tell if two accounts are one person. Working out today's date in Bavaria is only tested.
 
-**Only tested:** the screens, and who is mailed what, including old screens, people acting at once, lost replies and restarts. So are the smaller rules in NOTES.md that aren't named above.
+**Only tested:** the screens, and who is mailed what, including old screens, people acting at once, lost replies and restarts. So are the showing of a certificate's latest refusal, the opening of the previous build's data (test/upgrade.py), and the smaller rules in NOTES.md that aren't named above.
 
 ## Stet's parts
 The page uses the starter's look, data_table, dialog, toasts, menus, relative_time, avatar and icons. Tools and courses are checkboxes and not a MultiSelect, since there are few enough to show at once. Tabs and tooltips are left out, since each list has its own screen, and a phone can't hover. The calendar and four tools' icons are drawn by hand, since there's no part for them.
