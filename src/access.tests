@@ -136,6 +136,8 @@ fn pry(cast: Cast, outsider: Neighbor, target: Neighbor) {
   _ = outsider.client.send(Server.calendar.choices(cast.plot_id, target.id))
   _ = outsider.client.send(Server.contact.set_phone(Edit.of("", "0171 111")))
   _ = cast.propose(outsider, target, 7)
+  name = outsider.client.send(Server.account.me()).name
+  _ = outsider.client.post_call(Server.account.rename(Edit.of(name, "Ann")))
   _ = invited("guest")  // A visitor chooses a password.
 }
 
@@ -155,10 +157,14 @@ fn set_up_users(name: Str) -> Customer {
 
   // A forester is mailed about everyone's outings, so their address mustn't have one user's name.
   (leaver, leaver_id) = invited("deputy-{name.first_bytes(1)}", :forester)
+
+  // Only someone who is waiting can change their own name.
+  joiner = joined("new-{name}")
+  _ = joiner.send(Server.account.rename(Edit.of("new-{name}", "Waiting {name}")))
   partner = use_outings(user, forester, name)
   use_training(user, forester, name)
   Customer {
-    people: [user, partner],
+    people: [user, partner, joiner],
     staff: [copy forester],  // They may see every user's data.
     staff_only: only_for_foresters,
     refused: [(signed_out, "/_calls/account/me")],
