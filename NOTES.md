@@ -1,12 +1,12 @@
 # Notes
 
 ## Open questions
-There are none.
+1. May a forester correct the report of an outing that they went on as a resident? For now another forester has to, since it's their own bill, just as nobody approves their own outing.
 
 ## Rules that always hold
 1. Nobody is approved to work alone. An outing is always two different residents.
-2. Nobody is signed up without agreeing. One proposes a plot and a day, and only the other can accept.
-3. Only a forester approves an outing, only as the two agreed it, and never their own.
+2. Nobody is signed up without agreeing. One proposes a plot, a day and shares, and only the other can accept.
+3. Only a forester approves an outing, only with the day, shares and price that both agreed to, and never their own.
 4. Only a forester marks training as verified or takes that back, and never their own. Training counts for nothing until it's verified.
 5. A suggested pair covers every requirement of the plot between them.
 6. Pairs that tie up the fewest unneeded tools are listed first.
@@ -17,13 +17,14 @@ There are none.
 11. Nobody is suggested, put on an outing or has training verified until a forester has admitted them. Admission isn't taken back.
 12. Once someone is admitted, only a forester changes their name. Foresters can change their own.
 13. Once an approved outing's day has come, only a report takes that day off the forester's desk.
-14. No approval is reported twice, and a report's wood comes off the plot exactly once.
+14. No approval is reported twice. A report's latest figures count exactly once, on its plot and in the book, and only a forester changes them.
+15. Nothing is agreed or approved that leaves a plot holding more wood than it has left.
 
 ## Who may see and do what
 - **A visitor** can join, sign in and reset a password, and sees nothing else.
 - **Someone who has joined by themselves** waits to be admitted. They can see the plots, give their details and tools, and send certificates. They see nothing of any neighbor, not even a count, aren't counted themselves, and can't propose or be asked.
-- **An admitted resident** sees the plots, and the name, tools, verified training, usual days and introduction of neighbors who are looking for a partner. While an outing is still to come, its pair see which of them has each thing that the plot takes. They see only their own outings, though the calendar shows on which days a plot or a possible partner is booked.
-- **A forester** sees everyone and every outing, with its messages. They admit people, invite them, rename them, disable them and make other foresters. They don't go on outings.
+- **An admitted resident** sees the plots, and the name, tools, verified training, usual days and introduction of neighbors who are looking for a partner. While an outing is still to come, its pair see which of them has each thing that the plot takes. They see only their own outings, with their shares and reports, and their own lines of the wood book. The calendar shows on which days a plot or a possible partner is booked, and a plot how much wood is left and free.
+- **A forester** sees everyone, every outing with its messages, and the whole wood book. They admit people, invite them, rename them, disable them and make other foresters. They don't go on outings.
 - A phone number is seen by its owner, the foresters, and the partner on an outing that's agreed, approved or done, or that has a day still to be reported.
 - What a resident writes about a certificate is seen only by them and the foresters. Email addresses are seen only by foresters.
 
@@ -41,18 +42,30 @@ There are none.
 - One of a pair may bring a tool, and the other the training for it.
 - An unneeded tool is any that the two have listed, beyond one of each that the plot requires. So a second trailer counts, even on a plot that needs one. Training never counts.
 - Pairs that tie are ordered by how many usual days they share, and then by name, whatever its case or accents. Usual days never stop a proposal.
-- A resident can have ten proposals unanswered, and can't propose the same day to the same person twice. Suggesting another day counts as a proposal.
-- Anyone can make 40 proposals and write 300 messages a day. Accepting, approving, reporting and calling off have no limit.
+- A resident can have ten proposals unanswered, and can't propose the same day to the same person twice. Suggesting another day or other shares counts as a proposal.
+- Anyone can make 40 proposals and write 300 messages a day. Accepting, approving, reporting, correcting and calling off have no limit.
 - An agreement holds the plot for its day before it's approved, and a pair may hold any number of days.
-- Suggesting another day starts over: the other has to agree again, and the forester to approve again.
+- Suggesting another day or other shares starts over: the other has to agree again, and the forester to approve again. Once an approved day has come, other shares need another day too. A new price alone isn't something to suggest.
 - Either of the pair, or a forester, can call an outing off, and has to give a reason.
 - An outing that isn't approved by the end of its day expires, and lasts until it's called off, which either of the two can do. Until then either can write, suggest another day, and see the other's booked and shared usual days, even if the other never answered and has stopped looking. If it was agreed, they still see each other's phone number, including a new one, as they do for good after an outing that's done.
 - An approved outing is "not reported back" from the next day, until one of the pair or a forester reports.
 - If an approved outing is cancelled or moved on or after its day, by anyone or automatically, that day still needs a report, of 0 Ster if they never set out. Until then it stays on the desk, in its counts and on the pair's first screens, marked as called off or moved. It approves nothing and books nothing, and a moved outing goes on separately. Outings that were cancelled or moved before this rule was introduced need no report.
 - Each approval whose day has come needs its own report. So a pair that's approved twice for one day is on the desk twice, and counted twice.
-- A report gives the wood taken in whole Ster, and can't be corrected. That comes off the plot's total. Only the forester closes a plot, even an empty one.
 - A cancelled outing doesn't come back when a tool is listed again or a plot reopens.
-- Proposals, agreements, approvals and cancellations are mailed to the pair, apart from whoever made them, and agreements to the foresters too, once they've accepted their invitation and for as long as they're foresters. An automatic cancellation goes to both. If an agreed outing is moved, the mail says that its old day is off. Messages and decisions on training aren't mailed.
-- An outing takes messages and new days until it's over, or its history has 300 entries. It can then still be agreed, approved, reported or called off.
+- Proposals, agreements, approvals and cancellations are mailed to the pair, apart from whoever made them, and agreements to the foresters too, once they've accepted their invitation and for as long as they're foresters. An automatic cancellation goes to both. Those about proposals, agreements and approvals give the shares and the price. If an agreed outing starts over, even on the same day, the mail says that the old plan is off. Messages and decisions on training aren't mailed.
+- An outing takes messages and suggestions until it's over, or its history has 300 entries. It can then still be agreed, approved, reported, corrected or called off.
 - A forester who checks a certificate sees the reason for the latest refusal or taking back of that resident's course, even if it was withdrawn and sent again. Verifying clears that. No other resident sees it.
 - Verified training doesn't expire, and can't be changed or withdrawn by its owner.
+
+### Wood and money
+- A plot has a price per Ster, from €0.00 to €999.99. Every proposal takes the plot's price, and is refused if that has changed since it was shown. Later changes of price leave it alone.
+- A proposal gives each of the two a share in whole Ster. One may be 0, but not both.
+- A proposal holds no wood. An agreement holds its shares until it's reported, ends, expires or starts over. An approved day that has come holds them until its report, even if it's cancelled or moved.
+- What's left of a plot is its amount less its reports, and what's free is that less what's held. Neither goes below 0. A plot with none free is marked, and isn't offered on a resident's first screen. Only the forester closes a plot, even an empty one.
+- Proposing or accepting more than is free is refused, saying how much is. A suggestion counts all that its outing holds as free, including for earlier days that are still to be reported. Accepting doesn't.
+- A report, a correction or a lower amount can leave less than is held, which cancels nothing. The desk lists such a plot as short, even if it's closed, and nothing on it is agreed or approved. Only foresters see by how much.
+- A report gives what each of the two took, from 0 to 999 Ster, whatever their shares. It's mailed to each of them who didn't make it.
+- A forester corrects a report with a reason, as often as needed. That's refused if it has been corrected since it was shown, even back to the same figures, or if it would change nothing. The history has the old and new figures and the reason, and the pair are mailed. It reopens nothing.
+- A mail about a report or a correction has the figures that it gave, even if they've been corrected by the time that it's sent.
+- The wood book has the days worked between two dates, both included, at the price that was approved for each. A date that's left blank sets no limit. Residents come by name, including those who no longer take part, and their lines earliest first. Lines of 0 Ster are left out, and so is a resident who has no other.
+- Plots and outings from before prices were introduced are at €0.00. Those outings hold nothing, and go on without shares unless they start over. An earlier report comes off its plot, and until it's corrected it's in the forester's book as "not divided", and in no resident's.
