@@ -21,7 +21,7 @@ pub fn march(day: Int) -> Date { Date.of(2027, 3, day) else panic("March has no 
 
 pub fn beeches() -> PlotDetails {
   needs = Kit { tools: [:chainsaw, :trailer], courses: [:chainsaw] }
-  PlotDetails { name: "Buchenhang", steres: 10, last_day: march(31), needs }
+  PlotDetails { name: "Buchenhang", steres: 10, last_day: march(31), needs, price: 32.50 }
 }
 
 pub data Neighbor { id: Text, client: TestClient }

@@ -22,6 +22,8 @@ test "the forester lists a plot, edits it and closes it" with test_tabs {
     tab.type("Name", "Eichenschlag")
     tab.type("Wood", "Oak")
     tab.type("Total amount in Ster", "12")
+    expect tab.value("Price per Ster in €") == ""
+    tab.type("Price per Ster in €", "40")
     tab.type("Last day to work", "2027-02-28")
     for need in ["Winch", "Trailer", "Chainsaw training"] { tab.click(need) }
     tab.click("List it")
@@ -29,6 +31,7 @@ test "the forester lists a plot, edits it and closes it" with test_tabs {
     tab.type("Last day to work", "2027-03-31")
     tab.click("List it")
     expect tab.is_visible("Oak · 12 Ster left · until Mar 31, 2027")
+    expect tab.has_text(css(".supply"), "€40.00 per Ster")
     expect tab.texts(css(".needs strong")) == ["Trailer", "Winch", "Chainsaw training"]
 
     tab.click("Edit plot")
@@ -38,6 +41,27 @@ test "the forester lists a plot, edits it and closes it" with test_tabs {
     tab.click("Close plot")
     tab.click("Close it")
     expect tab.is_visible("Closed") and tab.is_visible("Reopen plot")
+  })
+}
+
+test "a price is whole cents from €0.00 to €999.99, and residents see it" with test_tabs {
+  (typed, shown) = each(
+    ("0", "0.00"),
+    ("35.1", "35.10"),
+    ("999.99", "999.99"),
+    ("1000", "32.50"),
+    ("-0.01", "32.50"),
+    ("1.005", "32.50"),
+    ("", "32.50"),
+  )
+  play(() => {
+    forester = signed_in("forester")
+    tab = forester.open_tab("/plots/{forester.send(Server.plots.add(beeches()))}")
+    tab.click("Edit plot")
+    tab.type("Price per Ster in €", typed)
+    tab.click("Save")
+    expect tab.count(css(".field-error")) == if shown == "32.50" { 1 } else { 0 }
+    expect joined("anna").open_tab("/plots").has_text(css(".supply"), "€{shown} per Ster")
   })
 }
 

@@ -9,7 +9,8 @@ import ./kit_parts { CourseBoxes, ToolBoxes }
 import ./layout { Field }
 
 pub view NewPlotDialog(on.close) {
-  var draft = Draft<PlotDetails>.blank()
+  // The price's default is for plots from before there were prices, and not for a new one.
+  var draft = Draft<PlotDetails>.blank().preset((edit new) => editing.enter(edit new.price, ""))
 
   <dialog.Dialog class="roomy" aria-label="New plot" on.close={on.close()}>
     <form
@@ -44,7 +45,7 @@ pub view EditPlotDialog(listed: ListedPlot, on.close) {
     >
       <h2>"Edit {listed.details.name}"</h2>
       <PlotFields details={edit @draft}/>
-      <p class="muted">"Any coming outing that no longer fits the plot will be cancelled."</p>
+      <p class="muted">"Any coming outing that no longer fits the plot will be cancelled. A new price only applies to later proposals."</p>
       <footer>
         <button type="button" on.click={on.close()}>"Cancel"</button>
         <button class="primary">"Save"</button>
@@ -65,6 +66,7 @@ view PlotFields(edit details: Draft<PlotDetails>) {
       </label>
     </div>
     <Field label="Total amount in Ster" inputmode="numeric" value={edit @details.steres} required/>
+    <Field label="Price per Ster in €" inputmode="decimal" value={edit @details.price} required/>
     <Field label="Last day to work" type="date" value={edit @details.last_day} required/>
   </div>
   <label>"Directions and hazards" <textarea value={edit @details.directions}></textarea></label>

@@ -9,7 +9,7 @@ import ./layout { Shell }
 import ./outing_parts { OutingGroup, own_days }
 import ./partner_list { PartnerList }
 import ./plot_forms { EditPlotDialog }
-import ./plots_screen { summary }
+import ./plots_screen { Supply, summary }
 import ./woodpile { Woodpile }
 
 view PlotScreen(id: Text) at "/plots/{id}" in Shell {
@@ -21,7 +21,7 @@ view PlotScreen(id: Text) at "/plots/{id}" in Shell {
 
   <title>{@plot.details.name}</title>
   <header>
-    <hgroup><h1>{@plot.details.name}</h1><p>{summary(@plot)}</p></hgroup>
+    <hgroup><h1>{@plot.details.name}</h1><p>{summary(@plot)}</p><Supply plot={@plot}/></hgroup>
     if not @plot.is_open {
       <span class="badge warning">
         if @plot.is_closed { "Closed" } else { "Past its last day" }

@@ -1,5 +1,6 @@
 // Every plot in the forest.
 import locale
+import ../../share/wood { price_text }
 import ../../src/account
 import ../../src/plots { Fit, ListedPlot }
 import ./kit_parts { Chips }
@@ -52,6 +53,7 @@ view PlotCard(plot: ListedPlot, fit: Fit? = none) {
         <h3><a href="/plots/{plot.id}">{plot.details.name}</a></h3>
         <p>{summary(plot)}</p>
       </hgroup>
+      <Supply plot={plot}/>
       <Chips items={plot.details.needs.items()} marked={fit?.brought else []} mark="you have this"/>
       if fit?.partner_count is some(count) {
         <p class="status" class.success={count > 0}>
@@ -65,6 +67,8 @@ view PlotCard(plot: ListedPlot, fit: Fit? = none) {
     </div>
   </article>
 }
+
+pub view Supply(plot: ListedPlot) { <p class="supply">{price_text(plot.details.price)}</p> }
 
 pub fn summary(plot: ListedPlot) -> Text {
   details = plot.details

@@ -1,7 +1,7 @@
 // A plot of felled trees, as it's saved. A form shows the message that follows each `where`.
 import time { Date }
 import /share/kit { Kit }
-import /share/wood { Species, Steres }
+import /share/wood { Price, Species, Steres }
 
 pub type PlotName = Text
   where not it.is_blank() and it.char_count() <= 60, "Enter a name of up to 60 characters."
@@ -16,6 +16,7 @@ pub data PlotDetails {
   last_day: Date,
   directions: Directions = "",
   needs: Kit = Kit {},
+  price: Price = 0,
 }
 
 pub data Plot { details: PlotDetails, is_closed: Bool = false }
