@@ -15,4 +15,4 @@ pub table Stage | label: Str          | is_ahead: Bool {
 }
 
 // What can be done to an outing.
-pub type Step = accept | approve | change_day | call_off | report_back
+pub type Step = accept | approve | suggest | call_off | report_back

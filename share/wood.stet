@@ -13,6 +13,26 @@ pub table Species | label: Str {
 // A Ster is a cubic meter of stacked logs.
 pub type Steres = Int where 0 <= it <= 999, "Enter a whole number of Ster, up to 999."
 
+pub data Portion { resident_id: Text, steres: Steres }
+
+// A pair's shares, or what each of them took. It says whose each is, since the two swap their
+// places in an outing whenever the other suggests something.
+pub data Split { first: Portion, second: Portion }
+
+pub fn Split.new(first_id: Str, first: Steres, second_id: Str, second: Steres) -> Split {
+  Split {
+    first: Portion { resident_id: first_id, steres: first },
+    second: Portion { resident_id: second_id, steres: second },
+  }
+}
+
+pub fn Split.portions(self) -> List<Portion> { [@first, @second] }
+pub fn Split.total(self) -> Int { Int(@first.steres) + @second.steres }
+
+pub fn Split.is_same_as(self, other: Split) -> Bool {
+  self == other or (@first == other.second and @second == other.first)
+}
+
 pub type Euros = Decimal(2)
 
 // What one Ster costs.

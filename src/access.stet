@@ -229,17 +229,17 @@ pub fn read_entry(db: State, user: User, stored: Private<Entry>) -> read Entry? 
 // Why someone may not take a step, or none if they may. The first row that matches wins. The page's
 // buttons come from this too.
 pub table step_refusal(step: Step, part: Part, stage: Stage) -> Str? {
-  _                        | _         | :done or :declined or :rejected or :cancelled => "That outing is over."
-  :accept or :approve      | _         | :expired               => "That day has already passed."
-  :accept                  | :partner  | :proposed              => none
-  :accept                  | _         | :proposed              => "Only the person who was asked can accept."
-  :accept                  | _         | _                      => "That's already agreed."
-  :approve                 | :forester | :agreed                => none
-  :approve                 | :forester | :proposed              => "The two haven't agreed yet."
-  :approve                 | :forester | _                      => "That's already approved."
-  :approve                 | _         | _                      => "Only the forester can approve an outing."
-  :change_day              | :forester | _                      => "The pair chooses the day."
-  :change_day or :call_off | _         | _                      => none
-  :report_back             | _         | :under_way or :overdue => none
-  :report_back             | _         | _                      => "That outing hasn't begun."
+  _                     | _         | :done or :declined or :rejected or :cancelled => "That outing is over."
+  :accept or :approve   | _         | :expired               => "That day has already passed."
+  :accept               | :partner  | :proposed              => none
+  :accept               | _         | :proposed              => "Only the person who was asked can accept."
+  :accept               | _         | _                      => "That's already agreed."
+  :approve              | :forester | :agreed                => none
+  :approve              | :forester | :proposed              => "The two haven't agreed yet."
+  :approve              | :forester | _                      => "That's already approved."
+  :approve              | _         | _                      => "Only the forester can approve an outing."
+  :suggest              | :forester | _                      => "The pair chooses the day and the shares."
+  :suggest or :call_off | _         | _                      => none
+  :report_back          | _         | :under_way or :overdue => none
+  :report_back          | _         | _                      => "That outing hasn't begun."
 }

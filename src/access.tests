@@ -7,7 +7,7 @@ import ./account { joined, signed_in }
 import ./admission { newcomer }
 import ./calendar
 import ./contact
-import ./fixtures { Cast, Neighbor, beeches, march }
+import ./fixtures { Cast, Neighbor, at_price, beeches, march, offer }
 import ./main { play }
 import ./people { id_of, invited }
 import ./planning
@@ -107,7 +107,9 @@ test "a neighbor can't tell what someone has who isn't looking for a partner" wi
       () => cilli.client.post_call(Server.profiles.save(Edit.of(hidden, equipped))),
       () => cilli.client.post_call(Server.profiles.save(Edit.of(hidden, hidden))),
     )
-    _ = cast.anna.client.post_call(Server.planning.propose(cast.plot_id, cilli.id, march(6)))
+    _ = cast.anna.client.post_call(
+      Server.planning.propose(cast.plot_id, cilli.id, offer(6), at_price())
+    )
     pry(cast, cast.anna, cast.beni)
   })
 }
@@ -124,7 +126,7 @@ test "someone who is waiting can't tell what a neighbor has" with scenarios {
       () => beni.post_call(Server.profiles.save(Edit.of(saved, Profile { is_looking: false }))),
       () => beni.post_call(Server.profiles.save(Edit.of(saved, saved))),
     )
-    _ = cilli.post_call(Server.planning.propose(cast.plot_id, cast.beni.id, march(6)))
+    _ = cilli.post_call(Server.planning.propose(cast.plot_id, cast.beni.id, offer(6), at_price()))
     _ = cilli.post_call(Server.calendar.choices(cast.plot_id, cast.beni.id))
     _ = cilli.send(Server.contact.set_phone(Edit.of("", "0171 111")))
     _ = invited("guest")  // A visitor chooses a password.
@@ -200,7 +202,7 @@ fn use_outings(user: TestClient, forester: TestClient, name: Str) -> TestClient 
   user.send(Server.planning.call_off(cast.seen(called_off), "{name} is tired"))
   user.send(Server.reports.report_voided_day(called_off, 0, 1))
   user.send(Server.planning.report_back(cast.seen(cast.approved(1)), 2))
-  user.send(Server.planning.change_day(cast.seen(cast.proposed(6)), march(7)))
+  user.send(Server.planning.suggest(cast.seen(cast.proposed(6)), offer(7), at_price()))
   user.send(Server.planning.call_off(cast.seen(cast.proposed(8)), "{name} is ill"))
   cast.beni.client
 }

@@ -1,14 +1,21 @@
-// The days that a pair can choose from.
+// The days that a pair can choose from, and the price that a proposal would take.
 import time { Date }
 import server/backend { Now, User }
 import /share/week { Weekday }
+import /share/wood { Price }
 import ./access
 import ./forest_time { day_of }
 import ./partners
 import ./state { State }
 
 // A day is `taken` if either of the two is booked, or the plot is. That doesn't say which.
-pub data Choices { today: Date, last_day: Date, taken: List<Date>, shared_days: List<Weekday> }
+pub data Choices {
+  today: Date,
+  last_day: Date,
+  taken: List<Date>,
+  shared_days: List<Weekday>,
+  price: Price,
+}
 
 export query choices(user: User, now: Now, db: State, plot_id: Text, partner_id: Text) -> Choices {
   // Someone who isn't suggested only shows their days to the other half of an open outing.
@@ -33,10 +40,12 @@ export query choices(user: User, now: Now, db: State, plot_id: Text, partner_id:
     }
   }
 
+  details = access.plot(db, plot_id).details
   Choices {
     today,
-    last_day: access.plot(db, plot_id).details.last_day,
+    last_day: details.last_day,
     taken: taken.sorted(),
     shared_days: partners.shared_days(db, user.id, partner_id),
+    price: details.price,
   }
 }

@@ -16,6 +16,8 @@ test "a resident proposes a day, once, whatever the network does" with test_tabs
     tab = cast.anna.client.open_tab("/plots/{cast.plot_id}")
     tab.click("Propose a day to beni")
     tab.click("Sat, Mar 6")
+    tab.type("Your share in Ster", "4")
+    tab.type("beni's share in Ster", "3")
     tab.set_network(each(:ok, :lost_reply(1), :repeat(5s)))
     tab.click("Propose Sat, Mar 6")
     wait(45s)
@@ -65,7 +67,7 @@ test "the partner answers with another day, even if the proposer has stopped loo
     address = "/outings/{cast.proposed(6)}"
     cast.anna.set_profile(Profile { tools: [:trailer], is_looking: false })
     (anna, beni) = (cast.anna.client.open_tab(address), cast.beni.client.open_tab(address))
-    beni.click("Suggest another day")
+    beni.click("Suggest another day or shares")
     beni.click("Sat, Mar 13")
     beni.click("Propose Sat, Mar 13")
     expect beni.is_visible("Waiting for anna to answer.") and beni.count(css("dialog")) == 0

@@ -1,7 +1,7 @@
 import calls { Edit }
 import test_tabs { css }
 import server/scenarios { TestClient, becomes_true }
-import ./fixtures { Cast, march }
+import ./fixtures { Cast, at_price, march, offer }
 import ./main { play }
 import ./outings
 import ./planning
@@ -77,8 +77,9 @@ test "a full history takes no new day either, but the outing can still go ahead"
     cast = Cast()
     id = cast.proposed(1)
     for _ in 1..300 { cast.anna.client.send(Server.contact.write(id, "Well?")) }
-    expect cast.beni.client.send(Server.planning.change_day(cast.seen(id), march(7))) fails e
-      and e.message.contains("no room")
+    expect cast.beni.client.send(
+      Server.planning.suggest(cast.seen(id), offer(7), at_price())
+    ) fails e and e.message.contains("no room")
     cast.beni.client.send(Server.planning.accept(cast.seen(id)))
     cast.forester.send(Server.planning.approve(cast.seen(id)))
     cast.anna.client.send(Server.planning.report_back(cast.seen(id), 2))

@@ -5,12 +5,13 @@ import time { Date }
 import server/scenarios { TestClient }
 import /share/kit { Course, Kit, Tool }
 import /share/stage { Stage }
+import /share/wood { Price, Split, Steres }
 import ./account { signed_in }
 import ./admission { admitted }
 import ./outings { ListedOuting, Terms }
 import ./partners
 import ./people { id_of }
-import ./planning
+import ./planning { Offer }
 import ./plots
 import ./profiles
 import ./rows/plot { PlotDetails }
@@ -78,23 +79,48 @@ pub fn Cast.suggested_to(self, asker: Neighbor) -> List<Text> {
   search.partners.map(partner => copy partner.name)
 }
 
+pub fn Cast.edit_plot(self, steres: Steres = 10, price: Price = 32.50) {
+  saved = @forester.send(Server.plots.one(@plot_id)).details
+  edited = PlotDetails { ..saved, steres, price }
+  _ = @forester.send(Server.plots.update(@plot_id, Edit.of(saved, edited)))
+}
+
+// Ster for each of two people. In an offer, the first is for whoever makes it.
+pub type Figures = (Steres, Steres)
+
+pub fn offer(day: Int, shares: Figures = (1, 0)) -> Offer {
+  Offer { day: march(day), own_share: shares.0, other_share: shares.1 }
+}
+
+pub fn at_price(price: Price = 32.50) -> Seen<Price> { Seen.of(price) }
+
 // ## Outings
 // Each of these is on the beeches, on a day in March, and returns the outing's id.
 
-pub fn Cast.propose(self, proposer: Neighbor, partner: Neighbor, day: Int) -> Text {
-  proposer.client.send(Server.planning.propose(@plot_id, partner.id, march(day)))
+pub fn Cast.propose(
+  self,
+  proposer: Neighbor,
+  partner: Neighbor,
+  day: Int,
+  shares: Figures = (1, 0),
+) -> Text {
+  proposer.client.send(
+    Server.planning.propose(@plot_id, partner.id, offer(day, shares: shares), at_price())
+  )
 }
 
-pub fn Cast.proposed(self, day: Int) -> Text { @propose(@anna, @beni, day) }
+pub fn Cast.proposed(self, day: Int, shares: Figures = (1, 0)) -> Text {
+  @propose(@anna, @beni, day, shares: shares)
+}
 
-pub fn Cast.agreed(self, day: Int) -> Text {
-  id = @proposed(day)
+pub fn Cast.agreed(self, day: Int, shares: Figures = (1, 0)) -> Text {
+  id = @proposed(day, shares: shares)
   @beni.client.send(Server.planning.accept(@seen(id)))
   id
 }
 
-pub fn Cast.approved(self, day: Int) -> Text {
-  id = @agreed(day)
+pub fn Cast.approved(self, day: Int, shares: Figures = (1, 0)) -> Text {
+  id = @agreed(day, shares: shares)
   @forester.send(Server.planning.approve(@seen(id)))
   id
 }
@@ -105,3 +131,8 @@ fn Cast.outing(self, id: Str) -> ListedOuting {
 
 pub fn Cast.seen(self, id: Str) -> Seen<Terms> { Seen.of(@outing(id).terms) }
 pub fn Cast.stage(self, id: Str) -> Stage { @outing(id).stage }
+
+// Anna's and then Beni's.
+pub fn Cast.split(self, figures: Figures) -> Split {
+  Split(@anna.id, figures.0, @beni.id, figures.1)
+}

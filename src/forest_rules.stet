@@ -3,6 +3,7 @@
 // both.
 import time { Date }
 import server/saved_state { Tx }
+import /share/wood { Split }
 import ./forest_time { day_of }
 import ./roles { Role }
 import ./rows/outing { Outing }
@@ -158,6 +159,27 @@ pub fn forester_approves(before: State, after: State, tx: Tx) -> Bool {
       else => true
     }
   })
+}
+
+pub fn proposals_set_terms(before: State, after: State) -> Bool {
+  after.outings.all_changes(before.outings, (_, was, row) => {
+    outing = row else return true
+    if outing.status is not :proposed {
+      return was is some(earlier)
+        and earlier.shares == outing.shares
+        and earlier.price == outing.price
+    }
+
+    outing.shares is some(shares)
+      and is_between_pair(outing, shares)
+      and (shares.first.steres > 0 or shares.second.steres > 0)
+      and after.plots.get(outing.plot_id)?.details.price == outing.price
+  })
+}
+
+fn is_between_pair(outing: Outing, split: Split) -> Bool {
+  ids = (copy split.first.resident_id, copy split.second.resident_id)
+  ids == (outing.proposer_id, outing.partner_id) or ids == (outing.partner_id, outing.proposer_id)
 }
 
 pub fn only_workable_go_ahead(before: State, after: State, tx: Tx) -> Bool {
@@ -377,7 +399,12 @@ fn newly_voided(before: State, after: State, tx: Tx, id: Str) -> VoidedDay? {
   (earlier, later) = (try before.outings.get(id), try after.outings.get(id))
   if earlier.status is not :approved or day_of(tx.now) < earlier.day { return none }
   if later.status is :approved | :done and later.day == earlier.day { return none }
-  VoidedDay { day: earlier.day, how: if later.status.is_open { :moved } else { :called_off } }
+  VoidedDay {
+    day: earlier.day,
+    how: if later.status.is_open { :moved } else { :called_off },
+    shares: earlier.shares,
+    price: earlier.price,
+  }
 }
 
 pub fn voided_days_are_reported_once(before: State, after: State, tx: Tx) -> Bool {

@@ -17,7 +17,7 @@ const max_daily_proposals = 40
 const max_daily_messages = 300
 
 // Adds an entry, and tells those whom it concerns. If the event ends the pair's plan for a day
-// that's still to come by naming another, pass the old one as `dropped_day`.
+// that's still to come by starting over, pass the old one as `dropped_day`.
 pub fn record(
   edit db: State,
   edit tx: Tx,
@@ -26,9 +26,9 @@ pub fn record(
   dropped_day: Date? = none,
 ) {
   // Only these can be repeated, and nothing may keep an outing from being called off.
-  if event is :proposed(_) | :wrote(_) {
+  if event is :offered(_, _, _) | :wrote(_) {
     if db.entries.count_under(outing_id) >= max_entries {
-      fail calls.invalid("This outing has no room for more messages or new days.")
+      fail calls.invalid("This outing has no room for more messages or suggestions.")
     }
 
     count_as_sent(edit db, tx, event)
@@ -41,7 +41,7 @@ pub fn record(
 
 fn count_as_sent(edit db: State, tx: Tx, event: Event) {
   var tally = db.tally(tx.user_id, day_of(tx.now))
-  if event is :proposed(_) {
+  if event is :offered(_, _, _) {
     if tally.proposals >= max_daily_proposals {
       fail calls.invalid("You've proposed {max_daily_proposals} days today. Try again tomorrow.")
     }

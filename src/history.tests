@@ -1,10 +1,10 @@
 import tasks
 import server/scenarios { checkpoint, kill, start, wait }
 import ./contact
-import ./fixtures { Cast, beeches, march }
+import ./fixtures { Cast, at_price, beeches, march, offer }
 import ./main { play }
 import ./outings
-import ./planning
+import ./planning { Offer }
 import ./plots
 import ./rows/plot { PlotDetails }
 
@@ -14,8 +14,9 @@ test "proposing and calling off, over and over, can't bury a neighbor in mail" {
   play(() => {
     (cast, since) = (Cast(), checkpoint())
     for _ in 0..60 {
-      reply =
-        cast.anna.client.post_call(Server.planning.propose(cast.plot_id, cast.beni.id, march(6)))
+      reply = cast.anna.client.post_call(
+        Server.planning.propose(cast.plot_id, cast.beni.id, offer(6), at_price())
+      )
       if reply.status() != 200 { continue }
       cast.anna.client.send(Server.planning.call_off(cast.seen(reply.text_at("")), "Oops"))
     }
@@ -33,15 +34,25 @@ test "a whole month can be planned at one sitting, and the limit then lasts unti
     id = cast.proposed(31)
     elsewhere =
       cast.forester.send(Server.plots.add(PlotDetails { ..beeches(), last_day: april(30) }))
-    spare = cast.anna.client.send(Server.planning.propose(elsewhere, cast.beni.id, april(1)))
+    spare = cast.anna.client.send(
+      Server.planning.propose(
+        elsewhere,
+        cast.beni.id,
+        Offer { ..offer(1), day: april(1) },
+        at_price(),
+      )
+    )
     for day in 2..=9 {
-      cast.anna.client.send(Server.planning.change_day(cast.seen(spare), april(day)))
+      cast.anna.client.send(
+        Server.planning.suggest(cast.seen(spare), Offer { ..offer(1), day: april(day) }, at_price())
+      )
     }
 
     kill()
     start([])
     wait(13h + 30m)  // It's 23:30 in Bavaria.
-    moving = Server.planning.change_day(cast.seen(spare), april(10))
+    moving =
+      Server.planning.suggest(cast.seen(spare), Offer { ..offer(1), day: april(10) }, at_price())
     expect cast.anna.client.send(moving) fails e
       and e.message == "You've proposed 40 days today. Try again tomorrow."
 
@@ -76,12 +87,14 @@ test "of two proposals that both want the day's last place at once, one gets it"
     cast = Cast()
     id = cast.proposed(1)
     for i in 0..38 {
-      cast.anna.client.send(Server.planning.change_day(cast.seen(id), march(2 + i % 2)))
+      cast.anna.client.send(Server.planning.suggest(cast.seen(id), offer(2 + i % 2), at_price()))
     }
 
     racing = [
-      cast.anna.client.new_call(Server.planning.propose(cast.plot_id, cast.beni.id, march(10))),
-      cast.anna.client.new_call(Server.planning.change_day(cast.seen(id), march(11))),
+      cast.anna.client.new_call(
+        Server.planning.propose(cast.plot_id, cast.beni.id, offer(10), at_price())
+      ),
+      cast.anna.client.new_call(Server.planning.suggest(cast.seen(id), offer(11), at_price())),
     ]
     simulate(only: [], () => {
       replies = tasks.map_index(2, i => racing[i].send())

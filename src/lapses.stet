@@ -79,7 +79,8 @@ spec fn only_due_days_voided(before: State, after: State, today: Date) -> Bool {
         and was.day <= today
         and after.outings.row(id) != some(was) {
       after.voided_days_of(id)
-        == before.voided_days_of(id) + [VoidedDay { day: was.day, how: :called_off }]
+        == before.voided_days_of(id)
+          + [VoidedDay { day: was.day, how: :called_off, shares: was.shares, price: was.price }]
     } else {
       after.voided_days.row(id) == before.voided_days.row(id)
     }

@@ -5,7 +5,7 @@ import server/scenarios { TestClient, move_clock }
 import /share/kit { Kit, Tool }
 import ./account { signed_in }
 import ./admission { Applicant, newcomer }
-import ./fixtures { Cast, Neighbor, beeches, march }
+import ./fixtures { Cast, Neighbor, at_price, beeches, march, offer }
 import ./main { play }
 import ./outings
 import ./partners
@@ -30,7 +30,7 @@ type Action =
   | propose(Who, Who, Wood, Day)
   | accept(Place)
   | approve(Place)
-  | change_day(Place, is_by_proposer: Bool, Day)
+  | suggest(Place, is_by_proposer: Bool, Day)
   | call_off(Place)
   | report_back(Place)
   | report_voided_day(Place)
@@ -103,7 +103,10 @@ fn Forest.stepped(self, place: Int, action: Action) -> Trip? {
   moved = match (action, trip.status) {
     (:accept(_), :proposed) => Trip { ..trip, status: :agreed }
     (:approve(_), :agreed) => Trip { ..trip, status: :approved }
-    (:change_day(_, is_by_proposer, day), _) if trip.is_live() and day != trip.day => {
+    (:suggest(_, is_by_proposer, day), _)
+        if trip.is_live()
+          and (day != trip.day
+            or (not is_by_proposer and not (trip.status is :approved and day <= @today))) => {
       (proposer, partner) = trip.pair_starting(is_by_proposer)
       Trip { proposer, partner, wood: trip.wood, day }
     }
@@ -175,7 +178,7 @@ fn Town.client(self, who: Who) -> TestClient { @neighbors[Int(who)].client }
 
 fn propose(edit town: Town, edit forest: Forest, trip: Trip) {
   (plot_id, partner_id) = (town.plot_ids[Int(trip.wood)], town.neighbors[Int(trip.partner)].id)
-  call = Server.planning.propose(plot_id, partner_id, march(trip.day))
+  call = Server.planning.propose(plot_id, partner_id, offer(trip.day), at_price())
   if forest.may_go_ahead(forest.trips.size, trip) {
     town.ids.push(town.client(trip.proposer).send(call))
     forest.trips.push(trip)
@@ -193,8 +196,8 @@ fn step(town: Town, edit forest: Forest, drawn: Place, action: Action) {
   reply = match action {
     :accept(_) => town.client(trip.partner).post_call(Server.planning.accept(seen))
     :approve(_) => forester.post_call(Server.planning.approve(seen))
-    :change_day(_, is_by_proposer, day) => town.client(trip.pair_starting(is_by_proposer).0)
-      .post_call(Server.planning.change_day(seen, march(day)))
+    :suggest(_, is_by_proposer, day) => town.client(trip.pair_starting(is_by_proposer).0)
+      .post_call(Server.planning.suggest(seen, offer(day), at_price()))
     :call_off(_) => forester.post_call(Server.planning.call_off(seen, "Storm"))
     else => forester.post_call(Server.planning.report_back(seen, 1))
   }
@@ -229,7 +232,7 @@ fn act(edit town: Town, edit forest: Forest, action: Action) {
       propose(edit town, edit forest, Trip { proposer, partner, wood, day })
     :accept(place)
       | :approve(place)
-      | :change_day(place, _, _)
+      | :suggest(place, _, _)
       | :call_off(place)
       | :report_back(place) => step(town, edit forest, place, action)
     :report_voided_day(drawn) => report_voided_day(town, edit forest, drawn)
@@ -323,8 +326,8 @@ const opening: List<Action> = [
   :propose(:anna, :beni, :beeches, 1),
   :accept(0),
   :approve(0),
-  :change_day(0, true, 3),
-  :change_day(0, true, 1),
+  :suggest(0, true, 3),
+  :suggest(0, true, 1),
   :accept(0),
   :approve(0),
   :propose(:cilli, :dora, :beeches, 2),

@@ -17,7 +17,7 @@ import ./state { State, database }
 
 // A mail describes the outing as it is when the mail is sent. So one that was held up can't
 // announce an approval that has since been withdrawn. `dropped_day` is an agreed day that the
-// outing was moved from, which its row no longer has.
+// outing had before it started over.
 data Notice { outing_id: Text, recipient_id: Text, dropped_day: Date? = none }
 Notice is Json { is_saved = true }
 
@@ -39,7 +39,7 @@ fn recipients(tx: Tx, outing: Outing, event: Event) -> List<Text> {
   pair: List<Text> = [outing.proposer_id, outing.partner_id]
   others = pair.filter(id => id != tx.user_id)
   match event {
-    :proposed(_) | :approved | :called_off(_) => others
+    :proposed(_) | :offered(_, _, _) | :approved | :called_off(_) => others
     :agreed => others + forester_ids(tx)
     :lapsed(_) => pair  // Whoever caused it may not have noticed.
     :returned(_) | :returned_from(_, _) | :wrote(_) => []

@@ -1,5 +1,5 @@
 import server/scenarios { Checkpoint, checkpoint, kill, set_peer, start, wait }
-import ./fixtures { Cast, march }
+import ./fixtures { Cast, at_price, march, offer }
 import ./main { play }
 import ./people
 import ./planning
@@ -56,7 +56,7 @@ test "when an approved outing is moved, the partner is told that its old day is 
     id = cast.approved(6)
     wait(30s)
     since = checkpoint()
-    cast.anna.client.send(Server.planning.change_day(cast.seen(id), march(13)))
+    cast.anna.client.send(Server.planning.suggest(cast.seen(id), offer(13), at_price()))
     expect mail_to("beni", since) == ["The plan for Sat, Mar 6 is off. Please don't set out."]
     expect since.outgoing_calls("MAIL beni@example.com")[0].body.contains("Buchenhang, Sat, Mar 13")
   })
@@ -79,7 +79,7 @@ test "a mail that was held up doesn't tell a former forester of a pair's later p
     set_peer("smtp", :down)
     id = cast.agreed(6)
     cast.forester.send(Server.people.set_role(deputy_id, :resident))
-    cast.anna.client.send(Server.planning.change_day(cast.seen(id), march(13)))
+    cast.anna.client.send(Server.planning.suggest(cast.seen(id), offer(13), at_price()))
     since = checkpoint()
     set_peer("smtp", :ok)
     wait(15m)
@@ -126,7 +126,7 @@ type Turn = move(day: Int) | accept | approve | call_off(is_by_forester: Bool) |
 fn try_turn(cast: Cast, id: Str, turn: Turn) {
   (seen, anna) = (cast.seen(id), cast.anna.client)
   match turn {
-    :move(day) => _ = anna.post_call(Server.planning.change_day(seen, march(day)))
+    :move(day) => _ = anna.post_call(Server.planning.suggest(seen, offer(day), at_price()))
     :accept => _ = cast.beni.client.post_call(Server.planning.accept(seen))
     :approve => _ = cast.forester.post_call(Server.planning.approve(seen))
     :call_off(is_by_forester) => {

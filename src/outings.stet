@@ -4,6 +4,7 @@ import time { Date }
 import server/backend { Now, User }
 import /share/kit { Item }
 import /share/stage { Stage, Step }
+import /share/wood { Price, Split }
 import ./access
 import ./account { name_of }
 import ./forest_time { day_of }
@@ -15,7 +16,15 @@ import ./state { State }
 
 // What a decision depends on. The page passes this back, and is refused if it has changed since.
 // `voided_count` tells an approval from an earlier one for the same day.
-pub data Terms { id: Text, day: Date, status: Status, proposer_id: Text, voided_count: Int }
+pub data Terms {
+  id: Text,
+  day: Date,
+  status: Status,
+  proposer_id: Text,
+  shares: Split?,
+  price: Price,
+  voided_count: Int,
+}
 
 pub fn Terms.new(db: State, id: Str, outing: Outing) -> Terms {
   voided_count = db.voided_days_of(id).size
@@ -24,6 +33,8 @@ pub fn Terms.new(db: State, id: Str, outing: Outing) -> Terms {
     day: outing.day,
     status: outing.status,
     proposer_id: outing.proposer_id,
+    shares: outing.shares,
+    price: outing.price,
     voided_count,
   }
 }

@@ -32,7 +32,7 @@ test "an outing is accepted, approved and reported, and everyone sees each step"
     anna.click("Both are back")
     expect badge(anna) == "Done"
     expect anna.texts(css(".history p")) == [
-      "anna proposed Mon, Mar 1.",
+      "anna proposed Mon, Mar 1, with 1 Ster for anna and 0 Ster for beni, at €32.50 per Ster.",
       "beni agreed.",
       "The forester approved the outing.",
       "anna reported both back, with 3 Ster.",

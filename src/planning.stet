@@ -3,7 +3,7 @@ import calls { Seen }
 import time { Date }
 import server/backend { Tx, User }
 import /share/stage { Step }
-import /share/wood { Steres }
+import /share/wood { Price, Split, Steres, price_text }
 import ./access
 import ./forest_rules { is_not_repeated, unanswered }
 import ./forest_time { day_of }
@@ -18,23 +18,28 @@ import ./state { State }
 // history.stet also limits how many a resident makes in a day.
 const max_unanswered = 10
 
+// What one of the two proposes to the other.
+pub data Offer { day: Date, own_share: Steres, other_share: Steres }
+
 export mutation propose(
   user: User,
   edit db: State,
   edit tx: Tx,
   plot_id: Text,
   partner_id: Text,
-  day: Date,
+  offer: Offer,
+  seen_price: Seen<Price>,
 ) -> Text {
   if partner_id == tx.user_id { fail calls.invalid("Nobody works alone. Choose a partner.") }
   access.check_may_ask(db, user, partner_id)
-  _ = access.plot(db, plot_id)
+  (price, shares) = (price_of(db, plot_id, seen_price), shares_in(offer, tx.user_id, partner_id))
 
-  (id, outing) = (tx.new_id(), Outing { plot_id, day, proposer_id: tx.user_id, partner_id })
+  id = tx.new_id()
+  outing = Outing { plot_id, day: offer.day, proposer_id: tx.user_id, partner_id, shares, price }
   if db.outings.has(id) { panic("an id is never used twice") }
   check_clear(db, tx, id, outing)
   save_proposal(edit db, tx, id, outing)
-  history.record(edit db, edit tx, id, :proposed(day))
+  history.record(edit db, edit tx, id, :offered(offer.day, shares, price))
   id
 }
 
@@ -52,17 +57,37 @@ export mutation approve(edit db: State, edit tx: Tx, seen: Seen<Terms>) {
   history.record(edit db, edit tx, id, :approved)
 }
 
-// A new day is a new proposal, so the other has to agree again, and the forester to approve again.
-export mutation change_day(edit db: State, edit tx: Tx, seen: Seen<Terms>, day: Date) {
-  (id, outing) = (seen.value.id, outing_for(db, tx, seen, :change_day))
-  if day == outing.day { fail calls.invalid("That's already the day.") }
+// Another day or other shares are a new proposal, so the other has to agree again, and the forester
+// to approve again.
+export mutation suggest(
+  edit db: State,
+  edit tx: Tx,
+  seen: Seen<Terms>,
+  offer: Offer,
+  seen_price: Seen<Price>,
+) {
+  (id, outing) = (seen.value.id, outing_for(db, tx, seen, :suggest))
+  partner_id = outing.other_than(tx.user_id)
+  price = price_of(db, outing.plot_id, seen_price)
+  shares = shares_in(offer, tx.user_id, partner_id)
+  if offer.day == outing.day {
+    if outing.shares?.is_same_as(shares) == true {
+      fail calls.invalid("That's already the day, and those are the shares.")
+    }
+
+    if outing.stage(day_of(tx.now)) is :under_way | :overdue {
+      fail calls.invalid("That day has come, so other shares need another day too.")
+    }
+  }
 
   moved = Outing {
     ..outing,
-    day,
+    day: offer.day,
     proposer_id: tx.user_id,
-    partner_id: outing.other_than(tx.user_id),
+    partner_id,
     status: :proposed,
+    shares,
+    price,
   }
 
   check_clear(db, tx, id, moved)
@@ -70,7 +95,7 @@ export mutation change_day(edit db: State, edit tx: Tx, seen: Seen<Terms>, day: 
   reports.keep_if_due(edit db, id, outing, day_of(tx.now), :moved)
   was_planned = outing.status.is_booked and outing.is_coming(day_of(tx.now))
   dropped_day: Date? = if was_planned { outing.day } else { none }
-  history.record(edit db, edit tx, id, :proposed(day), dropped_day: dropped_day)
+  history.record(edit db, edit tx, id, :offered(offer.day, shares, price), dropped_day: dropped_day)
 }
 
 export mutation call_off(edit db: State, edit tx: Tx, seen: Seen<Terms>, reason: Reason) {
@@ -92,6 +117,18 @@ export mutation report_back(edit db: State, edit tx: Tx, seen: Seen<Terms>, haul
   (id, outing) = (seen.value.id, outing_for(db, tx, seen, :report_back))
   db.outings.put(id, Outing { ..outing, status: :done, hauled })
   history.record(edit db, edit tx, id, :returned(hauled))
+}
+
+fn price_of(db: State, plot_id: Str, seen: Seen<Price>) -> Price {
+  price = access.plot(db, plot_id).details.price
+  seen.check_unchanged(price, message: "The price has changed to {price_text(price)}.")
+  price
+}
+
+fn shares_in(offer: Offer, proposer_id: Str, partner_id: Str) -> Split {
+  shares = Split(proposer_id, offer.own_share, partner_id, offer.other_share)
+  if shares.total() == 0 { fail calls.invalid("One share may be 0, but not both.") }
+  shares
 }
 
 // Returns the outing, if it's still as the caller saw it and they may take this step.

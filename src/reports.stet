@@ -14,7 +14,8 @@ import ./state { State }
 pub fn keep_if_due(edit db: State, id: Str, outing: Outing, today: Date, how: Voiding) {
   if outing.stage(today) is not :under_way | :overdue { return }
 
-  db.voided_days.put(id, db.voided_days_of(id) + [VoidedDay { day: outing.day, how }])
+  voided = VoidedDay { day: outing.day, how, shares: outing.shares, price: outing.price }
+  db.voided_days.put(id, db.voided_days_of(id) + [voided])
 }
 
 // `place` is the day's among the outing's voided ones. That never changes, so an old screen can't

@@ -3,7 +3,7 @@ import tasks
 import test_tabs { BrowserTab, css }
 import server/scenarios { checkpoint, kill, start, wait }
 import ./contact
-import ./fixtures { Cast, march }
+import ./fixtures { Cast, at_price, march, offer }
 import ./main { play }
 import ./notices { mail_to }
 import ./outings
@@ -23,7 +23,7 @@ test "a pair that's out today stays on the desk if the plot closes or the outing
     cast = Cast()
     id = cast.approved(1)
     if is_moved {
-      cast.anna.client.send(Server.planning.change_day(cast.seen(id), march(3)))
+      cast.anna.client.send(Server.planning.suggest(cast.seen(id), offer(3), at_price()))
     } else {
       cast.forester.send(Server.plots.set_closed(cast.plot_id, true))
     }
@@ -37,7 +37,7 @@ fn steres_left(cast: Cast) -> Int {
 }
 
 fn move(cast: Cast, id: Str, day: Int) {
-  cast.anna.client.send(Server.planning.change_day(cast.seen(id), march(day)))
+  cast.anna.client.send(Server.planning.suggest(cast.seen(id), offer(day), at_price()))
 }
 
 fn move_and_approve(cast: Cast, id: Str, day: Int) {

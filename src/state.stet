@@ -188,6 +188,12 @@ pub State is saved_state.Stored {
     )
     proved require kept_approvals
 
+    kept_terms = tx.keeps_rule(
+      "each proposal has shares for its pair and the plot's price, and nothing else changes those",
+      forest_rules.proposals_set_terms(before, after),
+    )
+    proved require kept_terms
+
     kept_training = tx.keeps_rule(
       "only a forester verifies training or takes that back, and never their own",
       forest_rules.forester_verifies(before, after, tx),

@@ -1,7 +1,7 @@
 // These tests break each rule in `State.rules` on purpose. The mutations never do, so nothing else
 // would notice if a rule were weakened or removed.
 import clock { FakeRandom }
-import /share/wood { Steres }
+import /share/wood { Split, Steres }
 import ./fixtures { beeches, march }
 import ./rows/outing { Status }
 import ./rows/plot { PlotDetails }
@@ -67,6 +67,8 @@ fn outing_that_is(status: Status) -> Outing {
     proposer_id: anna(),
     partner_id: beni(),
     status,
+    shares: Split(anna(), 1, beni(), 0),
+    price: 32.50,
   }
 }
 
@@ -128,7 +130,7 @@ test "nobody is put on an outing until they're admitted" {
   if is_admitted { before.waiting.remove(dora()) }
   var after = copy before
   after.tallies.put(proposer_id, Tally { day: march(2), proposals: 1 })
-  after.outings.put("new", Outing { ..new_proposal(), proposer_id, partner_id })
+  after.outings.put("new", proposal_between(proposer_id, partner_id))
   saved_state.run_rules(before, after, edit tx)
   expect (tx.broken_rule is none) == is_admitted
 }
@@ -252,11 +254,15 @@ fn may_move(user_id: Str, role: Role, from: Status, to: Status) -> Bool {
 // Anna's to Beni, on a day that has no other outing.
 fn new_proposal() -> Outing { Outing { ..outing_that_is(:proposed), day: march(31) } }
 
+fn proposal_between(proposer_id: Str, partner_id: Str) -> Outing {
+  Outing { ..new_proposal(), proposer_id, partner_id, shares: Split(proposer_id, 1, partner_id, 0) }
+}
+
 test "nobody works alone, even with all that the plot takes" {
   partner_id = each(anna(), beni())
   is_saved = is_allowed(beni(), :resident, db => {
     _ = db.residents.update(beni(), beni => beni.profile.tools.push(:trailer))
-    db.outings.put("new", Outing { ..new_proposal(), proposer_id: beni(), partner_id })
+    db.outings.put("new", proposal_between(beni(), partner_id))
   })
 
   expect is_saved == (partner_id == anna())
@@ -287,13 +293,43 @@ test "only a forester approves an outing, only as it was agreed, and never their
   expect not may_save("franz", :forester, each("new", "agreed", "approved"), another_day)
 }
 
+test "each proposal has shares for its pair, and the plot's price" {
+  shares: Split? = each(
+    none,
+    Split(anna(), 0, beni(), 0),
+    Split(anna(), 1, cilli(), 1),
+    Split(anna(), 1, anna(), 1),
+  )
+  expect not may_save(anna(), :resident, "new", Outing { ..new_proposal(), shares })
+  expect not may_save(anna(), :resident, "new", Outing { ..new_proposal(), price: 32.49 })
+  expect may_save(anna(), :resident, "new", Outing {
+    ..new_proposal(),
+    shares: Split(anna(), 0, beni(), 1),
+  })
+}
+
+test "no later step changes the shares or the price that were proposed" {
+  (caller, role, from, to) = each(
+    (beni(), Role.resident, Status.proposed, Status.agreed),
+    ("franz", Role.forester, Status.agreed, Status.approved),
+    (anna(), Role.resident, Status.approved, Status.cancelled),
+  )
+  moved = Outing { ..outing_that_is(from), status: to }
+  expect may_save(caller, role, from.name, moved)
+  expect not may_save(caller, role, from.name, Outing { ..moved, price: 35 })
+  expect not may_save(caller, role, from.name, Outing {
+    ..moved,
+    shares: Split(anna(), 0, beni(), 1),
+  })
+}
+
 test "an outing doesn't go ahead once its day has passed, or on a plot that it doesn't cover" {
   expect not may_save("franz", :forester, "yesterday", Outing {
     ..outing_that_is(:approved),
     day: march(1),
   })
 
-  expect not may_save(anna(), :resident, "new", Outing { ..new_proposal(), partner_id: cilli() })
+  expect not may_save(anna(), :resident, "new", proposal_between(anna(), cilli()))
 }
 
 test "an outing keeps its pair and plot, and only they or a forester change it, until it has ended" {
@@ -470,7 +506,7 @@ fn is_allowed_when_out(user_id: Str, role: Role, day: Int, make_edit: fn(edit St
 
 test "once an approved day has come, it's either reported or kept for a report" {
   (day, how) = (each(1, 2, 3), each(Voiding.all))
-  right = VoidedDay { day: march(day), how }
+  right = VoidedDay { day: march(day), how, shares: Split(anna(), 1, beni(), 0), price: 32.50 }
   added: List<VoidedDay> = each(
     [],
     [copy right],
@@ -478,6 +514,8 @@ test "once an approved day has come, it's either reported or kept for a report" 
     [VoidedDay { ..right, day: march(9) }],
     [VoidedDay { ..right, how: if how is :moved { :called_off } else { :moved } }],
     [VoidedDay { ..right, hauled: 0 }],
+    [VoidedDay { ..right, shares: none }],
+    [VoidedDay { ..right, price: 35 }],
   )
   is_saved = is_allowed_when_out(anna(), :resident, day, db => {
     db.tallies.put(anna(), Tally { day: march(2), proposals: 1 })

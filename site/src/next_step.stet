@@ -5,9 +5,9 @@ import ../../share/stage { Stage }
 import ../../src/outings { ListedOuting, OutingDetails, UnreportedDay }
 import ../../src/planning
 import ../../src/reports
-import ./day_dialog { DayDialog }
+import ./day_dialog { DayDialog, Plan }
 import ./layout { Field }
-import ./outing_parts { day_text }
+import ./outing_parts { day_text, name_in }
 import ./reason_dialog { ReasonDialog }
 
 pub view NextStep(details: OutingDetails) {
@@ -23,7 +23,7 @@ pub view NextStep(details: OutingDetails) {
   }
 
   var is_calling_off = false
-  var is_changing_day = false
+  var is_suggesting = false
 
   <div class="card stack">
     if milestones_passed(@outing.stage) is some(passed) { <Progress passed={passed}/> }
@@ -47,8 +47,8 @@ pub view NextStep(details: OutingDetails) {
             "Approve"
           </button>
         }
-        if @steps.has(:change_day) {
-          <button on.click={@is_changing_day = true}>"Suggest another day"</button>
+        if @steps.has(:suggest) {
+          <button on.click={@is_suggesting = true}>"Suggest another day or shares"</button>
         }
         if @steps.has(:call_off) {
           <button on.click={@is_calling_off = true}>{@way_out}</button>
@@ -56,17 +56,19 @@ pub view NextStep(details: OutingDetails) {
       </div>
     }
   </div>
-  if @is_changing_day {
+  if @is_suggesting {
     <DayDialog
-      title="Another day"
-      detail="A new day has to be agreed and approved afresh."
+      title="Another day or other shares"
+      detail="Either has to be agreed and approved afresh."
       plot_id={@outing.plot_id}
       partner_id={details.other_id}
+      partner={name_in(@outing, details.other_id)}
+      plan={plan_in(details)}
       on.propose={
-        await Server.planning.change_day(@decision.seen, value)
-        @is_changing_day = false
+        await Server.planning.suggest(@decision.seen, value.0, value.1)
+        @is_suggesting = false
       }
-      on.close={@is_changing_day = false}
+      on.close={@is_suggesting = false}
     />
   }
   if @is_calling_off {
@@ -77,6 +79,17 @@ pub view NextStep(details: OutingDetails) {
       on.confirm={await Server.planning.call_off(@decision.seen, value)}
       on.close={@is_calling_off = false}
     />
+  }
+}
+
+fn plan_in(details: OutingDetails) -> Plan {
+  (terms, stage) = (details.outing.terms, details.outing.stage)
+  portions = terms.shares?.portions() else []
+  Plan {
+    day: if stage is :proposed | :agreed | :approved { terms.day } else { none },
+    is_booked: stage is :agreed | :approved,
+    own_share: portions.first_where(it => it.resident_id != details.other_id)?.steres,
+    other_share: portions.first_where(it => it.resident_id == details.other_id)?.steres,
   }
 }
 

@@ -1,16 +1,17 @@
 // What has happened to an outing, oldest first.
 import widgets/relative_time { RelativeTime }
+import ../../share/wood { price_text }
 import ../../src/contact
-import ../../src/outings { Line }
-import ./outing_parts { day_text }
+import ../../src/outings { Line, ListedOuting }
+import ./outing_parts { day_text, split_text }
 
-pub view History(lines: [Line]) {
+pub view History(outing: ListedOuting, lines: [Line]) {
   <div class="stack">
     <h2>"So far"</h2>
     <ol class="history">
       for i, line in lines key i {
         <li>
-          <p>{describe(line)}</p>
+          <p>{describe(outing, line)}</p>
           if line.event is :wrote(text) { <p class="message prose">{text}</p> }
           <small><RelativeTime at={line.at} is_past={true}/></small>
         </li>
@@ -19,9 +20,10 @@ pub view History(lines: [Line]) {
   </div>
 }
 
-fn describe(line: Line) -> Text {
+fn describe(outing: ListedOuting, line: Line) -> Text {
   match line.event {
     :proposed(day) => "{line.author} proposed {day_text(day)}."
+    :offered(day, shares, price) => "{line.author} proposed {day_text(day)}, with {split_text(outing, shares)}, at {price_text(price)}."
     :agreed => "{line.author} agreed."
     :approved => "{line.author} approved the outing."
     :called_off(reason) => "{line.author} called it off: {reason}"

@@ -2,6 +2,7 @@
 import locale
 import time { Date }
 import ../../share/stage { Stage }
+import ../../share/wood { Split }
 import ../../src/outings { ListedOuting, UnreportedDay }
 
 pub fn day_text(day: Date) -> Text {
@@ -9,6 +10,14 @@ pub fn day_text(day: Date) -> Text {
 }
 
 pub fn pair_text(outing: ListedOuting) -> Text { "{outing.proposer} and {outing.partner}" }
+
+pub fn name_in(outing: ListedOuting, id: Str) -> Text {
+  if id == outing.terms.proposer_id { outing.proposer } else { outing.partner }
+}
+
+pub fn split_text(outing: ListedOuting, split: Split) -> Text {
+  split.portions().map(it => "{it.steres} Ster for {name_in(outing, it.resident_id)}").join(" and ")
+}
 
 table tone(stage: Stage) -> Literal {
   :proposed or :agreed    => "warning"

@@ -26,7 +26,7 @@ view OutingScreen(id: Text) at "/outings/{id}" in Shell {
         <VoidedDayReport outing_id={id} voided={voided}/>
       }
       <NextStep details={@details}/>
-      <History lines={@details.history}/>
+      <History outing={@outing} lines={@details.history}/>
       if not @outing.steps.is_empty() { <MessageForm outing_id={id}/> }
     </div>
     <aside class="stack">

@@ -52,8 +52,9 @@ pub view PartnerList(plot_id: Text, search: Search) {
       detail="Once they accept, it goes to the forester."
       plot_id={plot_id}
       partner_id={partner.id}
+      partner={partner.name}
       on.propose={
-        id = await Server.planning.propose(plot_id, partner.id, value)
+        id = await Server.planning.propose(plot_id, partner.id, value.0, value.1)
         router.push("/outings/{id}")
       }
       on.close={@asked = none}

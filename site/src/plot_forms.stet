@@ -45,7 +45,9 @@ pub view EditPlotDialog(listed: ListedPlot, on.close) {
     >
       <h2>"Edit {listed.details.name}"</h2>
       <PlotFields details={edit @draft}/>
-      <p class="muted">"Any coming outing that no longer fits the plot will be cancelled. A new price only applies to later proposals."</p>
+      <p class="muted">
+        "Any coming outing that no longer fits the plot will be cancelled. A new price only applies to later proposals."
+      </p>
       <footer>
         <button type="button" on.click={on.close()}>"Cancel"</button>
         <button class="primary">"Save"</button>

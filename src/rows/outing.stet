@@ -2,7 +2,7 @@
 import time { Date }
 import server/store
 import /share/stage { Stage }
-import /share/wood { Steres }
+import /share/wood { Price, Split, Steres }
 
 // An outing goes from proposed to agreed, approved and done, unless it's called off on the way.
 // - `is_open`: something more can happen to it.
@@ -24,7 +24,8 @@ claim every status: Status {
 
 claim every status: Status { status.is_booked == (status is :agreed | :approved | :done) }
 
-// The proposer is whichever of the two named the day, and the partner is the one who has to agree.
+// The proposer is whichever of the two named the day and the shares, and the partner is the one who
+// has to agree.
 pub data Outing {
   plot_id: Text,
   day: Date,
@@ -32,6 +33,8 @@ pub data Outing {
   partner_id: Text,
   status: Status = :proposed,
   hauled: Steres = 0,
+  shares: Split? = none,  // none if it was proposed before there were shares
+  price: Price = 0,
 }
 
 pub fn Outing.includes(self, id: Str) -> Bool {
@@ -85,6 +88,7 @@ pub OutingIndexes is store.Indexes<Text, Outing> {
 pub type Message = Text
   where not it.is_blank() and it.char_count() <= 1_000, "Write up to 1,000 characters."
 
+// `proposed` is only in histories from before there were shares.
 pub type Event =
   | proposed(day: Date)
   | agreed
@@ -94,6 +98,7 @@ pub type Event =
   | returned(hauled: Int)
   | returned_from(voided_day: Date, hauled: Int)
   | wrote(text: Text)
+  | offered(day: Date, shares: Split, price: Price)
 
 // One line of an outing's history.
 pub data Entry { at: Moment, author_id: Text, event: Event }
