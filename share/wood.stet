@@ -33,9 +33,18 @@ pub fn Split.is_same_as(self, other: Split) -> Bool {
   self == other or (@first == other.second and @second == other.first)
 }
 
+pub fn Split.text(self, name_of: fn(Str) -> Text) -> Text {
+  @portions().map(it => "{it.steres} Ster for {name_of(it.resident_id)}").join(" and ")
+}
+
 pub type Euros = Decimal(2)
 
 // What one Ster costs.
 pub type Price = Euros where 0 <= it <= 999.99, "Enter a price from 0.00 to 999.99."
 
 pub fn price_text(price: Price) -> Text { "€{price} per Ster" }
+
+pub fn deal_text(shares: Split?, price: Price, name_of: fn(Str) -> Text) -> Text {
+  split = shares else return "No shares, at {price_text(price)}"
+  "{split.text(name_of)}, at {price_text(price)}"
+}

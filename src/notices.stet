@@ -8,6 +8,7 @@ import server/backend { Tx }
 import server/jobs
 import server/mail
 import /share/stage { Stage }
+import /share/wood { deal_text }
 import ./access
 import ./account { name_of }
 import ./forest_time { day_of }
@@ -85,7 +86,8 @@ fn wording(db: State, outing: Outing, dropped_day: Date?, now: Moment) -> (Text,
   (stage, day) = (outing.stage(day_of(now)), day_text(outing.day))
   pair = "{name_of(db, outing.proposer_id)} and {name_of(db, outing.partner_id)}"
   subject: Text = "Outing on {day}: {stage.label}"
-  text: Text = "{news(stage)}\n\n{plot.details.name}, {day}\n{pair}"
+  deal = deal_text(outing.shares, outing.price, id => name_of(db, id))
+  text: Text = "{news(stage)}\n\n{plot.details.name}, {day}\n{pair}\n{deal}"
   dropped = dropped_day else return (subject, text)
 
   // The two may have agreed on that day again while the mail was held up.

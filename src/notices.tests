@@ -62,6 +62,34 @@ test "when an approved outing is moved, the partner is told that its old day is 
   })
 }
 
+test "the mails about a proposal, an agreement and an approval give the shares and the price" {
+  play(() => {
+    (cast, since) = (Cast(), checkpoint())
+    id = cast.proposed(6, shares: (4, 3))
+    cast.edit_plot(price: 35)
+    wait(30s)
+    cast.beni.client.send(Server.planning.accept(cast.seen(id)))
+    wait(30s)
+    cast.forester.send(Server.planning.approve(cast.seen(id)))
+    wait(30s)
+    expect since.outgoing_calls("MAIL ").map(it => Text(it.body.lines()[4]))
+      == List.filled(5, Text("4 Ster for anna and 3 Ster for beni, at €32.50 per Ster"))
+  })
+}
+
+test "when other shares undo an approval, the partner is told not to set out" {
+  play(() => {
+    cast = Cast()
+    id = cast.approved(6)
+    wait(30s)
+    since = checkpoint()
+    cast.anna.client.send(
+      Server.planning.suggest(cast.seen(id), offer(6, shares: (2, 2)), at_price())
+    )
+    expect mail_to("beni", since) == ["The plan for Sat, Mar 6 is off. Please don't set out."]
+  })
+}
+
 test "an address that was invited as a forester, and never accepted, isn't mailed about outings" {
   play(() => {
     cast = Cast()

@@ -40,7 +40,14 @@ pub fn Terms.new(db: State, id: Str, outing: Outing) -> Terms {
 }
 
 // A voided day that needs a report. Its stage is `under_way` or `overdue`.
-pub data UnreportedDay { place: Int, day: Date, how: Voiding, stage: Stage }
+pub data UnreportedDay {
+  place: Int,
+  day: Date,
+  how: Voiding,
+  stage: Stage,
+  shares: Split?,
+  price: Price,
+}
 
 pub data ListedOuting {
   terms: Terms,
@@ -105,7 +112,14 @@ fn unreported(days: [VoidedDay], today: Date) -> List<UnreportedDay> {
     if voided.hauled is not none { continue }
 
     stage: Stage = if voided.day < today { :overdue } else { :under_way }
-    found.push(UnreportedDay { place, day: voided.day, how: voided.how, stage })
+    found.push(UnreportedDay {
+      place,
+      day: voided.day,
+      how: voided.how,
+      stage,
+      shares: voided.shares,
+      price: voided.price,
+    })
   }
 
   found

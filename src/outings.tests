@@ -1,7 +1,7 @@
 // These scenes follow an outing through the page, in a tab for each person.
 import test_tabs { BrowserTab, css }
 import server/scenarios { becomes_true, wait }
-import ./fixtures { Cast }
+import ./fixtures { Cast, at_price, offer }
 import ./main { play }
 import ./planning
 import ./rows/resident { Profile }
@@ -107,6 +107,25 @@ test "a declined proposal doesn't show what a neighbor buys after they've stoppe
     earlier = cast.anna.client.send(Server.outings.one(id))
     cast.beni.set_profile(Profile { tools: [:chainsaw, :trailer], is_looking: false })
     expect cast.anna.client.send(Server.outings.one(id)).covers == earlier.covers
+  })
+}
+
+test "the outing and the desk show each day's own shares and price" with test_tabs {
+  play(() => {
+    cast = Cast()
+    id = cast.approved(1, shares: (2, 1))
+    cast.edit_plot(price: 35.10)
+    cast.beni.client.send(
+      Server.planning.suggest(cast.seen(id), offer(3, shares: (4, 0)), at_price(price: 35.10))
+    )
+    cast.anna.client.send(Server.planning.accept(cast.seen(id)))
+    cast.edit_plot(price: 40)
+    deals: List<Text> = [
+      "2 Ster for anna and 1 Ster for beni, at €32.50 per Ster",
+      "4 Ster for beni and 0 Ster for anna, at €35.10 per Ster",
+    ]
+    expect cast.anna.client.open_tab("/outings/{id}").texts(css(".deal")) == deals
+    expect cast.forester.open_tab("/").texts(css(".deal")) == deals.reversed()
   })
 }
 

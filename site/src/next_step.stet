@@ -7,7 +7,7 @@ import ../../src/planning
 import ../../src/reports
 import ./day_dialog { DayDialog, Plan }
 import ./layout { Field }
-import ./outing_parts { day_text, name_in }
+import ./outing_parts { day_text, name_in, shares_text }
 import ./reason_dialog { ReasonDialog }
 
 pub view NextStep(details: OutingDetails) {
@@ -28,6 +28,7 @@ pub view NextStep(details: OutingDetails) {
   <div class="card stack">
     if milestones_passed(@outing.stage) is some(passed) { <Progress passed={passed}/> }
     <p class="situation" role="status">{situation(@outing)}</p>
+    <p class="deal">{shares_text(@outing, @outing.terms.shares, @outing.terms.price)}</p>
     if details.obstacle is some(obstacle) { <p class="alert warning">{obstacle}</p> }
     if @steps.has(:report_back) {
       <form class="report" on.submit={await Server.planning.report_back(@decision.seen, form)}>
@@ -93,16 +94,17 @@ fn plan_in(details: OutingDetails) -> Plan {
   }
 }
 
-pub view VoidedDayReport(outing_id: Text, voided: UnreportedDay) {
+pub view VoidedDayReport(outing: ListedOuting, voided: UnreportedDay) {
   live day = day_text(voided.day)
 
   <div class="card stack">
     <p class="situation">
       "{@day} was {voided.how.label.lower_ascii()}, and nobody has reported that both are back."
     </p>
+    <p class="deal">{shares_text(outing, voided.shares, voided.price)}</p>
     <form
       class="report"
-      on.submit={await Server.reports.report_voided_day(outing_id, voided.place, form)}
+      on.submit={await Server.reports.report_voided_day(outing.terms.id, voided.place, form)}
     >
       <Field label="Ster taken home on {@day}" name="hauled" inputmode="numeric" required/>
       <button class="primary">"Both are back from {@day}"</button>

@@ -1,9 +1,8 @@
 // What has happened to an outing, oldest first.
 import widgets/relative_time { RelativeTime }
-import ../../share/wood { price_text }
 import ../../src/contact
 import ../../src/outings { Line, ListedOuting }
-import ./outing_parts { day_text, split_text }
+import ./outing_parts { day_text, shares_text }
 
 pub view History(outing: ListedOuting, lines: [Line]) {
   <div class="stack">
@@ -23,7 +22,7 @@ pub view History(outing: ListedOuting, lines: [Line]) {
 fn describe(outing: ListedOuting, line: Line) -> Text {
   match line.event {
     :proposed(day) => "{line.author} proposed {day_text(day)}."
-    :offered(day, shares, price) => "{line.author} proposed {day_text(day)}, with {split_text(outing, shares)}, at {price_text(price)}."
+    :offered(day, shares, price) => "{line.author} proposed {day_text(day)}, with {shares_text(outing, shares, price)}."
     :agreed => "{line.author} agreed."
     :approved => "{line.author} approved the outing."
     :called_off(reason) => "{line.author} called it off: {reason}"

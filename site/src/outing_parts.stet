@@ -2,7 +2,7 @@
 import locale
 import time { Date }
 import ../../share/stage { Stage }
-import ../../share/wood { Split }
+import ../../share/wood { Price, Split, deal_text }
 import ../../src/outings { ListedOuting, UnreportedDay }
 
 pub fn day_text(day: Date) -> Text {
@@ -15,8 +15,8 @@ pub fn name_in(outing: ListedOuting, id: Str) -> Text {
   if id == outing.terms.proposer_id { outing.proposer } else { outing.partner }
 }
 
-pub fn split_text(outing: ListedOuting, split: Split) -> Text {
-  split.portions().map(it => "{it.steres} Ster for {name_in(outing, it.resident_id)}").join(" and ")
+pub fn shares_text(outing: ListedOuting, shares: Split?, price: Price) -> Text {
+  deal_text(shares, price, id => name_in(outing, id))
 }
 
 table tone(stage: Stage) -> Literal {
@@ -33,6 +33,11 @@ pub data ListedDay { outing: ListedOuting, voided: UnreportedDay? = none }
 
 fn ListedDay.day(self) -> Date { @voided?.day else @outing.terms.day }
 pub fn ListedDay.stage(self) -> Stage { @voided?.stage else @outing.stage }
+
+fn ListedDay.deal(self) -> Text {
+  if @voided is some(voided) { return shares_text(@outing, voided.shares, voided.price) }
+  shares_text(@outing, @outing.terms.shares, @outing.terms.price)
+}
 
 pub fn own_days(outings: [ListedOuting]) -> List<ListedDay> {
   outings.map(outing => ListedDay { outing })
@@ -66,6 +71,7 @@ view OutingLink(listed: ListedDay) {
     <span class="words">
       <strong>{@outing.plot}</strong>
       <span class="muted">"{locale.date(@day, :weekday)} · {pair_text(@outing)}"</span>
+      <small class="deal">{listed.deal()}</small>
     </span>
     <span class="row">
       if listed.voided is some(voided) { <span class="badge warning">{voided.how.label}</span> }

@@ -23,7 +23,7 @@ view OutingScreen(id: Text) at "/outings/{id}" in Shell {
   <div class="sided">
     <div class="stack" style.--gap="2rem">
       for voided in @outing.unreported key voided.place {
-        <VoidedDayReport outing_id={id} voided={voided}/>
+        <VoidedDayReport outing={@outing} voided={voided}/>
       }
       <NextStep details={@details}/>
       <History outing={@outing} lines={@details.history}/>
