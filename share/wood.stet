@@ -37,6 +37,16 @@ pub fn Split.text(self, name_of: fn(Str) -> Text) -> Text {
   @portions().map(it => "{it.steres} Ster for {name_of(it.resident_id)}").join(" and ")
 }
 
+// What a report says was taken. It's only undivided if it's from before reports named each person.
+pub type Haul = divided(Split) | undivided(Steres)
+
+pub fn Haul.total(self) -> Int {
+  match self {
+    :divided(taken) => taken.total()
+    :undivided(steres) => steres
+  }
+}
+
 pub type Euros = Decimal(2)
 
 // What one Ster costs.

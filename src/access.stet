@@ -132,7 +132,7 @@ spec fn are_booked_together(db: State, one_id: Str, other_id: Str) -> Bool {
   any id: Text {
     db.outings.row(id) is some(saved)
       and (saved.status is :agreed | :approved | :done
-        or (any voided in db.voided_days_of(id) { voided.hauled is none }))
+        or (any voided in db.voided_days_of(id) { voided.report is none }))
       and saved.includes(one_id)
       and saved.includes(other_id)
   }
@@ -143,7 +143,7 @@ fn have_agreed(db: State, one_id: Str, other_id: Str) -> Bool {
 
   db.outings_of(one_id).any((id, own) => {
     own.includes(other_id)
-      and (own.status.is_booked or db.voided_days_of(id).any(voided => voided.hauled is none))
+      and (own.status.is_booked or db.voided_days_of(id).any(voided => voided.report is none))
   })
 }
 

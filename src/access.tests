@@ -200,8 +200,8 @@ fn use_outings(user: TestClient, forester: TestClient, name: Str) -> TestClient 
   user.send(Server.contact.write(cast.proposed(9), "Greetings from {name}"))
   called_off = cast.approved(1)
   user.send(Server.planning.call_off(cast.seen(called_off), "{name} is tired"))
-  user.send(Server.reports.report_voided_day(called_off, 0, 1))
-  user.send(Server.planning.report_back(cast.seen(cast.approved(1)), 2))
+  user.send(Server.reports.report_voided_day(called_off, 0, cast.split((1, 0))))
+  user.send(Server.planning.report_back(cast.seen(cast.approved(1)), cast.split((2, 0))))
   user.send(Server.planning.suggest(cast.seen(cast.proposed(6)), offer(7), at_price()))
   user.send(Server.planning.call_off(cast.seen(cast.proposed(8)), "{name} is ill"))
   cast.beni.client

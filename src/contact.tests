@@ -82,7 +82,7 @@ test "a full history takes no new day either, but the outing can still go ahead"
     ) fails e and e.message.contains("no room")
     cast.beni.client.send(Server.planning.accept(cast.seen(id)))
     cast.forester.send(Server.planning.approve(cast.seen(id)))
-    cast.anna.client.send(Server.planning.report_back(cast.seen(id), 2))
+    cast.anna.client.send(Server.planning.report_back(cast.seen(id), cast.split((2, 0))))
     expect cast.anna.client.send(Server.outings.one(id)).history.size == 303
   })
 }

@@ -7,6 +7,7 @@ import /share/wood { Split }
 import ./forest_time { day_of }
 import ./roles { Role }
 import ./rows/outing { Outing }
+import ./rows/report { Report }
 import ./rows/voided_day { VoidedDay }
 import ./state { State }
 
@@ -223,7 +224,7 @@ pub fn bookings_are_apart(before: State, after: State) -> Bool {
     not outing.status.is_booked
       or (was is some(earlier)
         and earlier.status.is_booked
-        and Outing { ..earlier, status: outing.status, hauled: outing.hauled } == outing)
+        and Outing { ..earlier, status: outing.status, report: outing.report } == outing)
       or has_day_to_itself(after, id, outing)
   })
 }
@@ -423,8 +424,8 @@ pub fn reports_voided_day(before: State, after: State, id: Str) -> Bool {
 
   places = List.filled_by(earlier.size, i => i)
   places.any(i => {
-    later[i].hauled is not none
-      and earlier[i] == VoidedDay { ..later[i], hauled: none }
+    later[i].report is not none
+      and earlier[i] == VoidedDay { ..later[i], report: none }
       and places.all(other => other == i or later[other] == earlier[other])
   })
 }
@@ -433,9 +434,27 @@ pub fn only_reports_take_wood(before: State, after: State, tx: Tx) -> Bool {
   after.outings.all_changes(before.outings, (_, was, row) => {
     outing = row else return true
     if outing.status is :done {
-      outing.day <= day_of(tx.now)
+      outing.day <= day_of(tx.now) and outing.report is not none
     } else {
-      outing.hauled == (was?.hauled else 0)
+      outing.report == was?.report
     }
   })
+}
+
+pub fn reports_name_the_pair(before: State, after: State) -> Bool {
+  after.outings.all_changes(before.outings, (_, was, row) => {
+    outing = row else return true
+    outing.report == was?.report or is_divided(outing, outing.report)
+  })
+    and after.voided_days.all_changes(before.voided_days, (id, _, _) => {
+      outing = after.outings.get(id) else return false
+      (earlier, later) = (before.voided_days_of(id), after.voided_days_of(id))
+      List.filled_by(later.size, i => i).all(i => {
+        later[i].report == earlier.get(i)?.report or is_divided(outing, later[i].report)
+      })
+    })
+}
+
+fn is_divided(outing: Outing, report: Report?) -> Bool {
+  report?.haul is some(:divided(taken)) and is_between_pair(outing, taken)
 }

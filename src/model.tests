@@ -3,9 +3,10 @@
 import calls { Seen }
 import server/scenarios { TestClient, move_clock }
 import /share/kit { Kit, Tool }
+import /share/wood { Split }
 import ./account { signed_in }
 import ./admission { Applicant, newcomer }
-import ./fixtures { Cast, Neighbor, at_price, beeches, march, offer }
+import ./fixtures { Cast, Figures, Neighbor, at_price, beeches, march, offer }
 import ./main { play }
 import ./outings
 import ./partners
@@ -176,6 +177,10 @@ fn Town.new() -> Town {
 
 fn Town.client(self, who: Who) -> TestClient { @neighbors[Int(who)].client }
 
+fn Town.split(self, trip: Trip, figures: Figures) -> Split {
+  Split(@neighbors[Int(trip.proposer)].id, figures.0, @neighbors[Int(trip.partner)].id, figures.1)
+}
+
 fn propose(edit town: Town, edit forest: Forest, trip: Trip) {
   (plot_id, partner_id) = (town.plot_ids[Int(trip.wood)], town.neighbors[Int(trip.partner)].id)
   call = Server.planning.propose(plot_id, partner_id, offer(trip.day), at_price())
@@ -199,7 +204,7 @@ fn step(town: Town, edit forest: Forest, drawn: Place, action: Action) {
     :suggest(_, is_by_proposer, day) => town.client(trip.pair_starting(is_by_proposer).0)
       .post_call(Server.planning.suggest(seen, offer(day), at_price()))
     :call_off(_) => forester.post_call(Server.planning.call_off(seen, "Storm"))
-    else => forester.post_call(Server.planning.report_back(seen, 1))
+    else => forester.post_call(Server.planning.report_back(seen, town.split(trip, (1, 0))))
   }
 
   if forest.stepped(place, action) is some(changed) {
@@ -219,7 +224,8 @@ fn report_voided_day(town: Town, edit forest: Forest, drawn: Place) {
   at = voided[drawn % voided.size]
   approval = copy forest.approvals[at]
   earlier = forest.approvals[..at].count(it => it.place == approval.place)
-  call = Server.reports.report_voided_day(town.ids[approval.place], earlier, 2)
+  taken = town.split(forest.trips[approval.place], (2, 0))
+  call = Server.reports.report_voided_day(town.ids[approval.place], earlier, taken)
   expect town.cast.forester.post_call(call).status()
     == if approval.hauled is none { 200 } else { 403 }
   forest.approvals[at].hauled = 2

@@ -8,7 +8,7 @@ import server/backend { Tx }
 import server/jobs
 import server/mail
 import /share/stage { Stage }
-import /share/wood { deal_text }
+import /share/wood { Split, deal_text }
 import ./access
 import ./account { name_of }
 import ./forest_time { day_of }
@@ -18,9 +18,17 @@ import ./state { State, database }
 
 // A mail describes the outing as it is when the mail is sent. So one that was held up can't
 // announce an approval that has since been withdrawn. `dropped_day` is an agreed day that the
-// outing had before it started over.
-data Notice { outing_id: Text, recipient_id: Text, dropped_day: Date? = none }
+// outing had before it started over. A mail about a `report` gives that event's figures instead.
+data Notice {
+  outing_id: Text,
+  recipient_id: Text,
+  dropped_day: Date? = none,
+  report: ReportNews? = none,
+}
+
 Notice is Json { is_saved = true }
+
+data ReportNews { day: Date, taken: Split }
 
 data Notices {}
 
@@ -31,8 +39,16 @@ Notices is jobs.Queue {
 
 pub fn queue(db: State, edit tx: Tx, outing_id: Str, event: Event, dropped_day: Date?) {
   outing = db.outings.get(outing_id) else panic("an outing is saved before its history")
+  report = news_of_report(event)
   for recipient_id in recipients(tx, outing, event) {
-    Notices {}.add(edit tx, recipient_id, Notice { outing_id, recipient_id, dropped_day })
+    Notices {}.add(edit tx, recipient_id, Notice { outing_id, recipient_id, dropped_day, report })
+  }
+}
+
+fn news_of_report(event: Event) -> ReportNews? {
+  match event {
+    :reported(day, taken) => ReportNews { day, taken }
+    else => none
   }
 }
 
@@ -40,7 +56,7 @@ fn recipients(tx: Tx, outing: Outing, event: Event) -> List<Text> {
   pair: List<Text> = [outing.proposer_id, outing.partner_id]
   others = pair.filter(id => id != tx.user_id)
   match event {
-    :proposed(_) | :offered(_, _, _) | :approved | :called_off(_) => others
+    :proposed(_) | :offered(_, _, _) | :approved | :called_off(_) | :reported(_, _) => others
     :agreed => others + forester_ids(tx)
     :lapsed(_) => pair  // Whoever caused it may not have noticed.
     :returned(_) | :returned_from(_, _) | :wrote(_) => []
@@ -63,7 +79,12 @@ fn send(notice: Notice) {
   outing = database.state().outings.get(notice.outing_id) else panic("an outing is never removed")
   if not access.may_be_mailed(recipient, outing) { return }
 
-  (subject, text) = wording(database.state(), outing, notice.dropped_day, Clock.now())
+  (subject, text) = if notice.report is some(report) {
+    report_wording(database.state(), outing, report)
+  } else {
+    wording(database.state(), outing, notice.dropped_day, Clock.now())
+  }
+
   deliver(mailer, recipient.name, subject, text, "{site_url}/outings/{notice.outing_id}")
 }
 
@@ -94,6 +115,13 @@ fn wording(db: State, outing: Outing, dropped_day: Date?, now: Moment) -> (Text,
   if outing.status.is_booked and outing.day == dropped { return (subject, text) }
   warning: Text = "The plan for {day_text(dropped)} is off."
   ("{warning} {subject}", "{warning} Please don't set out.\n\n{text}")
+}
+
+fn report_wording(db: State, outing: Outing, report: ReportNews) -> (Text, Text) {
+  plot = db.plots.get(outing.plot_id) else panic("a plot is never removed")
+  day = day_text(report.day)
+  figures: Text = "{plot.details.name}, {day}\n{report.taken.text(id => name_of(db, id))}"
+  ("Outing on {day}: Reported", "The wood that you took has been reported.\n\n{figures}")
 }
 
 fn day_text(day: Date) -> Text { zone.format("%a, %b %-d", day.start_of_day()) }

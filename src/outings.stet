@@ -56,6 +56,7 @@ pub data ListedOuting {
   plot: Text,
   proposer: Text,
   partner: Text,
+  partner_id: Text,
   steps: List<Step>,  // those that the user may take
   unreported: List<UnreportedDay>,
 }
@@ -79,10 +80,10 @@ spec fn shows_due_days(db: State, today: Date, id: Str, shown: ListedOuting) -> 
 
 spec fn are_unreported(voided: [VoidedDay], shown: [UnreportedDay]) -> Bool {
   (every place in 0..voided.size {
-    if voided[place].hauled is none {
+    if voided[place].report is none {
       any it in shown { it.place == place and it.day == voided[place].day }
     }
-  }) and (every it in shown { voided.get(it.place) is some(saved) and saved.hauled is none })
+  }) and (every it in shown { voided.get(it.place) is some(saved) and saved.report is none })
 }
 
 fn listed(db: State, user: User, today: Date, id: Str) -> ListedOuting {
@@ -97,6 +98,7 @@ fn listed(db: State, user: User, today: Date, id: Str) -> ListedOuting {
     plot: access.plot(db, outing.plot_id).details.name,
     proposer: name_of(db, outing.proposer_id),
     partner: name_of(db, outing.partner_id),
+    partner_id: outing.partner_id,
     steps: Step.all.filter(step => access.step_refusal(step, part, stage) is none),
     unreported: unreported(db.voided_days_of(id), today),
   }
@@ -109,7 +111,7 @@ fn unreported(days: [VoidedDay], today: Date) -> List<UnreportedDay> {
   for place, voided in days {
     invariant are_unreported(days[..place], found)
 
-    if voided.hauled is not none { continue }
+    if voided.report is not none { continue }
 
     stage: Stage = if voided.day < today { :overdue } else { :under_way }
     found.push(UnreportedDay {

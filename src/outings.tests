@@ -28,14 +28,15 @@ test "an outing is accepted, approved and reported, and everyone sees each step"
     expect becomes_true(15s, () => badge(anna) == "Out today")
     anna.reload()
     expect anna.texts(css(".passed .word")) == ["Proposed", "Agreed", "Approved"]
-    anna.type("Ster taken home", "3")
+    anna.type("Ster taken by anna", "3")
+    anna.type("Ster taken by beni", "2")
     anna.click("Both are back")
     expect badge(anna) == "Done"
     expect anna.texts(css(".history p")) == [
       "anna proposed Mon, Mar 1, with 1 Ster for anna and 0 Ster for beni, at €32.50 per Ster.",
       "beni agreed.",
       "The forester approved the outing.",
-      "anna reported both back, with 3 Ster.",
+      "anna reported both back from Mon, Mar 1, with 3 Ster for anna and 2 Ster for beni.",
     ]
   })
 }

@@ -12,6 +12,7 @@ import ./obstacles
 import ./outings { Terms }
 import ./reports
 import ./rows/outing { Outing, Status }
+import ./rows/report { Report }
 import ./rows/resident { Reason }
 import ./state { State }
 
@@ -111,12 +112,15 @@ export mutation call_off(edit db: State, edit tx: Tx, seen: Seen<Terms>, reason:
   history.record(edit db, edit tx, id, :called_off(reason))
 }
 
-export mutation report_back(edit db: State, edit tx: Tx, seen: Seen<Terms>, hauled: Steres) {
-  claim if succeeds { db.outings.row(seen.value.id)?.hauled == hauled }
+export mutation report_back(edit db: State, edit tx: Tx, seen: Seen<Terms>, taken: Split) {
+  claim if succeeds {
+    db.outings.row(seen.value.id)?.report?.haul == some(:divided(taken))
+  }
 
   (id, outing) = (seen.value.id, outing_for(db, tx, seen, :report_back))
-  db.outings.put(id, Outing { ..outing, status: :done, hauled })
-  history.record(edit db, edit tx, id, :returned(hauled))
+  report = Report { haul: reports.divide(outing, taken) }
+  db.outings.put(id, Outing { ..outing, status: :done, report })
+  history.record(edit db, edit tx, id, :reported(outing.day, taken))
 }
 
 fn price_of(db: State, plot_id: Str, seen: Seen<Price>) -> Price {

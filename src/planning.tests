@@ -136,7 +136,7 @@ test "each person is offered just the steps that are theirs, and the server refu
       :approve => Server.planning.approve(cast.seen(id))
       :suggest => Server.planning.suggest(cast.seen(id), offer(9), at_price())
       :call_off => Server.planning.call_off(cast.seen(id), "Rain")
-      :report_back => Server.planning.report_back(cast.seen(id), 2)
+      :report_back => Server.planning.report_back(cast.seen(id), cast.split((2, 0)))
     })
 
     expect reply.status()
@@ -172,8 +172,9 @@ test "nothing is accepted or approved after midnight in Bavaria, or reported bef
       and e.message == "That day has already passed."
     expect cast.forester.send(Server.planning.approve(cast.seen(agreed))) fails e
       and e.message == "That day has already passed."
-    expect cast.anna.client.send(Server.planning.report_back(cast.seen(approved), 1)) fails e
-      and e.kind is :forbidden
+    expect cast.anna.client.send(
+      Server.planning.report_back(cast.seen(approved), cast.split((1, 0)))
+    ) fails e and e.kind is :forbidden
   })
 }
 

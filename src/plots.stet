@@ -22,7 +22,8 @@ pub data ListedPlot {
 fn listed(db: State, id: Str, saved: Plot, now: Moment) -> ListedPlot {
   hauled = db.outings_on(id)
     .map((outing_id, outing) => {
-      outing.hauled + db.voided_days_of(outing_id).sum(voided => voided.hauled else 0)
+      (outing.report?.haul.total() else 0)
+        + db.voided_days_of(outing_id).sum(voided => voided.report?.haul.total() else 0)
     })
     .sum()
   ListedPlot {

@@ -114,8 +114,10 @@ test "a plot shows what's left after each haul, and its own outings that are sti
     (first, second, _) = (cast.approved(1), cast.approved(2), cast.agreed(9))
     _ = Cast { ..cast, plot_id: cast.forester.send(Server.plots.add(beeches())) }.agreed(8)
     scenarios.wait(24h)
-    cast.anna.client.send(Server.planning.report_back(cast.seen(first), 3))
-    cast.beni.client.send(Server.planning.report_back(cast.seen(second), second_haul))
+    cast.anna.client.send(Server.planning.report_back(cast.seen(first), cast.split((3, 0))))
+    cast.beni.client.send(
+      Server.planning.report_back(cast.seen(second), cast.split((second_haul, 0)))
+    )
 
     tab = cast.forester.open_tab("/plots/{cast.plot_id}")
     expect tab.is_visible("Beech · {left} Ster left · until Mar 31, 2027")

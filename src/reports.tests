@@ -1,7 +1,8 @@
 import calls { Edit }
 import tasks
 import test_tabs { BrowserTab, css }
-import server/scenarios { checkpoint, kill, start, wait }
+import server/scenarios { TestClient, becomes_true, checkpoint, kill, start, wait }
+import ./account { signed_in }
 import ./contact
 import ./fixtures { Cast, at_price, march, offer }
 import ./main { play }
@@ -77,13 +78,15 @@ test "a day that ends with the plot's closing is on the desk until it's reported
         == "1, Called off, Not reported back"
     }
 
-    expect cast.add("cilli", [], []).client.send(Server.reports.report_voided_day(id, 0, 3)) fails e
+    expect cast.add("cilli", [], []).client
+        .send(Server.reports.report_voided_day(id, 0, cast.split((3, 0)))) fails e
       and e.kind is :not_found
-    cast.beni.client.send(Server.reports.report_voided_day(id, 0, 3))
+    cast.beni.client.send(Server.reports.report_voided_day(id, 0, cast.split((3, 0))))
     later.reload()
     expect counts(later) == ["0", "0"] and steres_left(cast) == 7
-    expect cast.anna.client.send(Server.reports.report_voided_day(id, 0, 2)) fails e
-      and e.message == "That day has already been reported."
+    expect cast.anna.client.send(
+      Server.reports.report_voided_day(id, 0, cast.split((2, 0)))
+    ) fails e and e.message == "That day has already been reported."
     expect steres_left(cast) == 7 and cast.stage(id) is :cancelled
   })
 }
@@ -99,10 +102,10 @@ test "a moved outing goes on separately, and each of its approved days needs its
     expect cards_under(office, "Not reported back") == "1, Moved, Not reported back"
     expect cards_under(office, "In the forest today") == "3, Out today"
 
-    cast.anna.client.send(Server.reports.report_voided_day(id, 0, 2))
+    cast.anna.client.send(Server.reports.report_voided_day(id, 0, cast.split((2, 0))))
     office.reload()
     expect counts(office) == ["1", "0"] and cast.stage(id) is :under_way
-    cast.anna.client.send(Server.planning.report_back(cast.seen(id), 4))
+    cast.anna.client.send(Server.planning.report_back(cast.seen(id), cast.split((4, 0))))
     expect cast.stage(id) is :done and steres_left(cast) == 4
   })
 }
@@ -117,11 +120,13 @@ test "no report is needed or taken for a day that hadn't come, or wasn't approve
       office = cast.forester.open_tab("/")
       expect counts(office) == ["0", "0"]
       office.close()
-      expect cast.anna.client.send(Server.planning.report_back(cast.seen(id), 1)) fails e
-        and e.message == "That outing is over."
+      expect cast.anna.client.send(
+        Server.planning.report_back(cast.seen(id), cast.split((1, 0)))
+      ) fails e and e.message == "That outing is over."
       for place in [-1, 0] {
-        expect cast.anna.client.send(Server.reports.report_voided_day(id, place, 1)) fails e
-          and e.message == "That day needs no report."
+        expect cast.anna.client.send(
+          Server.reports.report_voided_day(id, place, cast.split((1, 0)))
+        ) fails e and e.message == "That day needs no report."
       }
 
       wait(24h)
@@ -141,7 +146,7 @@ test "an unreported day books nothing, and shares phone numbers until it's repor
     second = Cast { ..cast, anna: cast.add("cilli", [:trailer], []) }.approved(1)
     office = cast.forester.open_tab("/")
     expect counts(office) == ["2", "0"]
-    cast.forester.send(Server.reports.report_voided_day(id, 0, 0))
+    cast.forester.send(Server.reports.report_voided_day(id, 0, cast.split((0, 0))))
     office.reload()
     expect office.texts(css(".outing .muted")) == ["Monday · cilli and beni"]
     expect cast.stage(second) is :under_way and steres_left(cast) == 10
@@ -159,9 +164,10 @@ test "a day that's approved twice needs two reports, and an old screen can't giv
     move_and_approve(cast, id, 1)
     expect cards_under(cast.forester.open_tab("/"), "In the forest today")
       == "1, Moved, Out today, 1, Out today"
-    cast.anna.client.send(Server.reports.report_voided_day(id, 0, 3))
-    expect cast.beni.client.send(Server.planning.report_back(first_approval, 3)) fails e
-      and e.code == "changed_elsewhere"
+    cast.anna.client.send(Server.reports.report_voided_day(id, 0, cast.split((3, 0))))
+    expect cast.beni.client.send(
+      Server.planning.report_back(first_approval, cast.split((3, 0)))
+    ) fails e and e.code == "changed_elsewhere"
     expect cast.stage(id) is :under_way and steres_left(cast) == 7
   })
 }
@@ -175,7 +181,7 @@ test "a report needs no room in the history, or in the day's messages" {
     }
 
     cast.anna.client.send(Server.planning.call_off(cast.seen(id), "Rain"))
-    cast.anna.client.send(Server.reports.report_voided_day(id, 0, 2))
+    cast.anna.client.send(Server.reports.report_voided_day(id, 0, cast.split((2, 0))))
     expect cast.anna.client.send(Server.outings.one(id)).history.size == 302
   })
 }
@@ -186,7 +192,7 @@ test "of three reports for one day at once, one takes its wood off the plot" {
     id = cast.approved(1)
     move(cast, id, 3)
     racing = [cast.anna.client, cast.beni.client, cast.forester].map(
-      client => client.new_call(Server.reports.report_voided_day(id, 0, 3))
+      client => client.new_call(Server.reports.report_voided_day(id, 0, cast.split((3, 0))))
     )
     simulate(only: [], () => {
       replies = tasks.map_index(3, i => racing[i].send())
@@ -208,13 +214,83 @@ test "each day is reported by its own form, once, even if the reply is lost" wit
       "Mon, Mar 1 was moved, and nobody has reported that both are back.",
       "Tue, Mar 2 was moved, and nobody has reported that both are back.",
     ]
-    tab.type("Ster taken home on Tue, Mar 2", "3")
+    tab.type("Ster taken by anna on Tue, Mar 2", "1")
+    tab.type("Ster taken by beni on Tue, Mar 2", "2")
     tab.set_network(each(:ok, :lost_reply(1)))
     tab.click("Both are back from Tue, Mar 2")
     wait(45s)
     expect tab.texts(css(".report button")) == ["Both are back from Mon, Mar 1", "Both are back"]
     expect tab.texts(css(".history p"))[9..]
-      == ["beni reported both back from Tue, Mar 2, with 3 Ster."]
+      == ["beni reported both back from Tue, Mar 2, with 1 Ster for anna and 2 Ster for beni."]
     expect steres_left(cast) == 7
+  })
+}
+
+// ## What each took
+
+// Has Anna and Beni's approved March 1 wait for its report, as a voided day or as its outing's own.
+fn due_outing(cast: Cast, is_voided: Bool) -> Text {
+  id = cast.approved(1, shares: (4, 2))
+  if is_voided { move(cast, id, 3) }
+  id
+}
+
+fn report(cast: Cast, client: TestClient, id: Str, taken: Split) {
+  client.send(
+    if cast.stage(id) is :under_way {
+      Server.planning.report_back(cast.seen(id), taken)
+    } else {
+      Server.reports.report_voided_day(id, 0, taken)
+    }
+  )
+}
+
+test "a report has a figure for each of the two, whatever their shares, and for nobody else" {
+  is_voided = each(false, true)
+  play(() => {
+    cast = Cast()
+    (id, cilli) = (due_outing(cast, is_voided), cast.add("cilli", [], []))
+    for other_id in [copy cilli.id, copy cast.anna.id] {
+      expect report(cast, cast.anna.client, id, Split(cast.anna.id, 0, other_id, 9)) fails e
+        and e.message == "Say what each of the two took."
+    }
+
+    report(cast, cast.anna.client, id, cast.split((999, 999)))
+    expect steres_left(cast) == 0
+  })
+}
+
+test "a report is mailed to each of the two who didn't make it" {
+  (is_voided, reporter) = (each(false, true), each("anna", "beni", "forester"))
+  play(() => {
+    cast = Cast()
+    (id, client) = (due_outing(cast, is_voided), signed_in(reporter))
+    wait(30s)
+    since = checkpoint()
+    report(cast, client, id, cast.split((5, 1)))
+    for name in ["anna", "beni", "forester"] {
+      expect mail_to(name, since).size == if name == reporter or name == "forester" { 0 } else { 1 }
+    }
+
+    expect since.outgoing_calls("MAIL ").all(
+      mail => mail.body.starts_with(
+        "The wood that you took has been reported.\n\nBuchenhang, Mon, Mar 1\n5 Ster for anna and 1 Ster for beni\n"
+      )
+    )
+  })
+}
+
+test "what's typed for someone stays theirs when the other becomes the proposer" with test_tabs {
+  play(() => {
+    cast = Cast()
+    id = due_outing(cast, true)
+    tab = cast.anna.client.open_tab("/outings/{id}")
+    tab.type("Ster taken by anna on Mon, Mar 1", "5")
+    cast.beni.client.send(Server.planning.suggest(cast.seen(id), offer(4), at_price()))
+    expect becomes_true(15s, () => tab.is_visible("Accept"))
+    tab.type("Ster taken by beni on Mon, Mar 1", "1")
+    tab.click("Both are back from Mon, Mar 1")
+    expect tab.texts(css(".history p")).last()
+      == "anna reported both back from Mon, Mar 1, with 5 Ster for anna and 1 Ster for beni."
   })
 }

@@ -268,6 +268,12 @@ pub State is saved_state.Stored {
     )
     proved require kept_hauls
 
+    kept_takers = tx.keeps_rule(
+      "a report says what each of its pair took, and names nobody else",
+      forest_rules.reports_name_the_pair(before, after),
+    )
+    proved require kept_takers
+
     kept_plots = tx.keeps_rule(
       "only a forester lists or changes a plot, and none is removed",
       forest_rules.forester_lists_plots(before, after, tx),

@@ -1,10 +1,11 @@
 // These tests break each rule in `State.rules` on purpose. The mutations never do, so nothing else
 // would notice if a rule were weakened or removed.
 import clock { FakeRandom }
-import /share/wood { Split, Steres }
+import /share/wood { Haul, Split, Steres }
 import ./fixtures { beeches, march }
 import ./rows/outing { Status }
 import ./rows/plot { PlotDetails }
+import ./rows/report { Report }
 import ./rows/resident { Profile }
 import ./rows/voided_day { Voiding }
 
@@ -345,7 +346,12 @@ test "an outing keeps its pair and plot, and only they or a forester change it, 
 }
 
 test "nobody can make up an outing that has already ended" {
-  ended = Outing { ..new_proposal(), status: each(:declined, :rejected, :cancelled), hauled: 9 }
+  ended = Outing {
+    ..new_proposal(),
+    status: each(:declined, :rejected, :cancelled),
+    report: report_of(9),
+  }
+
   expect not may_save(each(anna(), cilli()), each(:resident, :forester), "new", ended)
 }
 
@@ -487,8 +493,12 @@ test "a coming outing doesn't stand once it's unworkable" {
 
 // ## Reports
 
+fn report_of(steres: Steres) -> Report {
+  Report { haul: :divided(Split(anna(), steres, beni(), 0)) }
+}
+
 fn voided(day: Int, hauled: Steres? = none) -> VoidedDay {
-  VoidedDay { day: march(day), how: :called_off, hauled }
+  VoidedDay { day: march(day), how: :called_off, report: hauled.map(report_of) }
 }
 
 // It's March 2, and the outing "out" is approved for `day`. It has an unreported day and a reported
@@ -513,7 +523,7 @@ test "once an approved day has come, it's either reported or kept for a report" 
     [copy right, copy right],
     [VoidedDay { ..right, day: march(9) }],
     [VoidedDay { ..right, how: if how is :moved { :called_off } else { :moved } }],
-    [VoidedDay { ..right, hauled: 0 }],
+    [VoidedDay { ..right, report: report_of(0) }],
     [VoidedDay { ..right, shares: none }],
     [VoidedDay { ..right, price: 35 }],
   )
@@ -547,12 +557,32 @@ test "a voided day only changes by one report from its pair or a forester" {
 
 test "an outing is only done once its day has come, and only then has wood" {
   day = each(2, 3)
-  done = Outing { ..outing_that_is(:done), day: march(day), hauled: 4 }
+  done = Outing { ..outing_that_is(:done), day: march(day), report: report_of(4) }
   expect is_allowed_when_out(anna(), :resident, day, db => db.outings.put("out", done))
     == (day == 2)
-  expect not may_save(anna(), :resident, "new", Outing { ..new_proposal(), hauled: 4 })
+  expect not may_save(anna(), :resident, "new", Outing { ..new_proposal(), report: report_of(4) })
   expect not may_save(anna(), :resident, "agreed", Outing {
     ..outing_that_is(:cancelled),
-    hauled: 4,
+    report: report_of(4),
   })
+}
+
+test "a report says what each of its pair took, and names nobody else" {
+  fair: Haul = :divided(Split(beni(), 1, anna(), 2))
+  haul: Haul = each(
+    copy fair,
+    :undivided(3),
+    :divided(Split(anna(), 1, cilli(), 2)),
+    :divided(Split(beni(), 1, beni(), 2)),
+  )
+  done = Outing { ..outing_that_is(:done), day: march(2), report: Report { haul } }
+  days: List<VoidedDay> = [VoidedDay { ..voided(1), report: Report { haul } }, voided(1, hauled: 3)]
+  expect is_allowed_when_out(anna(), :resident, 2, db => db.outings.put("out", done))
+    == (haul == fair)
+  expect is_allowed_when_out(anna(), :resident, 2, db => db.voided_days.put("out", days))
+    == (haul == fair)
+  expect not is_allowed_when_out(anna(), :resident, 2, db => db.outings.put("out", Outing {
+    ..done,
+    report: none,
+  }))
 }

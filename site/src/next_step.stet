@@ -6,9 +6,9 @@ import ../../src/outings { ListedOuting, OutingDetails, UnreportedDay }
 import ../../src/planning
 import ../../src/reports
 import ./day_dialog { DayDialog, Plan }
-import ./layout { Field }
 import ./outing_parts { day_text, name_in, shares_text }
 import ./reason_dialog { ReasonDialog }
+import ./report_fields { TakenFields }
 
 pub view NextStep(details: OutingDetails) {
   live outing = details.outing
@@ -32,7 +32,7 @@ pub view NextStep(details: OutingDetails) {
     if details.obstacle is some(obstacle) { <p class="alert warning">{obstacle}</p> }
     if @steps.has(:report_back) {
       <form class="report" on.submit={await Server.planning.report_back(@decision.seen, form)}>
-        <Field label="Ster taken home" name="hauled" inputmode="numeric" required/>
+        <TakenFields outing={@outing}/>
         <button class="primary">"Both are back"</button>
       </form>
     }
@@ -106,10 +106,10 @@ pub view VoidedDayReport(outing: ListedOuting, voided: UnreportedDay) {
       class="report"
       on.submit={await Server.reports.report_voided_day(outing.terms.id, voided.place, form)}
     >
-      <Field label="Ster taken home on {@day}" name="hauled" inputmode="numeric" required/>
+      <TakenFields outing={outing} when=" on {@day}"/>
       <button class="primary">"Both are back from {@day}"</button>
     </form>
-    <small class="muted">"Enter 0 if nobody set out."</small>
+    <small class="muted">"Enter 0 for each if nobody set out."</small>
   </div>
 }
 

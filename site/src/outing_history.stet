@@ -2,7 +2,7 @@
 import widgets/relative_time { RelativeTime }
 import ../../src/contact
 import ../../src/outings { Line, ListedOuting }
-import ./outing_parts { day_text, shares_text }
+import ./outing_parts { day_text, name_in, shares_text }
 
 pub view History(outing: ListedOuting, lines: [Line]) {
   <div class="stack">
@@ -22,7 +22,8 @@ pub view History(outing: ListedOuting, lines: [Line]) {
 fn describe(outing: ListedOuting, line: Line) -> Text {
   match line.event {
     :proposed(day) => "{line.author} proposed {day_text(day)}."
-    :offered(day, shares, price) => "{line.author} proposed {day_text(day)}, with {shares_text(outing, shares, price)}."
+    :offered(day, shares, price) =>
+      "{line.author} proposed {day_text(day)}, with {shares_text(outing, shares, price)}."
     :agreed => "{line.author} agreed."
     :approved => "{line.author} approved the outing."
     :called_off(reason) => "{line.author} called it off: {reason}"
@@ -30,6 +31,7 @@ fn describe(outing: ListedOuting, line: Line) -> Text {
     :returned(hauled) => "{line.author} reported both back, with {hauled} Ster."
     :returned_from(day, hauled) =>
       "{line.author} reported both back from {day_text(day)}, with {hauled} Ster."
+    :reported(day, taken) => "{line.author} reported both back from {day_text(day)}, with {taken.text(id => name_in(outing, id))}."
     :wrote(_) => "{line.author} wrote:"
   }
 }

@@ -3,6 +3,7 @@ import time { Date }
 import server/store
 import /share/stage { Stage }
 import /share/wood { Price, Split, Steres }
+import ./report { Report }
 
 // An outing goes from proposed to agreed, approved and done, unless it's called off on the way.
 // - `is_open`: something more can happen to it.
@@ -32,10 +33,31 @@ pub data Outing {
   proposer_id: Text,
   partner_id: Text,
   status: Status = :proposed,
-  hauled: Steres = 0,
   shares: Split? = none,  // none if it was proposed before there were shares
   price: Price = 0,
+  report: Report? = none,  // none until it's done
 }
+
+pub Outing is store.Row {
+  version = 2
+
+  fn upgrade(take old: OutingV1) -> Outing {
+    OutingV1 { plot_id, day, proposer_id, partner_id, status, hauled } = take old
+    report: Report? = if status is :done { Report { haul: :undivided(hauled) } } else { none }
+    Outing { plot_id, day, proposer_id, partner_id, status, report }
+  }
+}
+
+data OutingV1 {
+  plot_id: Text,
+  day: Date,
+  proposer_id: Text,
+  partner_id: Text,
+  status: Status = :proposed,
+  hauled: Steres = 0,
+}
+
+pub OutingV1 is store.Row
 
 pub fn Outing.includes(self, id: Str) -> Bool {
   claim result == (id == @proposer_id or id == @partner_id)
@@ -88,7 +110,7 @@ pub OutingIndexes is store.Indexes<Text, Outing> {
 pub type Message = Text
   where not it.is_blank() and it.char_count() <= 1_000, "Write up to 1,000 characters."
 
-// `proposed` is only in histories from before there were shares.
+// `proposed`, `returned` and `returned_from` are only in histories from before there were shares.
 pub type Event =
   | proposed(day: Date)
   | agreed
@@ -99,6 +121,7 @@ pub type Event =
   | returned_from(voided_day: Date, hauled: Int)
   | wrote(text: Text)
   | offered(day: Date, shares: Split, price: Price)
+  | reported(day: Date, taken: Split)
 
 // One line of an outing's history.
 pub data Entry { at: Moment, author_id: Text, event: Event }
