@@ -10,6 +10,7 @@ import ./rows/outing { Outing }
 import ./rows/report { Report }
 import ./rows/voided_day { VoidedDay }
 import ./state { State }
+import ./stock { Stock }
 
 fn is_by_forester(tx: Tx) -> Bool { tx.role >= Role.forester.rank() }
 
@@ -384,6 +385,20 @@ pub fn tallies_only_rise(before: State, after: State, tx: Tx) -> Bool {
     (earlier, later) = (before.tally(id, day_of(tx.now)), after.tally(id, day_of(tx.now)))
     id == tx.user_id and earlier.proposals <= later.proposals and earlier.messages <= later.messages
   })
+}
+
+// ## Held wood
+
+pub fn no_wood_is_promised_twice(before: State, after: State, tx: Tx) -> Bool {
+  after.outings.all_changes(before.outings, (_, _, row) => {
+    outing = row else return true
+    outing.status is not :agreed | :approved or has_enough(after, outing.plot_id, day_of(tx.now))
+  })
+}
+
+fn has_enough(db: State, plot_id: Str, today: Date) -> Bool {
+  stock = Stock(db, plot_id, today)
+  stock.held <= stock.left
 }
 
 // ## Reports

@@ -30,6 +30,7 @@ test "proposing and calling off, over and over, can't bury a neighbor in mail" {
 test "a whole month can be planned at one sitting, and the limit then lasts until midnight" {
   play(() => {
     cast = Cast()
+    cast.edit_plot(steres: 31)
     for day in 1..=30 { _ = cast.approved(day) }
     id = cast.proposed(31)
     elsewhere =

@@ -5,6 +5,7 @@ import ./forest_rules { is_free }
 import ./matching
 import ./rows/outing { Outing }
 import ./state { State }
+import ./stock { Stock }
 
 // `id` is the outing's own, so that it isn't taken to clash with itself.
 pub fn find(db: State, id: Str, outing: Outing, today: Date) -> Text? {
@@ -47,4 +48,31 @@ fn clash(db: State, id: Str, outing: Outing) -> Text? {
   }
 
   none
+}
+
+// Why there isn't the wood to propose this. It takes the place of any outing that's saved under
+// `id`, so what that holds counts as free.
+pub fn to_proposing(db: State, id: Str, proposal: Outing, today: Date) -> Text? {
+  own = if db.outings.get(id) is some(saved) { stock.held_by(db, id, saved, today) } else { 0 }
+  all = Stock(db, proposal.plot_id, today)
+  more_than_free(proposal, Stock { ..all, held: all.held - own })
+}
+
+// Why there isn't the wood to accept this proposal, or to approve this agreement.
+pub fn to_confirming(db: State, outing: Outing, today: Date) -> Text? {
+  if outing.status is not :proposed | :agreed { return none }
+
+  all = Stock(db, outing.plot_id, today)
+  if outing.status is :proposed and more_than_free(outing, all) is some(reason) { return reason }
+  if all.shortfall() > 0 {
+    return "The plot is short of wood, so nothing on it can be agreed or approved."
+  }
+
+  none
+}
+
+fn more_than_free(proposal: Outing, available: Stock) -> Text? {
+  wanted = stock.total_of(proposal.shares)
+  if wanted <= available.free() { return none }
+  "That's {wanted} Ster, and the plot has {available.free()} free."
 }

@@ -178,9 +178,14 @@ export query one(user: User, now: Now, db: State, id: Text) -> OutingDetails {
     } else {
       []
     },
-    obstacle: if is_coming { obstacles.find(db, id, saved, today) } else { none },
+    obstacle: if is_coming { obstacle(db, id, saved, today) } else { none },
     history: history(db, user, id),
   }
+}
+
+fn obstacle(db: State, id: Str, outing: Outing, today: Date) -> Text? {
+  if obstacles.find(db, id, outing, today) is some(found) { return found }
+  obstacles.to_confirming(db, outing, today)
 }
 
 fn contact(db: State, user: User, id: Str) -> Contact {

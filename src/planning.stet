@@ -47,6 +47,7 @@ export mutation propose(
 export mutation accept(edit db: State, edit tx: Tx, seen: Seen<Terms>) {
   (id, outing) = (seen.value.id, outing_for(db, tx, seen, :accept))
   check_clear(db, tx, id, outing)
+  refuse_for(obstacles.to_confirming(db, outing, day_of(tx.now)))
   db.outings.put(id, Outing { ..outing, status: :agreed })
   history.record(edit db, edit tx, id, :agreed)
 }
@@ -54,6 +55,7 @@ export mutation accept(edit db: State, edit tx: Tx, seen: Seen<Terms>) {
 export mutation approve(edit db: State, edit tx: Tx, seen: Seen<Terms>) {
   (id, outing) = (seen.value.id, outing_for(db, tx, seen, :approve))
   check_clear(db, tx, id, outing)
+  refuse_for(obstacles.to_confirming(db, outing, day_of(tx.now)))
   db.outings.put(id, Outing { ..outing, status: :approved })
   history.record(edit db, edit tx, id, :approved)
 }
@@ -146,10 +148,12 @@ fn outing_for(db: State, tx: Tx, seen: Seen<Terms>, step: Step) -> Outing {
   outing
 }
 
+fn refuse_for(obstacle: Text?) {
+  if obstacle is some(reason) { fail calls.invalid(reason) }
+}
+
 fn check_clear(db: State, tx: Tx, id: Str, outing: Outing) {
-  if obstacles.find(db, id, outing, day_of(tx.now)) is some(obstacle) {
-    fail calls.invalid(obstacle)
-  }
+  refuse_for(obstacles.find(db, id, outing, day_of(tx.now)))
 
   // `obstacles` goes by the residents' rows, which only copy what their accounts say.
   if not (access.may_take_part(tx, outing.proposer_id)
@@ -195,6 +199,7 @@ fn save_proposal(edit db: State, tx: Tx, id: Str, proposal: Outing) {
     )
   }
 
+  refuse_for(obstacles.to_proposing(db, id, proposal, today))
   db.outings.put(id, copy proposal)
   proof forest_rules.unanswered_are_among(db, proposal.proposer_id, today, waiting + [id])
 }

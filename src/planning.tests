@@ -6,6 +6,7 @@ import ./fixtures { Cast, at_price, beeches, march, offer }
 import ./main { play }
 import ./people
 import ./plots
+import ./stock { supply }
 
 with scenarios
 
@@ -287,6 +288,7 @@ test "a proposal takes the price that was shown, and is only accepted as it was 
     ) fails e and e.message == "The price has changed to €35.00 per Ster."
 
     beni.send(Server.planning.suggest(cast.seen(id), offer(7, shares: (3, 4)), at_price(price: 35)))
+    expect supply(cast) == (10, 10)
     shown = cast.seen(id)
     expect shown.value.shares == Split(cast.beni.id, 3, cast.anna.id, 4) and shown.value.price == 35
     beni.send(Server.planning.suggest(shown, offer(7, shares: (5, 5)), at_price(price: 35)))

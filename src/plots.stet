@@ -10,26 +10,24 @@ import ./matching { Worker }
 import ./partners
 import ./rows/plot { Plot, PlotDetails }
 import ./state { State }
+import ./stock { Stock }
 
 pub data ListedPlot {
   key id: Text,
   details: PlotDetails,
   steres_left: Int,
+  steres_free: Int,
   is_closed: Bool,
   is_open: Bool,
 }
 
 fn listed(db: State, id: Str, saved: Plot, now: Moment) -> ListedPlot {
-  hauled = db.outings_on(id)
-    .map((outing_id, outing) => {
-      (outing.report?.haul.total() else 0)
-        + db.voided_days_of(outing_id).sum(voided => voided.report?.haul.total() else 0)
-    })
-    .sum()
+  stock = Stock(db, id, day_of(now))
   ListedPlot {
     id,
     details: saved.details,
-    steres_left: max(0, saved.details.steres - hauled),  // The listed amount is an estimate.
+    steres_left: stock.left,
+    steres_free: stock.free(),
     is_closed: saved.is_closed,
     is_open: saved.is_open_on(day_of(now)),
   }
@@ -66,6 +64,18 @@ export query list(user: User, now: Now, db: State) -> List<(ListedPlot, Fit?)> {
 
 export query one(_: User, now: Now, db: State, id: Text) -> ListedPlot {
   listed(db, id, access.plot(db, id), now)
+}
+
+pub data ShortPlot { key id: Text, name: Text, shortfall: Int }
+
+export query short(_: Staff, now: Now, db: State) -> List<ShortPlot> {
+  access.plots(db)
+    .map(((id, saved)) => ShortPlot {
+      id,
+      name: saved.details.name,
+      shortfall: Stock(db, id, day_of(now)).shortfall(),
+    })
+    .filter(it => it.shortfall > 0)
 }
 
 export mutation add(_: Staff, edit db: State, edit tx: Tx, details: PlotDetails) -> Text {

@@ -232,6 +232,12 @@ pub State is saved_state.Stored {
       }
     }
 
+    kept_stock = tx.keeps_rule(
+      "nothing is agreed or approved that leaves a plot holding more wood than it has left",
+      forest_rules.no_wood_is_promised_twice(before, after, tx),
+    )
+    proved require kept_stock
+
     kept_repeats = tx.keeps_rule(
       "a pair isn't proposed twice for one day",
       forest_rules.proposals_are_not_repeated(before, after),

@@ -380,6 +380,27 @@ test "nobody is booked twice on one day, and a plot has one pair a day" {
   expect is_saved == is_apart
 }
 
+test "nothing is agreed or approved that leaves a plot holding more wood than it has left" {
+  // Apart from the rival, the sample holds 2 of its 10 Ster. Yesterday's agreement has expired.
+  (caller, role, from, to, room) = each(
+    (beni(), Role.resident, Status.proposed, Status.agreed, 7),
+    ("franz", Role.forester, Status.agreed, Status.approved, 8),
+  )
+  (steres, status) = (each<Steres>(7, 8, 9), each(Status.proposed, :agreed, :approved, :done))
+  rival = Outing {
+    ..new_proposal(),
+    status,
+    shares: Split(anna(), steres, beni(), 0),
+    report: if status is :done { report_of(steres) } else { none },
+  }
+
+  is_saved = is_allowed_in(sample_tx(caller, role), also_saved: [rival], db => {
+    db.outings.put(from.name, Outing { ..outing_that_is(from), status: to })
+  })
+
+  expect is_saved == (status is :proposed or steres <= room)
+}
+
 test "a pair isn't proposed twice for one day" {
   status = each(Status.all)
   reversed = Outing { ..new_proposal(), proposer_id: beni(), partner_id: anna() }

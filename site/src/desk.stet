@@ -1,13 +1,16 @@
 // The forester's first screen: who is out, and what there is to decide.
 import ../../src/admission
 import ../../src/outings { ListedOuting }
+import ../../src/plots
 import ../../src/training { Training }
 import ./outing_parts { OutingGroup, due_days, own_days }
+import ./short_plots { ShortPlots }
 import ./training_screen { LatestRefusal, ReviewButtons }
 import ./waiting_list { WaitingList }
 
 pub view Desk(all: [ListedOuting]) {
   live waiting = Server.admission.waiting()
+  live short = Server.plots.short()
   live certificates = Server.training.to_review()
   live unchecked = @certificates?.filter(it => it.standing is :waiting)
   live due = due_days(all)
@@ -40,6 +43,7 @@ pub view Desk(all: [ListedOuting]) {
       />
     </div>
     <div class="stack">
+      if @short is some(short) { <ShortPlots all={short}/> }
       if @waiting is some(waiting) { <WaitingList all={waiting}/> }
       if @unchecked is some(unchecked) { <Unchecked certificates={unchecked}/> }
     </div>

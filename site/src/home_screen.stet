@@ -20,8 +20,9 @@ view HomeScreen() at "/" in Shell {
 
 view ResidentHome(me: Me, all: [ListedOuting]) {
   live listed = Server.plots.list()
-  live workable =
-    (@listed else []).filter(((plot, fit)) => plot.is_open and (fit?.partner_count else 0) > 0)
+  live workable = (@listed else []).filter(
+    ((plot, fit)) => plot.is_open and plot.steres_free > 0 and (fit?.partner_count else 0) > 0
+  )
 
   <header>
     <h1>"Grüß Gott, {me.name}"</h1>

@@ -68,7 +68,16 @@ view PlotCard(plot: ListedPlot, fit: Fit? = none) {
   </article>
 }
 
-pub view Supply(plot: ListedPlot) { <p class="supply">{price_text(plot.details.price)}</p> }
+pub view Supply(plot: ListedPlot) {
+  <p class="supply">
+    if plot.steres_free == 0 {
+      <span class="badge warning">"No wood free"</span>
+    } else {
+      "{plot.steres_free} Ster free"
+    }
+    " · {price_text(plot.details.price)}"
+  </p>
+}
 
 pub fn summary(plot: ListedPlot) -> Text {
   details = plot.details
