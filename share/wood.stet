@@ -47,6 +47,13 @@ pub fn Haul.total(self) -> Int {
   }
 }
 
+pub fn Haul.text(self, name_of: fn(Str) -> Text) -> Text {
+  match self {
+    :divided(taken) => taken.text(name_of)
+    :undivided(steres) => "{steres} Ster, not divided"
+  }
+}
+
 pub type Euros = Decimal(2)
 
 // What one Ster costs.

@@ -199,6 +199,9 @@ pub fn outing(db: State, id: Str, user_id: Str, rank: Int) -> (Outing, Part) {
   fail calls.not_found("There's no such outing.")
 }
 
+// Nobody corrects their own bill.
+pub fn may_correct(part: Part) -> Bool { part is :forester }
+
 pub fn outing_ids(db: State, user: User) -> List<Text> {
   if is_forester(user) { db.outings.all().keys() } else { db.outings_of(user.id).keys() }
 }

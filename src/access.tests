@@ -145,7 +145,7 @@ fn pry(cast: Cast, outsider: Neighbor, target: Neighbor) {
 
 const only_for_foresters: List<Text> = [
   "/_calls/admission/* /_calls/people/*",
-  "/_calls/planning/approve",
+  "/_calls/planning/approve /_calls/reports/correct",
   "/_calls/plots/* except /_calls/plots/list /_calls/plots/one",
   "/_calls/training/to_review /_calls/training/verify /_calls/training/refuse",
 ]
@@ -201,6 +201,7 @@ fn use_outings(user: TestClient, forester: TestClient, name: Str) -> TestClient 
   called_off = cast.approved(1)
   user.send(Server.planning.call_off(cast.seen(called_off), "{name} is tired"))
   user.send(Server.reports.report_voided_day(called_off, 0, cast.split((1, 0))))
+  cast.correct(called_off, (2, 1))
   user.send(Server.planning.report_back(cast.seen(cast.approved(1)), cast.split((2, 0))))
   user.send(Server.planning.suggest(cast.seen(cast.proposed(6)), offer(7), at_price()))
   user.send(Server.planning.call_off(cast.seen(cast.proposed(8)), "{name} is ill"))

@@ -14,6 +14,7 @@ import ./people { id_of }
 import ./planning { Offer }
 import ./plots
 import ./profiles
+import ./reports { ReportedDay }
 import ./rows/plot { PlotDetails }
 import ./rows/resident { Profile }
 import ./training { Training }
@@ -135,4 +136,13 @@ pub fn Cast.stage(self, id: Str) -> Stage { @outing(id).stage }
 // Anna's and then Beni's.
 pub fn Cast.split(self, figures: Figures) -> Split {
   Split(@anna.id, figures.0, @beni.id, figures.1)
+}
+
+// The outing's first report, as the forester is shown it.
+pub fn Cast.seen_report(self, id: Str) -> Seen<ReportedDay> {
+  Seen.of(@forester.send(Server.outings.one(id)).reports[0])
+}
+
+pub fn Cast.correct(self, id: Str, figures: Figures) {
+  @forester.send(Server.reports.correct(@seen_report(id), @split(figures), "Typing slip"))
 }

@@ -157,7 +157,8 @@ pub fn forester_approves(before: State, after: State, tx: Tx) -> Bool {
     may_approve = is_by_forester(tx) and not outing.includes(tx.user_id)
     match outing.status {
       :approved => may_approve and was == Outing { ..outing, status: :agreed }
-      :done => was is some(earlier) and earlier.status is :approved and earlier.day == outing.day
+      :done => is_corrected(was, outing)
+        or (was is some(earlier) and earlier.status is :approved and earlier.day == outing.day)
       else => true
     }
   })
@@ -336,7 +337,7 @@ pub fn outings_are_own(before: State, after: State, tx: Tx) -> Bool {
   after.outings.all_changes(before.outings, (_, was, row) => {
     later = row else return false
     earlier = was else return later.status is :proposed
-    earlier.status.is_open
+    (earlier.status.is_open or is_corrected(was, later))
       and (is_by_forester(tx) or earlier.includes(tx.user_id))
       and later.plot_id == earlier.plot_id
       and later.includes(earlier.proposer_id)
@@ -358,9 +359,11 @@ pub fn histories_are_short(before: State, after: State) -> Bool {
 }
 
 // It's agreed, approved or ended, or a voided day is reported. Each of those can only happen once
-// for each time that it's proposed.
+// for each time that it's proposed. Or a report is corrected, which only a forester can do.
 fn moves_on(before: State, after: State, id: Str) -> Bool {
   reports_voided_day(before, after, id)
+    or corrects_voided_day(before, after, id)
+    or (after.outings.get(id) is some(outing) and is_corrected(before.outings.get(id), outing))
     or (before.outings.get(id) is some(earlier)
       and after.outings.get(id) is some(later)
       and later.status != earlier.status
@@ -429,6 +432,7 @@ pub fn voided_days_are_reported_once(before: State, after: State, tx: Tx) -> Boo
     newly_voided(before, after, tx, id) is not none
       or ((is_by_forester(tx) or outing.includes(tx.user_id))
         and reports_voided_day(before, after, id))
+      or (may_correct(tx, outing) and corrects_voided_day(before, after, id))
   })
 }
 
@@ -449,7 +453,7 @@ pub fn only_reports_take_wood(before: State, after: State, tx: Tx) -> Bool {
   after.outings.all_changes(before.outings, (_, was, row) => {
     outing = row else return true
     if outing.status is :done {
-      outing.day <= day_of(tx.now) and outing.report is not none
+      is_corrected(was, outing) or (outing.day <= day_of(tx.now) and outing.report is not none)
     } else {
       outing.report == was?.report
     }
@@ -472,4 +476,43 @@ pub fn reports_name_the_pair(before: State, after: State) -> Bool {
 
 fn is_divided(outing: Outing, report: Report?) -> Bool {
   report?.haul is some(:divided(taken)) and is_between_pair(outing, taken)
+}
+
+// ## Corrections
+// `voided_days_are_reported_once` has this rule for a voided day's report.
+
+pub fn forester_corrects(before: State, after: State, tx: Tx) -> Bool {
+  after.outings.all_changes(before.outings, (_, was, row) => {
+    outing = row else return true
+    was?.status != some(:done) or (may_correct(tx, outing) and is_corrected(was, outing))
+  })
+}
+
+fn may_correct(tx: Tx, outing: Outing) -> Bool {
+  is_by_forester(tx) and not outing.includes(tx.user_id)
+}
+
+// It was done, and nothing has changed but its report.
+fn is_corrected(was: Outing?, outing: Outing) -> Bool {
+  was is some(earlier)
+    and earlier.status is :done
+    and outing == Outing { ..earlier, report: outing.report }
+    and follows(earlier.report, outing.report)
+}
+
+// One day's report is corrected, and all else about the outing's voided days stays as it was.
+pub fn corrects_voided_day(before: State, after: State, id: Str) -> Bool {
+  (earlier, later) = (before.voided_days_of(id), after.voided_days_of(id))
+  if later.size != earlier.size { return false }
+
+  places = List.filled_by(earlier.size, i => i)
+  places.any(i => {
+    follows(earlier[i].report, later[i].report)
+      and later[i] == VoidedDay { ..earlier[i], report: later[i].report }
+      and places.all(other => other == i or later[other] == earlier[other])
+  })
+}
+
+fn follows(earlier: Report?, later: Report?) -> Bool {
+  earlier is some(was) and later is some(now) and now.corrections > was.corrections
 }

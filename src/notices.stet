@@ -8,7 +8,7 @@ import server/backend { Tx }
 import server/jobs
 import server/mail
 import /share/stage { Stage }
-import /share/wood { Split, deal_text }
+import /share/wood { Haul, Split, deal_text }
 import ./access
 import ./account { name_of }
 import ./forest_time { day_of }
@@ -28,7 +28,8 @@ data Notice {
 
 Notice is Json { is_saved = true }
 
-data ReportNews { day: Date, taken: Split }
+data ReportNews { day: Date, taken: Split, correction: Correction? = none }
+data Correction { was: Haul, reason: Text }
 
 data Notices {}
 
@@ -48,6 +49,11 @@ pub fn queue(db: State, edit tx: Tx, outing_id: Str, event: Event, dropped_day: 
 fn news_of_report(event: Event) -> ReportNews? {
   match event {
     :reported(day, taken) => ReportNews { day, taken }
+    :corrected(day, was, taken, reason) => ReportNews {
+      day,
+      taken,
+      correction: Correction { was, reason },
+    }
     else => none
   }
 }
@@ -57,6 +63,7 @@ fn recipients(tx: Tx, outing: Outing, event: Event) -> List<Text> {
   others = pair.filter(id => id != tx.user_id)
   match event {
     :proposed(_) | :offered(_, _, _) | :approved | :called_off(_) | :reported(_, _) => others
+    :corrected(_, _, _, _) => pair
     :agreed => others + forester_ids(tx)
     :lapsed(_) => pair  // Whoever caused it may not have noticed.
     :returned(_) | :returned_from(_, _) | :wrote(_) => []
@@ -121,7 +128,17 @@ fn report_wording(db: State, outing: Outing, report: ReportNews) -> (Text, Text)
   plot = db.plots.get(outing.plot_id) else panic("a plot is never removed")
   day = day_text(report.day)
   figures: Text = "{plot.details.name}, {day}\n{report.taken.text(id => name_of(db, id))}"
-  ("Outing on {day}: Reported", "The wood that you took has been reported.\n\n{figures}")
+  correction = report.correction
+    else return (
+      "Outing on {day}: Reported",
+      "The wood that you took has been reported.\n\n{figures}",
+    )
+
+  change: Text = "Before: {correction.was.text(id => name_of(db, id))}\nReason: {correction.reason}"
+  (
+    "Outing on {day}: Report corrected",
+    "The forester has corrected your report.\n\n{figures}\n\n{change}",
+  )
 }
 
 fn day_text(day: Date) -> Text { zone.format("%a, %b %-d", day.start_of_day()) }

@@ -9,6 +9,7 @@ import ./access
 import ./account { name_of }
 import ./forest_time { day_of }
 import ./obstacles
+import ./reports { ReportedDay }
 import ./roles { Role }
 import ./rows/outing { Event, Outing, Status }
 import ./rows/voided_day { VoidedDay, Voiding }
@@ -159,13 +160,15 @@ pub data OutingDetails {
   directions: Text,
   covers: List<Cover>,  // only while the outing is still to come
   obstacle: Text?,
+  reports: List<ReportedDay>,
+  may_correct: Bool,
   history: List<Line>,
 }
 
 export query one(user: User, now: Now, db: State, id: Text) -> OutingDetails {
   claim if succeeds { may_see(db, user, id) }
 
-  (saved, _) = access.outing(db, id, user.id, user.role)
+  (saved, part) = access.outing(db, id, user.id, user.role)
   (plot, today) = (access.plot(db, saved.plot_id), day_of(now))
   is_coming = saved.is_coming(today)
   OutingDetails {
@@ -179,6 +182,8 @@ export query one(user: User, now: Now, db: State, id: Text) -> OutingDetails {
       []
     },
     obstacle: if is_coming { obstacle(db, id, saved, today) } else { none },
+    reports: reports.reported_days(db, id, saved),
+    may_correct: access.may_correct(part),
     history: history(db, user, id),
   }
 }

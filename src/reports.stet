@@ -1,13 +1,16 @@
-// The days that still need a report though their outing was cancelled or moved.
-import calls
+// The days that still need a report though their outing was cancelled or moved, and the correcting
+// of any report.
+import calls { Seen }
+import fields
 import time { Date }
-import server/backend { Tx }
-import /share/wood { Haul, Split }
+import server/backend { Staff, Tx }
+import /share/wood { Haul, Price, Split }
 import ./access
 import ./forest_rules { reports_voided_day }
 import ./history
 import ./rows/outing { Outing }
 import ./rows/report { Report }
+import ./rows/resident { Reason }
 import ./rows/voided_day { VoidedDay, Voiding }
 import ./state { State }
 
@@ -51,4 +54,60 @@ export mutation report_voided_day(
   days[place] = VoidedDay { ..voided, report: Report { haul: divide(outing, taken) } }
   db.voided_days.put(outing_id, days)
   history.record(edit db, edit tx, outing_id, :reported(voided.day, taken))
+}
+
+// ## Corrections
+
+// `place` is none for the outing's own day. A correction passes this back.
+pub data ReportedDay { outing_id: Text, place: Int?, day: Date, price: Price, report: Report }
+
+pub ReportedDay is fields.Fields
+
+// Each of an outing's reports, in the order that their days were approved.
+pub fn reported_days(db: State, outing_id: Str, outing: Outing) -> List<ReportedDay> {
+  var found = List<ReportedDay>()
+  for place, voided in db.voided_days_of(outing_id) {
+    report = voided.report else continue
+    found.push(ReportedDay { outing_id, place, day: voided.day, price: voided.price, report })
+  }
+
+  if outing.report is some(report) {
+    found.push(ReportedDay { outing_id, place: none, day: outing.day, price: outing.price, report })
+  }
+
+  found
+}
+
+export mutation correct(
+  _: Staff,
+  edit db: State,
+  edit tx: Tx,
+  seen: Seen<ReportedDay>,
+  taken: Split,
+  reason: Reason,
+) {
+  (id, place) = (seen.value.outing_id, seen.value.place)
+  (outing, part) = access.outing(db, id, tx.user_id, tx.role)
+  if not access.may_correct(part) {
+    fail calls.forbidden("Another forester has to correct your own report.")
+  }
+
+  saved = reported_days(db, id, outing).first_where(it => it.place == place)
+    else fail calls.not_found("That day has no report.")
+  seen.check_unchanged(saved)
+  if saved.report.haul is :divided(earlier) and earlier.is_same_as(taken) {
+    fail calls.invalid("Those are already the figures.")
+  }
+
+  report = Report { haul: divide(outing, taken), corrections: saved.report.corrections + 1 }
+  if place is some(at) {
+    var days = db.voided_days_of(id)
+    days[at].report = report
+    db.voided_days.put(id, days)
+  } else {
+    if outing.status is not :done { panic("only an outing that's done has its own report") }
+    db.outings.put(id, Outing { ..outing, report })
+  }
+
+  history.record(edit db, edit tx, id, :corrected(saved.day, saved.report.haul, taken, reason))
 }

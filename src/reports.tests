@@ -11,6 +11,7 @@ import ./outings
 import ./people
 import ./planning
 import ./plots
+import ./stock { second_pair, shortfalls, supply }
 
 with scenarios
 
@@ -292,5 +293,130 @@ test "what's typed for someone stays theirs when the other becomes the proposer"
     tab.click("Both are back from Mon, Mar 1")
     expect tab.texts(css(".history p")).last()
       == "anna reported both back from Mon, Mar 1, with 5 Ster for anna and 1 Ster for beni."
+  })
+}
+
+// ## Corrections
+
+test "a slip leaves the plot short, until the forester corrects it" with test_tabs {
+  is_voided = each(false, true)
+  play(() => {
+    cast = Cast()
+    (id, later) = (due_outing(cast, is_voided), second_pair(cast).agreed(13, shares: (2, 2)))
+    wait(30s)
+    since = checkpoint()
+    report(cast, cast.anna.client, id, cast.split((40, 2)))
+    expect mail_to("beni", since) == ["The wood that you took has been reported."]
+    expect supply(cast) == (0, 0) and cast.forester.open_tab("/").is_visible("Short by 4 Ster")
+    expect cast.stage(later) is :agreed
+    expect cast.forester.send(Server.planning.approve(cast.seen(later))) fails e
+      and e.message == "The plot is short of wood, so nothing on it can be agreed or approved."
+
+    (as_reported, stage, correcting) = (cast.seen_report(id), cast.stage(id), checkpoint())
+    own = cast.anna.client.open_tab("/outings/{id}")
+    expect own.texts(css(".reports strong")) == ["40 Ster for anna and 2 Ster for beni"]
+    expect not own.is_visible("Correct Mon, Mar 1")
+    expect cast.anna.client.send(
+      Server.reports.correct(as_reported, cast.split((4, 2)), "Oops")
+    ) fails e and e.kind is :forbidden
+
+    office = cast.forester.open_tab("/outings/{id}")
+    office.click("Correct Mon, Mar 1")
+    office.type("Ster taken by anna", "4")
+    office.type("Ster taken by beni", "2")
+    office.type("Reason", "Typing slip")
+    office.set_network(each(:ok, :lost_reply(1)))
+    office.click("Save the correction")
+    wait(45s)
+    expect office.texts(css(".reports strong")) == ["4 Ster for anna and 2 Ster for beni"]
+    expect office.texts(css(".history p")).last()
+      == "The forester corrected the report for Mon, Mar 1 from 40 Ster for anna and 2 Ster for beni to 4 Ster for anna and 2 Ster for beni: Typing slip"
+    for name in ["anna", "beni"] {
+      expect mail_to(name, correcting) == ["The forester has corrected your report."]
+    }
+
+    expect correcting.outgoing_calls("MAIL ")[0].body.contains(
+      "\n4 Ster for anna and 2 Ster for beni\n\nBefore: 40 Ster for anna and 2 Ster for beni\nReason: Typing slip\n"
+    )
+    expect supply(cast) == (4, 0) and shortfalls(cast) == [] and cast.stage(id) == stage
+    cast.forester.send(Server.planning.approve(cast.seen(later)))
+    expect cast.forester.send(
+      Server.reports.correct(as_reported, cast.split((5, 2)), "Again")
+    ) fails e and e.code == "changed_elsewhere"
+  })
+}
+
+test "a correction has to change something, and figures that were changed back aren't those shown" {
+  is_voided = each(false, true)
+  play(() => {
+    cast = Cast()
+    id = due_outing(cast, is_voided)
+    report(cast, cast.anna.client, id, Split(cast.beni.id, 2, cast.anna.id, 4))
+    as_reported = cast.seen_report(id)
+    expect cast.correct(id, (4, 2)) fails e and e.message == "Those are already the figures."
+    cast.correct(id, (2, 4))
+    cast.correct(id, (4, 2))
+    expect cast.forester.send(
+      Server.reports.correct(as_reported, cast.split((1, 1)), "Late")
+    ) fails e and e.code == "changed_elsewhere"
+    expect steres_left(cast) == 4
+  })
+}
+
+test "a correction can't stand in for a report, and nobody corrects their own" {
+  play(() => {
+    cast = Cast()
+    id = due_outing(cast, true)
+    move_and_approve(cast, id, 1)
+    report(cast, cast.anna.client, id, cast.split((1, 0)))
+    for place in [0, 1, -1] {
+      unreported = Seen.of(ReportedDay { ..cast.seen_report(id).value, place })
+      expect cast.forester.send(
+        Server.reports.correct(unreported, cast.split((1, 1)), "Early")
+      ) fails e and e.message == "That day has no report."
+    }
+
+    cast.forester.send(Server.people.set_role(cast.anna.id, :forester))
+    promoted = Cast { ..cast, forester: signed_in("anna") }
+    expect promoted.correct(id, (0, 0)) fails e
+      and e.message == "Another forester has to correct your own report."
+  })
+}
+
+test "a correction needs no room in the history, or in the day's messages" {
+  is_voided = each(false, true)
+  play(() => {
+    cast = Cast()
+    (id, other) = (due_outing(cast, is_voided), cast.proposed(9))
+    for i in 0..300 {
+      cast.forester.send(Server.contact.write(if i < 296 { id } else { other }, "Well?"))
+    }
+
+    report(cast, cast.anna.client, id, cast.split((40, 2)))
+    cast.correct(id, (4, 2))
+    history = cast.anna.client.send(Server.outings.one(id)).history
+    expect history.size == (if is_voided { 302 } else { 301 })
+    expect history.last()?.event == some(
+      :corrected(march(1), :divided(cast.split((40, 2))), cast.split((4, 2)), "Typing slip")
+    )
+  })
+}
+
+test "of two foresters who correct one report at once, one does" {
+  play(() => {
+    cast = Cast()
+    (id, deputy) = (due_outing(cast, false), people.invited("deputy", :forester).0)
+    report(cast, cast.anna.client, id, cast.split((40, 2)))
+    racing = [
+      cast.forester.new_call(
+        Server.reports.correct(cast.seen_report(id), cast.split((4, 2)), "Slip")
+      ),
+      deputy.new_call(Server.reports.correct(cast.seen_report(id), cast.split((5, 2)), "Slip")),
+    ]
+    simulate(only: [], () => {
+      replies = tasks.map_index(2, i => racing[i].send())
+      expect replies.count(reply => reply.contains("changed_elsewhere")) == 1
+      expect steres_left(cast) == if replies[0].status() == 200 { 4 } else { 3 }
+    })
   })
 }

@@ -263,7 +263,7 @@ pub State is saved_state.Stored {
     proved require kept_due_days
 
     kept_voided_days = tx.keeps_rule(
-      "only such a day is kept, and it only changes by one report from its pair or a forester",
+      "only such a day is kept, and it only changes by one report from its pair or a forester, or a forester's correction",
       forest_rules.voided_days_are_reported_once(before, after, tx),
     )
     proved require kept_voided_days
@@ -279,6 +279,12 @@ pub State is saved_state.Stored {
       forest_rules.reports_name_the_pair(before, after),
     )
     proved require kept_takers
+
+    kept_corrections = tx.keeps_rule(
+      "once an outing is done, only its report changes, by a forester who wasn't on it",
+      forest_rules.forester_corrects(before, after, tx),
+    )
+    proved require kept_corrections
 
     kept_plots = tx.keeps_rule(
       "only a forester lists or changes a plot, and none is removed",
@@ -323,7 +329,7 @@ pub State is saved_state.Stored {
     proved require kept_history
 
     kept_lengths = tx.keeps_rule(
-      "a history of 300 entries only takes an agreement, an approval, a report or an ending",
+      "a history of 300 entries only takes an agreement, an approval, a report, a correction or an ending",
       forest_rules.histories_are_short(before, after),
     )
     proved require kept_lengths

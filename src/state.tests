@@ -442,7 +442,7 @@ test "an outing's history is only added to, in one's own outings" {
   expect not is_allowed("franz", :forester, db => db.entries.remove(("agreed", "1")))
 }
 
-test "a history of 300 entries only takes an agreement, an approval, a report or an ending" {
+test "a history of 300 entries only takes an agreement, an approval, a report, a correction or an ending" {
   // The sample has one entry already.
   (more_entries, status) = (each(298, 299), each(Status.agreed, :proposed, :cancelled))
   is_saved = is_allowed_in(sample_tx(anna(), :resident), more_entries: more_entries, db => {
@@ -606,4 +606,45 @@ test "a report says what each of its pair took, and names nobody else" {
     ..done,
     report: none,
   }))
+}
+
+fn corrected(steres: Steres) -> Report { Report { ..report_of(steres), corrections: 1 } }
+
+test "only a forester who wasn't on an outing corrects its report, which changes nothing else" {
+  (caller, role) = each(
+    (anna(), Role.resident),
+    (anna(), Role.forester),
+    (cilli(), Role.resident),
+    ("franz", Role.forester),
+  )
+  done = Outing { ..outing_that_is(:done), day: march(1), report: report_of(40) }
+  right = Outing { ..done, report: corrected(4) }
+  changed = each(
+    copy right,
+    Outing { ..done, report: report_of(4) },
+    Outing { ..done, report: none },
+    Outing { ..right, price: 35 },
+    Outing { ..right, day: march(2) },
+    Outing { ..right, status: :cancelled },
+  )
+  var before = sample_state(), tx = sample_tx(caller, role)
+  before.outings.remove("yesterday")
+  before.outings.put("back", done)
+  var after = copy before
+  after.outings.put("back", changed)
+  saved_state.run_rules(before, after, edit tx)
+  expect (tx.broken_rule is none) == (caller == "franz" and changed == right)
+}
+
+test "only a forester who wasn't on an outing corrects a voided day's report, and nothing else of it" {
+  (caller, role) = each(
+    (anna(), Role.resident),
+    (anna(), Role.forester),
+    (cilli(), Role.resident),
+    ("franz", Role.forester),
+  )
+  right = VoidedDay { ..voided(1), report: corrected(4) }
+  changed = each(copy right, VoidedDay { ..right, price: 35 }, VoidedDay { ..right, day: march(2) })
+  expect is_allowed_when_out(caller, role, 2, db => db.voided_days.put("out", [voided(1), changed]))
+    == (caller == "franz" and changed == right)
 }

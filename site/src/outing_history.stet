@@ -32,6 +32,11 @@ fn describe(outing: ListedOuting, line: Line) -> Text {
     :returned_from(day, hauled) =>
       "{line.author} reported both back from {day_text(day)}, with {hauled} Ster."
     :reported(day, taken) => "{line.author} reported both back from {day_text(day)}, with {taken.text(id => name_in(outing, id))}."
+    :corrected(day, was, taken, reason) => {
+      (earlier, later) =
+        (was.text(id => name_in(outing, id)), taken.text(id => name_in(outing, id)))
+      "{line.author} corrected the report for {day_text(day)} from {earlier} to {later}: {reason}"
+    }
     :wrote(_) => "{line.author} wrote:"
   }
 }

@@ -7,6 +7,7 @@ import ./layout { Shell }
 import ./next_step { NextStep, VoidedDayReport }
 import ./outing_history { History, MessageForm }
 import ./outing_parts { StageBadge, pair_text }
+import ./report_list { ReportList }
 
 view OutingScreen(id: Text) at "/outings/{id}" in Shell {
   live details = await Server.outings.one(id)
@@ -26,6 +27,7 @@ view OutingScreen(id: Text) at "/outings/{id}" in Shell {
         <VoidedDayReport outing={@outing} voided={voided}/>
       }
       <NextStep details={@details}/>
+      <ReportList outing={@outing} reports={@details.reports} may_correct={@details.may_correct}/>
       <History outing={@outing} lines={@details.history}/>
       if not @outing.steps.is_empty() { <MessageForm outing_id={id}/> }
     </div>

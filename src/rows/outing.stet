@@ -2,7 +2,7 @@
 import time { Date }
 import server/store
 import /share/stage { Stage }
-import /share/wood { Price, Split, Steres }
+import /share/wood { Haul, Price, Split, Steres }
 import ./report { Report }
 
 // An outing goes from proposed to agreed, approved and done, unless it's called off on the way.
@@ -122,6 +122,7 @@ pub type Event =
   | wrote(text: Text)
   | offered(day: Date, shares: Split, price: Price)
   | reported(day: Date, taken: Split)
+  | corrected(day: Date, was: Haul, taken: Split, reason: Text)
 
 // One line of an outing's history.
 pub data Entry { at: Moment, author_id: Text, event: Event }
