@@ -202,6 +202,11 @@ pub fn outing(db: State, id: Str, user_id: Str, rank: Int) -> (Outing, Part) {
 // Nobody corrects their own bill.
 pub fn may_correct(part: Part) -> Bool { part is :forester }
 
+// A resident's book has only their own lines. Wood that isn't divided is nobody's.
+pub fn may_see_wood_of(user: User, resident_id: Text?) -> Bool {
+  is_forester(user) or resident_id == user.id
+}
+
 pub fn outing_ids(db: State, user: User) -> List<Text> {
   if is_forester(user) { db.outings.all().keys() } else { db.outings_of(user.id).keys() }
 }

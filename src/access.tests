@@ -94,6 +94,22 @@ test "a neighbor can't tell what a pair writes to each other" with scenarios {
   })
 }
 
+test "a neighbor can't tell which of a pair took what" with scenarios {
+  set_time_limit(5m)
+  two_worlds.run(play, worlds => {
+    cast = Cast()
+    (id, cilli) = (cast.approved(1), cast.add("cilli", [:trailer], []))
+    anna = copy cast.anna.client
+    _ = worlds.secretly_either(
+      owner: anna,
+      outsiders: [cilli.client, anonymous()],
+      () => anna.post_call(Server.planning.report_back(cast.seen(id), cast.split((3, 1)))),
+      () => anna.post_call(Server.planning.report_back(cast.seen(id), cast.split((0, 4)))),
+    )
+    pry(cast, cilli, cast.beni)
+  })
+}
+
 test "a neighbor can't tell what someone has who isn't looking for a partner" with scenarios {
   set_time_limit(5m)
   two_worlds.run(play, worlds => {

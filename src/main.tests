@@ -32,7 +32,9 @@ test "every link on every screen has an address, and the navigation leads where 
   play(() => {
     cast = Cast()
     details: List<Text> = ["/plots/{cast.plot_id}", "/outings/{cast.approved(6)}", "/account"]
-    var sections: List<(Text, Text)> = [("Home", "/"), ("Plots", "/plots"), ("Outings", "/outings")]
+    var sections: List<(Text, Text)> = [
+      ("Home", "/"), ("Plots", "/plots"), ("Outings", "/outings"), ("Book", "/book"),
+    ]
     if is_forester {
       sections.extend([("Training", "/training"), ("People", "/people")])
     } else {

@@ -1,9 +1,11 @@
 // Proves that no query's answer or refusal depends on a secret that its caller may not see. Each
 // proof asks, changes the secret, and asks again. Nothing calls this code.
+import time { Date }
 import server/backend { Now, User }
 import server/private_rows { Private }
 import ./access
 import ./account { Me }
+import ./book { Book }
 import ./calendar { Choices }
 import ./contact
 import ./forest_time { day_of }
@@ -20,6 +22,7 @@ import ./training { Training }
 // Every query that a resident can call and that reads the store. Add a case for each new one.
 pub type Query =
   | me
+  | book(first: Date?, last: Date?)
   | days(plot_id: Text, partner_id: Text)
   | my_phone
   | outings
@@ -34,6 +37,7 @@ pub type Query =
 
 type Answer =
   | me(Me)
+  | book(Book)
   | days(Choices)
   | phone(Phone)
   | outings(List<ListedOuting>)
@@ -54,6 +58,7 @@ fn outcome<T, E>(f: fn() -> T fails E) -> Outcome<T, E> {
 fn answer(db: State, user: User, now: Now, query: Query) -> Answer {
   match query {
     :me => :me(account.me(user, db))
+    :book(first, last) => :book(book.between(user, db, first, last))
     :days(plot_id, partner_id) => :days(calendar.choices(user, now, db, plot_id, partner_id))
     :my_phone => :phone(contact.my_phone(user, db))
     :outings => :outings(outings.list(user, now, db))

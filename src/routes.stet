@@ -4,6 +4,7 @@ import server/http
 import ./account
 import ./account_mail
 import ./admission
+import ./book
 import ./calendar
 import ./contact
 import ./notices
@@ -29,6 +30,7 @@ pub fn config() -> http.Config {
 pub fn add(edit router: backend.Router) {
   account.add_routes(edit router)
   admission.add_routes(edit router)
+  book.add_routes(edit router)
   calendar.add_routes(edit router)
   contact.add_routes(edit router)
   outings.add_routes(edit router)

@@ -2,6 +2,7 @@ import calls { Edit }
 import tasks
 import test_tabs { css }
 import server/scenarios { wait }
+import ./book
 import ./fixtures { Cast, Figures, Neighbor, at_price, beeches, offer }
 import ./main { play }
 import ./planning
@@ -126,6 +127,7 @@ test "a day that has come holds its wood after it's moved, against its own outin
     expect supply(cast) == (10, 10)
     accept(cast, cast.beni, id)
     expect supply(cast) == (10, 3)
+    expect cast.forester.send(Server.book.between(none, none)).accounts.is_empty()
   })
 }
 

@@ -3,6 +3,7 @@
 import calls { CallError }
 import site
 import ./account_screen
+import ./book_screen
 import ./doorway { Doorway }
 import ./home_screen
 import ./kit_screen

@@ -36,6 +36,7 @@ pub view Shell(children: view()) in Layout {
         <NavLink section="" icon={icons.house} label="Home"/>
         <NavLink section="plots" icon={icons.tree_pine} label="Plots"/>
         <NavLink section="outings" icon={icons.calendar_days} label="Outings"/>
+        <NavLink section="book" icon={icons.book_open} label="Book"/>
         if @me.is_forester {
           <NavLink section="training" icon={icons.graduation_cap} label="Training"/>
           <NavLink section="people" icon={icons.users} label="People"/>

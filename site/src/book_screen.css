@@ -1,0 +1,3 @@
+.period { max-width: 26rem }
+h2 { overflow-wrap: anywhere }
+.total { font-variant-numeric: tabular-nums }
