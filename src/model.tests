@@ -3,15 +3,16 @@
 import calls { Seen }
 import server/scenarios { TestClient, move_clock }
 import /share/kit { Kit, Tool }
-import /share/wood { Split }
+import /share/wood { Euros, Price, Split, Steres }
 import ./account { signed_in }
 import ./admission { Applicant, newcomer }
-import ./fixtures { Cast, Figures, Neighbor, at_price, beeches, march, offer }
+import ./book
+import ./fixtures { Cast, Neighbor, at_price, beeches, march, offer }
 import ./main { play }
 import ./outings
 import ./partners
 import ./people
-import ./planning
+import ./planning { Offer }
 import ./plots
 import ./reports
 import ./rows/outing { Status }
@@ -27,14 +28,21 @@ type Wood = beeches | birches
 type Day = Int where 1 <= it <= 3
 type Place = Int where 0 <= it <= 5
 
+// Ster for an outing's proposer, and for its partner. Each plot starts with 10.
+type Few = Int where 0 <= it <= 6
+data Amounts { proposer: Few, partner: Few }
+
 type Action =
-  | propose(Who, Who, Wood, Day)
+  | propose(Who, Who, Wood, Day, Amounts)
   | accept(Place)
   | approve(Place)
-  | suggest(Place, is_by_proposer: Bool, Day)
+  | suggest(Place, is_by_proposer: Bool, Day, Amounts)
   | call_off(Place)
-  | report_back(Place)
-  | report_voided_day(Place)
+  | report_back(Place, Amounts)
+  | report_voided_day(Place, Amounts)
+  | correct(Place, Amounts)
+  | set_amount(Wood, Few)
+  | raise_price(Wood)
   | admit_emil
   | set_tools(Who, has_saw: Bool, has_trailer: Bool)
   | toggle_training(Who)
@@ -53,10 +61,18 @@ data Person {
   is_admitted: Bool = true,
 }
 
-data Trip { proposer: Who, partner: Who, wood: Wood, day: Int, status: Status = :proposed }
+data Trip {
+  proposer: Who,
+  partner: Who,
+  wood: Wood,
+  day: Int,
+  shares: Amounts,
+  price: Price,
+  status: Status = :proposed,
+}
 
-// `is_voided` once its trip has been cancelled or moved. `hauled` is none until it's reported.
-data Approval { place: Int, day: Int, is_voided: Bool = false, hauled: Int? = none }
+// `is_voided` once its trip has been cancelled or moved. `taken` is none until it's reported.
+data Approval { place: Int, trip: Trip, is_voided: Bool = false, taken: Amounts? = none }
 
 data Forest {
   today: Int = 1,
@@ -68,12 +84,52 @@ data Forest {
     Person { tools: [:trailer], is_trained: false, is_admitted: false },
   ],
   is_closed: List<Bool> = [false, false],
+  amounts: List<Steres> = [10, 10],
+  prices: List<Price> = [32.50, 32.50],
   trips: List<Trip> = [],
   approvals: List<Approval> = [],
 }
 
 fn Trip.has(self, who: Who) -> Bool { @proposer == who or @partner == who }
 fn Trip.is_live(self) -> Bool { @status is :proposed | :agreed | :approved }
+
+fn Amounts.sum(self) -> Int { Int(@proposer) + @partner }
+
+fn Amounts.of_person(self, trip: Trip, who: Who) -> Int {
+  if who == trip.proposer { @proposer } else if who == trip.partner { @partner } else { 0 }
+}
+
+fn Forest.left(self, wood: Wood) -> Int {
+  taken = @approvals.filter(it => it.trip.wood == wood).sum(it => it.taken?.sum() else 0)
+  max(0, @amounts[Int(wood)] - taken)
+}
+
+// This leaves out all that's held by the trip at `except`.
+fn Forest.held(self, wood: Wood, except: Int = -1) -> Int {
+  var held = 0
+  for place, trip in @trips {
+    if place != except and trip.wood == wood and trip.status is :agreed and trip.day >= @today {
+      held += trip.shares.sum()
+    }
+  }
+
+  for it in @approvals {
+    if it.place != except and it.trip.wood == wood and it.taken is none {
+      held += it.trip.shares.sum()
+    }
+  }
+
+  held
+}
+
+fn Forest.has_wood_for(self, place: Int, trip: Trip) -> Bool {
+  (wanted, left) = (trip.shares.sum(), @left(trip.wood))
+  match trip.status {
+    :proposed => 0 < wanted <= left - @held(trip.wood, except: place)
+    :agreed => wanted <= left - @held(trip.wood)
+    else => @held(trip.wood) <= left
+  }
+}
 
 fn Forest.can_work(self, one: Who, other: Who, wood: Wood) -> Bool {
   pair = [copy @persons[Int(one)], copy @persons[Int(other)]]
@@ -95,7 +151,9 @@ fn Forest.may_go_ahead(self, place: Int, trip: Trip) -> Bool {
     if trip.status is :proposed and other.is_live() and has_one and has_other { return false }
   }
 
-  trip.day >= @today and @can_work(trip.proposer, trip.partner, trip.wood)
+  trip.day >= @today
+    and @can_work(trip.proposer, trip.partner, trip.wood)
+    and @has_wood_for(place, trip)
 }
 
 // Returns the trip after this action, or none if the action is refused.
@@ -104,16 +162,25 @@ fn Forest.stepped(self, place: Int, action: Action) -> Trip? {
   moved = match (action, trip.status) {
     (:accept(_), :proposed) => Trip { ..trip, status: :agreed }
     (:approve(_), :agreed) => Trip { ..trip, status: :approved }
-    (:suggest(_, is_by_proposer, day), _)
-        if trip.is_live()
-          and (day != trip.day
-            or (not is_by_proposer and not (trip.status is :approved and day <= @today))) => {
+    (:suggest(_, is_by_proposer, day, shares), _) if trip.is_live() => {
       (proposer, partner) = trip.pair_starting(is_by_proposer)
-      Trip { proposer, partner, wood: trip.wood, day }
+      next = Trip {
+        proposer,
+        partner,
+        wood: trip.wood,
+        day,
+        shares,
+        price: @prices[Int(trip.wood)],
+      }
+
+      has_come = trip.status is :approved and trip.day <= @today
+      is_same = Who.all.all(who => shares.of_person(next, who) == trip.shares.of_person(trip, who))
+      if day == trip.day and (is_same or has_come) { return none }
+      next
     }
     (:call_off(_), :agreed) => return Trip { ..trip, status: :rejected }
     (:call_off(_), _) if trip.is_live() => return Trip { ..trip, status: :cancelled }
-    (:report_back(_), :approved) if trip.day <= @today => return Trip { ..trip, status: :done }
+    (:report_back(_, _), :approved) if trip.day <= @today => return Trip { ..trip, status: :done }
     else => return none
   }
 
@@ -125,12 +192,12 @@ fn Trip.pair_starting(self, with_proposer: Bool) -> (Who, Who) {
 }
 
 // An approval that's ended before its day is forgotten. Any other waits for its report.
-fn Forest.set_trip(edit self, place: Int, trip: Trip) {
+fn Forest.set_trip(edit self, place: Int, trip: Trip, taken: Amounts? = none) {
   standing = @approvals.find_where(it => it.place == place and not it.is_voided)
   match (trip.status, standing) {
-    (:approved, _) => @approvals.push(Approval { place, day: trip.day })
-    (:done, some(at)) => @approvals[at].hauled = 1
-    (_, some(at)) if @approvals[at].day > @today => _ = @approvals.remove(at)
+    (:approved, _) => @approvals.push(Approval { place, trip })
+    (:done, some(at)) => @approvals[at].taken = taken
+    (_, some(at)) if @approvals[at].trip.day > @today => _ = @approvals.remove(at)
     (_, some(at)) => @approvals[at].is_voided = true
     else => {}
   }
@@ -177,13 +244,23 @@ fn Town.new() -> Town {
 
 fn Town.client(self, who: Who) -> TestClient { @neighbors[Int(who)].client }
 
-fn Town.split(self, trip: Trip, figures: Figures) -> Split {
-  Split(@neighbors[Int(trip.proposer)].id, figures.0, @neighbors[Int(trip.partner)].id, figures.1)
+fn Town.split(self, trip: Trip, amounts: Amounts) -> Split {
+  (proposer, partner) = (@neighbors[Int(trip.proposer)].id, @neighbors[Int(trip.partner)].id)
+  Split(proposer, amounts.proposer, partner, amounts.partner)
+}
+
+fn offer_of(day: Int, shares: Amounts) -> Offer {
+  offer(day, shares: (shares.proposer, shares.partner))
 }
 
 fn propose(edit town: Town, edit forest: Forest, trip: Trip) {
   (plot_id, partner_id) = (town.plot_ids[Int(trip.wood)], town.neighbors[Int(trip.partner)].id)
-  call = Server.planning.propose(plot_id, partner_id, offer(trip.day), at_price())
+  call = Server.planning.propose(
+    plot_id,
+    partner_id,
+    offer_of(trip.day, trip.shares),
+    at_price(price: trip.price),
+  )
   if forest.may_go_ahead(forest.trips.size, trip) {
     town.ids.push(town.client(trip.proposer).send(call))
     forest.trips.push(trip)
@@ -201,22 +278,34 @@ fn step(town: Town, edit forest: Forest, drawn: Place, action: Action) {
   reply = match action {
     :accept(_) => town.client(trip.partner).post_call(Server.planning.accept(seen))
     :approve(_) => forester.post_call(Server.planning.approve(seen))
-    :suggest(_, is_by_proposer, day) => town.client(trip.pair_starting(is_by_proposer).0)
-      .post_call(Server.planning.suggest(seen, offer(day), at_price()))
+    :suggest(_, is_by_proposer, day, shares) => town.client(trip.pair_starting(is_by_proposer).0)
+      .post_call(
+        Server.planning.suggest(
+          seen,
+          offer_of(day, shares),
+          at_price(price: forest.prices[Int(trip.wood)]),
+        )
+      )
     :call_off(_) => forester.post_call(Server.planning.call_off(seen, "Storm"))
-    else => forester.post_call(Server.planning.report_back(seen, town.split(trip, (1, 0))))
+    :report_back(_, taken) =>
+      forester.post_call(Server.planning.report_back(seen, town.split(trip, taken)))
+    else => never
   }
 
   if forest.stepped(place, action) is some(changed) {
     expect reply.status() == 200
-    forest.set_trip(place, changed)
+    forest.set_trip(
+      place,
+      changed,
+      taken: if action is :report_back(_, taken) { taken } else { none },
+    )
   } else {
     expect reply.status() is 400 | 401 | 403
   }
 }
 
 // Reports one of the voided approvals, which may have been reported already.
-fn report_voided_day(town: Town, edit forest: Forest, drawn: Place) {
+fn report_voided_day(town: Town, edit forest: Forest, drawn: Place, taken: Amounts) {
   voided =
     List.filled_by(forest.approvals.size, at => at).filter(at => forest.approvals[at].is_voided)
   if voided.is_empty() { return }
@@ -224,24 +313,60 @@ fn report_voided_day(town: Town, edit forest: Forest, drawn: Place) {
   at = voided[drawn % voided.size]
   approval = copy forest.approvals[at]
   earlier = forest.approvals[..at].count(it => it.place == approval.place)
-  taken = town.split(forest.trips[approval.place], (2, 0))
-  call = Server.reports.report_voided_day(town.ids[approval.place], earlier, taken)
+  call = Server.reports.report_voided_day(
+    town.ids[approval.place],
+    earlier,
+    town.split(approval.trip, taken),
+  )
   expect town.cast.forester.post_call(call).status()
-    == if approval.hauled is none { 200 } else { 403 }
-  forest.approvals[at].hauled = 2
+    == if approval.taken is none { 200 } else { 403 }
+  if approval.taken is none { forest.approvals[at].taken = taken }
+}
+
+fn correct(town: Town, edit forest: Forest, drawn: Place, taken: Amounts) {
+  reported = List
+    .filled_by(forest.approvals.size, at => at)
+    .filter(at => forest.approvals[at].taken is not none)
+  if reported.is_empty() { return }
+
+  at = reported[drawn % reported.size]
+  approval = copy forest.approvals[at]
+  earlier = forest.approvals[..at].count(it => it.place == approval.place and it.taken is not none)
+  seen =
+    Seen.of(town.cast.forester.send(Server.outings.one(town.ids[approval.place])).reports[earlier])
+  call = Server.reports.correct(seen, town.split(approval.trip, taken), "Slip")
+  expect town.cast.forester.post_call(call).status()
+    == if approval.taken == taken { 400 } else { 200 }
+  forest.approvals[at].taken = taken
+}
+
+fn save_plot(town: Town, forest: Forest, wood: Wood) {
+  on_plot = Cast { ..town.cast, plot_id: town.plot_ids[Int(wood)] }
+  on_plot.edit_plot(steres: forest.amounts[Int(wood)], price: forest.prices[Int(wood)])
 }
 
 fn act(edit town: Town, edit forest: Forest, action: Action) {
   forester = copy town.cast.forester
   match action {
-    :propose(proposer, partner, wood, day) =>
-      propose(edit town, edit forest, Trip { proposer, partner, wood, day })
+    :propose(proposer, partner, wood, day, shares) => {
+      trip = Trip { proposer, partner, wood, day, shares, price: forest.prices[Int(wood)] }
+      propose(edit town, edit forest, trip)
+    }
     :accept(place)
       | :approve(place)
-      | :suggest(place, _, _)
+      | :suggest(place, _, _, _)
       | :call_off(place)
-      | :report_back(place) => step(town, edit forest, place, action)
-    :report_voided_day(drawn) => report_voided_day(town, edit forest, drawn)
+      | :report_back(place, _) => step(town, edit forest, place, action)
+    :report_voided_day(drawn, taken) => report_voided_day(town, edit forest, drawn, taken)
+    :correct(drawn, taken) => correct(town, edit forest, drawn, taken)
+    :set_amount(wood, few) => {
+      forest.amounts[Int(wood)] = few * 4
+      save_plot(town, forest, wood)
+    }
+    :raise_price(wood) => {
+      forest.prices[Int(wood)] += 1.05
+      save_plot(town, forest, wood)
+    }
     :admit_emil => {
       edit emil = forest.persons[Int(Who.emil)]
       seen = Seen.of(Applicant { id: town.neighbors[Int(Who.emil)].id, name: "emil" })
@@ -301,21 +426,51 @@ fn expect_agreement(town: Town, forest: Forest) {
     shown = listed.first_where(it => it.terms.id == town.ids[place]) else never
     expect (shown.terms.status, shown.terms.day) == (trip.status, march(trip.day))
     expect shown.proposer == trip.proposer.name and shown.partner == trip.partner.name
+    expect shown.terms.shares == town.split(trip, trip.shares) and shown.terms.price == trip.price
 
     var on_desk = shown.unreported.map(it => (it.day, it.stage is :overdue))
     if shown.steps.has(:report_back) { on_desk.push((shown.terms.day, shown.stage is :overdue)) }
     due = forest.approvals.filter(
-      it => it.place == place and it.day <= forest.today and it.hauled is none
+      it => it.place == place and it.trip.day <= forest.today and it.taken is none
     )
-    expect on_desk == due.map(it => (march(it.day), it.day < forest.today))
+    expect on_desk == due.map(it => (march(it.trip.day), it.trip.day < forest.today))
   }
 }
 
 fn expect_wood(town: Town, forest: Forest, wood: Wood) {
-  taken =
-    forest.approvals.filter(it => forest.trips[it.place].wood == wood).sum(it => it.hauled else 0)
-  plot = town.cast.forester.send(Server.plots.one(town.plot_ids[Int(wood)]))
-  expect plot.steres_left == max(0, 10 - taken)
+  (plot_id, left, held) = (town.plot_ids[Int(wood)], forest.left(wood), forest.held(wood))
+  plot = town.cast.forester.send(Server.plots.one(plot_id))
+  expect (plot.steres_left, plot.steres_free) == (left, max(0, left - held))
+  short = town.cast.forester.send(Server.plots.short()).filter(it => it.id == plot_id)
+  expect short.map(it => it.shortfall) == if held > left { [held - left] } else { [] }
+}
+
+// Someone's lines in the book, as each one's day, Ster and amount.
+fn Forest.lines_of(self, who: Who, first: Int, last: Int) -> List<(Int, Int, Euros)> {
+  var lines = List<(Int, Int, Euros)>()
+  for it in @approvals.sorted_by(approval => (approval.trip.day, approval.place)) {
+    steres = it.taken?.of_person(it.trip, who) else 0
+    if steres > 0 and first <= it.trip.day <= last {
+      lines.push((it.trip.day, steres, it.trip.price * steres))
+    }
+  }
+
+  lines
+}
+
+fn expect_book(reader: TestClient, forest: Forest, shown: [Who], first: Int, last: Int) {
+  book = reader.send(Server.book.between(march(first), march(last)))
+  billed = shown.filter(who => not forest.lines_of(who, first, last).is_empty())
+  expect book.accounts.map(it => copy it.name) == billed.map(who => Text(who.name))
+  for i, account in book.accounts {
+    lines = forest.lines_of(billed[i], first, last)
+    expect account.lines.map(it => (Int(it.day.day), Int(it.steres), it.amount)) == lines
+    expect (account.total.steres, account.total.amount)
+      == (lines.sum(it => it.1), lines.sum(it => it.2))
+  }
+
+  all = billed.flat_map(who => forest.lines_of(who, first, last))
+  expect (book.total.steres, book.total.amount) == (all.sum(it => it.1), all.sum(it => it.2))
 }
 
 fn expect_suggestions(town: Town, forest: Forest, asker: Who, wood: Wood) {
@@ -327,19 +482,27 @@ fn expect_suggestions(town: Town, forest: Forest, asker: Who, wood: Wood) {
 }
 
 // Chance seldom gets an outing this far, so each run starts with one at each stage, and with a
-// voided day.
+// voided day and a report.
+const one_and_none = Amounts { proposer: 1, partner: 0 }
+const two_and_one = Amounts { proposer: 2, partner: 1 }
+
 const opening: List<Action> = [
-  :propose(:anna, :beni, :beeches, 1),
+  :propose(:anna, :beni, :beeches, 1, one_and_none),
   :accept(0),
   :approve(0),
-  :suggest(0, true, 3),
-  :suggest(0, true, 1),
+  :suggest(0, true, 3, one_and_none),
+  :raise_price(:beeches),
+  :suggest(0, false, 1, two_and_one),
   :accept(0),
   :approve(0),
-  :propose(:cilli, :dora, :beeches, 2),
+  :propose(:cilli, :dora, :beeches, 2, two_and_one),
   :accept(1),
-  :propose(:beni, :anna, :birches, 2),
-  :propose(:dora, :anna, :birches, 2),
+  :propose(:beni, :anna, :birches, 2, two_and_one),
+  :propose(:dora, :anna, :birches, 2, one_and_none),
+  :propose(:cilli, :dora, :birches, 1, one_and_none),
+  :accept(4),
+  :approve(4),
+  :report_back(4, two_and_one),
 ]
 
 test "the server agrees with a plain model of the rules" (actions: Actions) with scenarios {
@@ -349,10 +512,18 @@ test "the server agrees with a plain model of the rules" (actions: Actions) with
     for action in opening + actions {
       act(edit town, edit forest, action)
       expect_agreement(town, forest)
+      for wood in Wood.all { expect_wood(town, forest, wood) }
     }
 
-    for wood in Wood.all { expect_wood(town, forest, wood) }
+    for (first, last) in [(1, 3), (1, 1), (2, 3)] {
+      expect_book(town.cast.forester, forest, Who.all, first, last)
+    }
+
     for asker in Who.all {
+      if not forest.persons[Int(asker)].is_disabled {
+        expect_book(town.client(asker), forest, [asker], 1, 3)
+      }
+
       for wood in Wood.all { expect_suggestions(town, forest, asker, wood) }
     }
   })
