@@ -1,14 +1,11 @@
 #!/usr/bin/env python3
-# Starts the built server on data that the last build without admission (b349f3c) saved.
-#
-# Anna, Beni and Cilli joined by themselves, and Cilli saved nothing. Anna and Beni are approved for
-# a day in 2099, and called off another approved outing on its day. Anna's winch training was
-# refused as "Forged".
+# Starts the built server on data that earlier builds saved. Each check says what its data has.
 import json
 import os
 import subprocess
 import tarfile
 import time
+import urllib.error
 import urllib.request
 import uuid
 from pathlib import Path
@@ -46,7 +43,10 @@ def wait_for_start():
     raise SystemExit("The server didn't start on the old data.")
 
 
-def check():
+# From the last build without admission (b349f3c). Anna, Beni and Cilli joined by themselves, and
+# Cilli saved nothing. Anna and Beni are approved for a day in 2099, and called off another approved
+# outing on its day. Anna's winch training was refused as "Forged".
+def before_admission():
     forester, anna, beni = Client("forester"), Client("anna"), Client("beni")
     assert forester.call("admission/waiting") == []
     assert [person["is_admitted"] for person in forester.call("people/list")] == [True] * 4
@@ -66,13 +66,103 @@ def check():
     assert (winch["standing"], winch["latest_refusal"]) == ("waiting", "Forged")
 
 
-with tarfile.open(Path(__file__).parent / "old_data/before_admission.tar.gz") as saved:
-    saved.extractall("data")
+def supply(client):
+    [(plot, _)] = client.call("plots/list")
+    return plot["steres_left"], plot["steres_free"]
 
-server = subprocess.Popen([os.environ["PROGRAM"]], env={**os.environ, "DATA": "data"})
-try:
-    wait_for_start()
-    check()
-finally:
-    server.terminate()
-    server.wait()
+
+def book(client):
+    found = client.call("book/between", first="2027-01-08", last="2027-01-08")
+    assert found["total"]["amount"] == 0
+    return found["total"]["steres"], {it["name"]: it["total"]["steres"] for it in found["accounts"]}
+
+
+# The first figure is for the outing's proposer.
+def split(outing, first, second):
+    return {
+        "first": {"resident_id": outing["terms"]["proposer_id"], "steres": first},
+        "second": {"resident_id": outing["partner_id"], "steres": second},
+    }
+
+
+def terms(client, outing):
+    return client.call("outings/one", id=outing["terms"]["id"])["outing"]["terms"]
+
+
+def correct(forester, outing, first, second):
+    [seen] = forester.call("outings/one", id=outing["terms"]["id"])["reports"]
+    forester.call("reports/correct", seen=seen, taken=split(outing, first, second), reason="Paper")
+
+
+def set_plot(forester, **changes):
+    [(plot, _)] = forester.call("plots/list")
+    change = {"was": plot["details"], "now": {**plot["details"], **changes}}
+    forester.call("plots/update", id=plot["id"], change=change)
+
+
+# From the last build without shares (25000cb), like the next. On a plot of 10 Ster, Anna and Beni
+# reported 3 for January 8, 2027, and are approved for a day in 2099.
+def before_shares():
+    forester, anna = Client("forester"), Client("anna")
+    done, approved = forester.call("outings/list")
+    assert forester.call("plots/list")[0][0]["details"]["price"] == 0
+    assert supply(anna) == (7, 7)
+    assert book(forester) == (3, {"Not divided": 3}) and book(anna) == (0, {})
+
+    set_plot(forester, price=32.5)
+    correct(forester, done, 2, 1)
+    assert supply(anna) == (7, 7)
+    assert book(forester) == (3, {"anna": 2, "beni": 1}) and book(anna) == (2, {"anna": 2})
+    standing = terms(anna, approved)
+    assert (standing["status"], standing.get("shares"), standing["price"]) == ("approved", None, 0)
+
+
+# Anna and Beni were approved three times for January 8, 2027. They called off the first and reported
+# 2 Ster, and moved the second to a day in 2099. They've also agreed on another day in 2099.
+def before_shares_due():
+    forester, anna, beni = Client("forester"), Client("anna"), Client("beni")
+    called_off, due, moved, agreed = forester.call("outings/list")
+    assert supply(anna) == (8, 8) and book(forester) == (2, {"Not divided": 2})
+
+    # They go on without shares, and at their old price.
+    set_plot(forester, price=32.5)
+    correct(forester, called_off, 0, 2)
+    anna.call("planning/report_back", seen=due["terms"], taken=split(due, 1, 2))
+    beni.call(
+        "reports/report_voided_day",
+        outing_id=moved["terms"]["id"],
+        place=0,
+        taken=split(moved, 1, 0),
+    )
+    assert supply(anna) == (4, 4) and book(forester) == (6, {"anna": 2, "beni": 4})
+
+    # One that starts over takes shares and the plot's price.
+    offer = {"day": agreed["terms"]["day"], "own_share": 3, "other_share": 1}
+    anna.call("planning/suggest", seen=agreed["terms"], offer=offer, seen_price=32.5)
+    beni.call("planning/accept", seen=terms(beni, agreed))
+    assert supply(anna) == (4, 0) and terms(anna, agreed)["price"] == 32.5
+
+    # One without shares needs no free wood, but isn't agreed while the plot is short.
+    set_plot(forester, steres=9)
+    try:
+        beni.call("planning/accept", seen=terms(beni, moved))
+        raise SystemExit("An outing was agreed on a plot that's short.")
+    except urllib.error.HTTPError as refusal:
+        assert b"short of wood" in refusal.read()
+    set_plot(forester, steres=10)
+    beni.call("planning/accept", seen=terms(beni, moved))
+    forester.call("planning/approve", seen=terms(forester, moved))
+
+
+for check in [before_admission, before_shares, before_shares_due]:
+    name = check.__name__
+    with tarfile.open(Path(__file__).parent / f"old_data/{name}.tar.gz") as saved:
+        saved.extractall(name)
+
+    server = subprocess.Popen([os.environ["PROGRAM"]], env={**os.environ, "DATA": name})
+    try:
+        wait_for_start()
+        check()
+    finally:
+        server.terminate()
+        server.wait()
