@@ -34,11 +34,11 @@ fn euros(amount: Euros) -> Text { "€{amount}" }
 
 view AccountLines(account: Account) {
   live columns = [
-    column("day", "Day"),
-    column("plot", "Plot"),
-    column("steres", "Ster", numeric: true),
-    column("price", "Price", numeric: true),
-    column("amount", "Amount", numeric: true),
+    column("day", "Day", sortable: false),
+    column("plot", "Plot", sortable: false),
+    column("steres", "Ster", sortable: false, numeric: true),
+    column("price", "Price", sortable: false, numeric: true),
+    column("amount", "Amount", sortable: false, numeric: true),
   ]
   live table = data_table.table(account.lines, it => "{it.outing_id} {it.place else -1}", @columns)
 

@@ -1,5 +1,5 @@
 .situation { font-size: 1.1rem }
-.deal { font-weight: 600; overflow-wrap: anywhere }
+.deal { overflow-wrap: anywhere }
 .report { display: flex; flex-flow: row wrap; gap: 0.5rem; align-items: end; max-width: none; padding: 1rem; border-radius: var(--radius); background: var(--tint) }
 .report button { align-self: end }
 
