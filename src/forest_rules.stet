@@ -10,7 +10,7 @@ import ./rows/outing { Outing }
 import ./rows/report { Report }
 import ./rows/voided_day { VoidedDay }
 import ./state { State }
-import ./stock { Stock }
+import ./stock { Stock, has_enough }
 
 fn is_by_forester(tx: Tx) -> Bool { tx.role >= Role.forester.rank() }
 
@@ -395,13 +395,14 @@ pub fn tallies_only_rise(before: State, after: State, tx: Tx) -> Bool {
 pub fn no_wood_is_promised_twice(before: State, after: State, tx: Tx) -> Bool {
   after.outings.all_changes(before.outings, (_, _, row) => {
     outing = row else return true
-    outing.status is not :agreed | :approved or has_enough(after, outing.plot_id, day_of(tx.now))
+    outing.status is not :agreed | :approved or is_not_short(after, outing.plot_id, day_of(tx.now))
   })
 }
 
-fn has_enough(db: State, plot_id: Str, today: Date) -> Bool {
-  stock = Stock(db, plot_id, today)
-  stock.held <= stock.left
+fn is_not_short(db: State, plot_id: Str, today: Date) -> Bool {
+  claim result == has_enough(db, plot_id, today)
+
+  Stock(db, plot_id, today).shortfall() == 0
 }
 
 // ## Reports

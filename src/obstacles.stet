@@ -5,7 +5,7 @@ import ./forest_rules { is_free }
 import ./matching
 import ./rows/outing { Outing }
 import ./state { State }
-import ./stock { Stock }
+import ./stock { Stock, held_on, left_on }
 
 // `id` is the outing's own, so that it isn't taken to clash with itself.
 pub fn find(db: State, id: Str, outing: Outing, today: Date) -> Text? {
@@ -53,13 +53,31 @@ fn clash(db: State, id: Str, outing: Outing) -> Text? {
 // Why there isn't the wood to propose this. It takes the place of any outing that's saved under
 // `id`, so what that holds counts as free.
 pub fn to_proposing(db: State, id: Str, proposal: Outing, today: Date) -> Text? {
+  claim (result is none) == fits(db, id, proposal, today)
+
   own = if db.outings.get(id) is some(saved) { stock.held_by(db, id, saved, today) } else { 0 }
   all = Stock(db, proposal.plot_id, today)
   more_than_free(proposal, Stock { ..all, held: all.held - own })
 }
 
+pub spec fn fits(db: State, id: Str, proposal: Outing, today: Date) -> Bool {
+  own = if db.outings.row(id) is some(saved) {
+    stock.promised_to(db.voided_days, id, saved, today)
+  } else {
+    0
+  }
+
+  stock.both(proposal.shares)
+    <= max(0, left_on(db, proposal.plot_id) - held_on(db, proposal.plot_id, today) + own)
+}
+
 // Why there isn't the wood to accept this proposal, or to approve this agreement.
 pub fn to_confirming(db: State, outing: Outing, today: Date) -> Text? {
+  spec wanted = if outing.status is :proposed { stock.both(outing.shares) } else { 0 }
+  claim if outing.status is :proposed | :agreed {
+    (result is none) == (held_on(db, outing.plot_id, today) + wanted <= left_on(db, outing.plot_id))
+  }
+
   if outing.status is not :proposed | :agreed { return none }
 
   all = Stock(db, outing.plot_id, today)

@@ -15,6 +15,7 @@ import ./rows/outing { Outing, Status }
 import ./rows/report { Report }
 import ./rows/resident { Reason }
 import ./state { State }
+import ./stock { has_enough }
 
 // history.stet also limits how many a resident makes in a day.
 const max_unanswered = 10
@@ -47,17 +48,26 @@ export mutation propose(
 export mutation accept(edit db: State, edit tx: Tx, seen: Seen<Terms>) {
   (id, outing) = (seen.value.id, outing_for(db, tx, seen, :accept))
   check_clear(db, tx, id, outing)
-  refuse_for(obstacles.to_confirming(db, outing, day_of(tx.now)))
-  db.outings.put(id, Outing { ..outing, status: :agreed })
+  confirm(edit db, id, outing, :agreed, day_of(tx.now))
   history.record(edit db, edit tx, id, :agreed)
 }
 
 export mutation approve(edit db: State, edit tx: Tx, seen: Seen<Terms>) {
   (id, outing) = (seen.value.id, outing_for(db, tx, seen, :approve))
   check_clear(db, tx, id, outing)
-  refuse_for(obstacles.to_confirming(db, outing, day_of(tx.now)))
-  db.outings.put(id, Outing { ..outing, status: :approved })
+  confirm(edit db, id, outing, :approved, day_of(tx.now))
   history.record(edit db, edit tx, id, :approved)
+}
+
+// Takes an outing one step on, if its plot has the wood.
+fn confirm(edit db: State, id: Str, outing: Outing, status: Status, today: Date) {
+  proved require db.outings.row(id) == some(outing) and today <= outing.day
+  proved require (outing.status, status) is (:proposed, :agreed) | (:agreed, :approved)
+  claim if succeeds { has_enough(db, outing.plot_id, today) }
+
+  refuse_for(obstacles.to_confirming(db, outing, today))
+  db.outings.put(id, Outing { ..outing, status })
+  proof stock.after_new_status(old db, db, id, outing, Outing { ..outing, status }, today)
 }
 
 // Another day or other shares are a new proposal, so the other has to agree again, and the forester
@@ -168,6 +178,7 @@ fn check_clear(db: State, tx: Tx, id: Str, outing: Outing) {
 
 // Any outing that's saved under `id` doesn't count toward the limits, since this takes its place.
 fn save_proposal(edit db: State, tx: Tx, id: Str, proposal: Outing) {
+  claim if succeeds { obstacles.fits(old db, id, proposal, day_of(tx.now)) }
   claim if succeeds { is_not_repeated(db, id, proposal) }
   claim if succeeds and unanswered(db, proposal.proposer_id, day_of(tx.now)) returns ids {
     ids.size <= 10

@@ -10,7 +10,7 @@ import ./matching { Worker }
 import ./partners
 import ./rows/plot { Plot, PlotDetails }
 import ./state { State }
-import ./stock { Stock }
+import ./stock { Stock, held_on, left_on }
 
 pub data ListedPlot {
   key id: Text,
@@ -22,6 +22,9 @@ pub data ListedPlot {
 }
 
 fn listed(db: State, id: Str, saved: Plot, now: Moment) -> ListedPlot {
+  claim result.steres_left == left_on(db, id)
+  claim result.steres_free == max(0, left_on(db, id) - held_on(db, id, day_of(now)))
+
   stock = Stock(db, id, day_of(now))
   ListedPlot {
     id,

@@ -175,7 +175,7 @@ pub fn other_queries_hide_kits(
 
 // ## Waiting to be admitted
 
-// This leaves out outings, which nobody is put on until they're admitted, their own
+// This leaves out outings, which nobody is put on until they're admitted, their own book and
 // certificates, and `plots.list`, which claims that it counts no partners for them.
 pub fn queries_hide_neighbors_until_admitted(
   edit db: State,
@@ -191,7 +191,7 @@ pub fn queries_hide_neighbors_until_admitted(
   if user.role >= Role.forester.rank()
       or not db.waiting.has(user.id)
       or neighbor_id == user.id
-      or query is :outings | :outing(_) | :own_training | :plots {
+      or query is :outings | :outing(_) | :book(_, _) | :own_training | :plots {
     return proof_only(true)
   }
 

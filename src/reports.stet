@@ -6,7 +6,7 @@ import time { Date }
 import server/backend { Staff, Tx }
 import /share/wood { Haul, Price, Split }
 import ./access
-import ./forest_rules { reports_voided_day }
+import ./forest_rules { corrects_voided_day, reports_voided_day }
 import ./history
 import ./rows/outing { Outing }
 import ./rows/report { Report }
@@ -65,8 +65,12 @@ pub ReportedDay is fields.Fields
 
 // Each of an outing's reports, in the order that their days were approved.
 pub fn reported_days(db: State, outing_id: Str, outing: Outing) -> List<ReportedDay> {
+  claim every it in result { is_as_saved(db, outing_id, outing, it) }
+
   var found = List<ReportedDay>()
   for place, voided in db.voided_days_of(outing_id) {
+    invariant every it in found { is_as_saved(db, outing_id, outing, it) }
+
     report = voided.report else continue
     found.push(ReportedDay { outing_id, place, day: voided.day, price: voided.price, report })
   }
@@ -78,6 +82,16 @@ pub fn reported_days(db: State, outing_id: Str, outing: Outing) -> List<Reported
   found
 }
 
+spec fn is_as_saved(db: State, outing_id: Str, outing: Outing, shown: ReportedDay) -> Bool {
+  place = shown.place else return outing.report == shown.report
+  db.voided_days_of(outing_id).get(place)?.report == shown.report
+}
+
+spec fn report_for(db: State, shown: ReportedDay) -> Report? {
+  place = shown.place else return db.outings.row(shown.outing_id)?.report
+  db.voided_days_of(shown.outing_id).get(place)?.report
+}
+
 export mutation correct(
   _: Staff,
   edit db: State,
@@ -86,6 +100,12 @@ export mutation correct(
   taken: Split,
   reason: Reason,
 ) {
+  // It replaces the very report that was shown.
+  claim if succeeds {
+    report_for(old db, seen.value) == seen.value.report
+      and report_for(db, seen.value)?.haul == some(:divided(taken))
+  }
+
   (id, place) = (seen.value.outing_id, seen.value.place)
   (outing, part) = access.outing(db, id, tx.user_id, tx.role)
   if not access.may_correct(part) {
@@ -101,13 +121,21 @@ export mutation correct(
 
   report = Report { haul: divide(outing, taken), corrections: saved.report.corrections + 1 }
   if place is some(at) {
-    var days = db.voided_days_of(id)
-    days[at].report = report
-    db.voided_days.put(id, days)
+    replace_report(edit db, id, at, report)
   } else {
     if outing.status is not :done { panic("only an outing that's done has its own report") }
     db.outings.put(id, Outing { ..outing, report })
   }
 
   history.record(edit db, edit tx, id, :corrected(saved.day, saved.report.haul, taken, reason))
+}
+
+fn replace_report(edit db: State, id: Str, place: Int, report: Report) {
+  proved require db.voided_days_of(id).get(place)?.report is some(was)
+    and was.corrections < report.corrections
+  claim corrects_voided_day(old db, db, id)
+
+  var days = db.voided_days_of(id)
+  days[place] = VoidedDay { ..days[place], report }
+  db.voided_days.put(id, days)
 }

@@ -27,7 +27,9 @@ view BookScreen(edit first: Date? = none, edit last: Date? = none) at "/book" in
   } else if @book.accounts.is_empty() {
     <p class="empty">"No wood has been reported for these days."</p>
   }
-  for account in @book.accounts key account.resident_id else "" { <AccountLines account={account}/> }
+  for account in @book.accounts key account.resident_id else "" {
+    <AccountLines account={account}/>
+  }
 }
 
 fn euros(amount: Euros) -> Text { "€{amount}" }

@@ -63,6 +63,7 @@ view OfferForm(
     await on.propose((Offer { day, own_share, other_share }, @price.seen))
   }
 
+  // allow(unchecked-edit): a suggestion is refused if the outing has changed since it was shown.
   <form on.submit={await send(form)}>
     <Month
       choices={choices}

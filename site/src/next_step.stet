@@ -28,7 +28,12 @@ pub view NextStep(details: OutingDetails) {
   <div class="card stack">
     if milestones_passed(@outing.stage) is some(passed) { <Progress passed={passed}/> }
     <p class="situation" role="status">{situation(@outing)}</p>
-    <p>"Planned: " <strong class="deal">{shares_text(@outing, @outing.terms.shares, @outing.terms.price)}</strong></p>
+    <p>
+      "Planned: "
+      <strong class="deal">
+        {shares_text(@outing, @outing.terms.shares, @outing.terms.price)}
+      </strong>
+    </p>
     if details.obstacle is some(obstacle) { <p class="alert warning">{obstacle}</p> }
     if @steps.has(:report_back) {
       <form class="report" on.submit={await Server.planning.report_back(@decision.seen, form)}>
@@ -101,7 +106,10 @@ pub view VoidedDayReport(outing: ListedOuting, voided: UnreportedDay) {
     <p class="situation">
       "{@day} was {voided.how.label.lower_ascii()}, and nobody has reported that both are back."
     </p>
-    <p>"Planned: " <strong class="deal">{shares_text(outing, voided.shares, voided.price)}</strong></p>
+    <p>
+      "Planned: " <strong class="deal">{shares_text(outing, voided.shares, voided.price)}</strong>
+    </p>
+    // allow(unchecked-edit): only the pair's ids are filled in, and a day takes one report.
     <form
       class="report"
       on.submit={await Server.reports.report_voided_day(outing.terms.id, voided.place, form)}
