@@ -6,6 +6,7 @@ import time { Date }
 import server/backend { Staff, Tx }
 import /share/wood { Haul, Price, Split }
 import ./access
+import ./book_sums { Sum, of_day, of_outing }
 import ./forest_rules { corrects_voided_day, reports_voided_day }
 import ./history
 import ./rows/outing { Outing }
@@ -66,10 +67,18 @@ pub ReportedDay is fields.Fields
 // Each of an outing's reports, in the order that their days were approved.
 pub fn reported_days(db: State, outing_id: Str, outing: Outing) -> List<ReportedDay> {
   claim every it in result { is_as_saved(db, outing_id, outing, it) }
+  claim every sum: Sum {
+    result.sum(it => of_day(sum, it.day, it.price, it.report))
+      == of_outing(db, sum, outing_id, outing)
+  }
 
   var found = List<ReportedDay>()
   for place, voided in db.voided_days_of(outing_id) {
     invariant every it in found { is_as_saved(db, outing_id, outing, it) }
+    invariant every sum: Sum {
+      found.sum(it => of_day(sum, it.day, it.price, it.report))
+        == db.voided_days_of(outing_id)[..place].sum(it => of_day(sum, it.day, it.price, it.report))
+    }
 
     report = voided.report else continue
     found.push(ReportedDay { outing_id, place, day: voided.day, price: voided.price, report })
