@@ -1,8 +1,10 @@
 # Firewood Work Partners
 
-A town forest's partner finder. The forester lists plots of felled trees and what each takes, admits residents, and verifies their training. Residents list their tools, see who would supply everything they lack, and agree on a day. The forester approves the outing, and sees who is out today and who hasn't reported back. NOTES.md has the rules.
+A town forest's partner finder. The forester lists plots of felled trees and what each takes, admits residents, and verifies their training. Residents list their tools, see who would supply everything they lack, and agree on a day and their shares of the wood. The forester approves the outing, sees who is out today and who hasn't reported back, corrects reports, and bills from the wood book. NOTES.md has the rules.
 
 **Only the forester's check keeps one person from having two accounts,** and so from being approved to work alone. The desk shows each joiner's address and marks a name that another account has, but the app can't tell who is behind either. Accounts from before admission was introduced count as admitted, so look through the list of people once.
+
+**Plots from before prices were introduced cost €0.00.** Give each its price straight after the update, since a proposal keeps the price that it was made at.
 
     ADMIN_EMAIL=you@example.com ADMIN_PASSWORD=… stet run --watch
 
@@ -11,30 +13,42 @@ Open http://127.0.0.1:8081, sign in with those as the forester, and list a plot.
     stet prove --thorough
     stet test --thorough --scripts
 
-Start reading at src/matching.stet, which suggests pairs. src/state.stet has the data and names its rules, src/forest_rules.stet defines them, and src/access.stet says who may see and do what. The page is in site/src/.
+Start reading at src/matching.stet, which suggests pairs. src/state.stet has the data and names its rules, src/forest_rules.stet defines them, and src/access.stet says who may see and do what. src/stock.stet works out a plot's free wood, and src/book.stet the bills. The page is in site/src/.
 
 ## What's proved and what's tested
 **Proved for every change that the server can make** (src/state.stet), and checked again as it runs:
 - Someone who gives their own new account its name, as joining does, has to wait. Only a forester admits them, and that isn't taken back. Until then they aren't put on an outing, and have no training verified.
 - Only a forester changes a name, apart from one's own while waiting.
 - An outing is two different accounts, and starts as a proposal. Whenever it's proposed, agreed or approved, each has a resident's account that isn't disabled.
-- One proposes, and only the other can agree, to that same plot and day.
+- One proposes, and only the other can agree, to that same plot, day, shares and price.
+- Every proposal gives each of its two a share, not both 0, and has the plot's price at that moment. Only another proposal changes an outing's shares or price.
 - Only a forester approves an outing, only as it was agreed, and never their own.
 - An outing is only proposed, agreed or approved if the plot is open, the day hasn't passed, and the pair has every required tool and verified course.
+- Nothing is agreed or approved that leaves its plot holding more wood than it has left.
 - No change leaves a coming outing standing once the pair stops covering the plot, the plot closes or ends before its day, or one of the two is shut out.
-- Once an approved outing's day has come, a change either reports it or keeps it as a voided day, which needs a report of its own. No other day is kept.
-- No approval is reported twice, or before its day. Only its pair or a forester reports it, and only a report records wood, which then never changes.
+- Once an approved outing's day has come, a change either reports it or keeps it as a voided day, with its shares and price, which needs a report of its own. No other day is kept.
+- No approval is reported twice, or before its day. Only its pair or a forester reports it, and only a report records wood. A report or a correction has one figure for each of the two, and none for anyone else.
+- Only a forester who wasn't on the outing changes a report. That leaves its day, its price and the outing's status alone.
 - Nobody is booked twice on one day, and a plot has one pair a day.
-- No proposal, and no suggestion of another day, gives someone an eleventh that's unanswered, or gives a pair a second open outing on one day.
-- In one day, nobody makes more than 40 requests that propose a day, or more than 300 others that add to a history without agreeing, approving, reporting or ending its outing. Only those four steps add to a history that has 300 entries.
+- No proposal, and no suggestion of another day or other shares, gives someone an eleventh that's unanswered, or gives a pair a second open outing on one day.
+- In one day, nobody makes more than 40 requests that propose a day, or more than 300 others that add to a history without agreeing, approving, reporting, correcting or ending its outing. Only those five steps add to a history that has 300 entries.
 - Only a forester verifies training or takes that back, and never their own.
 - Someone only stops being a new resident by a change that they make themselves, or with verified training. That their own change has to be the saving of their kit is only tested.
 - Only a forester changes a plot, and nobody changes another's tools, details or phone number. Only its owner or a forester changes a certificate.
-- Only its pair or a forester changes an outing or adds to its history. Nobody rewrites that history, or changes an outing that has ended.
+- Only its pair or a forester changes an outing or adds to its history. Nobody rewrites that history, or changes an outing that has ended, apart from its reports.
 
 **Proved about shutting people out:** changing a role, disabling or enabling an account and withdrawing an invitation each leave the person shut out just if they no longer have an enabled resident's account. The compiler checks that no other code does those things. The automatic cancelling never touches an outing that's workable or past.
 
-**Proved about the desk** (src/outings.stet): the list of outings that's sent to a forester, or to one of a pair, has every day of theirs that needs a report, and offers no other for one. A report saves the Ster that it was given. Drawing and counting those days, and adding up a plot's wood, are only tested. An admission at the desk only succeeds under the name that was shown. Who is on its waiting list, and which names are marked, is only tested.
+**Proved about the desk** (src/outings.stet): the list of outings that's sent to a forester, or to one of a pair, has every day of theirs that needs a report, and offers no other for one. A report saves the Ster that it was given. Drawing and counting those days is only tested. An admission at the desk only succeeds under the name that was shown. Who is on its waiting list, and which names are marked, is only tested.
+
+**Proved about the wood** (src/stock.stet, src/reports.stet and src/book.stet):
+- What's sent as left of a plot is its amount less the latest figures of each of its reports, counted once. What's free is that less the shares of its unexpired agreements and unreported approvals. Neither is below 0.
+- No proposal is saved for more than is free, counting what its own outing holds as free.
+- A correction replaces the very report that was shown, with the figures that it was given.
+- In the forester's book, the grand totals and each resident's count the latest figures of every report between the two days once, at the price that's saved for that day. Nobody is listed twice, and nobody who took wood is missing.
+- A resident's book lists only their own lines.
+
+Only tests cover the rest: that a resident's own book has all of their lines and the right totals, the book's order and its leaving out 0 Ster, the desk's list of short plots, the figure in a refusal, refusing a price that has changed since it was shown, needing another day once an approved one has come, and recording a correction in the history.
 
 **Proved for the list that a search returns** (src/partners.stet): it has just the neighbors who are admitted and looking, aren't new or shut out, and cover the plot with the asker, by their saved tools and verified training. The pairs that tie up the fewest unneeded tools come first. An admitted resident always gets a list for an open plot, and someone who is waiting never does. Settling ties, listing nobody twice, the count on the list of plots and drawing the list are only tested.
 
@@ -44,7 +58,7 @@ Start reading at src/matching.stet, which suggests pairs. src/state.stet has the
 - For a resident, none depends on a message, apart from the screen of an outing of theirs. A message opens only for its pair and the foresters. That this screen shows only that outing's messages is only tested.
 - For a resident, none depends on a neighbor's tools, training, usual days or introduction, apart from a search, the list of plots, the calendar, the screen of a coming outing and the list of their own certificates. The calendar only answers about someone who can be suggested, or with whom the caller has an outing that hasn't ended, though it may have expired.
 - A resident can list and open only their own outings.
-- For someone who is waiting, none depends on a neighbor's name or kit, leaving aside their own outings and certificates and the list of plots. That list counts no partners for them.
+- For someone who is waiting, none depends on a neighbor's name or kit, leaving aside their own outings, book and certificates and the list of plots. That list counts no partners for them.
 
 What a mutation's reply or a mail gives away is only tested, as is hiding email addresses, and that those five queries give away no more of a kit than NOTES.md says. A new query has to be added to privacy.stet by hand, though src/access.tests finds it by itself.
 
@@ -53,10 +67,10 @@ What a mutation's reply or a mail gives away is only tested, as is hiding email 
 - They're about this build's changes. They don't look at rows that an earlier build saved, so someone who already had eleven proposals keeps them until they're answered or expire.
 - They take Stet's store and accounts on trust, including who the caller is. They can't tell if two accounts are one person. Working out today's date in Bavaria is only tested.
 
-**Only tested:** the screens, and who is mailed what, including old screens, people acting at once, lost replies and restarts. So are the showing of a certificate's latest refusal, the opening of the previous build's data (test/upgrade.py), and the smaller rules in NOTES.md that aren't named above.
+**Only tested:** the screens, and who is mailed what, including old screens, people acting at once, lost replies and restarts. So are the showing of a certificate's latest refusal, the opening of earlier builds' data (test/upgrade.py), and the smaller rules in NOTES.md that aren't named above.
 
 ## Stet's parts
-The page uses the starter's look, data_table, dialog, toasts, menus, relative_time, avatar and icons. Tools and courses are checkboxes and not a MultiSelect, since there are few enough to show at once. Tabs and tooltips are left out, since each list has its own screen, and a phone can't hover. The calendar and four tools' icons are drawn by hand, since there's no part for them.
+The page uses the starter's look, data_table, dialog, toasts, menus, relative_time, avatar and icons. Tools and courses are checkboxes and not a MultiSelect, since there are few enough to show at once. Tabs and tooltips are left out, since each list has its own screen, and a phone can't hover. The book has a data_table for each resident and not one grouped table, which would merge two residents who have one name. The calendar and four tools' icons are drawn by hand, since there's no part for them.
 
 ## Putting it online
 Stet's pages are experimental, and `stet doc KNOWN.pages` lists their known bugs.
