@@ -89,6 +89,8 @@ test "lines of 0 Ster are left out, and only a report's latest figures count" wi
     office = cast.forester.open_tab("/book")
     expect totals(office) == ["0", "€0.00"]
     cast.correct(id, (999, 2))
+    office.reload()
+    expect totals(office)[..2] == ["1,001", "€32,532.50"]
     cast.correct(id, (0, 3))
     office.reload()
     expect totals(office) == ["3", "€97.50", "beni", "3 Ster · €97.50"]

@@ -32,7 +32,9 @@ view BookScreen(edit first: Date? = none, edit last: Date? = none) at "/book" in
   }
 }
 
-fn euros(amount: Euros) -> Text { "€{amount}" }
+fn euros(amount: Euros) -> Text {
+  "€{(amount.units / 100).with_commas()}.{(amount.units % 100).zero_pad(2)}"
+}
 
 view AccountLines(account: Account) {
   live columns = [
