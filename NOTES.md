@@ -1,7 +1,8 @@
 # Notes
 
 ## Open questions
-1. May a forester correct the report of an outing that they went on as a resident? For now another forester has to, since it's their own bill, just as nobody approves their own outing.
+1. What should reopening do with an outing that can no longer go ahead, as when one of the two has booked that day elsewhere or the wood has run short? The rules below outrank its return, so for now it stays cancelled for good. The forester is told why, and the pair gets no second mail.
+2. If a reopened plot hasn't the wood for all of its outings, which should get it? For now approvals come before agreements, and then the earliest day.
 
 ## Rules that always hold
 1. Nobody is approved to work alone. An outing is always two different residents.
@@ -17,8 +18,10 @@
 11. Nobody is suggested, put on an outing or has training verified until a forester has admitted them. Admission isn't taken back.
 12. Once someone is admitted, only a forester changes their name. Foresters can change their own.
 13. Once an approved outing's day has come, only a report takes that day off the forester's desk.
-14. No approval is reported twice. A report's latest figures count exactly once, on its plot and in the book, and only a forester changes them.
+14. No approval is reported twice. A report's latest figures count exactly once, on its plot and in the book, and only a forester changes them. A forester never corrects the report of an outing that they went on.
 15. Nothing is agreed or approved that leaves a plot holding more wood than it has left.
+16. Reopening a plot only brings back what its latest closing cancelled, and never an outing that someone called off. Nothing else brings an outing back.
+17. An outing never comes back further along than it was, or with another day, other shares or another price. It keeps the agreement and the approval that it had, and rules 7, 9, 11 and 15 apply to it afresh.
 
 ## Who may see and do what
 - **A visitor** can join, sign in and reset a password, and sees nothing else.
@@ -51,18 +54,27 @@
 - An approved outing is "not reported back" from the next day, until one of the pair or a forester reports.
 - If an approved outing is cancelled or moved on or after its day, by anyone or automatically, that day still needs a report, of 0 Ster if they never set out. Until then it stays on the desk, in its counts and on the pair's first screens, marked as called off or moved. It approves nothing and books nothing, and a moved outing goes on separately. Outings that were cancelled or moved before this rule was introduced need no report.
 - Each approval whose day has come needs its own report. So a pair that's approved twice for one day is on the desk twice, and counted twice.
-- A cancelled outing doesn't come back when a tool is listed again or a plot reopens.
+- An outing that was cancelled for want of a tool doesn't come back when that's listed again.
 - Proposals, agreements, approvals and cancellations are mailed to the pair, apart from whoever made them, and agreements to the foresters too, once they've accepted their invitation and for as long as they're foresters. An automatic cancellation goes to both. Those about proposals, agreements and approvals give the shares and the price. If an agreed outing starts over, even on the same day, the mail says that the old plan is off. Messages and decisions on training aren't mailed.
-- An outing takes messages and suggestions until it's over, or its history has 300 entries. It can then still be agreed, approved, reported, corrected or called off.
+- An outing takes messages and suggestions until it's over, or its history has 300 entries. It can then still be agreed, approved, reported, corrected, called off or brought back.
 - A forester who checks a certificate sees the reason for the latest refusal or taking back of that resident's course, even if it was withdrawn and sent again. Verifying clears that. No other resident sees it.
 - Verified training doesn't expire, and can't be changed or withdrawn by its owner.
+
+### Closing and reopening
+- Reopening a plot brings back the outings that its latest closing cancelled, if their day is after today. Each is the same outing, proposed, agreed or approved as it was. Its history keeps the cancellation, and gains a line for the return.
+- An outing stays cancelled if, at the reopening, the pair doesn't cover the plot, its day is after the plot's last, or either no longer takes part. What was lost and regained while the plot was closed doesn't matter.
+- An agreement or an approval also stays cancelled if either of the two is booked that day, or it would leave the plot short, even if the plot was short before it closed. Approvals get the wood first, and then agreements, each by their day. One that doesn't fit is passed over. A mere proposal for that day doesn't stop it, even the same pair's.
+- A proposal also stays cancelled if the pair has another open outing that day, or its proposer already has ten unanswered. The earliest days come back first. It needs neither a free day nor free wood until it's accepted, and doesn't count toward anyone's 40 a day.
+- The forester who reopens is shown, once, which outings came back, and which stayed cancelled and why. One that stays cancelled doesn't come back at a later reopening.
+- Both of the pair are mailed that it's back, how it stands, and that they can call it off. The foresters aren't, even about an agreement. If it has ended or passed by the time that the mail is sent, the mail only says that.
+- Closing a closed plot, or reopening an open one, changes nothing. A closing from before outings could come back brings nothing back.
 
 ### Wood and money
 - A plot has a price per Ster, from €0.00 to €999.99. Every proposal takes the plot's price, and is refused if that has changed since it was shown. Later changes of price leave it alone.
 - A proposal gives each of the two a share in whole Ster. One may be 0, but not both.
 - A proposal holds no wood. An agreement holds its shares until it's reported, ends, expires or starts over. An approved day that has come holds them until its report, even if it's cancelled or moved.
 - What's left of a plot is its amount less its reports, and what's free is that less what's held. Neither goes below 0. A plot with none free is marked, and isn't offered on a resident's first screen. Only the forester closes a plot, even an empty one.
-- Proposing or accepting more than is free is refused, saying how much is. A suggestion counts all that its outing holds as free, including for earlier days that are still to be reported. Accepting doesn't.
+- Proposing or accepting more than is free is refused, saying how much is. A suggestion counts all that its outing holds as free, including for earlier days that are still to be reported. Accepting doesn't. The dialog that asks for shares shows the free Ster beside the price, counted in the same way.
 - A report, a correction or a lower amount can leave less than is held, which cancels nothing. The desk lists such a plot as short, even if it's closed, and nothing on it is agreed or approved. Only foresters see by how much.
 - A report gives what each of the two took, from 0 to 999 Ster, whatever their shares. It's mailed to each of them who didn't make it.
 - A forester corrects a report with a reason, as often as needed. That's refused if it has been corrected since it was shown, even back to the same figures, or if it would change nothing. The history has the old and new figures and the reason, and the pair are mailed. It reopens nothing.
