@@ -1,10 +1,12 @@
-// The days that a pair can choose from, and the price that a proposal would take.
+// The days that a pair can choose from, the price that a proposal would take, and how much it may
+// ask for.
 import time { Date }
 import server/backend { Now, User }
 import /share/week { Weekday }
 import /share/wood { Price }
 import ./access
 import ./forest_time { day_of }
+import ./obstacles
 import ./partners
 import ./state { State }
 
@@ -15,9 +17,28 @@ pub data Choices {
   taken: List<Date>,
   shared_days: List<Weekday>,
   price: Price,
+  steres_free: Int,
 }
 
-export query choices(user: User, now: Now, db: State, plot_id: Text, partner_id: Text) -> Choices {
+// For a suggestion, pass the outing that it would change.
+export query choices(
+  user: User,
+  now: Now,
+  db: State,
+  plot_id: Text,
+  partner_id: Text,
+  outing_id: Text? = none,
+) -> Choices {
+  // That's the figure that a proposal is refused by.
+  claim if succeeds {
+    result.steres_free == obstacles.free_to_propose(db, outing_id else "", plot_id, day_of(now))
+  }
+
+  // Nobody learns what another pair's outing holds.
+  claim if succeeds and outing_id is some(id) {
+    db.outings.row(id) is some(saved) and saved.includes(user.id) and saved.plot_id == plot_id
+  }
+
   // Someone who isn't suggested only shows their days to the other half of an open outing.
   claim if succeeds and not access.is_willing(db, partner_id) {
     any id: Text {
@@ -29,6 +50,7 @@ export query choices(user: User, now: Now, db: State, plot_id: Text, partner_id:
   }
 
   access.check_may_see_days(db, user, partner_id)
+  if outing_id is some(id) { access.check_own_outing(db, user, id, plot_id) }
   today = day_of(now)
   related = db.outings_of(user.id).values()
     + db.outings_of(partner_id).values()
@@ -47,5 +69,6 @@ export query choices(user: User, now: Now, db: State, plot_id: Text, partner_id:
     taken: taken.sorted(),
     shared_days: partners.shared_days(db, user.id, partner_id),
     price: details.price,
+    steres_free: obstacles.stock_apart_from(db, outing_id else "", plot_id, today).free(),
   }
 }

@@ -1,12 +1,13 @@
 import test_tabs { css }
 import server/scenarios { becomes_true, wait }
-import ./fixtures { Cast, beeches, march }
+import ./fixtures { Cast, at_price, beeches, march, offer }
 import ./main { play }
 import ./outings
 import ./planning
 import ./plots
 import ./rows/plot { PlotDetails }
 import ./rows/resident { Profile }
+import ./stock { second_pair }
 
 with scenarios
 
@@ -76,5 +77,54 @@ test "the partner answers with another day, even if the proposer has stopped loo
     stranger = cast.add("cilli", [], []).client
     expect stranger.send(Server.calendar.choices(cast.plot_id, cast.anna.id)) fails e
       and e.message.contains("aren't looking")
+  })
+}
+
+test "the dialog says how much is free, and a suggestion counts its own outing's wood as free"
+    with test_tabs {
+  play(() => {
+    cast = Cast()
+    cast.edit_plot(steres: 20)
+    (id, cilli) = (cast.approved(6, shares: (4, 3)), second_pair(cast).anna)
+    proposing = cilli.client.open_tab("/plots/{cast.plot_id}")
+    proposing.click("Propose a day to dora")
+    expect proposing.texts(css(".price")) == ["The price is €32.50 per Ster. 13 Ster are free."]
+
+    suggesting = cast.anna.client.open_tab("/outings/{id}")
+    suggesting.click("Suggest another day or shares")
+    expect suggesting.texts(css(".price")) == ["The price is €32.50 per Ster. 20 Ster are free."]
+  })
+}
+
+test "the dialog's figure is the refusal's, with an unreported day and on a plot that's short"
+    with test_tabs {
+  // Another pair holds 4 Ster, and this outing 2 for today and 3 for March 6.
+  (steres, free, words) = each((10, 6, "6 Ster are"), (5, 1, "1 Ster is"), (3, 0, "0 Ster are"))
+  play(() => {
+    cast = Cast()
+    (id, _) = (cast.approved(1, shares: (1, 1)), second_pair(cast).approved(9, shares: (2, 2)))
+    cast.anna.client.send(
+      Server.planning.suggest(cast.seen(id), offer(6, shares: (2, 1)), at_price())
+    )
+    cast.beni.client.send(Server.planning.accept(cast.seen(id)))
+    cast.edit_plot(steres: steres)
+    tab = cast.anna.client.open_tab("/outings/{id}")
+    tab.click("Suggest another day or shares")
+    expect tab.texts(css(".price")) == ["The price is €32.50 per Ster. {words} free."]
+    tab.type("Your share in Ster", "6")
+    tab.click("Propose Sat, Mar 6")
+    expect tab.has_text(css("dialog"), "That's 7 Ster, and the plot has {free} free.")
+  })
+}
+
+test "the calendar only takes the caller's own outing, on that plot" {
+  play(() => {
+    cast = Cast()
+    elsewhere = Cast { ..cast, plot_id: cast.forester.send(Server.plots.add(beeches())) }
+    ids = [second_pair(cast).approved(6), elsewhere.approved(7), "unknown"]
+    for id in ids {
+      call = Server.calendar.choices(cast.plot_id, cast.beni.id, outing_id: id)
+      expect cast.anna.client.send(call) fails e and e.kind is :not_found
+    }
   })
 }

@@ -55,20 +55,28 @@ fn clash(db: State, id: Str, outing: Outing) -> Text? {
 pub fn to_proposing(db: State, id: Str, proposal: Outing, today: Date) -> Text? {
   claim (result is none) == fits(db, id, proposal, today)
 
+  more_than_free(proposal, stock_apart_from(db, id, proposal.plot_id, today))
+}
+
+// The plot's wood, as if the outing that's saved under `id`, if any, held none.
+pub fn stock_apart_from(db: State, id: Str, plot_id: Str, today: Date) -> Stock {
   own = if db.outings.get(id) is some(saved) { stock.held_by(db, id, saved, today) } else { 0 }
-  all = Stock(db, proposal.plot_id, today)
-  more_than_free(proposal, Stock { ..all, held: all.held - own })
+  all = Stock(db, plot_id, today)
+  Stock { ..all, held: all.held - own }
 }
 
 pub spec fn fits(db: State, id: Str, proposal: Outing, today: Date) -> Bool {
+  stock.both(proposal.shares) <= free_to_propose(db, id, proposal.plot_id, today)
+}
+
+pub spec fn free_to_propose(db: State, id: Str, plot_id: Str, today: Date) -> Int {
   own = if db.outings.row(id) is some(saved) {
     stock.promised_to(db.voided_days, id, saved, today)
   } else {
     0
   }
 
-  stock.both(proposal.shares)
-    <= max(0, left_on(db, proposal.plot_id) - held_on(db, proposal.plot_id, today) + own)
+  max(0, left_on(db, plot_id) - held_on(db, plot_id, today) + own)
 }
 
 // Why there isn't the wood to accept this proposal, or to approve this agreement.

@@ -23,7 +23,7 @@ import ./training { Training }
 pub type Query =
   | me
   | book(first: Date?, last: Date?)
-  | days(plot_id: Text, partner_id: Text)
+  | days(plot_id: Text, partner_id: Text, outing_id: Text?)
   | my_phone
   | outings
   | outing(id: Text)
@@ -59,7 +59,7 @@ fn answer(db: State, user: User, now: Now, query: Query) -> Answer {
   match query {
     :me => :me(account.me(user, db))
     :book(first, last) => :book(book.between(user, db, first, last))
-    :days(plot_id, partner_id) => :days(calendar.choices(user, now, db, plot_id, partner_id))
+    :days(plot_id, partner_id, outing_id) => :days(calendar.choices(user, now, db, plot_id, partner_id, outing_id: outing_id))
     :my_phone => :phone(contact.my_phone(user, db))
     :outings => :outings(outings.list(user, now, db))
     :outing(id) => :outing(outings.one(user, now, db, id))
@@ -163,7 +163,7 @@ pub fn other_queries_hide_kits(
 
   if user.role >= Role.forester.rank()
       or owner_id == user.id
-      or query is :outing(_) | :days(_, _) | :search(_) | :plots | :own_training {
+      or query is :outing(_) | :days(_, _, _) | :search(_) | :plots | :own_training {
     return proof_only(true)
   }
 

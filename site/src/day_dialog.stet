@@ -13,6 +13,7 @@ import ./outing_parts { day_text }
 
 // What an outing has so far. `day` is none if it can't be kept.
 pub data Plan {
+  outing_id: Text? = none,
   day: Date? = none,
   is_booked: Bool = false,
   own_share: Steres? = none,
@@ -29,7 +30,7 @@ pub view DayDialog(
   on.propose: (Offer, Seen<Price>),
   on.close,
 ) {
-  live choices = Server.calendar.choices(plot_id, partner_id)
+  live choices = Server.calendar.choices(plot_id, partner_id, outing_id: plan.outing_id)
 
   <dialog.Dialog aria-label={title} on.close={on.close()}>
     <hgroup><h2>{title}</h2><p>{detail}</p></hgroup>
@@ -86,7 +87,10 @@ view OfferForm(
         required
       />
     </div>
-    <p class="price">"The price is {price_text(choices.price)}."</p>
+    <p class="price">
+      <span>"The price is {price_text(choices.price)}."</span>
+      " {choices.steres_free.with_noun("Ster is", "Ster are")} free."
+    </p>
     <footer>
       <button type="button" on.click={on.close()}>"Cancel"</button>
       <button class="primary" disabled={@chosen is none}>

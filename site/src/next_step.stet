@@ -92,6 +92,7 @@ fn plan_in(details: OutingDetails) -> Plan {
   (terms, stage) = (details.outing.terms, details.outing.stage)
   portions = terms.shares?.portions() else []
   Plan {
+    outing_id: terms.id,
     day: if stage is :proposed | :agreed | :approved { terms.day } else { none },
     is_booked: stage is :agreed | :approved,
     own_share: portions.first_where(it => it.resident_id != details.other_id)?.steres,
