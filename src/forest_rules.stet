@@ -390,6 +390,33 @@ pub fn tallies_only_rise(before: State, after: State, tx: Tx) -> Bool {
   })
 }
 
+// ## Closing and reopening
+
+fn closes(before: State, after: State, plot_id: Str) -> Bool {
+  before.plots.get(plot_id)?.is_closed == false and after.plots.get(plot_id)?.is_closed == true
+}
+
+fn reopens(before: State, after: State, plot_id: Str) -> Bool { closes(after, before, plot_id) }
+
+pub fn closings_shelve(before: State, after: State) -> Bool {
+  after.shelved.all_changes(before.shelved, (id, _, row) => {
+    earlier = before.outings.get(id) else return false
+    if row is none { return reopens(before, after, earlier.plot_id) }
+    closes(before, after, earlier.plot_id)
+      and earlier.status.is_open
+      and row == earlier.status
+      and after.outings.get(id) == Outing { ..earlier, status: :cancelled }
+  })
+    and after.outings.all_changes(before.outings, (id, was, _) => {
+      earlier = was else return true
+      not closes(before, after, earlier.plot_id) or after.shelved.get(id) == earlier.status
+    })
+    and after.plots.all_changes(before.plots, (plot_id, _, _) => {
+      not reopens(before, after, plot_id)
+        or after.outings_on(plot_id).all((id, _) => not after.shelved.has(id))
+    })
+}
+
 // ## Held wood
 
 pub fn no_wood_is_promised_twice(before: State, after: State, tx: Tx) -> Bool {

@@ -4,6 +4,7 @@ import time { Date }
 import server/backend { Now, Staff, Tx, User }
 import /share/kit { Item }
 import ./access
+import ./closings
 import ./forest_time { day_of }
 import ./lapses
 import ./matching { Worker }
@@ -103,7 +104,14 @@ export mutation update(
 }
 
 export mutation set_closed(_: Staff, edit db: State, edit tx: Tx, id: Text, is_closed: Bool) {
-  lapses.save_plot(edit db, edit tx, id, Plot { ..access.plot(db, id), is_closed })
+  saved = access.plot(db, id)
+  if saved.is_closed == is_closed { return }
+
+  if is_closed {
+    closings.close(edit db, edit tx, id, saved)
+  } else {
+    closings.reopen(edit db, edit tx, id, saved)
+  }
 }
 
 fn tidied(details: PlotDetails) -> PlotDetails {

@@ -10,7 +10,7 @@ import ./forest_time { day_of }
 import ./matching
 import ./roles { Role }
 import ./rows/joiner { Joiner }
-import ./rows/outing { Entry, Outing, OutingIndexes }
+import ./rows/outing { Entry, Outing, OutingIndexes, Status }
 import ./rows/plot { Plot }
 import ./rows/resident { Certificate, Phone, Resident }
 import ./rows/tally { Tally }
@@ -33,6 +33,10 @@ pub type State {
   // By the resident's id and the course's name.
   pub certificates: store.Table<(Text, Text), Private<Certificate>> = store.Table(),
   pub outings: store.Table<Text, Outing, store.InMemory, OutingIndexes> = store.Table(),  // by id
+
+  // By the outing's id, the status that it had when its plot's closing cancelled it. A row lasts
+  // until that plot reopens.
+  pub shelved: store.Table<Text, Status> = store.Table(),
 
   // By the outing's id, oldest first. One day may be there twice, if it was approved twice.
   pub voided_days: store.Table<Text, List<VoidedDay>> = store.Table(),
@@ -144,6 +148,7 @@ pub State is saved_state.Stored {
       phones: _,
       certificates: _,
       outings: _,
+      shelved: _,
       voided_days: _,
       entries: _,
       tallies: _,
@@ -255,6 +260,12 @@ pub State is saved_state.Stored {
       forest_rules.outings_are_own(before, after, tx),
     )
     proved require kept_outings
+
+    kept_shelf = tx.keeps_rule(
+      "an outing is shelved, as it stood, just from the closing that cancels it until the next reopening",
+      forest_rules.closings_shelve(before, after),
+    )
+    proved require kept_shelf
 
     kept_due_days = tx.keeps_rule(
       "once an approved day has come, it's either reported or kept for a report",

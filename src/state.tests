@@ -512,6 +512,71 @@ test "a coming outing doesn't stand once it's unworkable" {
   expect is_saved == (left == "none")
 }
 
+// ## Closing and reopening
+
+const open_statuses: List<Status> = [:proposed, :agreed, :approved]
+
+// Closes the plot as it should be done.
+fn close(edit db: State) {
+  db.plots.put("beeches", Plot { details: beeches(), is_closed: true })
+  for status in open_statuses {
+    db.outings.put(status.name, Outing { ..outing_that_is(status), status: :cancelled })
+    db.shelved.put(status.name, status)
+  }
+}
+
+fn reopen(edit db: State) {
+  db.plots.put("beeches", Plot { details: beeches() })
+  for status in open_statuses { db.shelved.remove(status.name) }
+}
+
+// Returns whether the rules let a forester make this edit once the plot has been closed.
+fn is_allowed_when_closed(today: Int = 2, make_edit: fn(edit State)) -> Bool {
+  var before = sample_state()
+  var tx = saved_state.fake_tx("franz", march(today).start_of_day(), Role.forester.rank())
+  tx.members = sample_accounts()
+  close(edit before)
+  var after = copy before
+  make_edit(edit after)
+  saved_state.run_rules(before, after, edit tx)
+  tx.broken_rule is none
+}
+
+test "a closing shelves just the outings that it cancels, as they stood" {
+  slip = each("none", "left out", "further along", "called off", "expired", "made up")
+  is_saved = is_allowed("franz", :forester, db => {
+    close(edit db)
+    match slip {
+      "left out" => db.shelved.remove("agreed")
+      "further along" => db.shelved.put("agreed", :approved)
+      "called off" => db.shelved.put("cancelled", each(:approved, :cancelled))
+      "expired" => db.shelved.put("yesterday", :agreed)
+      "made up" => db.shelved.put("new", :proposed)
+      else => {}
+    }
+  })
+
+  expect is_saved == (slip == "none")
+}
+
+test "nothing but a closing shelves an outing" {
+  expect not is_allowed("franz", :forester, db => {
+    db.outings.put("agreed", Outing { ..outing_that_is(:agreed), status: :cancelled })
+    db.shelved.put("agreed", :agreed)
+  })
+
+  expect not is_allowed_when_closed(db => db.shelved.put(each("agreed", "cancelled"), :approved))
+}
+
+test "an outing is shelved until its plot reopens, and no longer" {
+  expect is_allowed_when_closed(db => reopen(edit db))
+  expect not is_allowed_when_closed(db => db.shelved.remove("agreed"))
+  expect not is_allowed_when_closed(db => {
+    reopen(edit db)
+    db.shelved.put("agreed", :agreed)
+  })
+}
+
 // ## Reports
 
 fn report_of(steres: Steres) -> Report {
