@@ -200,7 +200,8 @@ pub fn outing(db: State, id: Str, user_id: Str, rank: Int) -> (Outing, Part) {
 }
 
 pub fn check_own_outing(db: State, user: User, id: Str, plot_id: Str) {
-  is_own = db.outings.get(id) is some(saved) and saved.includes(user.id) and saved.plot_id == plot_id
+  is_own =
+    db.outings.get(id) is some(saved) and saved.includes(user.id) and saved.plot_id == plot_id
   if not is_own { fail calls.not_found("There's no such outing.") }
 }
 

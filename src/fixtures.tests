@@ -12,7 +12,7 @@ import ./outings { ListedOuting, Terms }
 import ./partners
 import ./people { id_of }
 import ./planning { Offer }
-import ./plots
+import ./plots { Reopened }
 import ./profiles
 import ./reports { ReportedDay }
 import ./rows/plot { PlotDetails }
@@ -84,6 +84,12 @@ pub fn Cast.edit_plot(self, steres: Steres = 10, price: Price = 32.50) {
   saved = @forester.send(Server.plots.one(@plot_id)).details
   edited = PlotDetails { ..saved, steres, price }
   _ = @forester.send(Server.plots.update(@plot_id, Edit.of(saved, edited)))
+}
+
+pub fn Cast.close(self) { _ = @forester.send(Server.plots.set_closed(@plot_id, true)) }
+
+pub fn Cast.reopen(self) -> List<Reopened>? {
+  @forester.send(Server.plots.set_closed(@plot_id, false))
 }
 
 // Ster for each of two people. In an offer, the first is for whoever makes it.

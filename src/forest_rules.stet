@@ -141,9 +141,9 @@ pub fn only_residents_go_ahead(before: State, after: State, tx: Tx) -> Bool {
 }
 
 pub fn both_consent(before: State, after: State, tx: Tx) -> Bool {
-  after.outings.all_changes(before.outings, (_, was, row) => {
+  after.outings.all_changes(before.outings, (id, was, row) => {
     outing = row else return true
-    match outing.status {
+    is_brought_back(before, after, id) or match outing.status {
       :proposed => tx.user_id == outing.proposer_id
       :agreed => tx.user_id == outing.partner_id and was == Outing { ..outing, status: :proposed }
       else => true
@@ -152,11 +152,12 @@ pub fn both_consent(before: State, after: State, tx: Tx) -> Bool {
 }
 
 pub fn forester_approves(before: State, after: State, tx: Tx) -> Bool {
-  after.outings.all_changes(before.outings, (_, was, row) => {
+  after.outings.all_changes(before.outings, (id, was, row) => {
     outing = row else return true
     may_approve = is_by_forester(tx) and not outing.includes(tx.user_id)
     match outing.status {
-      :approved => may_approve and was == Outing { ..outing, status: :agreed }
+      :approved => (may_approve and was == Outing { ..outing, status: :agreed })
+        or is_brought_back(before, after, id)
       :done => is_corrected(was, outing)
         or (was is some(earlier) and earlier.status is :approved and earlier.day == outing.day)
       else => true
@@ -165,9 +166,9 @@ pub fn forester_approves(before: State, after: State, tx: Tx) -> Bool {
 }
 
 pub fn proposals_set_terms(before: State, after: State) -> Bool {
-  after.outings.all_changes(before.outings, (_, was, row) => {
+  after.outings.all_changes(before.outings, (id, was, row) => {
     outing = row else return true
-    if outing.status is not :proposed {
+    if outing.status is not :proposed or is_brought_back(before, after, id) {
       return was is some(earlier)
         and earlier.shares == outing.shares
         and earlier.price == outing.price
@@ -334,10 +335,10 @@ fn is_unanswered(db: State, id: Str, sender_id: Str, today: Date) -> Bool {
 }
 
 pub fn outings_are_own(before: State, after: State, tx: Tx) -> Bool {
-  after.outings.all_changes(before.outings, (_, was, row) => {
+  after.outings.all_changes(before.outings, (id, was, row) => {
     later = row else return false
     earlier = was else return later.status is :proposed
-    (earlier.status.is_open or is_corrected(was, later))
+    (earlier.status.is_open or is_corrected(was, later) or is_brought_back(before, after, id))
       and (is_by_forester(tx) or earlier.includes(tx.user_id))
       and later.plot_id == earlier.plot_id
       and later.includes(earlier.proposer_id)
@@ -359,9 +360,11 @@ pub fn histories_are_short(before: State, after: State) -> Bool {
 }
 
 // It's agreed, approved or ended, or a voided day is reported. Each of those can only happen once
-// for each time that it's proposed. Or a report is corrected, which only a forester can do.
+// for each time that it's proposed. Or a report is corrected or the outing is brought back, which
+// only a forester can do.
 fn moves_on(before: State, after: State, id: Str) -> Bool {
   reports_voided_day(before, after, id)
+    or is_brought_back(before, after, id)
     or corrects_voided_day(before, after, id)
     or (after.outings.get(id) is some(outing) and is_corrected(before.outings.get(id), outing))
     or (before.outings.get(id) is some(earlier)
@@ -377,7 +380,10 @@ pub fn sending_is_counted(before: State, after: State, tx: Tx) -> Bool {
   counts_proposal = earlier.proposals < later.proposals <= 40
   counts_message = earlier.messages < later.messages <= 300
   (counts_proposal
-      or after.outings.all_changes(before.outings, (_, _, row) => row?.status != some(:proposed)))
+      or after.outings.all_changes(
+        before.outings,
+        (id, _, row) => row?.status != some(:proposed) or is_brought_back(before, after, id),
+      ))
     and after.entries.all_changes(before.entries, (key, _, _) => {
       counts_proposal or counts_message or moves_on(before, after, key.0)
     })
@@ -415,6 +421,26 @@ pub fn closings_shelve(before: State, after: State) -> Bool {
       not reopens(before, after, plot_id)
         or after.outings_on(plot_id).all((id, _) => not after.shelved.has(id))
     })
+}
+
+// Its plot reopens, and it's again just what it was when the closing cancelled it. The rules about
+// who proposes, agrees and approves let this through, since they were kept at the time.
+fn is_brought_back(before: State, after: State, id: Str) -> Bool {
+  before.shelved.get(id) is some(status)
+    and status.is_open
+    and before.outings.get(id) is some(earlier)
+    and earlier.status is :cancelled
+    and after.outings.get(id) == Outing { ..earlier, status }
+    and reopens(before, after, earlier.plot_id)
+}
+
+pub fn only_reopening_brings_back(before: State, after: State, tx: Tx) -> Bool {
+  after.outings.all_changes(before.outings, (id, was, _) => {
+    earlier = was else return true
+    earlier.status.is_open
+      or earlier.status is :done
+      or (is_brought_back(before, after, id) and day_of(tx.now) < earlier.day)
+  })
 }
 
 // ## Held wood

@@ -33,7 +33,7 @@ fn cause(cast: Cast, mishap: Mishap) {
       cast.forester.send(Server.training.refuse(cast.beni.certificate(:chainsaw), "Forged"))
     :needs_raised => edit_plot(cast, PlotDetails { ..beeches(), needs: Kit { tools: [:winch] } })
     :ends_sooner => edit_plot(cast, PlotDetails { ..beeches(), last_day: march(2) })
-    :closed => cast.forester.send(Server.plots.set_closed(cast.plot_id, true))
+    :closed => cast.close()
     :disabled => cast.forester.send(Server.people.set_disabled(cast.beni.id, true))
     :promoted => cast.forester.send(Server.people.set_role(cast.anna.id, :forester))
   }

@@ -48,6 +48,7 @@ type Action =
   | toggle_training(Who)
   | toggle_disabled(Who)
   | toggle_closed(Wood)
+  | set_closed(Wood, Bool)
   | next_day
 
 type Actions = List<Action> where it.size <= 24
@@ -69,6 +70,7 @@ data Trip {
   shares: Amounts,
   price: Price,
   status: Status = :proposed,
+  before_closing: Status? = none,  // while its plot is closed, if that cancelled it
 }
 
 // `is_voided` once its trip has been cancelled or moved. `taken` is none until it's reported.
@@ -215,6 +217,47 @@ fn Forest.cancel_unworkable(edit self) {
   }
 }
 
+// `cancel_unworkable` then cancels them.
+fn Forest.close(edit self, wood: Wood) {
+  @is_closed[Int(wood)] = true
+  for edit trip in @trips {
+    if trip.wood == wood and trip.is_live() and trip.day >= @today {
+      trip.before_closing = trip.status
+    }
+  }
+}
+
+// Returns the place of each trip that the closing cancelled, and whether it's back.
+fn Forest.reopen(edit self, wood: Wood) -> List<(Int, Bool)> {
+  @is_closed[Int(wood)] = false
+  var told = List<(Int, Bool)>()
+  for status in [Status.approved, :agreed, :proposed] {
+    for day in 1..=3 {
+      for place, trip in copy @trips {
+        if trip.wood != wood or trip.day != day or trip.before_closing != status { continue }
+        @trips[place].before_closing = none
+        back = Trip { ..trip, status, before_closing: none }
+        is_back = day > @today and @may_come_back(place, back)
+        if is_back { @set_trip(place, back) }
+        told.push((place, is_back))
+      }
+    }
+  }
+
+  told
+}
+
+fn Forest.may_come_back(self, place: Int, trip: Trip) -> Bool {
+  if trip.status is not :proposed {
+    return @may_go_ahead(place, Trip { ..trip, status: :agreed })
+  }
+
+  @can_work(trip.proposer, trip.partner, trip.wood)
+    and not @trips.any(
+      it => it.is_live() and it.day == trip.day and it.has(trip.proposer) and it.has(trip.partner)
+    )
+}
+
 // Everyone is free on the same days, so names settle a tie. The asker's own tools and the plot's
 // are the same for each pair, so a partner with fewer tools ties up fewer.
 fn Forest.suggested_to(self, asker: Who, wood: Wood) -> List<Text> {
@@ -345,6 +388,20 @@ fn save_plot(town: Town, forest: Forest, wood: Wood) {
   on_plot.edit_plot(steres: forest.amounts[Int(wood)], price: forest.prices[Int(wood)])
 }
 
+fn set_closed(town: Town, edit forest: Forest, wood: Wood, is_closed: Bool) {
+  told = town.cast.forester.send(Server.plots.set_closed(town.plot_ids[Int(wood)], is_closed))
+  was_closed = forest.is_closed[Int(wood)]
+  if is_closed and not was_closed { forest.close(wood) }
+  if is_closed or not was_closed {
+    expect told is none
+    return
+  }
+
+  expected = forest.reopen(wood).map(((place, is_back)) => (copy town.ids[place], is_back))
+  expect (told else never).map(it => (copy it.id, it.obstacle is none)).sorted()
+    == expected.sorted()
+}
+
 fn act(edit town: Town, edit forest: Forest, action: Action) {
   forester = copy town.cast.forester
   match action {
@@ -406,10 +463,8 @@ fn act(edit town: Town, edit forest: Forest, action: Action) {
       forester.send(Server.people.set_disabled(town.neighbors[Int(who)].id, person.is_disabled))
       if not person.is_disabled { town.neighbors[Int(who)].client = signed_in(who.name) }
     }
-    :toggle_closed(wood) => {
-      forest.is_closed[Int(wood)] = not forest.is_closed[Int(wood)]
-      forester.send(Server.plots.set_closed(town.plot_ids[Int(wood)], forest.is_closed[Int(wood)]))
-    }
+    :toggle_closed(wood) => set_closed(town, edit forest, wood, not forest.is_closed[Int(wood)])
+    :set_closed(wood, is_closed) => set_closed(town, edit forest, wood, is_closed)
     :next_day => if forest.today < 4 {
       move_clock(24h)
       forest.today += 1

@@ -66,7 +66,7 @@ fn recipients(tx: Tx, outing: Outing, event: Event) -> List<Text> {
     :corrected(_, _, _, _) => pair
     :agreed => others + forester_ids(tx)
     :lapsed(_) => pair  // Whoever caused it may not have noticed.
-    :returned(_) | :returned_from(_, _) | :wrote(_) => []
+    :returned(_) | :returned_from(_, _) | :wrote(_) | :brought_back(_) => []
   }
 }
 

@@ -3,7 +3,6 @@ import ./fixtures { Cast, at_price, march, offer }
 import ./main { play }
 import ./people
 import ./planning
-import ./plots
 import ./roles { Role }
 
 with scenarios
@@ -162,7 +161,7 @@ fn try_turn(cast: Cast, id: Str, turn: Turn) {
       _ = caller.post_call(Server.planning.call_off(seen, "Rain"))
     }
     :sell_tool => cast.anna.set_tools([])
-    :close => cast.forester.send(Server.plots.set_closed(cast.plot_id, true))
+    :close => cast.close()
   }
 }
 

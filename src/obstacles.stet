@@ -1,11 +1,17 @@
 // Why an outing can't go ahead, in words for the people who are planning it.
 import time { Date }
+import server/backend { Tx }
+import ./access
 import ./account { name_of }
 import ./forest_rules { is_free }
+import ./forest_time { day_of }
 import ./matching
 import ./rows/outing { Outing }
 import ./state { State }
 import ./stock { Stock, held_on, left_on }
+
+// history.stet also limits how many a resident makes in a day.
+pub const max_unanswered = 10
 
 // `id` is the outing's own, so that it isn't taken to clash with itself.
 pub fn find(db: State, id: Str, outing: Outing, today: Date) -> Text? {
@@ -45,6 +51,65 @@ fn clash(db: State, id: Str, outing: Outing) -> Text? {
   if db.outings.find(it => it.booked_plot, (outing.plot_id, outing.day)) is some((other, _))
       and other != id {
     return "Another pair has the plot that day."
+  }
+
+  none
+}
+
+// `find` goes by the residents' rows, which only copy what their accounts say.
+pub fn to_taking_part(db: State, tx: Tx, outing: Outing) -> Text? {
+  if not (access.may_take_part(tx, outing.proposer_id)
+      and access.may_take_part(tx, outing.partner_id)) {
+    return "One of the two no longer takes part."
+  }
+
+  if not (db.is_admitted(outing.proposer_id) and db.is_admitted(outing.partner_id)) {
+    return "One of the two hasn't been admitted yet."
+  }
+
+  none
+}
+
+// Whether the pair has another open outing that day.
+pub fn is_repeat(db: State, id: Str, proposal: Outing) -> Bool {
+  db.outings_of(proposal.proposer_id).any((other_id, it) => {
+    other_id != id
+      and it.status.is_open
+      and it.includes(proposal.partner_id)
+      and it.day == proposal.day
+  })
+}
+
+// The ids of the proposer's other proposals that can still be answered.
+pub fn others_waiting(db: State, id: Str, proposal: Outing, today: Date) -> List<Text> {
+  own = db.outings_of(proposal.proposer_id)
+  own.keys().filter(other_id => {
+    other_id != id
+      and own.get(other_id) is some(it)
+      and it.status is :proposed
+      and it.proposer_id == proposal.proposer_id
+      and today <= it.day
+  })
+}
+
+// Why a cancelled outing can't stand again as it did, which is `outing`, now that its plot is open.
+pub fn to_coming_back(db: State, tx: Tx, id: Str, outing: Outing) -> Text? {
+  today = day_of(tx.now)
+  if outing.day < today { return "That day has already passed." }
+  if outing.day == today { return "That's today." }
+  if not db.is_workable(outing) { return why_unworkable(db, outing) }
+  if to_taking_part(db, tx, outing) is some(reason) { return reason }
+
+  if outing.status.is_booked {
+    // It takes its day and its wood afresh, just as a proposal does when it's accepted.
+    if clash(db, id, outing) is some(reason) { return reason }
+    return to_confirming(db, Outing { ..outing, status: :proposed }, today)
+  }
+
+  // A proposal holds neither, and would have stood if others had taken them.
+  if is_repeat(db, id, outing) { return "The two have another outing planned for that day." }
+  if others_waiting(db, id, outing, today).size >= max_unanswered {
+    return "{name_of(db, outing.proposer_id)} has {max_unanswered} other proposals waiting for an answer."
   }
 
   none

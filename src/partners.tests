@@ -6,7 +6,6 @@ import ./admission { admitted }
 import ./fixtures { Cast, Neighbor }
 import ./main { play }
 import ./people
-import ./plots
 import ./roles { Role }
 import ./rows/resident { Profile }
 import ./training
@@ -161,7 +160,7 @@ test "a long list of partners comes eight at a time" with test_tabs {
 test "a closed plot suggests nobody, and takes no proposals" with test_tabs {
   play(() => {
     cast = Cast()
-    cast.forester.send(Server.plots.set_closed(cast.plot_id, true))
+    cast.close()
     expect not cast.anna.client.open_tab("/plots/{cast.plot_id}").is_visible("beni")
     expect cast.proposed(6) fails e and e.message == "The plot has been closed."
   })

@@ -8,7 +8,7 @@ import ./access
 import ./forest_rules { is_not_repeated, unanswered }
 import ./forest_time { day_of }
 import ./history
-import ./obstacles
+import ./obstacles { max_unanswered }
 import ./outings { Terms }
 import ./reports
 import ./rows/outing { Outing, Status }
@@ -16,9 +16,6 @@ import ./rows/report { Report }
 import ./rows/resident { Reason }
 import ./state { State }
 import ./stock { has_enough }
-
-// history.stet also limits how many a resident makes in a day.
-const max_unanswered = 10
 
 // What one of the two proposes to the other.
 pub data Offer { day: Date, own_share: Steres, other_share: Steres }
@@ -164,16 +161,7 @@ fn refuse_for(obstacle: Text?) {
 
 fn check_clear(db: State, tx: Tx, id: Str, outing: Outing) {
   refuse_for(obstacles.find(db, id, outing, day_of(tx.now)))
-
-  // `obstacles` goes by the residents' rows, which only copy what their accounts say.
-  if not (access.may_take_part(tx, outing.proposer_id)
-      and access.may_take_part(tx, outing.partner_id)) {
-    fail calls.invalid("One of the two no longer takes part.")
-  }
-
-  if not (db.is_admitted(outing.proposer_id) and db.is_admitted(outing.partner_id)) {
-    fail calls.invalid("One of the two hasn't been admitted yet.")
-  }
+  refuse_for(obstacles.to_taking_part(db, tx, outing))
 }
 
 // Any outing that's saved under `id` doesn't count toward the limits, since this takes its place.
@@ -184,26 +172,12 @@ fn save_proposal(edit db: State, tx: Tx, id: Str, proposal: Outing) {
     ids.size <= 10
   }
 
-  (own, today) = (db.outings_of(proposal.proposer_id), day_of(tx.now))
-  is_repeat = own.any((other_id, it) => {
-    other_id != id
-      and it.status.is_open
-      and it.includes(proposal.partner_id)
-      and it.day == proposal.day
-  })
-
-  if is_repeat {
+  today = day_of(tx.now)
+  if obstacles.is_repeat(db, id, proposal) {
     fail calls.invalid("The two of you already have a proposal for that day.")
   }
 
-  waiting = own.keys().filter(other_id => {
-    other_id != id
-      and own.get(other_id) is some(it)
-      and it.status is :proposed
-      and it.proposer_id == proposal.proposer_id
-      and today <= it.day
-  })
-
+  waiting = obstacles.others_waiting(db, id, proposal, today)
   if waiting.size >= max_unanswered {
     fail calls.invalid(
       "You have {max_unanswered} proposals waiting for an answer. Call one off first."

@@ -3,7 +3,9 @@ import calls { Edit }
 import time { Date }
 import server/backend { Now, Staff, Tx, User }
 import /share/kit { Item }
+import /share/stage { Stage }
 import ./access
+import ./account { name_of }
 import ./closings
 import ./forest_time { day_of }
 import ./lapses
@@ -103,15 +105,33 @@ export mutation update(
   details
 }
 
-export mutation set_closed(_: Staff, edit db: State, edit tx: Tx, id: Text, is_closed: Bool) {
+// An outing that the closing cancelled. It's back at this `stage`, unless there's an `obstacle`.
+pub data Reopened { key id: Text, day: Date, pair: Text, stage: Stage, obstacle: Text? }
+
+// Returns none unless this reopens the plot. The earliest day comes first.
+export mutation set_closed(
+  _: Staff,
+  edit db: State,
+  edit tx: Tx,
+  id: Text,
+  is_closed: Bool,
+) -> List<Reopened>? {
   saved = access.plot(db, id)
-  if saved.is_closed == is_closed { return }
+  if saved.is_closed == is_closed { return none }
 
   if is_closed {
     closings.close(edit db, edit tx, id, saved)
-  } else {
-    closings.reopen(edit db, edit tx, id, saved)
+    return none
   }
+
+  shelved = closings.reopen(edit db, edit tx, id, saved)
+  shelved.sorted_by(it => it.outing.day).map(it => Reopened {
+    id: it.id,
+    day: it.outing.day,
+    pair: "{name_of(db, it.outing.proposer_id)} and {name_of(db, it.outing.partner_id)}",
+    stage: it.outing.stage(day_of(tx.now)),
+    obstacle: it.obstacle,
+  })
 }
 
 fn tidied(details: PlotDetails) -> PlotDetails {

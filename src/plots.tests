@@ -71,7 +71,7 @@ test "open plots are listed by their last day, apart from those that are closed 
     forester = signed_in("forester")
     for (name, last) in [("Late", 30), ("Over", 1), ("Soon", 2), ("Shut", 20)] {
       id = forester.send(Server.plots.add(PlotDetails { ..beeches(), name, last_day: march(last) }))
-      forester.send(Server.plots.set_closed(id, name == "Shut"))
+      _ = forester.send(Server.plots.set_closed(id, name == "Shut"))
     }
 
     scenarios.wait(24h)

@@ -59,7 +59,8 @@ fn answer(db: State, user: User, now: Now, query: Query) -> Answer {
   match query {
     :me => :me(account.me(user, db))
     :book(first, last) => :book(book.between(user, db, first, last))
-    :days(plot_id, partner_id, outing_id) => :days(calendar.choices(user, now, db, plot_id, partner_id, outing_id: outing_id))
+    :days(plot_id, partner_id, outing_id) =>
+      :days(calendar.choices(user, now, db, plot_id, partner_id, outing_id: outing_id))
     :my_phone => :phone(contact.my_phone(user, db))
     :outings => :outings(outings.list(user, now, db))
     :outing(id) => :outing(outings.one(user, now, db, id))

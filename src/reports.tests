@@ -27,7 +27,7 @@ test "a pair that's out today stays on the desk if the plot closes or the outing
     if is_moved {
       cast.anna.client.send(Server.planning.suggest(cast.seen(id), offer(3), at_price()))
     } else {
-      cast.forester.send(Server.plots.set_closed(cast.plot_id, true))
+      cast.close()
     }
 
     expect counts(cast.forester.open_tab("/")) == ["1", "0"]
@@ -60,7 +60,7 @@ test "a day that ends with the plot's closing is on the desk until it's reported
     id = cast.approved(1)
     wait(2h)
     since = checkpoint()
-    cast.forester.send(Server.plots.set_closed(cast.plot_id, true))
+    cast.close()
     expect cast.stage(id) is :cancelled
     expect mail_to("anna", since).size == 1 and mail_to("beni", since).size == 1
     office = cast.forester.open_tab("/")

@@ -267,6 +267,12 @@ pub State is saved_state.Stored {
     )
     proved require kept_shelf
 
+    kept_returns = tx.keeps_rule(
+      "only its plot's reopening brings an outing back, as it was shelved, for a day after today",
+      forest_rules.only_reopening_brings_back(before, after, tx),
+    )
+    proved require kept_returns
+
     kept_due_days = tx.keeps_rule(
       "once an approved day has come, it's either reported or kept for a report",
       forest_rules.due_days_are_kept(before, after, tx),
@@ -340,7 +346,7 @@ pub State is saved_state.Stored {
     proved require kept_history
 
     kept_lengths = tx.keeps_rule(
-      "a history of 300 entries only takes an agreement, an approval, a report, a correction or an ending",
+      "a history of 300 entries only takes an agreement, an approval, a report, a correction, an ending or a return",
       forest_rules.histories_are_short(before, after),
     )
     proved require kept_lengths

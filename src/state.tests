@@ -577,6 +577,40 @@ test "an outing is shelved until its plot reopens, and no longer" {
   })
 }
 
+test "only its plot's reopening brings an outing back, and just as it was shelved" {
+  (was, status) = (each(Status.all), each(open_statuses))
+  back = Outing { ..outing_that_is(was), status }
+  expect is_allowed_when_closed(db => {
+    reopen(edit db)
+    db.outings.put(was.name, back)
+  }) == (status == was)
+
+  expect not is_allowed_when_closed(db => db.outings.put(was.name, back))
+}
+
+test "an outing doesn't come back with another day, other shares or another price" {
+  stood = outing_that_is(each(open_statuses))
+  back = each(
+    Outing { ..stood, day: march(25) },
+    Outing { ..stood, shares: Split(anna(), 0, beni(), 1) },
+    Outing { ..stood, price: 35 },
+  )
+  expect not is_allowed_when_closed(db => {
+    reopen(edit db)
+    db.outings.put(stood.status.name, back)
+  })
+}
+
+test "an outing only comes back for a day after today" {
+  (stood, days_ahead) = (outing_that_is(each(open_statuses)), each(-1, 0, 1))
+  is_saved = is_allowed_when_closed(today: stood.day.day - days_ahead, db => {
+    reopen(edit db)
+    db.outings.put(stood.status.name, stood)
+  })
+
+  expect is_saved == (days_ahead == 1)
+}
+
 // ## Reports
 
 fn report_of(steres: Steres) -> Report {

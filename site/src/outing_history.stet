@@ -28,6 +28,8 @@ fn describe(outing: ListedOuting, line: Line) -> Text {
     :approved => "{line.author} approved the outing."
     :called_off(reason) => "{line.author} called it off: {reason}"
     :lapsed(reason) => "Cancelled automatically. {reason}"
+    :brought_back(status) =>
+      "{line.author} reopened the plot, so the outing is {status.name} again."
     :returned(hauled) => "{line.author} reported both back, with {hauled} Ster."
     :returned_from(day, hauled) =>
       "{line.author} reported both back from {day_text(day)}, with {hauled} Ster."

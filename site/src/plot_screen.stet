@@ -79,13 +79,13 @@ view ForesterButtons(plot: ListedPlot) {
       accept: "Close it",
       is_destructive: true,
     ) {
-      await Server.plots.set_closed(plot.id, true)
+      _ = await Server.plots.set_closed(plot.id, true)
     }
   }
 
   <button on.click={@is_editing = true}>"Edit plot"</button>
   if plot.is_closed {
-    <button on.click={await Server.plots.set_closed(plot.id, false)}>"Reopen plot"</button>
+    <button on.click={_ = await Server.plots.set_closed(plot.id, false)}>"Reopen plot"</button>
   } else {
     <button on.click={await close()}>"Close plot"</button>
   }

@@ -123,6 +123,7 @@ pub type Event =
   | offered(day: Date, shares: Split, price: Price)
   | reported(day: Date, taken: Split)
   | corrected(day: Date, was: Haul, taken: Split, reason: Text)
+  | brought_back(status: Status)
 
 // One line of an outing's history.
 pub data Entry { at: Moment, author_id: Text, event: Event }

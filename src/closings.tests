@@ -1,0 +1,125 @@
+import server/scenarios { kill, start, wait }
+import ./book
+import ./fixtures { Cast, march }
+import ./main { play }
+import ./outings
+import ./planning
+import ./plots { Reopened }
+import ./stock { second_pair, supply }
+
+with scenarios
+
+fn with_20_steres() -> Cast {
+  cast = Cast()
+  cast.edit_plot(steres: 20)
+  cast
+}
+
+// Each outing's day, and what the forester is told of it.
+fn told(reopened: List<Reopened>?) -> List<(Int, Text)> {
+  (reopened else never).map(it => (Int(it.day.day), it.obstacle else "Back: {it.stage.label}"))
+}
+
+fn events(cast: Cast, id: Str) -> List<Text> {
+  cast.forester.send(Server.outings.one(id)).history.map(line => match line.event {
+    :lapsed(_) => "cancelled"
+    :brought_back(status) => "back, {status.name}"
+    else => "step"
+  })
+}
+
+test "after a restart, each outing comes back as it stood, and goes on from there" {
+  play(() => {
+    cast = with_20_steres()
+    others = second_pair(cast)
+    dora = copy others.beni
+    ids = [
+      cast.approved(6, shares: (4, 3)),
+      others.agreed(13, shares: (2, 2)),
+      cast.propose(cast.anna, dora, 20, shares: (1, 1)),
+    ]
+    terms = ids.map(id => cast.seen(id).value)
+    cast.close()
+    expect ids.all(id => cast.stage(id) is :cancelled)
+
+    kill()
+    wait(48h)
+    start([])
+    expect told(cast.reopen())
+      == [(6, "Back: Approved"), (13, "Back: Awaiting approval"), (20, "Back: Proposed")]
+    expect ids.map(id => cast.seen(id).value) == terms and supply(cast) == (20, 9)
+    expect events(cast, ids[2]) == ["step", "cancelled", "back, proposed"]
+
+    dora.client.send(Server.planning.accept(cast.seen(ids[2])))
+    cast.forester.send(Server.planning.approve(cast.seen(ids[1])))
+    expect ids.map(id => cast.stage(id)) == [:approved, :approved, :agreed]
+  })
+}
+
+test "an outing comes back at its own price, and is billed at that" {
+  play(() => {
+    cast = with_20_steres()
+    (id, proposal) = (cast.approved(6, shares: (4, 3)), cast.proposed(7))
+    cast.close()
+    cast.edit_plot(steres: 20, price: 35)
+    expect told(cast.reopen()) == [(6, "Back: Approved"), (7, "Back: Proposed")]
+    expect cast.seen(id).value.price == 32.50 and cast.seen(proposal).value.price == 32.50
+
+    wait(120h)
+    cast.anna.client.send(Server.planning.report_back(cast.seen(id), cast.split((4, 3))))
+    total = cast.forester.send(Server.book.between(march(1), march(31))).total
+    expect (total.steres, total.amount) == (7, 227.50)
+  })
+}
+
+test "what was called off, or cancelled for want of a tool, doesn't come back" {
+  play(() => {
+    cast = with_20_steres()
+    others = second_pair(cast)
+    ids = [cast.approved(6), others.approved(13)]
+    cast.beni.client.send(Server.planning.call_off(cast.seen(ids[0]), "Bad back"))
+    others.anna.set_tools([])
+    others.anna.set_tools([:trailer])
+    cast.close()
+    expect told(cast.reopen()).is_empty() and ids.all(id => cast.stage(id) is :cancelled)
+  })
+}
+
+test "an outing for today or earlier stays cancelled, and a day that had come still needs its report" {
+  play(() => {
+    cast = with_20_steres()
+    others = second_pair(cast)
+    ids = [
+      cast.approved(1, shares: (4, 3)),
+      others.approved(3, shares: (2, 2)),
+      Cast { ..cast, beni: others.beni }.approved(4, shares: (1, 1)),
+    ]
+    cast.close()
+    wait(48h)
+    expect told(cast.reopen())
+      == [(1, "That day has already passed."), (3, "That's today."), (4, "Back: Approved")]
+    expect ids.map(id => cast.stage(id)) == [:cancelled, :cancelled, :approved]
+    expect cast.forester.send(Server.outings.list()).map(it => it.unreported.size) == [1, 0, 0]
+    expect supply(cast) == (20, 11)
+  })
+}
+
+test "closing or reopening twice changes nothing, and another round brings the outing back again" {
+  play(() => {
+    cast = with_20_steres()
+    id = cast.approved(6)
+    cast.close()
+    cast.close()
+    expect cast.anna.client.send(Server.plots.set_closed(cast.plot_id, false)) fails e
+      and e.kind is :forbidden
+    expect cast.stage(id) is :cancelled
+
+    expect told(cast.reopen()) == [(6, "Back: Approved")]
+    expect cast.reopen() is none and cast.stage(id) is :approved
+    expect events(cast, id)[3..] == ["cancelled", "back, approved"]
+
+    cast.close()
+    expect told(cast.reopen()) == [(6, "Back: Approved")] and cast.stage(id) is :approved
+    expect events(cast, id)[5..] == ["cancelled", "back, approved"]
+  })
+}
