@@ -1,7 +1,8 @@
-import server/scenarios { kill, start, wait }
+import server/scenarios { Checkpoint, checkpoint, kill, set_peer, start, wait }
 import ./book
 import ./fixtures { Cast, march }
 import ./main { play }
+import ./notices { mail_to }
 import ./outings
 import ./planning
 import ./plots { Reopened }
@@ -28,6 +29,17 @@ fn events(cast: Cast, id: Str) -> List<Text> {
   })
 }
 
+const is_back = "The plot has reopened, and this outing is back."
+const back_approved: Text = "{is_back} The forester has approved this outing."
+const back_agreed: Text = "{is_back} Both have agreed. It's now up to the forester."
+const back_proposed: Text = "{is_back} This outing has been proposed, and is waiting for an answer."
+const off = "This outing is off. Please don't set out."
+
+fn after_earlier_mail() -> Checkpoint {
+  wait(30s)
+  checkpoint()
+}
+
 test "after a restart, each outing comes back as it stood, and goes on from there" {
   play(() => {
     cast = with_20_steres()
@@ -42,13 +54,26 @@ test "after a restart, each outing comes back as it stood, and goes on from ther
     cast.close()
     expect ids.all(id => cast.stage(id) is :cancelled)
 
+    wait(30s)
     kill()
     wait(48h)
     start([])
+    since = checkpoint()
     expect told(cast.reopen())
       == [(6, "Back: Approved"), (13, "Back: Awaiting approval"), (20, "Back: Proposed")]
     expect ids.map(id => cast.seen(id).value) == terms and supply(cast) == (20, 9)
     expect events(cast, ids[2]) == ["step", "cancelled", "back, proposed"]
+    expect mail_to("anna", since).sorted() == [back_approved, back_proposed]
+    expect mail_to("dora", since).sorted() == [back_agreed, back_proposed]
+    expect mail_to("beni", since) == [back_approved] and mail_to("cilli", since) == [back_agreed]
+    expect since.outgoing_calls("MAIL ").size == 6
+    expect since.outgoing_calls("MAIL beni@example.com")[0].body.lines()[2..7] == [
+      "Buchenhang, Sat, Mar 6",
+      "anna and beni",
+      "4 Ster for anna and 3 Ster for beni, at €32.50 per Ster",
+      "",
+      "You can call it off if the day no longer suits you.",
+    ]
 
     dora.client.send(Server.planning.accept(cast.seen(ids[2])))
     cast.forester.send(Server.planning.approve(cast.seen(ids[1])))
@@ -81,7 +106,10 @@ test "what was called off, or cancelled for want of a tool, doesn't come back" {
     others.anna.set_tools([])
     others.anna.set_tools([:trailer])
     cast.close()
+    since = after_earlier_mail()
     expect told(cast.reopen()).is_empty() and ids.all(id => cast.stage(id) is :cancelled)
+    wait(30s)
+    expect since.outgoing_calls("MAIL ").is_empty()
   })
 }
 
@@ -108,8 +136,10 @@ test "closing or reopening twice changes nothing, and another round brings the o
   play(() => {
     cast = with_20_steres()
     id = cast.approved(6)
+    since = after_earlier_mail()
     cast.close()
     cast.close()
+    wait(30s)
     expect cast.anna.client.send(Server.plots.set_closed(cast.plot_id, false)) fails e
       and e.kind is :forbidden
     expect cast.stage(id) is :cancelled
@@ -117,9 +147,29 @@ test "closing or reopening twice changes nothing, and another round brings the o
     expect told(cast.reopen()) == [(6, "Back: Approved")]
     expect cast.reopen() is none and cast.stage(id) is :approved
     expect events(cast, id)[3..] == ["cancelled", "back, approved"]
+    for name in ["anna", "beni"] { expect mail_to(name, since) == [off, back_approved] }
 
     cast.close()
     expect told(cast.reopen()) == [(6, "Back: Approved")] and cast.stage(id) is :approved
     expect events(cast, id)[5..] == ["cancelled", "back, approved"]
+  })
+}
+
+test "a mail that's held up doesn't say that an outing is back once it's off again" {
+  is_closed_again = each(false, true)
+  play(() => {
+    cast = Cast()
+    _ = cast.approved(6)
+    cast.close()
+    wait(30s)
+    set_peer("smtp", :down)
+    _ = cast.reopen()
+    if is_closed_again { cast.close() }
+    kill()
+    since = checkpoint()
+    set_peer("smtp", :ok)
+    start([])
+    wait(15m)
+    expect mail_to("beni", since) == if is_closed_again { [off, off] } else { [back_approved] }
   })
 }

@@ -24,6 +24,7 @@ data Notice {
   recipient_id: Text,
   dropped_day: Date? = none,
   report: ReportNews? = none,
+  is_back: Bool = false,  // Its plot's reopening brought it back.
 }
 
 Notice is Json { is_saved = true }
@@ -40,9 +41,15 @@ Notices is jobs.Queue {
 
 pub fn queue(db: State, edit tx: Tx, outing_id: Str, event: Event, dropped_day: Date?) {
   outing = db.outings.get(outing_id) else panic("an outing is saved before its history")
-  report = news_of_report(event)
+  (report, is_back) = (news_of_report(event), event is :brought_back(_))
   for recipient_id in recipients(tx, outing, event) {
-    Notices {}.add(edit tx, recipient_id, Notice { outing_id, recipient_id, dropped_day, report })
+    Notices {}.add(edit tx, recipient_id, Notice {
+      outing_id,
+      recipient_id,
+      dropped_day,
+      report,
+      is_back,
+    })
   }
 }
 
@@ -63,10 +70,10 @@ fn recipients(tx: Tx, outing: Outing, event: Event) -> List<Text> {
   others = pair.filter(id => id != tx.user_id)
   match event {
     :proposed(_) | :offered(_, _, _) | :approved | :called_off(_) | :reported(_, _) => others
-    :corrected(_, _, _, _) => pair
+    :corrected(_, _, _, _) | :brought_back(_) => pair
     :agreed => others + forester_ids(tx)
     :lapsed(_) => pair  // Whoever caused it may not have noticed.
-    :returned(_) | :returned_from(_, _) | :wrote(_) | :brought_back(_) => []
+    :returned(_) | :returned_from(_, _) | :wrote(_) => []
   }
 }
 
@@ -89,7 +96,7 @@ fn send(notice: Notice) {
   (subject, text) = if notice.report is some(report) {
     report_wording(database.state(), outing, report)
   } else {
-    wording(database.state(), outing, notice.dropped_day, Clock.now())
+    wording(database.state(), outing, notice, Clock.now())
   }
 
   deliver(mailer, recipient.name, subject, text, "{site_url}/outings/{notice.outing_id}")
@@ -109,14 +116,22 @@ fn deliver(mailer: Mailer, email: Str, subject: Str, text: Str, link: Href) {
 }
 
 // Returns a subject and a text. The subject has nothing in it that anyone typed.
-fn wording(db: State, outing: Outing, dropped_day: Date?, now: Moment) -> (Text, Text) {
+fn wording(db: State, outing: Outing, notice: Notice, now: Moment) -> (Text, Text) {
   plot = db.plots.get(outing.plot_id) else panic("a plot is never removed")
   (stage, day) = (outing.stage(day_of(now)), day_text(outing.day))
   pair = "{name_of(db, outing.proposer_id)} and {name_of(db, outing.partner_id)}"
   subject: Text = "Outing on {day}: {stage.label}"
   deal = deal_text(outing.shares, outing.price, id => name_of(db, id))
   text: Text = "{news(stage)}\n\n{plot.details.name}, {day}\n{pair}\n{deal}"
-  dropped = dropped_day else return (subject, text)
+  if notice.is_back and stage.is_ahead {
+    way_out = "You can call it off if the day no longer suits you."
+    return (
+      "Back on. {subject}",
+      "The plot has reopened, and this outing is back. {text}\n\n{way_out}",
+    )
+  }
+
+  dropped = notice.dropped_day else return (subject, text)
 
   // The two may have agreed on that day again while the mail was held up.
   if outing.status.is_booked and outing.day == dropped { return (subject, text) }
