@@ -1,3 +1,4 @@
+import test_tabs { css }
 import server/scenarios { Checkpoint, checkpoint, kill, set_peer, start, wait }
 import ./book
 import ./fixtures { Cast, march }
@@ -124,8 +125,11 @@ test "an outing for today or earlier stays cancelled, and a day that had come st
     ]
     cast.close()
     wait(48h)
-    expect told(cast.reopen())
-      == [(1, "That day has already passed."), (3, "That's today."), (4, "Back: Approved")]
+    expect told(cast.reopen()) == [
+      (1, "That day has already passed."),
+      (3, "An outing for today doesn't come back."),
+      (4, "Back: Approved"),
+    ]
     expect ids.map(id => cast.stage(id)) == [:cancelled, :cancelled, :approved]
     expect cast.forester.send(Server.outings.list()).map(it => it.unreported.size) == [1, 0, 0]
     expect supply(cast) == (20, 11)
@@ -171,5 +175,45 @@ test "a mail that's held up doesn't say that an outing is back once it's off aga
     start([])
     wait(15m)
     expect mail_to("beni", since) == if is_closed_again { [off, off] } else { [back_approved] }
+  })
+}
+
+test "the forester is warned, and then told what came back, whatever the network does"
+    with test_tabs {
+  play(() => {
+    cast = Cast()
+    (_, id, _) = (cast.proposed(20), cast.approved(6), cast.agreed(1))
+    tab = cast.forester.open_tab("/plots/{cast.plot_id}")
+    tab.click("Close plot")
+    expect tab.is_visible(
+      "Its coming outings will be cancelled. Reopening it brings back those for later days that can still go ahead."
+    )
+    tab.click("Close it")
+    tab.set_network(each(:ok, :lost_reply(1), :repeat(5s)))
+    tab.click("Reopen plot")
+    wait(45s)
+    (back, stayed) = ("[aria-label=\"Came back\"]", "[aria-label=\"Stayed cancelled\"]")
+    expect tab.texts(css("{back} a, {back} .badge"))
+      == ["Sat, Mar 6 · anna and beni", "Approved", "Sat, Mar 20 · anna and beni", "Proposed"]
+    expect tab.texts(css("{stayed} a, {stayed} small, {stayed} .badge"))
+      == ["Mon, Mar 1 · anna and beni", "An outing for today doesn't come back."]
+    tab.click("Done")
+    expect tab.count(css("dialog")) == 0 and tab.texts(css(".outing b")) == ["6", "20"]
+
+    expect cast.anna.client.open_tab("/outings/{id}").texts(css(".history p"))[3..] == [
+      "Cancelled automatically. The plot has been closed.",
+      "The forester reopened the plot, so the outing is approved again.",
+    ]
+  })
+}
+
+test "the forester is told if there was nothing to bring back" with test_tabs {
+  play(() => {
+    cast = Cast()
+    cast.close()
+    tab = cast.forester.open_tab("/plots/{cast.plot_id}")
+    tab.click("Reopen plot")
+    expect tab.is_visible("There were no outings to bring back.")
+      and tab.count(css("dialog h3")) == 0
   })
 }

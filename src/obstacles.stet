@@ -96,7 +96,7 @@ pub fn others_waiting(db: State, id: Str, proposal: Outing, today: Date) -> List
 pub fn to_coming_back(db: State, tx: Tx, id: Str, outing: Outing) -> Text? {
   today = day_of(tx.now)
   if outing.day < today { return "That day has already passed." }
-  if outing.day == today { return "That's today." }
+  if outing.day == today { return "An outing for today doesn't come back." }
   if not db.is_workable(outing) { return why_unworkable(db, outing) }
   if to_taking_part(db, tx, outing) is some(reason) { return reason }
 

@@ -3,13 +3,14 @@ import widgets/dialog
 import ../../src/account
 import ../../src/outings
 import ../../src/partners
-import ../../src/plots { ListedPlot }
+import ../../src/plots { ListedPlot, Reopened }
 import ./kit_parts { ItemIcon }
 import ./layout { Shell }
 import ./outing_parts { OutingGroup, own_days }
 import ./partner_list { PartnerList }
 import ./plot_forms { EditPlotDialog }
 import ./plots_screen { Supply, summary }
+import ./reopened_dialog { ReopenedDialog }
 import ./woodpile { Woodpile }
 
 view PlotScreen(id: Text) at "/plots/{id}" in Shell {
@@ -70,9 +71,10 @@ view About(plot: ListedPlot) {
 
 view ForesterButtons(plot: ListedPlot) {
   var is_editing = false
+  var reopened: List<Reopened>? = none
 
   fn close() {
-    detail = "Its coming outings will be cancelled, and reopening it won't bring them back."
+    detail = "Its coming outings will be cancelled. Reopening it brings back those for later days that can still go ahead."
     if await dialog.confirm(
       "Close {plot.details.name}?",
       detail: detail,
@@ -85,11 +87,14 @@ view ForesterButtons(plot: ListedPlot) {
 
   <button on.click={@is_editing = true}>"Edit plot"</button>
   if plot.is_closed {
-    <button on.click={_ = await Server.plots.set_closed(plot.id, false)}>"Reopen plot"</button>
+    <button on.click={@reopened = await Server.plots.set_closed(plot.id, false)}>"Reopen plot"</button>
   } else {
     <button on.click={await close()}>"Close plot"</button>
   }
   if @is_editing {
     <EditPlotDialog listed={plot} on.close={@is_editing = false}/>
+  }
+  if @reopened is some(told) {
+    <ReopenedDialog plot={plot.details.name} outings={told} on.close={@reopened = none}/>
   }
 }
