@@ -1,13 +1,17 @@
+import tasks
 import test_tabs { css }
 import server/scenarios { Checkpoint, checkpoint, kill, set_peer, start, wait }
 import ./book
-import ./fixtures { Cast, march }
+import ./contact
+import ./fixtures { Cast, at_price, beeches, march, offer }
+import ./lapses { Mishap, cause }
 import ./main { play }
 import ./notices { mail_to }
 import ./outings
+import ./people
 import ./planning
 import ./plots { Reopened }
-import ./stock { second_pair, supply }
+import ./stock { second_pair, shortfalls, supply }
 
 with scenarios
 
@@ -215,5 +219,164 @@ test "the forester is told if there was nothing to bring back" with test_tabs {
     tab.click("Reopen plot")
     expect tab.is_visible("There were no outings to bring back.")
       and tab.count(css("dialog h3")) == 0
+  })
+}
+
+// ## What has changed while the plot was closed
+
+fn on_another_plot(cast: Cast) -> Cast {
+  Cast { ..cast, plot_id: cast.forester.send(Server.plots.add(beeches())) }
+}
+
+test "an outing that can no longer be worked stays cancelled, and nobody is mailed" {
+  (mishap, why) = each(
+    (Mishap.tool_sold, "The pair lacks: trailer."),
+    (:training_revoked, "The pair lacks: chainsaw training."),
+    (:needs_raised, "The pair lacks: winch."),
+    (:ends_sooner, "That's after the plot's last day."),
+    (:disabled, "beni no longer takes part."),
+    (:promoted, "anna no longer takes part."),
+  )
+  play(() => {
+    cast = Cast()
+    ids = [cast.approved(3), cast.agreed(4), cast.proposed(5)]
+    cast.close()
+    cause(cast, mishap)
+    since = after_earlier_mail()
+    expect told(cast.reopen()) == [(3, why), (4, why), (5, why)]
+    expect ids.all(id => cast.stage(id) is :cancelled) and mail_to("anna", since).is_empty()
+  })
+}
+
+test "only the moment of reopening counts, and only for the latest closing of that plot" {
+  play(() => {
+    cast = Cast()
+    elsewhere = on_another_plot(cast)
+    ids = [cast.approved(6), elsewhere.approved(7)]
+    cast.close()
+    elsewhere.close()
+    cast.anna.set_tools([])
+    expect told(cast.reopen()) == [(6, "The pair lacks: trailer.")]
+
+    cast.anna.set_tools([:trailer])
+    cast.close()
+    expect told(cast.reopen()).is_empty() and ids.all(id => cast.stage(id) is :cancelled)
+    expect told(elsewhere.reopen()) == [(7, "Back: Approved")]
+  })
+}
+
+test "an outing that's called off after it came back isn't brought back again" {
+  play(() => {
+    cast = Cast()
+    id = cast.approved(6)
+    cast.close()
+    _ = cast.reopen()
+    cast.beni.client.send(Server.planning.call_off(cast.seen(id), "I've made other plans"))
+    cast.close()
+    expect told(cast.reopen()).is_empty() and cast.stage(id) is :cancelled
+  })
+}
+
+test "a day that's been booked elsewhere stops an agreement or an approval, but not a proposal" {
+  play(() => {
+    cast = Cast()
+    elsewhere = on_another_plot(Cast { ..cast, beni: second_pair(cast).beni })
+    _ = [cast.approved(6), cast.agreed(7), cast.proposed(8)]
+    cast.close()
+    booked = [elsewhere.agreed(6), elsewhere.agreed(7), elsewhere.agreed(8)]
+    why = "anna already has an outing that day."
+    expect told(cast.reopen()) == [(6, why), (7, why), (8, "Back: Proposed")]
+    expect booked.all(id => cast.stage(id) is :agreed)
+  })
+}
+
+test "the pair's proposal for that day elsewhere stops a proposal, but not an approval" {
+  play(() => {
+    cast = Cast()
+    elsewhere = on_another_plot(cast)
+    _ = [cast.approved(6), cast.proposed(7)]
+    cast.close()
+    rivals = [elsewhere.proposed(6), elsewhere.propose(cast.beni, cast.anna, 7)]
+    expect told(cast.reopen())
+      == [(6, "Back: Approved"), (7, "The two have another outing planned for that day.")]
+    expect cast.beni.client.send(Server.planning.accept(cast.seen(rivals[0]))) fails e
+      and e.message == "anna already has an outing that day."
+  })
+}
+
+test "if the wood has run short, approvals get it first, then the earliest day that fits" {
+  is_short_already = each(false, true)
+  play(() => {
+    cast = with_20_steres()
+    _ = [
+      cast.agreed(9, shares: (1, 1)),
+      cast.agreed(8, shares: (1, 1)),
+      cast.agreed(7, shares: (2, 1)),
+      cast.approved(20, shares: (4, 3)),
+      cast.proposed(21, shares: (3, 3)),
+    ]
+    if is_short_already { cast.edit_plot(steres: 9) }
+    cast.close()
+    cast.edit_plot(steres: 9)
+    expect told(cast.reopen()) == [
+      (7, "That's 3 Ster, and the plot has 2 free."),
+      (8, "Back: Awaiting approval"),
+      (9, "That's 2 Ster, and the plot has 0 free."),
+      (20, "Back: Approved"),
+      (21, "Back: Proposed"),
+    ]
+    expect supply(cast) == (9, 0) and shortfalls(cast).is_empty()
+  })
+}
+
+test "nobody gets an eleventh unanswered proposal back" {
+  play(() => {
+    cast = Cast()
+    elsewhere = on_another_plot(cast)
+    _ = [cast.proposed(7), cast.proposed(6), cast.propose(cast.beni, cast.anna, 8)]
+    cast.close()
+    for day in 11..=19 { _ = elsewhere.proposed(day) }
+    expect told(cast.reopen()) == [
+      (6, "Back: Proposed"),
+      (7, "anna has 10 other proposals waiting for an answer."),
+      (8, "Back: Proposed"),
+    ]
+  })
+}
+
+test "neither a full history nor the day's 40 proposals keep a proposal from coming back" {
+  play(() => {
+    cast = Cast()
+    id = cast.proposed(6)
+    for i in 0..39 {
+      cast.anna.client.send(Server.planning.suggest(cast.seen(id), offer(7 + i % 2), at_price()))
+    }
+
+    for _ in 0..260 { cast.anna.client.send(Server.contact.write(id, "Well?")) }
+    cast.close()
+    expect told(cast.reopen()) == [(7, "Back: Proposed")]
+    expect events(cast, id)[300..] == ["cancelled", "back, proposed"]
+  })
+}
+
+test "when two foresters reopen a plot as its day is booked elsewhere, that day is booked once" {
+  play(() => {
+    cast = Cast()
+    (id, deputy) = (cast.approved(6), people.invited("deputy", :forester).0)
+    cast.close()
+    rival = on_another_plot(cast).proposed(6)
+    reopening = Server.plots.set_closed(cast.plot_id, false)
+    racing = [
+      cast.forester.new_call(reopening),
+      deputy.new_call(reopening),
+      cast.beni.client.new_call(Server.planning.accept(cast.seen(rival))),
+    ]
+    simulate(only: [], () => {
+      replies = tasks.map_index(3, i => racing[i].send())
+      expect replies[0].status() == 200 and replies[1].status() == 200
+      expect replies[..2].count(reply => reply.contains(id)) == 1
+      outcome = (replies[2].status(), cast.stage(id), cast.stage(rival), events(cast, id).size)
+      expect outcome is (200, :cancelled, :agreed, 4) | (400, :approved, :proposed, 5)
+    })
   })
 }

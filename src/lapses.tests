@@ -17,7 +17,7 @@ fn edit_plot(cast: Cast, details: PlotDetails) {
   _ = cast.forester.send(Server.plots.update(cast.plot_id, Edit.of(beeches(), details)))
 }
 
-type Mishap =
+pub type Mishap =
   | tool_sold
   | training_revoked
   | needs_raised
@@ -26,7 +26,7 @@ type Mishap =
   | disabled
   | promoted
 
-fn cause(cast: Cast, mishap: Mishap) {
+pub fn cause(cast: Cast, mishap: Mishap) {
   match mishap {
     :tool_sold => cast.anna.set_tools([])
     :training_revoked =>

@@ -562,6 +562,29 @@ const opening: List<Action> = [
 
 test "the server agrees with a plain model of the rules" (actions: Actions) with scenarios {
   set_time_limit(5m)
+  expect_same_after(actions)
+}
+
+type FewActions = List<Action> where it.size <= 6
+
+// Chance seldom reopens a plot that had outings for later days.
+test "the server agrees with the model whatever happens while a plot is closed" (
+  wood: Wood,
+  meanwhile: FewActions,
+) with scenarios {
+  set_time_limit(5m)
+  planned: List<Action> = [
+    :propose(:anna, :beni, :beeches, 3, two_and_one),
+    :accept(5),
+    :approve(5),
+    :accept(2),
+    :propose(:dora, :cilli, :birches, 3, two_and_one),
+    :set_closed(wood, true),
+  ]
+  expect_same_after(planned + meanwhile + [:set_closed(wood, false)])
+}
+
+fn expect_same_after(actions: List<Action>) {
   play(() => {
     var town = Town(), forest = Forest {}
     for action in opening + actions {
