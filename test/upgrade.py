@@ -100,6 +100,11 @@ def set_plot(forester, **changes):
     forester.call("plots/update", id=plot["id"], change=change)
 
 
+def set_closed(forester, is_closed):
+    [(plot, _)] = forester.call("plots/list")
+    return forester.call("plots/set_closed", id=plot["id"], is_closed=is_closed)
+
+
 # From the last build without shares (25000cb), like the next. On a plot of 10 Ster, Anna and Beni
 # reported 3 for January 8, 2027, and are approved for a day in 2099.
 def before_shares():
@@ -142,6 +147,12 @@ def before_shares_due():
     beni.call("planning/accept", seen=terms(beni, agreed))
     assert supply(anna) == (4, 0) and terms(anna, agreed)["price"] == 32.5
 
+    # Those without shares come back as they stood too, and not at the plot's new price.
+    standing = [terms(anna, moved), terms(anna, agreed)]
+    set_closed(forester, True)
+    assert [it.get("obstacle") for it in set_closed(forester, False)] == [None, None]
+    assert [terms(anna, moved), terms(anna, agreed)] == standing
+
     # One without shares needs no free wood, but isn't agreed while the plot is short.
     set_plot(forester, steres=9)
     try:
@@ -154,7 +165,17 @@ def before_shares_due():
     forester.call("planning/approve", seen=terms(forester, moved))
 
 
-for check in [before_admission, before_shares, before_shares_due]:
+# From the last build whose reopening brought nothing back (97d2ba0). Anna and Beni were approved for
+# a day in 2099 with 7 of a plot's 20 Ster, and the plot was then closed.
+def before_reopening():
+    forester, anna = Client("forester"), Client("anna")
+    assert forester.call("plots/list")[0][0]["is_closed"]
+    assert set_closed(forester, False) == []
+    assert forester.call("plots/list")[0][0]["is_open"] and supply(anna) == (20, 20)
+    assert [it["stage"] for it in anna.call("outings/list")] == ["cancelled"]
+
+
+for check in [before_admission, before_shares, before_shares_due, before_reopening]:
     name = check.__name__
     with tarfile.open(Path(__file__).parent / f"old_data/{name}.tar.gz") as saved:
         saved.extractall(name)
