@@ -277,14 +277,7 @@ pub fn proposals_are_not_repeated(before: State, after: State) -> Bool {
 }
 
 pub fn is_not_repeated(db: State, id: Str, proposal: Outing) -> Bool {
-  claim result == every other_id: Text {
-    if other_id != id
-        and db.outings.row(other_id) is some(other)
-        and other.status.is_open
-        and other.day == proposal.day {
-      not (other.includes(proposal.proposer_id) and other.includes(proposal.partner_id))
-    }
-  }
+  claim result == is_only_one_for_pair(db, id, proposal)
 
   db.outings_of(proposal.proposer_id).all((other_id, other) => {
     other_id == id
@@ -292,6 +285,17 @@ pub fn is_not_repeated(db: State, id: Str, proposal: Outing) -> Bool {
       or other.day != proposal.day
       or not other.includes(proposal.partner_id)
   })
+}
+
+pub spec fn is_only_one_for_pair(db: State, id: Str, proposal: Outing) -> Bool {
+  every other_id: Text {
+    if other_id != id
+        and db.outings.row(other_id) is some(other)
+        and other.status.is_open
+        and other.day == proposal.day {
+      not (other.includes(proposal.proposer_id) and other.includes(proposal.partner_id))
+    }
+  }
 }
 
 pub fn proposals_are_few(before: State, after: State, tx: Tx) -> Bool {
@@ -306,6 +310,7 @@ pub fn proposals_are_few(before: State, after: State, tx: Tx) -> Bool {
 pub fn unanswered(db: State, sender_id: Str, today: Date) -> List<Text> {
   claim result.all_distinct(id => id)
   claim every id: Text { result.has(id) == is_unanswered(db, id, sender_id, today) }
+  claim if has_few_unanswered(db, sender_id, today) { result.size <= 10 }
 
   db.outings
     .all_with_key(it => it.person, sender_id)
@@ -313,17 +318,27 @@ pub fn unanswered(db: State, sender_id: Str, today: Date) -> List<Text> {
     .filter(id => is_unanswered(db, id, sender_id, today))
 }
 
+pub spec fn has_few_unanswered(db: State, sender_id: Str, today: Date) -> Bool {
+  every ids: List<Text> {
+    if are_unanswered(db, ids, sender_id, today) { ids.size <= 10 }
+  }
+}
+
+spec fn are_unanswered(db: State, ids: [Text], sender_id: Str, today: Date) -> Bool {
+  ids.all_distinct(id => id) and every id in ids { is_unanswered(db, id, sender_id, today) }
+}
+
 pub proof fn unanswered_are_among(db: State, sender_id: Str, today: Date, ids: [Text]) {
   require every id: Text {
     if is_unanswered(db, id, sender_id, today) { ids.has(id) }
   }
 
-  claim if unanswered(db, sender_id, today) returns found { found.size <= ids.size }
+  claim if ids.size <= 10 { has_few_unanswered(db, sender_id, today) }
 
-  if unanswered(db, sender_id, today) returns found {
-    prove found.all_distinct(id => id)
-    prove every id in found { ids.has(id) }
-    pigeonhole(found, id => id, ids)
+  prove every found: List<Text> {
+    if are_unanswered(db, found, sender_id, today) { found.size <= ids.size }
+  } by {
+    if are_unanswered(db, found, sender_id, today) { pigeonhole(found, id => id, ids) }
   }
 }
 

@@ -3,7 +3,7 @@ import time { Date }
 import server/backend { Tx }
 import ./access
 import ./account { name_of }
-import ./forest_rules { is_free }
+import ./forest_rules { is_free, is_only_one_for_pair }
 import ./forest_time { day_of }
 import ./matching
 import ./rows/outing { Outing }
@@ -72,6 +72,8 @@ pub fn to_taking_part(db: State, tx: Tx, outing: Outing) -> Text? {
 
 // Whether the pair has another open outing that day.
 pub fn is_repeat(db: State, id: Str, proposal: Outing) -> Bool {
+  claim result == not is_only_one_for_pair(db, id, proposal)
+
   db.outings_of(proposal.proposer_id).any((other_id, it) => {
     other_id != id
       and it.status.is_open
@@ -94,6 +96,18 @@ pub fn others_waiting(db: State, id: Str, proposal: Outing, today: Date) -> List
 
 // Why a cancelled outing can't stand again as it did, which is `outing`, now that its plot is open.
 pub fn to_coming_back(db: State, tx: Tx, id: Str, outing: Outing) -> Text? {
+  // Nothing else keeps it away.
+  claim (result is none)
+    == (may_work_later(db, tx, outing)
+      and if outing.status.is_booked {
+        is_free(db, id, outing)
+          and held_on(db, outing.plot_id, day_of(tx.now)) + stock.both(outing.shares)
+            <= left_on(db, outing.plot_id)
+      } else {
+        is_only_one_for_pair(db, id, outing)
+          and others_waiting(db, id, outing, day_of(tx.now)).size < 10
+      })
+
   today = day_of(tx.now)
   if outing.day < today { return "That day has already passed." }
   if outing.day == today { return "An outing for today doesn't come back." }
@@ -113,6 +127,10 @@ pub fn to_coming_back(db: State, tx: Tx, id: Str, outing: Outing) -> Text? {
   }
 
   none
+}
+
+pub spec fn may_work_later(db: State, tx: Tx, outing: Outing) -> Bool {
+  day_of(tx.now) < outing.day and db.is_workable(outing) and to_taking_part(db, tx, outing) is none
 }
 
 // Why there isn't the wood to propose this. It takes the place of any outing that's saved under

@@ -87,7 +87,9 @@ view ForesterButtons(plot: ListedPlot) {
 
   <button on.click={@is_editing = true}>"Edit plot"</button>
   if plot.is_closed {
-    <button on.click={@reopened = await Server.plots.set_closed(plot.id, false)}>"Reopen plot"</button>
+    <button on.click={@reopened = await Server.plots.set_closed(plot.id, false)}>
+      "Reopen plot"
+    </button>
   } else {
     <button on.click={await close()}>"Close plot"</button>
   }
