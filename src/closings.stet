@@ -1,5 +1,6 @@
 // Closing a plot cancels its coming outings, and shelves each with the status that it had.
-// Reopening it brings back those that can still go ahead.
+// Reopening it brings back those that can still go ahead. Most of the claims here are steps toward
+// the proofs in `State.rules`.
 import time { Date }
 import server/backend { Tx }
 import ./forest_rules { has_few_unanswered, is_free, is_only_one_for_pair }
@@ -71,6 +72,8 @@ pub fn reopen(edit db: State, edit tx: Tx, plot_id: Str, plot: Plot) -> List<She
   told = bring_back_all(edit db, tx, plot_id, shelved)
   unshelve(edit db, plot_id)
   record_returns(edit db, edit tx, told)
+
+  // This stands in for `lapses.save_plot`, since a reopening never cancels anything.
   if db.outings_on(plot_id)
       .any((_, it) => it.is_coming(day_of(tx.now)) and not db.is_workable(it)) {
     panic("its closing left no outing to come, and only workable ones came back")
@@ -131,6 +134,7 @@ spec fn only_returned(before: State, after: State, tx: Tx, plot_id: Str) -> Bool
   }
 }
 
+// Each agreement or approval that's back has its day to itself, and the wood that it holds.
 spec fn bookings_fit(before: State, after: State, plot_id: Str, today: Date) -> Bool {
   every id: Text {
     if after.outings.row(id) is some(back)
@@ -141,6 +145,7 @@ spec fn bookings_fit(before: State, after: State, plot_id: Str, today: Date) -> 
   }
 }
 
+// No proposal that's back is its pair's second for that day, or its proposer's eleventh.
 spec fn proposals_fit(before: State, after: State, today: Date) -> Bool {
   every id: Text {
     if after.outings.row(id) is some(back)
@@ -158,6 +163,7 @@ spec fn is_told_truly(before: State, after: State, it: Shelved) -> Bool {
       == if it.obstacle is none { some(it.outing) } else { before.outings.row(it.id) }
 }
 
+// Proposals have to come last, since a booking that came back after one could repeat its day.
 fn bring_back_all(edit db: State, tx: Tx, plot_id: Str, shelved: [Shelved]) -> List<Shelved> {
   proved require shelved.all_distinct(it => it.id)
   proved require every it in shelved { is_shelved(db, plot_id, it) }
