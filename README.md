@@ -1,6 +1,6 @@
 # Firewood Work Partners
 
-A town forest's partner finder. The forester lists plots of felled trees and what each takes, admits residents, and verifies their training. Residents list their tools, see who would supply everything they lack, and agree on a day and their shares of the wood. The forester approves the outing, sees who is out today and who hasn't reported back, corrects reports, and bills from the wood book. NOTES.md has the rules.
+A town forest's partner finder. The forester lists plots of felled trees and what each takes, admits residents, and verifies their training. Residents list their tools, see who would supply everything they lack, and agree on a day and their shares of the wood. The forester approves the outing, sees who is out today and who hasn't reported back, corrects reports, and bills from the wood book. Closing a plot cancels its outings, and reopening it brings back those that can still go ahead. NOTES.md has the rules.
 
 **Only the forester's check keeps one person from having two accounts,** and so from being approved to work alone. The desk shows each joiner's address and marks a name that another account has, but the app can't tell who is behind either. Accounts from before admission was introduced count as admitted, so look through the list of people once.
 
@@ -13,37 +13,40 @@ Open http://127.0.0.1:8081, sign in with those as the forester, and list a plot.
     stet prove --thorough
     stet test --thorough --scripts
 
-Start reading at src/matching.stet, which suggests pairs. src/state.stet has the data and names its rules, src/forest_rules.stet defines them, and src/access.stet says who may see and do what. src/stock.stet works out a plot's free wood, and src/book.stet the bills. The page is in site/src/.
+Start reading at src/matching.stet, which suggests pairs. src/state.stet has the data and names its rules, src/forest_rules.stet defines them, and src/access.stet says who may see and do what. src/stock.stet works out a plot's free wood, src/book.stet the bills, and src/closings.stet what a reopening brings back. The page is in site/src/.
 
 ## What's proved and what's tested
-**Proved for every change that the server can make** (src/state.stet), and checked again as it runs:
+**Proved for every change that the server can make** (src/state.stet), and checked again as it runs. An outing that comes back keeps the proposal, agreement and approval that it had, and doesn't count as making new ones:
 - Someone who gives their own new account its name, as joining does, has to wait. Only a forester admits them, and that isn't taken back. Until then they aren't put on an outing, and have no training verified.
 - Only a forester changes a name, apart from one's own while waiting.
 - An outing is two different accounts, and starts as a proposal. Whenever it's proposed, agreed or approved, each has a resident's account that isn't disabled.
 - One proposes, and only the other can agree, to that same plot, day, shares and price.
 - Every proposal gives each of its two a share, not both 0, and has the plot's price at that moment. Only another proposal changes an outing's shares or price.
 - Only a forester approves an outing, only as it was agreed, and never their own.
-- An outing is only proposed, agreed or approved if the plot is open, the day hasn't passed, and the pair has every required tool and verified course.
-- Nothing is agreed or approved that leaves its plot holding more wood than it has left.
+- Only its plot's reopening brings an outing back, only if that plot's latest closing cancelled it, and only for a day after today. So one that someone called off never comes back. It has the status, pair, day, shares and price that it had then.
+- An outing is only proposed, agreed, approved or brought back if the plot is open, the day hasn't passed, and the pair has every required tool and verified course.
+- Nothing is agreed or approved, or comes back as either, that leaves its plot holding more wood than it has left.
 - No change leaves a coming outing standing once the pair stops covering the plot, the plot closes or ends before its day, or one of the two is shut out.
 - Once an approved outing's day has come, a change either reports it or keeps it as a voided day, with its shares and price, which needs a report of its own. No other day is kept.
 - No approval is reported twice, or before its day. Only its pair or a forester reports it, and only a report records wood. A report or a correction has one figure for each of the two, and none for anyone else.
 - Only a forester who wasn't on the outing changes a report. That leaves its day, its price and the outing's status alone.
 - Nobody is booked twice on one day, and a plot has one pair a day.
-- No proposal, and no suggestion of another day or other shares, gives someone an eleventh that's unanswered, or gives a pair a second open outing on one day.
-- In one day, nobody makes more than 40 requests that propose a day, or more than 300 others that add to a history without agreeing, approving, reporting, correcting or ending its outing. Only those five steps add to a history that has 300 entries.
+- No proposal, even one that comes back, and no suggestion of another day or other shares, gives someone an eleventh that's unanswered, or gives a pair a second open outing on one day. An agreement or an approval may come back beside the pair's proposal for that day.
+- In one day, nobody makes more than 40 requests that propose a day, or more than 300 others that add to a history without agreeing, approving, reporting, correcting, ending or bringing back its outing. Only those six steps add to a history that has 300 entries.
 - Only a forester verifies training or takes that back, and never their own.
 - Someone only stops being a new resident by a change that they make themselves, or with verified training. That their own change has to be the saving of their kit is only tested.
 - Only a forester changes a plot, and nobody changes another's tools, details or phone number. Only its owner or a forester changes a certificate.
-- Only its pair or a forester changes an outing or adds to its history. Nobody rewrites that history, or changes an outing that has ended, apart from its reports.
+- Only its pair or a forester changes an outing or adds to its history. Nobody rewrites that history, or changes an outing that has ended, apart from its reports and its coming back.
 
 **Proved about shutting people out:** changing a role, disabling or enabling an account and withdrawing an invitation each leave the person shut out just if they no longer have an enabled resident's account. The compiler checks that no other code does those things. The automatic cancelling never touches an outing that's workable or past.
+
+**Proved about reopening** (src/closings.stet): it cancels nothing, and changes no outing on another plot. Each outing that the forester's list gives as back is back, and each that it gives as cancelled still is. Only tests cover that the list is complete, that every outing that can come back does, who gets the wood if it's short, the line in the history, and that closing or reopening twice changes nothing. That no unworkable outing stands afterward is checked on every call.
 
 **Proved about the desk** (src/outings.stet): the list of outings that's sent to a forester, or to one of a pair, has every day of theirs that needs a report, and offers no other for one. A report saves the Ster that it was given. Drawing and counting those days is only tested. An admission at the desk only succeeds under the name that was shown. Who is on its waiting list, and which names are marked, is only tested.
 
 **Proved about the wood** (src/stock.stet, src/reports.stet and src/book.stet):
 - What's sent as left of a plot is its amount less the latest figures of each of its reports, counted once. What's free is that less the shares of its unexpired agreements and unreported approvals. Neither is below 0.
-- No proposal is saved for more than is free, counting what its own outing holds as free.
+- Nobody proposes or suggests more than is free, counting what their own outing holds as free. The figure that's sent to the dialog for shares is that same limit, and never counts another pair's outing as the caller's. A proposal that comes back may be for more, and then can't be accepted.
 - A correction replaces the very report that was shown, with the figures that it was given.
 - In the forester's book, the grand totals and each resident's count the latest figures of every report between the two days once, at the price that's saved for that day. Nobody is listed twice, and nobody who took wood is missing.
 - A resident's book lists only their own lines.
@@ -70,7 +73,7 @@ What a mutation's reply or a mail gives away is only tested, as is hiding email 
 **Only tested:** the screens, and who is mailed what, including old screens, people acting at once, lost replies and restarts. So are the showing of a certificate's latest refusal, the opening of earlier builds' data (test/upgrade.py), and the smaller rules in NOTES.md that aren't named above.
 
 ## Stet's parts
-The page uses the starter's look, data_table, dialog, toasts, menus, relative_time, avatar and icons. Tools and courses are checkboxes and not a MultiSelect, since there are few enough to show at once. Tabs and tooltips are left out, since each list has its own screen, and a phone can't hover. The book has a data_table for each resident and not one grouped table, which would merge two residents who have one name. The calendar and four tools' icons are drawn by hand, since there's no part for them.
+The page uses the starter's look, data_table, dialog, toasts, menus, relative_time, avatar and icons. Tools and courses are checkboxes and not a MultiSelect, since there are few enough to show at once. Tabs and tooltips are left out, since each list has its own screen, and a phone can't hover. The book has a data_table for each resident and not one grouped table, which would merge two residents who have one name. What a reopening brought back is in a dialog and not a toast, since it's a list with reasons to read. The calendar and four tools' icons are drawn by hand, since there's no part for them.
 
 ## Putting it online
 Stet's pages are experimental, and `stet doc KNOWN.pages` lists their known bugs.
