@@ -17,32 +17,34 @@ Start reading at src/matching.stet, which suggests pairs. src/state.stet has the
 
 ## What's proved and what's tested
 **Proved for every change that the server can make** (src/state.stet), and checked again as it runs. An outing that comes back keeps the proposal, agreement and approval that it had, and doesn't count as making new ones:
-- Someone who gives their own new account its name, as joining does, has to wait. Only a forester admits them, and that isn't taken back. Until then they aren't put on an outing, and have no training verified.
+- Someone who joins under a name of their own choosing has to wait. Only a forester admits them, and that isn't taken back. Until then they aren't put on an outing, and have no training verified.
 - Only a forester changes a name, apart from one's own while waiting.
 - An outing is two different accounts, and starts as a proposal. Whenever it's proposed, agreed or approved, each has a resident's account that isn't disabled.
-- One proposes, and only the other can agree, to that same plot, day, shares and price.
+- One proposes, and only the other can agree. Agreeing doesn't change the plot, day, shares or price.
 - Every proposal gives each of its two a share, not both 0, and has the plot's price at that moment. Only another proposal changes an outing's shares or price.
 - Only a forester approves an outing, only as it was agreed, and never their own.
 - Only its plot's reopening brings an outing back, only if that plot's latest closing cancelled it, and only for a day after today. So one that someone called off never comes back. It has the status, pair, day, shares and price that it had then.
 - An outing is only proposed, agreed, approved or brought back if the plot is open, the day hasn't passed, and the pair has every required tool and verified course.
 - Nothing is agreed or approved, or comes back as either, that leaves its plot holding more wood than it has left.
 - No change leaves a coming outing standing once the pair stops covering the plot, the plot closes or ends before its day, or one of the two is shut out.
-- Once an approved outing's day has come, a change either reports it or keeps it as a voided day, with its shares and price, which needs a report of its own. No other day is kept.
+- Once an approved day has come, it needs a report even if its outing is cancelled or moved, and it keeps its shares and price. No other day needs one.
 - No approval is reported twice, or before its day. Only its pair or a forester reports it, and only a report records wood. A report or a correction has one figure for each of the two, and none for anyone else.
 - Only a forester who wasn't on the outing changes a report. That leaves its day, its price and the outing's status alone.
-- Nobody is booked twice on one day, and a plot has one pair a day.
-- No proposal, even one that comes back, and no suggestion of another day or other shares, gives someone an eleventh that's unanswered, or gives a pair a second open outing on one day. An agreement or an approval may come back beside the pair's proposal for that day.
-- In one day, nobody makes more than 40 requests that propose a day, or more than 300 others that add to a history without agreeing, approving, reporting, correcting, ending or bringing back its outing. Only those six steps add to a history that has 300 entries.
+- Nobody is booked twice on one day, and a plot is booked by one pair a day. A day that was cancelled or moved books nothing, even if its pair had already set out.
+- No proposal is someone's eleventh unanswered one, or a pair's second open outing on one day. That includes a suggestion of another day or other shares, and a proposal that comes back. But an agreement or an approval may come back beside the pair's proposal for that day.
+- Nobody sends proposals more than 40 times a day, or messages more than 300 times. A history that has 300 entries only grows when its outing is agreed, approved, reported, corrected, ended or brought back.
 - Only a forester verifies training or takes that back, and never their own.
-- Someone only stops being a new resident by a change that they make themselves, or with verified training. That their own change has to be the saving of their kit is only tested.
+- A new resident isn't suggested until they've changed something themselves, or had training verified. That the change has to be saving their kit is only tested.
 - Only a forester changes a plot, and nobody changes another's tools, details or phone number. Only its owner or a forester changes a certificate.
 - Only its pair or a forester changes an outing or adds to its history. Nobody rewrites that history, or changes an outing that has ended, apart from its reports and its coming back.
 
-**Proved about shutting people out:** changing a role, disabling or enabling an account and withdrawing an invitation each leave the person shut out just if they no longer have an enabled resident's account. The compiler checks that no other code does those things. The automatic cancelling never touches an outing that's workable or past.
+**Proved about shutting people out:** after a role is changed, an account is disabled or enabled, or an invitation is withdrawn, that person is shut out if they have no enabled resident's account, and otherwise isn't. The compiler checks that no other code does those things. The automatic cancelling never touches an outing that's past, or that can still go ahead.
 
-**Proved about reopening** (src/closings.stet): it cancels nothing, and changes no outing on another plot. Each outing that the forester's list gives as back is back, and each that it gives as cancelled still is. Only tests cover that the list is complete, that every outing that can come back does, who gets the wood if it's short, the line in the history, and that closing or reopening twice changes nothing. That no unworkable outing stands afterward is checked on every call.
+**Proved about reopening** (src/closings.stet): it cancels nothing, and changes no outing on another plot. It makes a list of outings, in which each that's marked as back is back, and each of the rest is still cancelled. Every call checks that the plot is left with no coming outing that can't go ahead.
 
-**Proved about the desk** (src/outings.stet): the list of outings that's sent to a forester, or to one of a pair, has every day of theirs that needs a report, and offers no other for one. A report saves the Ster that it was given. Drawing and counting those days is only tested. An admission at the desk only succeeds under the name that was shown. Who is on its waiting list, and which names are marked, is only tested.
+Only tests cover that every outing that can come back does, and who gets the wood if it's short. The same goes for what the forester is told: that the list is complete, gives the right reasons, and reaches the screen unchanged. The line in the history is only tested too, as is that closing or reopening twice changes nothing.
+
+**Proved about the desk** (src/outings.stet): the list of outings that's sent to a forester, or to one of a pair, has every day of theirs that needs a report, and asks for no other report. Drawing and counting those days, and telling "out today" from "not reported back", are only tested. A report saves the Ster that it was given. An admission at the desk only succeeds under the name that was shown. Who is on its waiting list, and which names are marked, is only tested.
 
 **Proved about the wood** (src/stock.stet, src/reports.stet and src/book.stet):
 - What's sent as left of a plot is its amount less the latest figures of each of its reports, counted once. What's free is that less the shares of its unexpired agreements and unreported approvals. Neither is below 0.
@@ -51,7 +53,7 @@ Start reading at src/matching.stet, which suggests pairs. src/state.stet has the
 - In the forester's book, the grand totals and each resident's count the latest figures of every report between the two days once, at the price that's saved for that day. Nobody is listed twice, and nobody who took wood is missing.
 - A resident's book lists only their own lines.
 
-Only tests cover the rest: that a resident's own book has all of their lines and the right totals, the book's order and its leaving out 0 Ster, the desk's list of short plots, the figure in a refusal, refusing a price that has changed since it was shown, needing another day once an approved one has come, and recording a correction in the history.
+Only tests cover the rest: that a resident's own book has all of their lines and the right totals, the name on each bill, the day and plot on each line, the book's order and its leaving out 0 Ster, the desk's list of short plots, the figure in a refusal, refusing a price that has changed since it was shown, needing another day once an approved one has come, and recording a correction in the history.
 
 **Proved for the list that a search returns** (src/partners.stet): it has just the neighbors who are admitted and looking, aren't new or shut out, and cover the plot with the asker, by their saved tools and verified training. The pairs that tie up the fewest unneeded tools come first. An admitted resident always gets a list for an open plot, and someone who is waiting never does. Settling ties, listing nobody twice, the count on the list of plots and drawing the list are only tested.
 
@@ -67,6 +69,7 @@ What a mutation's reply or a mail gives away is only tested, as is hiding email 
 
 **Where the proofs stop:**
 - They mostly say what can't happen. That a proper request succeeds is only tested, by examples and against a plain model in src/model.tests.
+- They're about what's saved, and not what was typed or shown. It's only tested that a proposal gives each share to the person that it was typed for, and that nobody accepts or approves an outing, or verifies a certificate, that has changed since they saw it.
 - They're about this build's changes. They don't look at rows that an earlier build saved, so someone who already had eleven proposals keeps them until they're answered or expire.
 - They take Stet's store and accounts on trust, including who the caller is. They can't tell if two accounts are one person. Working out today's date in Bavaria is only tested.
 
