@@ -1,8 +1,7 @@
 # Notes
 
 ## Open questions
-1. What should reopening do with an outing that can no longer go ahead, as when one of the two has booked that day elsewhere or the wood has run short? The rules below outrank its return, so for now it stays cancelled for good. The forester is told why, and the pair gets no second mail.
-2. If a reopened plot hasn't the wood for all of its outings, which should get it? For now approvals come before agreements, and then the earliest day.
+None.
 
 ## Rules that always hold
 1. Nobody is approved to work alone. An outing is always two different residents.
@@ -65,7 +64,7 @@
 - An outing stays cancelled if, at the reopening, the pair doesn't cover the plot, its day is after the plot's last, or either no longer takes part. What was lost and regained while the plot was closed doesn't matter.
 - An agreement or an approval also stays cancelled if either of the two is booked that day, or it would leave the plot short, even if the plot was short before it closed. Approvals get the wood first, and then agreements, each by their day. One that doesn't fit is passed over. A mere proposal for that day doesn't stop it, even the same pair's.
 - A proposal also stays cancelled if the pair has another open outing that day, or its proposer already has ten unanswered. The earliest days come back first. It needs neither a free day nor free wood until it's accepted, and doesn't count toward anyone's 40 a day.
-- The forester who reopens is shown, once, which outings came back, and which stayed cancelled and why. One that stays cancelled doesn't come back at a later reopening.
+- The forester who reopens is shown, once, which outings came back, and which stayed cancelled and why. One that stays cancelled doesn't come back at a later reopening, and its pair gets no second mail.
 - Both of the pair are mailed that it's back, how it stands, and that they can call it off. The foresters aren't, even about an agreement. If it has ended or passed by the time that the mail is sent, the mail only says that.
 - Closing a closed plot, or reopening an open one, changes nothing. A closing from before outings could come back brings nothing back.
 
