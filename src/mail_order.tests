@@ -1,7 +1,8 @@
 // The order in which a slow or failing relay accepts each person's mail.
-import server/scenarios { Checkpoint, checkpoint, now, set_peer, wait }
-import ./fixtures { Cast }
+import server/scenarios { Behavior, Checkpoint, checkpoint, now, set_peer, set_peer_behavior, wait }
+import ./fixtures { Cast, at_price, offer }
 import ./main { play }
+import ./outings
 import ./planning
 import ./stock { second_pair }
 
@@ -55,5 +56,108 @@ test "a slow approval isn't overtaken by its cancellation, and holds up no other
       expect relay.accepted(name).map(it => copy it.subject)
         == ["Outing on Sat, Mar 6: Approved", "Outing on Sat, Mar 6: Cancelled"]
     }
+  })
+}
+
+type Turn = approve | move | call_off | sell_tool | close | reopen | report | correct(steres: u8)
+
+// None of these is Beni's, so he's mailed about each.
+fn take_turn(cast: Cast, id: Str, turn: Turn) {
+  (seen, anna) = (cast.seen(id), cast.anna.client)
+  match turn {
+    :approve => cast.forester.send(Server.planning.approve(seen))
+    :move => anna.send(Server.planning.suggest(seen, offer(13), at_price()))
+    :call_off => anna.send(Server.planning.call_off(seen, "Rain"))
+    :sell_tool => cast.anna.set_tools([])
+    :close => cast.close()
+    :reopen => _ = cast.reopen()
+    :report => anna.send(Server.planning.report_back(seen, cast.split((40, 2))))
+    :correct(steres) => cast.correct(id, (Int(steres), 2))
+  }
+}
+
+data Standing { stage: Text, figures: Text? }
+
+fn standing(cast: Cast, id: Str) -> Standing {
+  details = cast.forester.send(Server.outings.one(id))
+  figures = details.reports.first()?.report.haul
+    .text(it => if it == cast.anna.id { "anna" } else { "beni" })
+  Standing { stage: details.outing.stage.label, figures }
+}
+
+fn Accepted.describes(self, it: Standing) -> Bool {
+  @subject.ends_with(": {it.stage}") or @body.lines()[3] == it.figures
+}
+
+type Mood = quick | slow | deferring
+
+test "whatever the relay does with each mail, someone's mail never goes back in time" {
+  set_time_limit(3m)
+  (day, turns): (Int, List<Turn>) = each(
+    (6, [:approve, :move, :call_off]),
+    (6, [:approve, :close, :reopen, :sell_tool]),
+    (1, [:approve, :report, :correct(4)]),
+    (1, [:approve, :report, :correct(4), :correct(5), :correct(6)]),
+  )
+
+  // The last turn's mail is the one that could overtake, so these are for the three before it.
+  moods = [Mood.quick, each(Mood.all), each(Mood.all), each(Mood.all)]
+  play(() => {
+    cast = Cast()
+    id = cast.agreed(day)
+    var relay = Relay(), standings = List<Standing>()
+    for at, turn in turns {
+      match moods.get(turns.size - 1 - at) else :quick {
+        :quick => take_turn(cast, id, turn)
+        :slow => relay.slowly(() => take_turn(cast, id, turn))
+        :deferring => {
+          set_peer("smtp", :status(452), optional: true)
+          take_turn(cast, id, turn)
+          wait(1s)
+          set_peer("smtp", :ok, optional: true)
+        }
+      }
+
+      standings.push(standing(cast, id))
+      wait(3s)
+    }
+
+    wait(9m)
+    mails = relay.accepted("beni")
+    var reached = 0
+    for mail in mails {
+      ahead = standings[reached..].find_where(it => mail.describes(it))
+      expect ahead is not none
+      reached += ahead else 0
+    }
+
+    expect mails.size == turns.size and reached == turns.size - 1
+  })
+}
+
+// Has twenty mails sent to Beni.
+fn pester(cast: Cast, id: Str) {
+  for day in 7..27 {
+    cast.anna.client.send(Server.planning.suggest(cast.seen(id), offer(day), at_price()))
+  }
+}
+
+test "however much mail is waiting for a slow or a full mailbox, others get theirs at once" {
+  is_full = each(false, true)
+  play(() => {
+    cast = Cast()
+    (others, id) = (second_pair(cast), cast.proposed(6))
+    var relay = Relay()
+    if is_full {
+      set_peer_behavior("smtp", Behavior { response: :status(452), path: "beni@example.com" })
+      pester(cast, id)
+    } else {
+      relay.slowly(() => pester(cast, id))
+    }
+
+    began = now()
+    _ = others.proposed(6)
+    wait(1m)
+    expect relay.accepted("dora").map(it => it.at < began + 2_000) == [true]
   })
 }
