@@ -21,6 +21,7 @@ None.
 15. Nothing is agreed or approved that leaves a plot holding more wood than it has left.
 16. Reopening a plot only brings back what its latest closing cancelled, and never an outing that someone called off. Nothing else brings an outing back.
 17. An outing never comes back further along than it was, or with another day, other shares or another price. It keeps the agreement and the approval that it had, and rules 7, 9, 11 and 15 apply to it afresh.
+18. Nobody is mailed how an outing used to stand after being mailed how it stands now.
 
 ## Who may see and do what
 - **A visitor** can join, sign in and reset a password, and sees nothing else.
@@ -55,6 +56,7 @@ None.
 - Each approval whose day has come needs its own report. So a pair that's approved twice for one day is on the desk twice, and counted twice.
 - An outing that was cancelled for want of a tool doesn't come back when that's listed again.
 - Proposals, agreements, approvals and cancellations are mailed to the pair, apart from whoever made them, and agreements to the foresters too, once they've accepted their invitation and for as long as they're foresters. An automatic cancellation goes to both. Those about proposals, agreements and approvals give the shares and the price. If an agreed outing starts over, even on the same day, the mail says that the old plan is off. Messages and decisions on training aren't mailed.
+- Each person's mail about outings goes to the relay one at a time. One person's slow or full mailbox holds up nobody else's mail.
 - An outing takes messages and suggestions until it's over, or its history has 300 entries. It can then still be agreed, approved, reported, corrected, called off or brought back.
 - A forester who checks a certificate sees the reason for the latest refusal or taking back of that resident's course, even if it was withdrawn and sent again. Verifying clears that. No other resident sees it.
 - Verified training doesn't expire, and can't be changed or withdrawn by its owner.
@@ -77,6 +79,6 @@ None.
 - A report, a correction or a lower amount can leave less than is held, which cancels nothing. The desk lists such a plot as short, even if it's closed, and nothing on it is agreed or approved. Only foresters see by how much.
 - A report gives what each of the two took, from 0 to 999 Ster, whatever their shares. It's mailed to each of them who didn't make it.
 - A forester corrects a report with a reason, as often as needed. That's refused if it has been corrected since it was shown, even back to the same figures, or if it would change nothing. The history has the old and new figures and the reason, and the pair are mailed. It reopens nothing.
-- A mail about a report or a correction has the figures that it gave, even if they've been corrected by the time that it's sent.
+- A mail about a report or a correction has the figures that it gave, even if they've been corrected by the time that it's sent. So it waits until that person's earlier mail about the outing's reports has gone, or been given up.
 - The wood book has the days worked between two dates, both included, at the price that was approved for each. A date that's left blank sets no limit. Residents come by name, including those who no longer take part, and their lines earliest first. Lines of 0 Ster are left out, and so is a resident who has no other.
 - Plots and outings from before prices were introduced are at €0.00. Those outings hold nothing, and go on without shares unless they start over. An earlier report comes off its plot, and until it's corrected it's in the forester's book as "not divided", and in no resident's.

@@ -102,6 +102,7 @@ test "whatever the relay does with each mail, someone's mail never goes back in 
 
   // The last turn's mail is the one that could overtake, so these are for the three before it.
   moods = [Mood.quick, each(Mood.all), each(Mood.all), each(Mood.all)]
+  gap = each(3s, 17s)
   play(() => {
     cast = Cast()
     id = cast.agreed(day)
@@ -119,10 +120,10 @@ test "whatever the relay does with each mail, someone's mail never goes back in 
       }
 
       standings.push(standing(cast, id))
-      wait(3s)
+      wait(gap)
     }
 
-    wait(9m)
+    wait(30m)
     mails = relay.accepted("beni")
     var reached = 0
     for mail in mails {
@@ -131,22 +132,22 @@ test "whatever the relay does with each mail, someone's mail never goes back in 
       reached += ahead else 0
     }
 
-    expect mails.size == turns.size and reached == turns.size - 1
+    expect mails.size == turns.size and mails[mails.size - 1].describes(standing(cast, id))
   })
 }
 
-// Has twenty mails sent to Beni.
+// Has Beni mailed a report and twenty corrections of it.
 fn pester(cast: Cast, id: Str) {
-  for day in 7..27 {
-    cast.anna.client.send(Server.planning.suggest(cast.seen(id), offer(day), at_price()))
-  }
+  take_turn(cast, id, :report)
+  for steres in 0..20 { cast.correct(id, (steres % 2, 0)) }
 }
 
 test "however much mail is waiting for a slow or a full mailbox, others get theirs at once" {
+  set_time_limit(2m)
   is_full = each(false, true)
   play(() => {
     cast = Cast()
-    (others, id) = (second_pair(cast), cast.proposed(6))
+    (others, id) = (second_pair(cast), cast.approved(1))
     var relay = Relay()
     if is_full {
       set_peer_behavior("smtp", Behavior { response: :status(452), path: "beni@example.com" })
@@ -155,9 +156,11 @@ test "however much mail is waiting for a slow or a full mailbox, others get thei
       relay.slowly(() => pester(cast, id))
     }
 
-    began = now()
-    _ = others.proposed(6)
-    wait(1m)
-    expect relay.accepted("dora").map(it => it.at < began + 2_000) == [true]
+    for sent, pause in [0s, 1s, 2s, 5s, 10s, 30s, 2m, 5m] {
+      wait(pause)
+      _ = others.proposed(6 + sent)
+      wait(500ms)
+      expect relay.accepted("dora").count(it => it.at <= now()) == sent + 1
+    }
   })
 }

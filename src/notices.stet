@@ -7,6 +7,7 @@ import zone
 import server/backend { Tx }
 import server/jobs
 import server/mail
+import server/store
 import /share/stage { Stage }
 import /share/wood { Haul, Split, deal_text }
 import ./access
@@ -81,9 +82,33 @@ fn forester_ids(tx: Tx) -> List<Text> {
   tx.members.list().items.filter(it => access.is_acting_forester(it)).map(it => copy it.id)
 }
 
-// Sends the notices until the server stops.
+// Sends the notices until the server stops. Each person's go one at a time, so that a mail which
+// the relay is slow to accept isn't overtaken by one that was worded later.
 pub fn send_all() {
-  Notices {}.run_calls(database, :one_peer, job => send(job.value))
+  options = jobs.Options { max_concurrent_per_owner: 1 }
+  Notices {}.run_calls(database, :one_peer, job => send_in_turn(job), options: options)
+}
+
+// A mail that has failed is tried again after later ones. Most are worded afresh then, but one
+// about a report keeps its figures, so it must not be overtaken by a correction.
+fn send_in_turn(job: jobs.Job<Notice>) {
+  // With `jobs.again_in` this wouldn't count as stuck, and the next correction could pass it.
+  if job.value.report is not none and is_behind_a_report(job) {
+    fail error.other("an earlier mail about this outing's reports has to go first")
+  }
+
+  send(job.value)
+}
+
+fn is_behind_a_report(job: jobs.Job<Notice>) -> Bool {
+  stuck = store.read_state(database.jobs(), all => all.stuck(Notices {}, most: Int.max_value()))
+  stuck.any(it => {
+    it.value.recipient_id == job.value.recipient_id
+      and it.value.outing_id == job.value.outing_id
+      and it.value.report is not none
+      and it.added_at < job.added_at
+      and not it.is_given_up
+  })
 }
 
 fn send(notice: Notice) {
