@@ -80,3 +80,88 @@ test "a late closing doesn't undo a newer reopening, and isn't refused for anyth
     }
   })
 }
+
+type Deed = switch | edit_plot
+
+// Returns how many times the plot was closed or reopened.
+fn carry_out(deputy: Cast, deeds: [Deed]) -> Int {
+  for number, deed in deeds {
+    match deed {
+      :edit_plot => deputy.edit_plot(steres: 11 + number)
+      :switch => if is_closed(deputy) { _ = deputy.reopen() } else { deputy.close() }
+    }
+
+    wait(1s)
+  }
+
+  deeds.count(it => it is :switch)
+}
+
+fn press(office: BrowserTab) {
+  if office.is_visible("Close plot") { close(office) } else { office.click("Reopen plot") }
+}
+
+// Where a forester's decision can be when another's overtakes it.
+type Delay = on_its_way | on_a_stale_screen | in_the_dialog
+
+test "wherever a decision is overtaken, it's refused just if it would undo what came since" {
+  set_time_limit(3m)
+  (was_closed, delay): (Bool, Delay) = each(
+    (false, :on_its_way),
+    (true, :on_its_way),
+    (false, :on_a_stale_screen),
+    (true, :on_a_stale_screen),
+    (false, :in_the_dialog),
+  )
+  deeds = [each(Deed.all), each(Deed.all), each(Deed.all)]
+  play(() => {
+    cast = Cast()
+    (deputy, id) = (deputy_of(cast), cast.approved(6))
+    if was_closed { cast.close() }
+    office = cast.forester.open_tab("/plots/{cast.plot_id}")
+    var switches = 0
+    match delay {
+      :on_its_way =>
+        _ = held_up(office, () => press(office), () => { switches = carry_out(deputy, deeds) })
+      :on_a_stale_screen => {
+        office.set_network(:hold_streams)
+        switches = carry_out(deputy, deeds)
+        press(office)
+      }
+      :in_the_dialog => {
+        office.click("Close plot")
+        switches = carry_out(deputy, deeds)
+        office.click("Close it")
+      }
+    }
+
+    // If the deputy has switched it at all, it's as they left it.
+    ends_closed = if switches == 2 { was_closed } else { not was_closed }
+    expect is_closed(cast) == ends_closed and is_refused(office) == (switches == 2)
+    expect cast.stage(id) == if ends_closed { :cancelled } else { :approved }
+  })
+}
+
+test "on a screen that keeps up, one change shows in the button, and more can have been missed" {
+  set_time_limit(2m)
+  (own_presses, switches) = (each(0..=2), each(0..=3))
+  play(() => {
+    cast = Cast()
+    (deputy, office) = (deputy_of(cast), cast.forester.open_tab("/plots/{cast.plot_id}"))
+    for number in 0..own_presses {
+      press(office)
+      if number == 1 { office.click("Done") }
+    }
+
+    _ = carry_out(deputy, List.filled(switches, Deed.switch))
+    was_closed = is_closed(cast)
+    press(office)
+    expect is_refused(office) == (switches > 1)
+    if switches > 1 {
+      expect is_closed(cast) == was_closed
+      press(office)
+    }
+
+    expect is_closed(cast) != was_closed
+  })
+}
