@@ -22,6 +22,7 @@ None.
 16. Reopening a plot only brings back what its latest closing cancelled, and never an outing that someone called off. Nothing else brings an outing back.
 17. An outing never comes back further along than it was, or with another day, other shares or another price. It keeps the agreement and the approval that it had, and rules 7, 9, 11 and 15 apply to it afresh.
 18. Nobody is mailed how an outing used to stand after being mailed how it stands now.
+19. No forester undoes a closing or a reopening that they haven't seen.
 
 ## Who may see and do what
 - **A visitor** can join, sign in and reset a password, and sees nothing else.
@@ -68,7 +69,9 @@ None.
 - A proposal also stays cancelled if the pair has another open outing that day, or its proposer already has ten unanswered. The earliest days come back first. It needs neither a free day nor free wood until it's accepted, and doesn't count toward anyone's 40 a day.
 - The forester who reopens is shown, once, which outings came back, and which stayed cancelled and why. One that stays cancelled doesn't come back at a later reopening, and its pair gets no second mail.
 - Both of the pair are mailed that it's back, how it stands, and that they can call it off. The foresters aren't, even about an agreement. If it has ended or passed by the time that the mail is sent, the mail only says that.
-- Closing a closed plot, or reopening an open one, changes nothing. A closing from before outings could come back brings nothing back.
+- A closing or a reopening is refused, with the reason, if it would undo one that the forester hadn't seen. That changes nothing and mails nobody, and they can press again. An edit of the plot is no reason to refuse.
+- On a screen that's left open, one closing or reopening by someone else counts as seen, since it changes the button. After two or more, the next press is refused once.
+- Closing a closed plot, or reopening an open one, changes nothing and is never refused. A closing from before outings could come back brings nothing back.
 
 ### Wood and money
 - A plot has a price per Ster, from €0.00 to €999.99. Every proposal takes the plot's price, and is refused if that has changed since it was shown. Later changes of price leave it alone.

@@ -25,6 +25,7 @@ Start reading at src/matching.stet, which suggests pairs. src/state.stet has the
 - One proposes, and only the other can agree. Agreeing doesn't change the plot, day, shares or price.
 - Every proposal gives each of its two a share, not both 0, and has the plot's price at that moment. Only another proposal changes an outing's shares or price.
 - Only a forester approves an outing, only as it was agreed, and never their own.
+- Each closing and reopening raises its plot's count of them, and nothing else changes that count.
 - Only its plot's reopening brings an outing back, only if that plot's latest closing cancelled it, and only for a day after today. So one that someone called off never comes back. It has the status, pair, day, shares and price that it had then.
 - An outing is only proposed, agreed, approved or brought back if the plot is open, the day hasn't passed, and the pair has every required tool and verified course.
 - Nothing is agreed or approved, or comes back as either, that leaves its plot holding more wood than it has left.
@@ -45,6 +46,8 @@ Start reading at src/matching.stet, which suggests pairs. src/state.stet has the
 **Proved about reopening** (src/closings.stet): it cancels nothing, and changes no outing on another plot. It makes a list of outings, in which each that's marked as back is back, and each of the rest is still cancelled. Every call checks that the plot is left with no coming outing that can't go ahead.
 
 Only tests cover that every outing that can come back does, and who gets the wood if it's short. The same goes for what the forester is told: that the list is complete, gives the right reasons, and reaches the screen unchanged. The line in the history is only tested too, as is that closing or reopening twice changes nothing.
+
+**Proved about a late closing or reopening** (src/plots.stet): if the count that it's sent with isn't the plot's, it's refused, or else changes no table and adds to no history, which is what queues an outing's mail. If it isn't refused, the plot ends up as was asked. That the page sends the count that the forester had seen is only tested, as is refusing nothing else.
 
 **Proved about the desk** (src/outings.stet): the list of outings that's sent to a forester, or to one of a pair, has every day of theirs that needs a report, and asks for no other report. Drawing and counting those days, and telling "out today" from "not reported back", are only tested. A report saves the Ster that it was given. An admission at the desk only succeeds under the name that was shown. Who is on its waiting list, and which names are marked, is only tested.
 

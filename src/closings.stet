@@ -18,7 +18,7 @@ pub fn close(edit db: State, edit tx: Tx, plot_id: Str, plot: Plot) {
   claim identical(db.tallies, (old db).tallies)
 
   shelve(edit db, plot_id, day_of(tx.now))
-  lapses.save_plot(edit db, edit tx, plot_id, Plot { ..plot, is_closed: true })
+  lapses.save_plot(edit db, edit tx, plot_id, plot.switched())
 }
 
 fn shelve(edit db: State, plot_id: Str, today: Date) {
@@ -68,7 +68,7 @@ pub fn reopen(edit db: State, edit tx: Tx, plot_id: Str, plot: Plot) -> List<She
 
   // Wood may have run short, so whoever was furthest along gets it first.
   shelved = shelved_on(db, plot_id).sorted_by(it => (-Int(it.outing.status), it.outing.day))
-  db.plots.put(plot_id, Plot { ..plot, is_closed: false })
+  db.plots.put(plot_id, plot.switched())
   told = bring_back_all(edit db, tx, plot_id, shelved)
   unshelve(edit db, plot_id)
   record_returns(edit db, edit tx, told)

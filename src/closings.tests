@@ -148,7 +148,7 @@ test "closing or reopening twice changes nothing, and another round brings the o
     cast.close()
     cast.close()
     wait(30s)
-    expect cast.anna.client.send(Server.plots.set_closed(cast.plot_id, false)) fails e
+    expect cast.anna.client.send(Server.plots.set_closed(cast.plot_id, false, cast.seen_switches())) fails e
       and e.kind is :forbidden
     expect cast.stage(id) is :cancelled
 
@@ -365,7 +365,7 @@ test "when two foresters reopen a plot as its day is booked elsewhere, that day 
     (id, deputy) = (cast.approved(6), people.invited("deputy", :forester).0)
     cast.close()
     rival = on_another_plot(cast).proposed(6)
-    reopening = Server.plots.set_closed(cast.plot_id, false)
+    reopening = Server.plots.set_closed(cast.plot_id, false, cast.seen_switches())
     racing = [
       cast.forester.new_call(reopening),
       deputy.new_call(reopening),

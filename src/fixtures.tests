@@ -86,11 +86,16 @@ pub fn Cast.edit_plot(self, steres: Steres = 10, price: Price = 32.50) {
   _ = @forester.send(Server.plots.update(@plot_id, Edit.of(saved, edited)))
 }
 
-pub fn Cast.close(self) { _ = @forester.send(Server.plots.set_closed(@plot_id, true)) }
-
-pub fn Cast.reopen(self) -> List<Reopened>? {
-  @forester.send(Server.plots.set_closed(@plot_id, false))
+pub fn Cast.seen_switches(self) -> Seen<Int> {
+  Seen.of(@forester.send(Server.plots.one(@plot_id)).switches)
 }
+
+pub fn Cast.set_closed(self, is_closed: Bool) -> List<Reopened>? {
+  @forester.send(Server.plots.set_closed(@plot_id, is_closed, @seen_switches()))
+}
+
+pub fn Cast.close(self) { _ = @set_closed(true) }
+pub fn Cast.reopen(self) -> List<Reopened>? { @set_closed(false) }
 
 // Ster for each of two people. In an offer, the first is for whoever makes it.
 pub type Figures = (Steres, Steres)

@@ -419,6 +419,17 @@ fn closes(before: State, after: State, plot_id: Str) -> Bool {
 
 fn reopens(before: State, after: State, plot_id: Str) -> Bool { closes(after, before, plot_id) }
 
+pub fn switches_are_counted(before: State, after: State) -> Bool {
+  after.plots.all_changes(before.plots, (_, was, row) => {
+    (some(earlier), some(plot)) = (was, row) else return true
+    if plot.is_closed == earlier.is_closed {
+      plot.switches == earlier.switches
+    } else {
+      plot.switches > earlier.switches
+    }
+  })
+}
+
 pub fn closings_shelve(before: State, after: State) -> Bool {
   after.shelved.all_changes(before.shelved, (id, _, row) => {
     earlier = before.outings.get(id) else return false

@@ -124,14 +124,21 @@ test "wherever a decision is overtaken, it's refused just if it would undo what 
       :on_its_way =>
         _ = held_up(office, () => press(office), () => { switches = carry_out(deputy, deeds) })
       :on_a_stale_screen => {
-        office.set_network(:hold_streams)
+        office.set_network(:offline)
         switches = carry_out(deputy, deeds)
         press(office)
+        office.set_network(:ok)
+        wait(30s)
       }
       :in_the_dialog => {
         office.click("Close plot")
+        office.set_network(:offline)
         switches = carry_out(deputy, deeds)
-        office.click("Close it")
+        office.set_network(:ok)
+        wait(30s)
+
+        // The question goes away by itself once the plot is shown as closed.
+        if not is_closed(cast) { office.click("Close it") }
       }
     }
 

@@ -32,6 +32,9 @@ type Place = Int where 0 <= it <= 5
 type Few = Int where 0 <= it <= 6
 data Amounts { proposer: Few, partner: Few }
 
+// How many of a plot's closings and reopenings a forester hasn't seen.
+type Missed = Int where 1 <= it <= 3
+
 type Action =
   | propose(Who, Who, Wood, Day, Amounts)
   | accept(Place)
@@ -49,6 +52,7 @@ type Action =
   | toggle_disabled(Who)
   | toggle_closed(Wood)
   | set_closed(Wood, Bool)
+  | set_closed_late(Wood, Bool, missed: Missed)
   | next_day
 
 type Actions = List<Action> where it.size <= 24
@@ -86,6 +90,7 @@ data Forest {
     Person { tools: [:trailer], is_trained: false, is_admitted: false },
   ],
   is_closed: List<Bool> = [false, false],
+  switches: List<Int> = [0, 0],
   amounts: List<Steres> = [10, 10],
   prices: List<Price> = [32.50, 32.50],
   trips: List<Trip> = [],
@@ -389,8 +394,10 @@ fn save_plot(town: Town, forest: Forest, wood: Wood) {
 }
 
 fn set_closed(town: Town, edit forest: Forest, wood: Wood, is_closed: Bool) {
-  told = town.cast.forester.send(Server.plots.set_closed(town.plot_ids[Int(wood)], is_closed))
+  seen = Seen.of(forest.switches[Int(wood)])
+  told = town.cast.forester.send(Server.plots.set_closed(town.plot_ids[Int(wood)], is_closed, seen))
   was_closed = forest.is_closed[Int(wood)]
+  if is_closed != was_closed { forest.switches[Int(wood)] += 1 }
   if is_closed and not was_closed { forest.close(wood) }
   if is_closed or not was_closed {
     expect told is none
@@ -465,6 +472,11 @@ fn act(edit town: Town, edit forest: Forest, action: Action) {
     }
     :toggle_closed(wood) => set_closed(town, edit forest, wood, not forest.is_closed[Int(wood)])
     :set_closed(wood, is_closed) => set_closed(town, edit forest, wood, is_closed)
+    :set_closed_late(wood, is_closed, missed) => {
+      seen = Seen.of(forest.switches[Int(wood)] - missed)
+      reply = forester.post_call(Server.plots.set_closed(town.plot_ids[Int(wood)], is_closed, seen))
+      expect reply.contains("changed_elsewhere") == (is_closed != forest.is_closed[Int(wood)])
+    }
     :next_day => if forest.today < 4 {
       move_clock(24h)
       forest.today += 1

@@ -1,5 +1,5 @@
 // The plots that the forester lists.
-import calls { Edit }
+import calls { Edit, Seen }
 import time { Date }
 import server/backend { Now, Staff, Tx, User }
 import /share/kit { Item }
@@ -8,6 +8,7 @@ import ./access
 import ./account { name_of }
 import ./closings
 import ./forest_time { day_of }
+import ./history
 import ./lapses
 import ./matching { Worker }
 import ./partners
@@ -22,6 +23,7 @@ pub data ListedPlot {
   steres_free: Int,
   is_closed: Bool,
   is_open: Bool,
+  switches: Int,
 }
 
 fn listed(db: State, id: Str, saved: Plot, now: Moment) -> ListedPlot {
@@ -36,6 +38,7 @@ fn listed(db: State, id: Str, saved: Plot, now: Moment) -> ListedPlot {
     steres_free: stock.free(),
     is_closed: saved.is_closed,
     is_open: saved.is_open_on(day_of(now)),
+    switches: saved.switches,
   }
 }
 
@@ -108,6 +111,8 @@ export mutation update(
 // An outing that the closing cancelled. It's back at this `stage`, unless there's an `obstacle`.
 pub data Reopened { key id: Text, day: Date, pair: Text, stage: Stage, obstacle: Text? }
 
+const overtaken = "This plot has been closed or reopened since you saw it, so nothing was changed. Press again if you mean to undo that."
+
 // Returns none unless this reopens the plot. The earliest day comes first.
 export mutation set_closed(
   _: Staff,
@@ -115,10 +120,19 @@ export mutation set_closed(
   edit tx: Tx,
   id: Text,
   is_closed: Bool,
+  seen_switches: Seen<Int>,
 ) -> List<Reopened>? {
+  // Nobody undoes a closing or a reopening that they haven't seen.
+  claim if succeeds and (old db).plots.row(id)?.switches != seen_switches.value {
+    identical(db, old db) and history.record never called
+  }
+
+  claim if succeeds { db.plots.row(id)?.is_closed == is_closed }
+
   saved = access.plot(db, id)
   if saved.is_closed == is_closed { return none }
 
+  seen_switches.check_unchanged(saved.switches, message: overtaken)
   if is_closed {
     closings.close(edit db, edit tx, id, saved)
     return none

@@ -71,7 +71,7 @@ test "open plots are listed by their last day, apart from those that are closed 
     forester = signed_in("forester")
     for (name, last) in [("Late", 30), ("Over", 1), ("Soon", 2), ("Shut", 20)] {
       id = forester.send(Server.plots.add(PlotDetails { ..beeches(), name, last_day: march(last) }))
-      _ = forester.send(Server.plots.set_closed(id, name == "Shut"))
+      _ = forester.send(Server.plots.set_closed(id, name == "Shut", Seen.of(0)))
     }
 
     scenarios.wait(24h)
@@ -93,7 +93,7 @@ test "a resident isn't offered the forester's buttons, and the server refuses th
     easier = Edit.of(beeches(), PlotDetails { ..beeches(), needs: Kit {} })
     expect anna.send(Server.plots.add(beeches())) fails e and e.kind is :forbidden
     expect anna.send(Server.plots.update(id, easier)) fails e and e.kind is :forbidden
-    expect anna.send(Server.plots.set_closed(id, true)) fails e and e.kind is :forbidden
+    expect anna.send(Server.plots.set_closed(id, true, Seen.of(0))) fails e and e.kind is :forbidden
   })
 }
 

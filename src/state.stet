@@ -261,6 +261,12 @@ pub State is saved_state.Stored {
     )
     proved require kept_outings
 
+    kept_switches = tx.keeps_rule(
+      "each closing and reopening raises its plot's count of them, and nothing else changes that",
+      forest_rules.switches_are_counted(before, after),
+    )
+    proved require kept_switches
+
     kept_shelf = tx.keeps_rule(
       "an outing is shelved, as it stood, just from the closing that cancels it until the next reopening",
       forest_rules.closings_shelve(before, after),

@@ -496,7 +496,7 @@ test "nothing that someone has sent today is given back" {
 
 test "a coming outing doesn't stand once it's unworkable" {
   expect not is_allowed(anna(), :resident, db => db.residents.put(anna(), Resident {}))
-  closed = Plot { details: beeches(), is_closed: true }
+  closed = Plot { details: beeches(), is_closed: true, switches: 1 }
   expect not is_allowed("franz", :forester, db => db.plots.put("beeches", closed))
 
   // Training can only be taken back together with every outing that depends on it.
@@ -518,7 +518,7 @@ const open_statuses: List<Status> = [:proposed, :agreed, :approved]
 
 // Closes the plot as it should be done.
 fn close(edit db: State) {
-  db.plots.put("beeches", Plot { details: beeches(), is_closed: true })
+  db.plots.put("beeches", Plot { details: beeches(), is_closed: true, switches: 1 })
   for status in open_statuses {
     db.outings.put(status.name, Outing { ..outing_that_is(status), status: :cancelled })
     db.shelved.put(status.name, status)
@@ -526,7 +526,7 @@ fn close(edit db: State) {
 }
 
 fn reopen(edit db: State) {
-  db.plots.put("beeches", Plot { details: beeches() })
+  db.plots.put("beeches", Plot { details: beeches(), switches: 2 })
   for status in open_statuses { db.shelved.remove(status.name) }
 }
 
@@ -540,6 +540,26 @@ fn is_allowed_when_closed(today: Int = 2, make_edit: fn(edit State)) -> Bool {
   make_edit(edit after)
   saved_state.run_rules(before, after, edit tx)
   tx.broken_rule is none
+}
+
+test "each closing and reopening is counted, and nothing else is" {
+  switches = each(0, 1, 2)
+  is_closing_saved = is_allowed("franz", :forester, db => {
+    close(edit db)
+    set_switches(edit db, switches)
+  })
+
+  is_reopening_saved = is_allowed_when_closed(db => {
+    reopen(edit db)
+    set_switches(edit db, switches)
+  })
+
+  expect is_closing_saved == (switches > 0) and is_reopening_saved == (switches > 1)
+  expect is_allowed_when_closed(db => set_switches(edit db, switches)) == (switches == 1)
+}
+
+fn set_switches(edit db: State, switches: Int) {
+  _ = db.plots.update("beeches", plot => { plot.switches = switches })
 }
 
 test "a closing shelves just the outings that it cancels, as they stood" {

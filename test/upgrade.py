@@ -102,7 +102,9 @@ def set_plot(forester, **changes):
 
 def set_closed(forester, is_closed):
     [(plot, _)] = forester.call("plots/list")
-    return forester.call("plots/set_closed", id=plot["id"], is_closed=is_closed)
+    return forester.call(
+        "plots/set_closed", id=plot["id"], is_closed=is_closed, seen_switches=plot["switches"]
+    )
 
 
 # From the last build without shares (25000cb), like the next. On a plot of 10 Ster, Anna and Beni

@@ -1,4 +1,5 @@
 // One plot, what it requires, and who could work it.
+import calls { Seen }
 import widgets/dialog
 import ../../src/account
 import ../../src/outings
@@ -28,7 +29,7 @@ view PlotScreen(id: Text) at "/plots/{id}" in Shell {
         if @plot.is_closed { "Closed" } else { "Past its last day" }
       </span>
     }
-    if @me.is_forester { <ForesterButtons plot={@plot}/> }
+    if @me.is_forester { <ForesterButtons plot={@plot} key={id}/> }
   </header>
   <div class="sided">
     <div class="stack" style.--gap="2rem">
@@ -73,6 +74,24 @@ view ForesterButtons(plot: ListedPlot) {
   var is_editing = false
   var reopened: List<Reopened>? = none
 
+  // How many of the plot's closings and reopenings the forester knows of.
+  var known_switches = 0
+
+  task catch_up { @known_switches = plot.switches }
+
+  // One more shows in the button that they press, but two leave the screen looking as it did.
+  fn set_closed(is_closed: Bool) {
+    seen = min(plot.switches, @known_switches + 1)
+
+    // allow(unchecked-edit): `calls.deciding_on` would also stop a press after that one change.
+    @reopened = await Server.plots.set_closed(plot.id, is_closed, Seen.of(seen)) catch e {
+      if e.code == "changed_elsewhere" { catch_up.restart() }
+      fail e
+    }
+
+    @known_switches = seen + 1
+  }
+
   fn close() {
     detail = "Its coming outings will be cancelled. Reopening it brings back those for later days that can still go ahead."
     if await dialog.confirm(
@@ -81,13 +100,13 @@ view ForesterButtons(plot: ListedPlot) {
       accept: "Close it",
       is_destructive: true,
     ) {
-      _ = await Server.plots.set_closed(plot.id, true)
+      await set_closed(true)
     }
   }
 
   <button on.click={@is_editing = true}>"Edit plot"</button>
   if plot.is_closed {
-    <button on.click={@reopened = await Server.plots.set_closed(plot.id, false)}>
+    <button on.click={await set_closed(false)}>
       "Reopen plot"
     </button>
   } else {

@@ -19,6 +19,12 @@ pub data PlotDetails {
   price: Price = 0,
 }
 
-pub data Plot { details: PlotDetails, is_closed: Bool = false }
+// `switches` counts its closings and reopenings, which tells one closing from the next.
+pub data Plot { details: PlotDetails, is_closed: Bool = false, switches: Int = 0 }
+
+// Returns the plot closed if it's open, and open if it's closed.
+pub fn Plot.switched(self) -> Plot {
+  Plot { ..self, is_closed: not @is_closed, switches: @switches + 1 }
+}
 
 pub fn Plot.is_open_on(self, day: Date) -> Bool { not @is_closed and day <= @details.last_day }
