@@ -38,6 +38,7 @@ None.
 - The tools and courses are a fixed list, in share/kit.stet.
 - Inviting someone, or making them a forester, admits them. An address that has already joined can't be invited. Accounts from before admission was introduced count as admitted.
 - The desk lists who is waiting, longest first, with their email address. It marks a name that any other account has, even a disabled or invited one, ignoring case and outer spaces.
+- Within a second of someone else's change bringing or moving Verify, Admit, Accept or Approve, a click on that button decides nothing, and says that the screen has just changed. That goes for a tap or a key too. Opening, sorting or searching a screen doesn't count, and nor does one's own save in that tab, with whatever it brings about the same person.
 - Admitting is refused if the name has changed since it was shown, or the account is disabled. Someone who is disabled while they wait is waiting again once they're enabled.
 - Someone whose wait ends is mailed once, even if it ends by their being made a forester. That mail isn't sent if they've been disabled meanwhile.
 - A new resident isn't suggested until they've saved their kit or had training verified. They can switch that off, which keeps their outings. Their first screen says when they aren't suggested. A wholly empty kit that was saved before January 8, 2027 has to be saved again.

@@ -8,9 +8,11 @@ A town forest's partner finder. The forester lists plots of felled trees and wha
 
 **The order of mail is out of our hands once the relay has a mail.** The relay is never given how an outing used to stand after how it stands now, but it may deliver them in another order. The outing's screen is what counts.
 
+**A click is only stopped for one second.** Verify, Admit, Accept and Approve decide nothing within a second of someone else's change bringing or moving them. A later click counts, whether or not the change was noticed.
+
     ADMIN_EMAIL=you@example.com ADMIN_PASSWORD=… stet run --watch
 
-Open http://127.0.0.1:8081, sign in with those as the forester, and list a plot. Residents create their own accounts, which you admit at the desk, and `stet run` prints the mail that they'd be sent. The server starts without those settings too, but then has no forester. It takes Node 22.15 or later to watch or test, and Python 3 for test/upgrade.py.
+Open http://127.0.0.1:8081, sign in with those as the forester, and list a plot. Residents create their own accounts, which you admit at the desk, and `stet run` prints the mail that they'd be sent. The server starts without those settings too, but then has no forester. It takes Node 22.15 or later to watch or test, Chromium for the tests in which a button moves, and Python 3 for test/upgrade.py.
 
     stet prove --thorough
     stet test --thorough --scripts
@@ -78,10 +80,10 @@ What a mutation's reply or a mail gives away is only tested, as is hiding email 
 - They're about this build's changes. They don't look at rows that an earlier build saved, so someone who already had eleven proposals keeps them until they're answered or expire.
 - They take Stet's store and accounts on trust, including who the caller is. They can't tell if two accounts are one person. Working out today's date in Bavaria is only tested.
 
-**Only tested:** the screens, and who is mailed what and in which order, including old screens, people acting at once, lost replies and restarts. So are the showing of a certificate's latest refusal, the opening of earlier builds' data (test/upgrade.py), and the smaller rules in NOTES.md that aren't named above.
+**Only tested:** the screens, and who is mailed what and in which order, including old screens, late clicks, people acting at once, lost replies and restarts. So are the showing of a certificate's latest refusal, the opening of earlier builds' data (test/upgrade.py), and the smaller rules in NOTES.md that aren't named above.
 
 ## Stet's parts
-The page uses the starter's look, data_table, dialog, toasts, menus, relative_time, avatar and icons. Tools and courses are checkboxes and not a MultiSelect, since there are few enough to show at once. Tabs and tooltips are left out, since each list has its own screen, and a phone can't hover. The book has a data_table for each resident and not one grouped table, which would merge two residents who have one name. What a reopening brought back is in a dialog and not a toast, since it's a list with reasons to read. The calendar and four tools' icons are drawn by hand, since there's no part for them.
+The page uses the starter's look, data_table, dialog, toasts, menus, relative_time, avatar and icons. Tools and courses are checkboxes and not a MultiSelect, since there are few enough to show at once. Tabs and tooltips are left out, since each list has its own screen, and a phone can't hover. The book has a data_table for each resident and not one grouped table, which would merge two residents who have one name. What a reopening brought back is in a dialog and not a toast, since it's a list with reasons to read. Stet drops some clicks on a control that has just moved, but only under the pointer and for 0.7 seconds, so site/src/decision_buttons.stet has the one-second rule, and site/catalogs/en.json gives Stet's notice the same words. The calendar and four tools' icons are drawn by hand, since there's no part for them.
 
 ## Putting it online
 Stet's pages are experimental, and `stet doc KNOWN.pages` lists their known bugs.

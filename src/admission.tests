@@ -299,6 +299,9 @@ test "nobody is admitted under a name that the forester hasn't seen" with test_t
     office.set_network(:ok)
     expect becomes_true(15s, () => on_waiting_list(office, "strong") == ["Karl"])
     expect on_waiting_list(office, ".alert").is_empty() and cast.suggested_to(cast.beni) == ["anna"]
+
+    // The new name took the mark away, which moved the button.
+    wait(1s)
     office.click("Admit karl@example.com")
     expect cast.suggested_to(cast.beni) == ["anna", "Karl"]
   })

@@ -148,8 +148,9 @@ test "closing or reopening twice changes nothing, and another round brings the o
     cast.close()
     cast.close()
     wait(30s)
-    expect cast.anna.client.send(Server.plots.set_closed(cast.plot_id, false, cast.seen_switches())) fails e
-      and e.kind is :forbidden
+    expect cast.anna.client.send(
+      Server.plots.set_closed(cast.plot_id, false, cast.seen_switches())
+    ) fails e and e.kind is :forbidden
     expect cast.stage(id) is :cancelled
 
     expect told(cast.reopen()) == [(6, "Back: Approved")]

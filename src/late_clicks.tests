@@ -1,13 +1,12 @@
 // A click on Verify, Admit, Accept or Approve that comes just after someone else's change.
 import calls { Edit, Seen }
-import test_tabs { BoundingBox, BrowserTab }
+import test_tabs { BoundingBox, BrowserTab, css }
 import server/scenarios { wait }
 import ./account { joined }
 import ./admission { Applicant }
 import ./contact
 import ./fixtures { Cast, Neighbor, at_price, offer }
 import ./main { play }
-import ./outings
 import ./people { id_of, invited }
 import ./planning
 import ./training
@@ -15,6 +14,19 @@ import ./training
 with scenarios, test_tabs
 
 fn is_told(tab: BrowserTab) -> Bool { tab.screen().contains("The screen has just changed") }
+
+// Takes someone else's step, and waits until 0.2 seconds after the tab has drawn it, if it does.
+fn just_after(tab: BrowserTab, step: fn()) {
+  wait(2s)
+  shown = tab.screen()
+  step()
+  for _ in 0..50 {
+    if tab.screen() != shown { break }
+    wait(50ms)
+  }
+
+  wait(200ms)
+}
 
 fn verified(cast: Cast) -> List<Text> {
   cast.forester.send(Server.training.to_review())
@@ -36,9 +48,7 @@ test "a certificate that has just taken the top row isn't verified, and nor is t
     cast = Cast()
     cast.add("zenzi", [], []).client.send(Server.training.submit(:chainsaw, "Kelheim, 2025"))
     office = cast.forester.open_tab("/training")
-    wait(2s)
-    cast.anna.client.send(Server.training.submit(:chainsaw, "none yet"))
-    wait(200ms)
+    just_after(office, () => cast.anna.client.send(Server.training.submit(:chainsaw, "none yet")))
     office.click("Verify anna's chainsaw training")
     expect verified(cast) == ["beni"] and is_told(office)
     wait(2s)
@@ -52,9 +62,7 @@ test "someone who has just moved up the waiting list isn't admitted" {
     (cast, (deputy, _)) = (Cast(), invited("deputy", :forester))
     _ = (joined("emil"), joined("franz"))
     office = cast.forester.open_tab("/")
-    wait(2s)
-    admit(deputy, "emil")
-    wait(200ms)
+    just_after(office, () => admit(deputy, "emil"))
     office.click("Admit franz@example.com")
     expect waiting(cast) == ["franz"] and is_told(office)
     wait(2s)
@@ -69,18 +77,13 @@ test "Accept and Approve decide nothing just after they appear" {
     id = cast.proposed(13)
     anna = cast.anna.client.open_tab("/outings/{id}")
     office = cast.forester.open_tab("/outings/{id}")
-    wait(2s)
-    cast.beni.client.send(
-      Server.planning.suggest(cast.seen(id), offer(20, shares: (7, 0)), at_price())
-    )
-    wait(200ms)
+    suggestion = Server.planning.suggest(cast.seen(id), offer(20, shares: (7, 0)), at_price())
+    just_after(anna, () => cast.beni.client.send(suggestion))
     anna.click("Accept")
     expect cast.stage(id) is :proposed and is_told(anna)
-    wait(2s)
-    anna.click("Accept")
+    just_after(office, () => anna.click("Accept"))
     expect cast.stage(id) is :agreed
 
-    wait(200ms)
     office.click("Approve")
     expect cast.stage(id) is :agreed and is_told(office)
     wait(2s)
@@ -175,10 +178,8 @@ test "on any screen, a click is stopped just if someone else's change brought or
     town = Town()
     tab = town.open(screen)
     tab.resize(width, 2400)
-    wait(2s)
     before = places(tab)
-    town.make(change)
-    wait(700ms)
+    just_after(tab, () => town.make(change))
     (after, decisions) = (places(tab), town.decisions())
     for label, place in after {
       if before.get(label) == place { continue }
@@ -190,5 +191,94 @@ test "on any screen, a click is stopped just if someone else's change brought or
       tab.click(unmoved)
       expect not is_told(tab)
     }
+  })
+}
+
+test "a click is stopped for one second, wherever the pointer was" {
+  (later, is_aimed) = (each(0ms, 700ms, 850ms), each(false, true))
+  play(() => {
+    town = Town()
+    office = town.open(:training)
+    if is_aimed { office.hover("Verify beni's winch training") }
+    just_after(office, () => town.make(:first_certificate))
+    wait(later)
+    office.click("Verify anna's winch training")
+    expect (verified(town.cast).has("anna"), is_told(office)) == (later > 800ms, later < 800ms)
+  })
+}
+
+test "what a forester does themselves stops none of their clicks" {
+  play(() => {
+    town = Town()
+    _ = joined("gabi")
+    office = town.open(:desk)
+    office.click("Disable emil@example.com")
+    office.click("Yes")
+    office.click("Admit gabi@example.com")
+    office.click("Refuse beni's winch training")
+    office.type("Reason", "Unreadable")
+    office.click("Refuse it")
+    office.click("Verify zenzi's chainsaw training")
+    office.click("Admit franz@example.com")
+    expect waiting(town.cast).is_empty() and verified(town.cast) == ["beni", "zenzi"]
+
+    office.click("Training")
+    office.type(css("input[type=search]"), "winch")
+    office.click("Verify beni's winch training")
+    expect verified(town.cast) == ["beni", "beni", "zenzi"]
+  })
+}
+
+test "reporting a day that was moved doesn't stop one's own Accept" {
+  play(() => {
+    cast = Cast()
+    id = cast.approved(1)
+    cast.anna.client.send(Server.planning.suggest(cast.seen(id), offer(3), at_price()))
+    tab = cast.beni.client.open_tab("/outings/{id}")
+    for name in ["anna", "beni"] { tab.type("Ster taken by {name} on Mon, Mar 1", "0") }
+    tab.click("Both are back from Mon, Mar 1")
+    tab.click("Accept")
+    expect cast.stage(id) is :agreed
+  })
+}
+
+test "someone else's change still counts if it comes with the answer to one's own" {
+  play(() => {
+    town = Town()
+    office = town.open(:training)
+    office.set_network(:late_reply(1s))
+    office.click("Verify beni's winch training")
+    town.make(:first_certificate)
+    expect scenarios.becomes_true(5s, () => office.is_visible("none yet"))
+    office.click("Verify anna's winch training")
+    expect verified(town.cast) == ["beni", "beni"] and is_told(office)
+  })
+}
+
+test "on a return to a screen as it was left, a click is stopped just if that then changes" {
+  (way, is_changed) = (each("Back", "another tab"), each(true, false))
+  play(() => {
+    town = Town()
+    office = town.open(:training)
+    if way == "Back" { office.click("People") } else { office.hide() }
+    if is_changed { town.make(:first_certificate) }
+    wait(5s)
+    if way == "Back" { office.back() } else { office.show() }
+    office.click("Verify zenzi's chainsaw training")
+    expect verified(town.cast).has("zenzi") != is_changed and is_told(office) == is_changed
+  })
+}
+
+test "a later click is still stopped once if its own certificate has changed" {
+  play(() => {
+    town = Town()
+    office = town.open(:training)
+    just_after(office, () => town.make(:longer_certificate))
+    wait(2s)
+    office.click("Verify beni's winch training")
+    expect verified(town.cast) == ["beni"] and not is_told(office)
+    wait(1s)
+    office.double_click("Verify beni's winch training")
+    expect verified(town.cast) == ["beni", "beni"]
   })
 }

@@ -3,6 +3,7 @@ import ../../src/admission
 import ../../src/outings { ListedOuting }
 import ../../src/plots
 import ../../src/training { Training }
+import ./decision_buttons { is_own, watch }
 import ./outing_parts { OutingGroup, due_days, own_days }
 import ./short_plots { ShortPlots }
 import ./training_screen { LatestRefusal, ReviewButtons }
@@ -17,6 +18,10 @@ pub view Desk(all: [ListedOuting]) {
   live overdue = @due.filter(it => it.stage() is :overdue)
   live out_today = @due.filter(it => it.stage() is :under_way)
   live to_approve = own_days(all.filter(it => it.steps.has(:approve)))
+  live _outing_moves = watch<List<ListedOuting>>(all)
+  live _short_moves = watch(@short)
+  live _waiting_moves = watch(@waiting?.filter(it => not is_own(it.applicant.id)))
+  live _certificate_moves = watch(@unchecked?.filter(it => not is_own(it.resident_id)))
 
   <h1>"Forester's desk"</h1>
   <dl class="stats">

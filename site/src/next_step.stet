@@ -2,10 +2,12 @@
 import calls
 import icons { Icon }
 import ../../share/stage { Stage }
+import ../../share/wood { Split }
 import ../../src/outings { ListedOuting, OutingDetails, UnreportedDay }
 import ../../src/planning
 import ../../src/reports
 import ./day_dialog { DayDialog, Plan }
+import ./decision_buttons { DecisionButton, as_own }
 import ./outing_parts { day_text, name_in, shares_text }
 import ./reason_dialog { ReasonDialog }
 import ./report_fields { TakenFields }
@@ -44,14 +46,14 @@ pub view NextStep(details: OutingDetails) {
     if not @steps.is_empty() {
       <div class="row">
         if @steps.has(:accept) and details.obstacle is none {
-          <button class="primary" on.click={await Server.planning.accept(@decision.seen)}>
+          <DecisionButton class="primary" on.decide={await Server.planning.accept(@decision.seen)}>
             "Accept"
-          </button>
+          </DecisionButton>
         }
         if @steps.has(:approve) {
-          <button class="primary" on.click={await Server.planning.approve(@decision.seen)}>
+          <DecisionButton class="primary" on.decide={await Server.planning.approve(@decision.seen)}>
             "Approve"
-          </button>
+          </DecisionButton>
         }
         if @steps.has(:suggest) {
           <button on.click={@is_suggesting = true}>"Suggest another day or shares"</button>
@@ -103,6 +105,11 @@ fn plan_in(details: OutingDetails) -> Plan {
 pub view VoidedDayReport(outing: ListedOuting, voided: UnreportedDay) {
   live day = day_text(voided.day)
 
+  fn report(taken: Split) {
+    id = outing.terms.id
+    await as_own(id, () => await Server.reports.report_voided_day(id, voided.place, taken))
+  }
+
   <div class="card stack">
     <p class="situation">
       "{@day} was {voided.how.label.lower_ascii()}, and nobody has reported that both are back."
@@ -111,10 +118,7 @@ pub view VoidedDayReport(outing: ListedOuting, voided: UnreportedDay) {
       "Planned: " <strong class="deal">{shares_text(outing, voided.shares, voided.price)}</strong>
     </p>
     // allow(unchecked-edit): only the pair's ids are filled in, and a day takes one report.
-    <form
-      class="report"
-      on.submit={await Server.reports.report_voided_day(outing.terms.id, voided.place, form)}
-    >
+    <form class="report" on.submit={await report(form)}>
       <TakenFields outing={outing} when=" on {@day}"/>
       <button class="primary">"Both are back from {@day}"</button>
     </form>

@@ -1,7 +1,8 @@
 // One outing: where it stands, who brings what, and what has happened so far.
 import avatar { Avatar }
 import locale
-import ../../src/outings { Contact, Cover, OutingDetails }
+import ../../src/outings { Contact, Cover, ListedOuting, OutingDetails }
+import ./decision_buttons { is_own, watch }
 import ./kit_parts { ItemIcon }
 import ./layout { Shell }
 import ./next_step { NextStep, VoidedDayReport }
@@ -12,6 +13,10 @@ import ./report_list { ReportList }
 view OutingScreen(id: Text) at "/outings/{id}" in Shell {
   live details = await Server.outings.one(id)
   live outing = @details.outing
+
+  // This is all that's drawn above Accept and Approve, less any day that the user is reporting.
+  live others_part = if is_own(id) { ListedOuting { ..@outing, unreported: [] } } else { @outing }
+  live _moves = watch(some((@others_part, @details.obstacle)))
 
   <title>"Outing to {@outing.plot}"</title>
   <header>

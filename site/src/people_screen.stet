@@ -9,6 +9,7 @@ import widgets/toasts
 import ../../src/account { UserName }
 import ../../src/people { Person }
 import ../../src/roles { Role }
+import ./decision_buttons { as_own }
 import ./kit_parts { Chips }
 import ./layout { Field, Shell }
 
@@ -129,7 +130,7 @@ view RenameDialog(id: Text, name: UserName, email: Str, on.close) {
 pub fn disable(id: Text, name: Text) {
   detail = "They won't be able to sign in, and their coming outings will be cancelled."
   if await dialog.confirm("Disable {name}?", detail: detail, accept: "Yes", is_destructive: true) {
-    await Server.people.set_disabled(id, true)
+    await as_own(id, () => await Server.people.set_disabled(id, true))
   }
 }
 

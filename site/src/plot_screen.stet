@@ -106,9 +106,7 @@ view ForesterButtons(plot: ListedPlot) {
 
   <button on.click={@is_editing = true}>"Edit plot"</button>
   if plot.is_closed {
-    <button on.click={await set_closed(false)}>
-      "Reopen plot"
-    </button>
+    <button on.click={await set_closed(false)}>"Reopen plot"</button>
   } else {
     <button on.click={await close()}>"Close plot"</button>
   }

@@ -3,11 +3,13 @@ import calls
 import extra/data_table { DataTable, FilterOption, column }
 import widgets/toasts
 import ../../src/training { Standing, Training }
+import ./decision_buttons { DecisionButton, as_own, is_own, watch }
 import ./layout { Shell }
 import ./reason_dialog { ReasonDialog }
 
 view TrainingScreen() at "/training" in Shell {
   live all = await Server.training.to_review()
+  live _moves = watch(some(@all.filter(it => not is_own(it.resident_id))))
   live standings = Standing.all.map(it => FilterOption { value: it.name, label: it.label })
   live columns = [
     column("name", "Resident"),
@@ -66,7 +68,7 @@ pub view ReviewButtons(sent: Training) {
   var is_refusing = false
 
   fn verify() {
-    await Server.training.verify(@decision.seen)
+    await as_own(sent.resident_id, () => await Server.training.verify(@decision.seen))
     toasts.show("{@subject} is verified.", kind: :success)
   }
 
@@ -74,9 +76,9 @@ pub view ReviewButtons(sent: Training) {
     if not sent.is_admitted {
       <small class="muted">"Not admitted"</small>
     } else if sent.standing is not :verified {
-      <button class="small" aria-label="Verify {@subject}" on.click={await verify()}>
+      <DecisionButton class="small" aria-label="Verify {@subject}" on.decide={await verify()}>
         "Verify"
-      </button>
+      </DecisionButton>
     }
     if sent.standing is not :refused {
       <button class="small ghost" aria-label="{@verb} {@subject}" on.click={@is_refusing = true}>
@@ -89,7 +91,9 @@ pub view ReviewButtons(sent: Training) {
       title="{@verb} {@subject}?"
       detail="They'll see your reason. Any coming outing that depends on this training will be cancelled."
       accept="{@verb} it"
-      on.confirm={await Server.training.refuse(@decision.seen, value)}
+      on.confirm={
+        await as_own(sent.resident_id, () => await Server.training.refuse(@decision.seen, value))
+      }
       on.close={@is_refusing = false}
     />
   }

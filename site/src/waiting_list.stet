@@ -2,6 +2,7 @@
 import calls
 import widgets/toasts
 import ../../src/admission { Waiting }
+import ./decision_buttons { DecisionButton, as_own }
 import ./people_screen { disable }
 
 pub view WaitingList(all: [Waiting]) {
@@ -20,7 +21,7 @@ view WaitingRow(person: Waiting) {
   live decision = calls.deciding_on(person.applicant)
 
   fn admit() {
-    await Server.admission.admit(@decision.seen)
+    await as_own(person.applicant.id, () => await Server.admission.admit(@decision.seen))
     toasts.show("{person.email} has been admitted.", kind: :success)
   }
 
@@ -33,9 +34,9 @@ view WaitingRow(person: Waiting) {
         <p class="alert warning">"Another account has this name."</p>
       }
       <div class="row">
-        <button class="small" aria-label="Admit {person.email}" on.click={await admit()}>
+        <DecisionButton class="small" aria-label="Admit {person.email}" on.decide={await admit()}>
           "Admit"
-        </button>
+        </DecisionButton>
         <button
           class="small ghost"
           aria-label="Disable {person.email}"
