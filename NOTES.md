@@ -23,6 +23,7 @@ None.
 17. An outing never comes back further along than it was, or with another day, other shares or another price. It keeps the agreement and the approval that it had, and rules 7, 9, 11 and 15 apply to it afresh.
 18. Nobody is mailed how an outing used to stand after being mailed how it stands now.
 19. No forester undoes a closing or a reopening that they haven't seen.
+20. The desk marks every joiner whose name differs from another account's only by case, spaces or characters that don't show.
 
 ## Who may see and do what
 - **A visitor** can join, sign in and reset a password, and sees nothing else.
@@ -37,7 +38,7 @@ None.
 - Days change at midnight in Bavaria. An outing can be planned for today. Work on Sundays and holidays is left to the forester's approval.
 - The tools and courses are a fixed list, in share/kit.stet.
 - Inviting someone, or making them a forester, admits them. An address that has already joined can't be invited. Accounts from before admission was introduced count as admitted.
-- The desk lists who is waiting, longest first, with their email address. It marks a name that any other account has, even a disabled or invited one, ignoring case and outer spaces.
+- The desk lists who is waiting, longest first, with their email address. It marks a name that any other account has, even a disabled or invited one, and names are saved as they're typed. An accent makes another name, but the dot on a Turkish i doesn't.
 - Within a second of someone else's change bringing or moving Verify, Admit, Accept or Approve, a click on that button decides nothing, and says that the screen has just changed. That goes for a tap or a key too. Opening, sorting or searching a screen doesn't count, and nor does one's own save in that tab, with whatever it brings about the same person.
 - Admitting is refused if the name has changed since it was shown, or the account is disabled. Someone who is disabled while they wait is waiting again once they're enabled.
 - Someone whose wait ends is mailed once, even if it ends by their being made a forester. That mail isn't sent if they've been disabled meanwhile.

@@ -2,7 +2,7 @@
 
 A town forest's partner finder. The forester lists plots of felled trees and what each takes, admits residents, and verifies their training. Residents list their tools, see who would supply everything they lack, and agree on a day and their shares of the wood. The forester approves the outing, sees who is out today and who hasn't reported back, corrects reports, and bills from the wood book. Closing a plot cancels its outings, and reopening it brings back those that can still go ahead. NOTES.md has the rules.
 
-**Only the forester's check keeps one person from having two accounts,** and so from being approved to work alone. The desk shows each joiner's address and marks a name that another account has, but the app can't tell who is behind either. Accounts from before admission was introduced count as admitted, so look through the list of people once.
+**Only the forester's check keeps one person from having two accounts,** and so from being approved to work alone. The desk shows each joiner's address and marks a name that another account has, ignoring case, spaces and characters that don't show. A look-alike letter from another alphabet isn't caught, and the app can't tell who is behind an address or a name. Accounts from before admission was introduced count as admitted, so look through the list of people once.
 
 **Plots from before prices were introduced cost €0.00.** Give each its price straight after the update, since a proposal keeps the price that it was made at.
 

@@ -25,13 +25,33 @@ export query waiting(staff: Staff, db: State) -> List<Waiting> {
   if joiners.is_empty() { return [] }
 
   var name_counts = Map<Text, Int>()
-  for name in db.names.all().values() { name_counts.get_or_insert(unicode.name_key(name), 0) += 1 }
+  for name in db.names.all().values() { name_counts.get_or_insert(likeness(name), 0) += 1 }
 
   joiners.sorted_by(it => it.1.joined).map(((id, joiner)) => {
     name = name_of(db, id)
-    is_name_shared = name_counts.get(unicode.name_key(name)) != 1
+    is_name_shared = name_counts.get(likeness(name)) != 1
     Waiting { applicant: Applicant { id, name }, email: joiner.email, is_name_shared }
   })
+}
+
+// Two names have the same likeness if they differ only by case, spaces or characters that don't
+// show.
+fn likeness(name: Str) -> Text {
+  var shown = ""
+  for c in name.chars {
+    if not is_blank(c) { shown.push_char(c) }
+  }
+
+  // Turkish pairs I with a dotless i, and a dotted I with i, so all four count as one letter.
+  unicode.nfd(unicode.name_key(shown)).replace("ı", "i").replace("i\u{307}", "i")
+}
+
+fn is_blank(c: Char) -> Bool {
+  c.is_space()
+    or unicode.is_default_ignorable(c)
+    or unicode.category(c) is :control | :format
+    // Unicode has these down as symbols or marks, such as Braille's blank, but nothing is drawn.
+    or c is '\u{2800}' | '\u{fffc}' | '\u{16fe4}' | '\u{1d159}'
 }
 
 export mutation admit(_: Staff, edit db: State, edit tx: Tx, seen: Seen<Applicant>) {

@@ -260,7 +260,7 @@ test "the first screen says that someone is waiting, until they're admitted at t
   })
 }
 
-test "the desk marks a name that any other account has, whatever its case and outer spaces" {
+test "the desk marks a name that any other account has, whatever its case and spaces" {
   (name, is_shared) = each(
     ("ANNA", true),
     (" anna\u{a0}", true),
@@ -268,7 +268,7 @@ test "the desk marks a name that any other account has, whatever its case and ou
     ("JÖRG", true),
     ("Dora", true),
     ("Cilli", false),
-    ("an na", false),
+    ("an na", true),
   )
   play(() => {
     cast = Cast()
