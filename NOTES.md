@@ -36,6 +36,7 @@ None.
 ## Other rules that a user would notice
 - The app is in English.
 - Days change at midnight in Bavaria. An outing can be planned for today. Work on Sundays and holidays is left to the forester's approval.
+- On Training, Outings and People, a search finds a row if every word that's typed is in the text that it shows, apart from its buttons, in any case and any order. A column that's hidden still counts.
 - The tools and courses are a fixed list, in share/kit.stet.
 - Inviting someone, or making them a forester, admits them. An address that has already joined can't be invited. Accounts from before admission was introduced count as admitted.
 - The desk lists who is waiting, longest first, with their email address. It marks a name that any other account has, even a disabled or invited one, and names are saved as they're typed. An accent makes another name, but the dot on a Turkish i doesn't.

@@ -80,7 +80,7 @@ What a mutation's reply or a mail gives away is only tested, as is hiding email 
 - They're about this build's changes. They don't look at rows that an earlier build saved, so someone who already had eleven proposals keeps them until they're answered or expire.
 - They take Stet's store and accounts on trust, including who the caller is. They can't tell if two accounts are one person. Working out today's date in Bavaria is only tested.
 
-**Only tested:** the screens, and who is mailed what and in which order, including old screens, late clicks, people acting at once, lost replies and restarts. So are the showing of a certificate's latest refusal, the opening of earlier builds' data (test/upgrade.py), and the smaller rules in NOTES.md that aren't named above.
+**Only tested:** the screens and their searches, and who is mailed what and in which order, including old screens, late clicks, people acting at once, lost replies and restarts. So are the showing of a certificate's latest refusal, the opening of earlier builds' data (test/upgrade.py), and the smaller rules in NOTES.md that aren't named above.
 
 ## Stet's parts
 The page uses the starter's look, data_table, dialog, toasts, menus, relative_time, avatar and icons. Tools and courses are checkboxes and not a MultiSelect, since there are few enough to show at once. Tabs and tooltips are left out, since each list has its own screen, and a phone can't hover. The book has a data_table for each resident and not one grouped table, which would merge two residents who have one name. What a reopening brought back is in a dialog and not a toast, since it's a list with reasons to read. Stet drops some clicks on a control that has just moved, but only under the pointer and for 0.7 seconds, so site/src/decision_buttons.stet has the one-second rule, and site/catalogs/en.json gives Stet's notice the same words. The calendar and four tools' icons are drawn by hand, since there's no part for them.

@@ -88,3 +88,19 @@ test "a row is found by all of its words, in any case and order, and by no word 
     }
   })
 }
+
+test "a search keeps to a table's order and filter" {
+  play(() => {
+    office = with_every_kind_of_row().forester.open_tab("/outings")
+    search(office, "anna and beni")
+    days = css("td:nth-child(2)")
+    expect office.texts(days)
+      == ["Wed, Mar 31, 2027", "Tue, Mar 23, 2027", "Sat, Mar 6, 2027", "Mon, Mar 1, 2027"]
+    office.click(css("th button", text: "Status"))
+    expect office.texts(css("td .badge"))
+      == ["Proposed", "Awaiting approval", "Approved", "Not approved"]
+    office.click("Filter by Status")
+    office.click(css("label", showing: "Awaiting approval"))
+    expect office.texts(days) == ["Tue, Mar 23, 2027"]
+  })
+}

@@ -2,6 +2,7 @@
 import avatar { Avatar }
 import editing { Draft }
 import icons { Icon }
+import unicode
 import extra/data_table { DataTable, column }
 import widgets/dialog
 import widgets/menus
@@ -12,16 +13,18 @@ import ../../src/roles { Role }
 import ./decision_buttons { as_own }
 import ./kit_parts { Chips }
 import ./layout { Field, Shell }
+import ./searchable { searchable, searching_shown }
 
 view PeopleScreen() at "/people" in Shell {
   live everyone = await Server.people.list()
-  live columns = [
-    column("name", "Name", also_shows: ["email"]),
-    column("role", "Role", filter: true),
+  live columns = searching_shown([
+    column("record.name", "Name", also_shows: ["record.email"]),
+    column("record.role", "Role", filter: true),
     column("brings", "Tools and verified training", cell_class: "wrap", has_data: false),
     data_table.actions_column("Actions"),
-  ]
-  live table = data_table.table(@everyone, person => person.id, @columns, default_sort: "name")
+  ])
+  live rows = @everyone.map(it => searchable(it, row_texts(it)))
+  live table = data_table.table(@rows, it => it.record.id, @columns, default_sort: "record.name")
   var is_inviting = false
 
   <title>"People"</title>
@@ -33,16 +36,42 @@ view PeopleScreen() at "/people" in Shell {
     <button class="primary" on.click={@is_inviting = true}>"Invite someone"</button>
   </header>
   <DataTable table={@table} label="People">
-    view cell(person, field) {
+    view cell(row, field) {
+      person = row.record
       match field {
-        "name" => <NameCell person={person}/>
-        "role" => <RoleCell person={person}/>
+        "record.name" => <NameCell person={person}/>
+        "record.role" => <RoleCell person={person}/>
         "brings" => <Chips items={person.kit.items()}/>
         else => if person.may_change { <PersonMenu person={person}/> }
       }
     }
   </DataTable>
   if @is_inviting { <InviteDialog on.close={@is_inviting = false}/> }
+}
+
+fn row_texts(person: Person) -> List<Text> {
+  own: List<Text> = [initials(person.name), person.name, person.email, person.role.label]
+  own + badges(person).map(it => Text(it.label)) + person.kit.items().map(it => it.label())
+}
+
+// The letters in an Avatar.
+fn initials(name: Str) -> Text {
+  letters = unicode.words(name).list().map(it => Text(unicode.first_graphemes(it, 1)))
+  if letters.size > 2 { letters[0] + letters[letters.size - 1] } else { letters.join("") }
+}
+
+table Badge | label: Str     | tone: Literal {
+  invited   | "Invited"      | ""
+  waiting   | "Not admitted" | "warning"
+  disabled  | "Disabled"     | "danger"
+}
+
+fn badges(person: Person) -> List<Badge> {
+  Badge.all.filter(it => match it {
+    :invited => person.is_invited
+    :waiting => not person.is_admitted
+    :disabled => person.is_disabled
+  })
 }
 
 view NameCell(person: Person) {
@@ -55,9 +84,7 @@ view NameCell(person: Person) {
 view RoleCell(person: Person) {
   <span class="row">
     {person.role.label}
-    if person.is_invited { <span class="badge">"Invited"</span> }
-    if not person.is_admitted { <span class="badge warning">"Not admitted"</span> }
-    if person.is_disabled { <span class="badge danger">"Disabled"</span> }
+    for badge in badges(person) { <span class="badge {badge.tone}">{badge.label}</span> }
   </span>
 }
 

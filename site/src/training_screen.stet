@@ -6,23 +6,24 @@ import ../../src/training { Standing, Training }
 import ./decision_buttons { DecisionButton, as_own, is_own, watch }
 import ./layout { Shell }
 import ./reason_dialog { ReasonDialog }
+import ./searchable { searchable, searching_shown }
 
 view TrainingScreen() at "/training" in Shell {
   live all = await Server.training.to_review()
   live _moves = watch(some(@all.filter(it => not is_own(it.resident_id))))
   live standings = Standing.all.map(it => FilterOption { value: it.name, label: it.label })
-  live columns = [
-    column("name", "Resident"),
-    column("course", "Course"),
-    column("evidence", "Certificate", sortable: false, cell_class: "wrap"),
-    column("standing", "Status", options: @standings),
+  live columns = searching_shown([
+    column("record.name", "Resident"),
+    column("record.course", "Course"),
+    column("record.evidence", "Certificate", sortable: false, cell_class: "wrap"),
+    column("record.standing", "Status", options: @standings),
     data_table.actions_column("Decision", width: 190),
-  ]
+  ])
   live table = data_table.table(
-    @all,
-    it => "{it.resident_id} {it.course.name}",
+    @all.map(it => searchable(it, row_texts(it))),
+    it => "{it.record.resident_id} {it.record.course.name}",
     @columns,
-    default_sort: "standing,name",
+    default_sort: "record.standing,record.name",
   )
 
   <title>"Training"</title>
@@ -33,16 +34,27 @@ view TrainingScreen() at "/training" in Shell {
   </header>
   <DataTable table={@table} label="Certificates" empty="Nobody has sent in a certificate yet.">
     view cell(row, field) {
+      sent = row.record
       match field {
-        "name" => <strong>{row.name}</strong>
-        "course" => "{row.course.label}"
-        "evidence" => <div>"{row.evidence}"<LatestRefusal sent={row}/></div>
-        "standing" => <StandingBadge standing={row.standing}/>
-        else => <ReviewButtons sent={row}/>
+        "record.name" => <strong>{sent.name}</strong>
+        "record.course" => "{sent.course.label}"
+        "record.evidence" => <div>"{sent.evidence}"<LatestRefusal sent={sent}/></div>
+        "record.standing" => <StandingBadge standing={sent.standing}/>
+        else => <ReviewButtons sent={sent}/>
       }
     }
   </DataTable>
 }
+
+fn row_texts(sent: Training) -> List<Text> {
+  refusal = refusal_text(sent) else ""
+  admission = if sent.is_admitted { "" } else { not_admitted }
+  [sent.name, sent.course.label, sent.evidence, refusal, sent.standing.label, admission]
+}
+
+fn refusal_text(sent: Training) -> Text? { "Last refused or taken back: {try sent.latest_refusal}" }
+
+const not_admitted = "Not admitted"
 
 pub view StandingBadge(standing: Standing) {
   <span
@@ -56,9 +68,9 @@ pub view StandingBadge(standing: Standing) {
 }
 
 pub view LatestRefusal(sent: Training) {
-  reason = sent.latest_refusal else return
+  text = refusal_text(sent) else return
 
-  <p class="danger prose">"Last refused or taken back: {reason}"</p>
+  <p class="danger prose">{text}</p>
 }
 
 pub view ReviewButtons(sent: Training) {
@@ -74,7 +86,7 @@ pub view ReviewButtons(sent: Training) {
 
   <div class="row">
     if not sent.is_admitted {
-      <small class="muted">"Not admitted"</small>
+      <small class="muted">{not_admitted}</small>
     } else if sent.standing is not :verified {
       <DecisionButton class="small" aria-label="Verify {@subject}" on.decide={await verify()}>
         "Verify"
