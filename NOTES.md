@@ -1,7 +1,7 @@
 # Notes
 
 ## Open questions
-None.
+1. Should a late change to an account be refused, as a late closing is? For now a held-up "Enable account" or "Make a forester" still undoes a newer disabling or demotion.
 
 ## Rules that always hold
 1. Nobody is approved to work alone. An outing is always two different residents.
@@ -85,6 +85,6 @@ None.
 - A report, a correction or a lower amount can leave less than is held, which cancels nothing. The desk lists such a plot as short, even if it's closed, and nothing on it is agreed or approved. Only foresters see by how much.
 - A report gives what each of the two took, from 0 to 999 Ster, whatever their shares. It's mailed to each of them who didn't make it.
 - A forester corrects a report with a reason, as often as needed. That's refused if it has been corrected since it was shown, even back to the same figures, or if it would change nothing. The history has the old and new figures and the reason, and the pair are mailed. It reopens nothing.
-- A mail about a report or a correction has the figures that it gave, even if they've been corrected by the time that it's sent. So it waits until that person's earlier mail about the outing's reports has gone, or been given up.
+- A mail about a report or a correction has the figures that it gave, even if they've been corrected by the time that it's sent. So it waits until that person's earlier mail about the outing's reports has gone or been given up, and can then take another ten minutes.
 - The wood book has the days worked between two dates, both included, at the price that was approved for each. A date that's left blank sets no limit. Residents come by name, including those who no longer take part, and their lines earliest first. Lines of 0 Ster are left out, and so is a resident who has no other.
 - Plots and outings from before prices were introduced are at €0.00. Those outings hold nothing, and go on without shares unless they start over. An earlier report comes off its plot, and until it's corrected it's in the forester's book as "not divided", and in no resident's.
