@@ -1,7 +1,7 @@
 # Notes
 
 ## Open questions
-1. Should a late change to an account be refused, as a late closing is? For now a held-up "Enable account" or "Make a forester" still undoes a newer disabling or demotion.
+There are none.
 
 ## Rules that always hold
 1. Nobody is approved to work alone. An outing is always two different residents.

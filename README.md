@@ -10,6 +10,8 @@ A town forest's partner finder. The forester lists plots of felled trees and wha
 
 **A click is only stopped for one second.** Verify, Admit, Accept and Approve decide nothing within a second of someone else's change bringing or moving them. A later click counts, whether or not the change was noticed.
 
+**The last change to an account counts.** Of two foresters' changes to one account's role, or to whether it's disabled, the last to reach the server counts, even if it was chosen first.
+
     ADMIN_EMAIL=you@example.com ADMIN_PASSWORD=… stet run --watch
 
 Open http://127.0.0.1:8081, sign in with those as the forester, and list a plot. Residents create their own accounts, which you admit at the desk, and `stet run` prints the mail that they'd be sent. The server starts without those settings too, but then has no forester. It takes Node 22.15 or later to watch or test, Chromium for the tests in which a button moves, and Python 3 for test/upgrade.py.
