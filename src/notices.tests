@@ -209,3 +209,62 @@ test "a partner is mailed that each agreed day they lose is off, and no other" {
     }
   })
 }
+
+// ## Subjects
+
+fn subjects_to(name: Str, since: Checkpoint) -> List<Text> {
+  wait(30s)
+  since.outgoing_calls("MAIL {name}@example.com").map(call => call.header("subject"))
+}
+
+// Each mail has gone before the next step.
+fn approved_slowly(cast: Cast, day: Int) -> Text {
+  id = cast.proposed(day, shares: (4, 3))
+  wait(30s)
+  cast.beni.client.send(Server.planning.accept(cast.seen(id)))
+  wait(30s)
+  cast.forester.send(Server.planning.approve(cast.seen(id)))
+  wait(30s)
+  id
+}
+
+test "the subjects follow an outing through a closing, a reopening and another day" {
+  play(() => {
+    cast = Cast()
+    cast.edit_plot(steres: 20)
+    wait(30s)
+    since = checkpoint()
+    id = approved_slowly(cast, 6)
+    cast.close()
+    wait(30s)
+    _ = cast.reopen()
+    wait(30s)
+    cast.anna.client.send(Server.planning.suggest(cast.seen(id), offer(13), at_price()))
+    expect subjects_to("beni", since) == [
+      "Outing on Sat, Mar 6: Proposed",
+      "Outing on Sat, Mar 6: Approved",
+      "Outing on Sat, Mar 6: Cancelled",
+      "Back on. Outing on Sat, Mar 6: Approved",
+      "The plan for Sat, Mar 6 is off. Outing on Sat, Mar 13: Proposed",
+    ]
+  })
+}
+
+test "the subjects follow today's outing through its report and a correction" {
+  play(() => {
+    cast = Cast()
+    cast.edit_plot(steres: 20)
+    wait(30s)
+    since = checkpoint()
+    id = approved_slowly(cast, 1)
+    cast.anna.client.send(Server.planning.report_back(cast.seen(id), cast.split((4, 3))))
+    wait(30s)
+    cast.correct(id, (4, 2))
+    expect subjects_to("beni", since) == [
+      "Outing on Mon, Mar 1: Proposed",
+      "Outing on Mon, Mar 1: Out today",
+      "Outing on Mon, Mar 1: Reported",
+      "Outing on Mon, Mar 1: Report corrected",
+    ]
+  })
+}

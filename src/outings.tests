@@ -130,6 +130,19 @@ test "the outing and the desk show each day's own shares and price" with test_ta
   })
 }
 
+test "an agreement that nobody approves expires, and can only be moved or called off"
+    with test_tabs {
+  play(() => {
+    cast = Cast()
+    id = cast.agreed(2)
+    wait(48h)
+    tab = cast.anna.client.open_tab("/outings/{id}")
+    expect badge(tab) == "Expired" and tab.is_visible("The day passed without an approval.")
+    expect tab.texts(css("main button")) == ["Suggest another day or shares", "Call off", "Send"]
+    expect tab.count(css("form.report")) == 0 and not tab.is_visible("Who brings what")
+  })
+}
+
 // ## The first screen
 
 fn days_under(tab: BrowserTab, title: Str) -> List<Text> {

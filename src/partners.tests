@@ -3,7 +3,10 @@ import test_tabs { css }
 import server/scenarios
 import ./account { signed_in }
 import ./admission { admitted }
-import ./fixtures { Cast, Neighbor }
+import /share/kit { Kit }
+import ./fixtures { Cast, Neighbor, beeches }
+import ./plots
+import ./rows/plot { PlotDetails }
 import ./main { play }
 import ./people
 import ./roles { Role }
@@ -163,5 +166,18 @@ test "a closed plot suggests nobody, and takes no proposals" with test_tabs {
     cast.close()
     expect not cast.anna.client.open_tab("/plots/{cast.plot_id}").is_visible("beni")
     expect cast.proposed(6) fails e and e.message == "The plot has been closed."
+  })
+}
+
+test "a plot that takes nothing still takes a partner, and all their tools are unneeded"
+    with test_tabs {
+  play(() => {
+    cast = Cast()
+    oaks = PlotDetails { ..beeches(), name: "Eichenweg", needs: Kit {} }
+    tab = cast.anna.client.open_tab("/plots/{cast.forester.send(Server.plots.add(oaks))}")
+    expect tab.is_visible("Just two pairs of hands.")
+    expect tab.is_visible("You have all that it takes, but nobody works alone.")
+    expect tab.texts(css(".partners h3")) == ["beni"]
+    expect tab.texts(css(".spare")) == ["2 unneeded tools between you: chainsaw, trailer"]
   })
 }

@@ -1,6 +1,7 @@
+import test_server
 import test_tabs { css, open_tab }
-import server/scenarios { TestClient, anonymous, checkpoint }
-import ./account { mailed_code, signed_in }
+import server/scenarios { TestClient, anonymous, checkpoint, wait }
+import ./account { joined, mailed_code, signed_in }
 import ./fixtures { Cast, Neighbor }
 import ./main { play }
 import ./people
@@ -89,4 +90,56 @@ test "the forester's list shows tools and verified training, and a resident can'
     expect cast.anna.client.open_tab("/people").texts(css("h1"))
       == ["You don't have permission to do that."]
   })
+}
+
+test "a withdrawn invitation ends its link, and frees its address and its name"
+    with scenarios, test_tabs {
+  play(() => {
+    (office, since) = (Cast().forester.open_tab("/people"), checkpoint())
+    office.click("Invite someone")
+    office.type("Their name", "emil")
+    office.type("Their email", "emil@example.com")
+    office.click("Send invitation")
+    code = mailed_code("emil", since)
+    expect office.texts(css("tr:has(.badge) strong, td .badge")) == ["emil", "Invited"]
+
+    office.click("Manage emil@example.com")
+    office.click("Withdraw invitation")
+    expect office.texts(css("td strong")) == ["anna", "beni", "The forester"]
+    link = open_tab("/reset#{code}")
+    link.type("Password", "a-password")
+    link.click("Set password")
+    expect link.is_visible("This link has been used or has expired.")
+
+    wait(20m)
+    _ = joined("emil")
+    office.click("Home")
+    expect office.texts(css("[aria-label=\"Waiting to be admitted\"] strong")) == ["emil"]
+    expect not office.is_visible("Another account has this name.")
+  })
+}
+
+test "of two foresters' changes to one account, the last to arrive counts"
+    with scenarios, test_tabs {
+  play(() => {
+    (cast, (deputy, _)) = (Cast(), invited("deputy", :forester))
+    cast.forester.send(Server.people.set_disabled(cast.anna.id, true))
+    office = cast.forester.open_tab("/people")
+    office.click("Manage anna@example.com")
+    office.set_network(:lost_request(test_server.every_time))
+    office.click("Enable account")
+    for is_disabled in [false, true] {
+      deputy.send(Server.people.set_disabled(cast.anna.id, is_disabled))
+    }
+
+    wait(25s)
+    expect disabled_names(deputy) == ["anna"]
+    office.set_network(:ok)
+    wait(30s)
+    expect disabled_names(deputy).is_empty()
+  })
+}
+
+fn disabled_names(forester: TestClient) -> List<Text> {
+  forester.send(Server.people.list()).filter(it => it.is_disabled).map(it => copy it.name)
 }

@@ -227,6 +227,20 @@ test "each day is reported by its own form, once, even if the reply is lost" wit
   })
 }
 
+test "after a reload, what was typed for each day is back in that day's form" with test_tabs {
+  play(() => {
+    cast = Cast()
+    id = cast.approved(1)
+    wait(24h)
+    move_and_approve(cast, id, 2)
+    tab = cast.beni.client.open_tab("/outings/{id}")
+    fields = ["Ster taken by anna on Mon, Mar 1", "Ster taken by anna", "Ster taken by beni"]
+    for steres, field in fields { tab.type(field, "{steres}") }
+    tab.reload()
+    expect fields.map(field => tab.value(field)) == ["0", "1", "2"]
+  })
+}
+
 // ## What each took
 
 // Has Anna and Beni's approved March 1 wait for its report, as a voided day or as its outing's own.
