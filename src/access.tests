@@ -3,13 +3,13 @@ import server/access_test { Customer }
 import server/scenarios { TestClient, anonymous }
 import server/two_worlds
 import /share/kit { Course, Kit }
-import ./account { joined, signed_in }
-import ./admission { newcomer }
+import ./account
 import ./calendar
 import ./contact
-import ./fixtures { Cast, Neighbor, at_price, beeches, march, offer }
+import ./fixtures/accounts { id_of, invited, joined, signed_in }
+import ./fixtures/cast { Cast, Neighbor, at_price, beeches, offer }
 import ./main { play }
-import ./people { id_of, invited }
+import ./people
 import ./planning
 import ./plots
 import ./profiles
@@ -134,7 +134,7 @@ test "someone who is waiting can't tell what a neighbor has" with scenarios {
   set_time_limit(5m)
   two_worlds.run(play, worlds => {
     cast = Cast()
-    (cilli, beni) = (newcomer(cast, "cilli").client, cast.beni.client)
+    (cilli, beni) = (cast.add_newcomer("cilli").client, cast.beni.client)
     saved = beni.send(Server.profiles.mine())
     _ = worlds.secretly_either(
       owner: beni,

@@ -2,38 +2,23 @@ import calls { Edit }
 import tasks
 import test_tabs { BrowserTab, css }
 import server/scenarios { TestClient, becomes_true, checkpoint, kill, set_peer, start, wait }
-import ./account { joined, signed_in }
+import ./account
 import ./calendar
-import ./fixtures { Cast, Neighbor }
+import ./fixtures/accounts { admit, admitted, invited, joined, shown_as, signed_in }
+import ./fixtures/cast { Cast, Neighbor }
 import ./main { play }
 import ./notices { mail_to }
 import ./partners
-import ./people { id_of, invited }
+import ./people
 import ./plots
 import ./training
 
 with scenarios
 
-pub fn admitted(forester: TestClient, name: Str) -> TestClient {
-  client = joined(name)
-  forester.send(Server.admission.admit(shown_as(id_of(forester, name), name)))
-  client
-}
-
-fn shown_as(id: Str, name: Str) -> Seen<Applicant> { Seen.of(Applicant { id, name }) }
-
-// Someone who has joined by themselves, and has saved a trailer.
-pub fn newcomer(cast: Cast, name: Str) -> Neighbor {
-  client = joined(name)
-  joiner = Neighbor { id: id_of(cast.forester, name), client }
-  joiner.set_tools([:trailer])
-  joiner
-}
-
 test "a resident can't get a partner by joining again with another address" {
   play(() => {
     cast = Cast()
-    double = newcomer(cast, "beni2")
+    double = cast.add_newcomer("beni2")
     _ = double.client.send(Server.account.rename(Edit.of("beni2", "beni")))
     expect cast.propose(cast.beni, double, 6) fails e and e.kind is :invalid
     expect cast.propose(double, cast.beni, 6) fails e and e.kind is :forbidden
@@ -47,7 +32,7 @@ fn partner_count(cast: Cast, asker: Neighbor) -> Int? {
 test "someone who joins isn't suggested, counted or asked until the forester admits them" {
   play(() => {
     cast = Cast()
-    cilli = newcomer(cast, "cilli")
+    cilli = cast.add_newcomer("cilli")
     kill()
     start([])
     expect cast.suggested_to(cast.beni) == ["anna"] and partner_count(cast, cast.beni) == 1
@@ -76,11 +61,11 @@ test "someone who joins isn't suggested, counted or asked until the forester adm
 test "someone who is waiting can send a certificate, which is only verified once they're admitted" {
   play(() => {
     cast = Cast()
-    cilli = newcomer(cast, "cilli")
+    cilli = cast.add_newcomer("cilli")
     cilli.client.send(Server.training.submit(:winch, "Kelheim"))
     expect cast.forester.send(Server.training.verify(cilli.certificate(:winch))) fails e
       and e.message == "Admit them before you verify their training."
-    cast.forester.send(Server.admission.admit(shown_as(cilli.id, "cilli")))
+    admit(cast.forester, "cilli")
     cast.forester.send(Server.training.verify(cilli.certificate(:winch)))
   })
 }
@@ -97,7 +82,7 @@ test "making someone a forester admits them for good, and no other change to the
   change = each("promoted", "made a resident", "disabled", "invited")
   play(() => {
     cast = Cast()
-    (forester, id) = (cast.forester, newcomer(cast, "cilli").id)
+    (forester, id) = (cast.forester, cast.add_newcomer("cilli").id)
     match change {
       "promoted" => forester.send(Server.people.set_role(id, :forester))
       "disabled" => {
@@ -133,7 +118,7 @@ test "a name is its owner's to change until they're admitted, and then the fores
     with test_tabs {
   play(() => {
     cast = Cast()
-    karl = newcomer(cast, "karl")
+    karl = cast.add_newcomer("karl")
     tab = karl.client.open_tab("/account")
     tab.type("Your name", "Karl")
     tab.click("Save name")
@@ -161,7 +146,7 @@ test "a name is its owner's to change until they're admitted, and then the fores
 test "of an admission and a new name at once, just one goes through" {
   play(() => {
     cast = Cast()
-    karl = newcomer(cast, "karl")
+    karl = cast.add_newcomer("karl")
     racing = [
       cast.forester.new_call(Server.admission.admit(shown_as(karl.id, "karl"))),
       karl.client.new_call(Server.account.rename(Edit.of("karl", "anna"))),
@@ -182,7 +167,7 @@ const welcome = "The forester has admitted you to Firewood Work Partners."
 test "of two foresters who admit someone at once, one does, and one mail is sent" {
   play(() => {
     (cast, (deputy, _)) = (Cast(), invited("deputy", :forester))
-    admitting = Server.admission.admit(shown_as(newcomer(cast, "cilli").id, "cilli"))
+    admitting = Server.admission.admit(shown_as(cast.add_newcomer("cilli").id, "cilli"))
     (racing, since) =
       ([cast.forester.new_call(admitting), deputy.new_call(admitting)], checkpoint())
     simulate(only: [], () => {
@@ -197,7 +182,7 @@ test "of two foresters who admit someone at once, one does, and one mail is sent
 test "being made a forester is only mailed as an admission if it ends a wait" {
   play(() => {
     cast = Cast()
-    cilli = newcomer(cast, "cilli")
+    cilli = cast.add_newcomer("cilli")
     wait(30s)
     since = checkpoint()
     for id in [copy cast.anna.id, copy cilli.id] {
@@ -212,9 +197,9 @@ test "a welcome outlasts an outage and a restart, unless the account is disabled
   is_disabled = each(false, true)
   play(() => {
     cast = Cast()
-    cilli = newcomer(cast, "cilli")
+    cilli = cast.add_newcomer("cilli")
     set_peer("smtp", :down)
-    cast.forester.send(Server.admission.admit(shown_as(cilli.id, "cilli")))
+    admit(cast.forester, "cilli")
     cast.forester.send(Server.people.set_disabled(cilli.id, is_disabled))
     wait(30s)
     kill()
@@ -236,7 +221,7 @@ test "the first screen says that someone is waiting, until they're admitted at t
     with test_tabs {
   play(() => {
     cast = Cast()
-    cilli = newcomer(cast, "cilli").client
+    cilli = cast.add_newcomer("cilli").client
     cilli.send(Server.training.submit(:winch, "Kelheim"))
     tab = cilli.open_tab("/plots")
     expect tab.texts(css(".plot .marked span")) == ["Trailer"]
@@ -285,7 +270,7 @@ test "the desk marks a name that any other account has, whatever its case and sp
 test "nobody is admitted under a name that the forester hasn't seen" with test_tabs {
   play(() => {
     cast = Cast()
-    karl = newcomer(cast, "karl")
+    karl = cast.add_newcomer("karl")
     _ = karl.client.send(Server.account.rename(Edit.of("karl", "ANNA")))
     office = cast.forester.open_tab("/")
     expect on_waiting_list(office, "strong") == ["ANNA"]
@@ -310,7 +295,7 @@ test "nobody is admitted under a name that the forester hasn't seen" with test_t
 test "someone who is disabled at the desk leaves it, until they're enabled" with test_tabs {
   play(() => {
     cast = Cast()
-    (cilli, office) = (newcomer(cast, "cilli"), cast.forester.open_tab("/"))
+    (cilli, office) = (cast.add_newcomer("cilli"), cast.forester.open_tab("/"))
     office.click("Disable cilli@example.com")
     office.click("Yes")
     expect not office.is_visible("Waiting to be admitted")

@@ -2,7 +2,7 @@ import calls { Edit }
 import test_tabs { BrowserTab, css }
 import server/scenarios { anonymous, kill, start, wait }
 import /share/wood { Split }
-import ./fixtures { Cast, Figures, at_price, march, offer }
+import ./fixtures/cast { Cast, Figures, at_price, march, offer }
 import ./main { play }
 import ./people
 import ./planning

@@ -1,6 +1,6 @@
 import test_tabs { css }
 import server/scenarios { becomes_true, wait }
-import ./fixtures { Cast, at_price, beeches, march, offer }
+import ./fixtures/cast { Cast, at_price, beeches, offer }
 import ./main { play }
 import ./outings
 import ./planning

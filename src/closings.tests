@@ -3,12 +3,12 @@ import test_tabs { css }
 import server/scenarios { Checkpoint, checkpoint, kill, set_peer, start, wait }
 import ./book
 import ./contact
-import ./fixtures { Cast, at_price, beeches, march, offer }
+import ./fixtures/accounts { invited }
+import ./fixtures/cast { Cast, at_price, beeches, march, offer }
 import ./lapses { Mishap, cause }
 import ./main { play }
 import ./notices { mail_to }
 import ./outings
-import ./people
 import ./planning
 import ./plots { Reopened }
 import ./stock { second_pair, shortfalls, supply }
@@ -363,7 +363,7 @@ test "neither a full history nor the day's 40 proposals keep a proposal from com
 test "when two foresters reopen a plot as its day is booked elsewhere, that day is booked once" {
   play(() => {
     cast = Cast()
-    (id, deputy) = (cast.approved(6), people.invited("deputy", :forester).0)
+    (id, deputy) = (cast.approved(6), invited("deputy", :forester).0)
     cast.close()
     rival = on_another_plot(cast).proposed(6)
     reopening = Server.plots.set_closed(cast.plot_id, false, cast.seen_switches())

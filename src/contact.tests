@@ -1,7 +1,7 @@
 import calls { Edit }
 import test_tabs { css }
 import server/scenarios { TestClient, becomes_true }
-import ./fixtures { Cast, at_price, march, offer }
+import ./fixtures/cast { Cast, at_price, offer }
 import ./main { play }
 import ./outings
 import ./planning

@@ -1,7 +1,7 @@
 import tasks
 import server/scenarios { checkpoint, kill, start, wait }
 import ./contact
-import ./fixtures { Cast, at_price, beeches, march, offer }
+import ./fixtures/cast { Cast, at_price, beeches, offer }
 import ./main { play }
 import ./outings
 import ./planning { Offer }

@@ -2,7 +2,8 @@ import calls { Edit }
 import tasks
 import server/scenarios { wait }
 import /share/kit { Kit }
-import ./fixtures { Cast, beeches, march }
+import ./fixtures/accounts { invited }
+import ./fixtures/cast { Cast, beeches, march }
 import ./main { play }
 import ./people
 import ./planning
@@ -73,7 +74,7 @@ test "training that's taken back as an outing is approved never leaves the appro
   play(() => {
     cast = Cast()
     id = cast.agreed(6)
-    deputy = people.invited("deputy", :forester).0
+    deputy = invited("deputy", :forester).0
     racing = [
       cast.forester.new_call(Server.planning.approve(cast.seen(id))),
       deputy.new_call(Server.training.refuse(cast.beni.certificate(:chainsaw), "Forged")),

@@ -2,12 +2,12 @@
 import calls { Edit, Seen }
 import test_tabs { BoundingBox, BrowserTab, css }
 import server/scenarios { wait }
-import ./account { joined }
 import ./admission { Applicant }
 import ./contact
-import ./fixtures { Cast, Neighbor, at_price, offer }
+import ./fixtures/accounts { admit, invited, joined }
+import ./fixtures/cast { Cast, Neighbor, at_price, offer }
 import ./main { play }
-import ./people { id_of, invited }
+import ./people
 import ./planning
 import ./training
 
@@ -37,10 +37,6 @@ fn verified(cast: Cast) -> List<Text> {
 
 fn waiting(cast: Cast) -> List<Text> {
   cast.forester.send(Server.admission.waiting()).map(it => copy it.applicant.name)
-}
-
-fn admit(forester: scenarios.TestClient, name: Str) {
-  forester.send(Server.admission.admit(Seen.of(Applicant { id: id_of(forester, name), name })))
 }
 
 test "a certificate that has just taken the top row isn't verified, and nor is the one it moved" {

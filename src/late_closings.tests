@@ -2,9 +2,9 @@
 import test_server
 import test_tabs { BrowserTab, css }
 import server/scenarios { checkpoint, wait }
-import ./fixtures { Cast }
+import ./fixtures/accounts { invited }
+import ./fixtures/cast { Cast }
 import ./main { play }
-import ./people { invited }
 import ./plots
 
 with scenarios, test_tabs

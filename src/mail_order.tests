@@ -1,6 +1,6 @@
 // The order in which a slow or failing relay accepts each person's mail.
 import server/scenarios { Behavior, Checkpoint, checkpoint, now, set_peer, set_peer_behavior, wait }
-import ./fixtures { Cast, at_price, offer }
+import ./fixtures/cast { Cast, at_price, offer }
 import ./main { play }
 import ./outings
 import ./planning

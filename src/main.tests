@@ -2,8 +2,8 @@
 import test_tabs
 import test_tabs { css }
 import server/scenarios
-import ./account { joined }
-import ./fixtures { Cast }
+import ./fixtures/accounts { joined }
+import ./fixtures/cast { Cast }
 
 // Starts the server and runs a scene. Put any settings that the server needs here, as in "LIMIT=5".
 pub fn play(scene: fn()) {

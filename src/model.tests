@@ -4,10 +4,10 @@ import calls { Seen }
 import server/scenarios { TestClient, move_clock }
 import /share/kit { Kit, Tool }
 import /share/wood { Euros, Price, Split, Steres }
-import ./account { signed_in }
-import ./admission { Applicant, newcomer }
+import ./admission { Applicant }
 import ./book
-import ./fixtures { Cast, Neighbor, at_price, beeches, march, offer }
+import ./fixtures/accounts { signed_in }
+import ./fixtures/cast { Cast, Neighbor, at_price, beeches, march, offer }
 import ./main { play }
 import ./outings
 import ./partners
@@ -278,7 +278,7 @@ fn Town.new() -> Town {
   cast = Cast()
   birches = PlotDetails { ..beeches(), name: "Birkenmoos", needs: Kit { tools: [:trailer] } }
   (cilli, dora) = (cast.add("cilli", [:chainsaw, :trailer], [:chainsaw]), cast.add("dora", [], []))
-  emil = newcomer(cast, "emil")
+  emil = cast.add_newcomer("emil")
   for untrained in [copy cast.anna, copy dora, copy emil] {
     untrained.client.send(Server.training.submit(:chainsaw, "Module A"))
   }

@@ -1,5 +1,6 @@
 import server/scenarios { Checkpoint, checkpoint, kill, set_peer, start, wait }
-import ./fixtures { Cast, at_price, march, offer }
+import ./fixtures/accounts { id_of, invited }
+import ./fixtures/cast { Cast, at_price, offer }
 import ./main { play }
 import ./people
 import ./planning
@@ -102,7 +103,7 @@ test "an address that was invited as a forester, and never accepted, isn't maile
 
 test "a mail that was held up doesn't tell a former forester of a pair's later plans" {
   play(() => {
-    (cast, (_, deputy_id)) = (Cast(), people.invited("deputy", :forester))
+    (cast, (_, deputy_id)) = (Cast(), invited("deputy", :forester))
     set_peer("smtp", :down)
     id = cast.agreed(6)
     cast.forester.send(Server.people.set_role(deputy_id, :resident))
@@ -127,13 +128,13 @@ test "an outsider is mailed just if they could open the outing, at the step and 
   play(() => {
     cast = Cast()
     if has_accepted {
-      _ = people.invited("franz")
+      _ = invited("franz")
     } else {
       cast.forester.send(Server.people.invite("franz", "franz@example.com", :resident))
       wait(30s)
     }
 
-    franz_id = people.id_of(cast.forester, "franz")
+    franz_id = id_of(cast.forester, "franz")
     set_account(cast, franz_id, at_step.0, at_step.1)
     set_peer("smtp", :down)
     _ = cast.agreed(6)

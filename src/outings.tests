@@ -1,7 +1,7 @@
 // These scenes follow an outing through the page, in a tab for each person.
 import test_tabs { BrowserTab, css }
 import server/scenarios { becomes_true, wait }
-import ./fixtures { Cast, at_price, offer }
+import ./fixtures/cast { Cast, at_price, offer }
 import ./main { play }
 import ./planning
 import ./rows/resident { Profile }

@@ -1,10 +1,9 @@
 import calls { Edit }
 import test_tabs { css }
 import server/scenarios
-import ./account { signed_in }
-import ./admission { admitted }
 import /share/kit { Kit }
-import ./fixtures { Cast, Neighbor, beeches }
+import ./fixtures/accounts { admitted, id_of, signed_in }
+import ./fixtures/cast { Cast, Neighbor, beeches }
 import ./plots
 import ./rows/plot { PlotDetails }
 import ./main { play }
@@ -101,7 +100,7 @@ test "nothing but their own kit or verified training gets a new resident suggest
   play(() => {
     cast = Cast()
     (dora, client) = (self_sufficient(cast), admitted(cast.forester, "cilli"))
-    cilli = Neighbor { id: people.id_of(cast.forester, "cilli"), client }
+    cilli = Neighbor { id: id_of(cast.forester, "cilli"), client }
     cilli.client.send(Server.training.submit(:winch, "My uncle"))
     match each("waiting", "refused", "disabled", "promoted") {
       "refused" => cast.forester.send(Server.training.refuse(cilli.certificate(:winch), "No"))
@@ -133,7 +132,7 @@ test "someone who has only been invited isn't suggested, even after a change of 
     cast = Cast()
     cast.forester.send(Server.people.invite("cilli", "cilli@example.com", :resident))
     for role in [Role.forester, :resident] {
-      cast.forester.send(Server.people.set_role(people.id_of(cast.forester, "cilli"), role))
+      cast.forester.send(Server.people.set_role(id_of(cast.forester, "cilli"), role))
     }
 
     expect cast.suggested_to(self_sufficient(cast)) == ["anna", "beni"]

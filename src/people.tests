@@ -1,26 +1,12 @@
 import test_server
 import test_tabs { css, open_tab }
 import server/scenarios { TestClient, anonymous, checkpoint, wait }
-import ./account { joined, mailed_code, signed_in }
-import ./fixtures { Cast, Neighbor }
+import ./fixtures/accounts { id_of, invited, joined, mailed_code, signed_in }
+import ./fixtures/cast { Cast, Neighbor }
 import ./main { play }
 import ./people
 import ./reset
-import ./roles { Role }
 import ./training
-
-// Returns someone whom the forester has invited, and their account's id.
-pub fn invited(name: Str, role: Role = :resident) -> (TestClient, Text) {
-  (forester, since) = (signed_in("forester"), checkpoint())
-  forester.send(Server.people.invite(name, "{name}@example.com", role))
-  anonymous().send(Server.reset.set_password(mailed_code(name, since), "a-password"))
-  (signed_in(name), id_of(forester, name))
-}
-
-pub fn id_of(staff: TestClient, name: Str) -> Text {
-  everyone = staff.send(Server.people.list())
-  copy (everyone.first_where(it => it.email == "{name}@example.com") else panic("not listed")).id
-}
 
 test "a forester invites another, demotes them, and disables them" with scenarios, test_tabs {
   play(() => {

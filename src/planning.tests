@@ -2,9 +2,9 @@
 import tasks
 import test_tabs { css }
 import server/scenarios { becomes_true, kill, start, wait }
-import ./fixtures { Cast, at_price, beeches, march, offer }
+import ./fixtures/accounts { id_of }
+import ./fixtures/cast { Cast, at_price, beeches, march, offer }
 import ./main { play }
-import ./people
 import ./plots
 import ./stock { supply }
 
@@ -16,7 +16,7 @@ test "nobody can propose to go alone, or with someone who doesn't complete the p
     cilli = cast.add("cilli", [:chainsaw, :trailer], [:chainsaw])
     expect cast.propose(cilli, cilli, 6) fails e
       and e.message == "Nobody works alone. Choose a partner."
-    for id in [Text(""), "nobody", people.id_of(cast.forester, "forester")] {
+    for id in [Text(""), "nobody", id_of(cast.forester, "forester")] {
       expect cilli.client.send(
         Server.planning.propose(cast.plot_id, id, offer(6), at_price())
       ) fails e and e.message == "They aren't looking for a partner at the moment."

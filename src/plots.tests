@@ -1,8 +1,8 @@
 import test_tabs { css }
 import server/scenarios { anonymous }
 import /share/kit { Kit }
-import ./account { joined, signed_in }
-import ./fixtures { Cast, beeches, march }
+import ./fixtures/accounts { joined, signed_in }
+import ./fixtures/cast { Cast, beeches, march }
 import ./main { play }
 import ./planning
 

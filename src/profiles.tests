@@ -1,10 +1,8 @@
 import test_tabs { css }
 import server/scenarios
-import ./account { joined, signed_in }
-import ./admission { admitted }
-import ./fixtures { Cast, Neighbor }
+import ./fixtures/accounts { admitted, id_of, joined, signed_in }
+import ./fixtures/cast { Cast, Neighbor }
 import ./main { play }
-import ./people { id_of }
 import ./training
 
 with scenarios

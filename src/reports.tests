@@ -2,9 +2,9 @@ import calls { Edit }
 import tasks
 import test_tabs { BrowserTab, css }
 import server/scenarios { TestClient, becomes_true, checkpoint, kill, start, wait }
-import ./account { signed_in }
 import ./contact
-import ./fixtures { Cast, at_price, march, offer }
+import ./fixtures/accounts { invited, signed_in }
+import ./fixtures/cast { Cast, at_price, march, offer }
 import ./main { play }
 import ./notices { mail_to }
 import ./outings
@@ -419,7 +419,7 @@ test "a correction needs no room in the history, or in the day's messages" {
 test "of two foresters who correct one report at once, one does" {
   play(() => {
     cast = Cast()
-    (id, deputy) = (due_outing(cast, false), people.invited("deputy", :forester).0)
+    (id, deputy) = (due_outing(cast, false), invited("deputy", :forester).0)
     report(cast, cast.anna.client, id, cast.split((40, 2)))
     racing = [
       cast.forester.new_call(

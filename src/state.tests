@@ -2,7 +2,7 @@
 // would notice if a rule were weakened or removed.
 import clock { FakeRandom }
 import /share/wood { Haul, Split, Steres }
-import ./fixtures { beeches, march }
+import ./fixtures/cast { beeches, march }
 import ./rows/outing { Status }
 import ./rows/plot { PlotDetails }
 import ./rows/report { Report }

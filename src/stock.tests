@@ -3,7 +3,7 @@ import tasks
 import test_tabs { css }
 import server/scenarios { wait }
 import ./book
-import ./fixtures { Cast, Figures, Neighbor, at_price, beeches, offer }
+import ./fixtures/cast { Cast, Figures, Neighbor, at_price, beeches, offer }
 import ./main { play }
 import ./planning
 import ./plots

@@ -3,8 +3,7 @@ import test_tabs { BrowserTab, css }
 import text_search
 import unicode
 import server/scenarios
-import ./admission { newcomer }
-import ./fixtures { Cast }
+import ./fixtures/cast { Cast }
 import ./main { play }
 import ./people
 import ./planning
@@ -48,7 +47,7 @@ test "a table finds what its rows say" {
 // Has a row with each thing that a cell can say.
 fn with_every_kind_of_row() -> Cast {
   cast = two_pairs()
-  emil = newcomer(cast, "emil")
+  emil = cast.add_newcomer("emil")
   emil.client.send(Server.training.submit(:winch, "Forstschule Goldberg"))
   cast.anna.client.send(Server.training.submit(:first_aid, "My uncle"))
   cast.forester.send(Server.training.refuse(cast.anna.certificate(:first_aid), "Unreadable"))

@@ -1,10 +1,9 @@
 // The limits on what's typed count characters, and not bytes.
 import test_tabs { BrowserTab, css }
 import server/scenarios
-import ./fixtures { Cast }
+import ./fixtures/cast { Cast }
 import ./main { play }
 import ./plots
-import ./training
 
 with scenarios, test_tabs
 

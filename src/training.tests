@@ -1,10 +1,9 @@
 import test_tabs { css }
 import server/scenarios
-import ./account { joined, signed_in }
-import ./admission { admitted }
-import ./fixtures { Cast }
+import ./fixtures/accounts { admitted, invited, joined, signed_in }
+import ./fixtures/cast { Cast }
 import ./main { play }
-import ./people { invited }
+import ./people
 
 with scenarios
 

@@ -3,10 +3,11 @@ import calls { Edit }
 import test_tabs { css }
 import unicode
 import server/scenarios
-import ./account { joined, signed_in }
-import ./admission { admitted }
+import ./account
+import ./admission
+import ./fixtures/accounts { admitted, id_of, joined, signed_in }
 import ./main { play }
-import ./people { id_of }
+import ./people
 
 with scenarios
 
