@@ -7,7 +7,6 @@ import ./main { play }
 import ./people
 import ./planning
 import ./reports
-import ./stock { supply }
 
 with scenarios
 
@@ -41,8 +40,8 @@ test "the book bills each day at its own price, to residents who may since have 
         at_price(price: 35.10),
       )
     )
-    dora.client.send(Server.planning.accept(cast.seen(second)))
-    cast.forester.send(Server.planning.approve(cast.seen(second)))
+    cast.accept(dora, second)
+    cast.approve(second)
     wait(72h)
     cast.anna.client.send(Server.reports.report_voided_day(first, 0, cast.split((3, 1))))
     cast.anna.client.send(
@@ -51,7 +50,7 @@ test "the book bills each day at its own price, to residents who may since have 
     cast.forester.send(Server.people.set_disabled(dora.id, true))
     kill()
     start([])
-    expect supply(cast) == (1, 1)
+    expect cast.supply() == (1, 1)
 
     office = cast.forester.open_tab("/book")
     office.type("First day", "2027-03-01")

@@ -1,13 +1,12 @@
 import test_tabs { css }
 import server/scenarios { becomes_true, wait }
-import ./fixtures/cast { Cast, at_price, beeches, offer }
+import ./fixtures/cast { Cast, beeches }
 import ./main { play }
 import ./outings
 import ./planning
 import ./plots
 import ./rows/plot { PlotDetails }
 import ./rows/resident { Profile }
-import ./stock { second_pair }
 
 with scenarios
 
@@ -31,7 +30,7 @@ test "the calendar strikes out the days when either person or the plot is booked
   play(() => {
     cast = Cast()
     (cilli, dora) = (cast.add("cilli", [:trailer], []), cast.add("dora", [:chainsaw], [:chainsaw]))
-    elsewhere = Cast { ..cast, plot_id: cast.forester.send(Server.plots.add(beeches())) }
+    elsewhere = cast.second_plot()
     dora.client.send(Server.planning.accept(cast.seen(elsewhere.propose(cast.anna, dora, 4))))
     cast.beni.client.send(Server.planning.accept(cast.seen(elsewhere.propose(cilli, cast.beni, 5))))
     dora.client.send(Server.planning.accept(cast.seen(cast.propose(cilli, dora, 6))))
@@ -85,7 +84,7 @@ test "the dialog says how much is free, and a suggestion counts its own outing's
   play(() => {
     cast = Cast()
     cast.edit_plot(steres: 20)
-    (id, cilli) = (cast.approved(6, shares: (4, 3)), second_pair(cast).anna)
+    (id, cilli) = (cast.approved(6, shares: (4, 3)), cast.second_pair().anna)
     proposing = cilli.client.open_tab("/plots/{cast.plot_id}")
     proposing.click("Propose a day to dora")
     expect proposing.texts(css(".price")) == ["The price is €32.50 per Ster. 13 Ster are free."]
@@ -102,11 +101,9 @@ test "the dialog's figure is the refusal's, with an unreported day and on a plot
   (steres, free, words) = each((10, 6, "6 Ster are"), (5, 1, "1 Ster is"), (3, 0, "0 Ster are"))
   play(() => {
     cast = Cast()
-    (id, _) = (cast.approved(1, shares: (1, 1)), second_pair(cast).approved(9, shares: (2, 2)))
-    cast.anna.client.send(
-      Server.planning.suggest(cast.seen(id), offer(6, shares: (2, 1)), at_price())
-    )
-    cast.beni.client.send(Server.planning.accept(cast.seen(id)))
+    (id, _) = (cast.approved(1, shares: (1, 1)), cast.second_pair().approved(9, shares: (2, 2)))
+    cast.suggest(cast.anna, id, 6, shares: (2, 1))
+    cast.accept(cast.beni, id)
     cast.edit_plot(steres: steres)
     tab = cast.anna.client.open_tab("/outings/{id}")
     tab.click("Suggest another day or shares")
@@ -120,8 +117,8 @@ test "the dialog's figure is the refusal's, with an unreported day and on a plot
 test "the calendar only takes the caller's own outing, on that plot" {
   play(() => {
     cast = Cast()
-    elsewhere = Cast { ..cast, plot_id: cast.forester.send(Server.plots.add(beeches())) }
-    ids = [second_pair(cast).approved(6), elsewhere.approved(7), "unknown"]
+    elsewhere = cast.second_plot()
+    ids = [cast.second_pair().approved(6), elsewhere.approved(7), "unknown"]
     for id in ids {
       call = Server.calendar.choices(cast.plot_id, cast.beni.id, outing_id: id)
       expect cast.anna.client.send(call) fails e and e.kind is :not_found

@@ -4,14 +4,13 @@ import server/scenarios { Checkpoint, checkpoint, kill, set_peer, start, wait }
 import ./book
 import ./contact
 import ./fixtures/accounts { invited }
-import ./fixtures/cast { Cast, at_price, beeches, march, offer }
+import ./fixtures/cast { Cast, march }
 import ./lapses { Mishap, cause }
 import ./main { play }
 import ./notices { mail_to }
 import ./outings
 import ./planning
 import ./plots { Reopened }
-import ./stock { second_pair, shortfalls, supply }
 
 with scenarios
 
@@ -48,7 +47,7 @@ fn after_earlier_mail() -> Checkpoint {
 test "after a restart, each outing comes back as it stood, and goes on from there" {
   play(() => {
     cast = with_20_steres()
-    others = second_pair(cast)
+    others = cast.second_pair()
     dora = copy others.beni
     ids = [
       cast.approved(6, shares: (4, 3)),
@@ -66,7 +65,7 @@ test "after a restart, each outing comes back as it stood, and goes on from ther
     since = checkpoint()
     expect told(cast.reopen())
       == [(6, "Back: Approved"), (13, "Back: Awaiting approval"), (20, "Back: Proposed")]
-    expect ids.map(id => cast.seen(id).value) == terms and supply(cast) == (20, 9)
+    expect ids.map(id => cast.seen(id).value) == terms and cast.supply() == (20, 9)
     expect events(cast, ids[2]) == ["step", "cancelled", "back, proposed"]
     expect mail_to("anna", since).sorted() == [back_approved, back_proposed]
     expect mail_to("dora", since).sorted() == [back_agreed, back_proposed]
@@ -80,8 +79,8 @@ test "after a restart, each outing comes back as it stood, and goes on from ther
       "You can call it off if the day no longer suits you.",
     ]
 
-    dora.client.send(Server.planning.accept(cast.seen(ids[2])))
-    cast.forester.send(Server.planning.approve(cast.seen(ids[1])))
+    cast.accept(dora, ids[2])
+    cast.approve(ids[1])
     expect ids.map(id => cast.stage(id)) == [:approved, :approved, :agreed]
   })
 }
@@ -105,7 +104,7 @@ test "an outing comes back at its own price, and is billed at that" {
 test "what was called off, or cancelled for want of a tool, doesn't come back" {
   play(() => {
     cast = with_20_steres()
-    others = second_pair(cast)
+    others = cast.second_pair()
     ids = [cast.approved(6), others.approved(13)]
     cast.beni.client.send(Server.planning.call_off(cast.seen(ids[0]), "Bad back"))
     others.anna.set_tools([])
@@ -121,7 +120,7 @@ test "what was called off, or cancelled for want of a tool, doesn't come back" {
 test "an outing for today or earlier stays cancelled, and a day that had come still needs its report" {
   play(() => {
     cast = with_20_steres()
-    others = second_pair(cast)
+    others = cast.second_pair()
     ids = [
       cast.approved(1, shares: (4, 3)),
       others.approved(3, shares: (2, 2)),
@@ -136,7 +135,7 @@ test "an outing for today or earlier stays cancelled, and a day that had come st
     ]
     expect ids.map(id => cast.stage(id)) == [:cancelled, :cancelled, :approved]
     expect cast.forester.send(Server.outings.list()).map(it => it.unreported.size) == [1, 0, 0]
-    expect supply(cast) == (20, 11)
+    expect cast.supply() == (20, 11)
   })
 }
 
@@ -225,10 +224,6 @@ test "the forester is told if there was nothing to bring back" with test_tabs {
 
 // ## What has changed while the plot was closed
 
-fn on_another_plot(cast: Cast) -> Cast {
-  Cast { ..cast, plot_id: cast.forester.send(Server.plots.add(beeches())) }
-}
-
 test "an outing that can no longer be worked stays cancelled, and nobody is mailed" {
   (mishap, why) = each(
     (Mishap.tool_sold, "The pair lacks: trailer."),
@@ -252,7 +247,7 @@ test "an outing that can no longer be worked stays cancelled, and nobody is mail
 test "only the moment of reopening counts, and only for the latest closing of that plot" {
   play(() => {
     cast = Cast()
-    elsewhere = on_another_plot(cast)
+    elsewhere = cast.second_plot()
     ids = [cast.approved(6), elsewhere.approved(7)]
     cast.close()
     elsewhere.close()
@@ -281,7 +276,7 @@ test "an outing that's called off after it came back isn't brought back again" {
 test "a day that's been booked elsewhere stops an agreement or an approval, but not a proposal" {
   play(() => {
     cast = Cast()
-    elsewhere = on_another_plot(Cast { ..cast, beni: second_pair(cast).beni })
+    elsewhere = Cast { ..cast, beni: cast.second_pair().beni }.second_plot()
     _ = [cast.approved(6), cast.agreed(7), cast.proposed(8)]
     cast.close()
     booked = [elsewhere.agreed(6), elsewhere.agreed(7), elsewhere.agreed(8)]
@@ -294,13 +289,13 @@ test "a day that's been booked elsewhere stops an agreement or an approval, but 
 test "the pair's proposal for that day elsewhere stops a proposal, but not an approval" {
   play(() => {
     cast = Cast()
-    elsewhere = on_another_plot(cast)
+    elsewhere = cast.second_plot()
     _ = [cast.approved(6), cast.proposed(7)]
     cast.close()
     rivals = [elsewhere.proposed(6), elsewhere.propose(cast.beni, cast.anna, 7)]
     expect told(cast.reopen())
       == [(6, "Back: Approved"), (7, "The two have another outing planned for that day.")]
-    expect cast.beni.client.send(Server.planning.accept(cast.seen(rivals[0]))) fails e
+    expect cast.accept(cast.beni, rivals[0]) fails e
       and e.message == "anna already has an outing that day."
   })
 }
@@ -326,14 +321,14 @@ test "if the wood has run short, approvals get it first, then the earliest day t
       (20, "Back: Approved"),
       (21, "Back: Proposed"),
     ]
-    expect supply(cast) == (9, 0) and shortfalls(cast).is_empty()
+    expect cast.supply() == (9, 0) and cast.shortfalls().is_empty()
   })
 }
 
 test "nobody gets an eleventh unanswered proposal back" {
   play(() => {
     cast = Cast()
-    elsewhere = on_another_plot(cast)
+    elsewhere = cast.second_plot()
     _ = [cast.proposed(7), cast.proposed(6), cast.propose(cast.beni, cast.anna, 8)]
     cast.close()
     for day in 11..=19 { _ = elsewhere.proposed(day) }
@@ -349,9 +344,7 @@ test "neither a full history nor the day's 40 proposals keep a proposal from com
   play(() => {
     cast = Cast()
     id = cast.proposed(6)
-    for i in 0..39 {
-      cast.anna.client.send(Server.planning.suggest(cast.seen(id), offer(7 + i % 2), at_price()))
-    }
+    for i in 0..39 { cast.suggest(cast.anna, id, 7 + i % 2) }
 
     for _ in 0..260 { cast.anna.client.send(Server.contact.write(id, "Well?")) }
     cast.close()
@@ -365,7 +358,7 @@ test "when two foresters reopen a plot as its day is booked elsewhere, that day 
     cast = Cast()
     (id, deputy) = (cast.approved(6), invited("deputy", :forester).0)
     cast.close()
-    rival = on_another_plot(cast).proposed(6)
+    rival = cast.second_plot().proposed(6)
     reopening = Server.plots.set_closed(cast.plot_id, false, cast.seen_switches())
     racing = [
       cast.forester.new_call(reopening),

@@ -1,7 +1,7 @@
 import calls { Edit }
 import test_tabs { css }
 import server/scenarios { TestClient, becomes_true }
-import ./fixtures/cast { Cast, at_price, offer }
+import ./fixtures/cast { Cast }
 import ./main { play }
 import ./outings
 import ./planning
@@ -25,7 +25,7 @@ test "a partner sees a phone number only while an outing is agreed" with test_ta
     id = cast.proposed(6)
     expect phones_shown(cast.anna.client, id).is_empty()
     expect phones_shown(cast.forester, id) == ["0171 3920042"]
-    cast.beni.client.send(Server.planning.accept(cast.seen(id)))
+    cast.accept(cast.beni, id)
     expect phones_shown(cast.anna.client, id) == ["0171 3920042"]
     cast.beni.client.send(Server.planning.call_off(cast.seen(id), "No time"))
     expect phones_shown(cast.anna.client, id).is_empty()
@@ -77,11 +77,9 @@ test "a full history takes no new day either, but the outing can still go ahead"
     cast = Cast()
     id = cast.proposed(1)
     for _ in 1..300 { cast.anna.client.send(Server.contact.write(id, "Well?")) }
-    expect cast.beni.client.send(
-      Server.planning.suggest(cast.seen(id), offer(7), at_price())
-    ) fails e and e.message.contains("no room")
-    cast.beni.client.send(Server.planning.accept(cast.seen(id)))
-    cast.forester.send(Server.planning.approve(cast.seen(id)))
+    expect cast.suggest(cast.beni, id, 7) fails e and e.message.contains("no room")
+    cast.accept(cast.beni, id)
+    cast.approve(id)
     cast.anna.client.send(Server.planning.report_back(cast.seen(id), cast.split((2, 0))))
     expect cast.anna.client.send(Server.outings.one(id)).history.size == 303
   })

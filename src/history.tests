@@ -87,9 +87,7 @@ test "of two proposals that both want the day's last place at once, one gets it"
   play(() => {
     cast = Cast()
     id = cast.proposed(1)
-    for i in 0..38 {
-      cast.anna.client.send(Server.planning.suggest(cast.seen(id), offer(2 + i % 2), at_price()))
-    }
+    for i in 0..38 { cast.suggest(cast.anna, id, 2 + i % 2) }
 
     racing = [
       cast.anna.client.new_call(

@@ -3,20 +3,14 @@ import tasks
 import server/scenarios { wait }
 import /share/kit { Kit }
 import ./fixtures/accounts { invited }
-import ./fixtures/cast { Cast, beeches, march }
+import ./fixtures/cast { Cast, march }
 import ./main { play }
 import ./people
 import ./planning
-import ./plots
-import ./rows/plot { PlotDetails }
 import ./rows/resident { Profile }
 import ./training
 
 with scenarios
-
-fn edit_plot(cast: Cast, details: PlotDetails) {
-  _ = cast.forester.send(Server.plots.update(cast.plot_id, Edit.of(beeches(), details)))
-}
 
 pub type Mishap =
   | tool_sold
@@ -32,8 +26,8 @@ pub fn cause(cast: Cast, mishap: Mishap) {
     :tool_sold => cast.anna.set_tools([])
     :training_revoked =>
       cast.forester.send(Server.training.refuse(cast.beni.certificate(:chainsaw), "Forged"))
-    :needs_raised => edit_plot(cast, PlotDetails { ..beeches(), needs: Kit { tools: [:winch] } })
-    :ends_sooner => edit_plot(cast, PlotDetails { ..beeches(), last_day: march(2) })
+    :needs_raised => cast.edit_plot(needs: Kit { tools: [:winch] })
+    :ends_sooner => cast.edit_plot(last_day: march(2))
     :closed => cast.close()
     :disabled => cast.forester.send(Server.people.set_disabled(cast.beni.id, true))
     :promoted => cast.forester.send(Server.people.set_role(cast.anna.id, :forester))
@@ -65,7 +59,7 @@ test "an outing stands while the pair still covers the plot, whoever brings what
     id = cast.approved(6)
     cast.beni.set_tools([:chainsaw, :trailer])
     cast.anna.set_profile(Profile { tools: [], is_looking: false })
-    edit_plot(cast, PlotDetails { ..beeches(), last_day: march(6) })
+    cast.edit_plot(last_day: march(6))
     expect cast.stage(id) is :approved
   })
 }

@@ -96,17 +96,11 @@ data Town { cast: Cast, deputy: Cast, zenzi: Neighbor, agreed: Text, proposed: T
 
 fn Town.new() -> Town {
   cast = Cast()
-  (deputy, zenzi) = (invited("deputy", :forester).0, cast.add("zenzi", [], []))
+  (deputy, zenzi) = (cast.second_forester(), cast.add("zenzi", [], []))
   _ = (joined("emil"), joined("franz"))
   cast.beni.client.send(Server.training.submit(:winch, "Kelheim, 2025"))
   zenzi.client.send(Server.training.submit(:chainsaw, "Kelheim, 2025"))
-  Town {
-    cast,
-    deputy: Cast { ..cast, forester: deputy },
-    zenzi,
-    agreed: cast.agreed(6),
-    proposed: cast.proposed(13),
-  }
+  Town { cast, deputy, zenzi, agreed: cast.agreed(6), proposed: cast.proposed(13) }
 }
 
 type Screen = desk | training | to_accept | to_approve
@@ -229,7 +223,7 @@ test "reporting a day that was moved doesn't stop one's own Accept" {
   play(() => {
     cast = Cast()
     id = cast.approved(1)
-    cast.anna.client.send(Server.planning.suggest(cast.seen(id), offer(3), at_price()))
+    cast.suggest(cast.anna, id, 3)
     tab = cast.beni.client.open_tab("/outings/{id}")
     for name in ["anna", "beni"] { tab.type("Ster taken by {name} on Mon, Mar 1", "0") }
     tab.click("Both are back from Mon, Mar 1")

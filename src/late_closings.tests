@@ -2,15 +2,11 @@
 import test_server
 import test_tabs { BrowserTab, css }
 import server/scenarios { checkpoint, wait }
-import ./fixtures/accounts { invited }
 import ./fixtures/cast { Cast }
 import ./main { play }
 import ./plots
 
 with scenarios, test_tabs
-
-// The same forest, for a second forester.
-fn deputy_of(cast: Cast) -> Cast { Cast { ..cast, forester: invited("deputy", :forester).0 } }
 
 fn is_closed(cast: Cast) -> Bool { cast.forester.send(Server.plots.one(cast.plot_id)).is_closed }
 
@@ -39,7 +35,7 @@ fn is_refused(office: BrowserTab) -> Bool {
 test "a late reopening doesn't undo a newer closing, until it's pressed again" {
   play(() => {
     cast = Cast()
-    (deputy, id) = (deputy_of(cast), cast.approved(6))
+    (deputy, id) = (cast.second_forester(), cast.approved(6))
     cast.close()
     office = cast.forester.open_tab("/plots/{cast.plot_id}")
     mailed = held_up(
@@ -62,7 +58,7 @@ test "a late closing doesn't undo a newer reopening, and isn't refused for anyth
   meanwhile = each("closed and reopened", "edited", "closed")
   play(() => {
     cast = Cast()
-    (deputy, id) = (deputy_of(cast), cast.approved(6))
+    (deputy, id) = (cast.second_forester(), cast.approved(6))
     office = cast.forester.open_tab("/plots/{cast.plot_id}")
     mailed = held_up(
       office,
@@ -116,7 +112,7 @@ test "wherever a decision is overtaken, it's refused just if it would undo what 
   deeds = [each(Deed.all), each(Deed.all), each(Deed.all)]
   play(() => {
     cast = Cast()
-    (deputy, id) = (deputy_of(cast), cast.approved(6))
+    (deputy, id) = (cast.second_forester(), cast.approved(6))
     if was_closed { cast.close() }
     office = cast.forester.open_tab("/plots/{cast.plot_id}")
     var switches = 0
@@ -154,7 +150,7 @@ test "on a screen that keeps up, one change shows in the button, and more can ha
   (own_presses, switches) = (each(0..=2), each(0..=3))
   play(() => {
     cast = Cast()
-    (deputy, office) = (deputy_of(cast), cast.forester.open_tab("/plots/{cast.plot_id}"))
+    (deputy, office) = (cast.second_forester(), cast.forester.open_tab("/plots/{cast.plot_id}"))
     for number in 0..own_presses {
       press(office)
       if number == 1 { office.click("Done") }

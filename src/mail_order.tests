@@ -4,7 +4,6 @@ import ./fixtures/cast { Cast, at_price, offer }
 import ./main { play }
 import ./outings
 import ./planning
-import ./stock { second_pair }
 
 with scenarios
 
@@ -42,10 +41,10 @@ fn Relay.accepted(self, name: Str) -> List<Accepted> {
 test "a slow approval isn't overtaken by its cancellation, and holds up no other pair's mail" {
   play(() => {
     cast = Cast()
-    (others, id) = (second_pair(cast), cast.agreed(6))
+    (others, id) = (cast.second_pair(), cast.agreed(6))
     var relay = Relay()
     began = now()
-    relay.slowly(() => cast.forester.send(Server.planning.approve(cast.seen(id))))
+    relay.slowly(() => cast.approve(id))
     wait(6s)
     cast.forester.send(Server.planning.call_off(cast.seen(id), "Storm"))
     wait(1s)
@@ -147,7 +146,7 @@ test "however much mail is waiting for a slow or a full mailbox, others get thei
   is_full = each(false, true)
   play(() => {
     cast = Cast()
-    (others, id) = (second_pair(cast), cast.approved(1))
+    (others, id) = (cast.second_pair(), cast.approved(1))
     var relay = Relay()
     if is_full {
       set_peer_behavior("smtp", Behavior { response: :status(452), path: "beni@example.com" })

@@ -23,11 +23,11 @@ test "each step is mailed to those who didn't take it, and the forester hears of
     id = cast.proposed(6)
     expect mail_to("beni", since)
       == ["This outing has been proposed, and is waiting for an answer."]
-    cast.beni.client.send(Server.planning.accept(cast.seen(id)))
+    cast.accept(cast.beni, id)
     expect mail_to("forester", since) == [agreed] and mail_to("anna", since) == [agreed]
 
     later = checkpoint()
-    cast.forester.send(Server.planning.approve(cast.seen(id)))
+    cast.approve(id)
     wait(30s)
     cast.anna.set_tools([])
     expect mail_to(each("anna", "beni"), later) == ["The forester has approved this outing.", off]
@@ -56,7 +56,7 @@ test "when an approved outing is moved, the partner is told that its old day is 
     id = cast.approved(6)
     wait(30s)
     since = checkpoint()
-    cast.anna.client.send(Server.planning.suggest(cast.seen(id), offer(13), at_price()))
+    cast.suggest(cast.anna, id, 13)
     expect mail_to("beni", since) == ["The plan for Sat, Mar 6 is off. Please don't set out."]
     expect since.outgoing_calls("MAIL beni@example.com")[0].body.contains("Buchenhang, Sat, Mar 13")
   })
@@ -68,9 +68,9 @@ test "the mails about a proposal, an agreement and an approval give the shares a
     id = cast.proposed(6, shares: (4, 3))
     cast.edit_plot(price: 35)
     wait(30s)
-    cast.beni.client.send(Server.planning.accept(cast.seen(id)))
+    cast.accept(cast.beni, id)
     wait(30s)
-    cast.forester.send(Server.planning.approve(cast.seen(id)))
+    cast.approve(id)
     wait(30s)
     expect since.outgoing_calls("MAIL ").map(it => Text(it.body.lines()[4]))
       == List.filled(5, Text("4 Ster for anna and 3 Ster for beni, at €32.50 per Ster"))
@@ -83,9 +83,7 @@ test "when other shares undo an approval, the partner is told not to set out" {
     id = cast.approved(6)
     wait(30s)
     since = checkpoint()
-    cast.anna.client.send(
-      Server.planning.suggest(cast.seen(id), offer(6, shares: (2, 2)), at_price())
-    )
+    cast.suggest(cast.anna, id, 6, shares: (2, 2))
     expect mail_to("beni", since) == ["The plan for Sat, Mar 6 is off. Please don't set out."]
   })
 }
@@ -107,7 +105,7 @@ test "a mail that was held up doesn't tell a former forester of a pair's later p
     set_peer("smtp", :down)
     id = cast.agreed(6)
     cast.forester.send(Server.people.set_role(deputy_id, :resident))
-    cast.anna.client.send(Server.planning.suggest(cast.seen(id), offer(13), at_price()))
+    cast.suggest(cast.anna, id, 13)
     since = checkpoint()
     set_peer("smtp", :ok)
     wait(15m)
@@ -222,9 +220,9 @@ fn subjects_to(name: Str, since: Checkpoint) -> List<Text> {
 fn approved_slowly(cast: Cast, day: Int) -> Text {
   id = cast.proposed(day, shares: (4, 3))
   wait(30s)
-  cast.beni.client.send(Server.planning.accept(cast.seen(id)))
+  cast.accept(cast.beni, id)
   wait(30s)
-  cast.forester.send(Server.planning.approve(cast.seen(id)))
+  cast.approve(id)
   wait(30s)
   id
 }
@@ -240,7 +238,7 @@ test "the subjects follow an outing through a closing, a reopening and another d
     wait(30s)
     _ = cast.reopen()
     wait(30s)
-    cast.anna.client.send(Server.planning.suggest(cast.seen(id), offer(13), at_price()))
+    cast.suggest(cast.anna, id, 13)
     expect subjects_to("beni", since) == [
       "Outing on Sat, Mar 6: Proposed",
       "Outing on Sat, Mar 6: Approved",

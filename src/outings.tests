@@ -119,7 +119,7 @@ test "the outing and the desk show each day's own shares and price" with test_ta
     cast.beni.client.send(
       Server.planning.suggest(cast.seen(id), offer(3, shares: (4, 0)), at_price(price: 35.10))
     )
-    cast.anna.client.send(Server.planning.accept(cast.seen(id)))
+    cast.accept(cast.anna, id)
     cast.edit_plot(price: 40)
     deals: List<Text> = [
       "2 Ster for anna and 1 Ster for beni, at €32.50 per Ster",

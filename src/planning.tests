@@ -6,7 +6,6 @@ import ./fixtures/accounts { id_of }
 import ./fixtures/cast { Cast, at_price, beeches, march, offer }
 import ./main { play }
 import ./plots
-import ./stock { supply }
 
 with scenarios
 
@@ -62,20 +61,18 @@ test "suggesting another day can't make an eleventh unanswered proposal" {
     (asked, agreed) = (cast.propose(cast.beni, cast.anna, 20), cast.agreed(21))
     own = List.filled_by(10, i => cast.proposed(i + 1))
     for id in [copy asked, copy agreed] {
-      expect cast.anna.client.send(
-        Server.planning.suggest(cast.seen(id), offer(25), at_price())
-      ) fails e and e.message.starts_with("You have 10 proposals waiting")
+      expect cast.suggest(cast.anna, id, 25) fails e
+        and e.message.starts_with("You have 10 proposals waiting")
     }
 
     // Moving one of the ten leaves ten.
-    cast.anna.client.send(Server.planning.suggest(cast.seen(own[9]), offer(25), at_price()))
+    cast.suggest(cast.anna, own[9], 25)
 
     // One that has expired makes room for another, and counts again if it's given a new day.
     wait(24h)
-    cast.anna.client.send(Server.planning.suggest(cast.seen(asked), offer(26), at_price()))
-    expect cast.anna.client.send(
-      Server.planning.suggest(cast.seen(own[0]), offer(27), at_price())
-    ) fails e and e.message.starts_with("You have 10 proposals waiting")
+    cast.suggest(cast.anna, asked, 26)
+    expect cast.suggest(cast.anna, own[0], 27) fails e
+      and e.message.starts_with("You have 10 proposals waiting")
   })
 }
 
@@ -154,11 +151,11 @@ test "a new day needs a new agreement and a new approval, and old screens can't 
     as_agreed = cast.seen(id)
     cast.forester.send(Server.planning.approve(as_agreed))
 
-    cast.anna.client.send(Server.planning.suggest(cast.seen(id), offer(13), at_price()))
+    cast.suggest(cast.anna, id, 13)
     expect cast.stage(id) is :proposed
     expect cast.beni.client.send(Server.planning.accept(as_proposed)) fails e
       and e.code == "changed_elsewhere"
-    cast.beni.client.send(Server.planning.accept(cast.seen(id)))
+    cast.accept(cast.beni, id)
     expect cast.forester.send(Server.planning.approve(as_agreed)) fails e
       and e.code == "changed_elsewhere"
   })
@@ -169,10 +166,8 @@ test "nothing is accepted or approved after midnight in Bavaria, or reported bef
     cast = Cast()
     (proposed, agreed, approved) = (cast.proposed(1), cast.agreed(2), cast.approved(4))
     wait(38h + 30m)  // It's March 3 in Bavaria, but still March 2 in UTC.
-    expect cast.beni.client.send(Server.planning.accept(cast.seen(proposed))) fails e
-      and e.message == "That day has already passed."
-    expect cast.forester.send(Server.planning.approve(cast.seen(agreed))) fails e
-      and e.message == "That day has already passed."
+    expect cast.accept(cast.beni, proposed) fails e and e.message == "That day has already passed."
+    expect cast.approve(agreed) fails e and e.message == "That day has already passed."
     expect cast.anna.client.send(
       Server.planning.report_back(cast.seen(approved), cast.split((1, 0)))
     ) fails e and e.kind is :forbidden
@@ -288,7 +283,7 @@ test "a proposal takes the price that was shown, and is only accepted as it was 
     ) fails e and e.message == "The price has changed to €35.00 per Ster."
 
     beni.send(Server.planning.suggest(cast.seen(id), offer(7, shares: (3, 4)), at_price(price: 35)))
-    expect supply(cast) == (10, 10)
+    expect cast.supply() == (10, 10)
     shown = cast.seen(id)
     expect shown.value.shares == Split(cast.beni.id, 3, cast.anna.id, 4) and shown.value.price == 35
     beni.send(Server.planning.suggest(shown, offer(7, shares: (5, 5)), at_price(price: 35)))
@@ -329,9 +324,8 @@ test "other shares for the same day start over, and count as a proposal" with te
     expect tab.is_visible("Waiting for anna to answer.")
 
     for day in 11..=20 { _ = cast.proposed(day) }
-    expect cast.anna.client.send(
-      Server.planning.suggest(cast.seen(id), offer(6), at_price())
-    ) fails e and e.message.starts_with("You have 10 proposals waiting")
+    expect cast.suggest(cast.anna, id, 6) fails e
+      and e.message.starts_with("You have 10 proposals waiting")
   })
 }
 
@@ -339,13 +333,10 @@ test "other shares only need another day once an approved day has come" {
   play(() => {
     cast = Cast()
     id = cast.agreed(1, shares: (4, 2))
-    cast.anna.client.send(
-      Server.planning.suggest(cast.seen(id), offer(1, shares: (4, 3)), at_price())
-    )
-    cast.beni.client.send(Server.planning.accept(cast.seen(id)))
-    cast.forester.send(Server.planning.approve(cast.seen(id)))
-    expect cast.anna.client.send(
-      Server.planning.suggest(cast.seen(id), offer(1, shares: (5, 3)), at_price())
-    ) fails e and e.message == "That day has come, so other shares need another day too."
+    cast.suggest(cast.anna, id, 1, shares: (4, 3))
+    cast.accept(cast.beni, id)
+    cast.approve(id)
+    expect cast.suggest(cast.anna, id, 1, shares: (5, 3)) fails e
+      and e.message == "That day has come, so other shares need another day too."
   })
 }

@@ -112,7 +112,7 @@ test "a plot shows what's left after each haul, and its own outings that are sti
   play(() => {
     cast = Cast()
     (first, second, _) = (cast.approved(1), cast.approved(2), cast.agreed(9))
-    _ = Cast { ..cast, plot_id: cast.forester.send(Server.plots.add(beeches())) }.agreed(8)
+    _ = cast.second_plot().agreed(8)
     scenarios.wait(24h)
     cast.anna.client.send(Server.planning.report_back(cast.seen(first), cast.split((3, 0))))
     cast.beni.client.send(

@@ -4,14 +4,12 @@ import test_tabs { BrowserTab, css }
 import server/scenarios { TestClient, becomes_true, checkpoint, kill, start, wait }
 import ./contact
 import ./fixtures/accounts { invited, signed_in }
-import ./fixtures/cast { Cast, at_price, march, offer }
+import ./fixtures/cast { Cast, march }
 import ./main { play }
 import ./notices { mail_to }
 import ./outings
 import ./people
 import ./planning
-import ./plots
-import ./stock { second_pair, shortfalls, supply }
 
 with scenarios
 
@@ -24,28 +22,16 @@ test "a pair that's out today stays on the desk if the plot closes or the outing
   play(() => {
     cast = Cast()
     id = cast.approved(1)
-    if is_moved {
-      cast.anna.client.send(Server.planning.suggest(cast.seen(id), offer(3), at_price()))
-    } else {
-      cast.close()
-    }
+    if is_moved { cast.suggest(cast.anna, id, 3) } else { cast.close() }
 
     expect counts(cast.forester.open_tab("/")) == ["1", "0"]
   })
 }
 
-fn steres_left(cast: Cast) -> Int {
-  cast.forester.send(Server.plots.one(cast.plot_id)).steres_left
-}
-
-fn move(cast: Cast, id: Str, day: Int) {
-  cast.anna.client.send(Server.planning.suggest(cast.seen(id), offer(day), at_price()))
-}
-
 fn move_and_approve(cast: Cast, id: Str, day: Int) {
-  move(cast, id, day)
-  cast.beni.client.send(Server.planning.accept(cast.seen(id)))
-  cast.forester.send(Server.planning.approve(cast.seen(id)))
+  cast.suggest(cast.anna, id, day)
+  cast.accept(cast.beni, id)
+  cast.approve(id)
 }
 
 // Each card under a heading, as its day and its badges.
@@ -84,11 +70,11 @@ test "a day that ends with the plot's closing is on the desk until it's reported
       and e.kind is :not_found
     cast.beni.client.send(Server.reports.report_voided_day(id, 0, cast.split((3, 0))))
     later.reload()
-    expect counts(later) == ["0", "0"] and steres_left(cast) == 7
+    expect counts(later) == ["0", "0"] and cast.supply().0 == 7
     expect cast.anna.client.send(
       Server.reports.report_voided_day(id, 0, cast.split((2, 0)))
     ) fails e and e.message == "That day has already been reported."
-    expect steres_left(cast) == 7 and cast.stage(id) is :cancelled
+    expect cast.supply().0 == 7 and cast.stage(id) is :cancelled
   })
 }
 
@@ -107,7 +93,7 @@ test "a moved outing goes on separately, and each of its approved days needs its
     office.reload()
     expect counts(office) == ["1", "0"] and cast.stage(id) is :under_way
     cast.anna.client.send(Server.planning.report_back(cast.seen(id), cast.split((4, 0))))
-    expect cast.stage(id) is :done and steres_left(cast) == 4
+    expect cast.stage(id) is :done and cast.supply().0 == 4
   })
 }
 
@@ -150,7 +136,7 @@ test "an unreported day books nothing, and shares phone numbers until it's repor
     cast.forester.send(Server.reports.report_voided_day(id, 0, cast.split((0, 0))))
     office.reload()
     expect office.texts(css(".outing .muted")) == ["Monday · cilli and beni"]
-    expect cast.stage(second) is :under_way and steres_left(cast) == 10
+    expect cast.stage(second) is :under_way and cast.supply().0 == 10
     expect cast.beni.client.send(Server.outings.one(id)).pair[0].phone == ""
   })
 }
@@ -161,7 +147,7 @@ test "a day that's approved twice needs two reports, and an old screen can't giv
     cast = Cast()
     id = cast.approved(1)
     first_approval = cast.seen(id)
-    move(cast, id, 3)
+    cast.suggest(cast.anna, id, 3)
     move_and_approve(cast, id, 1)
     expect cards_under(cast.forester.open_tab("/"), "In the forest today")
       == "1, Moved, Out today, 1, Out today"
@@ -169,7 +155,7 @@ test "a day that's approved twice needs two reports, and an old screen can't giv
     expect cast.beni.client.send(
       Server.planning.report_back(first_approval, cast.split((3, 0)))
     ) fails e and e.code == "changed_elsewhere"
-    expect cast.stage(id) is :under_way and steres_left(cast) == 7
+    expect cast.stage(id) is :under_way and cast.supply().0 == 7
   })
 }
 
@@ -191,13 +177,13 @@ test "of three reports for one day at once, one takes its wood off the plot" {
   play(() => {
     cast = Cast()
     id = cast.approved(1)
-    move(cast, id, 3)
+    cast.suggest(cast.anna, id, 3)
     racing = [cast.anna.client, cast.beni.client, cast.forester].map(
       client => client.new_call(Server.reports.report_voided_day(id, 0, cast.split((3, 0))))
     )
     simulate(only: [], () => {
       replies = tasks.map_index(3, i => racing[i].send())
-      expect replies.count(reply => reply.status() == 200) == 1 and steres_left(cast) == 7
+      expect replies.count(reply => reply.status() == 200) == 1 and cast.supply().0 == 7
     })
   })
 }
@@ -223,7 +209,7 @@ test "each day is reported by its own form, once, even if the reply is lost" wit
     expect tab.texts(css(".report button")) == ["Both are back from Mon, Mar 1", "Both are back"]
     expect tab.texts(css(".history p"))[9..]
       == ["beni reported both back from Tue, Mar 2, with 1 Ster for anna and 2 Ster for beni."]
-    expect steres_left(cast) == 7
+    expect cast.supply().0 == 7
   })
 }
 
@@ -246,7 +232,7 @@ test "after a reload, what was typed for each day is back in that day's form" wi
 // Has Anna and Beni's approved March 1 wait for its report, as a voided day or as its outing's own.
 fn due_outing(cast: Cast, is_voided: Bool) -> Text {
   id = cast.approved(1, shares: (4, 2))
-  if is_voided { move(cast, id, 3) }
+  if is_voided { cast.suggest(cast.anna, id, 3) }
   id
 }
 
@@ -271,7 +257,7 @@ test "a report has a figure for each of the two, whatever their shares, and for 
     }
 
     report(cast, cast.anna.client, id, cast.split((999, 999)))
-    expect steres_left(cast) == 0
+    expect cast.supply().0 == 0
   })
 }
 
@@ -301,7 +287,7 @@ test "what's typed for someone stays theirs when the other becomes the proposer"
     id = due_outing(cast, true)
     tab = cast.anna.client.open_tab("/outings/{id}")
     tab.type("Ster taken by anna on Mon, Mar 1", "5")
-    cast.beni.client.send(Server.planning.suggest(cast.seen(id), offer(4), at_price()))
+    cast.suggest(cast.beni, id, 4)
     expect becomes_true(15s, () => tab.is_visible("Accept"))
     tab.type("Ster taken by beni on Mon, Mar 1", "1")
     tab.click("Both are back from Mon, Mar 1")
@@ -316,14 +302,14 @@ test "a slip leaves the plot short, until the forester corrects it" with test_ta
   is_voided = each(false, true)
   play(() => {
     cast = Cast()
-    (id, later) = (due_outing(cast, is_voided), second_pair(cast).agreed(13, shares: (2, 2)))
+    (id, later) = (due_outing(cast, is_voided), cast.second_pair().agreed(13, shares: (2, 2)))
     wait(30s)
     since = checkpoint()
     report(cast, cast.anna.client, id, cast.split((40, 2)))
     expect mail_to("beni", since) == ["The wood that you took has been reported."]
-    expect supply(cast) == (0, 0) and cast.forester.open_tab("/").is_visible("Short by 4 Ster")
+    expect cast.supply() == (0, 0) and cast.forester.open_tab("/").is_visible("Short by 4 Ster")
     expect cast.stage(later) is :agreed
-    expect cast.forester.send(Server.planning.approve(cast.seen(later))) fails e
+    expect cast.approve(later) fails e
       and e.message == "The plot is short of wood, so nothing on it can be agreed or approved."
 
     (as_reported, stage, correcting) = (cast.seen_report(id), cast.stage(id), checkpoint())
@@ -352,8 +338,8 @@ test "a slip leaves the plot short, until the forester corrects it" with test_ta
     expect correcting.outgoing_calls("MAIL ")[0].body.contains(
       "\n4 Ster for anna and 2 Ster for beni\n\nBefore: 40 Ster for anna and 2 Ster for beni\nReason: Typing slip\n"
     )
-    expect supply(cast) == (4, 0) and shortfalls(cast) == [] and cast.stage(id) == stage
-    cast.forester.send(Server.planning.approve(cast.seen(later)))
+    expect cast.supply() == (4, 0) and cast.shortfalls() == [] and cast.stage(id) == stage
+    cast.approve(later)
     expect cast.forester.send(
       Server.reports.correct(as_reported, cast.split((5, 2)), "Again")
     ) fails e and e.code == "changed_elsewhere"
@@ -373,7 +359,7 @@ test "a correction has to change something, and figures that were changed back a
     expect cast.forester.send(
       Server.reports.correct(as_reported, cast.split((1, 1)), "Late")
     ) fails e and e.code == "changed_elsewhere"
-    expect steres_left(cast) == 4
+    expect cast.supply().0 == 4
   })
 }
 
@@ -430,7 +416,7 @@ test "of two foresters who correct one report at once, one does" {
     simulate(only: [], () => {
       replies = tasks.map_index(2, i => racing[i].send())
       expect replies.count(reply => reply.contains("changed_elsewhere")) == 1
-      expect steres_left(cast) == if replies[0].status() == 200 { 4 } else { 3 }
+      expect cast.supply().0 == if replies[0].status() == 200 { 4 } else { 3 }
     })
   })
 }

@@ -11,15 +11,11 @@ import ./training
 
 with scenarios, test_tabs
 
-// Anna and Beni are approved for March 6, and Cilli and Dora for March 13.
-fn two_pairs() -> Cast {
+// Anna and Beni are approved for March 6, and Cilli and Dora for March 13. Dora has first aid too.
+fn with_two_outings() -> Cast {
   cast = Cast()
-  others = Cast {
-    ..cast,
-    anna: cast.add("cilli", [:trailer], []),
-    beni: cast.add("dora", [:chainsaw], [:chainsaw, :first_aid]),
-  }
-
+  others = cast.second_pair()
+  others.beni.get_verified(cast.forester, :first_aid)
   _ = (cast.approved(6), others.approved(13))
   cast
 }
@@ -38,7 +34,7 @@ test "a table finds what its rows say" {
     ("/people", "Winch", "td strong", []),
   )
   play(() => {
-    office = two_pairs().forester.open_tab("{address}")
+    office = with_two_outings().forester.open_tab("{address}")
     search(office, typed)
     expect office.texts(css(cells)) == found
   })
@@ -46,7 +42,7 @@ test "a table finds what its rows say" {
 
 // Has a row with each thing that a cell can say.
 fn with_every_kind_of_row() -> Cast {
-  cast = two_pairs()
+  cast = with_two_outings()
   emil = cast.add_newcomer("emil")
   emil.client.send(Server.training.submit(:winch, "Forstschule Goldberg"))
   cast.anna.client.send(Server.training.submit(:first_aid, "My uncle"))
