@@ -4,10 +4,10 @@ import test_tabs { BrowserTab, css }
 import server/scenarios { TestClient, becomes_true, checkpoint, kill, set_peer, start, wait }
 import ./account
 import ./calendar
-import ./fixtures/accounts { admit, admitted, invited, joined, shown_as, signed_in }
+import ./fixtures/accounts { admit, admitted, invited, shown_as, signed_in }
 import ./fixtures/cast { Cast, Neighbor }
+import ./fixtures/inboxes { after_earlier_mail, mail_to }
 import ./main { play }
-import ./notices { mail_to }
 import ./partners
 import ./people
 import ./plots
@@ -183,8 +183,7 @@ test "being made a forester is only mailed as an admission if it ends a wait" {
   play(() => {
     cast = Cast()
     cilli = cast.add_newcomer("cilli")
-    wait(30s)
-    since = checkpoint()
+    since = after_earlier_mail()
     for id in [copy cast.anna.id, copy cilli.id] {
       cast.forester.send(Server.people.set_role(id, :forester))
     }
@@ -242,28 +241,6 @@ test "the first screen says that someone is waiting, until they're admitted at t
     expect office.is_visible("Verify cilli's winch training")
     expect becomes_true(15s, () => tab.is_visible("Plots that you have a partner for"))
     expect not tab.screen().contains("waiting")
-  })
-}
-
-test "the desk marks a name that any other account has, whatever its case and spaces" {
-  (name, is_shared) = each(
-    ("ANNA", true),
-    (" anna\u{a0}", true),
-    ("the Forester", true),
-    ("JÖRG", true),
-    ("Dora", true),
-    ("Cilli", false),
-    ("an na", true),
-  )
-  play(() => {
-    cast = Cast()
-    cast.forester.send(Server.people.invite("Jörg", "joerg@example.com", :resident))
-    cast.forester.send(Server.people.set_disabled(cast.anna.id, true))
-    (_, cilli) = (joined("dora"), joined("cilli"))
-    _ = cilli.send(Server.account.rename(Edit.of("cilli", name)))
-    expect cast.forester.send(Server.admission.waiting())
-        .map(it => (copy it.email, it.is_name_shared))
-      == [("dora@example.com", name == "Dora"), ("cilli@example.com", is_shared)]
   })
 }
 

@@ -5,9 +5,9 @@ import ./book
 import ./contact
 import ./fixtures/accounts { invited }
 import ./fixtures/cast { Cast, march }
-import ./lapses { Mishap, cause }
+import ./fixtures/inboxes { after_earlier_mail, mail_to, off }
+import ./fixtures/turns { Mishap, cause }
 import ./main { play }
-import ./notices { mail_to }
 import ./outings
 import ./planning
 import ./plots { Reopened }
@@ -37,12 +37,6 @@ const is_back = "The plot has reopened, and this outing is back."
 const back_approved: Text = "{is_back} The forester has approved this outing."
 const back_agreed: Text = "{is_back} Both have agreed. It's now up to the forester."
 const back_proposed: Text = "{is_back} This outing has been proposed, and is waiting for an answer."
-const off = "This outing is off. Please don't set out."
-
-fn after_earlier_mail() -> Checkpoint {
-  wait(30s)
-  checkpoint()
-}
 
 test "after a restart, each outing comes back as it stood, and goes on from there" {
   play(() => {

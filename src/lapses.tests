@@ -4,6 +4,7 @@ import server/scenarios { wait }
 import /share/kit { Kit }
 import ./fixtures/accounts { invited }
 import ./fixtures/cast { Cast, march }
+import ./fixtures/turns { Mishap, cause }
 import ./main { play }
 import ./people
 import ./planning
@@ -11,28 +12,6 @@ import ./rows/resident { Profile }
 import ./training
 
 with scenarios
-
-pub type Mishap =
-  | tool_sold
-  | training_revoked
-  | needs_raised
-  | ends_sooner
-  | closed
-  | disabled
-  | promoted
-
-pub fn cause(cast: Cast, mishap: Mishap) {
-  match mishap {
-    :tool_sold => cast.anna.set_tools([])
-    :training_revoked =>
-      cast.forester.send(Server.training.refuse(cast.beni.certificate(:chainsaw), "Forged"))
-    :needs_raised => cast.edit_plot(needs: Kit { tools: [:winch] })
-    :ends_sooner => cast.edit_plot(last_day: march(2))
-    :closed => cast.close()
-    :disabled => cast.forester.send(Server.people.set_disabled(cast.beni.id, true))
-    :promoted => cast.forester.send(Server.people.set_role(cast.anna.id, :forester))
-  }
-}
 
 test "coming outings are cancelled when they stop being workable, and past ones are left" {
   play(() => {

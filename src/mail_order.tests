@@ -1,6 +1,8 @@
 // The order in which a slow or failing relay accepts each person's mail.
 import server/scenarios { Behavior, Checkpoint, checkpoint, now, set_peer, set_peer_behavior, wait }
-import ./fixtures/cast { Cast, at_price, offer }
+import ./fixtures/cast { Cast }
+import ./fixtures/inboxes { after_earlier_mail }
+import ./fixtures/turns { Turn, take_turn }
 import ./main { play }
 import ./outings
 import ./planning
@@ -10,10 +12,7 @@ with scenarios
 // A scene only records when a mail reaches the relay, so this remembers when the relay was slow.
 data Relay { since: Checkpoint, slow_spells: List<(Int, Int)> = [] }
 
-fn Relay.new() -> Relay {
-  wait(30s)
-  Relay { since: checkpoint() }
-}
+fn Relay.new() -> Relay { Relay { since: after_earlier_mail() } }
 
 // The relay takes 20 seconds to accept each mail that reaches it during the step or a second after.
 fn Relay.slowly(edit self, step: fn()) {
@@ -58,23 +57,6 @@ test "a slow approval isn't overtaken by its cancellation, and holds up no other
   })
 }
 
-type Turn = approve | move | call_off | sell_tool | close | reopen | report | correct(steres: u8)
-
-// None of these is Beni's, so he's mailed about each.
-fn take_turn(cast: Cast, id: Str, turn: Turn) {
-  (seen, anna) = (cast.seen(id), cast.anna.client)
-  match turn {
-    :approve => cast.forester.send(Server.planning.approve(seen))
-    :move => anna.send(Server.planning.suggest(seen, offer(13), at_price()))
-    :call_off => anna.send(Server.planning.call_off(seen, "Rain"))
-    :sell_tool => cast.anna.set_tools([])
-    :close => cast.close()
-    :reopen => _ = cast.reopen()
-    :report => anna.send(Server.planning.report_back(seen, cast.split((40, 2))))
-    :correct(steres) => cast.correct(id, (Int(steres), 2))
-  }
-}
-
 data Standing { stage: Text, figures: Text? }
 
 fn standing(cast: Cast, id: Str) -> Standing {
@@ -93,8 +75,8 @@ type Mood = quick | slow | deferring
 test "whatever the relay does with each mail, someone's mail never goes back in time" {
   set_time_limit(3m)
   (day, turns): (Int, List<Turn>) = each(
-    (6, [:approve, :move, :call_off]),
-    (6, [:approve, :close, :reopen, :sell_tool]),
+    (6, [:approve, :move(13), :call_off(false)]),
+    (6, [:approve, :mishap(:closed), :reopen, :mishap(:tool_sold)]),
     (1, [:approve, :report, :correct(4)]),
     (1, [:approve, :report, :correct(4), :correct(5), :correct(6)]),
   )

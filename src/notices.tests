@@ -1,20 +1,14 @@
 import server/scenarios { Checkpoint, checkpoint, kill, set_peer, start, wait }
 import ./fixtures/accounts { id_of, invited }
-import ./fixtures/cast { Cast, at_price, offer }
+import ./fixtures/cast { Cast }
+import ./fixtures/inboxes { after_earlier_mail, mail_to, off, subjects_to }
+import ./fixtures/turns { Turn, take_turn }
 import ./main { play }
 import ./people
 import ./planning
 import ./roles { Role }
 
 with scenarios
-
-// The first line of each mail to them.
-pub fn mail_to(name: Str, since: Checkpoint) -> List<Text> {
-  wait(30s)
-  since.outgoing_calls("MAIL {name}@example.com").map(call => Text(call.body.lines()[0]))
-}
-
-const off = "This outing is off. Please don't set out."
 
 test "each step is mailed to those who didn't take it, and the forester hears of agreements" {
   play(() => {
@@ -54,8 +48,7 @@ test "when an approved outing is moved, the partner is told that its old day is 
   play(() => {
     cast = Cast()
     id = cast.approved(6)
-    wait(30s)
-    since = checkpoint()
+    since = after_earlier_mail()
     cast.suggest(cast.anna, id, 13)
     expect mail_to("beni", since) == ["The plan for Sat, Mar 6 is off. Please don't set out."]
     expect since.outgoing_calls("MAIL beni@example.com")[0].body.contains("Buchenhang, Sat, Mar 13")
@@ -81,8 +74,7 @@ test "when other shares undo an approval, the partner is told not to set out" {
   play(() => {
     cast = Cast()
     id = cast.approved(6)
-    wait(30s)
-    since = checkpoint()
+    since = after_earlier_mail()
     cast.suggest(cast.anna, id, 6, shares: (2, 2))
     expect mail_to("beni", since) == ["The plan for Sat, Mar 6 is off. Please don't set out."]
   })
@@ -145,25 +137,6 @@ test "an outsider is mailed just if they could open the outing, at the step and 
   })
 }
 
-// What can happen to an outing without Beni's giving up a day himself.
-type Turn = move(day: Int) | accept | approve | call_off(is_by_forester: Bool) | sell_tool | close
-
-// The turn may be refused, which changes nothing.
-fn try_turn(cast: Cast, id: Str, turn: Turn) {
-  (seen, anna) = (cast.seen(id), cast.anna.client)
-  match turn {
-    :move(day) => _ = anna.post_call(Server.planning.suggest(seen, offer(day), at_price()))
-    :accept => _ = cast.beni.client.post_call(Server.planning.accept(seen))
-    :approve => _ = cast.forester.post_call(Server.planning.approve(seen))
-    :call_off(is_by_forester) => {
-      caller = if is_by_forester { cast.forester } else { anna }
-      _ = caller.post_call(Server.planning.call_off(seen, "Rain"))
-    }
-    :sell_tool => cast.anna.set_tools([])
-    :close => cast.close()
-  }
-}
-
 fn booked_day(cast: Cast, id: Str) -> Int? {
   terms = cast.seen(id).value
   if terms.status is :agreed | :approved { terms.day.day } else { none }
@@ -178,7 +151,14 @@ test "a partner is mailed that each agreed day they lose is off, and no other" {
   set_time_limit(2m)
   earlier: List<Turn> =
     each([], [:move(13)], [:move(13), :accept], [:move(13), :move(6), :accept, :approve])
-  last: Turn = each(:move(20), :accept, :call_off(false), :call_off(true), :sell_tool, :close)
+  last: Turn = each(
+    :move(20),
+    :accept,
+    :call_off(false),
+    :call_off(true),
+    :mishap(:tool_sold),
+    :mishap(:closed),
+  )
   is_held_up = each(false, true)
   play(() => {
     cast = Cast()
@@ -187,7 +167,10 @@ test "a partner is mailed that each agreed day they lose is off, and no other" {
     if is_held_up { set_peer("smtp", :down, optional: true) }
     var agreed_days = Set.of([6]), since = checkpoint()
     for turn in earlier + [last] {
-      try_turn(cast, id, turn)
+      take_turn(cast, id, turn) catch e {
+        expect turn is :accept and e.message == "That's already agreed."
+      }
+
       if booked_day(cast, id) is some(day) { agreed_days.add(day) }
     }
 
@@ -211,11 +194,6 @@ test "a partner is mailed that each agreed day they lose is off, and no other" {
 
 // ## Subjects
 
-fn subjects_to(name: Str, since: Checkpoint) -> List<Text> {
-  wait(30s)
-  since.outgoing_calls("MAIL {name}@example.com").map(call => call.header("subject"))
-}
-
 // Each mail has gone before the next step.
 fn approved_slowly(cast: Cast, day: Int) -> Text {
   id = cast.proposed(day, shares: (4, 3))
@@ -231,8 +209,7 @@ test "the subjects follow an outing through a closing, a reopening and another d
   play(() => {
     cast = Cast()
     cast.edit_plot(steres: 20)
-    wait(30s)
-    since = checkpoint()
+    since = after_earlier_mail()
     id = approved_slowly(cast, 6)
     cast.close()
     wait(30s)
@@ -253,8 +230,7 @@ test "the subjects follow today's outing through its report and a correction" {
   play(() => {
     cast = Cast()
     cast.edit_plot(steres: 20)
-    wait(30s)
-    since = checkpoint()
+    since = after_earlier_mail()
     id = approved_slowly(cast, 1)
     cast.anna.client.send(Server.planning.report_back(cast.seen(id), cast.split((4, 3))))
     wait(30s)

@@ -5,8 +5,8 @@ import server/scenarios { TestClient, becomes_true, checkpoint, kill, start, wai
 import ./contact
 import ./fixtures/accounts { invited, signed_in }
 import ./fixtures/cast { Cast, march }
+import ./fixtures/inboxes { after_earlier_mail, mail_to, off }
 import ./main { play }
-import ./notices { mail_to }
 import ./outings
 import ./people
 import ./planning
@@ -266,8 +266,7 @@ test "a report is mailed to each of the two who didn't make it" {
   play(() => {
     cast = Cast()
     (id, client) = (due_outing(cast, is_voided), signed_in(reporter))
-    wait(30s)
-    since = checkpoint()
+    since = after_earlier_mail()
     report(cast, client, id, cast.split((5, 1)))
     for name in ["anna", "beni", "forester"] {
       expect mail_to(name, since).size == if name == reporter or name == "forester" { 0 } else { 1 }
@@ -303,8 +302,7 @@ test "a slip leaves the plot short, until the forester corrects it" with test_ta
   play(() => {
     cast = Cast()
     (id, later) = (due_outing(cast, is_voided), cast.second_pair().agreed(13, shares: (2, 2)))
-    wait(30s)
-    since = checkpoint()
+    since = after_earlier_mail()
     report(cast, cast.anna.client, id, cast.split((40, 2)))
     expect mail_to("beni", since) == ["The wood that you took has been reported."]
     expect cast.supply() == (0, 0) and cast.forester.open_tab("/").is_visible("Short by 4 Ster")

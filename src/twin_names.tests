@@ -6,6 +6,7 @@ import server/scenarios
 import ./account
 import ./admission
 import ./fixtures/accounts { admitted, id_of, joined, signed_in }
+import ./fixtures/cast { Cast }
 import ./main { play }
 import ./people
 
@@ -36,6 +37,28 @@ test "a name that only differs by case, spaces or characters that don't show is 
     expect forester.open_tab("/").texts(css(".alert")).has("Another account has this name.")
       == is_marked
     expect twin.send(Server.account.me()).name == name
+  })
+}
+
+test "the desk marks a name that any other account has, whatever its case and spaces" {
+  (name, is_shared) = each(
+    ("ANNA", true),
+    (" anna\u{a0}", true),
+    ("the Forester", true),
+    ("JÖRG", true),
+    ("Dora", true),
+    ("Cilli", false),
+    ("an na", true),
+  )
+  play(() => {
+    cast = Cast()
+    cast.forester.send(Server.people.invite("Jörg", "joerg@example.com", :resident))
+    cast.forester.send(Server.people.set_disabled(cast.anna.id, true))
+    (_, cilli) = (joined("dora"), joined("cilli"))
+    _ = cilli.send(Server.account.rename(Edit.of("cilli", name)))
+    expect cast.forester.send(Server.admission.waiting())
+        .map(it => (copy it.email, it.is_name_shared))
+      == [("dora@example.com", name == "Dora"), ("cilli@example.com", is_shared)]
   })
 }
 
