@@ -2,6 +2,7 @@
 # Starts the built server on data that earlier builds saved. Each check says what its data has.
 import json
 import os
+import re
 import subprocess
 import tarfile
 import time
@@ -11,6 +12,7 @@ import uuid
 from pathlib import Path
 
 URL = os.environ["URL"]
+LOG = Path("server.log")
 
 
 class Client:
@@ -177,15 +179,56 @@ def before_reopening():
     assert [it["stage"] for it in anna.call("outings/list")] == ["cancelled"]
 
 
-for check in [before_admission, before_shares, before_shares_due, before_reopening]:
+# From the last build whose queued mail had one shape for all its kinds (672dd51), which was killed
+# while the relay hung. The outings are for days in 2099, apart from the one that was reported.
+def with_queued_mail():
+    expected = [
+        ("anna", "Back on. Outing on Sat, Mar 21: Approved"),
+        ("anna", "Outing on Fri, Jan 8: Report corrected"),
+        ("beni", "Outing on Sat, Mar 28: Proposed"),
+        ("beni", "The plan for Sat, Mar 7 is off. Outing on Sat, Mar 14: Proposed"),
+        ("beni", "Back on. Outing on Sat, Mar 21: Approved"),
+        ("beni", "Outing on Fri, Jan 8: Reported"),
+        ("beni", "Outing on Fri, Jan 8: Report corrected"),
+        ("cilli", "You've been admitted"),
+    ]
+    for _ in range(300):
+        printed = LOG.read_text()
+        if printed.count("https://app.example/") >= len(expected):  # Each mail ends with a link.
+            break
+        time.sleep(0.1)
+
+    mails = re.findall(r'to "(\w+)@example.com": "(.*)"', printed)
+    assert sorted(mails, key=lambda mail: mail[0]) == expected
+    assert printed.count('"4 Ster for anna and 3 Ster for beni"') == 1
+    for line in [
+        "4 Ster for anna and 2 Ster for beni",
+        "Before: 4 Ster for anna and 3 Ster for beni",
+        "Reason: Typing slip",
+    ]:
+        assert printed.count(f'"{line}"') == 2
+
+
+for check in [
+    before_admission,
+    before_shares,
+    before_shares_due,
+    before_reopening,
+    with_queued_mail,
+]:
     name = check.__name__
     with tarfile.open(Path(__file__).parent / f"old_data/{name}.tar.gz") as saved:
         saved.extractall(name)
 
-    server = subprocess.Popen([os.environ["PROGRAM"]], env={**os.environ, "DATA": name})
+    settings = {"DATA": name, "SMTP": "log", "SITE_URL": "https://app.example"}
+    with LOG.open("w") as log:
+        server = subprocess.Popen(
+            [os.environ["PROGRAM"]], env={**os.environ, **settings}, stderr=log
+        )
     try:
         wait_for_start()
         check()
     finally:
         server.terminate()
         server.wait()
+        print(LOG.read_text())
