@@ -1,6 +1,8 @@
 import test_tabs { open_tab }
 import server/scenarios { anonymous, checkpoint }
-import ./fixtures/accounts { join_by_form, joined, mailed_code, post_join, sign_in_by_form, signed_in }
+import ./fixtures/accounts {
+  join_by_form, joined, mailed_code, post_join, sign_in_by_form, signed_in,
+}
 import ./main { play }
 
 test "signing in takes the right password, which its owner can change" with scenarios, test_tabs {

@@ -5,8 +5,8 @@ import unicode
 import server/backend { Staff, Tx, User }
 import ./access
 import ./account { name_of }
-import ./notices
 import ./state { State }
+import ./welcomes
 
 // Admitting passes this back, so that nobody gets in under a name that the forester hasn't read.
 pub data Applicant { id: Text, name: Text }
@@ -73,5 +73,5 @@ pub fn end_wait(edit db: State, edit tx: Tx, id: Str) {
   if db.is_admitted(id) { return }
 
   db.waiting.remove(id)
-  notices.queue_welcome(edit tx, id)
+  welcomes.queue(edit tx, id)
 }

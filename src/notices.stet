@@ -1,12 +1,10 @@
-// The mail that tells people that an outing has moved on, or that they've been admitted.
+// The mail that tells people that an outing has moved on.
 import error
 import json { Json }
-import smtp
 import time { Date }
 import zone
 import server/backend { Tx }
 import server/jobs
-import server/mail
 import server/store
 import /share/stage { Stage }
 import /share/wood { Haul, Split, deal_text }
@@ -14,6 +12,7 @@ import ./access
 import ./account { name_of }
 import ./forest_time { day_of }
 import ./mail_settings { Mailer }
+import ./outbox { Letter }
 import ./rows/outing { Event, Outing }
 import ./state { State, database }
 
@@ -113,7 +112,7 @@ fn is_behind_a_report(job: jobs.Job<Notice>) -> Bool {
 
 fn send(notice: Notice) {
   // A server that has no mail settings logs that as it starts, and drops its notices.
-  (mailer, site_url) = (mail_settings.mailer(), mail_settings.site_url()) catch _ { return }
+  (mailer, site_url) = mail_settings.mailer_and_site_url() catch _ { return }
   recipient = database.members().get(notice.recipient_id) else return
   outing = database.state().outings.get(notice.outing_id) else panic("an outing is never removed")
   if not access.may_be_mailed(recipient, outing) { return }
@@ -124,20 +123,8 @@ fn send(notice: Notice) {
     wording(database.state(), outing, notice, Clock.now())
   }
 
-  deliver(mailer, recipient.name, subject, text, "{site_url}/outings/{notice.outing_id}")
-}
-
-fn deliver(mailer: Mailer, email: Str, subject: Str, text: Str, link: Href) {
-  address =
-    smtp.Address.parse_international(email) else fail jobs.give_up(error.other("bad address"))
-  message = smtp.Mail {
-    sender: smtp.Mailbox { name: "Firewood Work Partners", address: mailer.sender },
-    to: [smtp.Mailbox { name: "", address }],
-    subject,
-    text: "{text}\n\n{link}\n",
-  }
-
-  with mail.Transport = mailer.relay { jobs.require_sent(mail.try_send("", message)) }
+  link: Href = "{site_url}/outings/{notice.outing_id}"
+  outbox.send_with_link(mailer, recipient.name, Letter { subject, text }, link)
 }
 
 // Returns a subject and a text. The subject has nothing in it that anyone typed.
@@ -189,26 +176,4 @@ table news(stage: Stage) -> Str {
   :approved or :under_way              => "The forester has approved this outing."
   :declined or :rejected or :cancelled => "This outing is off. Please don't set out."
   :overdue or :done or :expired        => "This outing is in the past."
-}
-
-// ## Admissions
-
-// Each job is the id of someone who has been admitted.
-data Welcomes {}
-Welcomes is jobs.Queue { name = "welcomes" }
-
-pub fn queue_welcome(edit tx: Tx, id: Str) { Welcomes {}.add(edit tx, id, id) }
-
-// Sends those until the server stops.
-pub fn send_welcomes() {
-  Welcomes {}.run_calls(database, :one_peer, job => welcome(job.value))
-}
-
-fn welcome(id: Str) {
-  (mailer, site_url) = (mail_settings.mailer(), mail_settings.site_url()) catch _ { return }
-  recipient = database.members().get(id) else return
-  if recipient.disabled { return }
-
-  text = "The forester has admitted you to Firewood Work Partners."
-  deliver(mailer, recipient.name, "You've been admitted", text, "{site_url}/")
 }

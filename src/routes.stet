@@ -18,8 +18,8 @@ import ./reports
 import ./reset
 import ./state { database }
 import ./training
+import ./welcomes
 
-// To keep one user from filling the server, add `calls_per_tenant` (`stet doc OVERLOAD`).
 pub fn config() -> http.Config {
   http.Config {
     logged_params: ["id"],  // The log shows each mutation's id, so it mustn't be a secret.
@@ -46,7 +46,7 @@ pub fn add(edit router: backend.Router) {
   router.background(() => account_mail.send_codes(database))
   router.background(() => account_mail.send_links(database))
   router.background(() => notices.send_all())
-  router.background(() => notices.send_welcomes())
+  router.background(() => welcomes.send_all())
 }
 
 // Says who sent each request.
