@@ -130,8 +130,8 @@ fn lines_of_outing(db: State, id: Str) -> List<BookLine> {
   claim every it in result { it.amount == it.price * it.steres }
   claim every sum: Sum { result.sum(it => of_line(sum, it)) == of_id(db, sum, id) }
 
-  outing = db.outings.get(id) else panic("an outing is never removed")
-  plot = db.plots.get(outing.plot_id) else panic("a plot is never removed")
+  outing = db.outing(id)
+  plot = db.plot(outing.plot_id)
   days = reports.reported_days(db, id, outing)
   var lines = List<BookLine>()
   for done, reported in days {

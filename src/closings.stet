@@ -42,7 +42,7 @@ fn shelve(edit db: State, plot_id: Str, today: Date) {
       }
     }
 
-    outing = db.outings.get(id) else panic("an outing is never removed")
+    outing = db.outing(id)
     if outing.is_coming(today) { db.shelved.put(id, outing.status) }
   }
 }

@@ -111,7 +111,7 @@ fn cancel_unworkable(edit db: State, edit tx: Tx, ids: [Text]) {
     invariant only_due_days_voided(old db, db, today)
     invariant every i in 0..done { may_stand(db, ids[i], today) }
 
-    outing = db.outings.get(id) else panic("an outing is never removed")
+    outing = db.outing(id)
     if not outing.is_coming(today) or db.is_workable(outing) { continue }
 
     reasons.push((id, obstacles.why_unworkable(db, outing)))

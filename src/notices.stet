@@ -6,6 +6,7 @@ import zone
 import server/backend { Tx }
 import server/jobs
 import server/store
+import /share/pair { pair_names }
 import /share/stage { Stage }
 import /share/wood { Haul, Split, deal_text }
 import ./access
@@ -40,7 +41,7 @@ Notices is jobs.Queue {
 }
 
 pub fn queue(db: State, edit tx: Tx, outing_id: Str, event: Event, dropped_day: Date?) {
-  outing = db.outings.get(outing_id) else panic("an outing is saved before its history")
+  outing = db.outing(outing_id)
   (report, is_back) = (news_of_report(event), event is :brought_back(_))
   for recipient_id in recipients(tx, outing, event) {
     Notices {}.add(edit tx, recipient_id, Notice {
@@ -114,7 +115,7 @@ fn send(notice: Notice) {
   // A server that has no mail settings logs that as it starts, and drops its notices.
   (mailer, site_url) = mail_settings.mailer_and_site_url() catch _ { return }
   recipient = database.members().get(notice.recipient_id) else return
-  outing = database.state().outings.get(notice.outing_id) else panic("an outing is never removed")
+  outing = database.state().outing(notice.outing_id)
   if not access.may_be_mailed(recipient, outing) { return }
 
   (subject, text) = if notice.report is some(report) {
@@ -129,9 +130,9 @@ fn send(notice: Notice) {
 
 // Returns a subject and a text. The subject has nothing in it that anyone typed.
 fn wording(db: State, outing: Outing, notice: Notice, now: Moment) -> (Text, Text) {
-  plot = db.plots.get(outing.plot_id) else panic("a plot is never removed")
+  plot = db.plot(outing.plot_id)
   (stage, day) = (outing.stage(day_of(now)), day_text(outing.day))
-  pair = "{name_of(db, outing.proposer_id)} and {name_of(db, outing.partner_id)}"
+  pair = pair_names(name_of(db, outing.proposer_id), name_of(db, outing.partner_id))
   subject: Text = "Outing on {day}: {stage.label}"
   deal = deal_text(outing.shares, outing.price, id => name_of(db, id))
   text: Text = "{news(stage)}\n\n{plot.details.name}, {day}\n{pair}\n{deal}"
@@ -152,7 +153,7 @@ fn wording(db: State, outing: Outing, notice: Notice, now: Moment) -> (Text, Tex
 }
 
 fn report_wording(db: State, outing: Outing, report: ReportNews) -> (Text, Text) {
-  plot = db.plots.get(outing.plot_id) else panic("a plot is never removed")
+  plot = db.plot(outing.plot_id)
   day = day_text(report.day)
   figures: Text = "{plot.details.name}, {day}\n{report.taken.text(id => name_of(db, id))}"
   correction = report.correction

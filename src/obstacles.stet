@@ -24,7 +24,7 @@ pub fn find(db: State, id: Str, outing: Outing, today: Date) -> Text? {
 }
 
 pub fn why_unworkable(db: State, outing: Outing) -> Text {
-  plot = db.plots.get(outing.plot_id) else panic("a plot is never removed")
+  plot = db.plot(outing.plot_id)
   if plot.is_closed { return "The plot has been closed." }
   if not plot.is_open_on(outing.day) { return "That's after the plot's last day." }
 

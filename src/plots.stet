@@ -3,6 +3,7 @@ import calls { Edit, Seen }
 import time { Date }
 import server/backend { Now, Staff, Tx, User }
 import /share/kit { Item }
+import /share/pair { pair_names }
 import /share/stage { Stage }
 import ./access
 import ./account { name_of }
@@ -142,7 +143,7 @@ export mutation set_closed(
   shelved.sorted_by(it => it.outing.day).map(it => Reopened {
     id: it.id,
     day: it.outing.day,
-    pair: "{name_of(db, it.outing.proposer_id)} and {name_of(db, it.outing.partner_id)}",
+    pair: pair_names(name_of(db, it.outing.proposer_id), name_of(db, it.outing.partner_id)),
     stage: it.outing.stage(day_of(tx.now)),
     obstacle: it.obstacle,
   })

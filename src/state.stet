@@ -48,6 +48,14 @@ pub type State {
 
 pub State is store.Tables
 
+// These two are for an id that the server has saved or checked. One that a caller has sent goes
+// through access.stet, which refuses it if there's no such row.
+pub fn State.plot(self, id: Str) -> Plot { @plots.get(id) else panic("a plot is never removed") }
+
+pub fn State.outing(self, id: Str) -> Outing {
+  @outings.get(id) else panic("an outing is never removed")
+}
+
 // A resident has no row until something is saved about them.
 pub fn State.resident(self, id: Str) -> Resident {
   claim if @residents.row(id) is some(saved) {

@@ -13,7 +13,7 @@ pub data Stock { left: Int, held: Int }
 pub fn Stock.new(db: State, plot_id: Str, today: Date) -> Stock {
   claim result.left == left_on(db, plot_id) and result.held == held_on(db, plot_id, today)
 
-  plot = db.plots.get(plot_id) else panic("a plot is never removed")
+  plot = db.plot(plot_id)
   outings = db.outings.all_with_key(it => it.plot, plot_id).to_list()
   taken = outings.sum(it => taken_by(db, it.0, it.1))
   held = outings.sum(it => held_by(db, it.0, it.1, today))

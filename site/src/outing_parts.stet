@@ -1,6 +1,7 @@
 // The ways that an outing is drawn in a list.
 import locale
 import time { Date }
+import ../../share/pair { pair_names }
 import ../../share/stage { Stage }
 import ../../share/wood { Price, Split, deal_text }
 import ../../src/outings { ListedOuting, UnreportedDay }
@@ -9,7 +10,7 @@ pub fn day_text(day: Date) -> Text {
   "{locale.date(day, :short_weekday)}, {locale.date(day, :month_and_day)}"
 }
 
-pub fn pair_text(outing: ListedOuting) -> Text { "{outing.proposer} and {outing.partner}" }
+pub fn pair_text(outing: ListedOuting) -> Text { pair_names(outing.proposer, outing.partner) }
 
 pub fn name_in(outing: ListedOuting, id: Str) -> Text {
   if id == outing.terms.proposer_id { outing.proposer } else { outing.partner }
