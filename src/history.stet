@@ -5,7 +5,7 @@ import server/backend { Tx }
 import server/private_rows { Private }
 import ./forest_time { day_of }
 import ./notices
-import ./rows/outing { Entry, Event }
+import ./rows/outing { Entry, Event, Outing }
 import ./state { State }
 
 // An outing's screen shows its whole history, so that can't grow without end.
@@ -16,15 +16,25 @@ const max_entries = 300
 const max_daily_proposals = 40
 const max_daily_messages = 300
 
-// Adds an entry, and tells those whom it concerns. If the event ends the pair's plan for a day
-// that's still to come by starting over, pass the old one as `dropped_day`.
-pub fn record(
+// Adds an entry, and mails those whom it concerns.
+pub fn record(edit db: State, edit tx: Tx, outing_id: Str, event: Event) {
+  add_entry(edit db, edit tx, outing_id, event)
+  notices.queue(db, edit tx, outing_id, event, notices.news_of(event))
+}
+
+// The same for an offer that starts an outing over, whose mail depends on what it `replaced`.
+pub fn record_suggestion(
   edit db: State,
   edit tx: Tx,
   outing_id: Str,
-  event: Event,
-  dropped_day: Date? = none,
+  offer: Event,
+  replaced: Outing,
 ) {
+  add_entry(edit db, edit tx, outing_id, offer)
+  notices.queue(db, edit tx, outing_id, offer, notices.news_of_suggestion(replaced, day_of(tx.now)))
+}
+
+fn add_entry(edit db: State, edit tx: Tx, outing_id: Str, event: Event) {
   // Only these can be repeated, and nothing may keep an outing from being called off.
   if event is :offered(_, _, _) | :wrote(_) {
     if db.entries.count_under(outing_id) >= max_entries {
@@ -36,7 +46,6 @@ pub fn record(
 
   entry = Entry { at: tx.now, author_id: tx.user_id, event }
   db.entries.insert((outing_id, tx.new_id()), Private(outing_id, entry))
-  notices.queue(db, edit tx, outing_id, event, dropped_day)
 }
 
 fn count_as_sent(edit db: State, tx: Tx, event: Event) {

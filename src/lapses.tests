@@ -1,12 +1,10 @@
 import calls { Edit }
 import tasks
 import server/scenarios { wait }
-import /share/kit { Kit }
 import ./fixtures/accounts { invited }
 import ./fixtures/cast { Cast, march }
 import ./fixtures/turns { Mishap, cause }
 import ./main { play }
-import ./people
 import ./planning
 import ./rows/resident { Profile }
 import ./training

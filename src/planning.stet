@@ -103,9 +103,7 @@ export mutation suggest(
   check_clear(db, tx, id, moved)
   save_proposal(edit db, tx, id, moved)
   reports.keep_if_due(edit db, id, outing, day_of(tx.now), :moved)
-  was_planned = outing.status.is_booked and outing.is_coming(day_of(tx.now))
-  dropped_day: Date? = if was_planned { outing.day } else { none }
-  history.record(edit db, edit tx, id, :offered(offer.day, shares, price), dropped_day: dropped_day)
+  history.record_suggestion(edit db, edit tx, id, :offered(offer.day, shares, price), outing)
 }
 
 export mutation call_off(edit db: State, edit tx: Tx, seen: Seen<Terms>, reason: Reason) {

@@ -9,9 +9,9 @@ import ./access
 import ./account { name_of }
 import ./closings
 import ./forest_time { day_of }
-import ./history
 import ./lapses
 import ./matching { Worker }
+import ./notices
 import ./partners
 import ./rows/plot { Plot, PlotDetails }
 import ./state { State }
@@ -125,7 +125,7 @@ export mutation set_closed(
 ) -> List<Reopened>? {
   // Nobody undoes a closing or a reopening that they haven't seen.
   claim if succeeds and (old db).plots.row(id)?.switches != seen_switches.value {
-    identical(db, old db) and history.record never called
+    identical(db, old db) and notices.queue never called
   }
 
   claim if succeeds { db.plots.row(id)?.is_closed == is_closed }

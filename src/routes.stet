@@ -7,7 +7,7 @@ import ./admission
 import ./book
 import ./calendar
 import ./contact
-import ./notices
+import ./notice_sending
 import ./outings
 import ./partners
 import ./people
@@ -45,7 +45,7 @@ pub fn add(edit router: backend.Router) {
   backend.add_sign_out(edit router, database)
   router.background(() => account_mail.send_codes(database))
   router.background(() => account_mail.send_links(database))
-  router.background(() => notices.send_all())
+  router.background(() => notice_sending.send_all())
   router.background(() => welcomes.send_all())
 }
 

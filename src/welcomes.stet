@@ -12,7 +12,9 @@ Welcomes is jobs.Queue { name = "welcomes" }
 pub fn queue(edit tx: Tx, id: Str) { Welcomes {}.add(edit tx, id, id) }
 
 // Sends them until the server stops.
-pub fn send_all() { Welcomes {}.run_calls(database, :one_peer, job => send(job.value)) }
+pub fn send_all() {
+  Welcomes {}.run_calls(database, :one_peer, job => send(job.value))
+}
 
 fn send(id: Str) {
   // A server that has no mail settings logs that as it starts, and drops its welcomes.
