@@ -1,5 +1,7 @@
 // The order in which a slow or failing relay accepts each person's mail.
-import server/scenarios { Behavior, Checkpoint, checkpoint, now, set_peer, set_peer_behavior, wait }
+import server/scenarios {
+  Behavior, Checkpoint, kill, now, set_peer, set_peer_behavior, start, wait,
+}
 import ./fixtures/cast { Cast }
 import ./fixtures/inboxes { after_earlier_mail }
 import ./fixtures/turns { Turn, take_turn }
@@ -114,6 +116,34 @@ test "whatever the relay does with each mail, someone's mail never goes back in 
     }
 
     expect mails.size == turns.size and mails[mails.size - 1].describes(standing(cast, id))
+  })
+}
+
+test "a mail about a report keeps its turn in a backlog that's minutes old" {
+  set_time_limit(2m)
+  (is_restarted, is_first_deferred) = (each(false, true), each(false, true))
+  play(() => {
+    cast = Cast()
+    id = cast.agreed(1)
+    since = after_earlier_mail()
+    set_peer("smtp", if is_first_deferred { :status(452) } else { :slow(20s) })
+    take_turn(cast, id, :approve)
+    wait(2s)
+    set_peer("smtp", :slow(20s), optional: true)
+    take_turn(cast, id, :report)
+    for steres in 0..8 { take_turn(cast, id, :correct(steres)) }
+    if is_restarted { kill() }
+    wait(10m)
+    set_peer("smtp", :ok, optional: true)
+    if is_restarted { start([]) }
+    wait(2h)
+    figures = since.outgoing_calls("MAIL beni@example.com")
+      .filter(it => it.header("subject").contains("Report"))
+      .map(it => it.body.lines()[3].cut(' ').0.to_int() else never)
+
+    // The mail that the relay was working on at the kill is sent again.
+    repeated: List<Int> = if is_restarted and is_first_deferred { [40] } else { [] }
+    expect figures == repeated + [40, 0, 1, 2, 3, 4, 5, 6, 7]
   })
 }
 

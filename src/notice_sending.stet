@@ -1,6 +1,7 @@
 // Sends the queued mail about outings, in an order that never goes back in time.
 import error
 import server/jobs { Queue }
+import server/rules
 import server/store
 import ./access
 import ./forest_time { day_of }
@@ -18,17 +19,26 @@ pub fn send_all() {
   Notices {}.run_calls(database, :one_peer, job => send_in_turn(job), options: options)
 }
 
-// A mail that has failed is tried again after later ones. Most are worded afresh then, but one
-// about a report keeps its figures, so it must not be overtaken by a correction.
+// The queue can try a mail after later ones. Most are worded afresh then, but one about a report
+// keeps its figures, so it must not be overtaken by a correction.
 fn send_in_turn(job: jobs.Job<Notice>) {
   // With `jobs.again_in` this wouldn't count as stuck, and the next correction could pass it.
-  if job.value.news.is_about_a_report() and is_behind_a_report(job) {
-    fail error.other("an earlier mail about this outing's reports has to go first")
+  if job.value.news.is_about_a_report() and (is_out_of_turn(job) or is_behind_a_report(job)) {
+    fail error.other("an earlier mail has to go first")
   }
 
   send(job.value)
 }
 
+// Once a backlog is a minute or two old, the queue takes from both of its ends. It can't list the
+// jobs that this one would pass, so this asks whether there's any.
+fn is_out_of_turn(job: jobs.Job<Notice>) -> Bool {
+  owner = job.value.recipient_id
+  first = database.change(rules.no_caller(), (_, tx) => Notices {}.first_for(tx, owner))
+  first is some(it) and it.added_at < job.added_at
+}
+
+// An earlier mail about this outing's reports has failed, and is still to be tried again.
 fn is_behind_a_report(job: jobs.Job<Notice>) -> Bool {
   stuck = store.read_state(database.jobs(), all => all.stuck(Notices {}, most: Int.max_value()))
   stuck.any(it => {

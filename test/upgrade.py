@@ -199,7 +199,10 @@ def with_queued_mail():
         time.sleep(0.1)
 
     mails = re.findall(r'to "(\w+)@example.com": "(.*)"', printed)
-    assert sorted(mails, key=lambda mail: mail[0]) == expected
+    assert sorted(mails) == sorted(expected)
+
+    # The others say how their outing stands now, so only these two have an order to keep.
+    assert mails.index(expected[5]) < mails.index(expected[6])
     assert printed.count('"4 Ster for anna and 3 Ster for beni"') == 1
     for line in [
         "4 Ster for anna and 2 Ster for beni",
