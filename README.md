@@ -19,7 +19,7 @@ Open http://127.0.0.1:8081, sign in with those as the forester, and list a plot.
     stet prove --thorough
     stet test --thorough --scripts
 
-Start reading at src/matching.stet, which suggests pairs. src/state.stet has the data and names its rules, src/forest_rules.stet defines them, and src/access.stet says who may see and do what. src/stock.stet works out a plot's free wood, src/book.stet the bills, and src/closings.stet what a reopening brings back. The page is in site/src/.
+Start reading at src/matching.stet, which suggests pairs. src/state.stet has the data and names its rules, src/rules/ defines them, and src/access.stet says who may see and do what. src/stock.stet works out a plot's free wood, src/book.stet the bills, and src/closings.stet what a reopening brings back. The page is in site/src/.
 
 ## What's proved and what's tested
 **Proved for every change that the server can make** (src/state.stet), and checked again as it runs. An outing that comes back keeps the proposal, agreement and approval that it had, and doesn't count as making new ones:

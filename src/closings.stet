@@ -3,13 +3,13 @@
 // the proofs in `State.rules`.
 import time { Date }
 import server/backend { Tx }
-import ./forest_rules { has_few_unanswered, is_free, is_only_one_for_pair }
 import ./forest_time { day_of }
 import ./history
 import ./lapses
 import ./obstacles
 import ./rows/outing { Outing }
 import ./rows/plot { Plot }
+import ./rules/all_outings { has_few_unanswered, is_only_booking_for_day, is_only_one_for_pair }
 import ./state { State }
 import ./stock { has_enough }
 
@@ -140,7 +140,7 @@ spec fn bookings_fit(before: State, after: State, plot_id: Str, today: Date) -> 
     if after.outings.row(id) is some(back)
         and before.outings.row(id) != some(back)
         and back.status.is_booked {
-      is_free(after, id, back) and has_enough(after, plot_id, today)
+      is_only_booking_for_day(after, id, back) and has_enough(after, plot_id, today)
     }
   }
 }
@@ -214,7 +214,7 @@ fn bring_back(edit db: State, tx: Tx, id: Str, outing: Outing) -> Text? {
   claim db.outings.differs_only_at((old db).outings, id)
   claim db.outings.row(id) == if result is none { some(outing) } else { (old db).outings.row(id) }
   claim if result is none { obstacles.may_work_later(old db, tx, outing) }
-  claim if result is none and outing.status.is_booked { is_free(db, id, outing) }
+  claim if result is none and outing.status.is_booked { is_only_booking_for_day(db, id, outing) }
   claim if result is none and outing.status is :proposed { is_only_one_for_pair(db, id, outing) }
   claim if has_enough(old db, outing.plot_id, today)
       or (result is none and outing.status.is_booked) {
@@ -241,7 +241,7 @@ fn bring_back(edit db: State, tx: Tx, id: Str, outing: Outing) -> Text? {
   proof {
     if outing.status is :proposed
         and obstacles.others_waiting(old db, id, outing, today) returns waiting {
-      forest_rules.unanswered_are_among(db, outing.proposer_id, today, waiting + [id])
+      all_outings.unanswered_are_among(db, outing.proposer_id, today, waiting + [id])
     }
   }
 

@@ -2,7 +2,6 @@
 // one change, so there's no moment at which an uncovered pair holds an approval.
 import time { Date }
 import server/backend { Tx }
-import ./forest_rules { all_can_stand, all_coming_are_workable }
 import ./forest_time { day_of }
 import ./history
 import ./obstacles
@@ -11,6 +10,8 @@ import ./rows/outing { Outing }
 import ./rows/plot { Plot }
 import ./rows/resident { Resident }
 import ./rows/voided_day { VoidedDay }
+import ./rules/about_outings { all_can_stand }
+import ./rules/all_outings { all_coming_are_workable }
 import ./state { State }
 
 pub fn save_resident(edit db: State, edit tx: Tx, id: Str, resident: Resident) {

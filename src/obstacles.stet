@@ -3,10 +3,10 @@ import time { Date }
 import server/backend { Tx }
 import ./access
 import ./account { name_of }
-import ./forest_rules { is_free, is_only_one_for_pair }
 import ./forest_time { day_of }
 import ./matching
 import ./rows/outing { Outing }
+import ./rules/all_outings { is_only_booking_for_day, is_only_one_for_pair }
 import ./state { State }
 import ./stock { Stock, held_on, left_on }
 
@@ -16,7 +16,7 @@ pub const max_unanswered = 10
 // `id` is the outing's own, so that it isn't taken to clash with itself.
 pub fn find(db: State, id: Str, outing: Outing, today: Date) -> Text? {
   claim if result is none { db.is_workable(outing) and today <= outing.day }
-  claim if result is none { is_free(db, id, outing) }
+  claim if result is none { is_only_booking_for_day(db, id, outing) }
 
   if outing.day < today { return "That day has already passed." }
   if not db.is_workable(outing) { return why_unworkable(db, outing) }
@@ -39,7 +39,7 @@ pub fn why_unworkable(db: State, outing: Outing) -> Text {
 }
 
 fn clash(db: State, id: Str, outing: Outing) -> Text? {
-  claim (result is none) == is_free(db, id, outing)
+  claim (result is none) == is_only_booking_for_day(db, id, outing)
 
   for person_id in [outing.proposer_id, outing.partner_id] {
     if db.outings.find(it => it.booked_person, (person_id, outing.day)) is some((other, _))
@@ -100,8 +100,8 @@ pub fn to_coming_back(db: State, tx: Tx, id: Str, outing: Outing) -> Text? {
   claim (result is none)
     == (may_work_later(db, tx, outing)
       and if outing.status.is_booked {
-        is_free(db, id, outing)
-          and held_on(db, outing.plot_id, day_of(tx.now)) + stock.both(outing.shares)
+        is_only_booking_for_day(db, id, outing)
+          and held_on(db, outing.plot_id, day_of(tx.now)) + stock.steres_in(outing.shares)
             <= left_on(db, outing.plot_id)
       } else {
         is_only_one_for_pair(db, id, outing)
@@ -149,7 +149,7 @@ pub fn stock_apart_from(db: State, id: Str, plot_id: Str, today: Date) -> Stock 
 }
 
 pub spec fn fits(db: State, id: Str, proposal: Outing, today: Date) -> Bool {
-  stock.both(proposal.shares) <= free_to_propose(db, id, proposal.plot_id, today)
+  stock.steres_in(proposal.shares) <= free_to_propose(db, id, proposal.plot_id, today)
 }
 
 pub spec fn free_to_propose(db: State, id: Str, plot_id: Str, today: Date) -> Int {
@@ -164,7 +164,7 @@ pub spec fn free_to_propose(db: State, id: Str, plot_id: Str, today: Date) -> In
 
 // Why there isn't the wood to accept this proposal, or to approve this agreement.
 pub fn to_confirming(db: State, outing: Outing, today: Date) -> Text? {
-  spec wanted = if outing.status is :proposed { stock.both(outing.shares) } else { 0 }
+  spec wanted = if outing.status is :proposed { stock.steres_in(outing.shares) } else { 0 }
   claim if outing.status is :proposed | :agreed {
     (result is none) == (held_on(db, outing.plot_id, today) + wanted <= left_on(db, outing.plot_id))
   }

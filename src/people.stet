@@ -13,10 +13,10 @@ import ./access
 import ./account { UserName }
 import ./account_mail
 import ./admission
-import ./forest_rules
 import ./lapses
 import ./roles { Role }
 import ./rows/resident { Resident }
+import ./rules/about_people
 import ./state { State, database }
 
 // If the role went to whoever joined first, a stranger could take over a new server. If no forester
@@ -82,7 +82,7 @@ Invitation is backend.Change {
 
 // Removes someone who hasn't accepted, which ends their link and frees their address.
 export mutation withdraw(staff: Staff, edit db: State, edit tx: Tx, id: Text) {
-  claim if succeeds { forest_rules.matches_account(db, tx, id) }
+  claim if succeeds { about_people.matches_account(db, tx, id) }
 
   members.withdraw_invitation(edit tx, id, members.as_staff(staff), database)
   db.names.remove(id)
@@ -96,7 +96,7 @@ export mutation rename(_: Staff, edit db: State, id: Text, change: Edit<UserName
 }
 
 export mutation set_role(staff: Staff, edit db: State, edit tx: Tx, id: Text, role: Role) {
-  claim if succeeds { forest_rules.matches_account(db, tx, id) }
+  claim if succeeds { about_people.matches_account(db, tx, id) }
   claim if succeeds {
     db.is_admitted(id) == (role is :forester or (old db).is_admitted(id))
   }
@@ -114,7 +114,7 @@ export mutation set_disabled(
   id: Text,
   is_disabled: Bool,
 ) {
-  claim if succeeds { forest_rules.matches_account(db, tx, id) }
+  claim if succeeds { about_people.matches_account(db, tx, id) }
 
   if is_disabled {
     members.disable(edit tx, id, members.as_staff(staff), database)
@@ -127,7 +127,7 @@ export mutation set_disabled(
 
 // A search can't see accounts, so a resident's row says if they may take part.
 fn update_exclusion(edit db: State, edit tx: Tx, id: Str) {
-  claim forest_rules.matches_account(db, tx, id)
+  claim about_people.matches_account(db, tx, id)
 
   is_excluded = not access.may_take_part(tx, id)
   lapses.save_resident(edit db, edit tx, id, Resident { ..db.resident(id), is_excluded })

@@ -5,7 +5,6 @@ import server/backend { Tx, User }
 import /share/stage { Step }
 import /share/wood { Price, Split, Steres, price_text }
 import ./access
-import ./forest_rules { is_not_repeated, unanswered }
 import ./forest_time { day_of }
 import ./history
 import ./obstacles { max_unanswered }
@@ -14,6 +13,8 @@ import ./reports
 import ./rows/outing { Outing, Status }
 import ./rows/report { Report }
 import ./rows/resident { Reason }
+import ./rules/about_outings { is_not_repeated, unanswered }
+import ./rules/all_outings
 import ./state { State }
 import ./stock { has_enough }
 
@@ -184,5 +185,5 @@ fn save_proposal(edit db: State, tx: Tx, id: Str, proposal: Outing) {
 
   refuse_for(obstacles.to_proposing(db, id, proposal, today))
   db.outings.put(id, copy proposal)
-  proof forest_rules.unanswered_are_among(db, proposal.proposer_id, today, waiting + [id])
+  proof all_outings.unanswered_are_among(db, proposal.proposer_id, today, waiting + [id])
 }

@@ -7,12 +7,12 @@ import server/backend { Staff, Tx }
 import /share/wood { Haul, Price, Split }
 import ./access
 import ./book_sums { Sum, of_day, of_outing }
-import ./forest_rules { corrects_voided_day, reports_voided_day }
 import ./history
 import ./rows/outing { Outing }
 import ./rows/report { Report }
 import ./rows/resident { Reason }
 import ./rows/voided_day { VoidedDay, Voiding }
+import ./rules/about_reports { corrects_voided_day, reports_voided_day }
 import ./state { State }
 
 // Call this when an outing is cancelled or moved, with the outing as it was.

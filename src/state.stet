@@ -5,7 +5,6 @@ import server/members
 import server/private_rows { Private }
 import server/saved_state
 import server/store
-import ./forest_rules
 import ./forest_time { day_of }
 import ./matching
 import ./roles { Role }
@@ -15,6 +14,12 @@ import ./rows/plot { Plot }
 import ./rows/resident { Certificate, Phone, Resident }
 import ./rows/tally { Tally }
 import ./rows/voided_day { VoidedDay }
+import ./rules/about_history
+import ./rules/about_outings
+import ./rules/about_people
+import ./rules/about_plots
+import ./rules/about_reports
+import ./rules/all_outings
 
 // A form shows the message that follows each `where`.
 pub type UserName = Text
@@ -146,6 +151,10 @@ pub State is saved_state.Stored {
 
   // This runs after every change, whichever mutation, job or sign-up made it. If a rule is broken,
   // nothing is saved. Each `proved require` has `stet prove` show that no change can break it.
+  //
+  // The files in rules/ define these, in this order, and look only at the rows that a change has
+  // touched. The mutations make their own checks and name the rules only in claims, so that one
+  // slip can't change both.
   fn rules(before: State, after: State, edit tx: saved_state.Tx) {
     // A new table won't compile until it's listed here.
     State {
@@ -162,237 +171,261 @@ pub State is saved_state.Stored {
       tallies: _,
     } = after
 
-    kept_pairs = tx.keeps_rule("nobody works alone", forest_rules.nobody_is_alone(before, after))
-    proved require kept_pairs
-
-    kept_residents = tx.keeps_rule(
-      "an outing only goes ahead if both have a resident's account that isn't disabled",
-      forest_rules.only_residents_go_ahead(before, after, tx),
-    )
-    proved require kept_residents
+    // ## Admission
 
     kept_waiting = tx.keeps_rule(
       "whoever joins by themselves has to wait",
-      forest_rules.joiners_wait(before, after, tx),
+      about_people.joiners_wait(before, after, tx),
     )
     proved require kept_waiting
 
     kept_admissions = tx.keeps_rule(
       "only a forester admits someone, and that isn't taken back",
-      forest_rules.forester_admits(before, after, tx),
+      about_people.forester_admits(before, after, tx),
     )
     proved require kept_admissions
 
     kept_admitted = tx.keeps_rule(
       "nobody is put on an outing or has training verified until they're admitted",
-      forest_rules.only_admitted_take_part(before, after),
+      about_people.only_admitted_take_part(before, after),
     )
     proved require kept_admitted
 
-    kept_consent = tx.keeps_rule(
-      "one resident proposes, and only the other can agree",
-      forest_rules.both_consent(before, after, tx),
-    )
-    proved require kept_consent
+    // ## Accounts
 
-    kept_approvals = tx.keeps_rule(
-      "only a forester approves an outing, only as it was agreed, and never their own",
-      forest_rules.forester_approves(before, after, tx),
+    kept_names = tx.keeps_rule(
+      "only a forester sets a name, apart from one's own before being admitted",
+      about_people.forester_sets_names(before, after, tx),
     )
-    proved require kept_approvals
+    proved require kept_names
 
-    kept_terms = tx.keeps_rule(
-      "each proposal has shares for its pair and the plot's price, and nothing else changes those",
-      forest_rules.proposals_set_terms(before, after),
+    kept_exclusions = tx.keeps_rule(
+      "only a forester shuts someone out or lets them back in",
+      about_people.forester_excludes(before, after, tx),
     )
-    proved require kept_terms
+    proved require kept_exclusions
+
+    kept_accounts = tx.keeps_rule(
+      "someone is only shut out or let back in as their account says",
+      about_people.exclusions_follow_accounts(before, after, tx),
+    )
+    proved require kept_accounts
+
+    // ## Kits
+
+    kept_profiles = tx.keeps_rule(
+      "only a resident changes their own tools and details",
+      about_people.profiles_are_own(before, after, tx),
+    )
+    proved require kept_profiles
 
     kept_training = tx.keeps_rule(
       "only a forester verifies training or takes that back, and never their own",
-      forest_rules.forester_verifies(before, after, tx),
+      about_people.forester_verifies(before, after, tx),
     )
     proved require kept_training
 
+    kept_newcomers = tx.keeps_rule(
+      "only their own change or verified training has a new resident suggested",
+      about_people.newcomers_stay_unlisted(before, after, tx),
+    )
+    proved require kept_newcomers
+
+    // ## Private rows
+
+    kept_phones = tx.keeps_rule(
+      "only its owner changes a phone number",
+      about_people.phones_are_own(before, after, tx),
+    )
+    proved require kept_phones
+
+    kept_certificates = tx.keeps_rule(
+      "only its owner or a forester changes a certificate",
+      about_people.certificates_are_own(before, after, tx),
+    )
+    proved require kept_certificates
+
+    kept_owners = tx.keeps_rule(
+      "a private row belongs to the person or the outing that it's filed under",
+      about_people.owners_match_keys(before, after),
+    )
+    proved require kept_owners
+
+    // ## Plots
+
+    kept_plots = tx.keeps_rule(
+      "only a forester lists or changes a plot, and none is removed",
+      about_plots.forester_lists_plots(before, after, tx),
+    )
+    proved require kept_plots
+
+    kept_switches = tx.keeps_rule(
+      "each closing and reopening raises its plot's count of them, and nothing else changes that",
+      about_plots.switches_are_counted(before, after),
+    )
+    proved require kept_switches
+
+    kept_shelf = tx.keeps_rule(
+      "an outing is shelved, as it stood, just from the closing that cancels it until the next reopening",
+      about_plots.closings_shelve(before, after),
+    )
+    proved require kept_shelf
+
+    kept_returns = tx.keeps_rule(
+      "only its plot's reopening brings an outing back, as it was shelved, for a day after today",
+      about_plots.only_reopening_brings_back(before, after, tx),
+    )
+    proved require kept_returns
+
+    // ## Who takes each step
+
+    kept_pairs = tx.keeps_rule("nobody works alone", about_outings.nobody_is_alone(before, after))
+    proved require kept_pairs
+
+    kept_outings = tx.keeps_rule(
+      "an outing starts as a proposal, keeps its pair and plot, and only they or a forester change it, until it ends",
+      about_outings.outings_are_own(before, after, tx),
+    )
+    proved require kept_outings
+
+    kept_consent = tx.keeps_rule(
+      "one resident proposes, and only the other can agree",
+      about_outings.both_consent(before, after, tx),
+    )
+    proved require kept_consent
+
+    kept_terms = tx.keeps_rule(
+      "each proposal has shares for its pair and the plot's price, and nothing else changes those",
+      about_outings.proposals_set_terms(before, after),
+    )
+    proved require kept_terms
+
+    kept_approvals = tx.keeps_rule(
+      "only a forester approves an outing, only as it was agreed, and never their own",
+      about_outings.forester_approves(before, after, tx),
+    )
+    proved require kept_approvals
+
+    // ## Which outings can go ahead
+
+    kept_residents = tx.keeps_rule(
+      "an outing only goes ahead if both have a resident's account that isn't disabled",
+      about_outings.only_residents_go_ahead(before, after, tx),
+    )
+    proved require kept_residents
+
     kept_cover = tx.keeps_rule(
       "an outing only goes ahead if the pair covers an open plot, on a day that hasn't passed",
-      forest_rules.only_workable_go_ahead(before, after, tx),
+      about_outings.only_workable_go_ahead(before, after, tx),
     )
     proved require kept_cover
 
     kept_standing = tx.keeps_rule(
       "a coming outing doesn't stand once it's unworkable",
-      forest_rules.only_workable_stand(before, after, tx),
+      about_outings.only_workable_stand(before, after, tx),
     )
     proved require kept_standing
 
     // This never runs. It says the same of all the outings, in case an index has missed one.
     today = day_of(tx.now)
     if not tx.skips_proof {
-      proved require if forest_rules.all_coming_are_workable(before, today) {
-        forest_rules.all_coming_are_workable(after, today)
+      proved require if all_outings.all_coming_are_workable(before, today) {
+        all_outings.all_coming_are_workable(after, today)
       }
     }
 
     kept_bookings = tx.keeps_rule(
       "nobody is booked twice on one day, and a plot has one pair a day",
-      forest_rules.bookings_are_apart(before, after),
+      about_outings.bookings_are_apart(before, after),
     )
     proved require kept_bookings
 
     if not tx.skips_proof {
-      proved require if forest_rules.nothing_is_booked_twice(before) {
-        forest_rules.nothing_is_booked_twice(after)
+      proved require if all_outings.nothing_is_booked_twice(before) {
+        all_outings.nothing_is_booked_twice(after)
       }
     }
 
     kept_stock = tx.keeps_rule(
       "nothing is agreed or approved that leaves a plot holding more wood than it has left",
-      forest_rules.no_wood_is_promised_twice(before, after, tx),
+      about_outings.no_wood_is_promised_twice(before, after, tx),
     )
     proved require kept_stock
 
+    // ## Limits on proposals
+
     kept_repeats = tx.keeps_rule(
       "a pair isn't proposed twice for one day",
-      forest_rules.proposals_are_not_repeated(before, after),
+      about_outings.proposals_are_not_repeated(before, after),
     )
     proved require kept_repeats
 
     kept_unanswered = tx.keeps_rule(
       "nobody makes an eleventh unanswered proposal",
-      forest_rules.proposals_are_few(before, after, tx),
+      about_outings.proposals_are_few(before, after, tx),
     )
     proved require kept_unanswered
 
-    kept_outings = tx.keeps_rule(
-      "an outing starts as a proposal, keeps its pair and plot, and only they or a forester change it, until it ends",
-      forest_rules.outings_are_own(before, after, tx),
-    )
-    proved require kept_outings
-
-    kept_switches = tx.keeps_rule(
-      "each closing and reopening raises its plot's count of them, and nothing else changes that",
-      forest_rules.switches_are_counted(before, after),
-    )
-    proved require kept_switches
-
-    kept_shelf = tx.keeps_rule(
-      "an outing is shelved, as it stood, just from the closing that cancels it until the next reopening",
-      forest_rules.closings_shelve(before, after),
-    )
-    proved require kept_shelf
-
-    kept_returns = tx.keeps_rule(
-      "only its plot's reopening brings an outing back, as it was shelved, for a day after today",
-      forest_rules.only_reopening_brings_back(before, after, tx),
-    )
-    proved require kept_returns
+    // ## Reports
 
     kept_due_days = tx.keeps_rule(
       "once an approved day has come, it's either reported or kept for a report",
-      forest_rules.due_days_are_kept(before, after, tx),
+      about_reports.due_days_are_kept(before, after, tx),
     )
     proved require kept_due_days
 
     kept_voided_days = tx.keeps_rule(
       "only such a day is kept, and it only changes by one report from its pair or a forester, or a forester's correction",
-      forest_rules.voided_days_are_reported_once(before, after, tx),
+      about_reports.voided_days_are_reported_once(before, after, tx),
     )
     proved require kept_voided_days
 
     kept_hauls = tx.keeps_rule(
       "an outing is only done once its day has come, and only then has wood",
-      forest_rules.only_reports_take_wood(before, after, tx),
+      about_reports.only_reports_take_wood(before, after, tx),
     )
     proved require kept_hauls
 
     kept_takers = tx.keeps_rule(
       "a report says what each of its pair took, and names nobody else",
-      forest_rules.reports_name_the_pair(before, after),
+      about_reports.reports_name_the_pair(before, after),
     )
     proved require kept_takers
 
+    // ## Corrections
+
     kept_corrections = tx.keeps_rule(
       "once an outing is done, only its report changes, by a forester who wasn't on it",
-      forest_rules.forester_corrects(before, after, tx),
+      about_reports.forester_corrects(before, after, tx),
     )
     proved require kept_corrections
 
-    kept_plots = tx.keeps_rule(
-      "only a forester lists or changes a plot, and none is removed",
-      forest_rules.forester_lists_plots(before, after, tx),
-    )
-    proved require kept_plots
-
-    kept_profiles = tx.keeps_rule(
-      "only a resident changes their own tools and details",
-      forest_rules.profiles_are_own(before, after, tx),
-    )
-    proved require kept_profiles
-
-    kept_newcomers = tx.keeps_rule(
-      "only their own change or verified training has a new resident suggested",
-      forest_rules.newcomers_stay_unlisted(before, after, tx),
-    )
-    proved require kept_newcomers
-
-    kept_exclusions = tx.keeps_rule(
-      "only a forester shuts someone out or lets them back in",
-      forest_rules.forester_excludes(before, after, tx),
-    )
-    proved require kept_exclusions
-
-    kept_accounts = tx.keeps_rule(
-      "someone is only shut out or let back in as their account says",
-      forest_rules.exclusions_follow_accounts(before, after, tx),
-    )
-    proved require kept_accounts
-
-    kept_phones = tx.keeps_rule(
-      "only its owner changes a phone number",
-      forest_rules.phones_are_own(before, after, tx),
-    )
-    proved require kept_phones
+    // ## Histories
 
     kept_history = tx.keeps_rule(
       "an outing's history is only added to, in one's own outings",
-      forest_rules.history_only_grows(before, after, tx),
+      about_history.history_only_grows(before, after, tx),
     )
     proved require kept_history
 
     kept_lengths = tx.keeps_rule(
       "a history of 300 entries only takes an agreement, an approval, a report, a correction, an ending or a return",
-      forest_rules.histories_are_short(before, after),
+      about_history.histories_are_short(before, after),
     )
     proved require kept_lengths
 
+    // ## Daily limits
+
     kept_daily_limits = tx.keeps_rule(
       "each proposal and message is counted, and nobody sends more than a day allows",
-      forest_rules.sending_is_counted(before, after, tx),
+      about_history.sending_is_counted(before, after, tx),
     )
     proved require kept_daily_limits
 
     kept_tallies = tx.keeps_rule(
       "nothing that someone has sent today is given back",
-      forest_rules.tallies_only_rise(before, after, tx),
+      about_history.tallies_only_rise(before, after, tx),
     )
     proved require kept_tallies
-
-    kept_names = tx.keeps_rule(
-      "only a forester sets a name, apart from one's own before being admitted",
-      forest_rules.forester_sets_names(before, after, tx),
-    )
-    proved require kept_names
-
-    kept_certificates = tx.keeps_rule(
-      "only its owner or a forester changes a certificate",
-      forest_rules.certificates_are_own(before, after, tx),
-    )
-    proved require kept_certificates
-
-    kept_owners = tx.keeps_rule(
-      "a private row belongs to the person or the outing that it's filed under",
-      forest_rules.owners_match_keys(before, after),
-    )
-    proved require kept_owners
   }
 }

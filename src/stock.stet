@@ -71,8 +71,8 @@ pub spec fn held_on(db: State, plot_id: Str, today: Date) -> Int {
 
 pub spec fn promised_to(voided: VoidedDays, id: Str, outing: Outing, today: Date) -> Int {
   stands = outing.status is :approved or (outing.status is :agreed and today <= outing.day)
-  (if stands { both(outing.shares) } else { 0 })
-    + (voided.row(id) else []).sum(it => if it.report is none { both(it.shares) } else { 0 })
+  (if stands { steres_in(outing.shares) } else { 0 })
+    + (voided.row(id) else []).sum(it => if it.report is none { steres_in(it.shares) } else { 0 })
 }
 
 spec fn reported_for(voided: VoidedDays, id: Str, outing: Outing) -> Int {
@@ -87,7 +87,7 @@ spec fn figure(report: Report?) -> Int {
   }
 }
 
-pub spec fn both(shares: Split?) -> Int {
+pub spec fn steres_in(shares: Split?) -> Int {
   if shares is some(split) { split.first.steres + split.second.steres } else { 0 }
 }
 
