@@ -1,5 +1,5 @@
-// These tests break each rule in `State.rules` on purpose. The mutations never do, so nothing else
-// would notice if a rule were weakened or removed.
+// These tests break each rule in `State.rules` on purpose, in its order. The mutations never do, so
+// nothing else would notice if a rule were weakened or removed.
 import clock { FakeRandom }
 import /share/wood { Haul, Split, Steres }
 import ./fixtures/cast { beeches, march }
@@ -105,6 +105,8 @@ fn is_allowed_in(
   tx.broken_rule is none
 }
 
+// ## Admission
+
 test "whoever joins by themselves has to wait" {
   waits = each(true, false)
   is_saved = is_allowed("emil", :resident, db => {
@@ -146,44 +148,14 @@ test "nobody has training verified until they're admitted" {
   expect is_saved == is_admitted
 }
 
+// ## Accounts
+
 test "only a forester sets a name, apart from one's own before being admitted" {
   (caller, owner) = (each(anna(), beni(), dora()), each(anna(), dora()))
   expect is_allowed(caller, :resident, db => db.names.put(owner, "Karl"))
     == (caller == dora() and owner == dora())
   expect not is_allowed(anna(), :resident, db => db.names.remove(anna()))
   expect is_allowed("franz", :forester, db => db.names.put(anna(), "Anna"))
-}
-
-test "only a forester lists or changes a plot, and none is removed" {
-  (id, renamed) =
-    (each("beeches", "new"), Plot { details: PlotDetails { ..beeches(), name: "Oaks" } })
-  expect is_allowed("franz", :forester, db => db.plots.put(id, renamed))
-  expect not is_allowed(anna(), :resident, db => db.plots.put(id, renamed))
-  expect not is_allowed("franz", :forester, db => db.plots.remove("beeches"))
-}
-
-test "only a resident changes their own tools and details" {
-  changed = Resident { profile: Profile { tools: [:trailer, :winch] } }
-  expect is_allowed(anna(), :resident, db => db.residents.put(anna(), changed))
-  expect not is_allowed(beni(), each(:resident, :forester), db => db.residents.put(anna(), changed))
-}
-
-test "only a forester verifies training or takes that back, and never their own" {
-  id = each(anna(), "medic")
-  changed = Resident {
-    ..sample_state().resident(id),
-    verified: if id == anna() { [:winch] } else { [] },
-  }
-
-  expect is_allowed("franz", :forester, db => db.residents.put(id, changed))
-  expect not is_allowed(each(anna(), "medic", ""), :resident, db => db.residents.put(id, changed))
-  expect not is_allowed(id, :forester, db => db.residents.put(id, changed))
-}
-
-test "only its owner or a forester changes a certificate" {
-  row = Private(anna(), Certificate { course: :winch, evidence: "Kelheim", sent: Moment.epoch() })
-  expect is_allowed(anna(), :resident, db => db.certificates.put((anna(), "winch"), row))
-  expect not is_allowed(beni(), :resident, db => db.certificates.put((anna(), "winch"), row))
 }
 
 test "only a forester shuts someone out or lets them back in" {
@@ -217,6 +189,26 @@ test "someone is only shut out or let back in as their account says" {
   expect is_saved == (id == beni())
 }
 
+// ## Kits
+
+test "only a resident changes their own tools and details" {
+  changed = Resident { profile: Profile { tools: [:trailer, :winch] } }
+  expect is_allowed(anna(), :resident, db => db.residents.put(anna(), changed))
+  expect not is_allowed(beni(), each(:resident, :forester), db => db.residents.put(anna(), changed))
+}
+
+test "only a forester verifies training or takes that back, and never their own" {
+  id = each(anna(), "medic")
+  changed = Resident {
+    ..sample_state().resident(id),
+    verified: if id == anna() { [:winch] } else { [] },
+  }
+
+  expect is_allowed("franz", :forester, db => db.residents.put(id, changed))
+  expect not is_allowed(each(anna(), "medic", ""), :resident, db => db.residents.put(id, changed))
+  expect not is_allowed(id, :forester, db => db.residents.put(id, changed))
+}
+
 test "only their own change or verified training has a new resident suggested" {
   listed = Resident { is_new: false }
   expect is_allowed(cilli(), :resident, db => db.residents.put(cilli(), listed))
@@ -225,10 +217,18 @@ test "only their own change or verified training has a new resident suggested" {
   expect is_allowed("franz", :forester, db => db.residents.put(cilli(), trained))
 }
 
+// ## Private rows
+
 test "only its owner changes a phone number" {
   (caller, number) = (each(anna(), "franz"), Phone("112"))
   expect is_allowed(caller, :forester, db => db.phones.put(anna(), Private(anna(), number)))
     == (caller == anna())
+}
+
+test "only its owner or a forester changes a certificate" {
+  row = Private(anna(), Certificate { course: :winch, evidence: "Kelheim", sent: Moment.epoch() })
+  expect is_allowed(anna(), :resident, db => db.certificates.put((anna(), "winch"), row))
+  expect not is_allowed(beni(), :resident, db => db.certificates.put((anna(), "winch"), row))
 }
 
 test "a private row belongs to the person or the outing that it's filed under" {
@@ -242,277 +242,15 @@ test "a private row belongs to the person or the outing that it's filed under" {
   expect not is_allowed("emil", :resident, db => db.waiting.put("emil", joiner(beni())))
 }
 
-// ## Outings
+// ## Plots
 
-fn may_save(user_id: Str, role: Role, id: Str, outing: Outing) -> Bool {
-  is_allowed(user_id, role, db => db.outings.put(id, outing))
+test "only a forester lists or changes a plot, and none is removed" {
+  (id, renamed) =
+    (each("beeches", "new"), Plot { details: PlotDetails { ..beeches(), name: "Oaks" } })
+  expect is_allowed("franz", :forester, db => db.plots.put(id, renamed))
+  expect not is_allowed(anna(), :resident, db => db.plots.put(id, renamed))
+  expect not is_allowed("franz", :forester, db => db.plots.remove("beeches"))
 }
-
-fn may_move(user_id: Str, role: Role, from: Status, to: Status) -> Bool {
-  may_save(user_id, role, from.name, Outing { ..outing_that_is(from), status: to })
-}
-
-// Anna's to Beni, on a day that has no other outing.
-fn new_proposal() -> Outing { Outing { ..outing_that_is(:proposed), day: march(31) } }
-
-fn proposal_between(proposer_id: Str, partner_id: Str) -> Outing {
-  Outing { ..new_proposal(), proposer_id, partner_id, shares: Split(proposer_id, 1, partner_id, 0) }
-}
-
-test "nobody works alone, even with all that the plot takes" {
-  partner_id = each(anna(), beni())
-  is_saved = is_allowed(beni(), :resident, db => {
-    _ = db.residents.update(beni(), beni => beni.profile.tools.push(:trailer))
-    db.outings.put("new", proposal_between(beni(), partner_id))
-  })
-
-  expect is_saved == (partner_id == anna())
-}
-
-test "an outing only goes ahead if both have a resident's account that isn't disabled" {
-  tx = without_beni(each("disabled", "promoted", "removed"))
-  changed = Outing { ..outing_that_is(:agreed), status: each(:approved, :cancelled) }
-  expect is_allowed_in(tx, db => db.outings.put("agreed", changed))
-    == (changed.status is :cancelled)
-}
-
-test "one resident proposes, and only the other can agree, to the day that was proposed" {
-  caller = each(anna(), beni(), cilli())
-  expect may_save(caller, :resident, "new", new_proposal()) == (caller == anna())
-  expect may_move(caller, :resident, :proposed, :agreed) == (caller == beni())
-  expect not may_move("franz", :forester, :proposed, :agreed)
-  another_day = Outing { ..outing_that_is(:agreed), day: march(25) }
-  expect not may_save(caller, :resident, each("new", "proposed", "agreed"), another_day)
-}
-
-test "only a forester approves an outing, only as it was agreed, and never their own" {
-  expect may_move("franz", :forester, :agreed, :approved)
-  expect not may_move(anna(), each(:resident, :forester), :agreed, :approved)
-  expect not may_move("franz", :forester, :proposed, :approved)
-  expect not may_move(anna(), :resident, :agreed, :done)
-  another_day = Outing { ..outing_that_is(:approved), day: march(25) }
-  expect not may_save("franz", :forester, each("new", "agreed", "approved"), another_day)
-}
-
-test "each proposal has shares for its pair, and the plot's price" {
-  shares: Split? = each(
-    none,
-    Split(anna(), 0, beni(), 0),
-    Split(anna(), 1, cilli(), 1),
-    Split(anna(), 1, anna(), 1),
-  )
-  expect not may_save(anna(), :resident, "new", Outing { ..new_proposal(), shares })
-  expect not may_save(anna(), :resident, "new", Outing { ..new_proposal(), price: 32.49 })
-  expect may_save(anna(), :resident, "new", Outing {
-    ..new_proposal(),
-    shares: Split(anna(), 0, beni(), 1),
-  })
-}
-
-test "no later step changes the shares or the price that were proposed" {
-  (caller, role, from, to) = each(
-    (beni(), Role.resident, Status.proposed, Status.agreed),
-    ("franz", Role.forester, Status.agreed, Status.approved),
-    (anna(), Role.resident, Status.approved, Status.cancelled),
-  )
-  moved = Outing { ..outing_that_is(from), status: to }
-  expect may_save(caller, role, from.name, moved)
-  expect not may_save(caller, role, from.name, Outing { ..moved, price: 35 })
-  expect not may_save(caller, role, from.name, Outing {
-    ..moved,
-    shares: Split(anna(), 0, beni(), 1),
-  })
-}
-
-test "an outing doesn't go ahead once its day has passed, or on a plot that it doesn't cover" {
-  expect not may_save("franz", :forester, "yesterday", Outing {
-    ..outing_that_is(:approved),
-    day: march(1),
-  })
-
-  expect not may_save(anna(), :resident, "new", proposal_between(anna(), cilli()))
-}
-
-test "an outing keeps its pair and plot, and only they or a forester change it, until it has ended" {
-  expect may_move(beni(), :resident, :approved, :cancelled)
-  expect not may_move(cilli(), :resident, :approved, :cancelled)
-  expect not may_move(anna(), :resident, :cancelled, :proposed)
-  expect not may_save(anna(), :resident, "agreed", Outing {
-    ..outing_that_is(:cancelled),
-    partner_id: cilli(),
-  })
-
-  expect not is_allowed("franz", :forester, db => db.outings.remove("agreed"))
-}
-
-test "nobody can make up an outing that has already ended" {
-  ended = Outing {
-    ..new_proposal(),
-    status: each(:declined, :rejected, :cancelled),
-    report: report_of(9),
-  }
-
-  expect not may_save(each(anna(), cilli()), each(:resident, :forester), "new", ended)
-}
-
-test "nobody is booked twice on one day, and a plot has one pair a day" {
-  proposal = outing_that_is(:proposed)
-  others = Outing {
-    ..proposal,
-    plot_id: "oaks",
-    proposer_id: "dora",
-    partner_id: "emil",
-    status: :done,
-  }
-
-  (rival, is_apart) = each(
-    (copy others, true),
-    (Outing { ..others, plot_id: "beeches" }, false),
-    (Outing { ..others, partner_id: anna() }, false),
-    (Outing { ..others, proposer_id: beni() }, false),
-    (Outing { ..others, plot_id: "beeches", day: march(9) }, true),
-    (Outing { ..others, plot_id: "beeches", status: :cancelled }, true),
-  )
-  is_saved = is_allowed_in(sample_tx(beni(), :resident), also_saved: [rival], db => {
-    db.outings.put("proposed", Outing { ..proposal, status: :agreed })
-  })
-
-  expect is_saved == is_apart
-}
-
-test "nothing is agreed or approved that leaves a plot holding more wood than it has left" {
-  // Apart from the rival, the sample holds 2 of its 10 Ster. Yesterday's agreement has expired.
-  (caller, role, from, to, room) = each(
-    (beni(), Role.resident, Status.proposed, Status.agreed, 7),
-    ("franz", Role.forester, Status.agreed, Status.approved, 8),
-  )
-  (steres, status) = (each<Steres>(7, 8, 9), each(Status.proposed, :agreed, :approved, :done))
-  rival = Outing {
-    ..new_proposal(),
-    status,
-    shares: Split(anna(), steres, beni(), 0),
-    report: if status is :done { report_of(steres) } else { none },
-  }
-
-  is_saved = is_allowed_in(sample_tx(caller, role), also_saved: [rival], db => {
-    db.outings.put(from.name, Outing { ..outing_that_is(from), status: to })
-  })
-
-  expect is_saved == (status is :proposed or steres <= room)
-}
-
-test "a pair isn't proposed twice for one day" {
-  status = each(Status.all)
-  reversed = Outing { ..new_proposal(), proposer_id: beni(), partner_id: anna() }
-  earlier = Outing { ..each(new_proposal(), reversed), status }
-  is_saved = is_allowed_in(sample_tx(anna(), :resident), also_saved: [earlier], db => {
-    db.outings.put("new", new_proposal())
-  })
-
-  expect is_saved == (status is :done | :declined | :rejected | :cancelled)
-}
-
-test "nobody makes an eleventh unanswered proposal" {
-  // The sample has one already, and one for March 1 has expired.
-  (more, day, is_room) = each((8, 2, true), (9, 2, false), (9, 1, true))
-  earlier = List.filled(more, Outing { ..new_proposal(), day: march(day) })
-  is_saved = is_allowed_in(sample_tx(anna(), :resident), also_saved: earlier, db => {
-    db.outings.put("new", new_proposal())
-  })
-
-  expect is_saved == is_room
-}
-
-test "the store won't book a person or a plot twice on one day" {
-  (outings, agreed) = (sample_state().outings, outing_that_is(:agreed))
-  others = Outing { ..agreed, plot_id: "oaks", proposer_id: cilli(), partner_id: "dora" }
-  expect not outings.has_conflict("new", others)
-  expect outings.has_conflict("new", Outing { ..others, plot_id: "beeches" })
-  expect outings.has_conflict("new", Outing { ..others, partner_id: anna() })
-  expect outings.has_conflict("new", Outing { ..others, proposer_id: beni() })
-}
-
-test "an outing's history is only added to, in one's own outings" {
-  expect is_allowed(anna(), :resident, db => db.entries.put(("agreed", "2"), entry_by(anna())))
-  expect not is_allowed(
-    cilli(),
-    :resident,
-    db => db.entries.put(("agreed", "2"), entry_by(cilli())),
-  )
-  expect not is_allowed("franz", :forester, db => db.entries.remove(("agreed", "1")))
-}
-
-test "a history of 300 entries only takes an agreement, an approval, a report, a correction or an ending" {
-  // The sample has one entry already.
-  (more_entries, status) = (each(298, 299), each(Status.agreed, :proposed, :cancelled))
-  is_saved = is_allowed_in(sample_tx(anna(), :resident), more_entries: more_entries, db => {
-    db.entries.put(("agreed", "2"), entry_by(anna()))
-    if status is not :agreed {
-      db.outings.put("agreed", Outing { ..outing_that_is(:agreed), status })
-    }
-  })
-
-  expect is_saved == (more_entries == 298 or status is :cancelled)
-}
-
-test "each proposal and message is counted, and nobody sends more than a day allows" {
-  (tally, may_propose, may_write) = each(
-    (Tally { day: march(2) }, false, false),
-    (Tally { day: march(1), proposals: 1, messages: 1 }, false, false),
-    (Tally { day: march(2), proposals: 40 }, true, true),
-    (Tally { day: march(2), proposals: 41 }, false, false),
-    (Tally { day: march(2), messages: 300 }, false, true),
-    (Tally { day: march(2), messages: 301 }, false, false),
-  )
-  sent = each("proposal", "new day", "message")
-  is_saved = is_allowed(anna(), :resident, db => {
-    db.tallies.put(anna(), tally)
-    match sent {
-      "proposal" => db.outings.put("new", new_proposal())
-      "new day" => db.outings.put("proposed", new_proposal())
-      else => db.entries.put(("agreed", "2"), entry_by(anna()))
-    }
-  })
-
-  expect is_saved == if sent == "message" { may_write } else { may_propose }
-}
-
-test "nothing that someone has sent today is given back" {
-  sent = Tally { day: march(2), proposals: 5, messages: 5 }
-  (caller, changed, is_kept) = each(
-    (anna(), Tally { ..sent, proposals: 6 }, true),
-    (beni(), Tally { ..sent, proposals: 6 }, false),
-    (anna(), Tally { ..sent, proposals: 4 }, false),
-    (anna(), Tally { ..sent, messages: 4 }, false),
-    (anna(), Tally { ..sent, day: march(3) }, false),
-  )
-  var before = sample_state(), tx = sample_tx(caller, :resident)
-  before.tallies.put(anna(), sent)
-  var after = copy before
-  after.tallies.put(anna(), changed)
-  saved_state.run_rules(before, after, edit tx)
-  expect (tx.broken_rule is none) == is_kept
-}
-
-test "a coming outing doesn't stand once it's unworkable" {
-  expect not is_allowed(anna(), :resident, db => db.residents.put(anna(), Resident {}))
-  closed = Plot { details: beeches(), is_closed: true, switches: 1 }
-  expect not is_allowed("franz", :forester, db => db.plots.put("beeches", closed))
-
-  // Training can only be taken back together with every outing that depends on it.
-  left = each("none", "proposed", "agreed", "approved")
-  is_saved = is_allowed("franz", :forester, db => {
-    _ = db.residents.update(beni(), saved => saved.verified.clear())
-    for status in [Status.proposed, :agreed, :approved] {
-      if status.name == left { continue }
-      db.outings.put(status.name, Outing { ..outing_that_is(status), status: :cancelled })
-    }
-  })
-
-  expect is_saved == (left == "none")
-}
-
-// ## Closing and reopening
 
 const open_statuses: List<Status> = [:proposed, :agreed, :approved]
 
@@ -631,6 +369,218 @@ test "an outing only comes back for a day after today" {
   expect is_saved == (days_ahead == 1)
 }
 
+// ## Who takes each step
+
+fn may_save(user_id: Str, role: Role, id: Str, outing: Outing) -> Bool {
+  is_allowed(user_id, role, db => db.outings.put(id, outing))
+}
+
+fn may_move(user_id: Str, role: Role, from: Status, to: Status) -> Bool {
+  may_save(user_id, role, from.name, Outing { ..outing_that_is(from), status: to })
+}
+
+// Anna's to Beni, on a day that has no other outing.
+fn new_proposal() -> Outing { Outing { ..outing_that_is(:proposed), day: march(31) } }
+
+fn proposal_between(proposer_id: Str, partner_id: Str) -> Outing {
+  Outing { ..new_proposal(), proposer_id, partner_id, shares: Split(proposer_id, 1, partner_id, 0) }
+}
+
+test "nobody works alone, even with all that the plot takes" {
+  partner_id = each(anna(), beni())
+  is_saved = is_allowed(beni(), :resident, db => {
+    _ = db.residents.update(beni(), beni => beni.profile.tools.push(:trailer))
+    db.outings.put("new", proposal_between(beni(), partner_id))
+  })
+
+  expect is_saved == (partner_id == anna())
+}
+
+test "an outing keeps its pair and plot, and only they or a forester change it, until it has ended" {
+  expect may_move(beni(), :resident, :approved, :cancelled)
+  expect not may_move(cilli(), :resident, :approved, :cancelled)
+  expect not may_move(anna(), :resident, :cancelled, :proposed)
+  expect not may_save(anna(), :resident, "agreed", Outing {
+    ..outing_that_is(:cancelled),
+    partner_id: cilli(),
+  })
+
+  expect not is_allowed("franz", :forester, db => db.outings.remove("agreed"))
+}
+
+test "nobody can make up an outing that has already ended" {
+  ended = Outing {
+    ..new_proposal(),
+    status: each(:declined, :rejected, :cancelled),
+    report: report_of(9),
+  }
+
+  expect not may_save(each(anna(), cilli()), each(:resident, :forester), "new", ended)
+}
+
+test "one resident proposes, and only the other can agree, to the day that was proposed" {
+  caller = each(anna(), beni(), cilli())
+  expect may_save(caller, :resident, "new", new_proposal()) == (caller == anna())
+  expect may_move(caller, :resident, :proposed, :agreed) == (caller == beni())
+  expect not may_move("franz", :forester, :proposed, :agreed)
+  another_day = Outing { ..outing_that_is(:agreed), day: march(25) }
+  expect not may_save(caller, :resident, each("new", "proposed", "agreed"), another_day)
+}
+
+test "each proposal has shares for its pair, and the plot's price" {
+  shares: Split? = each(
+    none,
+    Split(anna(), 0, beni(), 0),
+    Split(anna(), 1, cilli(), 1),
+    Split(anna(), 1, anna(), 1),
+  )
+  expect not may_save(anna(), :resident, "new", Outing { ..new_proposal(), shares })
+  expect not may_save(anna(), :resident, "new", Outing { ..new_proposal(), price: 32.49 })
+  expect may_save(anna(), :resident, "new", Outing {
+    ..new_proposal(),
+    shares: Split(anna(), 0, beni(), 1),
+  })
+}
+
+test "no later step changes the shares or the price that were proposed" {
+  (caller, role, from, to) = each(
+    (beni(), Role.resident, Status.proposed, Status.agreed),
+    ("franz", Role.forester, Status.agreed, Status.approved),
+    (anna(), Role.resident, Status.approved, Status.cancelled),
+  )
+  moved = Outing { ..outing_that_is(from), status: to }
+  expect may_save(caller, role, from.name, moved)
+  expect not may_save(caller, role, from.name, Outing { ..moved, price: 35 })
+  expect not may_save(caller, role, from.name, Outing {
+    ..moved,
+    shares: Split(anna(), 0, beni(), 1),
+  })
+}
+
+test "only a forester approves an outing, only as it was agreed, and never their own" {
+  expect may_move("franz", :forester, :agreed, :approved)
+  expect not may_move(anna(), each(:resident, :forester), :agreed, :approved)
+  expect not may_move("franz", :forester, :proposed, :approved)
+  expect not may_move(anna(), :resident, :agreed, :done)
+  another_day = Outing { ..outing_that_is(:approved), day: march(25) }
+  expect not may_save("franz", :forester, each("new", "agreed", "approved"), another_day)
+}
+
+// ## Which outings can go ahead
+
+test "an outing only goes ahead if both have a resident's account that isn't disabled" {
+  tx = without_beni(each("disabled", "promoted", "removed"))
+  changed = Outing { ..outing_that_is(:agreed), status: each(:approved, :cancelled) }
+  expect is_allowed_in(tx, db => db.outings.put("agreed", changed))
+    == (changed.status is :cancelled)
+}
+
+test "an outing doesn't go ahead once its day has passed, or on a plot that it doesn't cover" {
+  expect not may_save("franz", :forester, "yesterday", Outing {
+    ..outing_that_is(:approved),
+    day: march(1),
+  })
+
+  expect not may_save(anna(), :resident, "new", proposal_between(anna(), cilli()))
+}
+
+test "a coming outing doesn't stand once it's unworkable" {
+  expect not is_allowed(anna(), :resident, db => db.residents.put(anna(), Resident {}))
+  closed = Plot { details: beeches(), is_closed: true, switches: 1 }
+  expect not is_allowed("franz", :forester, db => db.plots.put("beeches", closed))
+
+  // Training can only be taken back together with every outing that depends on it.
+  left = each("none", "proposed", "agreed", "approved")
+  is_saved = is_allowed("franz", :forester, db => {
+    _ = db.residents.update(beni(), saved => saved.verified.clear())
+    for status in [Status.proposed, :agreed, :approved] {
+      if status.name == left { continue }
+      db.outings.put(status.name, Outing { ..outing_that_is(status), status: :cancelled })
+    }
+  })
+
+  expect is_saved == (left == "none")
+}
+
+test "nobody is booked twice on one day, and a plot has one pair a day" {
+  proposal = outing_that_is(:proposed)
+  others = Outing {
+    ..proposal,
+    plot_id: "oaks",
+    proposer_id: "dora",
+    partner_id: "emil",
+    status: :done,
+  }
+
+  (rival, is_apart) = each(
+    (copy others, true),
+    (Outing { ..others, plot_id: "beeches" }, false),
+    (Outing { ..others, partner_id: anna() }, false),
+    (Outing { ..others, proposer_id: beni() }, false),
+    (Outing { ..others, plot_id: "beeches", day: march(9) }, true),
+    (Outing { ..others, plot_id: "beeches", status: :cancelled }, true),
+  )
+  is_saved = is_allowed_in(sample_tx(beni(), :resident), also_saved: [rival], db => {
+    db.outings.put("proposed", Outing { ..proposal, status: :agreed })
+  })
+
+  expect is_saved == is_apart
+}
+
+test "the store won't book a person or a plot twice on one day" {
+  (outings, agreed) = (sample_state().outings, outing_that_is(:agreed))
+  others = Outing { ..agreed, plot_id: "oaks", proposer_id: cilli(), partner_id: "dora" }
+  expect not outings.has_conflict("new", others)
+  expect outings.has_conflict("new", Outing { ..others, plot_id: "beeches" })
+  expect outings.has_conflict("new", Outing { ..others, partner_id: anna() })
+  expect outings.has_conflict("new", Outing { ..others, proposer_id: beni() })
+}
+
+test "nothing is agreed or approved that leaves a plot holding more wood than it has left" {
+  // Apart from the rival, the sample holds 2 of its 10 Ster. Yesterday's agreement has expired.
+  (caller, role, from, to, room) = each(
+    (beni(), Role.resident, Status.proposed, Status.agreed, 7),
+    ("franz", Role.forester, Status.agreed, Status.approved, 8),
+  )
+  (steres, status) = (each<Steres>(7, 8, 9), each(Status.proposed, :agreed, :approved, :done))
+  rival = Outing {
+    ..new_proposal(),
+    status,
+    shares: Split(anna(), steres, beni(), 0),
+    report: if status is :done { report_of(steres) } else { none },
+  }
+
+  is_saved = is_allowed_in(sample_tx(caller, role), also_saved: [rival], db => {
+    db.outings.put(from.name, Outing { ..outing_that_is(from), status: to })
+  })
+
+  expect is_saved == (status is :proposed or steres <= room)
+}
+
+// ## Limits on proposals
+
+test "a pair isn't proposed twice for one day" {
+  status = each(Status.all)
+  reversed = Outing { ..new_proposal(), proposer_id: beni(), partner_id: anna() }
+  earlier = Outing { ..each(new_proposal(), reversed), status }
+  is_saved = is_allowed_in(sample_tx(anna(), :resident), also_saved: [earlier], db => {
+    db.outings.put("new", new_proposal())
+  })
+
+  expect is_saved == (status is :done | :declined | :rejected | :cancelled)
+}
+
+test "nobody makes an eleventh unanswered proposal" {
+  // The sample has one already, and one for March 1 has expired.
+  (more, day, is_room) = each((8, 2, true), (9, 2, false), (9, 1, true))
+  earlier = List.filled(more, Outing { ..new_proposal(), day: march(day) })
+  is_saved = is_allowed_in(sample_tx(anna(), :resident), also_saved: earlier, db => {
+    db.outings.put("new", new_proposal())
+  })
+
+  expect is_saved == is_room
+}
+
 // ## Reports
 
 fn report_of(steres: Steres) -> Report {
@@ -727,6 +677,8 @@ test "a report says what each of its pair took, and names nobody else" {
   }))
 }
 
+// ## Corrections
+
 fn corrected(steres: Steres) -> Report { Report { ..report_of(steres), corrections: 1 } }
 
 test "only a forester who wasn't on an outing corrects its report, which changes nothing else" {
@@ -766,4 +718,70 @@ test "only a forester who wasn't on an outing corrects a voided day's report, an
   changed = each(copy right, VoidedDay { ..right, price: 35 }, VoidedDay { ..right, day: march(2) })
   expect is_allowed_when_out(caller, role, 2, db => db.voided_days.put("out", [voided(1), changed]))
     == (caller == "franz" and changed == right)
+}
+
+// ## Histories
+
+test "an outing's history is only added to, in one's own outings" {
+  expect is_allowed(anna(), :resident, db => db.entries.put(("agreed", "2"), entry_by(anna())))
+  expect not is_allowed(
+    cilli(),
+    :resident,
+    db => db.entries.put(("agreed", "2"), entry_by(cilli())),
+  )
+  expect not is_allowed("franz", :forester, db => db.entries.remove(("agreed", "1")))
+}
+
+test "a history of 300 entries only takes an agreement, an approval, a report, a correction or an ending" {
+  // The sample has one entry already.
+  (more_entries, status) = (each(298, 299), each(Status.agreed, :proposed, :cancelled))
+  is_saved = is_allowed_in(sample_tx(anna(), :resident), more_entries: more_entries, db => {
+    db.entries.put(("agreed", "2"), entry_by(anna()))
+    if status is not :agreed {
+      db.outings.put("agreed", Outing { ..outing_that_is(:agreed), status })
+    }
+  })
+
+  expect is_saved == (more_entries == 298 or status is :cancelled)
+}
+
+// ## Daily limits
+
+test "each proposal and message is counted, and nobody sends more than a day allows" {
+  (tally, may_propose, may_write) = each(
+    (Tally { day: march(2) }, false, false),
+    (Tally { day: march(1), proposals: 1, messages: 1 }, false, false),
+    (Tally { day: march(2), proposals: 40 }, true, true),
+    (Tally { day: march(2), proposals: 41 }, false, false),
+    (Tally { day: march(2), messages: 300 }, false, true),
+    (Tally { day: march(2), messages: 301 }, false, false),
+  )
+  sent = each("proposal", "new day", "message")
+  is_saved = is_allowed(anna(), :resident, db => {
+    db.tallies.put(anna(), tally)
+    match sent {
+      "proposal" => db.outings.put("new", new_proposal())
+      "new day" => db.outings.put("proposed", new_proposal())
+      else => db.entries.put(("agreed", "2"), entry_by(anna()))
+    }
+  })
+
+  expect is_saved == if sent == "message" { may_write } else { may_propose }
+}
+
+test "nothing that someone has sent today is given back" {
+  sent = Tally { day: march(2), proposals: 5, messages: 5 }
+  (caller, changed, is_kept) = each(
+    (anna(), Tally { ..sent, proposals: 6 }, true),
+    (beni(), Tally { ..sent, proposals: 6 }, false),
+    (anna(), Tally { ..sent, proposals: 4 }, false),
+    (anna(), Tally { ..sent, messages: 4 }, false),
+    (anna(), Tally { ..sent, day: march(3) }, false),
+  )
+  var before = sample_state(), tx = sample_tx(caller, :resident)
+  before.tallies.put(anna(), sent)
+  var after = copy before
+  after.tallies.put(anna(), changed)
+  saved_state.run_rules(before, after, edit tx)
+  expect (tx.broken_rule is none) == is_kept
 }
