@@ -375,8 +375,8 @@ pub State is saved_state.Stored {
     proved require kept_due_days
 
     kept_voided_days = tx.keeps_rule(
-      "only such a day is kept, and it only changes by one report from its pair or a forester, or a forester's correction",
-      about_reports.voided_days_are_reported_once(before, after, tx),
+      "only such a day is kept, and it only changes by one report from its pair or a forester, or by a correction",
+      about_reports.voided_days_only_take_reports(before, after, tx),
     )
     proved require kept_voided_days
 
@@ -395,7 +395,7 @@ pub State is saved_state.Stored {
     // ## Corrections
 
     kept_corrections = tx.keeps_rule(
-      "once an outing is done, only its report changes, by a forester who wasn't on it",
+      "only a forester who wasn't on an outing corrects any of its reports, and nothing else changes once it's done",
       about_reports.forester_corrects(before, after, tx),
     )
     proved require kept_corrections

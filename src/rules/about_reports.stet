@@ -29,13 +29,14 @@ fn newly_voided(before: State, after: State, tx: Tx, id: Str) -> VoidedDay? {
   }
 }
 
-pub fn voided_days_are_reported_once(before: State, after: State, tx: Tx) -> Bool {
+// `forester_corrects` says who may make a correction.
+pub fn voided_days_only_take_reports(before: State, after: State, tx: Tx) -> Bool {
   after.voided_days.all_changes(before.voided_days, (id, _, _) => {
     outing = after.outings.get(id) else return false
     newly_voided(before, after, tx, id) is not none
       or ((is_by_forester(tx) or outing.includes(tx.user_id))
         and reports_voided_day(before, after, id))
-      or (may_correct(tx, outing) and corrects_voided_day(before, after, id))
+      or corrects_voided_day(before, after, id)
   })
 }
 
@@ -88,6 +89,10 @@ pub fn forester_corrects(before: State, after: State, tx: Tx) -> Bool {
     outing = row else return true
     was?.status != some(:done) or (may_correct(tx, outing) and is_corrected(was, outing))
   })
+    and after.voided_days.all_changes(before.voided_days, (id, _, _) => {
+      outing = after.outings.get(id) else return false
+      may_correct(tx, outing) or not corrects_voided_day(before, after, id)
+    })
 }
 
 fn may_correct(tx: Tx, outing: Outing) -> Bool {
