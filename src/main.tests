@@ -5,7 +5,7 @@ import server/scenarios
 import ./fixtures/accounts { joined }
 import ./fixtures/cast { Cast }
 
-// Starts the server and runs a scene. Put any settings that the server needs here, as in "LIMIT=5".
+// Starts the server and runs a scene.
 pub fn play(scene: fn()) {
   settings: [Str] = [
     "ADMIN_EMAIL=forester@example.com",

@@ -6,7 +6,7 @@ import ../../src/training { Training }
 import ./decision_buttons { is_own, watch }
 import ./outing_parts { OutingGroup, due_days, own_days }
 import ./short_plots { ShortPlots }
-import ./training_screen { LatestRefusal, ReviewButtons }
+import ./training_parts { LatestRefusal, ReviewButtons }
 import ./waiting_list { WaitingList }
 
 pub view Desk(all: [ListedOuting]) {

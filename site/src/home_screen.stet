@@ -9,7 +9,7 @@ import ../../src/training
 import ./desk { Desk }
 import ./layout { Shell }
 import ./outing_parts { OutingGroup, due_days, own_days }
-import ./plots_screen { PlotCards }
+import ./plot_parts { PlotCards }
 
 view HomeScreen() at "/" in Shell {
   live me = await Server.account.me()

@@ -3,7 +3,7 @@ import widgets/dialog
 import ../../share/kit { Course }
 import ../../src/training { Training }
 import ./layout { Field }
-import ./training_screen { StandingBadge }
+import ./training_parts { StandingBadge }
 
 pub view OwnTraining(all: [Training]) {
   <aside class="card stack">

@@ -10,7 +10,7 @@ import widgets/toasts
 import ../../src/account { UserName }
 import ../../src/people { Person }
 import ../../src/roles { Role }
-import ./decision_buttons { as_own }
+import ./disabling { disable }
 import ./kit_parts { Chips }
 import ./layout { Field, Shell }
 import ./searchable { searchable, searching_shown }
@@ -152,13 +152,6 @@ view RenameDialog(id: Text, name: UserName, email: Str, on.close) {
       </footer>
     </form>
   </dialog.Dialog>
-}
-
-pub fn disable(id: Text, name: Text) {
-  detail = "They won't be able to sign in, and their coming outings will be cancelled."
-  if await dialog.confirm("Disable {name}?", detail: detail, accept: "Yes", is_destructive: true) {
-    await as_own(id, () => await Server.people.set_disabled(id, true))
-  }
 }
 
 const about_promotion = "Their coming outings will be cancelled. A forester can demote or disable any other, including you."

@@ -10,7 +10,7 @@ import ./layout { Shell }
 import ./outing_parts { OutingGroup, own_days }
 import ./partner_list { PartnerList }
 import ./plot_forms { EditPlotDialog }
-import ./plots_screen { Supply, summary }
+import ./plot_parts { Supply, summary }
 import ./reopened_dialog { ReopenedDialog }
 import ./woodpile { Woodpile }
 

@@ -1,18 +1,15 @@
 // Every plot in the forest.
-import locale
-import ../../share/wood { price_text }
 import ../../src/account
-import ../../src/plots { Fit, ListedPlot }
-import ./kit_parts { Chips }
+import ../../src/plots
 import ./layout { Shell }
 import ./plot_forms { NewPlotDialog }
-import ./woodpile { Woodpile }
+import ./plot_parts { PastPlotCards, PlotCards }
 
 view PlotsScreen() at "/plots" in Shell {
   live me = await Server.account.me()
   live listed = await Server.plots.list()
   live open = @listed.filter(((plot, _)) => plot.is_open)
-  live past = @listed.filter(((plot, _)) => not plot.is_open).reversed()
+  live past = @listed.map(((plot, _)) => copy plot).filter(plot => not plot.is_open).reversed()
   var is_adding = false
 
   <title>"Plots"</title>
@@ -32,54 +29,7 @@ view PlotsScreen() at "/plots" in Shell {
   <PlotCards plots={@open}/>
   if not @past.is_empty() {
     <h2>"No longer open"</h2>
-    <div class="plots past">
-      for (plot, _) in @past key plot.id { <PlotCard plot={plot}/> }
-    </div>
+    <PastPlotCards plots={@past}/>
   }
   if @is_adding { <NewPlotDialog on.close={@is_adding = false}/> }
-}
-
-pub view PlotCards(plots: [(ListedPlot, Fit?)]) {
-  <div class="plots open">
-    for (plot, fit) in plots key plot.id { <PlotCard plot={plot} fit={fit}/> }
-  </div>
-}
-
-view PlotCard(plot: ListedPlot, fit: Fit? = none) {
-  <article class="card plot">
-    <Woodpile species={plot.details.species} steres={plot.steres_left}/>
-    <div class="words">
-      <hgroup>
-        <h3><a href="/plots/{plot.id}">{plot.details.name}</a></h3>
-        <p>{summary(plot)}</p>
-      </hgroup>
-      <Supply plot={plot}/>
-      <Chips items={plot.details.needs.items()} marked={fit?.brought else []} mark="you have this"/>
-      if fit?.partner_count is some(count) {
-        <p class="status" class.success={count > 0}>
-          if count == 0 {
-            "No partner yet"
-          } else {
-            "{count.with_noun("possible partner", "possible partners")}"
-          }
-        </p>
-      }
-    </div>
-  </article>
-}
-
-pub view Supply(plot: ListedPlot) {
-  <p class="supply">
-    if plot.steres_free == 0 {
-      <span class="badge warning">"No wood free"</span>
-    } else {
-      "{plot.steres_free} Ster free"
-    }
-    " · {price_text(plot.details.price)}"
-  </p>
-}
-
-pub fn summary(plot: ListedPlot) -> Text {
-  details = plot.details
-  "{details.species.label} · {plot.steres_left} Ster left · until {locale.date(details.last_day)}"
 }

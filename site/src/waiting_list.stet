@@ -3,7 +3,7 @@ import calls
 import widgets/toasts
 import ../../src/admission { Waiting }
 import ./decision_buttons { DecisionButton, as_own }
-import ./people_screen { disable }
+import ./disabling { disable }
 
 pub view WaitingList(all: [Waiting]) {
   if all.is_empty() { return }
