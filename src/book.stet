@@ -6,17 +6,17 @@ import server/backend { User }
 import /share/wood { Euros, Price, Steres }
 import ./access
 import ./account { name_of }
+import ./approved_days { Place, ReportedDay }
 import ./book_sums {
   Sum, adds_up, are_sums, is_total_of, of_all, of_day, of_id, of_line, own_lines_add_up,
 }
-import ./reports { ReportedDay }
 import ./roles { Role }
 import ./state { State }
 
 pub data BookLine {
   resident_id: Text?,  // none if the report isn't divided
   outing_id: Text,
-  place: Int?,
+  place: Place,
   day: Date,
   plot: Text,
   steres: Steres,
@@ -132,7 +132,7 @@ fn lines_of_outing(db: State, id: Str) -> List<BookLine> {
 
   outing = db.outing(id)
   plot = db.plot(outing.plot_id)
-  days = reports.reported_days(db, id, outing)
+  days = approved_days.reported_days(db, id, outing)
   var lines = List<BookLine>()
   for done, reported in days {
     invariant every it in lines { it.amount == it.price * it.steres }

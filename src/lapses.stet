@@ -2,10 +2,10 @@
 // one change, so there's no moment at which an uncovered pair holds an approval.
 import time { Date }
 import server/backend { Tx }
+import ./approved_days
 import ./forest_time { day_of }
 import ./history
 import ./obstacles
-import ./reports
 import ./rows/outing { Outing }
 import ./rows/plot { Plot }
 import ./rows/resident { Resident }
@@ -117,7 +117,7 @@ fn cancel_unworkable(edit db: State, edit tx: Tx, ids: [Text]) {
 
     reasons.push((id, obstacles.why_unworkable(db, outing)))
     db.outings.put(id, Outing { ..outing, status: :cancelled })
-    reports.keep_if_due(edit db, id, outing, today, :called_off)
+    approved_days.keep_if_due(edit db, id, outing, today, :called_off)
   }
 
   for (id, reason) in reasons {

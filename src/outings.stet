@@ -7,12 +7,11 @@ import /share/stage { Stage, Step }
 import /share/wood { Price, Split }
 import ./access
 import ./account { name_of }
+import ./approved_days { ReportedDay, UnreportedDay, are_unreported }
 import ./forest_time { day_of }
 import ./obstacles
-import ./reports { ReportedDay }
 import ./roles { Role }
 import ./rows/outing { Event, Outing, Status }
-import ./rows/voided_day { VoidedDay, Voiding }
 import ./state { State }
 
 // What a decision depends on. The page passes this back, and is refused if it has changed since.
@@ -38,16 +37,6 @@ pub fn Terms.new(db: State, id: Str, outing: Outing) -> Terms {
     price: outing.price,
     voided_count,
   }
-}
-
-// A voided day that needs a report. Its stage is `under_way` or `overdue`.
-pub data UnreportedDay {
-  place: Int,
-  day: Date,
-  how: Voiding,
-  stage: Stage,
-  shares: Split?,
-  price: Price,
 }
 
 pub data ListedOuting {
@@ -79,14 +68,6 @@ spec fn shows_due_days(db: State, today: Date, id: Str, shown: ListedOuting) -> 
     and are_unreported(db.voided_days_of(id), shown.unreported)
 }
 
-spec fn are_unreported(voided: [VoidedDay], shown: [UnreportedDay]) -> Bool {
-  (every place in 0..voided.size {
-    if voided[place].report is none {
-      any it in shown { it.place == place and it.day == voided[place].day }
-    }
-  }) and (every it in shown { voided.get(it.place) is some(saved) and saved.report is none })
-}
-
 fn listed(db: State, user: User, today: Date, id: Str) -> ListedOuting {
   claim if succeeds { shows_due_days(db, today, id, result) }
 
@@ -101,31 +82,8 @@ fn listed(db: State, user: User, today: Date, id: Str) -> ListedOuting {
     partner: name_of(db, outing.partner_id),
     partner_id: outing.partner_id,
     steps: Step.all.filter(step => access.step_refusal(step, part, stage) is none),
-    unreported: unreported(db.voided_days_of(id), today),
+    unreported: approved_days.unreported(db.voided_days_of(id), today),
   }
-}
-
-fn unreported(days: [VoidedDay], today: Date) -> List<UnreportedDay> {
-  claim are_unreported(days, result)
-
-  var found = List<UnreportedDay>()
-  for place, voided in days {
-    invariant are_unreported(days[..place], found)
-
-    if voided.report is not none { continue }
-
-    stage: Stage = if voided.day < today { :overdue } else { :under_way }
-    found.push(UnreportedDay {
-      place,
-      day: voided.day,
-      how: voided.how,
-      stage,
-      shares: voided.shares,
-      price: voided.price,
-    })
-  }
-
-  found
 }
 
 // A resident gets their own, and a forester gets everyone's. The earliest day comes first.
@@ -182,7 +140,7 @@ export query one(user: User, now: Now, db: State, id: Text) -> OutingDetails {
       []
     },
     obstacle: if is_coming { obstacle(db, id, saved, today) } else { none },
-    reports: reports.reported_days(db, id, saved),
+    reports: approved_days.reported_days(db, id, saved),
     may_correct: access.may_correct(part),
     history: history(db, user, id),
   }

@@ -5,6 +5,7 @@ import server/backend { Tx, User }
 import /share/stage { Step }
 import /share/wood { Price, Split, Steres, price_text }
 import ./access
+import ./approved_days
 import ./forest_time { day_of }
 import ./history
 import ./obstacles { max_unanswered }
@@ -103,7 +104,7 @@ export mutation suggest(
 
   check_clear(db, tx, id, moved)
   save_proposal(edit db, tx, id, moved)
-  reports.keep_if_due(edit db, id, outing, day_of(tx.now), :moved)
+  approved_days.keep_if_due(edit db, id, outing, day_of(tx.now), :moved)
   history.record_suggestion(edit db, edit tx, id, :offered(offer.day, shares, price), outing)
 }
 
@@ -116,7 +117,7 @@ export mutation call_off(edit db: State, edit tx: Tx, seen: Seen<Terms>, reason:
   }
 
   db.outings.put(id, Outing { ..outing, status })
-  reports.keep_if_due(edit db, id, outing, day_of(tx.now), :called_off)
+  approved_days.keep_if_due(edit db, id, outing, day_of(tx.now), :called_off)
   history.record(edit db, edit tx, id, :called_off(reason))
 }
 

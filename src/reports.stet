@@ -1,27 +1,17 @@
-// The days that still need a report though their outing was cancelled or moved, and the correcting
-// of any report.
+// Reporting a voided day, and correcting any report. planning.stet reports an outing's own day, and
+// approved_days.stet says how the two kinds of day differ.
 import calls { Seen }
-import fields
-import time { Date }
 import server/backend { Staff, Tx }
 import /share/wood { Haul, Price, Split }
 import ./access
-import ./book_sums { Sum, of_day, of_outing }
+import ./approved_days { ReportedDay, reported_days }
 import ./history
 import ./rows/outing { Outing }
 import ./rows/report { Report }
 import ./rows/resident { Reason }
-import ./rows/voided_day { VoidedDay, Voiding }
+import ./rows/voided_day { VoidedDay }
 import ./rules/about_reports { corrects_voided_day, reports_voided_day }
 import ./state { State }
-
-// Call this when an outing is cancelled or moved, with the outing as it was.
-pub fn keep_if_due(edit db: State, id: Str, outing: Outing, today: Date, how: Voiding) {
-  if outing.stage(today) is not :under_way | :overdue { return }
-
-  voided = VoidedDay { day: outing.day, how, shares: outing.shares, price: outing.price }
-  db.voided_days.put(id, db.voided_days_of(id) + [voided])
-}
 
 // Refuses figures that aren't one for each of the outing's two.
 pub fn divide(outing: Outing, taken: Split) -> Haul {
@@ -33,8 +23,7 @@ pub fn divide(outing: Outing, taken: Split) -> Haul {
   :divided(taken)
 }
 
-// `place` is the day's among the outing's voided ones. That never changes, so an old screen can't
-// report the wrong day.
+// A day's `place` never changes, so an old screen can't report the wrong one.
 export mutation report_voided_day(
   edit db: State,
   edit tx: Tx,
@@ -58,43 +47,6 @@ export mutation report_voided_day(
 }
 
 // ## Corrections
-
-// `place` is none for the outing's own day. A correction passes this back.
-pub data ReportedDay { outing_id: Text, place: Int?, day: Date, price: Price, report: Report }
-
-pub ReportedDay is fields.Fields
-
-// Each of an outing's reports, in the order that their days were approved.
-pub fn reported_days(db: State, outing_id: Str, outing: Outing) -> List<ReportedDay> {
-  claim every it in result { is_as_saved(db, outing_id, outing, it) }
-  claim every sum: Sum {
-    result.sum(it => of_day(sum, it.day, it.price, it.report))
-      == of_outing(db, sum, outing_id, outing)
-  }
-
-  var found = List<ReportedDay>()
-  for place, voided in db.voided_days_of(outing_id) {
-    invariant every it in found { is_as_saved(db, outing_id, outing, it) }
-    invariant every sum: Sum {
-      found.sum(it => of_day(sum, it.day, it.price, it.report))
-        == db.voided_days_of(outing_id)[..place].sum(it => of_day(sum, it.day, it.price, it.report))
-    }
-
-    report = voided.report else continue
-    found.push(ReportedDay { outing_id, place, day: voided.day, price: voided.price, report })
-  }
-
-  if outing.report is some(report) {
-    found.push(ReportedDay { outing_id, place: none, day: outing.day, price: outing.price, report })
-  }
-
-  found
-}
-
-spec fn is_as_saved(db: State, outing_id: Str, outing: Outing, shown: ReportedDay) -> Bool {
-  place = shown.place else return outing.report == shown.report
-  db.voided_days_of(outing_id).get(place)?.report == shown.report
-}
 
 spec fn report_for(db: State, shown: ReportedDay) -> Report? {
   place = shown.place else return db.outings.row(shown.outing_id)?.report

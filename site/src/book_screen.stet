@@ -5,6 +5,7 @@ import extra/data_table { column }
 import ../../share/wood { Euros }
 import ../../src/book { Account }
 import ./layout { Field, Shell }
+import ./listed_days { day_key }
 
 view BookScreen(edit first: Date? = none, edit last: Date? = none) at "/book" in Shell {
   live book = await Server.book.between(@first, @last)
@@ -44,7 +45,7 @@ view AccountLines(account: Account) {
     column("price", "Price", sortable: false, numeric: true),
     column("amount", "Amount", sortable: false, numeric: true),
   ]
-  live table = data_table.table(account.lines, it => "{it.outing_id} {it.place else -1}", @columns)
+  live table = data_table.table(account.lines, it => day_key(it.outing_id, it.place), @columns)
 
   <section class="account">
     <header>

@@ -4,7 +4,8 @@ import ../../src/outings { ListedOuting }
 import ../../src/plots
 import ../../src/training { Training }
 import ./decision_buttons { is_own, watch }
-import ./outing_parts { OutingGroup, due_days, own_days }
+import ./listed_days { due_days, own_days }
+import ./outing_parts { OutingGroup }
 import ./short_plots { ShortPlots }
 import ./training_parts { LatestRefusal, ReviewButtons }
 import ./waiting_list { WaitingList }
@@ -15,8 +16,8 @@ pub view Desk(all: [ListedOuting]) {
   live certificates = Server.training.to_review()
   live unchecked = @certificates?.filter(it => it.standing is :waiting)
   live due = due_days(all)
-  live overdue = @due.filter(it => it.stage() is :overdue)
-  live out_today = @due.filter(it => it.stage() is :under_way)
+  live overdue = @due.filter(it => it.stage is :overdue)
+  live out_today = @due.filter(it => it.stage is :under_way)
   live to_approve = own_days(all.filter(it => it.steps.has(:approve)))
   live _outing_moves = watch<List<ListedOuting>>(all)
   live _short_moves = watch(@short)

@@ -8,7 +8,8 @@ import ../../src/profiles
 import ../../src/training
 import ./desk { Desk }
 import ./layout { Shell }
-import ./outing_parts { OutingGroup, due_days, own_days }
+import ./listed_days { due_days, own_days }
+import ./outing_parts { OutingGroup }
 import ./plot_parts { PlotCards }
 
 view HomeScreen() at "/" in Shell {

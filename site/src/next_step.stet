@@ -3,17 +3,19 @@ import calls
 import icons { Icon }
 import ../../share/stage { Stage }
 import ../../share/wood { Split }
-import ../../src/outings { ListedOuting, OutingDetails, UnreportedDay }
+import ../../src/outings { ListedOuting, OutingDetails }
 import ../../src/planning
 import ../../src/reports
 import ./day_dialog { DayDialog, Plan }
 import ./decision_buttons { DecisionButton, as_own }
-import ./outing_parts { day_text, name_in, shares_text }
+import ./listed_days { ListedDay, own_day }
+import ./outing_parts { day_text, name_in, planned_text }
 import ./reason_dialog { ReasonDialog }
 import ./report_fields { TakenFields }
 
 pub view NextStep(details: OutingDetails) {
   live outing = details.outing
+  live own = own_day(@outing)
   live steps = @outing.steps
   live decision = calls.deciding_on(@outing.terms)
   live way_out = if @steps.has(:accept) {
@@ -30,18 +32,13 @@ pub view NextStep(details: OutingDetails) {
   <div class="card stack">
     if milestones_passed(@outing.stage) is some(passed) { <Progress passed={passed}/> }
     <p class="situation" role="status">{situation(@outing)}</p>
-    <p>
-      "Planned: "
-      <strong class="deal">
-        {shares_text(@outing, @outing.terms.shares, @outing.terms.price)}
-      </strong>
-    </p>
+    <Planned listed={@own}/>
     if details.obstacle is some(obstacle) { <p class="alert warning">{obstacle}</p> }
     if @steps.has(:report_back) {
-      <form class="report" on.submit={await Server.planning.report_back(@decision.seen, form)}>
-        <TakenFields outing={@outing}/>
-        <button class="primary">"Both are back"</button>
-      </form>
+      <ReportForm
+        listed={@own}
+        on.report={await Server.planning.report_back(@decision.seen, value)}
+      />
     }
     if not @steps.is_empty() {
       <div class="row">
@@ -102,28 +99,40 @@ fn plan_in(details: OutingDetails) -> Plan {
   }
 }
 
-pub view VoidedDayReport(outing: ListedOuting, voided: UnreportedDay) {
-  live day = day_text(voided.day)
-
-  fn report(taken: Split) {
-    id = outing.terms.id
-    await as_own(id, () => await Server.reports.report_voided_day(id, voided.place, taken))
-  }
+pub view VoidedDayReport(listed: ListedDay) {
+  (some(place), some(how)) = (listed.place, listed.voiding) else return
+  id = listed.outing.terms.id
 
   <div class="card stack">
     <p class="situation">
-      "{@day} was {voided.how.label.lower_ascii()}, and nobody has reported that both are back."
+      "{day_text(listed.day)} was {how.label.lower_ascii()}, and nobody has reported that both are back."
     </p>
-    <p>
-      "Planned: " <strong class="deal">{shares_text(outing, voided.shares, voided.price)}</strong>
-    </p>
-    // allow(unchecked-edit): only the pair's ids are filled in, and a day takes one report.
-    <form class="report" on.submit={await report(form)}>
-      <TakenFields outing={outing} when=" on {@day}"/>
-      <button class="primary">"Both are back from {@day}"</button>
-    </form>
+    <Planned listed={listed}/>
+    <ReportForm
+      listed={listed}
+      on.report={await as_own(id, () => await Server.reports.report_voided_day(id, place, value))}
+    />
     <small class="muted">"Enter 0 for each if nobody set out."</small>
   </div>
+}
+
+view Planned(listed: ListedDay) {
+  <p>"Planned: " <strong class="deal">{planned_text(listed)}</strong></p>
+}
+
+// A voided day's labels name it, since a screen can have several of these.
+view ReportForm(listed: ListedDay, on.report: Split) {
+  live named_day: Text? = if listed.voiding is none { none } else { day_text(listed.day) }
+
+  fn report(taken: Split) { await on.report(taken) }
+
+  // allow(unchecked-edit): only the pair's ids are filled in, and a day takes one report.
+  <form class="report" on.submit={await report(form)}>
+    <TakenFields outing={listed.outing} when={@named_day.map(day => Text(" on {day}")) else ""}/>
+    <button class="primary">
+      if @named_day is some(day) { "Both are back from {day}" } else { "Both are back" }
+    </button>
+  </form>
 }
 
 fn situation(outing: ListedOuting) -> Text {

@@ -5,6 +5,7 @@ import ../../src/outings { Contact, Cover, ListedOuting, OutingDetails }
 import ./decision_buttons { is_own, watch }
 import ./kit_parts { ItemIcon }
 import ./layout { Shell }
+import ./listed_days { day_key, voided_days }
 import ./next_step { NextStep, VoidedDayReport }
 import ./outing_history { History, MessageForm }
 import ./outing_parts { StageBadge, pair_text }
@@ -28,8 +29,8 @@ view OutingScreen(id: Text) at "/outings/{id}" in Shell {
   </header>
   <div class="sided">
     <div class="stack" style.--gap="2rem">
-      for voided in @outing.unreported key voided.place {
-        <VoidedDayReport outing={@outing} voided={voided}/>
+      for listed in voided_days(@outing) key day_key(id, listed.place) {
+        <VoidedDayReport listed={listed}/>
       }
       <NextStep details={@details}/>
       <ReportList outing={@outing} reports={@details.reports} may_correct={@details.may_correct}/>

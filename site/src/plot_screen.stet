@@ -7,7 +7,8 @@ import ../../src/partners
 import ../../src/plots { ListedPlot, Reopened }
 import ./kit_parts { ItemIcon }
 import ./layout { Shell }
-import ./outing_parts { OutingGroup, own_days }
+import ./listed_days { own_days }
+import ./outing_parts { OutingGroup }
 import ./partner_list { PartnerList }
 import ./plot_forms { EditPlotDialog }
 import ./plot_parts { Supply, summary }

@@ -2,8 +2,10 @@
 import calls
 import widgets/dialog
 import ../../share/wood { price_text }
+import ../../src/approved_days { ReportedDay }
 import ../../src/outings { ListedOuting }
-import ../../src/reports { ReportedDay }
+import ../../src/reports
+import ./listed_days { day_key }
 import ./outing_parts { day_text, name_in }
 import ./report_fields { TakenFields }
 
@@ -13,7 +15,7 @@ pub view ReportList(outing: ListedOuting, reports: [ReportedDay], may_correct: B
   <div class="card">
     <h2>"Taken home"</h2>
     <ul class="list reports">
-      for reported in reports key reported.place else -1 {
+      for reported in reports key day_key(reported.outing_id, reported.place) {
         <ReportRow outing={outing} reported={reported} may_correct={may_correct}/>
       }
     </ul>

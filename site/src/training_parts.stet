@@ -16,7 +16,9 @@ pub view StandingBadge(standing: Standing) {
   </span>
 }
 
-pub fn refusal_text(sent: Training) -> Text? { "Last refused or taken back: {try sent.latest_refusal}" }
+pub fn refusal_text(sent: Training) -> Text? {
+  "Last refused or taken back: {try sent.latest_refusal}"
+}
 
 pub view LatestRefusal(sent: Training) {
   text = refusal_text(sent) else return

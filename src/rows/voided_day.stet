@@ -1,5 +1,6 @@
 // An approved day that had already come when its outing was cancelled or moved. The pair may have
-// set out, so it still needs a report. It approves nothing, and books nothing.
+// set out, so it still needs a report. It approves nothing, and books nothing. approved_days.stet
+// has the other shapes that such a day takes.
 import time { Date }
 import server/store
 import /share/wood { Price, Split, Steres }
