@@ -122,6 +122,7 @@ type Change =
   | joiner
   | admission
   | longer_name
+  | longer_plot_name
   | shortage
   | proposal
   | agreement
@@ -137,6 +138,7 @@ fn Town.make(self, change: Change) {
     :joiner => _ = joined("gabi")
     :admission => admit(deputy, "emil")
     :longer_name => _ = deputy.send(Server.people.rename(cast.anna.id, Edit.of("anna", long)))
+    :longer_plot_name => @deputy.edit_plot(name: "Am Buchenhang ".repeat(4))
     :shortage => @deputy.edit_plot(steres: 0)
     :proposal => _ = cast.proposed(20)
     :agreement => _ = cast.agreed(20)

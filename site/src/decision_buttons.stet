@@ -1,5 +1,12 @@
 // Verify, Admit, Accept and Approve decide nothing within a second of someone else's change
 // bringing or moving them, since the click may have been aimed at whatever was there before.
+//
+// Three parts work together, through this file's three vars:
+// - A screen draws a `WatchForMoves` for each result that could move its buttons. Whenever that
+//   result changes, it measures the buttons before and after, and notes any move in `moved_at`.
+// - A `DecisionButton` refuses a click if `moved_at` has it down as just moved.
+// - One's own save isn't someone else's change. So it's made inside `as_own`, which puts its
+//   subject in `own_subjects`, and the screen leaves whatever `is_own` out of what it watches.
 import browser
 import calls
 import page
@@ -13,16 +20,19 @@ var moved_at = Map<Text, MonotonicTime>()
 // The ids of the people or outings that this tab is saving something about.
 var own_subjects = List<Text>()
 
-// Back draws a screen as it was left, and then starts it over if someone has changed it since.
-var is_address_drawn = false
+// Whether a watched screen has been drawn since the address last changed. Opening a screen brings
+// all of its buttons, which isn't a change, so a new watcher passes over its first result. But Back
+// shows a screen as it was left, and then starts it over, with new watchers, if someone has changed
+// it since. Their first result does move what's on show, and this is how they know.
+var is_screen_on_show = false
 
-task forget_address {
+task forget_screen {
   restart on router.url
 
-  @is_address_drawn = false
+  @is_screen_on_show = false
 }
 
-// Its screen has to `watch` whatever could bring or move it.
+// Its screen needs a `WatchForMoves` for whatever could bring or move it.
 pub view DecisionButton(children: view(), on.decide, ...button) {
   var id = page.uuid()
 
@@ -40,18 +50,18 @@ pub view DecisionButton(children: view(), on.decide, ...button) {
   <button data-decision={@id} on.click={await decide()} ...>children()</button>
 }
 
-// Notes the buttons that each change of `shown` brings or moves, once that has loaded. Leave out of
-// it whatever `is_own`. Much else decides where a button is drawn, so this measures them.
-pub helper watch<T: Owned + Copy + Equal>(shown: T?) {
-  var was_drawn = @is_address_drawn
+// Draws nothing. `shown` is none until it has loaded. Put this first in the screen's markup, since
+// it has to measure the buttons before anything else is redrawn.
+pub view WatchForMoves<T: Owned + Copy + Equal>(shown: T?) {
+  var counts_as_change = @is_screen_on_show
 
   task note_moves {
     restart on shown
 
-    if not @was_drawn {
-      @was_drawn = shown is not none
+    if not @counts_as_change {
+      @counts_as_change = shown is not none
       await next_draw()
-      @is_address_drawn = true
+      @is_screen_on_show = true
       return
     }
 

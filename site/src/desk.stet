@@ -3,14 +3,14 @@ import ../../src/admission
 import ../../src/outings { ListedOuting }
 import ../../src/plots
 import ../../src/training { Training }
-import ./decision_buttons { is_own, watch }
+import ./decision_buttons { WatchForMoves, is_own }
 import ./listed_days { due_days, own_days }
 import ./outing_parts { OutingGroup }
 import ./short_plots { ShortPlots }
 import ./training_parts { LatestRefusal, ReviewButtons }
 import ./waiting_list { WaitingList }
 
-pub view Desk(all: [ListedOuting]) {
+pub view Desk(all: List<ListedOuting>) {
   live waiting = Server.admission.waiting()
   live short = Server.plots.short()
   live certificates = Server.training.to_review()
@@ -19,10 +19,12 @@ pub view Desk(all: [ListedOuting]) {
   live overdue = @due.filter(it => it.stage is :overdue)
   live out_today = @due.filter(it => it.stage is :under_way)
   live to_approve = own_days(all.filter(it => it.steps.has(:approve)))
-  live _outing_moves = watch<List<ListedOuting>>(all)
-  live _short_moves = watch(@short)
-  live _waiting_moves = watch(@waiting?.filter(it => not is_own(it.applicant.id)))
-  live _certificate_moves = watch(@unchecked?.filter(it => not is_own(it.resident_id)))
+
+  // Each of these loads by itself, and any of them can move Admit and Verify.
+  <WatchForMoves shown={some(all)}/>
+  <WatchForMoves shown={@short}/>
+  <WatchForMoves shown={@waiting?.filter(it => not is_own(it.applicant.id))}/>
+  <WatchForMoves shown={@unchecked?.filter(it => not is_own(it.resident_id))}/>
 
   <h1>"Forester's desk"</h1>
   <dl class="stats">

@@ -1,8 +1,10 @@
 // One outing: where it stands, who brings what, and what has happened so far.
 import avatar { Avatar }
 import locale
-import ../../src/outings { Contact, Cover, ListedOuting, OutingDetails }
-import ./decision_buttons { is_own, watch }
+import ../../share/stage { Stage, Step }
+import ../../src/approved_days { UnreportedDay }
+import ../../src/outings { Contact, Cover, OutingDetails, Terms }
+import ./decision_buttons { WatchForMoves, is_own }
 import ./kit_parts { ItemIcon }
 import ./layout { Shell }
 import ./listed_days { day_key, voided_days }
@@ -15,10 +17,7 @@ view OutingScreen(id: Text) at "/outings/{id}" in Shell {
   live details = await Server.outings.one(id)
   live outing = @details.outing
 
-  // This is all that's drawn above Accept and Approve, less any day that the user is reporting.
-  live others_part = if is_own(id) { ListedOuting { ..@outing, unreported: [] } } else { @outing }
-  live _moves = watch(some((@others_part, @details.obstacle)))
-
+  <WatchForMoves shown={some(above_buttons(@details, is_reporting: is_own(id)))}/>
   <title>"Outing to {@outing.plot}"</title>
   <header>
     <hgroup>
@@ -45,6 +44,29 @@ view OutingScreen(id: Text) at "/outings/{id}" in Shell {
       <Directions details={@details}/>
     </aside>
   </div>
+}
+
+// All that's drawn above Accept and Approve, or decides whether they're there.
+data AboveButtons {
+  terms: Terms,
+  stage: Stage,
+  steps: List<Step>,
+  names: (Text, Text, Text),  // of the plot and the pair
+  obstacle: Text?,
+  unreported: List<UnreportedDay>,
+}
+
+// A day that goes because the user `is_reporting` it is their own change.
+fn above_buttons(details: OutingDetails, is_reporting: Bool) -> AboveButtons {
+  outing = details.outing
+  AboveButtons {
+    terms: outing.terms,
+    stage: outing.stage,
+    steps: outing.steps,
+    names: (outing.plot, outing.proposer, outing.partner),
+    obstacle: details.obstacle,
+    unreported: if is_reporting { [] } else { outing.unreported },
+  }
 }
 
 view Pair(pair: [Contact]) {

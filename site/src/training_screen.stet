@@ -1,14 +1,13 @@
 // The forester's table of everyone's training.
 import extra/data_table { DataTable, FilterOption, column }
 import ../../src/training { Standing, Training }
-import ./decision_buttons { is_own, watch }
+import ./decision_buttons { WatchForMoves, is_own }
 import ./layout { Shell }
 import ./searchable { searchable, searching_shown }
 import ./training_parts { LatestRefusal, ReviewButtons, StandingBadge, not_admitted, refusal_text }
 
 view TrainingScreen() at "/training" in Shell {
   live all = await Server.training.to_review()
-  live _moves = watch(some(@all.filter(it => not is_own(it.resident_id))))
   live standings = Standing.all.map(it => FilterOption { value: it.name, label: it.label })
   live columns = searching_shown([
     column("record.name", "Resident"),
@@ -24,6 +23,7 @@ view TrainingScreen() at "/training" in Shell {
     default_sort: "record.standing,record.name",
   )
 
+  <WatchForMoves shown={some(@all.filter(it => not is_own(it.resident_id)))}/>
   <title>"Training"</title>
   <header>
     <hgroup>
