@@ -21,7 +21,7 @@ pub view Desk(all: List<ListedOuting>) {
   live to_approve = own_days(all.filter(it => it.steps.has(:approve)))
 
   // Each of these loads by itself, and any of them can move Admit and Verify.
-  <WatchForMoves shown={some(all)}/>
+  <WatchForMoves shown={some(copy all)}/>
   <WatchForMoves shown={@short}/>
   <WatchForMoves shown={@waiting?.filter(it => not is_own(it.applicant.id))}/>
   <WatchForMoves shown={@unchecked?.filter(it => not is_own(it.resident_id))}/>
